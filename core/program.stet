@@ -1,0 +1,42 @@
+// A finished program, with the current values of its measurements.
+
+import ./bytecode { Bytecode, Register }
+import ./errors { Error }
+import ./machine
+
+pub type Program {
+  internal code: Bytecode = Bytecode {},
+  internal measurements: Map<Text, Register> = Map(),
+  internal outputs: Map<Text, Register> = Map(),
+}
+
+// Returns the names of the measurements, in the order that they were declared.
+pub fn Program.measurement_names(self) -> List<Text> { @measurements.keys() }
+
+// Returns a measurement's current value.
+pub fn Program.get(self, name: Str) -> F64 fails Error { @code.registers[@register_of(name)] }
+
+// Changes a measurement for later runs.
+pub fn Program.set(edit self, name: Str, value: F64) fails Error {
+  register = @register_of(name)
+  if not value.is_finite() { fail :not_finite(name) }
+  @code.registers[register] = value
+}
+
+// Runs the program, and returns each output by its name.
+pub fn Program.evaluate(self) -> Map<Text, F64> fails Error { @read_outputs(machine.run(@code)) }
+
+fn Program.register_of(self, name: Str) -> Register fails Error {
+  @measurements.get(name) else fail :unknown_name(name)
+}
+
+fn Program.read_outputs(self, registers: [F64]) -> Map<Text, F64> fails Error {
+  var values = Map<Text, F64>()
+  for name, register in @outputs {
+    // The logarithm of -1 is no number, yet its slope would look like an ordinary one.
+    if not registers[register].is_finite() { fail :not_finite(name) }
+    values[name] = registers[register]
+  }
+
+  values
+}
