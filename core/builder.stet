@@ -65,10 +65,17 @@ pub fn Builder.subtract(edit self, x: any Operand, y: any Operand) -> Value {
 }
 
 pub fn Builder.multiply(edit self, x: any Operand, y: any Operand) -> Value {
-  @binary(:multiply, x, y)
+  (left, right) = (x.value_in(edit self), y.value_in(edit self))
+  if @is_constant(right) { return @binary(:scale, left, right) }
+  if @is_constant(left) { return @binary(:scale, right, left) }
+  @binary(:multiply, left, right)
 }
 
-pub fn Builder.divide(edit self, x: any Operand, y: any Operand) -> Value { @binary(:divide, x, y) }
+pub fn Builder.divide(edit self, x: any Operand, y: any Operand) -> Value {
+  divisor = y.value_in(edit self)
+  @binary(if @is_constant(divisor) { :shrink } else { :divide }, x, divisor)
+}
+
 pub fn Builder.power(edit self, x: any Operand, y: any Operand) -> Value { @binary(:power, x, y) }
 pub fn Builder.negate(edit self, x: any Operand) -> Value { @unary(:negate, x) }
 pub fn Builder.sqrt(edit self, x: any Operand) -> Value { @unary(:sqrt, x) }
@@ -85,6 +92,11 @@ fn Builder.binary(edit self, op: Op, x: any Operand, y: any Operand) -> Value {
   out = @new_register(0.0)
   @program.code.instructions.push(Instruction { op, out, left, right })
   Value { register: out }
+}
+
+fn Builder.is_constant(self, value: Value) -> Bool {
+  @program.code.registers.get(value.register) is some(number)
+    and @constants.get(number.bits()) == value.register
 }
 
 fn Builder.register_of(edit self, operand: any Operand) -> Register {

@@ -18,8 +18,8 @@ inline fn compute(op: Op, x: F64, y: F64) -> F64 {
   match op {
     :add => x + y
     :subtract => x - y
-    :multiply => x * y
-    :divide => x / y
+    :multiply | :scale => x * y
+    :divide | :shrink => x / y
     :negate => -x
     :power => x.pow(y)
     :sqrt => x.sqrt()

@@ -1,0 +1,114 @@
+// The tape, and the sweep that reads it backward.
+//
+// An entry holds only what the sweep can't find in the bytecode. Its parts are, in order:
+//
+//   8 bytes  the slope against the left operand, if that's live and the slope has to be stored
+//   8 bytes  the same for the right operand
+//   4 bytes  the position of the previous entry's instruction, if the gap doesn't fit the header
+//   1 byte   the header: which operands are live, and the gap since the previous entry's instruction
+//
+// A number is live if it depends on a chosen measurement. The header comes last because it's read
+// first. No entry names an operand, since the sweep keeps one adjoint for each register and not one
+// for each operation. So its memory doesn't grow with the run, and usually stays in the cache.
+
+import ./bytecode { Bytecode, Op, SlopeSource }
+
+const left_is_live: u8 = 1
+const right_is_live: u8 = 2
+const gap_shift = 2
+const max_gap = 63
+
+// One sweep serves this many outputs, side by side in a vector.
+pub const lanes = 4
+
+// How fast each of the outputs moves with one register.
+pub type Adjoint = [F64; lanes]
+
+pub type Tape {
+  bytes: List<u8> = [],
+  pub readonly operations: Int = 0,
+  last: u32 = 0,  // The position of the last entry's instruction.
+}
+
+pub fn Tape.new() -> Tape { Tape {} }
+pub fn Tape.size(self) -> Size { @bytes.size }
+
+// Records a run of the instruction at `at`. A slope is none if its operand isn't live.
+pub inline fn Tape.push(edit self, at: u32, op: Op, left: F64?, right: F64?) {
+  if left is none and right is none { return }
+  var header: u8 = 0
+  if left is some(slope) {
+    header |= left_is_live
+    if op.left is :stored { @bytes.put_le64(slope.bits()) }
+  }
+
+  if right is some(slope) {
+    header |= right_is_live
+    if op.right is :stored { @bytes.put_le64(slope.bits()) }
+  }
+
+  gap = Int(at) - @last
+  if 1 <= gap <= max_gap { header |= u8(gap) << gap_shift } else { @bytes.put_le32(@last) }
+  @bytes.push(header)
+  @last = at
+  @operations += 1
+}
+
+// Takes each register's adjoint at the end of the run, and turns it into the one at the start.
+pub simd fn Tape.sweep(self, code: Bytecode, edit adjoints: [Adjoint]) {
+  var reader = Reader { bytes: @bytes, end: @bytes.size }, at = Int(@last)
+  while reader.end > 0 {
+    instruction = code.instructions[at]
+    header = reader.byte()
+    gap = header >> gap_shift
+    at = if gap == 0 { Int(reader.position()) } else { at - gap }
+
+    // This instruction overwrote the register, so what it held before has had no effect yet.
+    adjoint = replace(edit adjoints[instruction.out], [0.0; lanes])
+    if header & right_is_live != 0 {
+      slope = reader.slope(instruction.op.right, code, instruction.right)
+      accumulate(edit adjoints[instruction.right], adjoint, slope)
+    }
+
+    if header & left_is_live != 0 {
+      slope = reader.slope(instruction.op.left, code, instruction.right)
+      accumulate(edit adjoints[instruction.left], adjoint, slope)
+    }
+  }
+}
+
+// Zero times anything is zero here, even infinity. Otherwise one vertical slope, in work that an
+// output doesn't use, would turn that output's sensitivities into NaN.
+inline fn accumulate(edit total: Adjoint, adjoint: Adjoint, slope: F64) {
+  if slope == 0.0 { return }
+  for lane in 0..lanes {
+    total[lane] += if adjoint[lane] == 0.0 { 0.0 } else { adjoint[lane] * slope }
+  }
+}
+
+// Reads the bytes before `end`, from the back.
+type Reader { bytes: [u8], end: Int }
+
+inline fn Reader.byte(edit self) -> u8 {
+  @end -= 1
+  @bytes[@end]
+}
+
+inline fn Reader.position(edit self) -> u32 {
+  @end -= 4
+  @bytes.load_le32(@end)
+}
+
+inline fn Reader.slope(edit self, source: SlopeSource, code: Bytecode, constant: u32) -> F64 {
+  match source {
+    :zero => 0.0
+    :one => 1.0
+    :minus_one => -1.0
+    :constant => code.registers[constant]
+    :reciprocal => 1.0 / code.registers[constant]
+    :stored => {
+      @end -= 8
+      F64.from_bits(@bytes.load_le64(@end))
+    }
+  }
+}
