@@ -1,15 +1,17 @@
 // A numeric bytecode machine that finds how every measurement affects every result.
 //
-// Build a Program with a Builder, and then evaluate it.
+// Build a Program with a Builder, and then evaluate it, or differentiate it to get a Report.
 
 pub module
 
 import ./core/builder
 import ./core/errors
 import ./core/program
+import ./core/report
 
 pub type Builder = builder.Builder
 pub type Value = builder.Value
 pub type Program = program.Program
+pub type Report = report.Report
 pub type BuildError = errors.BuildError
 pub type Error = errors.Error

@@ -13,12 +13,13 @@ BuildError is Shown {
   }
 }
 
-pub type Error = unknown_name(Text) | not_finite(Text)
+pub type Error = unknown_name(Text) | not_chosen(Text) | not_finite(Text)
 
 Error is Shown {
   fn text(self) -> Text {
     match self {
       :unknown_name(name) => "there's no \"{name}\" here"
+      :not_chosen(name) => "\"{name}\" isn't one of the chosen measurements"
       :not_finite(name) => "\"{name}\" isn't a finite number"
     }
   }

@@ -1,15 +1,30 @@
-// The interpreter.
+// The interpreter. Plain runs and recorded runs are the same loop, with a different Watcher.
 
-import ./bytecode { Bytecode, Op }
+import ./bytecode { Bytecode, Instruction, Op }
+
+// Is told what a run does. It's given copies of numbers and returns nothing, so it has no way to
+// change what's computed.
+pub trait Watcher {
+  // The instruction at `at` computed `z` from `x` and `y`.
+  computed(edit self, at: u32, instruction: Instruction, x: F64, y: F64, z: F64)
+}
+
+pub data Nobody {}
+
+pub Nobody is Watcher {
+  fn computed(edit self, _at: u32, _instruction: Instruction, _x: F64, _y: F64, _z: F64) {}
+}
 
 // Runs the code, and returns the registers as it left them.
-pub fn run(code: Bytecode) -> List<F64> {
-  var registers = copy code.registers, at = 0
+pub fn run<W: Watcher>(code: Bytecode, edit watcher: W) -> List<F64> {
+  var registers = copy code.registers, at: u32 = 0
   loop {
     instruction = code.instructions[at]
     if instruction.op is :halt { return registers }
     (x, y) = (registers[instruction.left], registers[instruction.right])
-    registers[instruction.out] = compute(instruction.op, x, y)
+    z = compute(instruction.op, x, y)
+    registers[instruction.out] = z
+    watcher.computed(at, instruction, x, y, z)
     at += 1
   }
 }

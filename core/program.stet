@@ -3,6 +3,8 @@
 import ./bytecode { Bytecode, Register }
 import ./errors { Error }
 import ./machine
+import ./recorder { Recorder }
+import ./report { Report }
 
 pub type Program {
   internal code: Bytecode = Bytecode {},
@@ -24,7 +26,29 @@ pub fn Program.set(edit self, name: Str, value: F64) fails Error {
 }
 
 // Runs the program, and returns each output by its name.
-pub fn Program.evaluate(self) -> Map<Text, F64> fails Error { @read_outputs(machine.run(@code)) }
+pub fn Program.evaluate(self) -> Map<Text, F64> fails Error {
+  var nobody = machine.Nobody {}
+  @read_outputs(machine.run(@code, edit nobody))
+}
+
+// Runs the program while recording a tape, and then sweeps it to find how each chosen measurement
+// affects each output. The fewer that are chosen, the smaller the tape.
+pub fn Program.differentiate(self, chosen: [Str]) -> Report fails Error {
+  var sources = Map<Text, Register>()
+  for name in chosen { sources[name] = @register_of(name) }
+
+  var recorder = Recorder(@code, sources.values())
+  values = @read_outputs(machine.run(@code, edit recorder))
+  rows = recorder.tape.slopes(@code, @outputs.values(), sources.values())
+
+  var slopes = Map<Text, Map<Text, F64>>()
+  for row, output in @outputs.keys() {
+    edit found = slopes.get_or_insert(output, Map())
+    for column, name in sources.keys() { found[name] = rows[row][column] }
+  }
+
+  Report(values, slopes, recorder.tape)
+}
 
 fn Program.register_of(self, name: Str) -> Register fails Error {
   @measurements.get(name) else fail :unknown_name(name)

@@ -11,7 +11,7 @@
 // first. No entry names an operand, since the sweep keeps one adjoint for each register and not one
 // for each operation. So its memory doesn't grow with the run, and usually stays in the cache.
 
-import ./bytecode { Bytecode, Op, SlopeSource }
+import ./bytecode { Bytecode, Op, Register, SlopeSource }
 
 const left_is_live: u8 = 1
 const right_is_live: u8 = 2
@@ -19,10 +19,10 @@ const gap_shift = 2
 const max_gap = 63
 
 // One sweep serves this many outputs, side by side in a vector.
-pub const lanes = 4
+const lanes = 4
 
 // How fast each of the outputs moves with one register.
-pub type Adjoint = [F64; lanes]
+type Adjoint = [F64; lanes]
 
 pub type Tape {
   bytes: List<u8> = [],
@@ -54,8 +54,26 @@ pub inline fn Tape.push(edit self, at: u32, op: Op, left: F64?, right: F64?) {
   @operations += 1
 }
 
+// Returns a row for each output, which has its slope against each of the sources.
+pub fn Tape.slopes(
+  self,
+  code: Bytecode,
+  outputs: [Register],
+  sources: [Register],
+) -> List<List<F64>> {
+  var rows = List<List<F64>>()
+  for group in outputs.chunks(lanes) {
+    var adjoints = List.filled(code.registers.size, [0.0; lanes])
+    for lane, output in group { adjoints[output][lane] = 1.0 }
+    @sweep(code, edit adjoints)
+    for lane in 0..group.size { rows.push(sources.map(source => adjoints[source][lane])) }
+  }
+
+  rows
+}
+
 // Takes each register's adjoint at the end of the run, and turns it into the one at the start.
-pub simd fn Tape.sweep(self, code: Bytecode, edit adjoints: [Adjoint]) {
+simd fn Tape.sweep(self, code: Bytecode, edit adjoints: [Adjoint]) {
   var reader = Reader { bytes: @bytes, end: @bytes.size }, at = Int(@last)
   while reader.end > 0 {
     instruction = code.instructions[at]

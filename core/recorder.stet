@@ -1,0 +1,67 @@
+// Watches a run, and puts on the tape the operations that depend on a chosen measurement.
+
+import ./bytecode { Bytecode, Instruction, Op, Register }
+import ./machine { Watcher }
+import ./tape { Tape }
+
+pub type Recorder {
+  // For each register, whether the number that it holds now depends on a chosen measurement.
+  is_live: List<Bool>,
+  pub readonly tape: Tape = Tape(),
+}
+
+pub fn Recorder.new(code: Bytecode, chosen: [Register]) -> Recorder {
+  var is_live = List.filled(code.registers.size, false)
+  for register in chosen { is_live[register] = true }
+  Recorder { is_live }
+}
+
+pub Recorder is Watcher {
+  fn computed(edit self, at: u32, instruction: Instruction, x: F64, y: F64, z: F64) {
+    op = instruction.op
+    uses_left = op.left is not :zero and @is_live[instruction.left]
+    uses_right = op.right is not :zero and @is_live[instruction.right]
+    @is_live[instruction.out] = uses_left or uses_right
+
+    left: F64? = if uses_left { left_slope(op, x, y, z) } else { none }
+    right: F64? = if uses_right { right_slope(op, x, y, z) } else { none }
+    @tape.push(at, op, left, right)
+  }
+}
+
+// How fast `z = x op y` moves with x.
+inline fn left_slope(op: Op, x: F64, y: F64, z: F64) -> F64 {
+  match op {
+    :add | :subtract => 1.0
+    :negate => -1.0
+    :multiply | :scale => y
+    :divide | :shrink => 1.0 / y
+    :power => power_slope(x, y, z)
+    :sqrt => 0.5 / z.abs()  // The root of -0 is -0.
+    :exp => z
+    :ln => 1.0 / x
+    :sin => x.cos_full_range()
+    :cos => -x.sin_full_range()
+    :atan => 1.0 / (1.0 + x * x)
+    :halt => panic("only arithmetic has a slope")
+  }
+}
+
+// How fast `z = x op y` moves with y.
+inline fn right_slope(op: Op, x: F64, y: F64, z: F64) -> F64 {
+  match op {
+    :add => 1.0
+    :subtract => -1.0
+    :multiply => x
+    :divide => -z / y
+    :power => if z == 0.0 and x >= 0.0 { 0.0 } else { z * x.ln() }
+    else => panic("only these have a right operand that can be live")
+  }
+}
+
+fn power_slope(x: F64, y: F64, z: F64) -> F64 {
+  if y == 0.0 { return 0.0 }
+
+  // Dividing saves a second call of pow, unless z has underflowed or overflowed.
+  if F64.smallest_normal() <= z.abs() <= F64.max_value() { y * (z / x) } else { y * x.pow(y - 1.0) }
+}
