@@ -5,13 +5,17 @@
 pub module
 
 import ./core/builder
+import ./core/bytecode
 import ./core/errors
 import ./core/program
 import ./core/report
 
 pub type Builder = builder.Builder
 pub type Value = builder.Value
+pub type Variable = builder.Variable
+pub type Condition = builder.Condition
 pub type Program = program.Program
 pub type Report = report.Report
+pub type Place = bytecode.Place
 pub type BuildError = errors.BuildError
 pub type Error = errors.Error

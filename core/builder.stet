@@ -1,10 +1,13 @@
 // Builds a program, one call at a time.
 
-import ./bytecode { Instruction, Op, Register }
+part blocks
+
+import ./bytecode { Instruction, Label, Op, Register }
 import ./errors { BuildError }
 import ./program { Program }
 
-// Stands for a number that the program will compute. Use it only with the builder that made it.
+// Stands for a number that the program will compute. It never changes, and can be used only with
+// the builder that made it, and only until the end of the block that made it.
 pub type Value { register: Register }
 
 // Arithmetic accepts a Value or a plain F64 for each operand.
@@ -23,6 +26,10 @@ pub type Builder {
   program: Program = Program {},
   constants: Map<u64, Register> = Map(),  // The key is the float's bits.
   mistake: BuildError? = none,
+  current_label: Text = "",
+  block: Size = 0,               // Blocks are numbered as they open, and 0 is the whole program.
+  is_open: List<Bool> = [true],  // By block.
+  block_of: List<Size> = [],     // By register.
 }
 
 pub fn Builder.new() -> Builder { Builder {} }
@@ -31,7 +38,7 @@ pub fn Builder.new() -> Builder { Builder {} }
 pub fn Builder.measurement(edit self, name: Str, value: F64) -> Value {
   if @program.measurements.has(name) { @refuse(:duplicate_name(name)) }
   if not value.is_finite() { @refuse(:bad_measurement(name)) }
-  register = @new_register(value)
+  register = @new_fixed_register(value)
   @program.measurements[name] = register
   Value { register }
 }
@@ -40,20 +47,29 @@ pub fn Builder.measurement(edit self, name: Str, value: F64) -> Value {
 pub fn Builder.output(edit self, name: Str, value: any Operand) {
   if @program.outputs.has(name) { @refuse(:duplicate_name(name)) }
   register = @register_of(value)
+  if @block_of.get(register) != 0 { @refuse(:out_of_scope) }  // A block may never run.
   @program.outputs[name] = register
 }
 
 pub fn Builder.finish(self) -> Program fails BuildError {
   if @mistake is some(mistake) { fail mistake }
+  if @block != 0 { fail :unfinished_block }
   var program = copy @program
   program.code.instructions.push(Instruction { op: :halt })
   program
 }
 
+// Names the work that follows, up to the next label or the end of this block, in what a run
+// reports.
+pub fn Builder.label(edit self, text: Str) {
+  @current_label = text
+  @program.code.labels.push(Label { start: @here(), text })
+}
+
 // Returns a constant as a Value.
 pub fn Builder.number(edit self, number: F64) -> Value {
   if @constants.get(number.bits()) is some(register) { return Value { register } }
-  register = @new_register(number)
+  register = @new_fixed_register(number)
   @constants[number.bits()] = register
   Value { register }
 }
@@ -89,8 +105,8 @@ fn Builder.unary(edit self, op: Op, x: any Operand) -> Value { @binary(op, x, x)
 
 fn Builder.binary(edit self, op: Op, x: any Operand, y: any Operand) -> Value {
   (left, right) = (@register_of(x), @register_of(y))
-  out = @new_register(0.0)
-  @program.code.instructions.push(Instruction { op, out, left, right })
+  out = @new_register()
+  @emit(Instruction { op, out, left, right })
   Value { register: out }
 }
 
@@ -99,15 +115,35 @@ fn Builder.is_constant(self, value: Value) -> Bool {
     and @constants.get(number.bits()) == value.register
 }
 
+fn Builder.emit(edit self, instruction: Instruction) {
+  @program.code.instructions.push(instruction)
+}
+
+// The position that the next instruction will have.
+fn Builder.here(self) -> u32 { u32(@program.code.instructions.size) }
+
 fn Builder.register_of(edit self, operand: any Operand) -> Register {
-  register = operand.value_in(edit self).register
-  if register >= @program.code.registers.size { @refuse(:out_of_scope) }
+  @in_scope(operand.value_in(edit self).register)
+}
+
+// After its block, a register holds whatever an earlier pass left there, or nothing at all.
+fn Builder.in_scope(edit self, register: Register) -> Register {
+  if not (@block_of.get(register) is some(block) and @is_open[block]) { @refuse(:out_of_scope) }
   register
 }
 
-fn Builder.new_register(edit self, start: F64) -> Register {
+// Returns a register for an instruction in this block to write.
+fn Builder.new_register(edit self) -> Register {
+  register = @new_fixed_register(0.0)
+  @block_of[register] = @block
+  register
+}
+
+// Returns a register that has its value from the start, and so can be used in any block.
+fn Builder.new_fixed_register(edit self, value: F64) -> Register {
   register = Register(@program.code.registers.size)
-  @program.code.registers.push(start)
+  @program.code.registers.push(value)
+  @block_of.push(0)
   register
 }
 

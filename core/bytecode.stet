@@ -7,25 +7,31 @@ pub type Register = u32
 pub type SlopeSource = zero | one | minus_one | constant | reciprocal | stored
 
 // `scale` and `shrink` multiply and divide by a constant, which is the right operand.
-pub table Op | left: SlopeSource | right: SlopeSource {
-  add        | :one              | :one
-  subtract   | :one              | :minus_one
-  multiply   | :stored           | :stored
-  scale      | :constant         | :zero
-  divide     | :stored           | :stored
-  shrink     | :reciprocal       | :zero
-  negate     | :minus_one        | :zero
-  power      | :stored           | :stored
-  sqrt       | :stored           | :zero
-  exp        | :stored           | :zero
-  ln         | :stored           | :zero
-  sin        | :stored           | :zero
-  cos        | :stored           | :zero
-  atan       | :stored           | :zero
-  halt       | :zero             | :zero
+pub table Op     | left: SlopeSource | right: SlopeSource {
+  move           | :one              | :zero
+  add            | :one              | :one
+  subtract       | :one              | :minus_one
+  multiply       | :stored           | :stored
+  scale          | :constant         | :zero
+  divide         | :stored           | :stored
+  shrink         | :reciprocal       | :zero
+  negate         | :minus_one        | :zero
+  power          | :stored           | :stored
+  sqrt           | :stored           | :zero
+  exp            | :stored           | :zero
+  ln             | :stored           | :zero
+  sin            | :stored           | :zero
+  cos            | :stored           | :zero
+  atan           | :stored           | :zero
+  jump           | :zero             | :zero
+  unless_less    | :zero             | :zero
+  unless_at_most | :zero             | :zero
+  unless_equal   | :zero             | :zero
+  halt           | :zero             | :zero
 }
 
 // Arithmetic sets `out` to `left op right`. With one operand, `right` is the same as `left`.
+// A jump goes to the instruction at `out`, unless it has a comparison and that holds.
 pub data Instruction { op: Op, out: Register = 0, left: Register = 0, right: Register = 0 }
 
 pub data Bytecode {
@@ -33,4 +39,26 @@ pub data Bytecode {
   // The registers as a run finds them. Constants and measurements are here from the start, so no
   // instruction has to load them, and none writes to them.
   registers: List<F64> = [],
+  labels: List<Label> = [],  // In order of their starts.
+}
+
+// Names the instructions from `start` up to the next label.
+pub data Label { start: Size, text: Text }
+
+// Where in a program something happened. The label is empty if the builder gave none.
+pub data Place { label: Text, instruction: Int }
+
+pub Place is Shown {
+  fn text(self) -> Text {
+    if @label.is_empty() {
+      "instruction {@instruction}"
+    } else {
+      "{@label} (instruction {@instruction})"
+    }
+  }
+}
+
+pub fn Bytecode.place(self, at: Int) -> Place {
+  count = @labels.partition_point(label => label.start <= at)
+  Place { label: if count == 0 { "" } else { @labels[count - 1].text }, instruction: at }
 }

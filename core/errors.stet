@@ -1,19 +1,22 @@
 // The ways in which building or running a program can fail.
 
+import ./bytecode { Place }
+
 // A mistake in the calls that built a program.
-pub type BuildError = duplicate_name(Text) | bad_measurement(Text) | out_of_scope
+pub type BuildError = duplicate_name(Text) | bad_measurement(Text) | out_of_scope | unfinished_block
 
 BuildError is Shown {
   fn text(self) -> Text {
     match self {
       :duplicate_name(name) => "the name \"{name}\" is declared twice"
       :bad_measurement(name) => "the measurement \"{name}\" needs a finite value"
-      :out_of_scope => "a value is used outside the builder that made it"
+      :out_of_scope => "a value is used outside the block or the builder that made it"
+      :unfinished_block => "finish is called inside a block"
     }
   }
 }
 
-pub type Error = unknown_name(Text) | not_chosen(Text) | not_finite(Text)
+pub type Error = unknown_name(Text) | not_chosen(Text) | not_finite(Text) | compared_nan(Place)
 
 Error is Shown {
   fn text(self) -> Text {
@@ -21,6 +24,7 @@ Error is Shown {
       :unknown_name(name) => "there's no \"{name}\" here"
       :not_chosen(name) => "\"{name}\" isn't one of the chosen measurements"
       :not_finite(name) => "\"{name}\" isn't a finite number"
+      :compared_nan(place) => "a comparison at {place} was given a NaN"
     }
   }
 }

@@ -1,6 +1,7 @@
 // The interpreter. Plain runs and recorded runs are the same loop, with a different Watcher.
 
 import ./bytecode { Bytecode, Instruction, Op }
+import ./errors { Error }
 
 // Is told what a run does. It's given copies of numbers and returns nothing, so it has no way to
 // change what's computed.
@@ -16,21 +17,41 @@ pub Nobody is Watcher {
 }
 
 // Runs the code, and returns the registers as it left them.
-pub fn run<W: Watcher>(code: Bytecode, edit watcher: W) -> List<F64> {
+pub fn run<W: Watcher>(code: Bytecode, edit watcher: W) -> List<F64> fails Error {
   var registers = copy code.registers, at: u32 = 0
   loop {
     instruction = code.instructions[at]
     if instruction.op is :halt { return registers }
     (x, y) = (registers[instruction.left], registers[instruction.right])
-    z = compute(instruction.op, x, y)
-    registers[instruction.out] = z
-    watcher.computed(at, instruction, x, y, z)
-    at += 1
+    match instruction.op {
+      :jump => at = instruction.out
+      :unless_less | :unless_at_most | :unless_equal => {
+        // Taking either branch would hide the NaN, and give an answer that looks fine.
+        if x.is_nan() or y.is_nan() { fail :compared_nan(code.place(at)) }
+        at = if holds(instruction.op, x, y) { at + 1 } else { instruction.out }
+      }
+      else => {
+        z = compute(instruction.op, x, y)
+        registers[instruction.out] = z
+        watcher.computed(at, instruction, x, y, z)
+        at += 1
+      }
+    }
+  }
+}
+
+inline fn holds(op: Op, x: F64, y: F64) -> Bool {
+  match op {
+    :unless_less => x < y
+    :unless_at_most => x <= y
+    :unless_equal => x == y
+    else => panic("only these compare")
   }
 }
 
 inline fn compute(op: Op, x: F64, y: F64) -> F64 {
   match op {
+    :move => x
     :add => x + y
     :subtract => x - y
     :multiply | :scale => x * y
@@ -43,6 +64,6 @@ inline fn compute(op: Op, x: F64, y: F64) -> F64 {
     :sin => x.sin_full_range()
     :cos => x.cos_full_range()
     :atan => x.atan()
-    :halt => panic("only arithmetic is computed")
+    else => panic("only arithmetic is computed")
   }
 }

@@ -32,7 +32,7 @@ pub Recorder is Watcher {
 // How fast `z = x op y` moves with x.
 inline fn left_slope(op: Op, x: F64, y: F64, z: F64) -> F64 {
   match op {
-    :add | :subtract => 1.0
+    :move | :add | :subtract => 1.0
     :negate => -1.0
     :multiply | :scale => y
     :divide | :shrink => 1.0 / y
@@ -43,7 +43,7 @@ inline fn left_slope(op: Op, x: F64, y: F64, z: F64) -> F64 {
     :sin => x.cos_full_range()
     :cos => -x.sin_full_range()
     :atan => 1.0 / (1.0 + x * x)
-    :halt => panic("only arithmetic has a slope")
+    else => panic("only arithmetic has a slope")
   }
 }
 

@@ -1,0 +1,112 @@
+// The builder's calls for variables and control flow. Each block is built by a closure, which is
+// called once, however often the program will run that block.
+
+part of builder
+
+// Holds a number that can change, which is how a block passes one to the code after it.
+pub type Variable { register: Register }
+
+pub fn Builder.variable(edit self, start: any Operand) -> Variable {
+  Variable { register: @unary(:move, start).register }
+}
+
+// Returns what the variable holds at this point. Later changes don't affect the result.
+pub fn Builder.get(edit self, variable: Variable) -> Value {
+  @unary(:move, Value { register: variable.register })
+}
+
+pub fn Builder.set(edit self, variable: Variable, value: any Operand) {
+  source = @register_of(value)
+  @emit(Instruction { op: :move, out: @in_scope(variable.register), left: source, right: source })
+}
+
+// Adds to a variable, in one instruction.
+pub fn Builder.increase(edit self, variable: Variable, amount: any Operand) {
+  (total, right) = (@in_scope(variable.register), @register_of(amount))
+  @emit(Instruction { op: :add, out: total, left: total, right })
+}
+
+// A comparison, which is made where a branch uses it.
+pub type Condition { op: Op, left: Value, right: Value }
+
+pub fn Builder.less(edit self, x: any Operand, y: any Operand) -> Condition {
+  @condition(:unless_less, x, y)
+}
+
+pub fn Builder.at_most(edit self, x: any Operand, y: any Operand) -> Condition {
+  @condition(:unless_at_most, x, y)
+}
+
+pub fn Builder.equal(edit self, x: any Operand, y: any Operand) -> Condition {
+  @condition(:unless_equal, x, y)
+}
+
+// Runs the body if the condition holds.
+pub fn Builder.when(edit self, condition: Condition, body: fn(edit Builder)) {
+  skip = @jump_unless(condition)
+  @in_block(body)
+  @land(skip)
+}
+
+// Runs one of two blocks.
+pub fn Builder.either(
+  edit self,
+  condition: Condition,
+  then: fn(edit Builder),
+  otherwise: fn(edit Builder),
+) {
+  to_otherwise = @jump_unless(condition)
+  @in_block(then)
+  to_end = @jump_ahead()
+  @land(to_otherwise)
+  @in_block(otherwise)
+  @land(to_end)
+}
+
+// Runs one of two blocks, and returns its value.
+pub fn Builder.choose(
+  edit self,
+  condition: Condition,
+  then: fn(edit Builder) -> Value,
+  otherwise: fn(edit Builder) -> Value,
+) -> Value {
+  answer = Variable { register: @new_register() }
+  @either(
+    condition,
+    (edit b) => b.set(answer, then(edit b)),
+    (edit b) => b.set(answer, otherwise(edit b)),
+  )
+  Value { register: answer.register }
+}
+
+fn Builder.condition(edit self, op: Op, x: any Operand, y: any Operand) -> Condition {
+  Condition { op, left: x.value_in(edit self), right: y.value_in(edit self) }
+}
+
+fn Builder.in_block(edit self, body: fn(edit Builder)) {
+  (outer, outer_label) = (@block, copy @current_label)
+  @block = @is_open.size
+  @is_open.push(true)
+  body(edit self)
+  @is_open[@block] = false
+  @block = outer
+  if @current_label != outer_label { @label(outer_label) }
+}
+
+// These two emit a jump whose target isn't known yet, and return its position for `land`.
+
+fn Builder.jump_unless(edit self, condition: Condition) -> u32 {
+  at = @here()
+  (left, right) = (@register_of(condition.left), @register_of(condition.right))
+  @emit(Instruction { op: condition.op, left, right })
+  at
+}
+
+fn Builder.jump_ahead(edit self) -> u32 {
+  at = @here()
+  @emit(Instruction { op: :jump })
+  at
+}
+
+// Points an earlier jump at the next instruction.
+fn Builder.land(edit self, jump: u32) { @program.code.instructions[jump].out = @here() }
