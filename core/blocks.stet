@@ -79,6 +79,34 @@ pub fn Builder.choose(
   Value { register: answer.register }
 }
 
+// Runs the body with each of the whole numbers 0, 1, 2 and so on that's less than `count`.
+pub fn Builder.repeat(edit self, count: any Operand, body: fn(edit Builder, Value)) {
+  limit = count.value_in(edit self)
+  @in_block((edit b) => {
+    index = b.unary(:move, 0.0)
+    skip = b.jump_unless(b.less(index, limit))
+    top = b.here()
+    body(edit b, index)
+    b.emit(Instruction { op: :next_pass, out: top, left: index.register, right: limit.register })
+    b.land(skip)
+  })
+}
+
+// Runs `test` before each pass, and stops when the condition that it returns doesn't hold.
+pub fn Builder.repeat_while(
+  edit self,
+  test: fn(edit Builder) -> Condition,
+  body: fn(edit Builder),
+) {
+  @in_block((edit b) => {
+    top = b.here()
+    leave = b.jump_unless(test(edit b))
+    body(edit b)
+    b.emit(Instruction { op: :jump, out: top })
+    b.land(leave)
+  })
+}
+
 fn Builder.condition(edit self, op: Op, x: any Operand, y: any Operand) -> Condition {
   Condition { op, left: x.value_in(edit self), right: y.value_in(edit self) }
 }

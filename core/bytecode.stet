@@ -27,11 +27,13 @@ pub table Op     | left: SlopeSource | right: SlopeSource {
   unless_less    | :zero             | :zero
   unless_at_most | :zero             | :zero
   unless_equal   | :zero             | :zero
+  next_pass      | :zero             | :zero
   halt           | :zero             | :zero
 }
 
 // Arithmetic sets `out` to `left op right`. With one operand, `right` is the same as `left`.
 // A jump goes to the instruction at `out`, unless it has a comparison and that holds.
+// `next_pass` adds 1 to `left`, and jumps if that's still less than `right`.
 pub data Instruction { op: Op, out: Register = 0, left: Register = 0, right: Register = 0 }
 
 pub data Bytecode {

@@ -30,6 +30,10 @@ pub fn run<W: Watcher>(code: Bytecode, edit watcher: W) -> List<F64> fails Error
         if x.is_nan() or y.is_nan() { fail :compared_nan(code.place(at)) }
         at = if holds(instruction.op, x, y) { at + 1 } else { instruction.out }
       }
+      :next_pass => {
+        registers[instruction.left] = x + 1.0
+        at = if x + 1.0 < y { instruction.out } else { at + 1 }
+      }
       else => {
         z = compute(instruction.op, x, y)
         registers[instruction.out] = z
