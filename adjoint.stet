@@ -7,6 +7,7 @@ pub module
 import ./core/builder
 import ./core/bytecode
 import ./core/errors
+import ./core/kinks
 import ./core/program
 import ./core/report
 
@@ -16,6 +17,8 @@ pub type Variable = builder.Variable
 pub type Condition = builder.Condition
 pub type Program = program.Program
 pub type Report = report.Report
+pub type Kink = kinks.Kink
+pub type KinkCause = kinks.Cause
 pub type Place = bytecode.Place
 pub type BuildError = errors.BuildError
 pub type Error = errors.Error

@@ -101,6 +101,13 @@ pub fn Builder.sin(edit self, radians: any Operand) -> Value { @unary(:sin, radi
 pub fn Builder.cos(edit self, radians: any Operand) -> Value { @unary(:cos, radians) }
 pub fn Builder.atan(edit self, x: any Operand) -> Value { @unary(:atan, x) }
 
+// These four compare, so each reports a kink if it lands on a tie.
+
+pub fn Builder.min(edit self, x: any Operand, y: any Operand) -> Value { @binary(:min, x, y) }
+pub fn Builder.max(edit self, x: any Operand, y: any Operand) -> Value { @binary(:max, x, y) }
+pub fn Builder.abs(edit self, x: any Operand) -> Value { @unary(:abs, x) }
+pub fn Builder.floor(edit self, x: any Operand) -> Value { @unary(:floor, x) }
+
 fn Builder.unary(edit self, op: Op, x: any Operand) -> Value { @binary(op, x, x) }
 
 fn Builder.binary(edit self, op: Op, x: any Operand, y: any Operand) -> Value {

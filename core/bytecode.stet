@@ -6,7 +6,8 @@ pub type Register = u32
 // `stored` takes room on the tape.
 pub type SlopeSource = zero | one | minus_one | constant | reciprocal | stored
 
-// `scale` and `shrink` multiply and divide by a constant, which is the right operand.
+// `scale` and `shrink` multiply and divide by a constant, which is the right operand. `min`, `max`
+// and `abs` use only one of their two operands in each run, and `abs` picks by its sign.
 pub table Op     | left: SlopeSource | right: SlopeSource {
   move           | :one              | :zero
   add            | :one              | :one
@@ -23,6 +24,10 @@ pub table Op     | left: SlopeSource | right: SlopeSource {
   sin            | :stored           | :zero
   cos            | :stored           | :zero
   atan           | :stored           | :zero
+  min            | :one              | :one
+  max            | :one              | :one
+  abs            | :one              | :minus_one
+  floor          | :zero             | :zero
   jump           | :zero             | :zero
   unless_less    | :zero             | :zero
   unless_at_most | :zero             | :zero

@@ -8,12 +8,16 @@ import ./errors { Error }
 pub trait Watcher {
   // The instruction at `at` computed `z` from `x` and `y`.
   computed(edit self, at: u32, instruction: Instruction, x: F64, y: F64, z: F64)
+
+  // The instruction at `at` compared `x` with `y`, to decide whether to jump.
+  compared(edit self, at: u32, instruction: Instruction, x: F64, y: F64)
 }
 
 pub data Nobody {}
 
 pub Nobody is Watcher {
   fn computed(edit self, _at: u32, _instruction: Instruction, _x: F64, _y: F64, _z: F64) {}
+  fn compared(edit self, _at: u32, _instruction: Instruction, _x: F64, _y: F64) {}
 }
 
 // Runs the code, and returns the registers as it left them.
@@ -28,10 +32,12 @@ pub fn run<W: Watcher>(code: Bytecode, edit watcher: W) -> List<F64> fails Error
       :unless_less | :unless_at_most | :unless_equal => {
         // Taking either branch would hide the NaN, and give an answer that looks fine.
         if x.is_nan() or y.is_nan() { fail :compared_nan(code.place(at)) }
+        watcher.compared(at, instruction, x, y)
         at = if holds(instruction.op, x, y) { at + 1 } else { instruction.out }
       }
       :next_pass => {
         registers[instruction.left] = x + 1.0
+        watcher.compared(at, instruction, x + 1.0, y)
         at = if x + 1.0 < y { instruction.out } else { at + 1 }
       }
       else => {
@@ -68,6 +74,10 @@ inline fn compute(op: Op, x: F64, y: F64) -> F64 {
     :sin => x.sin_full_range()
     :cos => x.cos_full_range()
     :atan => x.atan()
+    :min => min(x, y)
+    :max => max(x, y)
+    :abs => x.abs()
+    :floor => x.floor()
     else => panic("only arithmetic is computed")
   }
 }

@@ -47,7 +47,7 @@ pub fn Program.differentiate(self, chosen: [Str]) -> Report fails Error {
     for column, name in sources.keys() { found[name] = rows[row][column] }
   }
 
-  Report(values, slopes, recorder.tape)
+  Report(values, slopes, recorder.kinks.list(@code), recorder.tape)
 }
 
 fn Program.register_of(self, name: Str) -> Register fails Error {

@@ -1,6 +1,8 @@
 // Watches a run, and puts on the tape the operations that depend on a chosen measurement.
+// Also notes where the slopes may not be smooth.
 
 import ./bytecode { Bytecode, Instruction, Op, Register }
+import ./kinks { KinkLog }
 import ./machine { Watcher }
 import ./tape { Tape }
 
@@ -8,6 +10,7 @@ pub type Recorder {
   // For each register, whether the number that it holds now depends on a chosen measurement.
   is_live: List<Bool>,
   pub readonly tape: Tape = Tape(),
+  pub readonly kinks: KinkLog = KinkLog(),
 }
 
 pub fn Recorder.new(code: Bytecode, chosen: [Register]) -> Recorder {
@@ -19,20 +22,52 @@ pub fn Recorder.new(code: Bytecode, chosen: [Register]) -> Recorder {
 pub Recorder is Watcher {
   fn computed(edit self, at: u32, instruction: Instruction, x: F64, y: F64, z: F64) {
     op = instruction.op
-    uses_left = op.left is not :zero and @is_live[instruction.left]
-    uses_right = op.right is not :zero and @is_live[instruction.right]
+    if is_tie(op, x, y, z) and @reads_live(instruction) { @kinks.note(at, :tie, x) }
+
+    (takes_left, takes_right) = operands_taken(op, x, z)
+    uses_left = takes_left and @is_live[instruction.left]
+    uses_right = takes_right and @is_live[instruction.right]
     @is_live[instruction.out] = uses_left or uses_right
 
     left: F64? = if uses_left { left_slope(op, x, y, z) } else { none }
     right: F64? = if uses_right { right_slope(op, x, y, z) } else { none }
+    if is_steep(left) or is_steep(right) { @kinks.note(at, :no_finite_slope, x) }
     @tape.push(at, op, left, right)
+  }
+
+  fn compared(edit self, at: u32, instruction: Instruction, x: F64, y: F64) {
+    if x == y and @reads_live(instruction) { @kinks.note(at, :tie, x) }
+  }
+}
+
+inline fn Recorder.reads_live(self, instruction: Instruction) -> Bool {
+  @is_live[instruction.left] or @is_live[instruction.right]
+}
+
+// Whether `z = x op y` is right on the border between two formulas.
+inline fn is_tie(op: Op, x: F64, y: F64, z: F64) -> Bool {
+  match op {
+    :min | :max => x == y
+    :abs => x == 0.0
+    :floor => x == z
+    else => false
+  }
+}
+
+inline fn is_steep(slope: F64?) -> Bool { slope is some(it) and not it.is_finite() }
+
+// Whether z follows its left operand, and whether it follows its right one. A tie goes to the left.
+inline fn operands_taken(op: Op, x: F64, z: F64) -> (Bool, Bool) {
+  match op {
+    :min | :max | :abs => (z == x, z != x)
+    else => (op.left is not :zero, op.right is not :zero)
   }
 }
 
 // How fast `z = x op y` moves with x.
 inline fn left_slope(op: Op, x: F64, y: F64, z: F64) -> F64 {
   match op {
-    :move | :add | :subtract => 1.0
+    :move | :add | :subtract | :min | :max | :abs => 1.0
     :negate => -1.0
     :multiply | :scale => y
     :divide | :shrink => 1.0 / y
@@ -50,8 +85,8 @@ inline fn left_slope(op: Op, x: F64, y: F64, z: F64) -> F64 {
 // How fast `z = x op y` moves with y.
 inline fn right_slope(op: Op, x: F64, y: F64, z: F64) -> F64 {
   match op {
-    :add => 1.0
-    :subtract => -1.0
+    :add | :min | :max => 1.0
+    :subtract | :abs => -1.0
     :multiply => x
     :divide => -z / y
     :power => if z == 0.0 and x >= 0.0 { 0.0 } else { z * x.ln() }

@@ -1,0 +1,85 @@
+import adjoint { Builder, Kink, Place, Program }
+
+type Corner = less | at_most | equal | min | max | abs | floor | loop_count
+
+// Each of these has a corner where x is 2.
+fn program_with(corner: Corner, start: F64) -> Program {
+  var b = Builder()
+  x = b.measurement("x", start)
+  _ = b.measurement("other", 1.0)
+  b.label("corner")
+  match corner {
+    :less => b.when(b.less(x, 2.0), (edit _) => {})
+    :at_most => b.when(b.at_most(2.0, x), (edit _) => {})
+    :equal => b.when(b.equal(x, 2.0), (edit _) => {})
+    :min => b.output("y", b.min(x, 2.0))
+    :max => b.output("y", b.max(2.0, x))
+    :abs => b.output("y", b.abs(b.subtract(x, 2.0)))
+    :floor => b.output("y", b.floor(x))
+    :loop_count => b.repeat(x, (edit _, _) => {})
+  }
+
+  b.finish()
+}
+
+test "a comparison that lands exactly on a tie is flagged" {
+  [kink] = program_with(each(Corner.all), 2.0).differentiate(["x"]).kinks else panic("one kink")
+  expect kink.cause == :tie and kink.count == 1 and kink.place.label == "corner"
+}
+
+test "the nearest miss isn't a tie" {
+  program = program_with(each(Corner.all), 2.0.nextafter(each(0.0, 9.0)))
+  expect program.differentiate(["x"]).kinks.is_empty()
+}
+
+test "a tie that no chosen measurement can tip isn't flagged" {
+  expect program_with(each(Corner.all), 2.0).differentiate(["other"]).kinks.is_empty()
+}
+
+fn value_and_slope(corner: Corner, x: F64) -> (F64, F64) {
+  report = program_with(corner, x).differentiate(["x"])
+  (report.value("y"), report.slope("y", "x"))
+}
+
+test "at a tie, min and max follow their first operand, and abs slopes upward" {
+  expect value_and_slope(:min, 1.5) == (1.5, 1.0)
+  expect value_and_slope(:min, 2.0) == (2.0, 1.0)
+  expect value_and_slope(:min, 2.5) == (2.0, 0.0)
+  expect value_and_slope(:max, 1.5) == (2.0, 0.0)
+  expect value_and_slope(:max, 2.0) == (2.0, 0.0)
+  expect value_and_slope(:max, 2.5) == (2.5, 1.0)
+  expect value_and_slope(:abs, 1.5) == (0.5, -1.0)
+  expect value_and_slope(:abs, 2.0) == (0.0, 1.0)
+  expect value_and_slope(:abs, 2.5) == (0.5, 1.0)
+  expect value_and_slope(:floor, 2.5) == (2.0, 0.0)
+}
+
+test "ties in a loop are counted in one kink, and the two zeros tie" {
+  var b = Builder()
+  x = b.measurement("x", -0.0)
+  b.label("rail")
+  b.repeat(1000.0, (edit pass, _) => { _ = pass.max(x, 0.0) })
+
+  kinks = b.finish().differentiate(["x"]).kinks
+  place = Place { label: "rail", instruction: 2 }
+  expect kinks == [Kink { place, cause: :tie, value: 0.0, count: 1000 }]
+  expect "{kinks[0]}" == "rail (instruction 2): a tie at 0, 1,000 times"
+}
+
+test "a corner that's hidden in a square root is flagged too" {
+  var b = Builder()
+  x = b.measurement("x", 0.0)
+  b.output("distance", b.sqrt(b.multiply(x, x)))
+
+  report = b.finish().differentiate(["x"])
+  expect report.slope("distance", "x") == 0.0
+  expect report.kinks.map(kink => "{kink}") == ["instruction 1: no finite slope at 0, 1 time"]
+}
+
+test "min and max don't hide a NaN" {
+  var b = Builder()
+  (nan, one) = (b.sqrt(-1.0), b.number(1.0))
+  (x, y) = each((nan, one), (one, nan))
+  b.output("y", each(b.min(x, y), b.max(x, y)))
+  expect b.finish().evaluate() fails :not_finite("y")
+}
