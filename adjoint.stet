@@ -14,6 +14,7 @@ import ./core/report
 pub type Builder = builder.Builder
 pub type Value = builder.Value
 pub type Variable = builder.Variable
+pub type Array = builder.Array
 pub type Condition = builder.Condition
 pub type Program = program.Program
 pub type Report = report.Report

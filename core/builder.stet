@@ -1,8 +1,8 @@
 // Builds a program, one call at a time.
 
-part blocks
+part arrays, blocks
 
-import ./bytecode { Instruction, Label, Op, Register }
+import ./bytecode { Instruction, Label, Op, Register, Span }
 import ./errors { BuildError }
 import ./program { Program }
 

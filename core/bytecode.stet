@@ -28,6 +28,8 @@ pub table Op     | left: SlopeSource | right: SlopeSource {
   max            | :one              | :one
   abs            | :one              | :minus_one
   floor          | :zero             | :zero
+  load           | :one              | :zero
+  store          | :one              | :zero
   jump           | :zero             | :zero
   unless_less    | :zero             | :zero
   unless_at_most | :zero             | :zero
@@ -39,14 +41,35 @@ pub table Op     | left: SlopeSource | right: SlopeSource {
 // Arithmetic sets `out` to `left op right`. With one operand, `right` is the same as `left`.
 // A jump goes to the instruction at `out`, unless it has a comparison and that holds.
 // `next_pass` adds 1 to `left`, and jumps if that's still less than `right`.
+// `load` and `store` are moves that have an array's number in place of `left` and `out`
+// respectively, and use its element at the index that's in `right`.
 pub data Instruction { op: Op, out: Register = 0, left: Register = 0, right: Register = 0 }
+
+// Returns a `load` or a `store` with the element's register in place of the array's number.
+pub inline fn Instruction.as_move(self, element: Register) -> Instruction {
+  if @op is :load {
+    Instruction { ..self, left: element }
+  } else {
+    Instruction { ..self, out: element }
+  }
+}
 
 pub data Bytecode {
   instructions: List<Instruction> = [],
   // The registers as a run finds them. Constants and measurements are here from the start, so no
   // instruction has to load them, and none writes to them.
   registers: List<F64> = [],
+  arrays: List<Span> = [],
   labels: List<Label> = [],  // In order of their starts.
+}
+
+// The registers that hold an array's elements.
+pub data Span { start: Register, size: u32 }
+
+// Returns an element's register, or none unless the index is a whole number within the array.
+pub inline fn Span.element(self, index: F64) -> Register? {
+  offset = try index.to_int()
+  if 0 <= offset < @size and F64(offset) == index { @start + u32(offset) } else { none }
 }
 
 // Names the instructions from `start` up to the next label.

@@ -16,7 +16,12 @@ BuildError is Shown {
   }
 }
 
-pub type Error = unknown_name(Text) | not_chosen(Text) | not_finite(Text) | compared_nan(Place)
+pub type Error =
+  | unknown_name(Text)
+  | not_chosen(Text)
+  | not_finite(Text)
+  | compared_nan(Place)
+  | bad_index(Place, F64)
 
 Error is Shown {
   fn text(self) -> Text {
@@ -25,6 +30,7 @@ Error is Shown {
       :not_chosen(name) => "\"{name}\" isn't one of the chosen measurements"
       :not_finite(name) => "\"{name}\" isn't a finite number"
       :compared_nan(place) => "a comparison at {place} was given a NaN"
+      :bad_index(place, index) => "the array at {place} has no element {index}"
     }
   }
 }

@@ -7,7 +7,8 @@ pub type Cause =
   | tie  // A comparison's two sides were equal, so the smallest change may switch formulas.
   | no_finite_slope  // For example, the square root of 0.
 
-// `value` is the instruction's left operand on the first of the `count` times that this happened.
+// `value` is the instruction's left operand, or its index, on the first of the `count` times that
+// this happened.
 pub data Kink { place: Place, cause: Cause, value: F64, count: Int }
 
 pub Kink is Shown {

@@ -38,6 +38,16 @@ pub Recorder is Watcher {
   fn compared(edit self, at: u32, instruction: Instruction, x: F64, y: F64) {
     if x == y and @reads_live(instruction) { @kinks.note(at, :tie, x) }
   }
+
+  fn indexed(edit self, at: u32, instruction: Instruction, element: Register, index: F64) {
+    // The index is exactly a whole number, and wouldn't be after the smallest change.
+    if @is_live[instruction.right] { @kinks.note(at, :tie, index) }
+
+    move = instruction.as_move(element)
+    is_live = @is_live[move.left]
+    @is_live[move.out] = is_live
+    if is_live { @tape.push_element(at, element) }
+  }
 }
 
 inline fn Recorder.reads_live(self, instruction: Instruction) -> Bool {

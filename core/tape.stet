@@ -4,12 +4,13 @@
 //
 //   8 bytes  the slope against the left operand, if that's live and the slope has to be stored
 //   8 bytes  the same for the right operand
+//   4 bytes  the element's register, if this is a load or a store
 //   4 bytes  the position of the previous entry's instruction, if the gap doesn't fit the header
 //   1 byte   the header: which operands are live, and the gap since the previous entry's instruction
 //
 // A number is live if it depends on a chosen measurement. The header comes last because it's read
-// first. No entry names an operand, since the sweep keeps one adjoint for each register and not one
-// for each operation. So its memory doesn't grow with the run, and usually stays in the cache.
+// first. Arithmetic names no operands, since the sweep keeps one adjoint for each register and not
+// one for each operation. So its memory doesn't grow with the run, and usually stays in the cache.
 
 import ./bytecode { Bytecode, Op, Register, SlopeSource }
 
@@ -36,20 +37,35 @@ pub fn Tape.size(self) -> Size { @bytes.size }
 // Records a run of the instruction at `at`. A slope is none if its operand isn't live.
 pub inline fn Tape.push(edit self, at: u32, op: Op, left: F64?, right: F64?) {
   if left is none and right is none { return }
-  var header: u8 = 0
+  var live_bits: u8 = 0
   if left is some(slope) {
-    header |= left_is_live
+    live_bits |= left_is_live
     if op.left is :stored { @bytes.put_le64(slope.bits()) }
   }
 
   if right is some(slope) {
-    header |= right_is_live
+    live_bits |= right_is_live
     if op.right is :stored { @bytes.put_le64(slope.bits()) }
   }
 
+  @end_entry(at, live_bits)
+}
+
+// Records a `load` or a `store` of a live number.
+pub inline fn Tape.push_element(edit self, at: u32, element: Register) {
+  @bytes.put_le32(element)
+  @end_entry(at, left_is_live)
+}
+
+inline fn Tape.end_entry(edit self, at: u32, live_bits: u8) {
   gap = Int(at) - @last
-  if 1 <= gap <= max_gap { header |= u8(gap) << gap_shift } else { @bytes.put_le32(@last) }
-  @bytes.push(header)
+  if 1 <= gap <= max_gap {
+    @bytes.push(live_bits | u8(gap) << gap_shift)
+  } else {
+    @bytes.put_le32(@last)
+    @bytes.push(live_bits)
+  }
+
   @last = at
   @operations += 1
 }
@@ -76,10 +92,11 @@ pub fn Tape.slopes(
 simd fn Tape.sweep(self, code: Bytecode, edit adjoints: [Adjoint]) {
   var reader = Reader { bytes: @bytes, end: @bytes.size }, at = Int(@last)
   while reader.end > 0 {
-    instruction = code.instructions[at]
+    var instruction = code.instructions[at]
     header = reader.byte()
     gap = header >> gap_shift
-    at = if gap == 0 { Int(reader.position()) } else { at - gap }
+    at = if gap == 0 { Int(reader.word()) } else { at - gap }
+    if instruction.op is :load | :store { instruction = instruction.as_move(reader.word()) }
 
     // This instruction overwrote the register, so what it held before has had no effect yet.
     adjoint = replace(edit adjoints[instruction.out], [0.0; lanes])
@@ -112,7 +129,7 @@ inline fn Reader.byte(edit self) -> u8 {
   @bytes[@end]
 }
 
-inline fn Reader.position(edit self) -> u32 {
+inline fn Reader.word(edit self) -> u32 {
   @end -= 4
   @bytes.load_le32(@end)
 }
