@@ -15,6 +15,7 @@ pub type Builder = builder.Builder
 pub type Value = builder.Value
 pub type Variable = builder.Variable
 pub type Array = builder.Array
+pub type Function = builder.Function
 pub type Condition = builder.Condition
 pub type Program = program.Program
 pub type Report = report.Report

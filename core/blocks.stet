@@ -16,8 +16,7 @@ pub fn Builder.get(edit self, variable: Variable) -> Value {
 }
 
 pub fn Builder.set(edit self, variable: Variable, value: any Operand) {
-  source = @register_of(value)
-  @emit(Instruction { op: :move, out: @in_scope(variable.register), left: source, right: source })
+  @move(@in_scope(variable.register), @register_of(value))
 }
 
 // Adds to a variable, in one instruction.

@@ -1,6 +1,6 @@
 // Builds a program, one call at a time.
 
-part arrays, blocks
+part arrays, blocks, functions
 
 import ./bytecode { Instruction, Label, Op, Register, Span }
 import ./errors { BuildError }
@@ -124,6 +124,10 @@ fn Builder.is_constant(self, value: Value) -> Bool {
 
 fn Builder.emit(edit self, instruction: Instruction) {
   @program.code.instructions.push(instruction)
+}
+
+fn Builder.move(edit self, to: Register, from: Register) {
+  @emit(Instruction { op: :move, out: to, left: from, right: from })
 }
 
 // The position that the next instruction will have.

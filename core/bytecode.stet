@@ -35,12 +35,15 @@ pub table Op     | left: SlopeSource | right: SlopeSource {
   unless_at_most | :zero             | :zero
   unless_equal   | :zero             | :zero
   next_pass      | :zero             | :zero
+  call           | :zero             | :zero
+  resume         | :zero             | :zero
   halt           | :zero             | :zero
 }
 
 // Arithmetic sets `out` to `left op right`. With one operand, `right` is the same as `left`.
 // A jump goes to the instruction at `out`, unless it has a comparison and that holds.
 // `next_pass` adds 1 to `left`, and jumps if that's still less than `right`.
+// `call` jumps, and `resume` goes back to just after the latest `call`.
 // `load` and `store` are moves that have an array's number in place of `left` and `out`
 // respectively, and use its element at the index that's in `right`.
 pub data Instruction { op: Op, out: Register = 0, left: Register = 0, right: Register = 0 }

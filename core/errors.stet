@@ -3,7 +3,12 @@
 import ./bytecode { Place }
 
 // A mistake in the calls that built a program.
-pub type BuildError = duplicate_name(Text) | bad_measurement(Text) | out_of_scope | unfinished_block
+pub type BuildError =
+  | duplicate_name(Text)
+  | bad_measurement(Text)
+  | out_of_scope
+  | unfinished_block
+  | wrong_argument_count(Int, Int)
 
 BuildError is Shown {
   fn text(self) -> Text {
@@ -12,6 +17,8 @@ BuildError is Shown {
       :bad_measurement(name) => "the measurement \"{name}\" needs a finite value"
       :out_of_scope => "a value is used outside the block or the builder that made it"
       :unfinished_block => "finish is called inside a block"
+      :wrong_argument_count(wanted, given) =>
+        "a function has {wanted.with_noun("parameter", "parameters")}, and is given {given}"
     }
   }
 }

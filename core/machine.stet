@@ -26,12 +26,17 @@ pub Nobody is Watcher {
 
 // Runs the code, and returns the registers as it left them.
 pub fn run<W: Watcher>(code: Bytecode, edit watcher: W) -> List<F64> fails Error {
-  var registers = copy code.registers, at: u32 = 0
+  var registers = copy code.registers, at: u32 = 0, callers = List<u32>()
   loop {
     instruction = code.instructions[at]
     match instruction.op {
       :halt => return registers
       :jump => at = instruction.out
+      :call => {
+        callers.push(at + 1)
+        at = instruction.out
+      }
+      :resume => at = callers.pop() else panic("only a call leads into a function")
       :unless_less | :unless_at_most | :unless_equal => {
         (x, y) = (registers[instruction.left], registers[instruction.right])
 
