@@ -9,6 +9,7 @@ import ./core/bytecode
 import ./core/errors
 import ./core/kinks
 import ./core/program
+import ./core/ranking
 import ./core/report
 
 pub type Builder = builder.Builder
@@ -19,6 +20,7 @@ pub type Function = builder.Function
 pub type Condition = builder.Condition
 pub type Program = program.Program
 pub type Report = report.Report
+pub type Sensitivity = ranking.Sensitivity
 pub type Kink = kinks.Kink
 pub type KinkCause = kinks.Cause
 pub type Place = bytecode.Place

@@ -4,7 +4,7 @@ part arrays, blocks, functions
 
 import ./bytecode { Instruction, Label, Op, Register, Span }
 import ./errors { BuildError }
-import ./program { Program }
+import ./program { Measurement, Program }
 
 // Stands for a number that the program will compute. It never changes, and can be used only with
 // the builder that made it, and only until the end of the block that made it.
@@ -35,11 +35,14 @@ pub type Builder {
 pub fn Builder.new() -> Builder { Builder {} }
 
 // Declares an input, and the value that it has until `Program.set` changes it.
-pub fn Builder.measurement(edit self, name: Str, value: F64) -> Value {
+//
+// The step is a change that would be worth considering, such as 10 mm of length or 1 mm of
+// thickness. Rankings go by what one step does, so that different units can be compared.
+pub fn Builder.measurement(edit self, name: Str, value: F64, step: F64 = 1.0) -> Value {
   if @program.measurements.has(name) { @refuse(:duplicate_name(name)) }
-  if not value.is_finite() { @refuse(:bad_measurement(name)) }
+  if not (value.is_finite() and step.is_finite() and step > 0.0) { @refuse(:bad_measurement(name)) }
   register = @new_fixed_register(value)
-  @program.measurements[name] = register
+  @program.measurements[name] = Measurement { register, step }
   Value { register }
 }
 

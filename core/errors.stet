@@ -14,7 +14,8 @@ BuildError is Shown {
   fn text(self) -> Text {
     match self {
       :duplicate_name(name) => "the name \"{name}\" is declared twice"
-      :bad_measurement(name) => "the measurement \"{name}\" needs a finite value"
+      :bad_measurement(name) =>
+        "the measurement \"{name}\" needs a finite value, and a finite step above 0"
       :out_of_scope => "a value is used outside the block or the builder that made it"
       :unfinished_block => "finish is called inside a block"
       :wrong_argument_count(wanted, given) =>

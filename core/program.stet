@@ -3,12 +3,15 @@
 import ./bytecode { Bytecode, Register }
 import ./errors { Error }
 import ./machine
+import ./ranking { Sensitivity }
 import ./recorder { Recorder }
 import ./report { Report }
 
+internal data Measurement { register: Register, step: F64 }
+
 pub type Program {
   internal code: Bytecode = Bytecode {},
-  internal measurements: Map<Text, Register> = Map(),
+  internal measurements: Map<Text, Measurement> = Map(),
   internal outputs: Map<Text, Register> = Map(),
 }
 
@@ -16,11 +19,13 @@ pub type Program {
 pub fn Program.measurement_names(self) -> List<Text> { @measurements.keys() }
 
 // Returns a measurement's current value.
-pub fn Program.get(self, name: Str) -> F64 fails Error { @code.registers[@register_of(name)] }
+pub fn Program.get(self, name: Str) -> F64 fails Error {
+  @code.registers[@measurement(name).register]
+}
 
 // Changes a measurement for later runs.
 pub fn Program.set(edit self, name: Str, value: F64) fails Error {
-  register = @register_of(name)
+  register = @measurement(name).register
   if not value.is_finite() { fail :not_finite(name) }
   @code.registers[register] = value
 }
@@ -34,23 +39,34 @@ pub fn Program.evaluate(self) -> Map<Text, F64> fails Error {
 // Runs the program while recording a tape, and then sweeps it to find how each chosen measurement
 // affects each output. The fewer that are chosen, the smaller the tape.
 pub fn Program.differentiate(self, chosen: [Str]) -> Report fails Error {
-  var sources = Map<Text, Register>()
-  for name in chosen { sources[name] = @register_of(name) }
+  var measurements = Map<Text, Measurement>()
+  for name in chosen { measurements[name] = @measurement(name) }
+  sources = measurements.map((_, measurement) => measurement.register)
 
-  var recorder = Recorder(@code, sources.values())
+  var recorder = Recorder(@code, sources)
   values = @read_outputs(machine.run(@code, edit recorder))
-  rows = recorder.tape.slopes(@code, @outputs.values(), sources.values())
+  rows = recorder.tape.slopes(@code, @outputs.values(), sources)
 
-  var slopes = Map<Text, Map<Text, F64>>()
+  names = measurements.keys()
+  steps = measurements.map((_, measurement) => measurement.step)
+  var sensitivities = Map<Text, List<Sensitivity>>()
   for row, output in @outputs.keys() {
-    edit found = slopes.get_or_insert(output, Map())
-    for column, name in sources.keys() { found[name] = rows[row][column] }
+    sensitivities[output] = List.filled_by(names.size, i => Sensitivity {
+      measurement: names[i],
+      slope: rows[row][i],
+      step: steps[i],
+    })
   }
 
-  Report(values, slopes, recorder.kinks.list(@code), recorder.tape)
+  Report(values, names, sensitivities, recorder.kinks.list(@code), recorder.tape)
 }
 
-fn Program.register_of(self, name: Str) -> Register fails Error {
+// Differentiates with every measurement chosen.
+pub fn Program.differentiate_all(self) -> Report fails Error {
+  @differentiate(@measurement_names())
+}
+
+fn Program.measurement(self, name: Str) -> Measurement fails Error {
   @measurements.get(name) else fail :unknown_name(name)
 }
 

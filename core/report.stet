@@ -2,11 +2,13 @@
 
 import ./errors { Error }
 import ./kinks { Kink }
+import ./ranking { Sensitivity }
 import ./tape { Tape }
 
 pub type Report {
   pub readonly values: Map<Text, F64>,  // Each output, just as `Program.evaluate` gives it.
-  slopes: Map<Text, Map<Text, F64>>,
+  columns: Map<Text, Int>,              // Where each chosen measurement is in an output's list.
+  by_output: Map<Text, List<Sensitivity>>,
   pub readonly kinks: List<Kink>,  // In the order that the run first met them.
   pub readonly tape_bytes: Size,
   pub readonly taped_operations: Int,
@@ -14,11 +16,21 @@ pub type Report {
 
 internal fn Report.new(
   take values: Map<Text, F64>,
-  take slopes: Map<Text, Map<Text, F64>>,
+  chosen: [Text],
+  take by_output: Map<Text, List<Sensitivity>>,
   take kinks: List<Kink>,
   tape: Tape,
 ) -> Report {
-  Report { values, slopes, kinks, tape_bytes: tape.size(), taped_operations: tape.operations }
+  var columns = Map<Text, Int>()
+  for column, name in chosen { columns[name] = column }
+  Report {
+    values,
+    columns,
+    by_output,
+    kinks,
+    tape_bytes: tape.size(),
+    taped_operations: tape.operations,
+  }
 }
 
 pub fn Report.value(self, output: Str) -> F64 fails Error {
@@ -27,6 +39,16 @@ pub fn Report.value(self, output: Str) -> F64 fails Error {
 
 // Returns how fast the output moves with a chosen measurement, per unit of that measurement.
 pub fn Report.slope(self, output: Str, measurement: Str) -> F64 fails Error {
-  slopes = @slopes.get(output) else fail :unknown_name(output)
-  slopes.get(measurement) else fail :not_chosen(measurement)
+  sensitivities = @sensitivities(output)
+  sensitivities[@columns.get(measurement) else fail :not_chosen(measurement)].slope
+}
+
+// Returns every chosen measurement, starting with the one whose step moves the output furthest in
+// either direction. Equal ones stay in the order that they were chosen.
+pub fn Report.ranked(self, output: Str) -> List<Sensitivity> fails Error {
+  ranking.by_influence(@sensitivities(output))
+}
+
+fn Report.sensitivities(self, output: Str) -> [Sensitivity] fails Error {
+  @by_output.get(output) else fail :unknown_name(output)
 }

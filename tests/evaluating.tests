@@ -63,6 +63,12 @@ test "finish reports the first mistake" {
   expect b.finish() fails :bad_measurement("x")
 }
 
+test "a step has to be finite and above 0" {
+  var b = Builder()
+  _ = b.measurement("x", 1.0, step: each(0.0, -1.0, F64.nan(), F64.infinity()))
+  expect b.finish() fails :bad_measurement("x")
+}
+
 test "a name can't be declared twice" {
   var inputs = Builder(), outputs = Builder()
   for _ in 0..2 {
