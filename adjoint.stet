@@ -4,6 +4,7 @@
 
 pub module
 
+import ./core/advice
 import ./core/builder
 import ./core/bytecode
 import ./core/errors
@@ -21,6 +22,8 @@ pub type Condition = builder.Condition
 pub type Program = program.Program
 pub type Report = report.Report
 pub type Sensitivity = ranking.Sensitivity
+pub type Goal = advice.Goal
+pub type Suggestion = advice.Suggestion
 pub type Kink = kinks.Kink
 pub type KinkCause = kinks.Cause
 pub type Place = bytecode.Place

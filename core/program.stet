@@ -1,5 +1,6 @@
 // A finished program, with the current values of its measurements.
 
+import ./advice { Goal, Suggestion }
 import ./bytecode { Bytecode, Register }
 import ./errors { Error }
 import ./machine
@@ -64,6 +65,13 @@ pub fn Program.differentiate(self, chosen: [Str]) -> Report fails Error {
 // Differentiates with every measurement chosen.
 pub fn Program.differentiate_all(self) -> Report fails Error {
   @differentiate(@measurement_names())
+}
+
+// Returns changes of one step, up or down, that meet the goal, with the largest gain first. It
+// tries the report's measurements in order of influence, and skips those whose slopes rule them
+// out. Each try is one plain run.
+pub fn Program.suggest(self, report: Report, goal: Goal) -> List<Suggestion> fails Error {
+  advice.suggest(self, report, goal)
 }
 
 fn Program.measurement(self, name: Str) -> Measurement fails Error {

@@ -1,0 +1,74 @@
+import adjoint { Builder, Goal, Program, Suggestion, Value }
+
+const goal = Goal { increase: "volume", hold: "balance", tolerance: 0.5 }
+
+// Each measurement starts at 0, and has the slopes that it's given for volume and balance.
+fn linear(terms: [(F64, F64)]) -> Program {
+  var b = Builder()
+  (volume, balance) = (b.variable(0.0), b.variable(0.0))
+  for i, (gain, drift) in terms {
+    x = b.measurement("{i}", 0.0, step: 2.0)
+    b.increase(volume, b.multiply(x, gain))
+    b.increase(balance, b.multiply(x, drift))
+  }
+
+  b.output("volume", b.get(volume))
+  b.output("balance", b.get(balance))
+  b.finish()
+}
+
+fn suggestions(program: Program, wanted: Goal = goal) -> List<Suggestion> {
+  program.suggest(program.differentiate_all(), wanted)
+}
+
+test "a suggestion adds volume, in either direction, and stays within the tolerance" {
+  program = linear([(1.0, 0.25), (9.0, -0.3), (0.0, 0.0), (-3.0, 0.125)])
+  expected: List<Suggestion> = [
+    Suggestion { measurement: "3", change: -2.0, gain: 6.0, drift: -0.25 },
+    Suggestion { measurement: "0", change: 2.0, gain: 2.0, drift: 0.5 },
+  ]
+
+  expect suggestions(program) == expected
+  for count in 0..=2 {
+    expect suggestions(program, Goal { ..goal, count }) == expected[..count]
+  }
+}
+
+test "where slopes are exact, no change that meets the goal is missed" (terms: List<(i8, i8)>) {
+  program = linear(terms.map(((gain, drift)) => (F64(gain), F64(drift) / 64.0)))
+  gains = terms
+    .filter(((gain, drift)) => gain != 0 and -16 <= drift <= 16)
+    .map(((gain, _)) => 2.0 * F64(gain).abs())
+  found = suggestions(program, Goal { ..goal, count: terms.size })
+  expect found.map(it => it.gain) == gains.sorted().reversed()
+}
+
+type Trap = kink | past_the_peak | curved_balance | cannot_run
+
+test "a change that only looks good from its slopes isn't suggested" {
+  var b = Builder()
+  x = b.measurement("x", 0.0)
+  (volume, balance): (Value, Value) = match each(Trap.all) {
+    :kink => (b.negate(b.abs(x)), b.number(0.0))
+    :past_the_peak => (b.sin(b.multiply(x, 4.0)), b.number(0.0))
+    :curved_balance => (x, b.multiply(x, x))
+    :cannot_run => (b.sqrt(b.add(b.negate(b.abs(x)), 0.5)), b.number(0.0))
+  }
+
+  b.output("volume", volume)
+  b.output("balance", balance)
+  expect suggestions(b.finish()).is_empty()
+}
+
+test "suggestions are ordered by their real gain" {
+  var b = Builder()
+  (steep, curved) = (b.measurement("steep", 0.0), b.measurement("curved", 0.0))
+  b.output("volume", b.add(b.multiply(steep, 1.5), b.exp(curved)))
+  b.output("balance", 0.0)
+  expect suggestions(b.finish()).map(it => it.measurement) == ["curved", "steep"]
+}
+
+test "a goal has to name real outputs" {
+  wanted = each(Goal { ..goal, increase: "weight" }, Goal { ..goal, hold: "weight" })
+  expect suggestions(linear([]), wanted) fails :unknown_name("weight")
+}
