@@ -1,0 +1,49 @@
+test "the board has 200 measurements, and a believable volume and balance point" {
+  board = build()
+  expect board.measurement_names().size == 200
+  report = board.differentiate([])
+  expect 30.0 < report.value("volume") < 40.0 and 750.0 < report.value("balance") < 915.0
+}
+
+test "a plank with elliptical rails has the volume that geometry says" {
+  var board = build(50, 2000)
+  for (curve, value) in [
+    (Curve.width, 500.0),
+    (:thickness, 60.0),
+    (:rocker, 0.0),
+    (:dome, 0.0),
+    (:concave, 0.0),
+    (:rail, 2.0),
+  ] {
+    for station in 0..stations { board.set(curve.measurement(station), value) }
+  }
+
+  for name in ["notch depth", "glass", "fin box ml"] { board.set(name, 0.0) }
+  report = board.differentiate([])
+  expect (report.value("volume") - pi * 0.25 * 0.03 * 1830.0).abs() < 1e-3
+  expect (report.value("balance") - 915.0).abs() < 1e-9
+}
+
+test "one sweep gives what nudging each of the 200 measurements does" {
+  var board = build(40, 4)
+  board.set("tilt", 0.5)  // At 0 it's on a kink.
+  report = board.differentiate_all()
+  expect report.kinks.is_empty() and report.values == board.evaluate()
+
+  nudge = 1e-4
+  for name in board.measurement_names() {
+    var above = copy board, below = copy board
+    above.set(name, board.get(name) + nudge)
+    below.set(name, board.get(name) - nudge)
+    lows = below.evaluate()
+    for output, high in above.evaluate() {
+      low = try lows.get(output)
+      expect (report.slope(output, name) - (high - low) / (2.0 * nudge)).abs() < 1e-7
+    }
+  }
+}
+
+test "paint adds no volume, and nothing to the tape" {
+  expect build().differentiate_all().slope("volume", "logo position").bits() == 0
+  expect build().differentiate(["logo position"]).tape_bytes == 0
+}
