@@ -20,7 +20,7 @@ pub fn Recorder.new(code: Bytecode, chosen: [Register]) -> Recorder {
 }
 
 pub Recorder is Watcher {
-  fn computed(edit self, at: u32, instruction: Instruction, x: F64, y: F64, z: F64) {
+  inline fn computed(edit self, at: u32, instruction: Instruction, x: F64, y: F64, z: F64) {
     op = instruction.op
     if is_tie(op, x, y, z) and @reads_live(instruction) { @kinks.note(at, :tie, x) }
 
@@ -29,21 +29,22 @@ pub Recorder is Watcher {
     uses_right = takes_right and @is_live[instruction.right]
     @is_live[instruction.out] = uses_left or uses_right
 
-    left: F64? = if uses_left { left_slope(op, x, y, z) } else { none }
-    right: F64? = if uses_right { right_slope(op, x, y, z) } else { none }
-    if is_steep(left) or is_steep(right) { @kinks.note(at, :no_finite_slope, x) }
-    @tape.push(at, op, left, right)
+    if not (uses_left or uses_right) { return }
+
+    left = if uses_left { left_slope(op, x, y, z) } else { 0.0 }
+    right = if uses_right { right_slope(op, x, y, z) } else { 0.0 }
+    if not (left.is_finite() and right.is_finite()) { @kinks.note(at, :no_finite_slope, x) }
+    @tape.push(at, op, if uses_left { left } else { none }, if uses_right { right } else { none })
   }
 
-  fn compared(edit self, at: u32, instruction: Instruction, x: F64, y: F64) {
+  inline fn compared(edit self, at: u32, instruction: Instruction, x: F64, y: F64) {
     if x == y and @reads_live(instruction) { @kinks.note(at, :tie, x) }
   }
 
-  fn indexed(edit self, at: u32, instruction: Instruction, element: Register, index: F64) {
+  inline fn indexed(edit self, at: u32, move: Instruction, element: Register, index: F64) {
     // The index is exactly a whole number, and wouldn't be after the smallest change.
-    if @is_live[instruction.right] { @kinks.note(at, :tie, index) }
+    if @is_live[move.right] { @kinks.note(at, :tie, index) }
 
-    move = instruction.as_move(element)
     is_live = @is_live[move.left]
     @is_live[move.out] = is_live
     if is_live { @tape.push_element(at, element) }
@@ -63,8 +64,6 @@ inline fn is_tie(op: Op, x: F64, y: F64, z: F64) -> Bool {
     else => false
   }
 }
-
-inline fn is_steep(slope: F64?) -> Bool { slope is some(it) and not it.is_finite() }
 
 // Whether z follows its left operand, and whether it follows its right one. A tie goes to the left.
 inline fn operands_taken(op: Op, x: F64, z: F64) -> (Bool, Bool) {
