@@ -19,6 +19,22 @@ pub data Goal {
 pub data Suggestion { measurement: Text, change: F64, gain: F64, drift: F64 }
 
 internal fn suggest(program: Program, report: Report, goal: Goal) -> List<Suggestion> fails Error {
+  claim if succeeds {
+    every suggestion in result {
+      suggestion.gain > 0.0 and suggestion.drift.abs() <= goal.tolerance
+    }
+  }
+
+  claim if succeeds { result.size <= goal.count }
+  claim if succeeds {
+    every suggestion in result {
+      outcome(program, goal) returns start
+        and outcome_of_change(program, goal, suggestion.measurement, suggestion.change) returns end
+        and identical(suggestion.gain, end.increased - start.increased)
+        and identical(suggestion.drift, end.held - start.held)
+    }
+  }
+
   before = outcome(program, goal)
   var found = List<Suggestion>()
   for candidate in report.ranked(goal.increase) {

@@ -29,7 +29,16 @@ pub type KinkLog { sightings: Map<(u32, Cause), Sighting> }
 
 pub fn KinkLog.new() -> KinkLog { KinkLog { sightings: Map() } }
 
+pub spec fn KinkLog.count(self, at: u32, cause: Cause) -> Int {
+  if @sightings.get((at, cause)) is some(seen) { seen.count } else { 0 }
+}
+
 pub fn KinkLog.note(edit self, at: u32, cause: Cause, value: F64) {
+  claim @count(at, cause) == (old self).count(at, cause) + 1
+  claim every other: Cause {
+    other == cause or @count(at, other) == (old self).count(at, other)
+  }
+
   hint.no_inline()
   @sightings.get_or_insert((at, cause), Sighting { value, count: 0 }).count += 1
 }

@@ -21,6 +21,18 @@ pub fn Recorder.new(code: Bytecode, chosen: [Register]) -> Recorder {
 
 pub Recorder is Watcher {
   inline fn computed(edit self, at: u32, instruction: Instruction, x: F64, y: F64, z: F64) {
+    spec depends =
+      (old self).holds_live(instruction.left) or (old self).holds_live(instruction.right)
+
+    claim if not depends {
+      identical(@tape, old @tape) and not @is_live[instruction.out]
+    }
+
+    claim @tape.size() <= (old @tape).size() + 21
+    claim if depends and instruction.op is :min | :max and x == y { @noted_tie(old self, at) }
+    claim if depends and instruction.op is :abs and x == 0.0 { @noted_tie(old self, at) }
+    claim if depends and instruction.op is :floor and x == z { @noted_tie(old self, at) }
+
     op = instruction.op
     if is_tie(op, x, y, z) and @reads_live(instruction) { @kinks.note(at, :tie, x) }
 
@@ -38,10 +50,22 @@ pub Recorder is Watcher {
   }
 
   inline fn compared(edit self, at: u32, instruction: Instruction, x: F64, y: F64) {
+    spec depends =
+      (old self).holds_live(instruction.left) or (old self).holds_live(instruction.right)
+
+    claim @noted_tie(old self, at) == (depends and x == y)
+    claim identical(@tape, old @tape)
+
     if x == y and @reads_live(instruction) { @kinks.note(at, :tie, x) }
   }
 
   inline fn indexed(edit self, at: u32, move: Instruction, element: Register, index: F64) {
+    claim if not (old self).holds_live(move.left) {
+      identical(@tape, old @tape) and not @holds_live(move.out)
+    }
+
+    claim @tape.size() <= (old @tape).size() + 21
+
     // The index is exactly a whole number, and wouldn't be after the smallest change.
     if @is_live[move.right] { @kinks.note(at, :tie, index) }
 
@@ -49,6 +73,12 @@ pub Recorder is Watcher {
     @is_live[move.out] = is_live
     if is_live { @tape.push_element(at, element) }
   }
+}
+
+spec fn Recorder.holds_live(self, register: Register) -> Bool { @is_live.get(register) == true }
+
+spec fn Recorder.noted_tie(self, before: Recorder, at: u32) -> Bool {
+  @kinks.count(at, :tie) == before.kinks.count(at, :tie) + 1
 }
 
 inline fn Recorder.reads_live(self, instruction: Instruction) -> Bool {

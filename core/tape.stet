@@ -18,6 +18,7 @@ const left_is_live: u8 = 1
 const right_is_live: u8 = 2
 const gap_shift = 2
 const max_gap = 63
+const max_entry_size = 8 + 8 + 4 + 1
 
 // One sweep serves this many outputs, side by side in a vector.
 const lanes = 4
@@ -36,6 +37,9 @@ pub fn Tape.size(self) -> Size { @bytes.size }
 
 // Records a run of the instruction at `at`. A slope is none if its operand isn't live.
 pub inline fn Tape.push(edit self, at: u32, op: Op, left: F64?, right: F64?) {
+  claim if left is none and right is none { identical(self, old self) }
+  claim @size() <= (old self).size() + max_entry_size
+
   if left is none and right is none { return }
   var live_bits: u8 = 0
   if left is some(slope) {
@@ -53,6 +57,8 @@ pub inline fn Tape.push(edit self, at: u32, op: Op, left: F64?, right: F64?) {
 
 // Records a `load` or a `store` of a live number.
 pub inline fn Tape.push_element(edit self, at: u32, element: Register) {
+  claim @size() <= (old self).size() + max_entry_size
+
   @bytes.put_le32(element)
   @end_entry(at, left_is_live)
 }
