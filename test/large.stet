@@ -1,0 +1,54 @@
+// Runs far larger programs than the tests do, to catch a cost that grows faster than the work.
+
+import adjoint { Builder, Program }
+import ../demo/board
+
+data Wrong { what: Text }
+
+fn check(what: Str, holds: Bool) {
+  if not holds { fail Wrong { what } }
+}
+
+// Ten million operations, which should take few bytes each, and agree with what a nudge does.
+fn check_long_run() {
+  fine = board.build(slices: 4000, strips: 240)
+  report = fine.differentiate_all()
+  check("the run is long", report.taped_operations > 10_000_000)
+  check("the tape is small", report.tape_bytes < 8 * report.taped_operations)
+  check("recording changes no value", report.values == fine.evaluate())
+  for name in ["length", "notch depth", "width 0", "thickness 14", "rail 20"] {
+    nudged = (volume_with(fine, name, 1e-3) - volume_with(fine, name, -1e-3)) / 2e-3
+    check(name, (report.slope("volume", name) / nudged - 1.0).abs() < 1e-6)
+  }
+}
+
+fn volume_with(program: Program, name: Str, change: F64) -> F64 {
+  var changed = copy program
+  changed.set(name, program.get(name) + change)
+  changed.evaluate().get("volume") else panic("the board has a volume")
+}
+
+// Half a million measurements, in more than a million registers and instructions.
+fn check_wide_program() {
+  count = 500_000
+  var b = Builder()
+  items = b.array(List.filled_by(count, i => b.measurement("{i}", F64(i))))
+  total = b.variable(0.0)
+  for i in 0..count {
+    item = b.load(items, F64(i))
+    b.increase(total, b.multiply(item, item))
+  }
+
+  b.output("squares", b.get(total))
+  ranked = b.finish().differentiate_all().ranked("squares")
+  check("every measurement is ranked", ranked.size == count)
+  for rank, it in ranked {
+    i = count - 1 - rank
+    check("rank {rank}", it.measurement == "{i}" and it.slope == F64(2 * i))
+  }
+}
+
+fn main() {
+  check_long_run()
+  check_wide_program()
+}
