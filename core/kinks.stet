@@ -1,6 +1,5 @@
 // The places where a run's slopes may hold in only one direction, or not at all.
 
-import hint
 import ./bytecode { Bytecode, Place }
 
 pub type Cause =
@@ -39,7 +38,6 @@ pub fn KinkLog.note(edit self, at: u32, cause: Cause, value: F64) {
     other == cause or @count(at, other) == (old self).count(at, other)
   }
 
-  hint.no_inline()
   @sightings.get_or_insert((at, cause), Sighting { value, count: 0 }).count += 1
 }
 
