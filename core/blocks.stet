@@ -85,7 +85,7 @@ pub fn Builder.repeat(edit self, count: any Operand, body: fn(edit Builder, Valu
     index = b.unary(:move, 0.0)
     skip = b.jump_unless(b.less(index, limit))
     top = b.here()
-    body(edit b, index)
+    b.in_block((edit pass) => body(edit pass, index))  // This ends the body's labels.
     b.emit(Instruction { op: :next_pass, out: top, left: index.register, right: limit.register })
     b.land(skip)
   })

@@ -66,6 +66,13 @@ test "ties in a loop are counted in one kink, and the two zeros tie" {
   expect "{kinks[0]}" == "rail (instruction 2): a tie at 0, 1,000 times"
 }
 
+test "a tie in a loop's count has the loop's label, and not one from its body" {
+  var b = Builder()
+  b.label("loop")
+  b.repeat(b.measurement("count", 2.0), (edit pass, _) => pass.label("body"))
+  expect b.finish().differentiate_all().kinks.map(kink => kink.place.label) == ["loop"]
+}
+
 test "a corner that's hidden in a square root is flagged too" {
   var b = Builder()
   x = b.measurement("x", 0.0)
