@@ -13,3 +13,15 @@
 5. If a chosen measurement could tip a comparison that landed exactly on a tie, I'm told.
 6. The ranking has every chosen measurement once, with the most influential first.
 7. A change that's suggested to me adds volume, and moves the balance point no more than I allowed.
+
+## Other rules
+- At a tie, the slope is that of the path that the run took. `min` and `max` follow their first operand, `abs` slopes upward, and `floor` is flat.
+- A kink is also flagged when `floor` is given a whole number, when a loop's index reaches its count exactly, when an array's index moves with a chosen measurement, and when an operation has no finite slope, as the square root of 0 does. Each has to involve a chosen measurement.
+- Each instruction gets one kink for each cause, with a count. A kink is flagged even if no output uses that work, and it doesn't say which measurements it affects.
+- The result of `floor` depends on no measurement, and the result of `min` or `max` depends only on the operand that it followed. So later work on those may stay off the tape, and its ties go unflagged.
+- In the sweep, zero times an infinite or NaN slope is zero.
+- Numbers follow IEEE 754 along the way, so an infinity or a NaN is only a failure where README.md says. A slope may be infinite or NaN, and a NaN is ranked first.
+- Measurements of equal influence are ranked in the order that they were chosen. One that's chosen twice counts once. Asking for the slope of one that wasn't chosen is a failure.
+- A suggestion changes one measurement by one whole step. Gains and drifts are for that change alone, and the default is ten suggestions. A change is passed over if its slopes say that it misses the goal, or if the program fails with it.
+- Nothing limits a run's time or its tape. A program that loops forever does so here too.
+- A value, variable, array or function from another builder is a caller's mistake that `finish` can't always see.

@@ -1,3 +1,98 @@
 # adjoint
 
-A numeric bytecode machine that records a compact tape as it runs, and then sweeps it backward to find how every measurement affects every result. SPEC.md describes it.
+A numeric bytecode machine that finds how every measurement affects every result. You build a program by calls, with curves, loops, branches and functions. The machine records a compact tape as it runs, and one sweep backward gives all the sensitivities, ranked by influence. For the demo's surfboard, the slopes of volume and balance against all 200 measurements cost about three plain runs.
+
+Add it to your project with `stet add PATH/TO/THIS/FOLDER shapers/adjoint`, and then:
+
+```stet
+import shapers/adjoint { Builder, Goal }
+
+fn main() {
+  // A plank in three sections, in mm. A step is a change that you'd consider making.
+  var b = Builder()
+  length = b.measurement("section length", 600.0, step: 10.0)
+  widths = b.array(["tail", "middle", "nose"].map(name => b.measurement(name, 500.0, step: 5.0)))
+  b.label("the blank's thickness")
+  thickness = b.min(b.measurement("thickness", 60.0), 60.0)
+
+  (volume, moment) = (b.variable(0.0), b.variable(0.0))
+  b.repeat(3.0, (edit pass, i) => {
+    piece = pass.multiply(pass.load(widths, i), pass.multiply(length, thickness))
+    pass.increase(volume, piece)
+    pass.increase(moment, pass.multiply(piece, pass.multiply(pass.add(i, 0.5), length)))
+  })
+
+  b.output("litres", b.divide(b.get(volume), 1e6))
+  b.output("balance", b.divide(b.get(moment), b.get(volume)))
+  plank = b.finish()
+
+  report = plank.differentiate_all()
+  for it in report.ranked("litres") { Console.print("{it.measurement}: {it.effect().to_fixed(2)}") }
+  for kink in report.kinks { Console.print("Careful: {kink}") }
+
+  goal = Goal { increase: "litres", hold: "balance", tolerance: 0.5 }
+  for it in plank.suggest(report, goal) { Console.print("Add {it.change} to {it.measurement}") }
+}
+```
+```text
+section length: 0.90
+thickness: 0.90
+tail: 0.18
+middle: 0.18
+nose: 0.18
+Careful: the blank's thickness (instruction 3): a tie at 60, 1 time
+Add 5 to middle
+```
+More thickness looks good from its slope, but the blank has none to give. So the tie is flagged, and that change isn't suggested.
+
+demo/ is a whole surfboard, with 200 measurements. Build it with `stet build demo/main.stet -o tmp/demo`, and run `tmp/demo`.
+
+## The calls
+An operand is a `Value` or a plain F64. A block is built by a closure, and what it makes can't be used after it, so pass results out through a variable.
+
+| To build | Call on a `Builder` |
+|-|-|
+| Inputs and results | `measurement(name, value, step)`, `output(name, value)`, `number(constant)` |
+| Arithmetic | `add`, `subtract`, `multiply`, `divide`, `power`, `negate`, `sqrt`, `exp`, `ln`, `sin`, `cos`, `atan`, `min`, `max`, `abs`, `floor` |
+| Variables | `variable(start)`, `get`, `set`, `increase` |
+| Arrays | `array(items)`, `load`, `store` |
+| Branches | `when`, `either` and `choose`, on a condition from `less`, `at_most` or `equal` |
+| Loops | `repeat(count, body)`, `repeat_while(test, body)` |
+| Functions, which can't recurse | `function(parameter_count, body)`, `call` |
+| Names for kinks and failures | `label(text)` |
+| The `Program` | `finish()`, which fails with the first mistake in any of the calls |
+
+| To use it | Call |
+|-|-|
+| Read or change a measurement | `program.get(name)`, `program.set(name, value)`, `program.measurement_names()` |
+| Run with no tape | `program.evaluate()` |
+| Record and sweep | `program.differentiate(names)` or `program.differentiate_all()`, which give a `Report` |
+| Read the report | `value(output)`, `slope(output, measurement)`, `ranked(output)`, `kinks`, `tape_bytes`, `taped_operations` |
+| Raise one output and hold another | `program.suggest(report, goal)` |
+
+A run fails if an output isn't finite, a branch or a loop compares a NaN, or an index isn't a whole number within its array.
+
+## Size and speed
+The tape holds only what the bytecode can't tell the sweep. An addition or a multiplication by a constant usually takes one byte, and each slope that has to be kept takes eight more. The sweep needs 32 bytes for each register, however long the run was, and serves four outputs at once, so a program with more takes another sweep for each four. core/tape.stet has the format.
+
+| The surfboard, cut into | Taped operations | Tape | Plain run | Record and sweep |
+|-|-:|-:|-:|-:|
+| 200 slices of 24 strips | 72 thousand | 421 KB | 0.4 ms | 1.3 ms |
+| 40,000 slices of 2,400 strips | 971 million | 6.1 GB | 5 s | 17 s |
+
+bench/main.stet times the first of those on your machine.
+
+## What's proved, and what's only tested
+Proved, for calls that return:
+- An operation whose operands are marked as depending on no chosen measurement adds nothing to the tape, and its result is marked the same way. No operation adds more than 21 bytes.
+- When the recorder is shown a comparison, a `min`, a `max`, an `abs` or a `floor` that's exactly on a tie, with an operand that's marked as depending on a chosen measurement, it counts a tie there.
+- Sorting for a ranking loses and repeats nothing, and never puts a smaller effect before a larger one.
+- A suggestion's gain is above zero and its drift is within the tolerance. That holds because it's checked on every call, by running the program with the change. That any are found, and that the run makes the right change, is only tested.
+
+Only tested:
+- Recording never changes a value. Both kinds of run are the same loop, and the recorder is only handed copies of numbers.
+- The slopes are right, and an unused measurement's is exactly zero.
+- The right numbers are marked, the recorder is shown every operation, and what it finds reaches the report.
+- The builder emits the right bytecode, and refuses mistakes.
+
+The tests compare 4,000 random programs with a plain model that has no bytecode or tape, on every bit of their values, and on their slopes, their ties and how much is taped. They also compare the surfboard's 400 slopes with what nudging each measurement does. Register numbers and reads of the tape are checked at run time.

@@ -1,6 +1,7 @@
 // A numeric bytecode machine that finds how every measurement affects every result.
 //
 // Build a Program with a Builder, and then evaluate it, or differentiate it to get a Report.
+// README.md has an example.
 
 pub module
 
