@@ -1,5 +1,6 @@
 // The interpreter. Plain runs and recorded runs are the same loop, with a different Watcher.
 
+import ./arithmetic { compute, holds }
 import ./bytecode { Bytecode, Instruction, Op, Register }
 import ./errors { Error }
 
@@ -126,36 +127,4 @@ inline fn access<W: Watcher>(
   registers[move.out] = registers[move.left]
   watcher.indexed(at, move, element, index)
   at + 1
-}
-
-inline fn holds(op: Op, x: F64, y: F64) -> Bool {
-  match op {
-    :unless_less => x < y
-    :unless_at_most => x <= y
-    :unless_equal => x == y
-    else => panic("only these compare")
-  }
-}
-
-inline fn compute(op: Op, x: F64, y: F64) -> F64 {
-  match op {
-    :move => x
-    :add => x + y
-    :subtract => x - y
-    :multiply | :scale => x * y
-    :divide | :shrink => x / y
-    :negate => -x
-    :power => x.pow(y)
-    :sqrt => x.sqrt()
-    :exp => x.exp()
-    :ln => x.ln()
-    :sin => x.sin_full_range()
-    :cos => x.cos_full_range()
-    :atan => x.atan()
-    :min => min(x, y)
-    :max => max(x, y)
-    :abs => x.abs()
-    :floor => x.floor()
-    else => panic("only arithmetic is computed")
-  }
 }
