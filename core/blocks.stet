@@ -7,7 +7,12 @@ part of builder
 pub type Variable { register: Register }
 
 pub fn Builder.variable(edit self, start: any Operand) -> Variable {
-  Variable { register: @unary(:move, start).register }
+  @as_variable(@unary(:move, start).register)
+}
+
+fn Builder.as_variable(edit self, register: Register) -> Variable {
+  @variables.add(register)
+  Variable { register }
 }
 
 // Returns what the variable holds at this point. Later changes don't affect the result.
@@ -69,7 +74,7 @@ pub fn Builder.choose(
   then: fn(edit Builder) -> Value,
   otherwise: fn(edit Builder) -> Value,
 ) -> Value {
-  answer = Variable { register: @new_register() }
+  answer = @as_variable(@new_register())
   @either(
     condition,
     (edit b) => b.set(answer, then(edit b)),
@@ -88,6 +93,7 @@ pub fn Builder.repeat(edit self, count: any Operand, body: fn(edit Builder, Valu
     b.in_block((edit pass) => body(edit pass, index))  // This ends the body's labels.
     b.emit(Instruction { op: :next_pass, out: top, left: index.register, right: limit.register })
     b.land(skip)
+    b.add_kernel(skip)
   })
 }
 

@@ -1,10 +1,12 @@
 // Builds a program, one call at a time.
 
-part arrays, blocks, functions
+part arrays, blocks, functions, translation
 
 import ./bytecode { Instruction, Label, Op, Register, Span }
 import ./errors { BuildError }
+import ./kernel { Kernel, Slot, Step, Table }
 import ./program { Measurement, Program }
+import ./slots
 
 // Stands for a number that the program will compute. It never changes, and can be used only with
 // the builder that made it, and only until the end of the block that made it.
@@ -30,6 +32,8 @@ pub type Builder {
   block: Size = 0,               // Blocks are numbered as they open, and 0 is the whole program.
   is_open: List<Bool> = [true],  // By block.
   block_of: List<Size> = [],     // By register.
+  variables: Set<Register> = Set(),
+  translated: Int = 0,  // How many instructions have been looked at to make kernels.
 }
 
 pub fn Builder.new() -> Builder { Builder {} }
@@ -120,9 +124,11 @@ fn Builder.binary(edit self, op: Op, x: any Operand, y: any Operand) -> Value {
   Value { register: out }
 }
 
-fn Builder.is_constant(self, value: Value) -> Bool {
-  @program.code.registers.get(value.register) is some(number)
-    and @constants.get(number.bits()) == value.register
+fn Builder.is_constant(self, value: Value) -> Bool { @constant_in(value.register) is not none }
+
+fn Builder.constant_in(self, register: Register) -> F64? {
+  number = try @program.code.registers.get(register)
+  if @constants.get(number.bits()) == register { number } else { none }
 }
 
 fn Builder.emit(edit self, instruction: Instruction) {

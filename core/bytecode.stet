@@ -1,5 +1,7 @@
 // The instruction set of a register machine whose registers all hold floats.
 
+import ./kernel { Kernel }
+
 pub type Register = u32
 
 // Where the sweep finds an operation's slope against one of its operands. Only a slope that's
@@ -63,7 +65,8 @@ pub data Bytecode {
   // instruction has to load them, and none writes to them.
   registers: List<F64> = [],
   arrays: List<Span> = [],
-  labels: List<Label> = [],  // In order of their starts.
+  labels: List<Label> = [],           // In order of their starts.
+  kernels: Map<u32, Kernel> = Map(),  // By the position of the loop's first test.
 }
 
 // The registers that hold an array's elements.

@@ -1,0 +1,72 @@
+// A kernel is the body of a counted loop, in a form that can run many passes side by side.
+//
+// That's possible when no pass can see what another did. So the body may read whatever is around
+// the loop, but all that it may change there is a total, which it increases and never reads.
+
+import ./bytecode { Op, Register, Span }
+
+// Where a kernel keeps a number for each pass. The inputs come first, then the totals, then the
+// loop's index, and then the slots that the steps share.
+pub type Slot = u16
+
+// A step applies only to the active passes, which are those that its branches and loops let in.
+pub type Kind =
+  | compute     // Makes a new value, in a slot that's neither operand's.
+  | update      // Changes one of the pass's own variables.
+  | contribute  // Adds `right` to a total.
+  | load        // Reads the table `target`, at the index in `right`.
+  | narrow      // Sets aside the passes in which the comparison fails.
+  | otherwise   // Swaps the active passes for those that the latest `narrow` set aside.
+  | next_pass   // Ends an inner loop's pass, and goes to `target` with those that have another.
+  | rejoin      // Brings back the passes that were active before the latest `narrow`.
+
+// `at` is the position of the instruction that the step stands for. If `narrow` or `otherwise`
+// leaves no pass active, it goes to the step `target`.
+pub data Step {
+  kind: Kind,
+  op: Op = :jump,
+  out: Slot = 0,
+  left: Slot = 0,
+  right: Slot = 0,
+  target: u16 = 0,
+  at: u32 = 0,
+}
+
+pub fn Step.has_operands(self) -> Bool { @kind is not (:otherwise | :rejoin) }
+pub fn Step.has_result(self) -> Bool { @kind is :compute | :update | :contribute | :load }
+
+// An array that the kernel reads. `offset` is where it starts among the kernel's sources.
+pub data Table { span: Span, offset: Size }
+
+pub data Kernel {
+  steps: List<Step>,
+  inputs: List<Register>,
+  totals: List<Register>,
+  tables: List<Table>,
+  slot_count: Size,
+  source_count: Size,  // The sources are the inputs, and then the elements of each table.
+  cost: Int,           // An estimate of how many steps a pass takes.
+  end: u32,            // The position of the loop's `next_pass`.
+}
+
+pub fn Kernel.index_slot(self) -> Int { @inputs.size + @totals.size }
+
+// With fewer passes than this, most of each vector would be wasted.
+pub const min_passes = 16
+
+// Whether running this many passes side by side saves more than it costs to set up.
+pub fn Kernel.pays_for(self, passes: F64) -> Bool {
+  min_passes <= passes <= F64(1 << 53) and passes * F64(@cost) >= F64(256 + @source_count)
+}
+
+// Picks the kernel's sources out of a list that has an item for each register.
+pub fn Kernel.sources<T: Plain>(self, registers: [T]) -> List<T> {
+  var sources = List<T>()
+  sources.reserve(@source_count)
+  for register in @inputs { sources.push(registers[register]) }
+  for table in @tables {
+    sources.extend(registers[table.span.start..][..table.span.size])
+  }
+
+  sources
+}
