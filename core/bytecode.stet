@@ -36,6 +36,7 @@ pub table Op     | left: SlopeSource | right: SlopeSource {
   unless_less    | :zero             | :zero
   unless_at_most | :zero             | :zero
   unless_equal   | :zero             | :zero
+  first_pass     | :zero             | :zero
   next_pass      | :zero             | :zero
   call           | :zero             | :zero
   resume         | :zero             | :zero
@@ -44,6 +45,7 @@ pub table Op     | left: SlopeSource | right: SlopeSource {
 
 // Arithmetic sets `out` to `left op right`. With one operand, `right` is the same as `left`.
 // A jump goes to the instruction at `out`, unless it has a comparison and that holds.
+// `first_pass` takes the place of `unless_less` at the top of a loop that has a kernel.
 // `next_pass` adds 1 to `left`, and jumps if that's still less than `right`.
 // `call` jumps, and `resume` goes back to just after the latest `call`.
 // `load` and `store` are moves that have an array's number in place of `left` and `out`

@@ -54,9 +54,11 @@ pub fn Kernel.index_slot(self) -> Int { @inputs.size + @totals.size }
 // With fewer passes than this, most of each vector would be wasted.
 pub const min_passes = 16
 
-// Whether running this many passes side by side saves more than it costs to set up.
-pub fn Kernel.pays_for(self, passes: F64) -> Bool {
-  min_passes <= passes <= F64(1 << 53) and passes * F64(@cost) >= F64(256 + @source_count)
+// Returns how many passes a loop with this count makes, if running them side by side saves more
+// than it costs to set up.
+pub fn Kernel.pass_count(self, count: F64) -> Int? {
+  if count * F64(@cost) < F64(256 + @source_count) { return none }
+  count.ceil().to_int(min_passes, 1 << 52)
 }
 
 // Picks the kernel's sources out of a list that has an item for each register.

@@ -3,6 +3,8 @@
 import ./arithmetic { compute, holds }
 import ./bytecode { Bytecode, Instruction, Op, Register }
 import ./errors { Error }
+import ./kernel
+import ./loops
 
 // Is told what a run does. It's given copies of numbers and returns nothing, so it has no way to
 // change what's computed.
@@ -25,16 +27,51 @@ pub Nobody is Watcher {
   fn indexed(edit self, _at: u32, _move: Instruction, _element: Register, _index: F64) {}
 }
 
-// Runs the code, and returns the registers as it left them.
-pub fn run<W: Watcher>(code: Bytecode, edit watcher: W) -> List<F64> fails Error {
-  var registers = copy code.registers
-  execute(code, edit registers, edit watcher)
-  registers
+// A run that's under way.
+pub type Run { pub registers: List<F64>, at: u32 = 0, callers: List<u32> = [] }
+
+pub fn Run.new(code: Bytecode) -> Run { Run { registers: code.registers } }
+
+// A loop that a run has just entered, and that's worth running in batches.
+pub data Loop { start: u32, pass_count: Int }
+
+// Runs to the end of the program, or until it enters a loop that's worth running in batches. The
+// caller may then do that and call `skip`, or just carry on.
+pub fn Run.advance<W: Watcher>(edit self, code: Bytecode, edit watcher: W) -> Loop? fails Error {
+  found = try execute(code, @at, edit @registers, edit @callers, edit watcher)
+  @at = found.start + 1
+  found
 }
 
-simd fn execute<W: Watcher>(code: Bytecode, edit registers: [F64], edit watcher: W) fails Error {
+// Moves to the end of the loop's last pass, with the totals that its passes came to.
+pub fn Run.skip(edit self, code: Bytecode, entered: Loop, totals: [F64]) {
+  skipped = code.kernels[entered.start]
+  for i, register in skipped.totals { @registers[register] = totals[i] }
+  @registers[code.instructions[skipped.end].left] = F64(entered.pass_count - 1)
+  @at = skipped.end
+}
+
+// Finishes the run with no watcher.
+pub fn Run.finish(edit self, code: Bytecode) fails Error {
+  var nobody = Nobody {}
+  while @advance(code, edit nobody) is some(entered) {
+    totals = loops.run(code.kernels[entered.start], @registers, entered.pass_count) catch _ {
+      continue
+    }
+
+    @skip(code, entered, totals)
+  }
+}
+
+simd fn execute<W: Watcher>(
+  code: Bytecode,
+  start: u32,
+  edit registers: [F64],
+  edit callers: List<u32>,
+  edit watcher: W,
+) -> Loop? fails Error {
   instructions = code.instructions[..]
-  var at: u32 = 0, callers = List<u32>()
+  var at = start
   loop {
     instruction = instructions[at]
 
@@ -65,6 +102,15 @@ simd fn execute<W: Watcher>(code: Bytecode, edit registers: [F64], edit watcher:
       :unless_equal => branch(:unless_equal, at, instruction, code, registers, edit watcher)
       :load => access(:load, at, instruction, code, edit registers, edit watcher)
       :store => access(:store, at, instruction, code, edit registers, edit watcher)
+      :first_pass => {
+        next = branch(:unless_less, at, instruction, code, registers, edit watcher)
+        count = registers[instruction.right]
+        if count >= kernel.min_passes and code.kernels[at].pass_count(count) is some(pass_count) {
+          return Loop { start: at, pass_count }
+        }
+
+        next
+      }
       :next_pass => {
         (index, count) = (registers[instruction.left] + 1.0, registers[instruction.right])
         registers[instruction.left] = index
@@ -77,7 +123,7 @@ simd fn execute<W: Watcher>(code: Bytecode, edit registers: [F64], edit watcher:
         instruction.out
       }
       :resume => callers.pop() else panic("only a call leads into a function")
-      :halt => return
+      :halt => return none
     }
   }
 }

@@ -3,7 +3,7 @@
 import ./advice { Goal, Suggestion }
 import ./bytecode { Bytecode, Register }
 import ./errors { Error }
-import ./machine
+import ./machine { Run }
 import ./ranking { Sensitivity }
 import ./recorder { Recorder }
 import ./report { Report }
@@ -33,8 +33,9 @@ pub fn Program.set(edit self, name: Str, value: F64) fails Error {
 
 // Runs the program, and returns each output by its name.
 pub fn Program.evaluate(self) -> Map<Text, F64> fails Error {
-  var nobody = machine.Nobody {}
-  @read_outputs(machine.run(@code, edit nobody))
+  var run = Run(@code)
+  run.finish(@code)
+  @read_outputs(run.registers)
 }
 
 // Runs the program while recording a tape, and then sweeps it to find how each chosen measurement
@@ -44,8 +45,9 @@ pub fn Program.differentiate(self, chosen: [Str]) -> Report fails Error {
   for name in chosen { measurements[name] = @measurement(name) }
   sources = measurements.map((_, measurement) => measurement.register)
 
-  var recorder = Recorder(@code, sources)
-  values = @read_outputs(machine.run(@code, edit recorder))
+  var recorder = Recorder(@code, sources), run = Run(@code)
+  while run.advance(@code, edit recorder) is not none {}
+  values = @read_outputs(run.registers)
   rows = recorder.tape.slopes(@code, @outputs.values(), sources)
 
   names = measurements.keys()

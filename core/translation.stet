@@ -54,10 +54,10 @@ fn Builder.add_kernel(edit self, start: u32) {
   spent = allowance - translator.allowance
   @translated += spent
 
-  if found is some(kernel)
-      and (if count is some(passes) { kernel.pays_for(passes) } else { true }) {
-    @program.code.kernels[start] = kernel
-  }
+  made = found else return
+  if count is some(passes) and made.pass_count(passes) is none { return }
+  @program.code.kernels[start] = made
+  @program.code.instructions[start].op = :first_pass
 }
 
 fn Translator.kernel(edit self, start: u32) -> Kernel fails Unsuitable {
@@ -107,7 +107,7 @@ fn Translator.translate(edit self, start: u32, end: u32) fails Unsuitable {
       :call => @translate(instruction.out, u32(instructions.size))
       :jump if instruction.out <= at => fail Unsuitable {}  // That's the end of a while loop.
       :jump => next = instruction.out
-      :unless_less | :unless_at_most | :unless_equal => next = @branch(at)
+      :unless_less | :unless_at_most | :unless_equal | :first_pass => next = @branch(at)
       :load => @load(at, instruction)
       else => @arithmetic(at, instruction)
     }

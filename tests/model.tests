@@ -1,7 +1,10 @@
 // Compares the package with a plain model, which has no bytecode, no tape and no sweep. The model
 // walks a program's tree, and carries each number's slopes forward with it.
 
-import ./scripts { Binary, Formula, Question, Script, Statement, Unary, any_script, names, width }
+import ./long_loops { any_long_loop }
+import ./scripts {
+  Binary, Formula, Question, Script, Statement, Unary, any_choice, any_script, names, width,
+}
 
 // `scales` adds up the sizes of the terms in each slope, which bounds its rounding error.
 data Dual {
@@ -18,6 +21,7 @@ type Model {
   measurements: List<Dual>,
   array: List<Dual>,
   variables: List<Dual>,
+  hidden: List<Dual> = [],
   ties: Int = 0,
   live_work: Int = 0,  // Counts the operations and copies whose result is live.
   met_steep_slope: Bool = false,
@@ -131,7 +135,7 @@ fn Model.holds(edit self, question: Question, local: Dual) -> Bool fails Stuck {
 }
 
 fn Model.index(edit self, formula: Formula, local: Dual) -> Int fails Stuck {
-  @compute(formula, local).value.to_int() else fail Stuck {}
+  @compute(formula, local).value.to_int(0, width - 1) else fail Stuck {}
 }
 
 fn Model.compute(edit self, formula: Formula, local: Dual) -> Dual fails Stuck {
@@ -172,6 +176,18 @@ fn Model.run(edit self, block: [Statement], local: Dual) fails Stuck {
           index.value += 1.0
         }
       }
+      :independent(count, starts, body) => {
+        limit = @compute(count, local)
+        var index = Dual { value: 0.0 }
+        while @is_less(index, limit) {
+          own = starts.map(start => @copied(@compute(start, index)))
+          outer = replace(edit @hidden, replace(edit @variables, own))
+          @run(body, index)
+          @variables = replace(edit @hidden, outer)
+          index.value += 1.0
+        }
+      }
+      :contribute(i, amount) => @hidden[i] = @binary(:add, copy @hidden[i], @compute(amount, local))
       :count_down(start, body) => {
         var left = @copied(@compute(start, local))
         while @is_less(Dual { value: 0.0 }, @copied(left)) {
@@ -186,15 +202,8 @@ fn Model.run(edit self, block: [Statement], local: Dual) fails Stuck {
 // Counts the comparisons that were worth making, to show that the scripts aren't all trivial.
 data Tally { slopes: Int = 0, ties: Int = 0, failures: Int = 0 }
 
-fn compare_with_model(seed: Int, edit tally: Tally) {
-  script = any_script(seed)
+fn compare_with_model(script: Script, chosen: [Text], edit tally: Tally) {
   program = script.build()
-  chosen = if seed % 2 == 0 {
-    names
-  } else {
-    names.filter(name => (seed >> (name[0] - 'a' + 1)) & 1 == 1)
-  }
-
   model = run_model(script, chosen) catch _ {
     expect program.evaluate() fails plain
       and program.differentiate(chosen) fails recorded
@@ -231,6 +240,19 @@ fn compare_with_model(seed: Int, edit tally: Tally) {
 test "random programs agree with the model on values, slopes, ties and what's taped" {
   batch = each(0..8)
   var tally = Tally {}
-  for seed in 500 * batch..500 * (batch + 1) { compare_with_model(seed, edit tally) }
+  for seed in 500 * batch..500 * (batch + 1) {
+    compare_with_model(any_script(seed), any_choice(seed), edit tally)
+  }
+
   expect tally.slopes > 500 and tally.ties > 500 and 0 < tally.failures < 150
+}
+
+test "so do random programs with loops that are long enough to run in batches" {
+  batch = each(0..8)
+  var tally = Tally {}
+  for seed in 30 * batch..30 * (batch + 1) {
+    compare_with_model(any_long_loop(seed), any_choice(seed), edit tally)
+  }
+
+  expect tally.slopes > 50 and tally.ties > 500 and tally.failures < 15
 }

@@ -31,6 +31,9 @@ pub type Statement =
   | either(Question, List<Statement>, List<Statement>)
   | repeat(Formula, List<Statement>)
   | count_down(Formula, List<Statement>)  // A while loop, which subtracts 1 until it reaches 0.
+  // A counted loop in which each pass has variables of its own, and starts them with the formulas.
+  | independent(Formula, List<Formula>, List<Statement>)
+  | contribute(Int, Formula)  // Increases one of the variables that such a loop has hidden.
 
 // The variables are the outputs, and start at 2, as `local` does. The array starts with the
 // measurements.
@@ -45,8 +48,13 @@ pub fn any_script(seed: Int) -> Script {
   }
 }
 
+// Picks the measurements to differentiate by, which is all of them half the time.
+pub fn any_choice(seed: Int) -> List<Text> {
+  names.filter(name => seed % 2 == 0 or (seed >> (name[0] - 'a' + 1)) & 1 == 1)
+}
+
 // Half of them are small whole numbers, so that ties are common.
-fn any_number(edit rng: random.Rng) -> F64 {
+pub fn any_number(edit rng: random.Rng) -> F64 {
   if rng.below(2) == 0 { F64(rng.below(4) - 1) } else { 4.0 * rng.float() - 1.0 }
 }
 
@@ -110,6 +118,7 @@ fn any_statement(edit rng: random.Rng, depth: Int) -> Statement {
 data Scope {
   measurements: List<Value>,
   variables: List<Variable>,
+  hidden: List<Variable> = [],
   array: Array,
   local: Value,
   function: Function? = none,
@@ -198,6 +207,12 @@ fn emit_block(edit b: Builder, scope: Scope, block: [Statement]) {
         emit(edit b, scope, count),
         (edit pass, i) => emit_block(edit pass, Scope { ..scope, local: i }, body),
       )
+      :independent(count, starts, body) => b.repeat(emit(edit b, scope, count), (edit pass, i) => {
+        inner = Scope { ..scope, local: i }
+        variables = starts.map(start => pass.variable(emit(edit pass, inner, start)))
+        emit_block(edit pass, Scope { ..inner, variables, hidden: scope.variables }, body)
+      })
+      :contribute(i, amount) => b.increase(scope.hidden[i], emit(edit b, scope, amount))
       :count_down(start, body) => {
         left = b.variable(emit(edit b, scope, start))
         b.repeat_while(
