@@ -26,8 +26,8 @@ pub type Batch {
   pub readonly lanes: Lanes,
   pub readonly active: Lanes,
   pub readonly terms: List<Term> = [],
-  pub readonly indexes: [Int; row_size] = [0; row_size],  // Those of the latest `load`.
-  set_aside: List<Lanes> = [],                            // What each open `narrow` found active.
+  indexes: [Int; row_size] = [0; row_size],  // Those of the latest `load`.
+  set_aside: List<Lanes> = [],               // What each open `narrow` found active.
   repeated_steps: Int = 0,
 }
 
@@ -113,6 +113,11 @@ inline fn Batch.load(edit self, step: Step, elements: [F64]) fails GaveUp {
   if @active & lanes_where(k => F64(@indexes[k]) != wanted[k]) != 0 { fail GaveUp {} }
   edit out = @rows[step.out]
   for k in 0..row_size { out[k] = elements[@indexes[k]] }
+}
+
+// Returns the lanes in which the latest `load` read an element that's marked.
+pub inline fn Batch.loaded_where(self, marks: [Bool]) -> Lanes {
+  lanes_where(k => marks[@indexes[k]])
 }
 
 // Adds the terms to the totals, in the order that running one pass at a time would.

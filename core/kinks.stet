@@ -32,13 +32,17 @@ pub spec fn KinkLog.count(self, at: u32, cause: Cause) -> Int {
   if @sightings.get((at, cause)) is some(seen) { seen.count } else { 0 }
 }
 
-pub fn KinkLog.note(edit self, at: u32, cause: Cause, value: F64) {
-  claim @count(at, cause) == (old self).count(at, cause) + 1
+pub fn KinkLog.note(edit self, at: u32, cause: Cause, value: F64, times: Int = 1) {
+  claim @count(at, cause) == (old self).count(at, cause) + times
   claim every other: Cause {
     other == cause or @count(at, other) == (old self).count(at, other)
   }
 
-  @sightings.get_or_insert((at, cause), Sighting { value, count: 0 }).count += 1
+  @sightings.get_or_insert((at, cause), Sighting { value, count: 0 }).count += times
+}
+
+pub fn KinkLog.append(edit self, later: KinkLog) {
+  for (at, cause), seen in later.sightings { @note(at, cause, seen.value, seen.count) }
 }
 
 pub fn KinkLog.list(self, code: Bytecode) -> List<Kink> {

@@ -12,29 +12,30 @@ const wave_size = 16
 // Fewer steps than this are finished sooner on one core.
 const min_shared_steps = 1500
 
-// Calls `work` for each batch of a loop's passes, and then `collect` for each result, in order.
-pub inline fn for_each_batch<R: Owned>(
+// Calls `work` with each number below `count`, and then `collect` with each result, in order.
+pub inline fn in_waves<R: Owned>(
   kernel: Kernel,
-  pass_count: Int,
-  work: pure fn(Passes) -> R fails GaveUp,
-  collect: fn(Passes, take R) fails GaveUp,
+  count: Int,
+  work: pure fn(Int) -> R fails GaveUp,
+  collect: fn(Int, take R),
 ) fails GaveUp {
-  count = pass_count.ceil_div(row_size)
   for start in 0..count by wave_size {
-    wave = List.filled_by(min(wave_size, count - start), i => passes_of(start + i, pass_count))
-    results = if wave.size > 1 and wave.size * kernel.cost >= min_shared_steps {
-      parallel.map(wave, passes => work(passes))
+    size = min(wave_size, count - start)
+    results = if size > 1 and size * kernel.cost >= min_shared_steps {
+      parallel.filled_by(size, i => work(start + i))
     } else {
-      wave.map(passes => work(passes))
+      List.filled_by(size, i => work(start + i))
     }
 
-    for i, result in take results { collect(wave[i], result) }
+    for i, result in take results { collect(start + i, result) }
   }
 }
 
+pub fn batch_count(pass_count: Int) -> Int { pass_count.ceil_div(row_size) }
+
 // Shares the passes out evenly, in whole chunks.
-fn passes_of(batch: Int, pass_count: Int) -> Passes {
-  (chunks, batches) = (pass_count.ceil_div(chunk_size), pass_count.ceil_div(row_size))
+pub fn passes_of(batch: Int, pass_count: Int) -> Passes {
+  (chunks, batches) = (pass_count.ceil_div(chunk_size), batch_count(pass_count))
   (share, extra) = (chunks / batches, chunks % batches)
 
   // The last batches get the chunks that are left over.
@@ -48,10 +49,10 @@ fn passes_of(batch: Int, pass_count: Int) -> Passes {
 pub fn run(kernel: Kernel, registers: [F64], pass_count: Int) -> List<F64> fails GaveUp {
   sources = kernel.sources(registers)
   var totals = kernel.totals.map(register => registers[register])
-  for_each_batch(
+  in_waves(
     kernel,
-    pass_count,
-    passes => batch.run(kernel, sources, passes),
+    batch_count(pass_count),
+    i => batch.run(kernel, sources, passes_of(i, pass_count)),
     (_, take terms) => batch.add_up(terms, edit totals),
   )
 

@@ -1,6 +1,7 @@
 // A finished program, with the current values of its measurements.
 
 import ./advice { Goal, Suggestion }
+import ./batch { GaveUp }
 import ./bytecode { Bytecode, Register }
 import ./errors { Error }
 import ./machine { Run }
@@ -41,13 +42,20 @@ pub fn Program.evaluate(self) -> Map<Text, F64> fails Error {
 // Runs the program while recording a tape, and then sweeps it to find how each chosen measurement
 // affects each output. The fewer that are chosen, the smaller the tape.
 pub fn Program.differentiate(self, chosen: [Str]) -> Report fails Error {
+  // Only the sweep of a batch notices a slope that isn't finite, so that needs an output.
+  @record_and_sweep(chosen, uses_batches: not @outputs.is_empty()) catch GaveUp(_) {
+    @record_and_sweep(chosen, uses_batches: false) catch GaveUp(_) { panic("only batches give up") }
+  }
+}
+
+fn Program.record_and_sweep(self, chosen: [Str], uses_batches: Bool) -> Report
+    fails Error | GaveUp {
   var measurements = Map<Text, Measurement>()
   for name in chosen { measurements[name] = @measurement(name) }
   sources = measurements.map((_, measurement) => measurement.register)
 
-  var recorder = Recorder(@code, sources), run = Run(@code)
-  while run.advance(@code, edit recorder) is not none {}
-  values = @read_outputs(run.registers)
+  var recorder = Recorder(@code, sources)
+  values = @read_outputs(recorder.run(@code, uses_batches))
   rows = recorder.tape.slopes(@code, @outputs.values(), sources)
 
   names = measurements.keys()

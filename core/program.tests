@@ -2,6 +2,8 @@
 
 import ../demo/board
 import ../tests/long_loops { any_long_loop }
+import ../tests/scripts { any_choice }
+import ./builder { Builder, Value }
 
 fn Program.without_kernels(self) -> Program {
   var plain = copy self
@@ -14,8 +16,22 @@ fn evaluation(program: Program) -> Text {
   "{program.evaluate().values().map(value => value.bits())}" catch e { "{e}" }
 }
 
-fn expect_plain_answers(program: Program) {
-  expect evaluation(program) == evaluation(program.without_kernels())
+fn differentiation(program: Program, chosen: [Str]) -> Text {
+  report = program.differentiate(chosen) catch e { return "{e}" }
+  expect report.tape_bytes <= 21 * report.taped_operations
+
+  var text = "{report.taped_operations} {report.kinks}"
+  for output, value in report.values {
+    text.add(" {value.bits()} {chosen.map(name => report.slope(output, name).bits())}")
+  }
+
+  text
+}
+
+fn expect_plain_answers(program: Program, chosen: [Str]) {
+  plain = program.without_kernels()
+  expect evaluation(program) == evaluation(plain)
+  expect differentiation(program, chosen) == differentiation(plain, chosen)
 }
 
 test "random long loops give the plain machine's answers" {
@@ -23,7 +39,7 @@ test "random long loops give the plain machine's answers" {
   var with_kernels = 0
   for seed in 1000 + 40 * batch..1000 + 40 * (batch + 1) {
     program = any_long_loop(seed).build()
-    expect_plain_answers(program)
+    expect_plain_answers(program, any_choice(seed))
     with_kernels += Int(not program.code.kernels.is_empty())
   }
 
@@ -31,8 +47,84 @@ test "random long loops give the plain machine's answers" {
 }
 
 test "the surfboard gives the plain machine's answers, however it's cut" {
-  (slices, strips) = each((200, 24), (16, 1), (65, 3), (3, 200), (1100, 2))
+  (slices, strips) = each((200, 24), (16, 1), (65, 3), (3, 200), (1100, 2), (130, 240))
   surfboard = board.build(slices, strips)
   expect not surfboard.code.kernels.is_empty()
-  expect_plain_answers(surfboard)
+  names = surfboard.measurement_names()
+  expect_plain_answers(surfboard, each(names, names.filter(name => name.ends_with("7")), []))
+}
+
+// Sums a term over a loop, and has as many outputs as it's asked for.
+fn sum_of(
+  passes: F64,
+  output_count: Int,
+  term: fn(edit Builder, Value, Value) -> Value,
+) -> Program {
+  var b = Builder()
+  x = b.measurement("x", 3.0)
+  total = b.variable(0.0)
+  b.repeat(passes, (edit pass, i) => pass.increase(total, term(edit pass, x, i)))
+  for n in 0..output_count { b.output("{n}", b.sin(b.multiply(b.get(total), F64(n + 1)))) }
+  program = b.finish()
+  expect not program.code.kernels.is_empty()
+  program
+}
+
+test "a slope that isn't finite is flagged in a batch too, whatever the count of outputs" {
+  vertical_at = each(0.0, 150.0, 1000.0)
+  program = sum_of(
+    200.0,
+    each(0..7),
+    (edit b, x, i) => b.sqrt(b.multiply(x, b.abs(b.subtract(i, vertical_at)))),
+  )
+
+  expect_plain_answers(program, ["x"])
+  expect program.differentiate_all().kinks.size == Int(vertical_at < 200.0)
+}
+
+test "passes that depend on no chosen measurement add nothing to a batch's tape" {
+  sizes = [128.0, 640.0, 6400.0].map(
+    passes => sum_of(
+      passes,
+      1,
+      (edit b, x, i) => b.choose(
+        b.less(i, 40.0),
+        (edit early) => early.sin(early.multiply(x, i)),
+        (edit late) => late.sin(i),
+      ),
+    ).differentiate_all().tape_bytes
+  )
+
+  expect sizes.all(size => size == sizes[0]) and sizes[0] < 1000
+}
+
+test "a long loop's tape stays small, since its batches are recorded again for the sweep" {
+  program = sum_of(150_000.0, 3, (edit b, x, i) => b.sqrt(b.multiply(x, b.add(i, 1.0))))
+  expect_plain_answers(program, ["x"])
+  expect program.differentiate_all().tape_bytes < 250_000
+}
+
+test "a pass that fails isn't hidden by a later one that would never end" {
+  program = sum_of(100.0, 1, (edit b, _, i) => {
+    b.repeat(b.divide(1.0, b.abs(b.subtract(i, 5.0))), (edit _, _) => {})
+    b.when(b.less(b.sqrt(b.subtract(1.0, i)), 0.0), (edit _) => {})
+    i
+  })
+
+  expect program.evaluate() fails :compared_nan(_)
+  expect_plain_answers(program, ["x"])
+}
+
+test "a batch that would hold too many terms or deposits leaves them to the inner loop" {
+  var b = Builder()
+  (x, total) = (b.measurement("x", 3.0), b.variable(0.0))
+  adds_directly = each(true, false)
+  b.repeat(16.0, (edit outer, i) => {
+    sum = if adds_directly { total } else { outer.variable(0.0) }
+    outer.repeat(1100.0, (edit inner, j) => inner.increase(sum, inner.divide(inner.add(i, j), x)))
+    if not adds_directly { outer.increase(total, outer.get(sum)) }
+  })
+
+  b.output("total", b.get(total))
+  expect_plain_answers(b.finish(), ["x"])
 }

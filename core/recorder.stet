@@ -2,9 +2,12 @@
 // Also notes where the slopes may not be smooth.
 
 import ./arithmetic { is_tie, left_slope, operands_taken, right_slope }
+import ./batch { GaveUp }
 import ./bytecode { Bytecode, Instruction, Register }
+import ./errors { Error }
 import ./kinks { KinkLog }
-import ./machine { Watcher }
+import ./loop_tape { RecordedLoop }
+import ./machine { Loop, Run, Watcher }
 import ./tape { Tape }
 
 pub type Recorder {
@@ -18,6 +21,29 @@ pub fn Recorder.new(code: Bytecode, chosen: [Register]) -> Recorder {
   var is_live = List.filled(code.registers.size, false)
   for register in chosen { is_live[register] = true }
   Recorder { is_live }
+}
+
+// Runs the code, and returns the registers as it left them.
+pub fn Recorder.run(edit self, code: Bytecode, uses_batches: Bool) -> List<F64> fails Error {
+  var run = Run(code)
+  while run.advance(code, edit self) is some(entered) {
+    if not uses_batches { continue }
+    totals = @run_in_batches(code, entered, run.registers) catch _ { continue }
+    run.skip(code, entered, totals)
+  }
+
+  take run.registers
+}
+
+// Returns the loop's totals. If it gives up, it has changed nothing.
+fn Recorder.run_in_batches(edit self, code: Bytecode, entered: Loop, registers: [F64]) -> List<F64>
+    fails GaveUp {
+  RecordedLoop { tape, totals, is_total_live, kinks } =
+    loop_tape.record(code, entered, registers, @is_live, @tape.room_for_loop())
+  @tape.push_loop(tape)
+  @kinks.append(kinks)
+  for i, total in code.kernels[entered.start].totals { @is_live[total] = is_total_live[i] }
+  totals
 }
 
 pub Recorder is Watcher {

@@ -83,12 +83,8 @@ simd fn compute_slowly(op: Op, x: Row, y: Row, lanes: Lanes) -> Row {
   simd512.enable()
   simd.enable_gathers()
 
-  // A base that's the same in every pass lets the compiler take its logarithm only once.
-  base = x[lanes.trailing_zeros()]
   match op {
-    :power if lanes & lanes_where(k => x[k].bits() != base.bits()) == 0 =>
-      row_of(lanes, k => base.pow(y[k]))
-    :power => row_of(lanes, k => x[k].pow(y[k]))
+    :power => row_sharing(x, lanes, (base, k) => base.pow(y[k]))
     :exp => row_of(lanes, k => arithmetic.compute(:exp, x[k], x[k]))
     :ln => row_of(lanes, k => arithmetic.compute(:ln, x[k], x[k]))
     else => row_of(lanes, k => arithmetic.compute(op, x[k], y[k]))
@@ -98,11 +94,33 @@ simd fn compute_slowly(op: Op, x: Row, y: Row, lanes: Lanes) -> Row {
 // Returns a row that has `f` of each of the lanes. It may call `f` for other lanes too.
 pub inline fn row_of(lanes: Lanes, f: fn(Lane) -> F64) -> Row {
   var row = [0.0; row_size]
-  for k in lanes.trailing_zeros() & ~7..min((lanes.bit_width() + 7) & ~7, row_size) {
-    row[k] = f(k)
-  }
-
+  for k in start_of(lanes)..end_of(lanes) { row[k] = f(k) }
   row
+}
+
+// Does the same for a function of `x`, where neighboring passes often have the same `x`. The last
+// lanes that do get a loop of their own, so that work on `x` alone, such as its logarithm, is done
+// once.
+pub inline fn row_sharing(x: Row, lanes: Lanes, f: fn(F64, Lane) -> F64) -> Row {
+  common = x[lanes.bit_width() - 1]
+  others = lanes & lanes_where(k => x[k].bits() != common.bits())
+  var row = row_of(others, k => f(x[k], k))
+  for k in max(start_of(lanes), end_of(others))..end_of(lanes) { row[k] = f(common, k) }
+  row
+}
+
+// These two give the bounds of the chunks that have the lanes.
+inline fn start_of(lanes: Lanes) -> Int { lanes.trailing_zeros() / chunk_size * chunk_size }
+inline fn end_of(lanes: Lanes) -> Int { row_size - lanes.leading_zeros() / chunk_size * chunk_size }
+
+// Calls `visit` with the start and the end of each run of neighboring lanes, in order.
+pub inline fn for_each_run(lanes: Lanes, visit: fn(Int, Int)) {
+  var rest = lanes
+  while rest != 0 {
+    carried = rest +% (rest & (0 -% rest))
+    visit(rest.trailing_zeros(), carried.trailing_zeros())
+    rest &= carried
+  }
 }
 
 // Changes a variable's row in the given lanes, and leaves its other lanes alone.

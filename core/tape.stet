@@ -11,8 +11,12 @@
 // A number is live if it depends on a chosen measurement. The header comes last because it's read
 // first. Arithmetic names no operands, since the sweep keeps one adjoint for each register and not
 // one for each operation. So its memory doesn't grow with the run, and usually stays in the cache.
+//
+// A loop that ran in batches has one entry, with only a header, which stands for a LoopTape.
 
+import ./batch { GaveUp }
 import ./bytecode { Bytecode, Op, Register, SlopeSource }
+import ./loop_tape { LoopTape }
 
 const left_is_live: u8 = 1
 const right_is_live: u8 = 2
@@ -20,20 +24,27 @@ const gap_shift = 2
 const max_gap = 63
 const max_entry_size = 8 + 8 + 4 + 1
 
+// How much of their tapes the loops of one run may keep, which is about what stays in the cache.
+const room_for_loops = 1 << 20
+
 // One sweep serves this many outputs, side by side in a vector.
 const lanes = 4
 
 // How fast each of the outputs moves with one register.
-type Adjoint = [F64; lanes]
+pub type Adjoint = [F64; lanes]
 
 pub type Tape {
   bytes: List<u8> = [],
   pub readonly operations: Int = 0,
   last: u32 = 0,  // The position of the last entry's instruction.
+  loops: List<LoopTape> = [],
+  kept_bytes: Size = 0,     // The sum for those loops,
+  passing_bytes: Size = 0,  // and the largest for any of them.
 }
 
 pub fn Tape.new() -> Tape { Tape {} }
-pub fn Tape.size(self) -> Size { @bytes.size }
+pub fn Tape.size(self) -> Int { @bytes.size + @kept_bytes + @passing_bytes }
+pub fn Tape.room_for_loop(self) -> Int { max(0, room_for_loops - @kept_bytes) }
 
 // Records a run of the instruction at `at`. A slope is none if its operand isn't live.
 pub inline fn Tape.push(edit self, at: u32, op: Op, left: F64?, right: F64?) {
@@ -63,6 +74,24 @@ pub inline fn Tape.push_element(edit self, at: u32, element: Register) {
   @end_entry(at, left_is_live)
 }
 
+// Records a loop. Gives up if so little of it was live that plain entries might take less room.
+pub fn Tape.push_loop(edit self, take added: LoopTape) fails GaveUp {
+  if added.is_empty() {
+    @operations += added.operations
+    return
+  }
+
+  if added.kept_bytes + added.passing_bytes > max_entry_size * (added.operations - 1) {
+    fail GaveUp {}
+  }
+
+  @end_entry(added.start, 0)
+  @operations += added.operations - 1
+  @kept_bytes += added.kept_bytes
+  @passing_bytes = max(@passing_bytes, added.passing_bytes)
+  @loops.push(added)
+}
+
 inline fn Tape.end_entry(edit self, at: u32, live_bits: u8) {
   gap = Int(at) - @last
   if 1 <= gap <= max_gap {
@@ -82,12 +111,12 @@ pub fn Tape.slopes(
   code: Bytecode,
   outputs: [Register],
   sources: [Register],
-) -> List<List<F64>> {
+) -> List<List<F64>> fails GaveUp {
   var rows = List<List<F64>>()
   for group in outputs.chunks(lanes) {
     var adjoints = List.filled(code.registers.size, [0.0; lanes])
     for lane, output in group { adjoints[output][lane] = 1.0 }
-    @sweep(code, edit adjoints)
+    @sweep(code, edit adjoints, group.size)
     for lane in 0..group.size { rows.push(sources.map(source => adjoints[source][lane])) }
   }
 
@@ -95,13 +124,20 @@ pub fn Tape.slopes(
 }
 
 // Takes each register's adjoint at the end of the run, and turns it into the one at the start.
-simd fn Tape.sweep(self, code: Bytecode, edit adjoints: [Adjoint]) {
-  var reader = Reader { bytes: @bytes, end: @bytes.size }, at = Int(@last)
+simd fn Tape.sweep(self, code: Bytecode, edit adjoints: [Adjoint], output_count: Int = lanes)
+    fails GaveUp {
+  var reader = Reader { bytes: @bytes, end: @bytes.size }, at = Int(@last), loops_left = @loops.size
   while reader.end > 0 {
     var instruction = code.instructions[at]
     header = reader.byte()
     gap = header >> gap_shift
     at = if gap == 0 { Int(reader.word()) } else { at - gap }
+    if instruction.op is :first_pass {
+      loops_left -= 1
+      @loops[loops_left].sweep(code, edit adjoints, output_count)
+      continue
+    }
+
     if instruction.op is :load | :store { instruction = instruction.as_move(reader.word()) }
 
     // This instruction overwrote the register, so what it held before has had no effect yet.

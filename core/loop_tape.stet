@@ -1,0 +1,169 @@
+// The tape of a loop that ran in batches.
+//
+// A long loop's tape would take more time to write to memory than its passes take to run. So only
+// short tapes are kept. The sweep records each of the other batches again just before it reads it.
+
+import ./batch { GaveUp, Passes, Term }
+import ./batch_recorder { Recording }
+import ./batch_tape { Amounts, BatchTape, Deposit, outputs }
+import ./bytecode { Bytecode, Register }
+import ./kernel { Kernel }
+import ./kinks { KinkLog }
+import ./loops
+import ./machine { Loop }
+import ./rows { Lanes, row_size }
+import ./tape { Adjoint }
+
+// A batch that has something on its tape.
+data Piece { passes: Passes, tape: BatchTape }
+
+const piece_size = 80
+
+pub type LoopTape {
+  pub readonly start: u32,  // The position of the loop's first test.
+  pieces: List<Piece> = [],
+  fresh_totals: List<Register>,  // Those that weren't live before the loop.
+  // The sources and their liveness, which are kept only if a batch has to be recorded again.
+  sources: List<F64> = [],
+  is_live: List<Bool> = [],
+  pub readonly operations: Int = 0,
+  pub readonly kept_bytes: Int = 0,
+  pub readonly passing_bytes: Int = 0,  // The longest tape that the sweep will make and then drop.
+}
+
+pub fn LoopTape.is_empty(self) -> Bool { @pieces.is_empty() }
+
+pub data RecordedLoop {
+  tape: LoopTape,
+  totals: List<F64>,
+  is_total_live: List<Bool>,
+  kinks: KinkLog = KinkLog(),
+}
+
+// Runs a loop, and keeps up to about `room` bytes of its tape.
+pub fn record(
+  code: Bytecode,
+  entered: Loop,
+  registers: [F64],
+  is_register_live: [Bool],
+  room: Int,
+) -> RecordedLoop fails GaveUp {
+  kernel = code.kernels[entered.start]
+  (sources, is_live) = (kernel.sources(registers), kernel.sources(is_register_live))
+  var recorded = RecordedLoop {
+    tape: LoopTape {
+      start: entered.start,
+      fresh_totals: kernel.totals.filter(total => not is_register_live[total]),
+    },
+    totals: kernel.totals.map(total => registers[total]),
+    is_total_live: kernel.totals.map(total => is_register_live[total]),
+  }
+
+  count = loops.batch_count(entered.pass_count)
+  loops.in_waves(
+    kernel,
+    count,
+    i => {
+      passes = loops.passes_of(i, entered.pass_count)
+      batch_recorder.record(kernel, sources, is_live, passes, room / count)
+    },
+    (i, take recording) => recorded.add(loops.passes_of(i, entered.pass_count), recording),
+  )
+
+  if recorded.tape.passing_bytes > 0 {
+    recorded.tape.kept_bytes += 9 * sources.size
+    (recorded.tape.sources, recorded.tape.is_live) = (sources, is_live)
+  }
+
+  recorded
+}
+
+fn RecordedLoop.add(edit self, passes: Passes, take recording: Recording) {
+  Recording { terms, live_terms, ties, operations, tape } = take recording
+  batch.add_up(terms, edit @totals)
+  @tape.operations += operations + @count_live_additions(terms, live_terms)
+  for (at, tie) in ties.into_list().sorted_by(((_, tie)) => (tie.lane, tie.turn)) {
+    @kinks.note(at, :tie, tie.value, tie.count)
+  }
+
+  if tape.size == 0 { return }
+  @tape.kept_bytes += piece_size
+  if tape.is_complete() {
+    @tape.kept_bytes += tape.size
+  } else {
+    @tape.passing_bytes = max(@tape.passing_bytes, tape.size)
+  }
+
+  @tape.pieces.push(Piece { passes, tape })
+}
+
+// A total is live from its first live term on, and so is every later addition to it.
+fn RecordedLoop.count_live_additions(edit self, terms: [Term], live_terms: [Lanes]) -> Int {
+  // For each total, the lanes by whose end it's live, and those where it's live at this term.
+  var by_end = @is_total_live.map(is_live => if is_live { Lanes.max_value() } else { 0 })
+  var so_far = copy by_end
+  for i, term in terms { by_end[term.total] |= live_terms[i] | (0 -% live_terms[i]) }
+
+  var count = 0
+  for i, term in terms {
+    so_far[term.total] |= (by_end[term.total] <<% 1) | live_terms[i]
+    count += (term.lanes & so_far[term.total]).count_ones()
+  }
+
+  for total, lanes in by_end { @is_total_live[total] = lanes != 0 }
+  count
+}
+
+// Takes the adjoints of the first `output_count` outputs after the loop, and turns them into those
+// before it. Gives up if it meets a number that isn't finite, which needs the plain sweep's care.
+pub fn LoopTape.sweep(self, code: Bytecode, edit adjoints: [Adjoint], output_count: Int)
+    fails GaveUp {
+  kernel = code.kernels[@start]
+  for first in 0..output_count by outputs {
+    totals: List<Amounts> = kernel.totals.map(it => [adjoints[it][first], adjoints[it][first + 1]])
+    loops.in_waves(
+      kernel,
+      @pieces.size,
+      i => @sweep_piece(kernel, code.registers, @pieces[@pieces.size - 1 - i], totals),
+      (_, take deposits) => add_deposits(deposits, edit adjoints, first),
+    )
+  }
+
+  if kernel.sources(adjoints).any(adjoint => not adjoint.all(it => it.is_finite())) {
+    fail GaveUp {}
+  }
+
+  for total in @fresh_totals { adjoints[total].fill(0.0) }
+}
+
+fn LoopTape.sweep_piece(
+  self,
+  kernel: Kernel,
+  registers: [F64],
+  piece: Piece,
+  totals: [Amounts],
+) -> List<Deposit> fails GaveUp {
+  if piece.tape.is_complete() { return piece.tape.sweep(kernel, registers, totals) }
+  again = batch_recorder.record(kernel, @sources, @is_live, piece.passes, piece.tape.size)
+  again.tape.sweep(kernel, registers, totals)
+}
+
+// Goes from the last pass to the first, so that each sum is rounded as in the plain sweep.
+simd fn add_deposits(deposits: [Deposit], edit adjoints: [Adjoint], first_output: Int) {
+  require first_output == 0 or first_output == 2
+
+  var lanes: Lanes = 0
+  for deposit in deposits { lanes |= deposit.lanes }
+  for lane in reverse 0..row_size {
+    if not rows.has_lane(lanes, lane) { continue }
+    for deposit in deposits {
+      edit adjoint = adjoints[deposit.registers[lane]]
+      var sums = [0.0; outputs]
+      for k in 0..outputs {
+        sums[k] = adjoint[first_output + k] + deposit.amounts[lane][k]
+      }
+
+      for k in 0..outputs { adjoint[first_output + k] = sums[k] }
+    }
+  }
+}
