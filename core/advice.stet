@@ -3,6 +3,7 @@
 // Slopes only propose a change. They're exact at one point, and a whole step can cross a kink or
 // follow a curve, so each change is tried on the real program before it's suggested.
 
+import ./batch_variants { max_variants }
 import ./errors { Error }
 import ./program { Program }
 import ./report { Report }
@@ -26,7 +27,7 @@ internal fn suggest(program: Program, report: Report, goal: Goal) -> List<Sugges
   }
 
   claim if succeeds { result.size <= goal.count }
-  claim if succeeds {
+  tested claim if succeeds {
     every suggestion in result {
       outcome(program, goal) returns start
         and outcome_of_change(program, goal, suggestion.measurement, suggestion.change) returns end
@@ -35,42 +36,67 @@ internal fn suggest(program: Program, report: Report, goal: Goal) -> List<Sugges
     }
   }
 
-  before = outcome(program, goal)
-  var found = List<Suggestion>()
-  for candidate in report.ranked(goal.increase) {
-    drift = report.slope(goal.hold, candidate.measurement) * candidate.step
-    if found.size == goal.count { break }
-    if not (candidate.effect().abs() > 0.0 and drift.abs() <= goal.tolerance) { continue }
+  candidates = promising_changes(report, goal) catch e {
+    _ = outcome(program, goal)  // A failure of the program's own comes first.
+    fail e
+  }
 
-    change = candidate.step.copysign(candidate.slope)
-    if attempt(program, goal, before, candidate.measurement, change) is some(suggestion) {
-      found.push(suggestion)
+  var found = List<Suggestion>(), rest = candidates[..]
+  loop {
+    wanted = goal.count - found.size
+    group = rest.first_items(if wanted == 0 { 0 } else { min(wanted + spare_tries, max_variants) })
+    (before, afters) = try_together(program, goal, group)
+    for i, (measurement, change) in group {
+      if found.size == goal.count { break }
+      after = (afters[i] else try_alone(program, goal, measurement, change)) else continue
+      (gain, drift) = (after.increased - before.increased, after.held - before.held)
+      if gain > 0.0 and drift.abs() <= goal.tolerance {
+        found.push(Suggestion { measurement, change, gain, drift })
+      }
     }
+
+    rest = rest[group.size..]
+    if found.size == goal.count or rest.is_empty() { break }
   }
 
   found.sort_with((a, b) => a.gain > b.gain)
   found
 }
 
-// Makes the change, and returns it if it meets the goal.
-fn attempt(
-  program: Program,
-  goal: Goal,
-  before: Outcome,
-  measurement: Str,
-  change: F64,
-) -> Suggestion? fails Error {
-  // A change that the program can't even run with is no use.
-  after = outcome_of_change(program, goal, measurement, change) catch :not_finite(_)
-      | :compared_nan(_)
-      | :bad_index(_, _) {
-    return none
+// Some tries miss the goal, and a few more in a group cost less than another group would.
+const spare_tries = 3
+
+// Returns the changes whose slopes meet the goal, in order of influence.
+fn promising_changes(report: Report, goal: Goal) -> List<(Text, F64)> fails Error {
+  var changes = List<(Text, F64)>()
+  for candidate in report.ranked(goal.increase) {
+    drift = report.slope(goal.hold, candidate.measurement) * candidate.step
+    if candidate.effect().abs() > 0.0 and drift.abs() <= goal.tolerance {
+      changes.push((candidate.measurement, candidate.step.copysign(candidate.slope)))
+    }
   }
 
-  (gain, drift) = (after.increased - before.increased, after.held - before.held)
-  if gain > 0.0 and drift.abs() <= goal.tolerance {
-    Suggestion { measurement, change, gain, drift }
-  } else {
+  changes
+}
+
+// Returns the outcome with no change, and with each of those that could be tried along with it.
+fn try_together(program: Program, goal: Goal, changes: [(Text, F64)]) -> (Outcome, List<Outcome?>)
+    fails Error {
+  (values, results) = program.evaluate_with(changes.map(((name, change)) => (name[..], change)))
+  increased = values.position(goal.increase) else fail :unknown_name(goal.increase)
+  held = values.position(goal.hold) else fail :unknown_name(goal.hold)
+  before = Outcome { increased: values.value_at(increased), held: values.value_at(held) }
+  (
+    before,
+    results.map(found => found.map(it => Outcome { increased: it[increased], held: it[held] })),
+  )
+}
+
+// A change that the program can't even run with is no use, and has no outcome.
+fn try_alone(program: Program, goal: Goal, measurement: Str, change: F64) -> Outcome? fails Error {
+  outcome_of_change(program, goal, measurement, change) catch :not_finite(_)
+      | :compared_nan(_)
+      | :bad_index(_, _) {
     none
   }
 }

@@ -111,8 +111,23 @@ inline fn Batch.load(edit self, step: Step, elements: [F64]) fails GaveUp {
   wanted = @rows[step.right]
   for k in 0..row_size { @indexes[k] = wanted[k].to_int_clamped(0, elements.size - 1) }
   if @active & lanes_where(k => F64(@indexes[k]) != wanted[k]) != 0 { fail GaveUp {} }
-  edit out = @rows[step.out]
+  @load_again(step.out, elements)
+}
+
+// Reads the elements at the latest `load`'s indexes.
+pub inline fn Batch.load_again(edit self, row: Int, elements: [F64]) {
+  edit out = @rows[row]
   for k in 0..row_size { out[k] = elements[@indexes[k]] }
+}
+
+// Returns all the bits that mark the elements that the latest `load` read.
+pub inline fn Batch.loaded_marks(self, marks: [u32]) -> u32 {
+  var found: u32 = 0
+  for k in 0..row_size {
+    found |= if has_lane(@active, k) { marks[@indexes[k]] } else { 0 }
+  }
+
+  found
 }
 
 // Returns the lanes in which the latest `load` read an element that's marked.

@@ -72,3 +72,7 @@ pub fn Kernel.sources<T: Plain>(self, registers: [T]) -> List<T> {
 
   sources
 }
+
+pub fn Kernel.starting_totals(self, registers: [F64]) -> List<F64> {
+  @totals.map(register => registers[register])
+}

@@ -55,7 +55,7 @@ pub fn record(
       start: entered.start,
       fresh_totals: kernel.totals.filter(total => not is_register_live[total]),
     },
-    totals: kernel.totals.map(total => registers[total]),
+    totals: kernel.starting_totals(registers),
     is_total_live: kernel.totals.map(total => is_register_live[total]),
   }
 

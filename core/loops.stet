@@ -48,7 +48,7 @@ pub fn passes_of(batch: Int, pass_count: Int) -> Passes {
 // Runs a whole loop, and returns its totals.
 pub fn run(kernel: Kernel, registers: [F64], pass_count: Int) -> List<F64> fails GaveUp {
   sources = kernel.sources(registers)
-  var totals = kernel.totals.map(register => registers[register])
+  var totals = kernel.starting_totals(registers)
   in_waves(
     kernel,
     batch_count(pass_count),

@@ -6,8 +6,8 @@ import ./errors { Error }
 import ./kernel
 import ./loops
 
-// Is told what a run does. It's given copies of numbers and returns nothing, so it has no way to
-// change what's computed.
+// Is told what a run does. It's given copies of numbers, so it has no way to change what's
+// computed.
 pub trait Watcher {
   // The instruction at `at` computed `z` from `x` and `y`.
   computed(edit self, at: u32, instruction: Instruction, x: F64, y: F64, z: F64)
@@ -17,6 +17,9 @@ pub trait Watcher {
 
   // The `load` or `store` at `at` used the register `element`, which it found at `index`.
   indexed(edit self, at: u32, move: Instruction, element: Register, index: F64)
+
+  // Whether to abandon the run, which is asked wherever it could go back.
+  has_had_enough(self) -> Bool { false }
 }
 
 pub data Nobody {}
@@ -115,8 +118,10 @@ simd fn execute<W: Watcher>(
         (index, count) = (registers[instruction.left] + 1.0, registers[instruction.right])
         registers[instruction.left] = index
         watcher.compared(at, instruction, index, count)
+        if watcher.has_had_enough() { return none }
         if index < count { instruction.out } else { at + 1 }
       }
+      :jump | :call if watcher.has_had_enough() => return none
       :jump => instruction.out
       :call => {
         callers.push(at + 1)

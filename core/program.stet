@@ -8,6 +8,7 @@ import ./machine { Run }
 import ./ranking { Sensitivity }
 import ./recorder { Recorder }
 import ./report { Report }
+import ./variants { Change }
 
 internal data Measurement { register: Register, step: F64 }
 
@@ -79,9 +80,33 @@ pub fn Program.differentiate_all(self) -> Report fails Error {
 
 // Returns changes of one step, up or down, that meet the goal, with the largest gain first. It
 // tries the report's measurements in order of influence, and skips those whose slopes rule them
-// out. Each try is one plain run.
+// out. The tries share whatever work their changes don't reach.
 pub fn Program.suggest(self, report: Report, goal: Goal) -> List<Suggestion> fails Error {
   advice.suggest(self, report, goal)
+}
+
+// Runs the program once for itself and for each of the changes, and returns the outputs. A change's
+// are none if that couldn't be done, and it has to be tried alone.
+internal fn Program.evaluate_with(self, changes: [(Str, F64)]) -> (Map<Text, F64>, List<List<F64>?>)
+    fails Error {
+  var valid = List<Change>(), positions = List<Int>()
+  for position, (name, amount) in changes {
+    register = @measurements.get(name)?.register else continue
+    value = @code.registers[register] + amount
+    if value.is_finite() {
+      valid.push(Change { register, value })
+      positions.push(position)
+    }
+  }
+
+  (registers, finished) = variants.run(@code, valid)
+  var results = List<List<F64>?>.filled(changes.size, none)
+  for variant in finished {
+    values = @outputs.map((_, register) => variant.run.registers[register])
+    if values.all(value => value.is_finite()) { results[positions[variant.number]] = values }
+  }
+
+  (@read_outputs(registers), results)
 }
 
 fn Program.measurement(self, name: Str) -> Measurement fails Error {

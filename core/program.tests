@@ -28,6 +28,35 @@ fn differentiation(program: Program, chosen: [Str]) -> Text {
   text
 }
 
+// The plain way to suggest, which makes a whole run for each try.
+fn plain_suggestions(program: Program, report: Report, goal: Goal) -> List<Suggestion> {
+  before = program.evaluate()
+  var found = List<Suggestion>()
+  for it in report.ranked(goal.increase) {
+    if found.size == goal.count { break }
+    expected_drift = report.slope(goal.hold, it.measurement) * it.step
+    if not (it.effect().abs() > 0.0 and expected_drift.abs() <= goal.tolerance) { continue }
+
+    change = it.step.copysign(it.slope)
+    var changed = copy program
+    changed.set(it.measurement, program.get(it.measurement) + change)
+    after = changed.evaluate() catch _ { continue }
+    (gain, drift) =
+      (after[goal.increase] - before[goal.increase], after[goal.hold] - before[goal.hold])
+    if gain > 0.0 and drift.abs() <= goal.tolerance {
+      found.push(Suggestion { measurement: it.measurement, change, gain, drift })
+    }
+  }
+
+  found.sort_with((a, b) => a.gain > b.gain)
+  found
+}
+
+fn expect_plain_suggestions(program: Program, goal: Goal) {
+  report = program.differentiate_all()
+  expect program.suggest(report, goal) == plain_suggestions(program.without_kernels(), report, goal)
+}
+
 fn expect_plain_answers(program: Program, chosen: [Str]) {
   plain = program.without_kernels()
   expect evaluation(program) == evaluation(plain)
@@ -127,4 +156,56 @@ test "a batch that would hold too many terms or deposits leaves them to the inne
 
   b.output("total", b.get(total))
   expect_plain_answers(b.finish(), ["x"])
+}
+
+test "a variant that's run along with a random program has the outputs that it would have alone" {
+  batch = each(0..8)
+  var kept = 0
+  for seed in 2000 + 30 * batch..2000 + 30 * (batch + 1) {
+    program = any_long_loop(seed).build()
+    changes: List<(Str, F64)> = [("a", 1e-9), ("b", -1e-3), ("d", 1.0), ("c", 0.25), ("a", -1.0)]
+    (values, results) = program.evaluate_with(changes) catch e {
+      expect "{e}" == evaluation(program)
+      continue
+    }
+
+    expect "{values.values().map(value => value.bits())}" == evaluation(program)
+    for i, (name, change) in changes {
+      outputs = results[i] else continue
+      var alone = program.without_kernels()
+      alone.set(name, program.get(name) + change)
+      expect "{outputs.map(value => value.bits())}" == evaluation(alone)
+      kept += 1
+    }
+  }
+
+  expect kept >= 30
+}
+
+test "the surfboard's suggestions are those that trying each change alone gives" {
+  (count, tolerance) = each((10, 0.5), (0, 0.5), (1, 0.0), (40, 9.0), (500, 0.05))
+  goal = Goal { increase: "volume", hold: "balance", tolerance, count }
+  expect_plain_suggestions(board.build(70, 3), goal)
+}
+
+test "a spare try that would never end doesn't hold up the suggestions" {
+  var b = Builder()
+  (strong, weak) = (b.measurement("strong", 1.0), b.measurement("weak", 1.0))
+  total = b.variable(weak)
+  b.repeat(300.0, (edit pass, i) => pass.increase(total, pass.multiply(strong, i)))
+  endless = b.divide(20.0, b.subtract(2.0, weak))
+  match each(0..3) {
+    0 => b.repeat(endless, (edit _, _) => {})
+    1 => b.repeat(20.0, (edit pass, _) => pass.repeat(endless, (edit _, _) => {}))
+    else => b.repeat_while((edit check) => check.less(1.5, weak), (edit _) => {})
+  }
+
+  b.output("volume", b.get(total))
+  b.output("balance", 0.0)
+  expect_plain_suggestions(b.finish(), Goal {
+    increase: "volume",
+    hold: "balance",
+    tolerance: 0.0,
+    count: 1,
+  })
 }
