@@ -67,12 +67,18 @@ internal fn suggest(program: Program, report: Report, goal: Goal) -> List<Sugges
 const spare_tries = 3
 
 // Returns the changes whose slopes meet the goal, in order of influence.
-fn promising_changes(report: Report, goal: Goal) -> List<(Text, F64)> fails Error {
-  var changes = List<(Text, F64)>()
-  for candidate in report.ranked(goal.increase) {
-    drift = report.slope(goal.hold, candidate.measurement) * candidate.step
-    if candidate.effect().abs() > 0.0 and drift.abs() <= goal.tolerance {
-      changes.push((candidate.measurement, candidate.step.copysign(candidate.slope)))
+fn promising_changes(report: Report, goal: Goal) -> List<(Str, F64)> fails Error {
+  from report
+
+  gains = report.slopes_of(goal.increase)
+  if gains.is_empty() { return [] }
+  drifts = report.slopes_of(goal.hold)
+
+  var changes = List<(Str, F64)>()
+  for column in report.ranked_columns(gains) {
+    step = report.choice.measurement(column).step
+    if (gains[column] * step).abs() > 0.0 and (drifts[column] * step).abs() <= goal.tolerance {
+      changes.push((report.choice.name(column), step.copysign(gains[column])))
     }
   }
 
@@ -80,9 +86,9 @@ fn promising_changes(report: Report, goal: Goal) -> List<(Text, F64)> fails Erro
 }
 
 // Returns the outcome with no change, and with each of those that could be tried along with it.
-fn try_together(program: Program, goal: Goal, changes: [(Text, F64)]) -> (Outcome, List<Outcome?>)
+fn try_together(program: Program, goal: Goal, changes: [(Str, F64)]) -> (Outcome, List<Outcome?>)
     fails Error {
-  (values, results) = program.evaluate_with(changes.map(((name, change)) => (name[..], change)))
+  (values, results) = program.evaluate_with(changes)
   increased = values.position(goal.increase) else fail :unknown_name(goal.increase)
   held = values.position(goal.hold) else fail :unknown_name(goal.hold)
   before = Outcome { increased: values.value_at(increased), held: values.value_at(held) }

@@ -5,7 +5,8 @@ part arrays, blocks, functions, translation
 import ./bytecode { Instruction, Label, Op, Register, Span }
 import ./errors { BuildError }
 import ./kernel { Kernel, Slot, Step, Table }
-import ./program { Measurement, Program }
+import ./measurements { Measurement }
+import ./program { Program }
 import ./slots
 
 // Stands for a number that the program will compute. It never changes, and can be used only with
@@ -26,6 +27,7 @@ pub F64 is Operand {
 // No call fails until `finish`, which reports the first mistake, so that formulas can be nested.
 pub type Builder {
   program: Program = Program {},
+  measurements: Map<Text, Measurement> = Map(),
   constants: Map<u64, Register> = Map(),  // The key is the float's bits.
   mistake: BuildError? = none,
   current_label: Text = "",
@@ -43,10 +45,10 @@ pub fn Builder.new() -> Builder { Builder {} }
 // The step is a change that would be worth considering, such as 10 mm of length or 1 mm of
 // thickness. Rankings go by what one step does, so that different units can be compared.
 pub fn Builder.measurement(edit self, name: Str, value: F64, step: F64 = 1.0) -> Value {
-  if @program.measurements.has(name) { @refuse(:duplicate_name(name)) }
+  if @measurements.has(name) { @refuse(:duplicate_name(name)) }
   if not (value.is_finite() and step.is_finite() and step > 0.0) { @refuse(:bad_measurement(name)) }
   register = @new_fixed_register(value)
-  @program.measurements[name] = Measurement { register, step }
+  @measurements[name] = Measurement { register, step }
   Value { register }
 }
 
@@ -62,6 +64,7 @@ pub fn Builder.finish(self) -> Program fails BuildError {
   if @mistake is some(mistake) { fail mistake }
   if @block != 0 { fail :unfinished_block }
   var program = copy @program
+  program.measurements = Frozen.of(@measurements)
   program.code.instructions.push(Instruction { op: :halt })
   program
 }

@@ -5,16 +5,14 @@ import ./batch { GaveUp }
 import ./bytecode { Bytecode, Register }
 import ./errors { Error }
 import ./machine { Run }
-import ./ranking { Sensitivity }
+import ./measurements { Choice, Measurement, Measurements }
 import ./recorder { Recorder }
 import ./report { Report }
 import ./variants { Change }
 
-internal data Measurement { register: Register, step: F64 }
-
 pub type Program {
   internal code: Bytecode = Bytecode {},
-  internal measurements: Map<Text, Measurement> = Map(),
+  internal measurements: Measurements = Frozen.of(Map()),
   internal outputs: Map<Text, Register> = Map(),
 }
 
@@ -43,39 +41,38 @@ pub fn Program.evaluate(self) -> Map<Text, F64> fails Error {
 // Runs the program while recording a tape, and then sweeps it to find how each chosen measurement
 // affects each output. The fewer that are chosen, the smaller the tape.
 pub fn Program.differentiate(self, chosen: [Str]) -> Report fails Error {
-  // Only the sweep of a batch notices a slope that isn't finite, so that needs an output.
-  @record_and_sweep(chosen, uses_batches: not @outputs.is_empty()) catch GaveUp(_) {
-    @record_and_sweep(chosen, uses_batches: false) catch GaveUp(_) { panic("only batches give up") }
-  }
-}
-
-fn Program.record_and_sweep(self, chosen: [Str], uses_batches: Bool) -> Report
-    fails Error | GaveUp {
-  var measurements = Map<Text, Measurement>()
-  for name in chosen { measurements[name] = @measurement(name) }
-  sources = measurements.map((_, measurement) => measurement.register)
-
-  var recorder = Recorder(@code, sources)
-  values = @read_outputs(recorder.run(@code, uses_batches))
-  rows = recorder.tape.slopes(@code, @outputs.values(), sources)
-
-  names = measurements.keys()
-  steps = measurements.map((_, measurement) => measurement.step)
-  var sensitivities = Map<Text, List<Sensitivity>>()
-  for row, output in @outputs.keys() {
-    sensitivities[output] = List.filled_by(names.size, i => Sensitivity {
-      measurement: names[i],
-      slope: rows[row][i],
-      step: steps[i],
-    })
-  }
-
-  Report(values, names, sensitivities, recorder.kinks.list(@code), recorder.tape)
+  @differentiate_by(Choice.of(@measurements, chosen))
 }
 
 // Differentiates with every measurement chosen.
 pub fn Program.differentiate_all(self) -> Report fails Error {
-  @differentiate(@measurement_names())
+  @differentiate_by(Choice.all(@measurements))
+}
+
+fn Program.differentiate_by(self, take choice: Choice) -> Report fails Error {
+  // Only the sweep of a batch notices a slope that isn't finite, so that needs an output.
+  sources = choice.registers()
+  (values, slopes, recorder) = @record_and_sweep(
+    sources,
+    uses_batches: not @outputs.is_empty(),
+  ) catch GaveUp(_) {
+    @record_and_sweep(sources, uses_batches: false) catch GaveUp(_) {
+      panic("only batches give up")
+    }
+  }
+
+  Report(values, choice, slopes, recorder.kinks.list(@code), recorder.tape)
+}
+
+fn Program.record_and_sweep(
+  self,
+  sources: [Register],
+  uses_batches: Bool,
+) -> (Map<Text, F64>, List<List<F64>>, Recorder) fails Error | GaveUp {
+  var recorder = Recorder(@code, sources)
+  values = @read_outputs(recorder.run(@code, uses_batches))
+  slopes = recorder.tape.slopes(@code, @outputs.values(), sources)
+  (values, slopes, recorder)
 }
 
 // Returns changes of one step, up or down, that meet the goal, with the largest gain first. It

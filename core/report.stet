@@ -2,13 +2,14 @@
 
 import ./errors { Error }
 import ./kinks { Kink }
+import ./measurements { Choice }
 import ./ranking { Sensitivity }
 import ./tape { Tape }
 
 pub type Report {
   pub readonly values: Map<Text, F64>,  // Each output, just as `Program.evaluate` gives it.
-  columns: Map<Text, Int>,              // Where each chosen measurement is in an output's list.
-  by_output: Map<Text, List<Sensitivity>>,
+  internal readonly choice: Choice,
+  slopes: List<List<F64>>,         // For each output, one for each chosen measurement.
   pub readonly kinks: List<Kink>,  // In the order that the run first met them.
   pub readonly tape_bytes: Size,
   pub readonly taped_operations: Int,
@@ -16,17 +17,15 @@ pub type Report {
 
 internal fn Report.new(
   take values: Map<Text, F64>,
-  chosen: [Text],
-  take by_output: Map<Text, List<Sensitivity>>,
+  take choice: Choice,
+  take slopes: List<List<F64>>,
   take kinks: List<Kink>,
   tape: Tape,
 ) -> Report {
-  var columns = Map<Text, Int>()
-  for column, name in chosen { columns[name] = column }
   Report {
     values,
-    columns,
-    by_output,
+    choice,
+    slopes,
     kinks,
     tape_bytes: tape.size(),
     taped_operations: tape.operations,
@@ -39,16 +38,27 @@ pub fn Report.value(self, output: Str) -> F64 fails Error {
 
 // Returns how fast the output moves with a chosen measurement, per unit of that measurement.
 pub fn Report.slope(self, output: Str, measurement: Str) -> F64 fails Error {
-  sensitivities = @sensitivities(output)
-  sensitivities[@columns.get(measurement) else fail :not_chosen(measurement)].slope
+  slopes = @slopes_of(output)
+  slopes[@choice.column(measurement) else fail :not_chosen(measurement)]
 }
 
 // Returns every chosen measurement, starting with the one whose step moves the output furthest in
 // either direction. Equal ones stay in the order that they were chosen.
 pub fn Report.ranked(self, output: Str) -> List<Sensitivity> fails Error {
-  ranking.by_influence(@sensitivities(output))
+  slopes = @slopes_of(output)
+  @ranked_columns(slopes).map(column => Sensitivity {
+    measurement: @choice.name(column),
+    slope: slopes[column],
+    step: @choice.measurement(column).step,
+  })
 }
 
-fn Report.sensitivities(self, output: Str) -> [Sensitivity] fails Error {
-  @by_output.get(output) else fail :unknown_name(output)
+internal fn Report.ranked_columns(self, slopes: [F64]) -> List<Int> {
+  ranking.by_influence(List.filled_by(slopes.size, i => slopes[i] * @choice.measurement(i).step))
+}
+
+internal fn Report.slopes_of(self, output: Str) -> [F64] fails Error {
+  from self
+
+  @slopes[@values.position(output) else fail :unknown_name(output)]
 }

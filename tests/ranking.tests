@@ -40,3 +40,10 @@ test "any ranking has each measurement's own slope and step, in order" (terms: L
   for rank, it in ranked { expect (it.slope, it.step) == given[positions[rank]] }
   expect ranked.map(it => -(it.slope * it.step).abs()).is_sorted()
 }
+
+test "effects that differ only in their last bits are ranked by those" (nudges: List<u8>) {
+  slopes = nudges.map(nudge => 1.0 + F64(nudge % 8) * F64.epsilon())
+  ranked = weighted_sum(slopes.map(slope => (slope, 1.0))).differentiate_all().ranked("total")
+  expected = List.filled_by(slopes.size, i => i).sorted_by(i => -slopes[i])
+  expect ranked.filter_map(it => it.measurement.to_int()) == expected
+}
