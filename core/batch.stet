@@ -33,7 +33,7 @@ pub type Batch {
 
 pub inline fn Batch.new(kernel: Kernel, sources: [F64], passes: Passes) -> Batch {
   var table = List.filled(kernel.slot_count, [0.0; row_size])
-  for slot, source in sources[..kernel.inputs.size] { table[slot] = [source; row_size] }
+  for slot, source in sources[..kernel.inputs.size] { rows.set(edit table, slot, source) }
   rows.fill(edit table, kernel.index_slot(), (_, k) => F64(passes.first) + F64(k))
   lanes = rows.first_lanes(passes.count)
   Batch { rows: table, lanes, active: lanes }
@@ -94,7 +94,7 @@ pub inline fn Batch.perform(edit self, kernel: Kernel, sources: [F64], at: Int) 
 inline fn Batch.next_pass(edit self, kernel: Kernel, step: Step) {
   // Every pass is at the same index, since they all entered the inner loop together.
   index = @rows[step.left][0] + 1.0
-  @rows[step.left] = [index; row_size]
+  rows.set(edit @rows, step.left, index)
   counts = @rows[step.right]
   if step.right >= kernel.inputs.size {
     @active &= lanes_where(k => index < counts[k])

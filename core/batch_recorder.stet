@@ -27,7 +27,6 @@ type Recorder {
   live: List<Lanes>,  // By slot.
   recording: Recording,
   turns: Int = 0,
-  deposits: Int = 0,
 }
 
 // `is_live` has an item for each source. The tape is only complete if it fits in `room` bytes.
@@ -48,7 +47,7 @@ pub simd fn record(
     } else {
       0
     }),
-    recording: Recording { tape: BatchTape(room) },
+    recording: Recording { tape: BatchTape(room, expected_size: 4 * passes.count * kernel.cost) },
   }
 
   while at < kernel.steps.size {
@@ -58,8 +57,9 @@ pub simd fn record(
     at = next
   }
 
-  if recorder.deposits > max_deposits { fail GaveUp {} }
   var recording = take recorder.recording
+  if recording.tape.deposits > max_deposits { fail GaveUp {} }
+  recording.tape.finish()
   recording.terms = batch.into_terms()
   recording
 }
@@ -86,8 +86,8 @@ inline fn Recorder.watch(
 
       table = kernel.tables[step.target]
       (left, right) = (active & batch.loaded_where(is_live[table.offset..][..table.span.size]), 0)
-      @recording.tape.store(left, () => indexes)
-      @deposits += Int(left != 0)
+      @store(left, indexes)
+      @recording.tape.deposits += Int(left != 0)
     }
     :contribute => {
       @recording.live_terms.push(right)
@@ -126,17 +126,18 @@ inline fn Recorder.computed(
     :abs => @chose(:abs, step.at, x, y, z, left, right)
     :floor => @chose(:floor, step.at, x, y, z, left, right)
     :multiply => {
-      @recording.tape.store(left, () => y)
-      @recording.tape.store(right, () => x)
+      @store(left, y)
+      @store(right, x)
       (left, right)
     }
     else => {
-      if op.left is :stored {
-        @recording.tape.store(left, () => left_slopes(op, x, y, z, left))
+      edit tape = @recording.tape
+      if op.left is :stored and tape.make_room(left) {
+        tape.store(left, left_slopes(op, x, y, z, left))
       }
 
-      if op.right is :stored {
-        @recording.tape.store(right, () => right_slopes(op, x, y, z, right))
+      if op.right is :stored and tape.make_room(right) {
+        tape.store(right, right_slopes(op, x, y, z, right))
       }
 
       (left, if op.right is :zero { 0 } else { right })
@@ -160,10 +161,14 @@ inline fn Recorder.chose(
   (left & takes_left, right & ~takes_left)
 }
 
+inline fn Recorder.store(edit self, lanes: Lanes, row: Row) {
+  if @recording.tape.make_room(lanes) { @recording.tape.store(lanes, row) }
+}
+
 inline fn Recorder.push(edit self, kernel: Kernel, at: Int, left: Lanes, right: Lanes) {
   step = kernel.steps[at]
-  @deposits += Int(left != 0 and step.left < kernel.inputs.size)
-  @deposits += Int(right != 0 and step.right < kernel.inputs.size)
+  @recording.tape.deposits += Int(left != 0 and step.left < kernel.inputs.size)
+  @recording.tape.deposits += Int(right != 0 and step.right < kernel.inputs.size)
   @recording.tape.push(at, left, right)
 }
 

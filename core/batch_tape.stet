@@ -8,9 +8,9 @@
 // there.
 
 import cpu/simd512
-import ./bytecode { Op, Register, SlopeSource }
+import ./bytecode { Register, SlopeSource, Span }
 import ./kernel { Kernel, Step }
-import ./rows { Lanes, Row, pick, row_size }
+import ./rows { Lane, Lanes, Row, pick, row_size }
 
 data Entry { left: Lanes, right: Lanes, step: Int }
 
@@ -22,22 +22,44 @@ pub type BatchTape {
   numbers: List<F64> = [],
   room: Int,                   // Past this size, the tape only counts what it's given.
   pub readonly size: Int = 0,  // In bytes.
+  pub deposits: Int = 0,       // How many the sweep will make.
 }
 
-pub fn BatchTape.new(room: Int) -> BatchTape { BatchTape { room } }
+// `expected_size` saves growing the tape a piece at a time.
+pub fn BatchTape.new(room: Int, expected_size: Int) -> BatchTape {
+  var tape = BatchTape { room }
+  tape.numbers.reserve_exact(min(room, expected_size) / number_size + row_size)
+  tape.entries.reserve_exact(min(room, expected_size) / (row_size * 2))
+  tape
+}
+
 pub fn BatchTape.is_complete(self) -> Bool { @size <= @room }
 
-// Stores some lanes of a row, for the entry that's pushed next.
-pub inline fn BatchTape.store(edit self, lanes: Lanes, row: fn() -> Row) {
+// Counts some lanes of a row, and returns whether there's room to store them.
+pub inline fn BatchTape.make_room(edit self, lanes: Lanes) -> Bool {
   @size += number_size * lanes.count_ones()
-  if lanes == 0 or not @is_complete() { return }
-  numbers = row()
-  rows.for_each_run(lanes, (start, end) => @numbers.extend(numbers[start..end]))
+  lanes != 0 and @is_complete()
+}
+
+// Stores some lanes of a row, for the entry that's pushed next.
+pub inline fn BatchTape.store(edit self, lanes: Lanes, row: Row) {
+  if rows.are_first(lanes) {
+    size = @numbers.size + lanes.count_ones()
+    @numbers.extend(row)
+    @numbers.truncate(size)
+  } else {
+    rows.for_each_run(lanes, (start, end) => @numbers.extend(row[start..end]))
+  }
 }
 
 pub inline fn BatchTape.push(edit self, step: Int, left: Lanes, right: Lanes) {
   @size += entry_size
   if @is_complete() { @entries.push(Entry { left, right, step }) }
+}
+
+// Frees what was stored before the room ran out.
+pub fn BatchTape.finish(edit self) {
+  if not @is_complete() { (@entries, @numbers) = ([], []) }
 }
 
 // One sweep of a batch serves this many outputs.
@@ -46,7 +68,15 @@ pub const outputs = 2
 pub type Amounts = [F64; outputs]
 
 // What one step adds to the adjoints of registers outside the loop. It's zero in other lanes.
-pub data Deposit { amounts: [Amounts; row_size], registers: [Register; row_size], lanes: Lanes }
+pub data Deposit { amounts: [Row; outputs], registers: [Register; row_size], lanes: Lanes }
+
+type Sweep {
+  adjoints: List<Row>,  // For each slot, a row for each output.
+  filled: List<Lanes>,  // For each slot. An adjoint is zero in other lanes, whatever its row holds.
+  deposits: List<Deposit> = [],
+  end: Int,                       // Where the numbers that haven't been read end.
+  spread: Row = [0.0; row_size],  // Numbers from the tape, put back in their lanes.
+}
 
 // Takes the adjoints of the totals, and returns the deposits in the order that each pass makes
 // them. `registers` is only read for its constants.
@@ -58,28 +88,37 @@ pub simd fn BatchTape.sweep(
 ) -> List<Deposit> {
   simd512.enable()
 
-  var sweep = Sweep(kernel, totals), end = @numbers.size, slopes = [0.0; row_size]
+  var sweep = Sweep {
+    adjoints: List.filled(kernel.slot_count * outputs, [0.0; row_size]),
+    filled: List.filled(kernel.slot_count, 0),
+    end: @numbers.size,
+  }
+
+  sweep.deposits.reserve_exact(@deposits)
+  for i, total in totals {
+    slot = kernel.inputs.size + i
+    for output in 0..outputs {
+      rows.set(edit sweep.adjoints, slot * outputs + output, total[output])
+    }
+
+    sweep.filled[slot] = Lanes.max_value()
+  }
+
   for entry in reverse @entries {
     step = kernel.steps[entry.step]
     lanes = entry.left | entry.right
-    sweep.zero_unfilled(step.out, lanes)
+    if lanes & ~sweep.filled[step.out] != 0 { sweep.zero_unfilled(step.out) }
     if step.kind is :load {
-      end = unpack(@numbers, end, lanes, edit slopes)
-      start = kernel.tables[step.target].span.start
-      sweep.deposit(step.out, lanes, _ => 1.0, k => start + element(slopes[k], lanes, k))
-    }
+      sweep.undo_load(@numbers, step.out, kernel.tables[step.target].span, lanes)
+    } else {
+      if entry.right != 0 {
+        slope = fixed_slope(step.op.right, kernel, registers, step)
+        sweep.pass_on(kernel, @numbers, step.out, step.right, entry.right, slope)
+      }
 
-    for (operand, live, source) in [
-      (step.right, entry.right, step.op.right),
-      (step.left, entry.left, step.op.left),
-    ] {
-      if live == 0 or operand == step.out or step.kind is :load { continue }
-      if source is :stored {
-        end = unpack(@numbers, end, live, edit slopes)
-        sweep.pass_on(kernel, step.out, operand, live, k => slopes[k])
-      } else {
-        slope = fixed_slope(source, kernel, registers, step)
-        sweep.pass_on(kernel, step.out, operand, live, _ => slope)
+      if entry.left != 0 and step.left != step.out {
+        slope = fixed_slope(step.op.left, kernel, registers, step)
+        sweep.pass_on(kernel, @numbers, step.out, step.left, entry.left, slope)
       }
     }
 
@@ -91,83 +130,86 @@ pub simd fn BatchTape.sweep(
   take sweep.deposits
 }
 
-inline fn element(index: F64, lanes: Lanes, lane: rows.Lane) -> u32 {
-  u32(pick(lanes, lane, index, 0.0).to_int_clamped(0, u32.max_value()))
-}
-
-inline fn fixed_slope(source: SlopeSource, kernel: Kernel, registers: [F64], step: Step) -> F64 {
+// Returns none if the slopes are on the tape.
+inline fn fixed_slope(source: SlopeSource, kernel: Kernel, registers: [F64], step: Step) -> F64? {
   match source {
+    :zero => 0.0
     :one => 1.0
     :minus_one => -1.0
     :constant => registers[kernel.inputs[step.right]]
     :reciprocal => 1.0 / registers[kernel.inputs[step.right]]
-    :zero | :stored => panic("these have no fixed slope")
+    :stored => none
   }
 }
 
-// Spreads the numbers before `end` over the lanes, and returns where they start.
-inline fn unpack(numbers: [F64], end: Int, lanes: Lanes, edit row: Row) -> Int {
-  start = end - lanes.count_ones()
-  var at = start
-  rows.for_each_run(lanes, (from, to) => {
-    row[from..to].copy_from(numbers[at..at + (to - from)])
-    at += to - from
-  })
+// Makes the slot's rows hold its adjoints in every lane.
+simd fn Sweep.zero_unfilled(edit self, slot: Int) {
+  simd512.enable()
 
-  start
-}
-
-type Sweep {
-  adjoints: List<Row>,  // For each slot, a row for each output.
-  filled: List<Lanes>,  // For each slot. An adjoint is zero in other lanes, whatever its row holds.
-  deposits: List<Deposit> = [],
-}
-
-inline fn Sweep.new(kernel: Kernel, totals: [Amounts]) -> Sweep {
-  var adjoints = List.filled(kernel.slot_count * outputs, [0.0; row_size])
-  var filled = List<Lanes>.filled(kernel.slot_count, 0)
-  for i, total in totals {
-    slot = kernel.inputs.size + i
-    for output in 0..outputs {
-      adjoints[slot * outputs + output] = [total[output]; row_size]
-    }
-
-    filled[slot] = Lanes.max_value()
-  }
-
-  Sweep { adjoints, filled }
-}
-
-// Makes the slot's rows hold its adjoints in all of these lanes.
-inline fn Sweep.zero_unfilled(edit self, slot: Int, lanes: Lanes) {
   filled = @filled[slot]
-  if lanes & ~filled == 0 { return }
-  for row in slot * outputs..(slot + 1) * outputs {
-    rows.fill(edit @adjoints, row, (all, k) => pick(filled, k, all[row][k], 0.0))
-  }
+  for row in slot * outputs..(slot + 1) * outputs { keep_only(edit @adjoints, row, filled) }
 }
 
-// Adds the result's adjoints, times the slopes, to the operand's.
+inline fn keep_only(edit adjoints: [Row], row: Int, lanes: Lanes) {
+  require 0 <= row < adjoints.size
+
+  rows.fill(edit adjoints, row, (all, k) => pick(lanes, k, all[row][k], 0.0))
+}
+
+// Adds the adjoints of the slot `from`, times the slopes, to those of the operand.
 inline fn Sweep.pass_on(
   edit self,
   kernel: Kernel,
-  result_slot: Int,
+  numbers: [F64],
+  from: Int,
   operand: Int,
   lanes: Lanes,
-  slope: fn(rows.Lane) -> F64,
+  fixed: F64?,
 ) {
-  if operand < kernel.inputs.size {
-    register = kernel.inputs[operand]
-    @deposit(result_slot, lanes, slope, _ => register)
-    return
+  filled = @filled[operand]
+  if fixed is some(slope) {
+    accumulate(edit @adjoints, from, operand, lanes, filled, _ => slope)
+  } else {
+    is_in_place = step_back(numbers, edit @end, lanes, edit @spread)
+    slopes = if is_in_place { numbers[@end..][..row_size] } else { @spread[..] }
+    accumulate_by(edit @adjoints, from, operand, lanes, filled, slopes)
   }
 
-  filled = @filled[operand]
-  @filled[operand] = filled | lanes
-  for output in 0..outputs {
-    (from, to) = (result_slot * outputs + output, operand * outputs + output)
-    accumulate(edit @adjoints, from, to, lanes, filled, slope)
+  // Every pass has the same input, so its adjoints are handed over to be added up in order.
+  if operand < kernel.inputs.size {
+    @deposit(operand, lanes)
+    @deposits[@deposits.size - 1].registers = [kernel.inputs[operand]; row_size]
+  } else {
+    @filled[operand] = filled | lanes
   }
+}
+
+// Steps back over some lanes' numbers. Returns true if they can be read in place, as a row that
+// starts at `end`, and otherwise puts them in those lanes of `spread`.
+inline fn step_back(numbers: [F64], edit end: Int, lanes: Lanes, edit spread: Row) -> Bool {
+  end -= lanes.count_ones()
+  if rows.are_first(lanes) and end + row_size <= numbers.size { return true }
+
+  var at = end
+  rows.for_each_run(lanes, (start, stop) => {
+    spread[start..stop].copy_from(numbers[at..at + (stop - start)])
+    at += stop - start
+  })
+
+  false
+}
+
+inline fn accumulate_by(
+  edit adjoints: [Row],
+  from: Int,
+  to: Int,
+  lanes: Lanes,
+  filled: Lanes,
+  slopes: [F64],
+) {
+  require slopes.size == row_size
+
+  accumulate(edit adjoints, from, to, lanes, filled, k => slopes[k])
 }
 
 inline fn accumulate(
@@ -176,39 +218,49 @@ inline fn accumulate(
   to: Int,
   lanes: Lanes,
   filled: Lanes,
-  slope: fn(rows.Lane) -> F64,
+  slope: fn(Lane) -> F64,
 ) {
-  require 0 <= from < adjoints.size, 0 <= to < adjoints.size
+  require 0 <= from < adjoints.size / outputs, 0 <= to < adjoints.size / outputs
 
-  if filled == 0 {
-    rows.fill(edit adjoints, to, (all, k) => all[from][k] * slope(k))
-  } else if filled == lanes {
-    rows.fill(edit adjoints, to, (all, k) => all[to][k] + all[from][k] * slope(k))
-  } else {
-    rows.fill(
-      edit adjoints,
-      to,
-      (all, k) => pick(filled, k, all[to][k], 0.0) + pick(lanes, k, all[from][k] * slope(k), 0.0),
-    )
+  for output in 0..outputs {
+    (x, sum) = (from * outputs + output, to * outputs + output)
+    if filled == 0 {
+      rows.fill(edit adjoints, sum, (all, k) => all[x][k] * slope(k))
+    } else if filled == lanes {
+      rows.fill(edit adjoints, sum, (all, k) => all[sum][k] + all[x][k] * slope(k))
+    } else {
+      rows.fill(
+        edit adjoints,
+        sum,
+        (all, k) => pick(filled, k, all[sum][k], 0.0) + pick(lanes, k, all[x][k] * slope(k), 0.0),
+      )
+    }
   }
 }
 
-inline fn Sweep.deposit(
-  edit self,
-  slot: Int,
-  lanes: Lanes,
-  slope: fn(rows.Lane) -> F64,
-  register: fn(rows.Lane) -> Register,
-) {
-  var made = Deposit { amounts: [[0.0; outputs]; row_size], registers: [0; row_size], lanes }
-  (first, second) = (@adjoints[slot * outputs], @adjoints[slot * outputs + 1])
-  for k in 0..row_size {
-    made.amounts[k] = [
-      pick(lanes, k, first[k] * slope(k), 0.0),
-      pick(lanes, k, second[k] * slope(k), 0.0),
-    ]
-  }
+simd fn Sweep.undo_load(edit self, numbers: [F64], slot: Int, span: Span, lanes: Lanes) {
+  simd512.enable()
 
-  for k in 0..row_size { made.registers[k] = register(k) }
-  @deposits.push(made)
+  @deposit(slot, lanes)
+  is_in_place = step_back(numbers, edit @end, lanes, edit @spread)
+  indexes = if is_in_place { numbers[@end..][..row_size] } else { @spread[..] }
+  find_elements(span, indexes, edit @deposits[@deposits.size - 1].registers)
+}
+
+// The other lanes may hold anything. They deposit zero, so any element will do for them.
+inline fn find_elements(span: Span, indexes: [F64], edit elements: [Register; row_size]) {
+  require indexes.size == row_size, span.size > 0, Int(span.start) + span.size <= u32.max_value()
+
+  for k in 0..row_size {
+    elements[k] = span.start + u32(indexes[k].to_int_clamped(0, span.size - 1))
+  }
+}
+
+// Adds a deposit of the slot's adjoints, whose registers are still to be filled in.
+simd fn Sweep.deposit(edit self, slot: Int, lanes: Lanes) {
+  simd512.enable()
+
+  for row in slot * outputs..(slot + 1) * outputs { keep_only(edit @adjoints, row, lanes) }
+  amounts = [@adjoints[slot * outputs], @adjoints[slot * outputs + 1]]
+  @deposits.push(Deposit { amounts, registers: [0; row_size], lanes })
 }

@@ -59,7 +59,7 @@ pub simd fn run(kernel: Kernel, sources: Sources, passes: Passes) -> Results fai
     follower.differing[slot] = differing
     for_each_variant(differing, variant => {
       row = follower.own_row(edit batch, slot, variant)
-      batch.rows[row] = [sources.by_variant[variant][slot]; row_size]
+      rows.set(edit batch.rows, row, sources.by_variant[variant][slot])
     })
   }
 

@@ -158,12 +158,7 @@ simd fn add_deposits(deposits: [Deposit], edit adjoints: [Adjoint], first_output
     if not rows.has_lane(lanes, lane) { continue }
     for deposit in deposits {
       edit adjoint = adjoints[deposit.registers[lane]]
-      var sums = [0.0; outputs]
-      for k in 0..outputs {
-        sums[k] = adjoint[first_output + k] + deposit.amounts[lane][k]
-      }
-
-      for k in 0..outputs { adjoint[first_output + k] = sums[k] }
+      for k in 0..outputs { adjoint[first_output + k] += deposit.amounts[k][lane] }
     }
   }
 }

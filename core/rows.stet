@@ -28,6 +28,14 @@ pub inline fn first_lanes(count: Int) -> Lanes {
   u64.max_value() >> (row_size - count)
 }
 
+// Whether the lanes are the first few, with no gaps.
+pub inline fn are_first(lanes: Lanes) -> Bool { lanes & (lanes +% 1) == 0 }
+
+// Puts the same number in every lane of a row.
+pub inline fn set(edit rows: [Row], out: Int, number: F64) {
+  fill(edit rows, out, (_, _) => number)
+}
+
 // Sets each lane of a row to `f` of that lane. `f` may read that lane of any row, even this one.
 pub inline fn fill(edit rows: [Row], out: Int, f: fn([Row], Lane) -> F64) {
   require 0 <= out < rows.size
