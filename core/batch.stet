@@ -26,13 +26,15 @@ pub type Batch {
   pub readonly lanes: Lanes,
   pub readonly active: Lanes,
   pub readonly terms: List<Term> = [],
-  indexes: [Int; row_size] = [0; row_size],  // Those of the latest `load`.
+  indexes: [u32; row_size] = [0; row_size],  // Those of the latest `load`.
   set_aside: List<Lanes> = [],               // What each open `narrow` found active.
   repeated_steps: Int = 0,
 }
 
-pub inline fn Batch.new(kernel: Kernel, sources: [F64], passes: Passes) -> Batch {
-  var table = List.filled(kernel.slot_count, [0.0; row_size])
+pub inline fn Batch.new(kernel: Kernel, sources: [F64], passes: Passes, spare_rows: Int = 0) -> Batch {
+  var table = List<Row>()
+  table.reserve_exact(kernel.slot_count + spare_rows)
+  table.grow_by(kernel.slot_count, [0.0; row_size])
   for slot, source in sources[..kernel.inputs.size] { rows.set(edit table, slot, source) }
   rows.fill(edit table, kernel.index_slot(), (_, k) => F64(passes.first) + F64(k))
   lanes = rows.first_lanes(passes.count)
@@ -104,12 +106,15 @@ inline fn Batch.next_pass(edit self, kernel: Kernel, step: Step) {
 }
 
 inline fn Batch.load(edit self, step: Step, elements: [F64]) fails GaveUp {
-  require elements.size > 0
+  require 0 < elements.size <= 1 << 31
 
   // A lane that isn't active may hold any index, so each reads the nearest element, and then the
   // active ones are checked.
   wanted = @rows[step.right]
-  for k in 0..row_size { @indexes[k] = wanted[k].to_int_clamped(0, elements.size - 1) }
+  for k in 0..row_size {
+    @indexes[k] = u32(wanted[k].to_int_clamped(0, elements.size - 1))
+  }
+
   if @active & lanes_where(k => F64(@indexes[k]) != wanted[k]) != 0 { fail GaveUp {} }
   @load_again(step.out, elements)
 }
@@ -131,8 +136,10 @@ pub inline fn Batch.loaded_marks(self, marks: [u32]) -> u32 {
 }
 
 // Returns the lanes in which the latest `load` read an element that's marked.
-pub inline fn Batch.loaded_where(self, marks: [Bool]) -> Lanes {
-  lanes_where(k => marks[@indexes[k]])
+pub inline fn Batch.loaded_where(self, marks: [u32]) -> Lanes {
+  var found = [u32(0); row_size]
+  for k in 0..row_size { found[k] = marks[@indexes[k]] }
+  lanes_where(k => found[k] != 0)
 }
 
 // Adds the terms to the totals, in the order that running one pass at a time would.

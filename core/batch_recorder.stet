@@ -4,7 +4,7 @@ import cpu/simd
 import cpu/simd512
 import ./arithmetic { is_tie, left_slope, operands_taken, right_slope }
 import ./batch { Batch, GaveUp, Passes, Term }
-import ./batch_tape { BatchTape }
+import ./batch_tape { BatchTape, Entry }
 import ./bytecode { Op }
 import ./kernel { Kernel, Step }
 import ./rows { Lanes, Row, lanes_where, row_of }
@@ -29,11 +29,12 @@ type Recorder {
   turns: Int = 0,
 }
 
-// `is_live` has an item for each source. The tape is only complete if it fits in `room` bytes.
+// `liveness` is 1 for each source that's live. The tape is only complete if it fits in `room`
+// bytes.
 pub simd fn record(
   kernel: Kernel,
   sources: [F64],
-  is_live: [Bool],
+  liveness: [u32],
   passes: Passes,
   room: Int,
 ) -> Recording fails GaveUp {
@@ -42,18 +43,17 @@ pub simd fn record(
 
   var batch = Batch(kernel, sources, passes), at = 0
   var recorder = Recorder {
-    live: List.filled_by(kernel.slot_count, slot => if slot < kernel.inputs.size and is_live[slot] {
-      batch.lanes
-    } else {
-      0
-    }),
+    live: List.filled_by(
+      kernel.slot_count,
+      slot => if slot < kernel.inputs.size and liveness[slot] != 0 { batch.lanes } else { 0 },
+    ),
     recording: Recording { tape: BatchTape(room, expected_size: 4 * passes.count * kernel.cost) },
   }
 
   while at < kernel.steps.size {
     active = batch.active
     next = batch.perform(kernel, sources, at)
-    recorder.watch(kernel, is_live, batch, at, active)
+    recorder.watch(kernel, liveness, batch, at, active)
     at = next
   }
 
@@ -68,30 +68,30 @@ pub simd fn record(
 inline fn Recorder.watch(
   edit self,
   kernel: Kernel,
-  is_live: [Bool],
+  liveness: [u32],
   batch: Batch,
   at: Int,
   active: Lanes,
 ) {
   step = kernel.steps[at]
-  var left = @live[step.left] & active, right = @live[step.right] & active
+  (left, right) = (@live[step.left] & active, @live[step.right] & active)
+  var entry = Entry { step: u32(at), left, right }
   match step.kind {
-    :compute | :update => if left | right != 0 {
-      (left, right) = @computed(step, batch.rows, left, right)
-    }
+    :compute | :update => if left | right != 0 { @computed(step, batch.rows, edit entry) }
     :load => {
       // The index is exactly a whole number, and wouldn't be after the smallest change.
       indexes = batch.rows[step.right]
       @note_ties(step.at, right, indexes)
 
       table = kernel.tables[step.target]
-      (left, right) = (active & batch.loaded_where(is_live[table.offset..][..table.span.size]), 0)
-      @store(left, indexes)
-      @recording.tape.deposits += Int(left != 0)
+      entry.left = active & batch.loaded_where(liveness[table.offset..][..table.span.size])
+      entry.right = 0
+      if @recording.tape.make_room(entry.left) { @recording.tape.store(entry.left, indexes) }
+      @recording.tape.deposits += Int(entry.left != 0)
     }
     :contribute => {
       @recording.live_terms.push(right)
-      if right != 0 { @push(kernel, at, 0, right) }
+      if right != 0 { @push(kernel, step, entry) }
       return
     }
     :narrow | :next_pass => {
@@ -105,71 +105,58 @@ inline fn Recorder.watch(
     :otherwise | :rejoin => return
   }
 
-  @live[step.out] = (@live[step.out] & ~active) | left | right
-  if left | right != 0 {
-    @recording.operations += (left | right).count_ones()
-    @push(kernel, at, left, right)
+  live = entry.left | entry.right
+  @live[step.out] = (@live[step.out] & ~active) | live
+  if live != 0 {
+    @recording.operations += live.count_ones()
+    @push(kernel, step, entry)
   }
 }
 
-// Takes the lanes in which each operand is live, and returns those in which the result follows it.
-inline fn Recorder.computed(
-  edit self,
-  step: Step,
-  table: [Row],
-  left: Lanes,
-  right: Lanes,
-) -> (Lanes, Lanes) {
+// Stores a step's slopes, and leaves in its entry only the lanes where the result follows an
+// operand.
+inline fn Recorder.computed(edit self, step: Step, table: [Row], edit entry: Entry) {
   (op, x, y, z) = (step.op, table[step.left], table[step.right], table[step.out])
+  edit tape = @recording.tape
   match op {
-    :min | :max => @chose(:min, step.at, x, y, z, left, right)
-    :abs => @chose(:abs, step.at, x, y, z, left, right)
-    :floor => @chose(:floor, step.at, x, y, z, left, right)
+    :add | :subtract => {}
+    :min | :max => @chose(:min, step.at, x, y, z, edit entry)
+    :abs => @chose(:abs, step.at, x, y, z, edit entry)
+    :floor => @chose(:floor, step.at, x, y, z, edit entry)
     :multiply => {
-      @store(left, y)
-      @store(right, x)
-      (left, right)
+      entry.is_left_shared = tape.store_or_share(entry.left, y)
+      entry.is_right_shared = tape.store_or_share(entry.right, x)
     }
     else => {
-      edit tape = @recording.tape
-      if op.left is :stored and tape.make_room(left) {
-        tape.store(left, left_slopes(op, x, y, z, left))
+      if op.right is :zero { entry.right = 0 }
+      if op.left is :stored and tape.make_room(entry.left) {
+        tape.store(entry.left, left_slopes(op, x, y, z, entry.left))
       }
 
-      if op.right is :stored and tape.make_room(right) {
-        tape.store(right, right_slopes(op, x, y, z, right))
+      if op.right is :stored and tape.make_room(entry.right) {
+        tape.store(entry.right, right_slopes(op, x, y, z, entry.right))
       }
-
-      (left, if op.right is :zero { 0 } else { right })
     }
   }
 }
 
-inline fn Recorder.chose(
-  edit self,
-  op: Op,
-  at: u32,
-  x: Row,
-  y: Row,
-  z: Row,
-  left: Lanes,
-  right: Lanes,
-) -> (Lanes, Lanes) {
-  @note_ties(at, (left | right) & lanes_where(k => is_tie(op, x[k], y[k], z[k])), x)
-  if op is :floor { return (0, 0) }
-  takes_left = lanes_where(k => operands_taken(op, x[k], z[k]).0)
-  (left & takes_left, right & ~takes_left)
+inline fn Recorder.chose(edit self, op: Op, at: u32, x: Row, y: Row, z: Row, edit entry: Entry) {
+  ties = lanes_where(k => is_tie(op, x[k], y[k], z[k]))
+  @note_ties(at, (entry.left | entry.right) & ties, x)
+  if op is :floor {
+    (entry.left, entry.right) = (0, 0)
+  } else {
+    takes_left = lanes_where(k => operands_taken(op, x[k], z[k]).0)
+    entry.left &= takes_left
+    entry.right &= ~takes_left
+  }
 }
 
-inline fn Recorder.store(edit self, lanes: Lanes, row: Row) {
-  if @recording.tape.make_room(lanes) { @recording.tape.store(lanes, row) }
-}
-
-inline fn Recorder.push(edit self, kernel: Kernel, at: Int, left: Lanes, right: Lanes) {
-  step = kernel.steps[at]
-  @recording.tape.deposits += Int(left != 0 and step.left < kernel.inputs.size)
-  @recording.tape.deposits += Int(right != 0 and step.right < kernel.inputs.size)
-  @recording.tape.push(at, left, right)
+inline fn Recorder.push(edit self, kernel: Kernel, step: Step, entry: Entry) {
+  edit tape = @recording.tape
+  tape.deposits += Int(entry.left != 0 and step.left < kernel.inputs.size)
+  tape.deposits += Int(entry.right != 0 and step.right < kernel.inputs.size)
+  tape.push(entry)
 }
 
 inline fn Recorder.note_ties(edit self, at: u32, lanes: Lanes, values: Row) {

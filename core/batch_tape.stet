@@ -10,9 +10,16 @@
 import cpu/simd512
 import ./bytecode { Register, SlopeSource, Span }
 import ./kernel { Kernel, Step }
-import ./rows { Lane, Lanes, Row, pick, row_size }
+import ./rows { Lane, Lanes, Row, lanes_where, pick, row_size }
 
-data Entry { left: Lanes, right: Lanes, step: Int }
+// An operand's slope is shared if it's the same in all of its lanes, and is then stored once.
+pub data Entry {
+  step: u32,
+  left: Lanes,
+  right: Lanes,
+  is_left_shared: Bool = false,
+  is_right_shared: Bool = false,
+}
 
 const entry_size = 24
 const number_size = 8
@@ -52,9 +59,24 @@ pub inline fn BatchTape.store(edit self, lanes: Lanes, row: Row) {
   }
 }
 
-pub inline fn BatchTape.push(edit self, step: Int, left: Lanes, right: Lanes) {
+// Stores those lanes of a row if there's room, or just one number if they're all the same. Returns
+// whether they are.
+pub inline fn BatchTape.store_or_share(edit self, lanes: Lanes, row: Row) -> Bool {
+  if lanes == 0 { return false }
+  first = row[lanes.trailing_zeros()]
+  is_shared = first == row[lanes.bit_width() - 1] and lanes & lanes_where(k => row[k] != first) == 0
+  if is_shared {
+    if @make_room(1) { @numbers.push(first) }
+  } else if @make_room(lanes) {
+    @store(lanes, row)
+  }
+
+  is_shared
+}
+
+pub inline fn BatchTape.push(edit self, entry: Entry) {
   @size += entry_size
-  if @is_complete() { @entries.push(Entry { left, right, step }) }
+  if @is_complete() { @entries.push(entry) }
 }
 
 // Frees what was stored before the room ran out.
@@ -112,12 +134,22 @@ pub simd fn BatchTape.sweep(
       sweep.undo_load(@numbers, step.out, kernel.tables[step.target].span, lanes)
     } else {
       if entry.right != 0 {
-        slope = fixed_slope(step.op.right, kernel, registers, step)
+        slope = if entry.is_right_shared {
+          sweep.take_number(@numbers)
+        } else {
+          fixed_slope(step.op.right, kernel, registers, step)
+        }
+
         sweep.pass_on(kernel, @numbers, step.out, step.right, entry.right, slope)
       }
 
       if entry.left != 0 and step.left != step.out {
-        slope = fixed_slope(step.op.left, kernel, registers, step)
+        slope = if entry.is_left_shared {
+          sweep.take_number(@numbers)
+        } else {
+          fixed_slope(step.op.left, kernel, registers, step)
+        }
+
         sweep.pass_on(kernel, @numbers, step.out, step.left, entry.left, slope)
       }
     }
@@ -128,6 +160,11 @@ pub simd fn BatchTape.sweep(
   }
 
   take sweep.deposits
+}
+
+inline fn Sweep.take_number(edit self, numbers: [F64]) -> F64? {
+  @end -= 1
+  numbers[@end]
 }
 
 // Returns none if the slopes are on the tape.
@@ -220,21 +257,30 @@ inline fn accumulate(
   filled: Lanes,
   slope: fn(Lane) -> F64,
 ) {
-  require 0 <= from < adjoints.size / outputs, 0 <= to < adjoints.size / outputs
+  accumulate_row(edit adjoints, from * outputs, to * outputs, lanes, filled, slope)
+  accumulate_row(edit adjoints, from * outputs + 1, to * outputs + 1, lanes, filled, slope)
+}
 
-  for output in 0..outputs {
-    (x, sum) = (from * outputs + output, to * outputs + output)
-    if filled == 0 {
-      rows.fill(edit adjoints, sum, (all, k) => all[x][k] * slope(k))
-    } else if filled == lanes {
-      rows.fill(edit adjoints, sum, (all, k) => all[sum][k] + all[x][k] * slope(k))
-    } else {
-      rows.fill(
-        edit adjoints,
-        sum,
-        (all, k) => pick(filled, k, all[sum][k], 0.0) + pick(lanes, k, all[x][k] * slope(k), 0.0),
-      )
-    }
+inline fn accumulate_row(
+  edit adjoints: [Row],
+  from: Int,
+  to: Int,
+  lanes: Lanes,
+  filled: Lanes,
+  slope: fn(Lane) -> F64,
+) {
+  require 0 <= from < adjoints.size, 0 <= to < adjoints.size
+
+  if filled == 0 {
+    rows.fill(edit adjoints, to, (all, k) => all[from][k] * slope(k))
+  } else if filled == lanes {
+    rows.fill(edit adjoints, to, (all, k) => all[to][k] + all[from][k] * slope(k))
+  } else {
+    rows.fill(
+      edit adjoints,
+      to,
+      (all, k) => pick(filled, k, all[to][k], 0.0) + pick(lanes, k, all[from][k] * slope(k), 0.0),
+    )
   }
 }
 

@@ -48,7 +48,7 @@ pub simd fn run(kernel: Kernel, sources: Sources, passes: Passes) -> Results fai
   simd512.enable()
   simd.enable_gathers()
 
-  var batch = Batch(kernel, sources.base, passes), at = 0
+  var batch = Batch(kernel, sources.base, passes, spare_rows: 2 * kernel.slot_count), at = 0
   var follower = Follower {
     differing: List.filled(kernel.slot_count, 0),
     places: List.filled(kernel.slot_count * sources.by_variant.size, 0),

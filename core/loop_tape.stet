@@ -11,7 +11,7 @@ import ./kernel { Kernel }
 import ./kinks { KinkLog }
 import ./loops
 import ./machine { Loop }
-import ./rows { Lanes, row_size }
+import ./rows { Lanes, chunk_size, row_size }
 import ./tape { Adjoint }
 
 // A batch that has something on its tape.
@@ -25,7 +25,7 @@ pub type LoopTape {
   fresh_totals: List<Register>,  // Those that weren't live before the loop.
   // The sources and their liveness, which are kept only if a batch has to be recorded again.
   sources: List<F64> = [],
-  is_live: List<Bool> = [],
+  liveness: List<u32> = [],
   pub readonly operations: Int = 0,
   pub readonly kept_bytes: Int = 0,
   pub readonly passing_bytes: Int = 0,  // The longest tape that the sweep will make and then drop.
@@ -49,7 +49,8 @@ pub fn record(
   room: Int,
 ) -> RecordedLoop fails GaveUp {
   kernel = code.kernels[entered.start]
-  (sources, is_live) = (kernel.sources(registers), kernel.sources(is_register_live))
+  sources = kernel.sources(registers)
+  liveness = kernel.sources(is_register_live).map(is_live => u32(Int(is_live)))
   var recorded = RecordedLoop {
     tape: LoopTape {
       start: entered.start,
@@ -65,14 +66,14 @@ pub fn record(
     count,
     i => {
       passes = loops.passes_of(i, entered.pass_count)
-      batch_recorder.record(kernel, sources, is_live, passes, room / count)
+      batch_recorder.record(kernel, sources, liveness, passes, room / count)
     },
     (i, take recording) => recorded.add(loops.passes_of(i, entered.pass_count), recording),
   )
 
   if recorded.tape.passing_bytes > 0 {
-    recorded.tape.kept_bytes += 9 * sources.size
-    (recorded.tape.sources, recorded.tape.is_live) = (sources, is_live)
+    recorded.tape.kept_bytes += 12 * sources.size
+    (recorded.tape.sources, recorded.tape.liveness) = (sources, liveness)
   }
 
   recorded
@@ -144,7 +145,7 @@ fn LoopTape.sweep_piece(
   totals: [Amounts],
 ) -> List<Deposit> fails GaveUp {
   if piece.tape.is_complete() { return piece.tape.sweep(kernel, registers, totals) }
-  again = batch_recorder.record(kernel, @sources, @is_live, piece.passes, piece.tape.size)
+  again = batch_recorder.record(kernel, @sources, @liveness, piece.passes, piece.tape.size)
   again.tape.sweep(kernel, registers, totals)
 }
 
@@ -153,7 +154,16 @@ simd fn add_deposits(deposits: [Deposit], edit adjoints: [Adjoint], first_output
   require first_output == 0 or first_output == 2
 
   var lanes: Lanes = 0
-  for deposit in deposits { lanes |= deposit.lanes }
+  for deposit in deposits {
+    lanes |= deposit.lanes
+
+    // Another core may have written these, and the order below would wait for each in turn.
+    for lane in 0..row_size by chunk_size {
+      deposit.registers.prefetch(lane)
+      for amounts in deposit.amounts { amounts.prefetch(lane) }
+    }
+  }
+
   for lane in reverse 0..row_size {
     if not rows.has_lane(lanes, lane) { continue }
     for deposit in deposits {

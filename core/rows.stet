@@ -111,7 +111,7 @@ pub inline fn row_of(lanes: Lanes, f: fn(Lane) -> F64) -> Row {
 // once.
 pub inline fn row_sharing(x: Row, lanes: Lanes, f: fn(F64, Lane) -> F64) -> Row {
   common = x[lanes.bit_width() - 1]
-  others = lanes & lanes_where(k => x[k].bits() != common.bits())
+  others = if common == 0.0 { lanes } else { lanes & lanes_where(k => x[k] != common) }  // 0 or -0?
   var row = [0.0; row_size]
   for k in start_of(lanes)..end_of(others) { row[k] = f(x[k], k) }
   for k in max(start_of(lanes), end_of(others))..end_of(lanes) { row[k] = f(common, k) }
