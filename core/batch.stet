@@ -31,7 +31,12 @@ pub type Batch {
   repeated_steps: Int = 0,
 }
 
-pub inline fn Batch.new(kernel: Kernel, sources: [F64], passes: Passes, spare_rows: Int = 0) -> Batch {
+pub inline fn Batch.new(
+  kernel: Kernel,
+  sources: [F64],
+  passes: Passes,
+  spare_rows: Int = 0,
+) -> Batch {
   var table = List<Row>()
   table.reserve_exact(kernel.slot_count + spare_rows)
   table.grow_by(kernel.slot_count, [0.0; row_size])

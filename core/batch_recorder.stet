@@ -29,15 +29,14 @@ type Recorder {
   turns: Int = 0,
 }
 
-// `liveness` is 1 for each source that's live. The tape is only complete if it fits in `room`
-// bytes.
+// Fills in an empty recording. `liveness` is 1 for each source that's live.
 pub simd fn record(
   kernel: Kernel,
   sources: [F64],
   liveness: [u32],
   passes: Passes,
-  room: Int,
-) -> Recording fails GaveUp {
+  edit recording: Recording,
+) fails GaveUp {
   simd512.enable()
   simd.enable_gathers()
 
@@ -47,7 +46,7 @@ pub simd fn record(
       kernel.slot_count,
       slot => if slot < kernel.inputs.size and liveness[slot] != 0 { batch.lanes } else { 0 },
     ),
-    recording: Recording { tape: BatchTape(room, expected_size: 4 * passes.count * kernel.cost) },
+    recording: replace(edit recording, Recording { tape: BatchTape(0, 0) }),
   }
 
   while at < kernel.steps.size {
@@ -57,11 +56,9 @@ pub simd fn record(
     at = next
   }
 
-  var recording = take recorder.recording
+  recording = take recorder.recording
   if recording.tape.deposits > max_deposits { fail GaveUp {} }
-  recording.tape.finish()
   recording.terms = batch.into_terms()
-  recording
 }
 
 // Looks at the step that has just been performed, in the lanes that were active before it.

@@ -24,20 +24,35 @@ pub data Entry {
 const entry_size = 24
 const number_size = 8
 
+// A tape that outgrows its first page gets more of this size. The allocator reuses those well,
+// whereas large blocks of many sizes each leave memory behind.
+pub const page_size = 16 << 10
+
 pub type BatchTape {
   entries: List<Entry> = [],
-  numbers: List<F64> = [],
+  full_pages: List<List<F64>> = [],
+  numbers: List<F64> = [],     // The last page.
+  page_room: Int,              // How many numbers that can hold.
   room: Int,                   // Past this size, the tape only counts what it's given.
   pub readonly size: Int = 0,  // In bytes.
   pub deposits: Int = 0,       // How many the sweep will make.
 }
 
-// `expected_size` saves growing the tape a piece at a time.
+// `expected_size` is the size of the first page.
 pub fn BatchTape.new(room: Int, expected_size: Int) -> BatchTape {
-  var tape = BatchTape { room }
-  tape.numbers.reserve_exact(min(room, expected_size) / number_size + row_size)
-  tape.entries.reserve_exact(min(room, expected_size) / (row_size * 2))
+  var tape = BatchTape { room, page_room: 0 }
+  if expected_size > 0 {
+    tape.add_page(expected_size / number_size + row_size)
+    tape.entries.reserve_exact(expected_size / (4 * entry_size))
+  }
+
   tape
+}
+
+fn BatchTape.add_page(edit self, count: Int) {
+  if not @numbers.is_empty() { @full_pages.push(@numbers.take()) }
+  @numbers.reserve_exact(count)
+  @page_room = count
 }
 
 pub fn BatchTape.is_complete(self) -> Bool { @size <= @room }
@@ -45,7 +60,9 @@ pub fn BatchTape.is_complete(self) -> Bool { @size <= @room }
 // Counts some lanes of a row, and returns whether there's room to store them.
 pub inline fn BatchTape.make_room(edit self, lanes: Lanes) -> Bool {
   @size += number_size * lanes.count_ones()
-  lanes != 0 and @is_complete()
+  if lanes == 0 or not @is_complete() { return false }
+  if @numbers.size + row_size > @page_room { @add_page(page_size / number_size) }
+  true
 }
 
 // Stores some lanes of a row, for the entry that's pushed next.
@@ -79,9 +96,19 @@ pub inline fn BatchTape.push(edit self, entry: Entry) {
   if @is_complete() { @entries.push(entry) }
 }
 
-// Frees what was stored before the room ran out.
-pub fn BatchTape.finish(edit self) {
-  if not @is_complete() { (@entries, @numbers) = ([], []) }
+// Frees what was stored if the room ran out, or the spare capacity if that's most of it.
+pub fn BatchTape.trim(edit self) {
+  if not @is_complete() {
+    (@entries, @full_pages, @numbers) = ([], [], [])
+  } else if @numbers.size < @page_room / 4 {
+    (@entries, @numbers) = (copy @entries[..], copy @numbers[..])
+  }
+}
+
+pub fn BatchTape.room_for_deposits(self) -> List<Deposit> {
+  var deposits = List<Deposit>()
+  deposits.reserve_exact(@deposits)
+  deposits
 }
 
 // One sweep of a batch serves this many outputs.
@@ -95,28 +122,33 @@ pub data Deposit { amounts: [Row; outputs], registers: [Register; row_size], lan
 type Sweep {
   adjoints: List<Row>,  // For each slot, a row for each output.
   filled: List<Lanes>,  // For each slot. An adjoint is zero in other lanes, whatever its row holds.
-  deposits: List<Deposit> = [],
-  end: Int,                       // Where the numbers that haven't been read end.
+  deposits: List<Deposit>,
+  earlier_pages: [List<F64>],
+  page: [F64],
+  end: Int,                       // Where the page's numbers that haven't been read end.
   spread: Row = [0.0; row_size],  // Numbers from the tape, put back in their lanes.
 }
 
-// Takes the adjoints of the totals, and returns the deposits in the order that each pass makes
+// Takes the adjoints of the totals, and adds the deposits in the order that each pass makes
 // them. `registers` is only read for its constants.
 pub simd fn BatchTape.sweep(
   self,
   kernel: Kernel,
   registers: [F64],
   totals: [Amounts],
-) -> List<Deposit> {
+  edit deposits: List<Deposit>,
+) {
   simd512.enable()
 
   var sweep = Sweep {
     adjoints: List.filled(kernel.slot_count * outputs, [0.0; row_size]),
     filled: List.filled(kernel.slot_count, 0),
+    deposits: deposits.take(),
+    earlier_pages: @full_pages,
+    page: @numbers,
     end: @numbers.size,
   }
 
-  sweep.deposits.reserve_exact(@deposits)
   for i, total in totals {
     slot = kernel.inputs.size + i
     for output in 0..outputs {
@@ -131,26 +163,26 @@ pub simd fn BatchTape.sweep(
     lanes = entry.left | entry.right
     if lanes & ~sweep.filled[step.out] != 0 { sweep.zero_unfilled(step.out) }
     if step.kind is :load {
-      sweep.undo_load(@numbers, step.out, kernel.tables[step.target].span, lanes)
+      sweep.undo_load(step.out, kernel.tables[step.target].span, lanes)
     } else {
       if entry.right != 0 {
         slope = if entry.is_right_shared {
-          sweep.take_number(@numbers)
+          sweep.take_number()
         } else {
           fixed_slope(step.op.right, kernel, registers, step)
         }
 
-        sweep.pass_on(kernel, @numbers, step.out, step.right, entry.right, slope)
+        sweep.pass_on(kernel, step.out, step.right, entry.right, slope)
       }
 
       if entry.left != 0 and step.left != step.out {
         slope = if entry.is_left_shared {
-          sweep.take_number(@numbers)
+          sweep.take_number()
         } else {
           fixed_slope(step.op.left, kernel, registers, step)
         }
 
-        sweep.pass_on(kernel, @numbers, step.out, step.left, entry.left, slope)
+        sweep.pass_on(kernel, step.out, step.left, entry.left, slope)
       }
     }
 
@@ -159,12 +191,21 @@ pub simd fn BatchTape.sweep(
     if step.kind is not :contribute { sweep.filled[step.out] &= ~lanes | kept }
   }
 
-  take sweep.deposits
+  deposits = take sweep.deposits
 }
 
-inline fn Sweep.take_number(edit self, numbers: [F64]) -> F64? {
+inline fn Sweep.take_number(edit self) -> F64? {
+  @turn_page_if_read()
   @end -= 1
-  numbers[@end]
+  @page[@end]
+}
+
+inline fn Sweep.turn_page_if_read(edit self) {
+  if @end > 0 { return }
+  last = @earlier_pages.size - 1
+  @page = @earlier_pages[last]
+  @earlier_pages = @earlier_pages[..last]
+  @end = @page.size
 }
 
 // Returns none if the slopes are on the tape.
@@ -197,7 +238,6 @@ inline fn keep_only(edit adjoints: [Row], row: Int, lanes: Lanes) {
 inline fn Sweep.pass_on(
   edit self,
   kernel: Kernel,
-  numbers: [F64],
   from: Int,
   operand: Int,
   lanes: Lanes,
@@ -207,8 +247,8 @@ inline fn Sweep.pass_on(
   if fixed is some(slope) {
     accumulate(edit @adjoints, from, operand, lanes, filled, _ => slope)
   } else {
-    is_in_place = step_back(numbers, edit @end, lanes, edit @spread)
-    slopes = if is_in_place { numbers[@end..][..row_size] } else { @spread[..] }
+    is_in_place = @step_back(lanes)
+    slopes = if is_in_place { @page[@end..][..row_size] } else { @spread[..] }
     accumulate_by(edit @adjoints, from, operand, lanes, filled, slopes)
   }
 
@@ -223,13 +263,14 @@ inline fn Sweep.pass_on(
 
 // Steps back over some lanes' numbers. Returns true if they can be read in place, as a row that
 // starts at `end`, and otherwise puts them in those lanes of `spread`.
-inline fn step_back(numbers: [F64], edit end: Int, lanes: Lanes, edit spread: Row) -> Bool {
-  end -= lanes.count_ones()
-  if rows.are_first(lanes) and end + row_size <= numbers.size { return true }
+inline fn Sweep.step_back(edit self, lanes: Lanes) -> Bool {
+  @turn_page_if_read()
+  @end -= lanes.count_ones()
+  if rows.are_first(lanes) and @end + row_size <= @page.size { return true }
 
-  var at = end
+  var at = @end
   rows.for_each_run(lanes, (start, stop) => {
-    spread[start..stop].copy_from(numbers[at..at + (stop - start)])
+    @spread[start..stop].copy_from(@page[at..at + (stop - start)])
     at += stop - start
   })
 
@@ -284,12 +325,12 @@ inline fn accumulate_row(
   }
 }
 
-simd fn Sweep.undo_load(edit self, numbers: [F64], slot: Int, span: Span, lanes: Lanes) {
+simd fn Sweep.undo_load(edit self, slot: Int, span: Span, lanes: Lanes) {
   simd512.enable()
 
   @deposit(slot, lanes)
-  is_in_place = step_back(numbers, edit @end, lanes, edit @spread)
-  indexes = if is_in_place { numbers[@end..][..row_size] } else { @spread[..] }
+  is_in_place = @step_back(lanes)
+  indexes = if is_in_place { @page[@end..][..row_size] } else { @spread[..] }
   find_elements(span, indexes, edit @deposits[@deposits.size - 1].registers)
 }
 

@@ -31,9 +31,10 @@ pub data Sources {
 }
 
 pub data Results {
-  base: List<Term>,
-  by_variant: List<List<Term>>,  // A variant's are empty if they're all the same as the base's.
-  lost: Variants,  // Those that took another path or index, so that nothing is known of them.
+  base: List<Term> = [],
+  // A variant's are empty if they're all the same as the base's.
+  by_variant: List<List<Term>> = [],
+  lost: Variants = 0,  // Those that took another path or index, so that nothing is known of them.
 }
 
 type Follower {

@@ -17,7 +17,10 @@ import ./tape { Adjoint }
 // A batch that has something on its tape.
 data Piece { passes: Passes, tape: BatchTape }
 
-const piece_size = 80
+const piece_size = 96
+
+// About how many bytes a step adds to a batch's tape, when every measurement is chosen.
+const guessed_step_size = 192
 
 pub type LoopTape {
   pub readonly start: u32,  // The position of the loop's first test.
@@ -61,12 +64,14 @@ pub fn record(
   }
 
   count = loops.batch_count(entered.pass_count)
+  expected_size = min(room / count, guessed_step_size * kernel.cost)
   loops.in_waves(
     kernel,
     count,
-    i => {
+    _ => Recording { tape: BatchTape(room / count, expected_size) },
+    (i, edit recording) => {
       passes = loops.passes_of(i, entered.pass_count)
-      batch_recorder.record(kernel, sources, liveness, passes, room / count)
+      batch_recorder.record(kernel, sources, liveness, passes, edit recording)
     },
     (i, take recording) => recorded.add(loops.passes_of(i, entered.pass_count), recording),
   )
@@ -80,6 +85,7 @@ pub fn record(
 }
 
 fn RecordedLoop.add(edit self, passes: Passes, take recording: Recording) {
+  recording.tape.trim()
   Recording { terms, live_terms, ties, operations, tape } = take recording
   batch.add_up(terms, edit @totals)
   @tape.operations += operations + @count_live_additions(terms, live_terms)
@@ -120,12 +126,20 @@ fn RecordedLoop.count_live_additions(edit self, terms: [Term], live_terms: [Lane
 pub fn LoopTape.sweep(self, code: Bytecode, edit adjoints: [Adjoint], output_count: Int)
     fails GaveUp {
   kernel = code.kernels[@start]
+  last = @pieces.size - 1
   for first in 0..output_count by outputs {
     totals: List<Amounts> = kernel.totals.map(it => [adjoints[it][first], adjoints[it][first + 1]])
     loops.in_waves(
       kernel,
       @pieces.size,
-      i => @sweep_piece(kernel, code.registers, @pieces[@pieces.size - 1 - i], totals),
+      i => @pieces[last - i].tape.room_for_deposits(),
+      (i, edit deposits) => @sweep_piece(
+        kernel,
+        code.registers,
+        @pieces[last - i],
+        totals,
+        edit deposits,
+      ),
       (_, take deposits) => add_deposits(deposits, edit adjoints, first),
     )
   }
@@ -143,10 +157,17 @@ fn LoopTape.sweep_piece(
   registers: [F64],
   piece: Piece,
   totals: [Amounts],
-) -> List<Deposit> fails GaveUp {
-  if piece.tape.is_complete() { return piece.tape.sweep(kernel, registers, totals) }
-  again = batch_recorder.record(kernel, @sources, @liveness, piece.passes, piece.tape.size)
-  again.tape.sweep(kernel, registers, totals)
+  edit deposits: List<Deposit>,
+) fails GaveUp {
+  if piece.tape.is_complete() {
+    piece.tape.sweep(kernel, registers, totals, edit deposits)
+    return
+  }
+
+  size = piece.tape.size
+  var again = Recording { tape: BatchTape(size, expected_size: min(size, batch_tape.page_size)) }
+  batch_recorder.record(kernel, @sources, @liveness, piece.passes, edit again)
+  again.tape.sweep(kernel, registers, totals, edit deposits)
 }
 
 // Goes from the last pass to the first, so that each sum is rounded as in the plain sweep.

@@ -1,7 +1,6 @@
 // Divides a loop's passes into batches, and runs those on all the cores.
 
-import parallel
-import ./batch { GaveUp, Passes }
+import ./batch { GaveUp, Passes, Term }
 import ./kernel { Kernel }
 import ./rows { chunk_size, row_size }
 
@@ -12,19 +11,24 @@ const wave_size = 16
 // Fewer steps than this are finished sooner on one core.
 const min_shared_steps = 1500
 
-// Calls `work` with each number below `count`, and then `collect` with each result, in order.
+// For each number below `count`, makes a result with `prepare`, and fills it in with `work`. The
+// results are passed to `collect` in order.
+//
+// Only `work` runs on other cores. A large buffer should come from `prepare`, because memory that
+// one core allocates and another frees piles up in the allocator's caches.
 pub inline fn in_waves<R: Owned>(
   kernel: Kernel,
   count: Int,
-  work: pure fn(Int) -> R fails GaveUp,
+  prepare: fn(Int) -> R,
+  work: pure fn(Int, edit R) fails GaveUp,
   collect: fn(Int, take R),
 ) fails GaveUp {
   for start in 0..count by wave_size {
-    size = min(wave_size, count - start)
-    results = if size > 1 and size * kernel.cost >= min_shared_steps {
-      parallel.filled_by(size, i => work(start + i))
+    var results = List.filled_by(min(wave_size, count - start), i => prepare(start + i))
+    if results.size > 1 and results.size * kernel.cost >= min_shared_steps {
+      results.parallel_each((i, edit result) => work(start + i, edit result))
     } else {
-      List.filled_by(size, i => work(start + i))
+      for i, edit result in results { work(start + i, edit result) }
     }
 
     for i, result in take results { collect(start + i, result) }
@@ -52,7 +56,8 @@ pub fn run(kernel: Kernel, registers: [F64], pass_count: Int) -> List<F64> fails
   in_waves(
     kernel,
     batch_count(pass_count),
-    i => batch.run(kernel, sources, passes_of(i, pass_count)),
+    _ => List<Term>(),
+    (i, edit terms) => { terms = batch.run(kernel, sources, passes_of(i, pass_count)) },
     (_, take terms) => batch.add_up(terms, edit totals),
   )
 

@@ -25,7 +25,7 @@ const max_gap = 63
 const max_entry_size = 8 + 8 + 4 + 1
 
 // How much of their tapes the loops of one run may keep, which is about what stays in the cache.
-const room_for_loops = 1 << 20
+const room_for_loops = 512 << 10
 
 // One sweep serves this many outputs, side by side in a vector.
 const lanes = 4

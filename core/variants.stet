@@ -4,7 +4,7 @@
 // can't keep up is dropped, so one that would fail or never end costs little.
 
 import ./batch { GaveUp }
-import ./batch_variants { Sources, Variants, max_variants, only }
+import ./batch_variants { Results, Sources, Variants, max_variants, only }
 import ./bytecode { Bytecode, Instruction, Register }
 import ./errors { Error }
 import ./kernel { Kernel }
@@ -69,7 +69,10 @@ fn run_loop(code: Bytecode, entered: Loop, edit base: Run, edit variants: List<V
   loops.in_waves(
     kernel,
     loops.batch_count(entered.pass_count),
-    i => batch_variants.run(kernel, sources, loops.passes_of(i, entered.pass_count)),
+    _ => Results {},
+    (i, edit results) => {
+      results = batch_variants.run(kernel, sources, loops.passes_of(i, entered.pass_count))
+    },
     (_, take results) => {
       lost |= results.lost
       batch.add_up(results.base, edit base_totals)
