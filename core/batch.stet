@@ -15,6 +15,10 @@ pub data GaveUp {}
 const max_repeated_steps = 1 << 16
 const max_terms = 1 << 10
 
+// A step for only a few passes is slower than their instructions would be, so it counts for more.
+const few_passes = 3
+const sparse_step_weight = 32
+
 // Some neighboring passes of a loop.
 pub data Passes { first: Int, count: Int }
 
@@ -87,7 +91,8 @@ pub inline fn Batch.perform(edit self, kernel: Kernel, sources: [F64], at: Int) 
     :next_pass => {
       @next_pass(kernel, step)
       if @active != 0 {
-        @repeated_steps += at + 1 - step.target
+        weight = if @active.count_ones() <= few_passes { sparse_step_weight } else { 1 }
+        @repeated_steps += weight * (at + 1 - step.target)
         if @repeated_steps > max_repeated_steps { fail GaveUp {} }
         return step.target
       }

@@ -178,7 +178,7 @@ simd fn left_slopes(op: Op, x: Row, y: Row, z: Row, lanes: Lanes) -> Row {
     :sqrt => row_of(lanes, k => left_slope(:sqrt, x[k], y[k], z[k]))
     :exp => z
     :ln => row_of(lanes, k => left_slope(:ln, x[k], y[k], z[k]))
-    else => row_of(lanes, k => left_slope(op, x[k], y[k], z[k]))
+    else => rows.row_of_each(lanes, k => left_slope(op, x[k], y[k], z[k]))
   }
 }
 

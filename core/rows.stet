@@ -95,7 +95,8 @@ simd fn compute_slowly(op: Op, x: Row, y: Row, lanes: Lanes) -> Row {
     :power => row_sharing(x, lanes, (base, k) => base.pow(y[k]))
     :exp => row_of(lanes, k => arithmetic.compute(:exp, x[k], x[k]))
     :ln => row_of(lanes, k => arithmetic.compute(:ln, x[k], x[k]))
-    else => row_of(lanes, k => arithmetic.compute(op, x[k], y[k]))
+    :atan => row_of(lanes, k => arithmetic.compute(:atan, x[k], x[k]))
+    else => row_of_each(lanes, k => arithmetic.compute(op, x[k], y[k]))
   }
 }
 
@@ -103,6 +104,17 @@ simd fn compute_slowly(op: Op, x: Row, y: Row, lanes: Lanes) -> Row {
 pub inline fn row_of(lanes: Lanes, f: fn(Lane) -> F64) -> Row {
   var row = [0.0; row_size]
   for k in start_of(lanes)..end_of(lanes) { row[k] = f(k) }
+  row
+}
+
+// Does the same one lane at a time, for a function that vectors can't speed up.
+pub inline fn row_of_each(lanes: Lanes, f: fn(Lane) -> F64) -> Row {
+  var row = [0.0; row_size], rest = lanes
+  while rest != 0 {
+    row[rest.trailing_zeros()] = f(rest.trailing_zeros())
+    rest &= rest - 1
+  }
+
   row
 }
 
