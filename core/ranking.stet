@@ -8,17 +8,24 @@ pub data Sensitivity { measurement: Text, slope: F64, step: F64 }
 // Estimates how far the output moves if the measurement goes up by one step.
 pub fn Sensitivity.effect(self) -> F64 { @slope * @step }
 
-// Returns the positions of the effects, with the largest in size first. A NaN goes before them all,
-// where it's noticed.
-pub fn by_influence(effects: [F64]) -> List<Int> {
-  tested claim is_permutation(result, List.filled_by(effects.size, i => i))
+// The size of the effect that's at `position` in a list.
+pub data Influence { position: Int, size: F64 }
+
+// Sorts by the size of the effect, largest first. A NaN goes before them all, where it's noticed.
+pub fn by_influence(effects: [F64]) -> List<Influence> {
+  tested claim is_permutation(result, List.filled_by(effects.size, i => Influence {
+    position: i,
+    size: effects[i].abs(),
+  }))
+
   claim every i in 0..result.size {
-    every j in 0..i { not (effects[result[j]].abs() < effects[result[i]].abs()) }
+    every j in 0..i { not (result[j].size < result[i].size) }
   }
 
-  var order = rough_order(effects)
-  order.sort_with((a, b) => outweighs(effects[a].abs(), effects[b].abs()))
-  order
+  var ranked =
+    rough_order(effects).map(position => Influence { position, size: effects[position].abs() })
+  ranked.sort_with((a, b) => outweighs(a.size, b.size))
+  ranked
 }
 
 // Sorting plain numbers is several times faster, so each position takes the place of its effect's

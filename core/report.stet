@@ -54,7 +54,8 @@ pub fn Report.ranked(self, output: Str) -> List<Sensitivity> fails Error {
 }
 
 internal fn Report.ranked_columns(self, slopes: [F64]) -> List<Int> {
-  ranking.by_influence(List.filled_by(slopes.size, i => slopes[i] * @choice.measurement(i).step))
+  effects = List.filled_by(slopes.size, i => slopes[i] * @choice.measurement(i).step)
+  ranking.by_influence(effects).map(it => it.position)
 }
 
 internal fn Report.slopes_of(self, output: Str) -> [F64] fails Error {

@@ -104,6 +104,7 @@ fn Translator.translate(edit self, start: u32, end: u32) fails Unsuitable {
     match instruction.op {
       :store | :next_pass | :halt => fail Unsuitable {}
       :resume => break
+      // allow(may-not-terminate): each level raises `nesting`, which stops at `max_nesting`.
       :call => @translate(instruction.out, u32(instructions.size))
       :jump if instruction.out <= at => fail Unsuitable {}  // That's the end of a while loop.
       :jump => next = instruction.out
