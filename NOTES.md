@@ -1,6 +1,7 @@
 # Notes
 
 ## Open questions about the spec
+- **Does the whole tape have to exist at once?** We say no. Every operation is recorded and read backward in one sweep, but a long loop's tape is made again a batch at a time as the sweep reaches it, which is faster and far smaller. For that, the tape keeps a copy of the numbers that the loop reads, even those that depend on no chosen measurement.
 - **Is a tie between two numbers that depend on no chosen measurement a kink?** We say no, and don't flag it. No chosen measurement can tip such a comparison, and every counted loop ends on one, so flagging them would bury the real kinks.
 - **What is "influence", when measurements have different units?** We give each measurement a step, which is the change that the shaper would consider (1 unless it's given). Influence is the size of sensitivity times step.
 - **Does "a program built by calls" mean calls to the package, or calls inside the program?** We offer both. There's no text form of a program.
@@ -13,6 +14,7 @@
 5. If a chosen measurement could tip a comparison that landed exactly on a tie, I'm told.
 6. The ranking has every chosen measurement once, with the most influential first.
 7. A change that's suggested to me adds volume, and moves the balance point no more than I allowed.
+8. Apart from the tape's size, no answer depends on whether a loop ran in batches, and none depends on the processor or the number of cores.
 
 ## Other rules
 - At a tie, the slope is that of the path that the run took. `min` and `max` follow their first operand, `abs` slopes upward, and `floor` is flat.

@@ -1,6 +1,6 @@
 # adjoint
 
-A numeric bytecode machine that finds how every measurement affects every result. You build a program by calls, with curves, loops, branches and functions. The machine records a compact tape as it runs, and one sweep backward gives all the sensitivities, ranked by influence. For the demo's surfboard, the slopes of volume and balance against all 200 measurements cost about three plain runs.
+A numeric bytecode machine that finds how every measurement affects every result. You build a program by calls, with curves, loops, branches and functions. The machine records a compact tape as it runs, and one sweep backward gives all the sensitivities, ranked by influence. For the demo's surfboard, the slopes of volume and balance against all 200 measurements cost about four plain runs.
 
 Add it to your project with `stet add PATH/TO/THIS/FOLDER shapers/adjoint`, and then:
 
@@ -73,26 +73,38 @@ An operand is a `Value` or a plain F64. A block is built by a closure, and what 
 A run fails if an output isn't finite, a branch or a loop compares a NaN, or an index isn't a whole number within its array.
 
 ## Size and speed
-The tape holds only what the bytecode can't tell the sweep. An addition or a multiplication by a constant usually takes one byte, and each slope that has to be kept takes eight more. The sweep needs 32 bytes for each register, however long the run was, and serves four outputs at once, so a program with more takes another sweep for each four. core/tape.stet has the format.
+**Loops whose passes are independent run in batches,** 64 passes at a time, in vectors and on all the cores. The values, slopes and kinks are the same to the last bit as when one instruction runs at a time. To get that speed, a `repeat` needs:
+- at least 16 passes, and a few hundred operations in all
+- to change nothing around it except by `increase`, and not to read a variable that it increases
+- no `store`, no `repeat_while` and no `load` from an array of its own, even in the functions that it calls
 
-| The surfboard, cut into | Taped operations | Tape | Plain run | Record and sweep |
-|-|-:|-:|-:|-:|
-| 200 slices of 24 strips | 72 thousand | 421 KB | 0.4 ms | 1.3 ms |
-| 40,000 slices of 2,400 strips | 971 million | 6.1 GB | 5 s | 17 s |
+It may have branches, inner loops, calls and variables of its own. Other code runs one instruction at a time. So does a loop in which a pass fails, and if a batch meets an infinite or NaN slope, the whole of `differentiate` starts again that way.
 
-bench/main.stet times the first of those on your machine.
+**The tape** holds only what the bytecode can't tell the sweep. An addition or a multiplication by a constant usually takes a byte or less, and each slope that has to be kept takes eight more. A run keeps up to 512 KB of its batches' tapes. Any other batch is recorded again when the sweep reaches it, and its tape is then dropped. `tape_bytes` counts what's kept, and the longest of those passing tapes, though each core holds one at a time. One sweep serves four outputs, or two in a batch, and more outputs take more sweeps. core/tape.stet and core/batch_tape.stet have the formats.
+
+**Suggestions** are tried together in one run, where each repeats only the work in a batch that its change reaches.
+
+| The surfboard, cut into | Taped operations | Tape | Plain run | Record and sweep | Ten suggestions |
+|-|-:|-:|-:|-:|-:|
+| 200 slices of 24 strips | 72 thousand | 320 KB | 0.03 ms | 0.12 ms | 0.08 ms |
+| 2,000 slices of 240 strips | 5 million | 1.1 MB | 1.1 ms | 5.7 ms | 2.0 ms |
+| 40,000 slices of 2,400 strips | 971 million | 12 MB | 0.3 s | 1.0 s | |
+
+Those are on four cores with AVX-512, and one core takes two or three times as long. bench/session.stet times a whole design session on your machine, and bench/main.stet times single calls.
 
 ## What's proved, and what's only tested
 Proved, for calls that return:
-- An operation whose operands are marked as depending on no chosen measurement adds nothing to the tape, and its result is marked the same way. No operation adds more than 21 bytes.
-- When the recorder is shown a comparison, a `min`, a `max`, an `abs` or a `floor` that's exactly on a tie, with an operand that's marked as depending on a chosen measurement, it counts a tie there.
-- Sorting for a ranking loses and repeats nothing, and never puts a smaller effect before a larger one.
-- A suggestion's gain is above zero and its drift is within the tolerance. That holds because it's checked on every call, by running the program with the change. That any are found, and that the run makes the right change, is only tested.
+- Outside a batch, an operation whose operands are marked as depending on no chosen measurement adds nothing to the tape, and its result is marked the same way. No operation there adds more than 21 bytes.
+- Outside a batch, when the recorder is shown a comparison, a `min`, a `max`, an `abs` or a `floor` that's exactly on a tie, with an operand that's marked as depending on a chosen measurement, it counts a tie there.
+- Sorting for a ranking never puts a smaller effect before a larger one.
+- A suggestion's gain is above zero and its drift is within the tolerance. That holds because it's checked on every call. That any are found, and that the gain and the drift are those of running the program with just that change, is only tested.
 
 Only tested:
-- Recording never changes a value. Both kinds of run are the same loop, and the recorder is only handed copies of numbers.
+- Everything that a batch does, which includes the first two rules above. Most of the surfboard runs in batches.
+- Recording never changes a value. Both kinds of run use the same code for each operation, and a recorder can only read the numbers.
 - The slopes are right, and an unused measurement's is exactly zero.
 - The right numbers are marked, the recorder is shown every operation, and what it finds reaches the report.
+- A ranking loses and repeats nothing.
 - The builder emits the right bytecode, and refuses mistakes.
 
-The tests compare 4,000 random programs with a plain model that has no bytecode or tape, on every bit of their values, and on their slopes, their ties and how much is taped. They also compare the surfboard's 400 slopes with what nudging each measurement does. Register numbers and reads of the tape are checked at run time.
+The tests compare 4,240 random programs with a plain model that has no bytecode or tape, on every bit of their values, and on their slopes, their ties and how much is taped. They compare batches with running one instruction at a time, on every bit of every answer, for random programs and the surfboard, and test/vectors.stet does so for the built vector code. They also compare the surfboard's 400 slopes with what nudging each measurement does. Register numbers and reads of the tape are checked at run time.

@@ -43,7 +43,7 @@ fn Session.see(edit self, number: F64) {
 
 // The argument is how many times to do fifty coarse rounds and a fine one.
 fn main() {
-  cycles = Env.args().first()?.to_int() else 10
+  cycles = Env.args().first()?.to_int() else 100
   var coarse = board.build(200, 24), fine = board.build(2000, 240), session = Session {}
   names = coarse.measurement_names()
 
