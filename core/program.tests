@@ -1,7 +1,7 @@
 // Compares batches with the plain machine, which runs one instruction at a time, on every bit.
 
 import ../demo/board
-import ../tests/long_loops { any_long_loop }
+import ../tests/long_loops { any_large_loop, any_long_loop, any_selection }
 import ../tests/scripts { any_choice }
 import ./builder { Builder, Value }
 
@@ -73,6 +73,19 @@ test "random long loops give the plain machine's answers" {
   }
 
   expect with_kernels >= 30
+}
+
+test "so do those with many measurements, and several waves of batches" {
+  batch = each(0..8)
+  var most_operations = 0
+  for seed in 6 * batch..6 * (batch + 1) {
+    script = any_large_loop(seed)
+    program = script.build()
+    expect_plain_answers(program, any_selection(seed, script))
+    most_operations = max(most_operations, program.differentiate_all().taped_operations)
+  }
+
+  expect most_operations > 20_000
 }
 
 test "the surfboard gives the plain machine's answers, however it's cut" {
@@ -180,6 +193,12 @@ test "a variant that's run along with a random program has the outputs that it w
   }
 
   expect kept >= 30
+}
+
+test "a large random program's suggestions are those that trying each change alone gives" {
+  seed = each(0..16)
+  goal = Goal { increase: "{seed % 3}", hold: "{(seed + 1) % 3}", tolerance: 1e4, count: 4 }
+  expect_plain_suggestions(any_large_loop(100 + seed).build(), goal)
 }
 
 test "the surfboard's suggestions are those that trying each change alone gives" {

@@ -2,20 +2,45 @@
 
 import random
 import ./scripts {
-  Binary, Comparison, Formula, Question, Script, Statement, Unary, any_number, width,
+  Binary, Comparison, Formula, Question, Script, Statement, Unary, any_number, name_of, width,
 }
 
 // With so many passes, a program would nearly always meet an infinity or a NaN. So most of them are
 // tame, and keep each operand where its operation is smooth.
-type Generator { rng: random.Rng, is_tame: Bool, is_in_function: Bool = true }
+type Generator {
+  rng: random.Rng,
+  is_tame: Bool,
+  is_in_function: Bool = true,
+  measurement_count: Int = width,
+  spread: Int = 130,  // A loop has 16 passes, and up to this many more.
+}
 
 pub fn any_long_loop(seed: Int) -> Script {
   var generator = Generator { rng: random.new(u64(seed)), is_tame: seed % 5 != 0 }
   generator.script()
 }
 
+// Has up to 40 measurements, and its loops have up to three waves of batches.
+pub fn any_large_loop(seed: Int) -> Script {
+  var generator = Generator {
+    rng: random.new(u64(seed)),
+    is_tame: true,
+    measurement_count: width + seed % 38,
+    spread: 2400,
+  }
+
+  generator.script()
+}
+
+// Picks anything from about a tenth of a script's measurements to all of them, in any order.
+pub fn any_selection(seed: Int, script: Script) -> List<Text> {
+  var rng = random.new(u64(seed)), all = List.filled_by(script.measurements.size, name_of)
+  rng.shuffle(edit all)
+  all.first_items(all.size.ceil_div(1 + seed % 10))
+}
+
 fn Generator.script(edit self) -> Script {
-  measurements = List.filled_by(width, _ => any_number(edit @rng))
+  measurements = List.filled_by(@measurement_count, _ => any_number(edit @rng))
   function = @formula(2)
   @is_in_function = false
 
@@ -33,15 +58,17 @@ fn Generator.script(edit self) -> Script {
 }
 
 fn Generator.long_loop(edit self) -> Statement {
-  passes: Formula = :number(F64(16 + @below(130)) - 0.5 * F64(@below(2)))
-  count = if @below(4) == 0 { :binary(:add, passes, :measurement(@below(width))) } else { passes }
+  passes: Formula = :number(F64(16 + @below(@spread)) - 0.5 * F64(@below(2)))
+  count = if @below(4) == 0 { :binary(:add, passes, @measurement()) } else { passes }
 
   // These differ from pass to pass, so that neighbors take different branches.
   wave: Formula = :unary(:sin, :binary(:multiply, :local, :number(@rng.float())))
+  middle = F64(@measurement_count) / 2.0
+  swing: Formula = :binary(:multiply, wave, :number(middle - 0.5))
   starts: List<Formula> = [
     :unary(:floor, :binary(:multiply, wave, :number(3.0))),
-    :binary(:add, wave, :measurement(@below(width))),
-    :element(:unary(:floor, :binary(:add, wave, :number(1.5)))),
+    :binary(:add, wave, @measurement()),
+    :element(:unary(:floor, :binary(:add, swing, :number(middle)))),
   ]
 
   :independent(count, starts, @block(2) + [:contribute(@below(width), @formula(2))])
@@ -65,7 +92,7 @@ fn Generator.statement(edit self, depth: Int) -> Statement {
 fn Generator.formula(edit self, depth: Int) -> Formula {
   match @below(if depth == 0 { 6 } else { 18 }) {
     0 => :number(any_number(edit @rng))
-    1 => :measurement(@below(width))
+    1 => @measurement()
     2..=4 if not @is_in_function => :variable(@below(width))
     2..=5 => :local
     6 => :element(@index())
@@ -85,6 +112,8 @@ fn Generator.formula(edit self, depth: Int) -> Formula {
     }
   }
 }
+
+fn Generator.measurement(edit self) -> Formula { :measurement(@below(@measurement_count)) }
 
 fn Generator.positive(self, x: Formula) -> Formula {
   if @is_tame { :binary(:add, :unary(:cos, x), :number(1.5)) } else { x }

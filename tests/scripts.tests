@@ -5,8 +5,11 @@ import random
 
 pub const names: List<Text> = ["a", "b", "c"]
 
-// There are this many measurements, variables and elements in the array.
+// There are this many variables. Most scripts, and all that the model runs, have as many
+// measurements.
 pub const width = 3
+
+pub fn name_of(measurement: Int) -> Text { names.get(measurement) else "m{measurement}" }
 
 pub type Unary = negate | sqrt | exp | ln | sin | cos | atan | abs | floor
 pub type Binary = add | subtract | multiply | divide | power | min | max
@@ -126,7 +129,8 @@ data Scope {
 
 pub fn Script.build(self) -> Program {
   var b = Builder()
-  measurements = List.filled_by(width, i => b.measurement(names[i], @measurements[i]))
+  measurements =
+    List.filled_by(@measurements.size, i => b.measurement(name_of(i), @measurements[i]))
   variables = List.filled_by(width, _ => b.variable(2.0))
   scope = Scope { measurements, variables, array: b.array(measurements), local: b.number(2.0) }
   function = b.function(
