@@ -1,7 +1,9 @@
 // Tests run vector code a lane at a time, so this checks the built code. It gives each operation
 // awkward operands, in a loop that runs in batches and in one that can't, and compares every bit.
+// It also checks the surfboard's suggestions against runs that have only that change.
 
-import adjoint { Builder, Program, Value }
+import adjoint { Builder, Goal, Program, Value }
+import ../demo/board
 
 type Operation =
   | add
@@ -65,7 +67,7 @@ fn Operation.apply(self, edit b: Builder, x: Value, y: Value) -> Value {
 // The first passes have ordinary left operands, and the rest share `x`.
 fn build(operation: Operation, x: F64, y: F64, is_batched: Bool) -> Program {
   var b = Builder()
-  (left, right) = (b.measurement("left", 1.0), b.measurement("right", 1.0))
+  (left, right) = (b.measurement("left", 1.0, step: 0.125), b.measurement("right", 1.0, step: 0.5))
   (total, inverses, scratch) = (b.variable(0.0), b.variable(0.0), b.array([0.0]))
   b.repeat(100.0, (edit pass, i) => {
     number = pass.choose(
@@ -91,10 +93,34 @@ fn answers(program: Program) -> Text {
   report = program.differentiate_all() catch e { return "{e}" }
   var text = "{program.evaluate()} {report.values} {report.kinks} {report.taped_operations}"
   for output, _ in report.values { text.add(" {report.ranked(output)}") }
-  text
+  goal = Goal { increase: "total", hold: "inverses", tolerance: F64.infinity() }
+  text + " {program.suggest(report, goal)}"
+}
+
+data WrongSuggestion { slices: Int, measurement: Text }
+data TooFewSuggestions { slices: Int, count: Int }
+
+// Asks for every change that adds volume, so that each kind of measurement is tried in a group.
+fn check_suggestions(slices: Int, strips: Int) {
+  surfboard = board.build(slices, strips)
+  goal = Goal { increase: "volume", hold: "balance", tolerance: 100.0, count: 200 }
+  found = surfboard.suggest(surfboard.differentiate_all(), goal)
+  if found.size < 190 { fail TooFewSuggestions { slices, count: found.size } }
+
+  before = surfboard.evaluate()
+  for it in found {
+    var changed = copy surfboard
+    changed.set(it.measurement, surfboard.get(it.measurement) + it.change)
+    after = changed.evaluate()
+    (gain, drift) = (after["volume"] - before["volume"], after["balance"] - before["balance"])
+    if it.gain.bits() != gain.bits() or it.drift.bits() != drift.bits() {
+      fail WrongSuggestion { slices, measurement: it.measurement }
+    }
+  }
 }
 
 fn main() {
+  for (slices, strips) in [(200, 24), (67, 5), (2100, 30)] { check_suggestions(slices, strips) }
   for operation in Operation.all {
     for x in operands {
       for y in operands {
