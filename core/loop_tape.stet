@@ -1,7 +1,8 @@
 // The tape of a loop that ran in batches.
 //
 // A long loop's tape would take more time to write to memory than its passes take to run. So only
-// short tapes are kept. The sweep records each of the other batches again just before it reads it.
+// short tapes are kept. The sweep records each of the other batches again just before it reads it,
+// from numbers that a Replay finds.
 
 import ./batch { GaveUp, Passes, Term }
 import ./batch_recorder { Recording }
@@ -11,8 +12,10 @@ import ./kernel { Kernel }
 import ./kinks { KinkLog }
 import ./loops
 import ./machine { Loop }
+import ./marks { Marks }
+import ./replay { Replay }
 import ./rows { Lanes, chunk_size, row_size }
-import ./tape { Adjoint }
+import ./tape { Adjoint, max_entry_size }
 
 // A batch that has something on its tape.
 data Piece { passes: Passes, tape: BatchTape }
@@ -22,13 +25,27 @@ const piece_size = 96
 // About how many bytes a step adds to a batch's tape, when every measurement is chosen.
 const guessed_step_size = 192
 
+// What a run has as it enters a loop, after `number` others that were worth running in batches.
+// `liveness` is 1 for each source that's live.
+pub data LoopStart { entered: Loop, number: Int, sources: List<F64>, liveness: List<u32> }
+
+pub fn LoopStart.new(
+  code: Bytecode,
+  entered: Loop,
+  number: Int,
+  registers: [F64],
+  marks: Marks,
+) -> LoopStart {
+  kernel = code.kernels[entered.start]
+  liveness = kernel.sources(marks.is_live).map(is_live => u32(Int(is_live)))
+  LoopStart { entered, number, sources: kernel.sources(registers), liveness }
+}
+
 pub type LoopTape {
   pub readonly start: u32,  // The position of the loop's first test.
+  number: Int,              // As in its LoopStart.
   pieces: List<Piece> = [],
-  fresh_totals: List<Register>,  // Those that weren't live before the loop.
-  // The sources and their liveness, which are kept only if a batch has to be recorded again.
-  sources: List<F64> = [],
-  liveness: List<u32> = [],
+  fresh_totals: List<Register> = [],  // Those that the loop made live.
   pub readonly operations: Int = 0,
   pub readonly kept_bytes: Int = 0,
   pub readonly passing_bytes: Int = 0,  // The longest tape that the sweep will make and then drop.
@@ -43,42 +60,47 @@ pub data RecordedLoop {
   kinks: KinkLog = KinkLog(),
 }
 
-// Runs a loop, and keeps up to about `room` bytes of its tape.
+// Runs a loop, and keeps up to about `room` bytes of its tape. Gives up if so little of it is live
+// that plain entries might take less. A Replay relies on that not depending on the room.
 pub fn record(
   code: Bytecode,
-  entered: Loop,
+  start: LoopStart,
   registers: [F64],
-  is_register_live: [Bool],
+  marks: Marks,
   room: Int,
 ) -> RecordedLoop fails GaveUp {
-  kernel = code.kernels[entered.start]
-  sources = kernel.sources(registers)
-  liveness = kernel.sources(is_register_live).map(is_live => u32(Int(is_live)))
+  (kernel, pass_count) = (code.kernels[start.entered.start], start.entered.pass_count)
   var recorded = RecordedLoop {
-    tape: LoopTape {
-      start: entered.start,
-      fresh_totals: kernel.totals.filter(total => not is_register_live[total]),
-    },
+    tape: LoopTape { start: start.entered.start, number: start.number },
     totals: kernel.starting_totals(registers),
-    is_total_live: kernel.totals.map(total => is_register_live[total]),
+    is_total_live: kernel.totals.map(total => marks.is_live[total]),
   }
 
-  count = loops.batch_count(entered.pass_count)
+  count = loops.batch_count(pass_count)
+  var whole_size = 0
   expected_size = min(room / count, guessed_step_size * kernel.cost)
   loops.in_waves(
     kernel,
     count,
     _ => Recording { tape: BatchTape(room / count, expected_size) },
     (i, edit recording) => {
-      passes = loops.passes_of(i, entered.pass_count)
-      batch_recorder.record(kernel, sources, liveness, passes, edit recording)
+      passes = loops.passes_of(i, pass_count)
+      batch_recorder.record(kernel, start.sources, start.liveness, passes, edit recording)
     },
-    (i, take recording) => recorded.add(loops.passes_of(i, entered.pass_count), recording),
+    (i, take recording) => {
+      if recording.tape.size > 0 { whole_size += piece_size + recording.tape.size }
+      recorded.add(loops.passes_of(i, pass_count), recording)
+    },
   )
 
-  if recorded.tape.passing_bytes > 0 {
-    recorded.tape.kept_bytes += 12 * sources.size
-    (recorded.tape.sources, recorded.tape.liveness) = (sources, liveness)
+  if whole_size > 0 and whole_size > max_entry_size * (recorded.tape.operations - 1) {
+    fail GaveUp {}
+  }
+
+  for i, total in kernel.totals {
+    if recorded.is_total_live[i] and not marks.is_live[total] {
+      recorded.tape.fresh_totals.push(total)
+    }
   }
 
   recorded
@@ -123,20 +145,26 @@ fn RecordedLoop.count_live_additions(edit self, terms: [Term], live_terms: [Lane
 
 // Takes the adjoints of the first `output_count` outputs after the loop, and turns them into those
 // before it. Gives up if it meets a number that isn't finite, which needs the plain sweep's care.
-pub fn LoopTape.sweep(self, code: Bytecode, edit adjoints: [Adjoint], output_count: Int)
-    fails GaveUp {
+pub fn LoopTape.sweep(
+  self,
+  code: Bytecode,
+  edit replay: Replay,
+  edit adjoints: [Adjoint],
+  output_count: Int,
+) fails GaveUp {
   kernel = code.kernels[@start]
   last = @pieces.size - 1
+  start: LoopStart? = if @passing_bytes > 0 { replay.loop_start(@number) } else { none }
   for first in 0..output_count by outputs {
     totals: List<Amounts> = kernel.totals.map(it => [adjoints[it][first], adjoints[it][first + 1]])
     loops.in_waves(
       kernel,
       @pieces.size,
       i => @pieces[last - i].tape.room_for_deposits(),
-      (i, edit deposits) => @sweep_piece(
+      (i, edit deposits) => @pieces[last - i].sweep(
         kernel,
         code.registers,
-        @pieces[last - i],
+        start,
         totals,
         edit deposits,
       ),
@@ -151,22 +179,25 @@ pub fn LoopTape.sweep(self, code: Bytecode, edit adjoints: [Adjoint], output_cou
   for total in @fresh_totals { adjoints[total].fill(0.0) }
 }
 
-fn LoopTape.sweep_piece(
+fn Piece.sweep(
   self,
   kernel: Kernel,
   registers: [F64],
-  piece: Piece,
+  replayed: LoopStart?,
   totals: [Amounts],
   edit deposits: List<Deposit>,
 ) fails GaveUp {
-  if piece.tape.is_complete() {
-    piece.tape.sweep(kernel, registers, totals, edit deposits)
+  if @tape.is_complete() {
+    @tape.sweep(kernel, registers, totals, edit deposits)
     return
   }
 
-  size = piece.tape.size
-  var again = Recording { tape: BatchTape(size, expected_size: min(size, batch_tape.page_size)) }
-  batch_recorder.record(kernel, @sources, @liveness, piece.passes, edit again)
+  start = replayed else panic("a loop with a passing tape is replayed")
+  var again = Recording {
+    tape: BatchTape(@tape.size, expected_size: min(@tape.size, batch_tape.page_size)),
+  }
+
+  batch_recorder.record(kernel, start.sources, start.liveness, @passes, edit again)
   again.tape.sweep(kernel, registers, totals, edit deposits)
 }
 

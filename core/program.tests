@@ -228,3 +228,21 @@ test "a spare try that would never end doesn't hold up the suggestions" {
     count: 1,
   })
 }
+
+test "a loop that's recorded again starts from what it read then, and not from what came after" {
+  var b = Builder()
+  (x, y) = (b.measurement("x", 0.75), b.measurement("y", 2.0))
+  table = b.array(List.filled_by(each(2, 40_000), i => F64(i)))
+  b.repeat(5.0, (edit step, t) => {
+    total = step.variable(0.0)
+    step.repeat(42_000.0, (edit pass, i) => {
+      element = pass.load(table, pass.min(i, 1.0))
+      pass.increase(total, pass.sqrt(pass.multiply(pass.add(element, y), pass.add(i, 1.0))))
+    })
+
+    step.store(table, step.min(t, 1.0), step.multiply(x, step.ln(step.get(total))))
+  })
+
+  for n in 0..5 { b.output("{n}", b.power(b.load(table, 1.0), F64(n))) }
+  expect_plain_answers(b.finish(), each(["x"], ["x", "y"]))
+}

@@ -17,12 +17,13 @@
 import ./batch { GaveUp }
 import ./bytecode { Bytecode, Op, Register, SlopeSource }
 import ./loop_tape { LoopTape }
+import ./replay { Replay }
 
 const left_is_live: u8 = 1
 const right_is_live: u8 = 2
 const gap_shift = 2
 const max_gap = 63
-const max_entry_size = 8 + 8 + 4 + 1
+pub const max_entry_size = 8 + 8 + 4 + 1
 
 // How much of their tapes the loops of one run may keep, which is about what stays in the cache.
 const room_for_loops = 512 << 10
@@ -74,15 +75,11 @@ pub inline fn Tape.push_element(edit self, at: u32, element: Register) {
   @end_entry(at, left_is_live)
 }
 
-// Records a loop. Gives up if so little of it was live that plain entries might take less room.
-pub fn Tape.push_loop(edit self, take added: LoopTape) fails GaveUp {
+// Records a loop that ran in batches.
+pub fn Tape.push_loop(edit self, take added: LoopTape) {
   if added.is_empty() {
     @operations += added.operations
     return
-  }
-
-  if added.kept_bytes + added.passing_bytes > max_entry_size * (added.operations - 1) {
-    fail GaveUp {}
   }
 
   @end_entry(added.start, 0)
@@ -116,7 +113,7 @@ pub fn Tape.slopes(
   for group in outputs.chunks(lanes) {
     var adjoints = List.filled(code.registers.size, [0.0; lanes])
     for lane, output in group { adjoints[output][lane] = 1.0 }
-    @sweep(code, edit adjoints, group.size)
+    @sweep(code, sources, edit adjoints, group.size)
     for lane in 0..group.size { rows.push(sources.map(source => adjoints[source][lane])) }
   }
 
@@ -124,9 +121,15 @@ pub fn Tape.slopes(
 }
 
 // Takes each register's adjoint at the end of the run, and turns it into the one at the start.
-simd fn Tape.sweep(self, code: Bytecode, edit adjoints: [Adjoint], output_count: Int = lanes)
-    fails GaveUp {
+simd fn Tape.sweep(
+  self,
+  code: Bytecode,
+  chosen: [Register],
+  edit adjoints: [Adjoint],
+  output_count: Int = lanes,
+) fails GaveUp {
   var reader = Reader { bytes: @bytes, end: @bytes.size }, at = Int(@last), loops_left = @loops.size
+  var replay = Replay(code, chosen)
   while reader.end > 0 {
     var instruction = code.instructions[at]
     header = reader.byte()
@@ -134,7 +137,7 @@ simd fn Tape.sweep(self, code: Bytecode, edit adjoints: [Adjoint], output_count:
     at = if gap == 0 { Int(reader.word()) } else { at - gap }
     if instruction.op is :first_pass {
       loops_left -= 1
-      @loops[loops_left].sweep(code, edit adjoints, output_count)
+      @loops[loops_left].sweep(code, edit replay, edit adjoints, output_count)
       continue
     }
 

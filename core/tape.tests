@@ -29,7 +29,7 @@ test "the sweep finds each entry, whatever the gap" {
 
   var adjoints = List.filled(136, [0.0; lanes])
   adjoints[0][0] = 1.0
-  tape.sweep(code, edit adjoints)
+  tape.sweep(code, [], edit adjoints)
 
   var expected = List.filled(136, 0.0)
   expected[0] = 2.0 * 5.0
@@ -42,6 +42,6 @@ test "an infinite slope reaches only the outputs that use it" {
   code = Bytecode { instructions: [Instruction { op: :sqrt, out: 1 }] }
   var tape = Tape(), adjoints: List<Adjoint> = [[0.0; lanes], [0.0, 1.0, 0.0, 0.0]]
   tape.push(0, :sqrt, F64.infinity(), none)
-  tape.sweep(code, edit adjoints)
+  tape.sweep(code, [], edit adjoints)
   expect adjoints[0] == [0.0, F64.infinity(), 0.0, 0.0]
 }

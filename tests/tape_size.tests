@@ -1,0 +1,32 @@
+// Work that depends on no chosen measurement adds nothing to the tape, in a batch too.
+
+import adjoint { Builder, Report, Value }
+
+// Ways for a loop to read a table of constants.
+type Use = squared_aside | overwritten_after | as_a_factor
+
+// Adds up x times each index, or times an element of the table.
+fn with_table(use: Use?, size: Int) -> Report {
+  var b = Builder()
+  (x, total, other) = (b.measurement("x", 1.5), b.variable(0.0), b.variable(0.0))
+  table = b.array(List.filled_by(size, i => F64(i + 1)))
+  b.repeat(100_000.0, (edit pass, i) => {
+    factor: Value = if use == :as_a_factor { pass.multiply(i, pass.load(table, 0.0)) } else { i }
+    pass.increase(total, pass.multiply(x, factor))
+    if use is some(:squared_aside | :overwritten_after) {
+      element = pass.load(table, 0.0)
+      pass.increase(other, pass.multiply(element, element))
+    }
+  })
+
+  if use == :overwritten_after { b.store(table, 0.0, 7.0) }
+  b.output("total", b.get(total))
+  b.finish().differentiate(["x"])
+}
+
+test "the constants that a long loop reads aren't on the tape" {
+  (without, found) = (with_table(none, 100_001), with_table(each(Use.all), 100_001))
+  expect found.slope("total", "x") == 4_999_950_000.0
+  expect found.taped_operations == without.taped_operations
+  expect found.tape_bytes == without.tape_bytes
+}
