@@ -20,6 +20,8 @@ pub data Recording {
   live_terms: List<Lanes> = [],  // For each term, the lanes in which it's live.
   ties: Map<u32, Tie> = Map(),
   operations: Int = 0,  // Those with a live result, apart from additions to totals.
+  // Whether some pass does no live work, or some lanes do none in a pass of an inner loop.
+  has_idle_passes: Bool = false,
   tape: BatchTape,
 }
 
@@ -27,6 +29,8 @@ type Recorder {
   live: List<Lanes>,  // By slot.
   recording: Recording,
   turns: Int = 0,
+  busy: Lanes = 0,                // Those with an entry since the latest `narrow` or `next_pass`.
+  busy_before: List<Lanes> = [],  // For each open `narrow`, those with an entry before that.
 }
 
 // Fills in an empty recording. `liveness` is 1 for each source that's live.
@@ -57,6 +61,7 @@ pub simd fn record(
   }
 
   recording = take recorder.recording
+  if recorder.busy != batch.lanes { recording.has_idle_passes = true }
   if recording.tape.deposits > max_deposits { fail GaveUp {} }
   recording.terms = batch.into_terms()
 }
@@ -97,9 +102,15 @@ inline fn Recorder.watch(
         @note_ties(step.at, (left | right) & lanes_where(k => x[k] == y[k]), x)
       }
 
+      if step.kind is :narrow { @busy_before.push(0) } else { @end_inner_pass(active) }
+      @busy_before[@busy_before.size - 1] |= replace(edit @busy, 0)
       return
     }
-    :otherwise | :rejoin => return
+    :otherwise => return
+    :rejoin => {
+      @busy |= @busy_before.pop() else panic("it follows a narrow")
+      return
+    }
   }
 
   live = entry.left | entry.right
@@ -108,6 +119,10 @@ inline fn Recorder.watch(
     @recording.operations += live.count_ones()
     @push(kernel, step, entry)
   }
+}
+
+inline fn Recorder.end_inner_pass(edit self, active: Lanes) {
+  if @busy != 0 and @busy != active { @recording.has_idle_passes = true }
 }
 
 // Stores a step's slopes, and leaves in its entry only the lanes where the result follows an
@@ -150,6 +165,7 @@ inline fn Recorder.chose(edit self, op: Op, at: u32, x: Row, y: Row, z: Row, edi
 }
 
 inline fn Recorder.push(edit self, kernel: Kernel, step: Step, entry: Entry) {
+  @busy |= entry.left | entry.right
   edit tape = @recording.tape
   tape.deposits += Int(entry.left != 0 and step.left < kernel.inputs.size)
   tape.deposits += Int(entry.right != 0 and step.right < kernel.inputs.size)

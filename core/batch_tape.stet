@@ -96,18 +96,16 @@ pub inline fn BatchTape.push(edit self, entry: Entry) {
   if @is_complete() { @entries.push(entry) }
 }
 
-// Frees what was stored if the room ran out, or the spare capacity if that's most of it.
+// Frees the spare capacity, if that's most of it.
 pub fn BatchTape.trim(edit self) {
-  if not @is_complete() {
-    (@entries, @full_pages, @numbers) = ([], [], [])
-  } else if @numbers.size < @page_room / 4 {
+  if @numbers.size < @page_room / 4 {
     (@entries, @numbers) = (copy @entries[..], copy @numbers[..])
   }
 }
 
-pub fn BatchTape.room_for_deposits(self) -> List<Deposit> {
+pub fn room_for_deposits(count: Int) -> List<Deposit> {
   var deposits = List<Deposit>()
-  deposits.reserve_exact(@deposits)
+  deposits.reserve_exact(count)
   deposits
 }
 

@@ -1,10 +1,13 @@
 // The tape of a loop that ran in batches.
 //
 // A long loop's tape would take more time to write to memory than its passes take to run. So only
-// short tapes are kept. The sweep records each of the other batches again just before it reads it,
-// from numbers that a Replay finds.
+// short tapes are kept. Otherwise the sweep records each batch again just before it reads it, from
+// numbers that a Replay finds.
+//
+// A tape isn't kept either if some passes are idle, which means that they do no live work. Those
+// spread the live passes over more batches, and each batch's tape has its own entries.
 
-import ./batch { GaveUp, Passes, Term }
+import ./batch { GaveUp, Term }
 import ./batch_recorder { Recording }
 import ./batch_tape { Amounts, BatchTape, Deposit, outputs }
 import ./bytecode { Bytecode, Register }
@@ -17,10 +20,9 @@ import ./replay { Replay }
 import ./rows { Lanes, chunk_size, row_size }
 import ./tape { Adjoint, max_entry_size }
 
-// A batch that has something on its tape.
-data Piece { passes: Passes, tape: BatchTape }
-
-const piece_size = 96
+// What a LoopTape takes, and each BatchTape that it keeps, apart from what's in their lists.
+const header_size = 96
+const register_size = 4
 
 // About how many bytes a step adds to a batch's tape, when every measurement is chosen.
 const guessed_step_size = 192
@@ -42,16 +44,20 @@ pub fn LoopStart.new(
 }
 
 pub type LoopTape {
-  pub readonly start: u32,  // The position of the loop's first test.
-  number: Int,              // As in its LoopStart.
-  pieces: List<Piece> = [],
+  pub readonly start: u32,     // The position of the loop's first test.
+  number: Int,                 // As in its LoopStart.
+  kept: List<BatchTape> = [],  // All that have anything on them, or else none.
+  // The batches outside this range have nothing on their tapes.
+  first_batch: Int = 0,
+  end_batch: Int = 0,
+  most_deposits: Int = 0,             // In any one batch.
   fresh_totals: List<Register> = [],  // Those that the loop made live.
   pub readonly operations: Int = 0,
   pub readonly kept_bytes: Int = 0,
   pub readonly passing_bytes: Int = 0,  // The longest tape that the sweep will make and then drop.
 }
 
-pub fn LoopTape.is_empty(self) -> Bool { @pieces.is_empty() }
+pub fn LoopTape.is_empty(self) -> Bool { @end_batch == 0 }
 
 pub data RecordedLoop {
   tape: LoopTape,
@@ -77,8 +83,8 @@ pub fn record(
   }
 
   count = loops.batch_count(pass_count)
-  var whole_size = 0
   expected_size = min(room / count, guessed_step_size * kernel.cost)
+  var keeps = true
   loops.in_waves(
     kernel,
     count,
@@ -88,14 +94,10 @@ pub fn record(
       batch_recorder.record(kernel, start.sources, start.liveness, passes, edit recording)
     },
     (i, take recording) => {
-      if recording.tape.size > 0 { whole_size += piece_size + recording.tape.size }
-      recorded.add(loops.passes_of(i, pass_count), recording)
+      if recording.has_idle_passes or not recording.tape.is_complete() { keeps = false }
+      recorded.add(i, recording, keeps)
     },
   )
-
-  if whole_size > 0 and whole_size > max_entry_size * (recorded.tape.operations - 1) {
-    fail GaveUp {}
-  }
 
   for i, total in kernel.totals {
     if recorded.is_total_live[i] and not marks.is_live[total] {
@@ -103,27 +105,43 @@ pub fn record(
     }
   }
 
+  if not recorded.tape.is_empty() { recorded.tape.settle(keeps) }
   recorded
 }
 
-fn RecordedLoop.add(edit self, passes: Passes, take recording: Recording) {
-  recording.tape.trim()
-  Recording { terms, live_terms, ties, operations, tape } = take recording
+fn RecordedLoop.add(edit self, number: Int, take recording: Recording, keeps: Bool) {
+  Recording { terms, live_terms, ties, operations, tape, .. } = take recording
   batch.add_up(terms, edit @totals)
   @tape.operations += operations + @count_live_additions(terms, live_terms)
   for (at, tie) in ties.into_list().sorted_by(((_, tie)) => (tie.lane, tie.turn)) {
     @kinks.note(at, :tie, tie.value, tie.count)
   }
 
-  if tape.size == 0 { return }
-  @tape.kept_bytes += piece_size
-  if tape.is_complete() {
-    @tape.kept_bytes += tape.size
-  } else {
-    @tape.passing_bytes = max(@tape.passing_bytes, tape.size)
-  }
+  if tape.size > 0 { @tape.add(number, tape, keeps) }
+}
 
-  @tape.pieces.push(Piece { passes, tape })
+fn LoopTape.add(edit self, number: Int, take added: BatchTape, keeps: Bool) {
+  if @is_empty() { @first_batch = number }
+  @end_batch = number + 1
+  @most_deposits = max(@most_deposits, added.deposits)
+  @passing_bytes = max(@passing_bytes, added.size)
+  if keeps {
+    @kept_bytes += header_size + added.size
+    added.trim()
+    @kept.push(added)
+  }
+}
+
+// Decides between keeping the batches' tapes and recording them again, once they've all been added.
+fn LoopTape.settle(edit self, keeps: Bool) fails GaveUp {
+  own_size = header_size + register_size * @fresh_totals.size
+  allowed = max_entry_size * (@operations - 1) - own_size
+  if @passing_bytes > allowed { fail GaveUp {} }
+  if keeps and @kept_bytes <= allowed {
+    (@kept_bytes, @passing_bytes) = (own_size + @kept_bytes, 0)
+  } else {
+    (@kept_bytes, @kept) = (own_size, [])
+  }
 }
 
 // A total is live from its first live term on, and so is every later addition to it.
@@ -153,21 +171,20 @@ pub fn LoopTape.sweep(
   output_count: Int,
 ) fails GaveUp {
   kernel = code.kernels[@start]
-  last = @pieces.size - 1
-  start: LoopStart? = if @passing_bytes > 0 { replay.loop_start(@number) } else { none }
+  replayed: LoopStart? = if @kept.is_empty() { replay.loop_start(@number) } else { none }
+  count = if replayed is none { @kept.size } else { @end_batch - @first_batch }
   for first in 0..output_count by outputs {
     totals: List<Amounts> = kernel.totals.map(it => [adjoints[it][first], adjoints[it][first + 1]])
     loops.in_waves(
       kernel,
-      @pieces.size,
-      i => @pieces[last - i].tape.room_for_deposits(),
-      (i, edit deposits) => @pieces[last - i].sweep(
-        kernel,
-        code.registers,
-        start,
-        totals,
-        edit deposits,
-      ),
+      count,
+      _ => batch_tape.room_for_deposits(@most_deposits),
+      (i, edit deposits) => if replayed is some(start) {
+        again = @record_again(kernel, start, @end_batch - 1 - i)
+        again.sweep(kernel, code.registers, totals, edit deposits)
+      } else {
+        @kept[count - 1 - i].sweep(kernel, code.registers, totals, edit deposits)
+      },
       (_, take deposits) => add_deposits(deposits, edit adjoints, first),
     )
   }
@@ -179,26 +196,16 @@ pub fn LoopTape.sweep(
   for total in @fresh_totals { adjoints[total].fill(0.0) }
 }
 
-fn Piece.sweep(
-  self,
-  kernel: Kernel,
-  registers: [F64],
-  replayed: LoopStart?,
-  totals: [Amounts],
-  edit deposits: List<Deposit>,
-) fails GaveUp {
-  if @tape.is_complete() {
-    @tape.sweep(kernel, registers, totals, edit deposits)
-    return
-  }
-
-  start = replayed else panic("a loop with a passing tape is replayed")
+fn LoopTape.record_again(self, kernel: Kernel, start: LoopStart, number: Int) -> BatchTape
+    fails GaveUp {
   var again = Recording {
-    tape: BatchTape(@tape.size, expected_size: min(@tape.size, batch_tape.page_size)),
+    tape: BatchTape(@passing_bytes, min(@passing_bytes, batch_tape.page_size)),
   }
 
-  batch_recorder.record(kernel, start.sources, start.liveness, @passes, edit again)
-  again.tape.sweep(kernel, registers, totals, edit deposits)
+  passes = loops.passes_of(number, start.entered.pass_count)
+  batch_recorder.record(kernel, start.sources, start.liveness, passes, edit again)
+  if not again.tape.is_complete() { panic("a batch is recorded the same way each time") }
+  take again.tape
 }
 
 // Goes from the last pass to the first, so that each sum is rounded as in the plain sweep.

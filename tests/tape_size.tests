@@ -30,3 +30,35 @@ test "the constants that a long loop reads aren't on the tape" {
   expect found.taped_operations == without.taped_operations
   expect found.tape_bytes == without.tape_bytes
 }
+
+// A thousand passes depend on x, and each is followed by `spacing - 1` that don't.
+fn spaced_out(spacing: F64, term: fn(edit Builder, Value, Value) -> Value) -> Report {
+  var b = Builder()
+  (x, total) = (b.measurement("x", 1.5), b.variable(0.0))
+  b.repeat(1000.0 * spacing, (edit pass, i) => {
+    turn = pass.divide(i, spacing)
+    pass.when(
+      pass.equal(turn, pass.floor(turn)),
+      (edit live) => live.increase(total, term(edit live, x, turn)),
+    )
+  })
+
+  b.output("total", b.get(total))
+  b.finish().differentiate(["x"])
+}
+
+test "passes that depend on no chosen measurement add nothing, wherever they fall" {
+  stores_slopes = each(false, true)
+  reports = [1.0, 2.0, 4.0, 16.0, 63.0, 64.0, 200.0].map(
+    spacing => spaced_out(spacing, (edit b, x, i) => {
+      sum = b.add(b.multiply(x, 3.0), i)
+      if stores_slopes { b.sqrt(sum) } else { sum }
+    })
+  )
+
+  for i in 1..reports.size {
+    expect reports[i].slope("total", "x") == reports[0].slope("total", "x")
+    expect reports[i].taped_operations == reports[0].taped_operations
+    expect reports[i].tape_bytes <= reports[i - 1].tape_bytes
+  }
+}
