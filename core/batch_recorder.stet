@@ -4,8 +4,9 @@ import cpu/simd
 import cpu/simd512
 import ./arithmetic { is_tie, left_slope, operands_taken, right_slope }
 import ./batch { Batch, GaveUp, Passes, Term }
-import ./batch_tape { BatchTape, Entry }
+import ./batch_tape { BatchTape }
 import ./bytecode { Op }
+import ./entries { Entry }
 import ./kernel { Kernel, Step }
 import ./rows { Lanes, Row, lanes_where, row_of }
 
@@ -77,7 +78,7 @@ inline fn Recorder.watch(
 ) {
   step = kernel.steps[at]
   (left, right) = (@live[step.left] & active, @live[step.right] & active)
-  var entry = Entry { step: u32(at), left, right }
+  var entry = Entry { step: u16(at), left, right }
   match step.kind {
     :compute | :update => if left | right != 0 { @computed(step, batch.rows, edit entry) }
     :load => {

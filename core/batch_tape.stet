@@ -9,19 +9,10 @@
 
 import cpu/simd512
 import ./bytecode { Register, SlopeSource, Span }
+import ./entries { Entry }
 import ./kernel { Kernel, Step }
 import ./rows { Lane, Lanes, Row, lanes_where, pick, row_size }
 
-// An operand's slope is shared if it's the same in all of its lanes, and is then stored once.
-pub data Entry {
-  step: u32,
-  left: Lanes,
-  right: Lanes,
-  is_left_shared: Bool = false,
-  is_right_shared: Bool = false,
-}
-
-const entry_size = 24
 const number_size = 8
 
 // A tape that outgrows its first page gets more of this size. The allocator reuses those well,
@@ -29,7 +20,7 @@ const number_size = 8
 pub const page_size = 16 << 10
 
 pub type BatchTape {
-  entries: List<Entry> = [],
+  entries: List<u8> = [],
   full_pages: List<List<F64>> = [],
   numbers: List<F64> = [],     // The last page.
   page_room: Int,              // How many numbers that can hold.
@@ -43,7 +34,7 @@ pub fn BatchTape.new(room: Int, expected_size: Int) -> BatchTape {
   var tape = BatchTape { room, page_room: 0 }
   if expected_size > 0 {
     tape.add_page(expected_size / number_size + row_size)
-    tape.entries.reserve_exact(expected_size / (4 * entry_size))
+    tape.entries.reserve_exact(expected_size / 4)
   }
 
   tape
@@ -92,8 +83,8 @@ pub inline fn BatchTape.store_or_share(edit self, lanes: Lanes, row: Row) -> Boo
 }
 
 pub inline fn BatchTape.push(edit self, entry: Entry) {
-  @size += entry_size
-  if @is_complete() { @entries.push(entry) }
+  @size += entry.size()
+  if @is_complete() { entry.write(edit @entries) }
 }
 
 // Frees the spare capacity, if that's most of it.
@@ -156,7 +147,9 @@ pub simd fn BatchTape.sweep(
     sweep.filled[slot] = Lanes.max_value()
   }
 
-  for entry in reverse @entries {
+  var end = @entries.size
+  while end > 0 {
+    entry = entries.read_back(@entries, edit end)
     step = kernel.steps[entry.step]
     lanes = entry.left | entry.right
     if lanes & ~sweep.filled[step.out] != 0 { sweep.zero_unfilled(step.out) }

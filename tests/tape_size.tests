@@ -62,3 +62,43 @@ test "passes that depend on no chosen measurement add nothing, wherever they fal
     expect reports[i].tape_bytes <= reports[i - 1].tape_bytes
   }
 }
+
+// Each of 640 passes has 20 inner passes that depend on x, among `spacing` times as many. If
+// they're staggered, neighboring passes do theirs at different turns.
+fn nested(spacing: F64, is_staggered: Bool) -> Report {
+  var b = Builder()
+  (x, total) = (b.measurement("x", 1.5), b.variable(0.0))
+  b.repeat(640.0, (edit outer, i) => {
+    sum = outer.variable(0.0)
+    outer.repeat(20.0 * spacing, (edit inner, j) => {
+      turn = inner.divide(if is_staggered { inner.add(i, j) } else { j }, spacing)
+      inner.when(
+        inner.equal(turn, inner.floor(turn)),
+        (edit live) => live.increase(sum, live.multiply(x, 3.0)),
+      )
+    })
+
+    outer.increase(total, outer.get(sum))
+  })
+
+  b.output("total", b.get(total))
+  b.finish().differentiate(["x"])
+}
+
+test "nor do those of an inner loop" {
+  (dense, found) = (nested(1.0, false), nested(each(2.0, 4.0, 16.0, 64.0), false))
+  expect found.slope("total", "x") == dense.slope("total", "x")
+  expect found.taped_operations == dense.taped_operations
+  expect found.tape_bytes == dense.tape_bytes
+}
+
+test "staggered inner passes get no entries either, though the live ones can't share theirs" {
+  spacing = each(2.0, 4.0, 16.0, 64.0)
+  (dense, found) = (nested(1.0, false), nested(spacing, true))
+  expect found.slope("total", "x") == dense.slope("total", "x")
+  expect found.taped_operations == dense.taped_operations
+
+  // With one live lane in 64, the outer loop is left to the plain machine.
+  most_bytes = if spacing < 64.0 { dense.tape_bytes } else { 4 * dense.taped_operations }
+  expect found.tape_bytes <= most_bytes
+}
