@@ -21,17 +21,25 @@ pub data Recording {
   live_terms: List<Lanes> = [],  // For each term, the lanes in which it's live.
   ties: Map<u32, Tie> = Map(),
   operations: Int = 0,  // Those with a live result, apart from additions to totals.
-  // Whether some pass does no live work, or some lanes do none in a pass of an inner loop.
+  // Whether some pass does no live work, or a lane's live passes of an inner loop come later than
+  // the others' do. Either way, the live work needs more entries than it would by itself.
   has_idle_passes: Bool = false,
   tape: BatchTape,
+}
+
+// A branch or an inner loop that's under way.
+data Region {
+  // The lanes that had an entry in the region around it, or in an earlier pass.
+  busy_before: Lanes,
+  behind: Lanes = 0,  // Those that have had none in a pass where others did.
 }
 
 type Recorder {
   live: List<Lanes>,  // By slot.
   recording: Recording,
   turns: Int = 0,
-  busy: Lanes = 0,                // Those with an entry since the latest `narrow` or `next_pass`.
-  busy_before: List<Lanes> = [],  // For each open `narrow`, those with an entry before that.
+  busy: Lanes = 0,             // Those with an entry since the latest `narrow` or `next_pass`.
+  regions: List<Region> = [],  // One for each open `narrow`.
 }
 
 // Fills in an empty recording. `liveness` is 1 for each source that's live.
@@ -103,13 +111,18 @@ inline fn Recorder.watch(
         @note_ties(step.at, (left | right) & lanes_where(k => x[k] == y[k]), x)
       }
 
-      if step.kind is :narrow { @busy_before.push(0) } else { @end_inner_pass(active) }
-      @busy_before[@busy_before.size - 1] |= replace(edit @busy, 0)
+      if step.kind is :narrow {
+        @regions.push(Region { busy_before: @busy })
+      } else {
+        @end_inner_pass()
+      }
+
+      @busy = 0
       return
     }
     :otherwise => return
     :rejoin => {
-      @busy |= @busy_before.pop() else panic("it follows a narrow")
+      @busy |= (@regions.pop() else panic("it follows a narrow")).busy_before
       return
     }
   }
@@ -122,8 +135,11 @@ inline fn Recorder.watch(
   }
 }
 
-inline fn Recorder.end_inner_pass(edit self, active: Lanes) {
-  if @busy != 0 and @busy != active { @recording.has_idle_passes = true }
+inline fn Recorder.end_inner_pass(edit self) {
+  edit region = @regions[@regions.size - 1]
+  if @busy & region.behind != 0 { @recording.has_idle_passes = true }
+  if @busy != 0 { region.behind |= ~@busy }
+  region.busy_before |= @busy
 }
 
 // Stores a step's slopes, and leaves in its entry only the lanes where the result follows an

@@ -19,6 +19,7 @@ pub data Entry {
   is_right_shared: Bool = false,
 }
 
+const max_size = 16 + 2 + 1
 const max_listed = 4
 const left_bit: u8 = 0x40
 const right_bit: u8 = 0x80
@@ -34,21 +35,31 @@ pub inline fn Entry.size(self) -> Int {
 pub inline fn Entry.write(self, edit bytes: List<u8>) {
   require @lanes() != 0
 
+  start = bytes.size
+  bytes.grow_by(max_size, 0)
+  edit room = bytes[start..][..max_size]
   count = @lanes().count_ones()
-  if count <= max_listed {
-    var rest = @lanes()
-    while rest != 0 {
-      lane = rest.trailing_zeros()
-      bytes.push(tagged(lane, has_lane(@left, lane), has_lane(@right, lane)))
-      rest &= rest - 1
-    }
-  } else {
-    bytes.put_le64(@left)
-    bytes.put_le64(@right)
+  if count > max_listed {
+    room.store_le64(0, @left)
+    room.store_le64(8, @right)
+    @write_end(edit room[16..], 0)
+    return
   }
 
-  bytes.put_le16(@step)
-  bytes.push(tagged(if count <= max_listed { count } else { 0 }, @is_left_shared, @is_right_shared))
+  var rest = @lanes()
+  for i in 0..count {
+    lane = rest.trailing_zeros()
+    room[i] = tagged(lane, has_lane(@left, lane), has_lane(@right, lane))
+    rest &= rest - 1
+  }
+
+  @write_end(edit room[count..], count)
+  bytes.truncate(start + @size())
+}
+
+inline fn Entry.write_end(self, edit room: [u8], listed: Int) {
+  room.store_le16(0, @step)
+  room[2] = tagged(listed, @is_left_shared, @is_right_shared)
 }
 
 inline fn tagged(number: Int, left: Bool, right: Bool) -> u8 {
