@@ -14,15 +14,60 @@ pub type Choice {
   positions: List<u32>,  // For each column, its place among the measurements.
   columns: List<u32?>,   // The other way around.
 }
+  claim @columns.size == @measurements.size
+  claim every column, position in @positions {
+    position < @columns.size and @columns[position] is some(found) and found == column
+  }
+  claim every position, column in @columns {
+    if column is some(found) { found < @positions.size and @positions[found] == position }
+  }
 
 pub fn Choice.all(measurements: Measurements) -> Choice {
+  claim every name: Text { result.has(name) == measurements.has(name) }
+  claim identical(result.measurements, measurements)
+
   positions = List.filled_by(measurements.size, i => u32(i))
   Choice { measurements, columns: positions.map(it => some(it)), positions }
 }
 
 pub fn Choice.of(measurements: Measurements, names: [Str]) -> Choice fails Error {
+  claim succeeds == names.all(name => measurements.has(name))
+  claim if succeeds {
+    every name: Text { result.has(name) == names.has(name) }
+  }
+
+  // The columns are in the order that their names first come.
+  claim if succeeds {
+    every i in 0..result.size() {
+      every j in 0..i {
+        (names.find(result.name(j)) else -1) < (names.find(result.name(i)) else -1)
+      }
+    }
+  }
+
   var positions = List<u32>(), columns = List<u32?>.filled(measurements.size, none)
-  for name in names {
+  for at, name in names {
+    invariant columns.size == measurements.size
+    invariant every column, position in positions {
+      position < columns.size and columns[position] is some(found) and found == column
+    }
+
+    invariant every position, column in columns {
+      if column is some(found) { found < positions.size and positions[found] == position }
+    }
+
+    invariant every position, column in columns {
+      (column is not none) == names[..at].has(measurements.key_at(position))
+    }
+
+    invariant names[..at].all(it => measurements.has(it))
+    invariant every i in 0..positions.size {
+      every j in 0..i {
+        (names.find(measurements.key_at(positions[j])) else -1)
+          < (names.find(measurements.key_at(positions[i])) else -1)
+      }
+    }
+
     position = measurements.position(name) else fail :unknown_name(name)
     if columns[position] is not none { continue }
     columns[position] = u32(positions.size)
@@ -32,6 +77,8 @@ pub fn Choice.of(measurements: Measurements, names: [Str]) -> Choice fails Error
   Choice { measurements, positions, columns }
 }
 
+pub fn Choice.size(self) -> Size { @positions.size }
+pub spec fn Choice.has(self, name: Str) -> Bool { @column(name) is not none }
 pub fn Choice.column(self, name: Str) -> u32? { @columns[try @measurements.position(name)] }
 pub fn Choice.name(self, column: Int) -> Str { @measurements.key_at(@positions[column]) }
 

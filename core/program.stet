@@ -41,15 +41,25 @@ pub fn Program.evaluate(self) -> Map<Text, F64> fails Error {
 // Runs the program while recording a tape, and then sweeps it to find how each chosen measurement
 // affects each output. The fewer that are chosen, the smaller the tape.
 pub fn Program.differentiate(self, chosen: [Str]) -> Report fails Error {
+  claim if succeeds {
+    every name: Text { result.choice.has(name) == chosen.has(name) }
+  }
+
   @differentiate_by(Choice.of(@measurements, chosen))
 }
 
 // Differentiates with every measurement chosen.
 pub fn Program.differentiate_all(self) -> Report fails Error {
+  claim if succeeds {
+    every name: Text { result.choice.has(name) == @measurements.has(name) }
+  }
+
   @differentiate_by(Choice.all(@measurements))
 }
 
 fn Program.differentiate_by(self, take choice: Choice) -> Report fails Error {
+  claim if succeeds { identical(result.choice, old choice) }
+
   // Only the sweep of a batch notices a slope that isn't finite, so that needs an output.
   sources = choice.registers()
   (values, slopes, recorder) = @record_and_sweep(

@@ -3,7 +3,7 @@
 import ./errors { Error }
 import ./kinks { Kink }
 import ./measurements { Choice }
-import ./ranking { Sensitivity }
+import ./ranking { Sensitivity, may_precede }
 import ./tape { Tape }
 
 pub type Report {
@@ -45,17 +45,82 @@ pub fn Report.slope(self, output: Str, measurement: Str) -> F64 fails Error {
 // Returns every chosen measurement, starting with the one whose step moves the output furthest in
 // either direction. Equal ones stay in the order that they were chosen.
 pub fn Report.ranked(self, output: Str) -> List<Sensitivity> fails Error {
+  claim succeeds == @values.has(output)
+
+  // Nothing is left out or repeated, and each measurement has its own slope.
+  claim if succeeds {
+    every name: Text {
+      @choice.has(name) == result.any(it => it.measurement == name)
+    }
+  }
+
+  claim if succeeds {
+    every i in 0..result.size {
+      every j in 0..i { result[j].measurement != result[i].measurement }
+    }
+  }
+
+  claim if succeeds {
+    every it in result {
+      @choice.column(it.measurement) is some(column)
+        and identical(it.slope, @slope(output, it.measurement))
+        and identical(it.step, @choice.measurement(column).step)
+    }
+  }
+
+  claim if succeeds {
+    every i in 0..result.size {
+      every j in 0..i {
+        @choice.column(result[j].measurement) is some(first)
+          and @choice.column(result[i].measurement) is some(second)
+          and may_precede(result[j].effect(), result[i].effect(), first < second)
+      }
+    }
+  }
+
   slopes = @slopes_of(output)
-  @ranked_columns(slopes).map(column => Sensitivity {
+  columns = @ranked_columns(slopes)
+  ranked = columns.map(column => Sensitivity {
     measurement: @choice.name(column),
     slope: slopes[column],
     step: @choice.measurement(column).step,
   })
+
+  prove every i, column in columns {
+    @choice.column(ranked[i].measurement) is some(found) and found == column
+  }
+
+  prove every column in 0..@choice.size() { columns.has(column) } by {
+    prove range_list(0, @choice.size())[column] == column
+  }
+
+  prove every name: Text {
+    if @choice.column(name) is some(column) { ranked.any(it => it.measurement == name) }
+  } by {
+    if @choice.column(name) is some(column) {
+      prove column < @choice.size() and @choice.name(column) == name
+      prove columns.has(Int(column))
+      spec i = columns.find(Int(column)) else 0
+      prove columns[i] == column and ranked[i].measurement == name
+    }
+  }
+
+  ranked
 }
 
 internal fn Report.ranked_columns(self, slopes: [F64]) -> List<Int> {
-  effects = List.filled_by(slopes.size, i => slopes[i] * @choice.measurement(i).step)
-  ranking.by_influence(effects).map(it => it.position)
+  claim is_permutation(result, range_list(0, @choice.size()))
+  claim every i in 0..result.size {
+    every j in 0..i {
+      may_precede(@effect(slopes, result[j]), @effect(slopes, result[i]), result[j] < result[i])
+    }
+  }
+
+  ranking.by_influence(List.filled_by(@choice.size(), column => @effect(slopes, column)))
+}
+
+fn Report.effect(self, slopes: [F64], column: Int) -> F64 {
+  slopes[column] * @choice.measurement(column).step
 }
 
 internal fn Report.slopes_of(self, output: Str) -> [F64] fails Error {
