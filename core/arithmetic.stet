@@ -11,7 +11,34 @@ pub inline fn holds(op: Op, x: F64, y: F64) -> Bool {
   }
 }
 
+// What an operation is meant to give.
+pub spec fn value_of(op: Op, x: F64, y: F64) -> F64 {
+  opaque
+
+  match op {
+    :add => x + y
+    :subtract => x - y
+    :multiply | :scale => x * y
+    :divide | :shrink => x / y
+    :negate => -x
+    :power => x.pow(y)
+    :sqrt => x.sqrt()
+    :exp => x.exp()
+    :ln => x.ln()
+    :sin => x.sin_full_range()
+    :cos => x.cos_full_range()
+    :atan => x.atan()
+    :min => min(x, y)
+    :max => max(x, y)
+    :abs => x.abs()
+    :floor => x.floor()
+    else => x
+  }
+}
+
 pub inline fn compute(op: Op, x: F64, y: F64) -> F64 {
+  claim identical(result, value_of(op, x, y))
+
   match op {
     :move => x
     :add => x + y

@@ -5,15 +5,19 @@
 
 import cpu/simd
 import cpu/simd512
-import ./kernel { Kernel, Step }
+import ./batch_meaning {
+  BatchState, are_indexes, first_row, first_state, is_further, loaded, nearest_index, next, outcome,
+  terms_of,
+}
+import ./kernel { Kernel, Step, Table }
 import ./rows { Lanes, Row, chunk_size, has_lane, lanes_where, row_size }
 
 pub data GaveUp {}
 
 // These keep a batch's memory small, and keep an endless pass from hiding an earlier one's failure.
 // An inner loop that's long enough to reach one is better run in batches of its own.
-const max_repeated_steps = 1 << 16
-const max_terms = 1 << 10
+pub const max_repeated_steps = 1 << 16
+pub const max_terms = 1 << 10
 
 // A step for only a few passes is slower than their instructions would be, so it counts for more.
 const few_passes = 3
@@ -30,9 +34,22 @@ pub type Batch {
   pub readonly lanes: Lanes,
   pub readonly active: Lanes,
   pub readonly terms: List<Term> = [],
-  indexes: [u32; row_size] = [0; row_size],  // Those of the latest `load`.
-  set_aside: List<Lanes> = [],               // What each open `narrow` found active.
+  pub readonly indexes: [u32; row_size] = [0; row_size],  // Those of the latest `load`.
+  set_aside: List<Lanes> = [],                            // What each open `narrow` found active.
   repeated_steps: Int = 0,
+}
+
+// `rows` may have more after the kernel's own, which are the variants'.
+pub spec fn Batch.state(self, kernel: Kernel, at: Int) -> BatchState {
+  BatchState {
+    at,
+    rows: @rows[..min(kernel.slot_count, @rows.size)],
+    lanes: @lanes,
+    active: @active,
+    set_aside: @set_aside,
+    terms: @terms,
+    repeated_steps: @repeated_steps,
+  }
 }
 
 pub inline fn Batch.new(
@@ -41,22 +58,47 @@ pub inline fn Batch.new(
   passes: Passes,
   spare_rows: Int = 0,
 ) -> Batch {
+  claim result.rows.size == kernel.slot_count
+  claim identical(result.state(kernel, 0), first_state(kernel, sources, passes))
+
   var table = List<Row>()
   table.reserve_exact(kernel.slot_count + spare_rows)
   table.grow_by(kernel.slot_count, [0.0; row_size])
-  for slot, source in sources[..kernel.inputs.size] { rows.set(edit table, slot, source) }
-  rows.fill(edit table, kernel.index_slot(), (_, k) => F64(passes.first) + F64(k))
+  for slot, source in sources[..kernel.inputs.size] {
+    invariant table.size == kernel.slot_count
+    invariant every i in 0..table.size {
+      identical(table[i], [if i < slot { sources[i] } else { 0.0 }; row_size])
+    }
+
+    rows.set(edit table, slot, source)
+  }
+
+  index = kernel.index_slot()
+  rows.fill(edit table, index, index, index, (k, _, _) => F64(passes.first) + F64(k))
+  prove every slot, row in table { identical(row, first_row(kernel, sources, passes, slot)) }
   lanes = rows.first_lanes(passes.count)
   Batch { rows: table, lanes, active: lanes }
 }
 
 // Runs the passes, and returns what they add to the totals.
 pub simd fn run(kernel: Kernel, sources: [F64], passes: Passes) -> List<Term> fails GaveUp {
+  claim succeeds == (terms_of(kernel, sources, passes) is not none)
+  claim if succeeds { identical(terms_of(kernel, sources, passes), some(result)) }
+
   simd512.enable()
   simd.enable_gathers()
 
   var batch = Batch(kernel, sources, passes), at = 0
-  while at < kernel.steps.size { at = batch.perform(kernel, sources, at) }
+  while at < kernel.steps.size {
+    invariant batch.rows.size == kernel.slot_count
+    invariant identical(
+      outcome(kernel, sources, batch.state(kernel, at)),
+      terms_of(kernel, sources, passes),
+    )
+
+    at = batch.perform(kernel, sources, at)
+  }
+
   batch.into_terms()
 }
 
@@ -65,19 +107,31 @@ pub fn Batch.into_terms(take self) -> List<Term> { take @terms }
 // Performs the step at `at`, and returns the position of the next.
 pub inline fn Batch.perform(edit self, kernel: Kernel, sources: [F64], at: Int) -> Int
     fails GaveUp {
+  spec before = (old self).state(kernel, at)
+
+  proved require @rows.size >= kernel.slot_count
+  claim succeeds == (next(kernel, sources, before) is not none)
+  claim if succeeds {
+    identical(next(kernel, sources, before), some(@state(kernel, result)))
+  }
+
+  claim if succeeds { is_further(@state(kernel, result), before) }
+  claim @rows.size == old @rows.size
+  claim every i in kernel.slot_count..@rows.size { identical(@rows[i], old @rows[i]) }
+  claim if succeeds and kernel.steps[at].kind is :load {
+    @has_indexes(kernel.tables[kernel.steps[at].target], old @rows[kernel.steps[at].right])
+  }
+
   step = kernel.steps[at]
   match step.kind {
     :compute => rows.compute(step.op, edit @rows, step.out, step.left, step.right, @active)
-    :update => rows.update(step.op, edit @rows, step.out, step.right, @active)
+    :update => rows.update(step.op, edit @rows, step.out, step.right, @written_lanes())
     :contribute => {
       if @terms.size == max_terms { fail GaveUp {} }
       total = step.out - kernel.inputs.size
       @terms.push(Term { amounts: @rows[step.right], lanes: @active, total })
     }
-    :load => {
-      table = kernel.tables[step.target]
-      @load(step, sources[table.offset..][..table.span.size])
-    }
+    :load => @load(step, kernel.tables[step.target], sources)
     :narrow => {
       @set_aside.push(@active)
       @active = rows.compare(step.op, @rows[step.left], @rows[step.right], @active)
@@ -89,10 +143,12 @@ pub inline fn Batch.perform(edit self, kernel: Kernel, sources: [F64], at: Int) 
       if @active == 0 { return step.target }
     }
     :next_pass => {
-      @next_pass(kernel, step)
+      // Every pass is at the same index, since they all entered the inner loop together.
+      index = @rows[step.left][0] + 1.0
+      @active = still_counting(kernel, step, index, @rows[step.right], @active)
+      rows.set(edit @rows, step.left, index)
       if @active != 0 {
-        weight = if @active.count_ones() <= few_passes { sparse_step_weight } else { 1 }
-        @repeated_steps += weight * (at + 1 - step.target)
+        @repeated_steps += weight_of(@active) * (at + 1 - step.target)
         if @repeated_steps > max_repeated_steps { fail GaveUp {} }
         return step.target
       }
@@ -103,42 +159,99 @@ pub inline fn Batch.perform(edit self, kernel: Kernel, sources: [F64], at: Int) 
   at + 1
 }
 
-inline fn Batch.next_pass(edit self, kernel: Kernel, step: Step) {
-  // Every pass is at the same index, since they all entered the inner loop together.
-  index = @rows[step.left][0] + 1.0
-  rows.set(edit @rows, step.left, index)
-  counts = @rows[step.right]
-  if step.right >= kernel.inputs.size {
-    @active &= lanes_where(k => index < counts[k])
-  } else if not (index < counts[0]) {
-    @active = 0
-  }
+// If every pass changes a variable, so do the lanes that have no pass, and nothing is left of it.
+pub inline fn Batch.written_lanes(self) -> Lanes {
+  if @active == @lanes { Lanes.max_value() } else { @active }
 }
 
-inline fn Batch.load(edit self, step: Step, elements: [F64]) fails GaveUp {
-  require 0 < elements.size <= 1 << 31
+// Returns those of the active lanes in which an inner loop has a pass with this index.
+pub inline fn still_counting(
+  kernel: Kernel,
+  step: Step,
+  index: F64,
+  counts: Row,
+  active: Lanes,
+) -> Lanes {
+  if step.right >= kernel.inputs.size { return active & lanes_where(k => index < counts[k]) }
+  if index < counts[0] { active } else { 0 }
+}
 
-  // A lane that isn't active may hold any index, so each reads the nearest element, and then the
+pub inline fn weight_of(active: Lanes) -> Int {
+  if active.count_ones() <= few_passes { sparse_step_weight } else { 1 }
+}
+
+pub spec fn Batch.has_indexes(self, table: Table, wanted: Row) -> Bool {
+  every k in 0..row_size { @indexes[k] == nearest_index(table, wanted[k]) }
+}
+
+inline fn Batch.load(edit self, step: Step, table: Table, sources: [F64]) fails GaveUp {
+  spec wanted = old @rows[step.right]
+
+  require 0 < table.span.size <= 1 << 31, step.right < @rows.size, step.out < @rows.size
+  claim succeeds == are_indexes(wanted, table, @active)
+  claim @has_indexes(table, wanted)
+  claim identical(self, Batch { ..old self, rows: @rows, indexes: @indexes })
+  claim identical(
+    @rows,
+    if succeeds {
+      (old @rows).with_item_at(step.out, loaded(sources, table, wanted, @active))
+    } else {
+      old @rows
+    },
+  )
+
+  // A lane that isn't active may hold any index, so each gets the nearest element's, and then the
   // active ones are checked.
-  wanted = @rows[step.right]
+  row = @rows[step.right]
   for k in 0..row_size {
-    @indexes[k] = u32(wanted[k].to_int_clamped(0, elements.size - 1))
+    invariant every j in 0..k { @indexes[j] == nearest_index(table, row[j]) }
+
+    @indexes[k] = u32(row[k].to_int_clamped(0, table.span.size - 1))
   }
 
-  if @active & lanes_where(k => F64(@indexes[k]) != wanted[k]) != 0 { fail GaveUp {} }
-  @load_again(step.out, elements)
+  if @active & lanes_where(k => F64(@indexes[k]) != row[k]) != 0 { fail GaveUp {} }
+  @load_again(step.out, table, sources)
 }
 
 // Reads the elements at the latest `load`'s indexes.
-pub inline fn Batch.load_again(edit self, row: Int, elements: [F64]) {
-  edit out = @rows[row]
-  for k in 0..row_size { out[k] = elements[@indexes[k]] }
+pub inline fn Batch.load_again(edit self, out: Int, table: Table, sources: [F64]) {
+  require 0 <= out < @rows.size
+  claim identical(self, Batch { ..old self, rows: (old @rows).with_item_at(out, @rows[out]) })
+  claim every wanted: Row {
+    if @has_indexes(table, wanted) {
+      identical(@rows[out], loaded(sources, table, wanted, @active))
+    }
+  }
+
+  (elements, active) = (sources[table.offset..][..table.span.size], @active)
+  edit row = @rows[out]
+  for k in 0..row_size {
+    invariant every j in 0..k {
+      identical(row[j], if has_bit(active, j) { elements.get(@indexes[j]) else 0.0 } else { 0.0 })
+    }
+
+    invariant every j in 0..k { @indexes[j] < elements.size }
+
+    row[k] = rows.pick(active, k, elements[@indexes[k]], 0.0)
+  }
 }
 
 // Returns all the bits that mark the elements that the latest `load` read.
 pub inline fn Batch.loaded_marks(self, marks: [u32]) -> u32 {
+  claim every k in 0..row_size {
+    if has_bit(@active, k) {
+      marks.get(@indexes[k]) is some(mark) and mark & result == mark
+    }
+  }
+
   var found: u32 = 0
   for k in 0..row_size {
+    invariant every j in 0..k {
+      if has_bit(@active, j) {
+        marks.get(@indexes[j]) is some(mark) and mark & found == mark
+      }
+    }
+
     found |= if has_lane(@active, k) { marks[@indexes[k]] } else { 0 }
   }
 

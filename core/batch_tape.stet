@@ -222,7 +222,7 @@ simd fn Sweep.zero_unfilled(edit self, slot: Int) {
 inline fn keep_only(edit adjoints: [Row], row: Int, lanes: Lanes) {
   require 0 <= row < adjoints.size
 
-  rows.fill(edit adjoints, row, (all, k) => pick(lanes, k, all[row][k], 0.0))
+  rows.fill(edit adjoints, row, row, row, (k, x, _) => pick(lanes, k, x, 0.0))
 }
 
 // Adds the adjoints of the slot `from`, times the slopes, to those of the operand.
@@ -304,14 +304,16 @@ inline fn accumulate_row(
   require 0 <= from < adjoints.size, 0 <= to < adjoints.size
 
   if filled == 0 {
-    rows.fill(edit adjoints, to, (all, k) => all[from][k] * slope(k))
+    rows.fill(edit adjoints, to, to, from, (k, _, adjoint) => adjoint * slope(k))
   } else if filled == lanes {
-    rows.fill(edit adjoints, to, (all, k) => all[to][k] + all[from][k] * slope(k))
+    rows.fill(edit adjoints, to, to, from, (k, sum, adjoint) => sum + adjoint * slope(k))
   } else {
     rows.fill(
       edit adjoints,
       to,
-      (all, k) => pick(filled, k, all[to][k], 0.0) + pick(lanes, k, all[from][k] * slope(k), 0.0),
+      to,
+      from,
+      (k, sum, adjoint) => pick(filled, k, sum, 0.0) + pick(lanes, k, adjoint * slope(k), 0.0),
     )
   }
 }

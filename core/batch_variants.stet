@@ -103,8 +103,11 @@ inline fn Follower.follow(
       table = kernel.tables[step.target]
       readers = batch.loaded_marks(sources.differing[table.offset..][..table.span.size]) & ~@lost
       for_each_variant(readers, variant => {
-        elements = sources.by_variant[variant][table.offset..][..table.span.size]
-        batch.load_again(@own_row(edit batch, step.out, variant), elements)
+        batch.load_again(
+          @own_row(edit batch, step.out, variant),
+          table,
+          sources.by_variant[variant],
+        )
       })
 
       @differing[step.out] = readers
@@ -128,7 +131,7 @@ inline fn Follower.update(edit self, edit batch: Batch, step: Step) {
   for_each_variant(differing, variant => {
     out = @own_row(edit batch, step.out, variant)
     if @differing[step.out] & only(variant) == 0 { batch.rows[out] = batch.rows[step.out] }
-    rows.update(step.op, edit batch.rows, out, @row(step.right, variant), batch.active)
+    rows.update(step.op, edit batch.rows, out, @row(step.right, variant), batch.written_lanes())
   })
 
   @differing[step.out] = differing

@@ -48,6 +48,20 @@ pub data Kernel {
   cost: Int,           // An estimate of how many steps a pass takes.
   end: u32,            // The position of the loop's `next_pass`.
 }
+  where inputs.size + totals.size < slot_count,
+    every at, step in steps { step.fits(at, slot_count, tables.size) }
+
+// Whether the step names only what its kernel has, and goes back only to repeat an inner loop. A
+// step mustn't overwrite an operand that a variant or the recorder will look at afterward.
+pub fn Step.fits(self, at: Int, slot_count: Size, table_count: Size) -> Bool {
+  @out < slot_count and @left < slot_count and @right < slot_count and match @kind {
+    :compute => @out != @left and @out != @right
+    :load => @out != @right and @target < table_count
+    :narrow | :otherwise => @target > at
+    :next_pass => @target <= at and @left != @right
+    :update | :contribute | :rejoin => true
+  }
+}
 
 pub fn Kernel.index_slot(self) -> Int { @inputs.size + @totals.size }
 

@@ -95,7 +95,7 @@ pub fn Report.ranked(self, output: Str) -> List<Sensitivity> fails Error {
   }
 
   prove every name: Text {
-    if @choice.column(name) is some(column) { ranked.any(it => it.measurement == name) }
+    if @choice.column(name) is not none { ranked.any(it => it.measurement == name) }
   } by {
     if @choice.column(name) is some(column) {
       prove column < @choice.size() and @choice.name(column) == name
