@@ -3,6 +3,7 @@
 // A batch reports no failures. If a pass would fail, or anything else is unusual, it gives up, and
 // the loop is run as bytecode instead.
 
+import masks
 import cpu/simd
 import cpu/simd512
 import ./batch_meaning {
@@ -10,6 +11,7 @@ import ./batch_meaning {
   terms_of,
 }
 import ./kernel { Kernel, Step, Table }
+import ./loop_meaning { added_up, after_lane, after_lanes, only_own_terms_count }
 import ./rows { Lanes, Row, chunk_size, has_lane, lanes_where, row_size }
 
 pub data GaveUp {}
@@ -267,13 +269,50 @@ pub inline fn Batch.loaded_where(self, marks: [u32]) -> Lanes {
 
 // Adds the terms to the totals, in the order that running one pass at a time would.
 pub fn add_up(terms: [Term], edit totals: [F64]) {
+  claim identical(totals, added_up(terms, old totals))
+
   if terms.size <= totals.size and has_distinct_totals(terms) {
-    for term in terms { totals[term.total] = term.added_to(totals[term.total]) }
+    for i, term in terms {
+      invariant totals.size == old totals.size
+      invariant every total in 0..totals.size {
+        identical(
+          totals[total],
+          if terms[..i].any(it => it.total == total) {
+            after_lanes(terms, row_size, total, old totals[total])
+          } else {
+            old totals[total]
+          },
+        )
+      }
+
+      totals[term.total] = term.added_to(totals[term.total])
+      proof only_own_terms_count(terms, row_size, term.total, old totals[term.total])
+    }
+
+    prove every total in 0..totals.size {
+      identical(totals[total], after_lanes(terms, row_size, total, old totals[total]))
+    } by {
+      only_own_terms_count(terms, row_size, total, old totals[total])
+    }
+
     return
   }
 
   for lane in 0..row_size {
-    for term in terms {
+    invariant totals.size == old totals.size
+    invariant every total in 0..totals.size {
+      identical(totals[total], after_lanes(terms, lane, total, old totals[total]))
+    }
+
+    for i, term in terms {
+      invariant totals.size == old totals.size
+      invariant every total in 0..totals.size {
+        identical(
+          totals[total],
+          after_lane(terms[..i], lane, total, after_lanes(terms, lane, total, old totals[total])),
+        )
+      }
+
       if has_lane(term.lanes, lane) { totals[term.total] += term.amounts[lane] }
     }
   }
@@ -281,6 +320,12 @@ pub fn add_up(terms: [Term], edit totals: [F64]) {
 
 // A kernel numbers its totals in the order that it first adds to them.
 fn has_distinct_totals(terms: [Term]) -> Bool {
+  claim if result {
+    every j in 0..terms.size {
+      every i in 0..j { terms[i].total < terms[j].total }
+    }
+  }
+
   for i in 1..terms.size {
     if terms[i - 1].total >= terms[i].total { return false }
   }
@@ -289,11 +334,22 @@ fn has_distinct_totals(terms: [Term]) -> Bool {
 }
 
 inline fn Term.added_to(self, start: F64) -> F64 {
+  claim identical(result, after_lanes([self], row_size, @total, start))
+
   var total = start, rest = @lanes
+  spec var done = 0
   while rest != 0 {
-    total += @amounts[rest.trailing_zeros()]
-    rest &= rest - 1
+    invariant 0 <= done <= row_size
+    invariant every k in 0..row_size { has_bit(rest, k) == (k >= done and has_bit(@lanes, k)) }
+    invariant identical(total, after_lanes([self], done, @total, start))
+
+    lane = masks.first_set_bit(rest)
+    prove every k in done..lane + 1 { identical(after_lanes([self], k, @total, start), total) }
+    total += @amounts[lane]
+    rest = masks.clear_first_set_bit(rest)
+    spec done = lane + 1
   }
 
+  prove every k in done..row_size + 1 { identical(after_lanes([self], k, @total, start), total) }
   total
 }

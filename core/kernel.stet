@@ -77,10 +77,22 @@ pub fn Kernel.pass_count(self, count: F64) -> Int? {
 
 // Picks the kernel's sources out of a list that has an item for each register.
 pub fn Kernel.sources<T: Plain>(self, registers: [T]) -> List<T> {
+  claim identical(result, sources_in(self, registers))
+
   var sources = List<T>()
   sources.reserve(@source_count)
-  for register in @inputs { sources.push(registers[register]) }
-  for table in @tables {
+  for i, register in @inputs {
+    invariant identical(sources, picked(registers, @inputs[..i]))
+
+    sources.push(registers[register])
+  }
+
+  for i, table in @tables {
+    invariant identical(
+      sources,
+      picked(registers, @inputs) + @tables[..i].flat_map(it => picked_span(registers, it.span)),
+    )
+
     sources.extend(registers[table.span.start..][..table.span.size])
   }
 
@@ -88,5 +100,28 @@ pub fn Kernel.sources<T: Plain>(self, registers: [T]) -> List<T> {
 }
 
 pub fn Kernel.starting_totals(self, registers: [F64]) -> List<F64> {
+  claim identical(result, picked(registers, @totals))
+
+  prove every n in 0..=@totals.size {
+    if @totals[..n].all(it => it < registers.size) {
+      identical(picked(registers, @totals[..n]), @totals[..n].map(it => registers.get(it) else 0.0))
+    }
+  }
+
   @totals.map(register => registers[register])
+}
+
+pub spec fn sources_in<T: Exact>(kernel: Kernel, registers: [T]) -> [T] {
+  opaque
+
+  picked(registers, kernel.inputs) + kernel.tables.flat_map(it => picked_span(registers, it.span))
+}
+
+pub spec fn picked<T: Exact>(registers: [T], wanted: [Register]) -> [T] {
+  wanted.flat_map(it => picked_span(registers, Span { start: it, size: 1 }))
+}
+
+spec fn picked_span<T: Exact>(registers: [T], span: Span) -> [T] {
+  if span.start + span.size > registers.size { return [] }
+  registers[span.start..span.start + span.size]
 }

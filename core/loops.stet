@@ -1,12 +1,14 @@
 // Divides a loop's passes into batches, and runs those on all the cores.
 
+import parallel
 import ./batch { GaveUp, Passes, Term }
-import ./kernel { Kernel }
+import ./kernel { Kernel, picked }
+import ./loop_meaning { batch_terms, giving_up_is_final, totals_after, totals_of }
 import ./rows { chunk_size, row_size }
 
 // How many batches are run before their results are collected, which bounds the memory that those
 // take.
-const wave_size = 16
+pub const wave_size = 16
 
 // Fewer steps than this are finished sooner on one core.
 const min_shared_steps = 1500
@@ -25,7 +27,7 @@ pub inline fn in_waves<R: Owned>(
 ) fails GaveUp {
   for start in 0..count by wave_size {
     var results = List.filled_by(min(wave_size, count - start), i => prepare(start + i))
-    if results.size > 1 and results.size * kernel.cost >= min_shared_steps {
+    if is_worth_sharing(kernel, results.size) {
       results.parallel_each((i, edit result) => work(start + i, edit result))
     } else {
       for i, edit result in results { work(start + i, edit result) }
@@ -33,6 +35,26 @@ pub inline fn in_waves<R: Owned>(
 
     for i, result in take results { collect(start + i, result) }
   }
+}
+
+// Returns the results of the wave that begins with batch `start`, of `count` in all. This is for
+// results that are small enough to need no `prepare`.
+pub inline fn wave<R: Owned>(
+  kernel: Kernel,
+  start: Int,
+  count: Int,
+  work: pure fn(Int) -> R fails GaveUp,
+) -> List<R> fails GaveUp {
+  size = min(wave_size, count - start)
+  if is_worth_sharing(kernel, size) {
+    parallel.filled_by(size, i => work(start + i))
+  } else {
+    List.filled_by(size, i => work(start + i))
+  }
+}
+
+fn is_worth_sharing(kernel: Kernel, batches: Int) -> Bool {
+  batches > 1 and batches * kernel.cost >= min_shared_steps
 }
 
 pub fn batch_count(pass_count: Int) -> Int { pass_count.ceil_div(row_size) }
@@ -51,15 +73,35 @@ pub fn passes_of(batch: Int, pass_count: Int) -> Passes {
 
 // Runs a whole loop, and returns its totals.
 pub fn run(kernel: Kernel, registers: [F64], pass_count: Int) -> List<F64> fails GaveUp {
+  require 0 < pass_count <= 1 << 52
+  claim succeeds == (totals_of(kernel, registers, pass_count) is not none)
+  claim if succeeds {
+    identical(totals_of(kernel, registers, pass_count), some(result))
+  }
+
   sources = kernel.sources(registers)
   var totals = kernel.starting_totals(registers)
-  in_waves(
-    kernel,
-    batch_count(pass_count),
-    _ => List<Term>(),
-    (i, edit terms) => { terms = batch.run(kernel, sources, passes_of(i, pass_count)) },
-    (_, take terms) => batch.add_up(terms, edit totals),
-  )
+  spec first = totals
+  count = batch_count(pass_count)
+  proof giving_up_is_final(kernel, sources, pass_count, first, count)
+  var start = 0
+  while start < count {
+    invariant 0 <= start <= count
+    invariant identical(totals_after(kernel, sources, pass_count, first, start), some(totals))
+
+    results = wave(kernel, start, count, i => batch.run(kernel, sources, passes_of(i, pass_count)))
+    prove every i, terms in results {
+      identical(batch_terms(kernel, sources, pass_count, start + i), some(terms))
+    }
+
+    for i, terms in results {
+      invariant identical(totals_after(kernel, sources, pass_count, first, start + i), some(totals))
+
+      batch.add_up(terms, edit totals)
+    }
+
+    start += results.size
+  }
 
   totals
 }
