@@ -1,10 +1,14 @@
 // The interpreter. Plain runs and recorded runs are the same loop, with a different Watcher.
 
-import ./arithmetic { compute, holds }
+import ./arithmetic { compute, holds, value_of }
 import ./bytecode { Bytecode, Instruction, Op, Register }
 import ./errors { Error }
 import ./kernel
+import ./loop_meaning { totals_of }
 import ./loops
+import ./meaning {
+  State, ends_with, has_halted, loop_at, next, reaches, runs_go_on, runs_start, with_totals,
+}
 
 // Is told what a run does. It's given copies of numbers, so it has no way to change what's
 // computed.
@@ -31,9 +35,48 @@ pub Nobody is Watcher {
 }
 
 // A run that's under way.
-pub type Run { pub registers: List<F64>, at: u32 = 0, callers: List<u32> = [] }
+pub type Run {
+  pub readonly registers: List<F64>,
+  at: u32 = 0,
+  callers: List<u32> = [],
+  pub readonly first: ProofOnly<List<F64>>,  // The registers that it started with.
+}
 
-pub fn Run.new(code: Bytecode) -> Run { Run { registers: code.registers } }
+pub fn Run.new(code: Bytecode) -> Run {
+  claim result.is_on_course(code) and identical(result.first, code.registers)
+
+  proof runs_start(code, code.registers)
+  Run { registers: code.registers, first: proof_only(code.registers) }
+}
+
+// Starts a run with one register changed.
+pub fn Run.changed(code: Bytecode, register: Register, value: F64) -> Run {
+  claim result.is_on_course(code)
+    and identical(result.first, code.registers.with_item_at(register, value))
+
+  var registers = copy code.registers
+  registers[register] = value
+  proof runs_start(code, registers)
+  Run { first: proof_only(registers), registers }
+}
+
+pub fn Run.into_registers(take self) -> List<F64> { take @registers }
+
+spec fn Run.state(self) -> State { State { at: @at, registers: @registers, callers: @callers } }
+
+// Whether the run has done just what the code means so far.
+pub spec fn Run.is_on_course(self, code: Bytecode) -> Bool { reaches(code, @first, @state()) }
+
+// Whether it has done so up to this loop, and has just passed its first test.
+pub spec fn Run.has_entered(self, code: Bytecode, entered: Loop) -> Bool {
+  before = State { ..@state(), at: entered.start }
+  @at == entered.start + 1 and reaches(code, @first, before) and loop_at(code, before) == entered
+}
+
+// The totals that the loop's batches are meant to come to, or none if they give up.
+pub spec fn Run.totals_for(self, code: Bytecode, entered: Loop) -> [F64]? {
+  totals_of(try code.kernels.get(entered.start), @registers, entered.pass_count)
+}
 
 // A loop that a run has just entered, and that's worth running in batches.
 pub data Loop { start: u32, pass_count: Int }
@@ -41,23 +84,65 @@ pub data Loop { start: u32, pass_count: Int }
 // Runs to the end of the program, or until it enters a loop that's worth running in batches. The
 // caller may then do that and call `skip`, or just carry on.
 pub fn Run.advance<W: Watcher>(edit self, code: Bytecode, edit watcher: W) -> Loop? fails Error {
-  found = try execute(code, @at, edit @registers, edit @callers, edit watcher)
+  claim identical(@first, old @first)
+  claim if (old self).is_on_course(code) {
+    if fails {
+      reaches(code, @first, none)
+    } else if result is some(entered) {
+      @has_entered(code, entered)
+    } else {
+      watcher.has_had_enough() or ends_with(code, @first, @registers)
+    }
+  }
+
+  found = try execute(code, @at, edit @registers, edit @callers, edit watcher, @first)
   @at = found.start + 1
   found
 }
 
 // Moves to the end of the loop's last pass, with the totals that its passes came to.
 pub fn Run.skip(edit self, code: Bytecode, entered: Loop, totals: [F64]) {
+  claim identical(@first, old @first)
+  claim if (old self).has_entered(code, entered)
+      and identical((old self).totals_for(code, entered), some(totals)) {
+    @is_on_course(code)
+  }
+
+  spec before = State { ..@state(), at: entered.start }
+  proof runs_go_on(code, @first, before)
   skipped = code.kernels[entered.start]
-  for i, register in skipped.totals { @registers[register] = totals[i] }
+  for i, register in skipped.totals {
+    invariant identical(@registers, with_totals(before, skipped, totals, i).registers)
+
+    @registers[register] = totals[i]
+  }
+
   @registers[code.instructions[skipped.end].left] = F64(entered.pass_count - 1)
   @at = skipped.end
 }
 
+// A run whose batches give up is still on course, and goes through the loop's instructions.
+pub proof fn carries_on(run: Run, code: Bytecode, entered: Loop) {
+  claim if run.has_entered(code, entered) and run.totals_for(code, entered) is none {
+    run.is_on_course(code)
+  }
+
+  runs_go_on(code, run.first, State { ..run.state(), at: entered.start })
+}
+
 // Finishes the run with no watcher.
 pub fn Run.finish(edit self, code: Bytecode) fails Error {
+  claim if (old self).is_on_course(code) {
+    if succeeds { ends_with(code, old @first, @registers) } else { reaches(code, old @first, none) }
+  }
+
   var nobody = Nobody {}
-  while @advance(code, edit nobody) is some(entered) {
+  loop {
+    invariant identical(@first, old @first)
+    invariant if (old self).is_on_course(code) { @is_on_course(code) }
+
+    entered = @advance(code, edit nobody) else return
+    proof carries_on(self, code, entered)
     totals = loops.run(code.kernels[entered.start], @registers, entered.pass_count) catch _ {
       continue
     }
@@ -72,10 +157,27 @@ simd fn execute<W: Watcher>(
   edit registers: [F64],
   edit callers: List<u32>,
   edit watcher: W,
+  first: ProofOnly<List<F64>>,
 ) -> Loop? fails Error {
+  spec was_on_course =
+    reaches(code, first, State { at: start, registers: old registers, callers: old callers })
+
+  claim if was_on_course and fails { reaches(code, first, none) }
+  claim if was_on_course and succeeds {
+    if result is some(entered) {
+      reaches(code, first, State { at: entered.start, registers, callers })
+        and loop_at(code, State { at: entered.start, registers, callers }) == entered
+    } else {
+      watcher.has_had_enough() or ends_with(code, first, registers)
+    }
+  }
+
   instructions = code.instructions[..]
   var at = start
   loop {
+    invariant if was_on_course { reaches(code, first, State { at, registers, callers }) }
+
+    proof runs_go_on(code, first, State { at, registers, callers })
     instruction = instructions[at]
 
     // Each arm passes its op as a literal, so that every later test of the op, in the watcher and
@@ -106,13 +208,13 @@ simd fn execute<W: Watcher>(
       :load => access(:load, at, instruction, code, edit registers, edit watcher)
       :store => access(:store, at, instruction, code, edit registers, edit watcher)
       :first_pass => {
-        next = branch(:unless_less, at, instruction, code, registers, edit watcher)
+        then = branch(:unless_less, at, instruction, code, registers, edit watcher)
         count = registers[instruction.right]
         if count >= kernel.min_passes and code.kernels[at].pass_count(count) is some(pass_count) {
           return Loop { start: at, pass_count }
         }
 
-        next
+        then
       }
       :next_pass => {
         (index, count) = (registers[instruction.left] + 1.0, registers[instruction.right])
@@ -140,6 +242,18 @@ inline fn calculate<W: Watcher>(
   edit registers: [F64],
   edit watcher: W,
 ) -> u32 {
+  claim result == at + 1
+    and instruction.left < registers.size
+    and instruction.right < registers.size
+    and instruction.out < registers.size
+  claim identical(
+    registers,
+    (old registers).with_item_at(
+      instruction.out,
+      value_of(op, old registers[instruction.left], old registers[instruction.right]),
+    ),
+  )
+
   (x, y) = (registers[instruction.left], registers[instruction.right])
   z = compute(op, x, y)
   registers[instruction.out] = z

@@ -32,7 +32,7 @@ pub fn Recorder.run(edit self, code: Bytecode, uses_batches: Bool) -> List<F64> 
     run.skip(code, entered, totals)
   }
 
-  take run.registers
+  run.into_registers()
 }
 
 // Returns the loop's totals. If it gives up, it has changed nothing.

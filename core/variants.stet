@@ -29,21 +29,19 @@ pub fn run(code: Bytecode, changes: [Change]) -> (List<F64>, List<Variant>) fail
   var base = Run(code), nobody = Nobody {}, variants = List<Variant>()
   if not code.kernels.is_empty() and code.registers.size <= max_unshared_work {
     for number, change in changes {
-      var variant = Variant { number, run: Run(code) }
-      variant.run.registers[change.register] = change.value
-      variants.push(variant)
+      variants.push(Variant { number, run: Run.changed(code, change.register, change.value) })
     }
   }
 
   while not variants.is_empty() {
     stop = base.advance(code, edit nobody)
     variants = catch_up(code, variants, stop)
-    entered = stop else return (take base.registers, variants)
+    entered = stop else return (base.into_registers(), variants)
     run_loop(code, entered, edit base, edit variants) catch _ { variants.clear() }
   }
 
   base.finish(code)
-  (take base.registers, [])
+  (base.into_registers(), [])
 }
 
 // Advances each variant, and returns those that stop where the base did.
