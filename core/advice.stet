@@ -3,7 +3,7 @@
 // Slopes only propose a change. They're exact at one point, and a whole step can cross a kink or
 // follow a curve, so each change is tried on the real program before it's suggested.
 
-import ./batch_variants { max_variants }
+import ./variant_rows { max_variants }
 import ./errors { Error }
 import ./program { Program }
 import ./report { Report }

@@ -54,6 +54,10 @@ pub spec fn Batch.state(self, kernel: Kernel, at: Int) -> BatchState {
   }
 }
 
+pub spec fn Batch.only_rows_differ(self, other: Batch) -> Bool {
+  identical(self, Batch { ..other, rows: @rows })
+}
+
 pub inline fn Batch.new(
   kernel: Kernel,
   sources: [F64],

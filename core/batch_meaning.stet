@@ -112,7 +112,7 @@ pub spec fn BatchState.narrowed(self, active: Lanes, step: Step) -> BatchState {
   BatchState { ..self, active, at: if active == 0 { step.target } else { @at } }
 }
 
-spec fn written_lanes(lanes: Lanes, active: Lanes) -> Lanes {
+pub spec fn written_lanes(lanes: Lanes, active: Lanes) -> Lanes {
   if active == lanes { Lanes.max_value() } else { active }
 }
 

@@ -51,6 +51,15 @@ pub data Kernel {
   where inputs.size + totals.size < slot_count,
     every at, step in steps { step.fits(at, slot_count, tables.size) }
 
+pub spec fn Step.names_slots(self, slot_count: Int) -> Bool {
+  @out < slot_count
+    and @left < slot_count
+    and @right < slot_count
+    and (if @kind is :compute { @out != @left })
+    and (if @kind is :compute | :load { @out != @right })
+    and (if @kind is :next_pass { @left != @right })
+}
+
 // Whether the step names only what its kernel has, and goes back only to repeat an inner loop. A
 // step mustn't overwrite an operand that a variant or the recorder will look at afterward.
 pub fn Step.fits(self, at: Int, slot_count: Size, table_count: Size) -> Bool {

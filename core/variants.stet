@@ -4,12 +4,12 @@
 // can't keep up is dropped, so one that would fail or never end costs little.
 
 import ./batch { GaveUp }
-import ./batch_variants { Results, Sources, Variants, max_variants, only }
+import ./batch_variants { Results, Sources }
 import ./bytecode { Bytecode, Instruction, Register }
 import ./errors { Error }
-import ./kernel { Kernel }
 import ./loops
 import ./machine { Loop, Nobody, Run, Watcher }
+import ./variant_rows { Variants, has, max_variants, only }
 
 // Work outside the batches isn't shared, so with more of it than this, little would be saved.
 const max_unshared_work = 20_000
@@ -61,13 +61,16 @@ fn run_loop(code: Bytecode, entered: Loop, edit base: Run, edit variants: List<V
     fails GaveUp {
   kernel = code.kernels[entered.start]
   if kernel.slot_count > max_slots { variants.clear() }
-  sources = sources_of(kernel, base, variants)
+  sources = Sources(
+    kernel.sources(base.registers),
+    variants.map(variant => kernel.sources(variant.run.registers)),
+  )
   var base_totals = kernel.starting_totals(base.registers), lost: Variants = 0
   var totals = variants.map(variant => kernel.starting_totals(variant.run.registers))
   loops.in_waves(
     kernel,
     loops.batch_count(entered.pass_count),
-    _ => Results {},
+    _ => Results { base: [], by_variant: [], lost: 0 },
     (i, edit results) => {
       results = batch_variants.run(kernel, sources, loops.passes_of(i, entered.pass_count))
     },
@@ -84,22 +87,6 @@ fn run_loop(code: Bytecode, entered: Loop, edit base: Run, edit variants: List<V
   for i in reverse 0..variants.size {
     variants[i].run.skip(code, entered, totals[i])
     if lost & only(i) != 0 { _ = variants.remove(i) }
-  }
-}
-
-simd fn sources_of(kernel: Kernel, base: Run, variants: [Variant]) -> Sources {
-  shared = kernel.sources(base.registers)
-  by_variant = variants.map(variant => kernel.sources(variant.run.registers))
-  var differing = List<Variants>.filled(shared.size, 0)
-  for variant, own in by_variant { mark_differences(shared, own, only(variant), edit differing) }
-  Sources { base: shared, by_variant, differing }
-}
-
-inline fn mark_differences(xs: [F64], ys: [F64], mark: Variants, edit marks: [Variants]) {
-  require xs.size == marks.size, ys.size == marks.size
-
-  for i in 0..marks.size {
-    marks[i] |= if xs[i].bits() != ys[i].bits() { mark } else { 0 }
   }
 }
 
