@@ -27,12 +27,19 @@ internal fn suggest(program: Program, report: Report, goal: Goal) -> List<Sugges
   }
 
   claim if succeeds { result.size <= goal.count }
-  tested claim if succeeds {
+  claim if succeeds {
+    every suggestion in result { is_true_of(program, goal, suggestion) }
+  }
+
+  // The same, in terms of the calls that a user would make to find out.
+  claim if succeeds {
     every suggestion in result {
-      outcome(program, goal) returns start
-        and outcome_of_change(program, goal, suggestion.measurement, suggestion.change) returns end
-        and identical(suggestion.gain, end.increased - start.increased)
-        and identical(suggestion.drift, end.held - start.held)
+      if outcome(program, goal) returns before
+          and outcome_of_change(
+            program, goal, suggestion.measurement, suggestion.change,
+          ) returns after {
+        is_difference(suggestion, before, after)
+      }
     }
   }
 
@@ -43,10 +50,20 @@ internal fn suggest(program: Program, report: Report, goal: Goal) -> List<Sugges
 
   var found = List<Suggestion>(), rest = candidates[..]
   loop {
+    invariant found.size <= goal.count
+    invariant every it in found {
+      it.gain > 0.0 and it.drift.abs() <= goal.tolerance and is_true_of(program, goal, it)
+    }
+
     wanted = goal.count - found.size
     group = rest.first_items(if wanted == 0 { 0 } else { min(wanted + spare_tries, max_variants) })
     (before, afters) = try_together(program, goal, group)
     for i, (measurement, change) in group {
+      invariant found.size <= goal.count
+      invariant every it in found {
+        it.gain > 0.0 and it.drift.abs() <= goal.tolerance and is_true_of(program, goal, it)
+      }
+
       if found.size == goal.count { break }
       after = (afters[i] else try_alone(program, goal, measurement, change)) else continue
       (gain, drift) = (after.increased - before.increased, after.held - before.held)
@@ -61,6 +78,50 @@ internal fn suggest(program: Program, report: Report, goal: Goal) -> List<Sugges
 
   found.sort_with((a, b) => a.gain > b.gain)
   found
+}
+
+// Whether the program runs with the change, and its outputs then move just as the suggestion says.
+internal spec fn is_true_of(program: Program, goal: Goal, suggestion: Suggestion) -> Bool {
+  opaque
+
+  program.with_change(suggestion.measurement, suggestion.change) is some(changed)
+    and any before: Outcome {
+      any after: Outcome {
+        has_outcome(program, goal, before)
+          and has_outcome(changed, goal, after)
+          and is_difference(suggestion, before, after)
+      }
+    }
+}
+
+spec fn is_difference(suggestion: Suggestion, before: Outcome, after: Outcome) -> Bool {
+  identical(suggestion.gain, after.increased - before.increased)
+    and identical(suggestion.drift, after.held - before.held)
+}
+
+spec fn has_outcome(program: Program, goal: Goal, found: Outcome) -> Bool {
+  opaque
+
+  any values: List<F64> {
+    program.gives(values) and is_outcome_in(program, goal, values, found)
+  }
+}
+
+spec fn is_outcome_in(program: Program, goal: Goal, values: [F64], found: Outcome) -> Bool {
+  program.outputs.position(goal.increase) is some(increased)
+    and program.outputs.position(goal.hold) is some(held)
+    and identical(values.get(increased), some(found.increased))
+    and identical(values.get(held), some(found.held))
+}
+
+spec fn has_outcome_with(
+  program: Program,
+  goal: Goal,
+  measurement: Str,
+  change: F64,
+  found: Outcome,
+) -> Bool {
+  program.with_change(measurement, change) is some(changed) and has_outcome(changed, goal, found)
 }
 
 // Some tries miss the goal, and a few more in a group cost less than another group would.
@@ -88,6 +149,18 @@ fn promising_changes(report: Report, goal: Goal) -> List<(Str, F64)> fails Error
 // Returns the outcome with no change, and with each of those that could be tried along with it.
 fn try_together(program: Program, goal: Goal, changes: [(Str, F64)]) -> (Outcome, List<Outcome?>)
     fails Error {
+  claim if succeeds {
+    has_outcome(program, goal, result.0) and result.1.size == changes.size
+  }
+
+  claim if succeeds {
+    every i, found in result.1 {
+      if found is some(after) {
+        has_outcome_with(program, goal, changes[i].0, changes[i].1, after)
+      }
+    }
+  }
+
   (values, results) = program.evaluate_with(changes)
   increased = values.position(goal.increase) else fail :unknown_name(goal.increase)
   held = values.position(goal.hold) else fail :unknown_name(goal.hold)
@@ -100,6 +173,10 @@ fn try_together(program: Program, goal: Goal, changes: [(Str, F64)]) -> (Outcome
 
 // A change that the program can't even run with is no use, and has no outcome.
 fn try_alone(program: Program, goal: Goal, measurement: Str, change: F64) -> Outcome? fails Error {
+  claim if succeeds and result is some(after) {
+    has_outcome_with(program, goal, measurement, change, after)
+  }
+
   outcome_of_change(program, goal, measurement, change) catch :not_finite(_)
       | :compared_nan(_)
       | :bad_index(_, _) {
@@ -111,6 +188,11 @@ fn try_alone(program: Program, goal: Goal, measurement: Str, change: F64) -> Out
 data Outcome { increased: F64, held: F64 }
 
 fn outcome(program: Program, goal: Goal) -> Outcome fails Error {
+  claim if succeeds { has_outcome(program, goal, result) }
+  claim every found: Outcome {
+    if has_outcome(program, goal, found) { succeeds and identical(result, found) }
+  }
+
   values = program.evaluate()
   Outcome {
     increased: values.get(goal.increase) else fail :unknown_name(goal.increase),
@@ -120,6 +202,13 @@ fn outcome(program: Program, goal: Goal) -> Outcome fails Error {
 
 fn outcome_of_change(program: Program, goal: Goal, measurement: Str, change: F64) -> Outcome
     fails Error {
+  claim if succeeds { has_outcome_with(program, goal, measurement, change, result) }
+  claim every found: Outcome {
+    if has_outcome_with(program, goal, measurement, change, found) {
+      succeeds and identical(result, found)
+    }
+  }
+
   var changed = copy program
   changed.set(measurement, program.get(measurement) + change)
   outcome(changed, goal)

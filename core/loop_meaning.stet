@@ -34,7 +34,7 @@ pub spec fn totals_after(
 }
 
 pub spec fn batch_terms(kernel: Kernel, sources: [F64], pass_count: Int, number: Int) -> [Term]? {
-  if not (0 <= number < pass_count <= 1 << 52) { return none }
+  if not (0 <= number * row_size < pass_count <= 1 << 52) { return none }
   terms_of(kernel, sources, passes_of(number, pass_count))
 }
 

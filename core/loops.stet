@@ -61,6 +61,9 @@ pub fn batch_count(pass_count: Int) -> Int { pass_count.ceil_div(row_size) }
 
 // Shares the passes out evenly, in whole chunks.
 pub fn passes_of(batch: Int, pass_count: Int) -> Passes {
+  require 0 <= batch < 1 << 52, batch * row_size < pass_count <= 1 << 52
+  claim never panics
+
   (chunks, batches) = (pass_count.ceil_div(chunk_size), batch_count(pass_count))
   (share, extra) = (chunks / batches, chunks % batches)
 
@@ -69,6 +72,21 @@ pub fn passes_of(batch: Int, pass_count: Int) -> Passes {
   first = (batch * share + before) * chunk_size
   size = (share + Int(batch >= batches - extra)) * chunk_size
   Passes { first, count: min(size, pass_count - first) }
+}
+
+// Each pass is in exactly one batch, and the batches are in order.
+pub proof fn batches_cover_the_loop(batch: Int, pass_count: Int) {
+  require 0 < pass_count <= 1 << 52, 0 <= batch < batch_count(pass_count)
+
+  spec passes = passes_of(batch, pass_count)
+  claim 1 <= passes.count <= row_size
+  claim if batch == 0 { passes.first == 0 }
+  claim passes.first + passes.count
+    == if batch + 1 == batch_count(pass_count) {
+      pass_count
+    } else {
+      passes_of(batch + 1, pass_count).first
+    }
 }
 
 // Runs a whole loop, and returns its totals.

@@ -5,6 +5,7 @@ import ./batch { GaveUp }
 import ./bytecode { Bytecode, Register }
 import ./errors { Error }
 import ./machine { Run }
+import ./meaning { code_registers_are_ignored, ends_with, runs_end_one_way }
 import ./measurements { Choice, Measurement, Measurements }
 import ./recorder { Recorder }
 import ./report { Report }
@@ -26,15 +27,63 @@ pub fn Program.get(self, name: Str) -> F64 fails Error {
 
 // Changes a measurement for later runs.
 pub fn Program.set(edit self, name: Str, value: F64) fails Error {
+  claim succeeds == ((old self).with_value(name, value) is not none)
+  claim identical(self, (old self).with_value(name, value) else old self)
+
   register = @measurement(name).register
   if not value.is_finite() { fail :not_finite(name) }
   @code.registers[register] = value
 }
 
+// The program with one measurement changed, and nothing else.
+internal spec fn Program.with_value(self, name: Str, value: F64) -> Program? {
+  register = (try @measurements.get(name)).register
+  if not value.is_finite() or register >= @code.registers.size { return none }
+  Program {
+    ..self,
+    code: Bytecode { ..@code, registers: @code.registers.with_item_at(register, value) },
+  }
+}
+
+internal spec fn Program.with_change(self, name: Str, amount: F64) -> Program? {
+  @with_value(name, (try @code.registers.get((try @measurements.get(name)).register)) + amount)
+}
+
+// Whether the program is meant to halt with these outputs, all of which are finite.
+internal spec fn Program.gives(self, values: [F64]) -> Bool {
+  opaque
+
+  values.all(value => value.is_finite()) and any last: List<F64> {
+    ends_with(@code, @code.registers, last) and identical(values, @outputs_in(last))
+  }
+}
+
+spec fn Program.outputs_in(self, registers: [F64]) -> [F64] {
+  @outputs.values().map(register => registers.get(register) else F64.nan())
+}
+
 // Runs the program, and returns each output by its name.
 pub fn Program.evaluate(self) -> Map<Text, F64> fails Error {
+  claim if succeeds { result.keys() == @outputs.keys() and @gives(result.values()) }
+  claim every values: List<F64> {
+    if @gives(values) { succeeds and identical(result.values(), values) }
+  }
+
   var run = Run(@code)
-  run.finish(@code)
+  run.finish(@code) catch e {
+    prove every last: List<F64> { not ends_with(@code, @code.registers, last) } by {
+      runs_end_one_way(@code, @code.registers, last, last)
+    }
+
+    fail e
+  }
+
+  prove every last: List<F64> {
+    if ends_with(@code, @code.registers, last) { identical(last, run.registers) }
+  } by {
+    runs_end_one_way(@code, @code.registers, last, run.registers)
+  }
+
   @read_outputs(run.registers)
 }
 
@@ -89,6 +138,12 @@ fn Program.record_and_sweep(
 // tries the report's measurements in order of influence, and skips those whose slopes rule them
 // out. The tries share whatever work their changes don't reach.
 pub fn Program.suggest(self, report: Report, goal: Goal) -> List<Suggestion> fails Error {
+  claim if succeeds {
+    every it in result {
+      it.gain > 0.0 and it.drift.abs() <= goal.tolerance and advice.is_true_of(self, goal, it)
+    }
+  }
+
   advice.suggest(self, report, goal)
 }
 
@@ -96,8 +151,21 @@ pub fn Program.suggest(self, report: Report, goal: Goal) -> List<Suggestion> fai
 // are none if that couldn't be done, and it has to be tried alone.
 internal fn Program.evaluate_with(self, changes: [(Str, F64)]) -> (Map<Text, F64>, List<List<F64>?>)
     fails Error {
+  claim if succeeds {
+    result.0.keys() == @outputs.keys() and @gives(result.0.values())
+  }
+
+  claim if succeeds {
+    result.1.size == changes.size and every i, found in result.1 { @is_tried(changes[i], found) }
+  }
+
   var valid = List<Change>(), positions = List<Int>()
   for position, (name, amount) in changes {
+    invariant positions.size == valid.size
+    invariant every i, change in valid {
+      changes.get(positions[i]) is some(asked) and @stands_for(change, asked)
+    }
+
     register = @measurements.get(name)?.register else continue
     value = @code.registers[register] + amount
     if value.is_finite() {
@@ -109,11 +177,60 @@ internal fn Program.evaluate_with(self, changes: [(Str, F64)]) -> (Map<Text, F64
   (registers, finished) = variants.run(@code, valid)
   var results = List<List<F64>?>.filled(changes.size, none)
   for variant in finished {
-    values = @outputs.map((_, register) => variant.run.registers[register])
-    if values.all(value => value.is_finite()) { results[positions[variant.number]] = values }
+    invariant results.size == changes.size
+    invariant every i, found in results { @is_tried(changes[i], found) }
+
+    values = @outputs.values().map(register => variant.run.registers[register])
+    if values.all(value => value.is_finite()) {
+      proof is_a_try(
+        self,
+        valid[variant.number],
+        changes[positions[variant.number]],
+        variant.run.registers,
+        values,
+      )
+      results[positions[variant.number]] = values
+    }
   }
 
   (@read_outputs(registers), results)
+}
+
+// Whether the outputs, if there are any, are those of the program with just that change.
+internal spec fn Program.is_tried(self, change: (Str, F64), found: List<F64>?) -> Bool {
+  if found is some(values) {
+    @with_change(change.0, change.1) is some(changed) and changed.gives(values)
+  } else {
+    true
+  }
+}
+
+spec fn Program.stands_for(self, change: Change, asked: (Str, F64)) -> Bool {
+  @measurements.get(asked.0)?.register == change.register
+    and @code.registers.get(change.register) is some(value)
+    and identical(change.value, value + asked.1)
+    and change.value.is_finite()
+}
+
+proof fn is_a_try(
+  program: Program,
+  change: Change,
+  asked: (Str, F64),
+  last: List<F64>,
+  values: List<F64>,
+) {
+  require program.stands_for(change, asked)
+  require ends_with(
+    program.code,
+    program.code.registers.with_item_at(change.register, change.value),
+    last,
+  )
+  require identical(values, program.outputs_in(last)), values.all(value => value.is_finite())
+  claim program.is_tried(asked, values)
+
+  if program.with_change(asked.0, asked.1) is some(changed) {
+    code_registers_are_ignored(program.code, changed.code, changed.code.registers, last)
+  }
 }
 
 fn Program.measurement(self, name: Str) -> Measurement fails Error {
@@ -121,6 +238,11 @@ fn Program.measurement(self, name: Str) -> Measurement fails Error {
 }
 
 fn Program.read_outputs(self, registers: [F64]) -> Map<Text, F64> fails Error {
+  claim succeeds == @outputs_in(registers).all(value => value.is_finite())
+  claim if succeeds {
+    result.keys() == @outputs.keys() and identical(result.values(), @outputs_in(registers))
+  }
+
   var values = Map<Text, F64>()
   for name, register in @outputs {
     // The logarithm of -1 is no number, yet its slope would look like an ordinary one.
