@@ -33,19 +33,45 @@ pub spec fn KinkLog.count(self, at: u32, cause: Cause) -> Int {
 }
 
 pub fn KinkLog.note(edit self, at: u32, cause: Cause, value: F64, times: Int = 1) {
-  claim @count(at, cause) == (old self).count(at, cause) + times
-  claim every other: Cause {
-    other == cause or @count(at, other) == (old self).count(at, other)
+  claim every place: u32 {
+    every other: Cause {
+      @count(place, other)
+        == (old self).count(place, other) + if place == at and other == cause { times } else { 0 }
+    }
   }
 
   @sightings.get_or_insert((at, cause), Sighting { value, count: 0 }).count += times
 }
 
 pub fn KinkLog.append(edit self, later: KinkLog) {
-  for (at, cause), seen in later.sightings { @note(at, cause, seen.value, seen.count) }
+  claim every at: u32 {
+    every cause: Cause {
+      @count(at, cause) == (old self).count(at, cause) + later.count(at, cause)
+    }
+  }
+
+  for (at, cause), seen in later.sightings {
+    invariant every place: u32 {
+      every other: Cause {
+        @count(place, other)
+          == (old self).count(place, other)
+            + if _rest.has((place, other)) { 0 } else { later.count(place, other) }
+      }
+    }
+
+    @note(at, cause, seen.value, seen.count)
+  }
+}
+
+// Whether the kinks say that the instruction at `at` had this many ties.
+pub spec fn reports_ties(kinks: [Kink], at: u32, count: Int) -> Bool {
+  (count == 0 or kinks.any(it => it.place.instruction == at and it.cause is :tie))
+    and kinks.all(it => it.count == count or not (it.place.instruction == at and it.cause is :tie))
 }
 
 pub fn KinkLog.list(self, code: Bytecode) -> List<Kink> {
+  claim every at: u32 { reports_ties(result, at, @count(at, :tie)) }
+
   @sightings.map(((at, cause), seen) => Kink {
     place: code.place(at),
     cause,

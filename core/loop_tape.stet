@@ -52,12 +52,17 @@ pub type LoopTape {
   end_batch: Int = 0,
   most_deposits: Int = 0,             // In any one batch.
   fresh_totals: List<Register> = [],  // Those that the loop made live.
-  pub readonly operations: Int = 0,
-  pub readonly kept_bytes: Int = 0,
-  pub readonly passing_bytes: Int = 0,  // The longest tape that the sweep will make and then drop.
+  pub readonly operations: Size = 0,
+  pub readonly kept_bytes: Size = 0,
+  pub readonly passing_bytes: Size = 0,  // The longest tape that the sweep will make and then drop.
 }
 
 pub fn LoopTape.is_empty(self) -> Bool { @end_batch == 0 }
+
+// Whether it takes no more than plain entries might, with one entry to spare for its own.
+pub spec fn LoopTape.is_small(self) -> Bool {
+  @is_empty() or @kept_bytes + @passing_bytes <= max_entry_size * (@operations - 1)
+}
 
 pub data RecordedLoop {
   tape: LoopTape,
@@ -75,6 +80,8 @@ pub fn record(
   marks: Marks,
   room: Int,
 ) -> RecordedLoop fails GaveUp {
+  claim if succeeds { result.tape.is_small() }
+
   (kernel, pass_count) = (code.kernels[start.entered.start], start.entered.pass_count)
   var recorded = RecordedLoop {
     tape: LoopTape { start: start.entered.start, number: start.number },

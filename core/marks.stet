@@ -2,18 +2,28 @@
 
 import ./arithmetic { operands_taken }
 import ./bytecode { Bytecode, Instruction, Register }
+import ./dependence { is_result_live }
 import ./kernel { Kernel }
 import ./machine { Watcher }
 
 pub type Marks { pub readonly is_live: List<Bool> }  // By register.
 
 pub fn Marks.new(code: Bytecode, chosen: [Register]) -> Marks {
+  claim every register: Register { result.has(register) == chosen.has(register) }
+
   var is_live = List.filled(code.registers.size, false)
   for register in chosen { is_live[register] = true }
   Marks { is_live }
 }
 
 pub spec fn Marks.has(self, register: Register) -> Bool { @is_live.get(register) == true }
+
+// Whether these are the earlier marks, but for one register.
+pub spec fn Marks.only_marks(self, earlier: Marks, register: Register, is_live: Bool) -> Bool {
+  every other: Register {
+    @has(other) == if other == register { is_live } else { earlier.has(other) }
+  }
+}
 
 pub inline fn Marks.reads_live(self, instruction: Instruction) -> Bool {
   @is_live[instruction.left] or @is_live[instruction.right]
@@ -22,6 +32,16 @@ pub inline fn Marks.reads_live(self, instruction: Instruction) -> Bool {
 // Marks the result `z` of some arithmetic, whose left operand was `x`. Returns, for each operand,
 // whether it's live and the result follows it.
 pub inline fn Marks.follow(edit self, instruction: Instruction, x: F64, z: F64) -> (Bool, Bool) {
+  spec is_live = is_result_live(
+    instruction.op,
+    x,
+    z,
+    (old self).has(instruction.left),
+    (old self).has(instruction.right),
+  )
+
+  claim (result.0 or result.1) == is_live and @only_marks(old self, instruction.out, is_live)
+
   (takes_left, takes_right) = operands_taken(instruction.op, x, z)
   uses_left = takes_left and @is_live[instruction.left]
   uses_right = takes_right and @is_live[instruction.right]
@@ -31,6 +51,8 @@ pub inline fn Marks.follow(edit self, instruction: Instruction, x: F64, z: F64) 
 
 // Marks where a `load` or a `store` put its number, and returns whether that's live.
 pub inline fn Marks.follow_move(edit self, move: Instruction) -> Bool {
+  claim result == (old self).has(move.left) and @only_marks(old self, move.out, result)
+
   is_live = @is_live[move.left]
   @is_live[move.out] = is_live
   is_live

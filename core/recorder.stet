@@ -4,6 +4,7 @@
 import ./arithmetic { is_tie, left_slope, right_slope }
 import ./batch { GaveUp }
 import ./bytecode { Bytecode, Instruction, Register }
+import ./dependence { Event, depends, is_on_tie, is_result_live, live_operations, live_ties }
 import ./errors { Error }
 import ./kinks { KinkLog }
 import ./loop_tape { LoopStart, RecordedLoop }
@@ -15,10 +16,20 @@ pub type Recorder {
   marks: Marks,
   pub readonly tape: Tape = Tape(),
   pub readonly kinks: KinkLog = KinkLog(),
+  pub readonly chosen: ProofOnly<List<Register>>,
+  // All that it has been shown, or none once a loop has run in batches.
+  pub readonly events: ProofOnly<List<Event>?> = proof_only(some([])),
 }
+  claim if @events is some(events) {
+    (every register: Register { @marks.has(register) == depends(@chosen, events, register) })
+      and @tape.operations == live_operations(@chosen, events)
+      and every at: u32 { @kinks.count(at, :tie) == live_ties(@chosen, events, at) }
+  }
 
 pub fn Recorder.new(code: Bytecode, chosen: [Register]) -> Recorder {
-  Recorder { marks: Marks(code, chosen) }
+  claim result.chosen == chosen and result.events is some(events) and events.size == 0
+
+  Recorder { marks: Marks(code, chosen), chosen: proof_only(chosen) }
 }
 
 // Runs the code, and returns the registers as it left them.
@@ -44,6 +55,7 @@ fn Recorder.run_in_batches(
 ) -> List<F64> fails GaveUp {
   RecordedLoop { tape, totals, is_total_live, kinks } =
     loop_tape.record(code, start, registers, @marks, @tape.room_for_loop())
+  @events = proof_only(none)
   @tape.push_loop(tape)
   @kinks.append(kinks)
   @marks.follow_loop(code.kernels[start.entered.start], is_total_live)
@@ -52,17 +64,19 @@ fn Recorder.run_in_batches(
 
 pub Recorder is Watcher {
   inline fn computed(edit self, at: u32, instruction: Instruction, x: F64, y: F64, z: F64) {
-    spec depends = (old @marks).has(instruction.left) or (old @marks).has(instruction.right)
+    spec left_was_live = (old @marks).has(instruction.left)
+    spec right_was_live = (old @marks).has(instruction.right)
+    spec is_live = is_result_live(instruction.op, x, z, left_was_live, right_was_live)
 
-    claim if not depends {
-      identical(@tape, old @tape) and not @marks.has(instruction.out)
-    }
+    claim @marks.only_marks(old @marks, instruction.out, is_live) and @taped(old self, is_live)
+    claim @noted_tie(
+      old self,
+      at,
+      (left_was_live or right_was_live) and is_on_tie(instruction.op, x, y, z),
+    )
+    claim @was_shown(old self, :computed(at, instruction, x, y, z))
 
-    claim @tape.size() <= (old @tape).size() + 21
-    claim if depends and instruction.op is :min | :max and x == y { @noted_tie(old self, at) }
-    claim if depends and instruction.op is :abs and x == 0.0 { @noted_tie(old self, at) }
-    claim if depends and instruction.op is :floor and x == z { @noted_tie(old self, at) }
-
+    @events = proof_only(followed_by(@events, :computed(at, instruction, x, y, z)))
     op = instruction.op
     if is_tie(op, x, y, z) and @marks.reads_live(instruction) { @kinks.note(at, :tie, x) }
 
@@ -76,20 +90,24 @@ pub Recorder is Watcher {
   }
 
   inline fn compared(edit self, at: u32, instruction: Instruction, x: F64, y: F64) {
-    spec depends = (old @marks).has(instruction.left) or (old @marks).has(instruction.right)
+    spec reads_live = (old @marks).has(instruction.left) or (old @marks).has(instruction.right)
 
-    claim @noted_tie(old self, at) == (depends and x == y)
-    claim identical(@tape, old @tape)
+    claim identical(@marks, old @marks) and @taped(old self, false)
+    claim @noted_tie(old self, at, reads_live and x == y)
+    claim @was_shown(old self, :compared(at, instruction, x, y))
 
+    @events = proof_only(followed_by(@events, :compared(at, instruction, x, y)))
     if x == y and @marks.reads_live(instruction) { @kinks.note(at, :tie, x) }
   }
 
   inline fn indexed(edit self, at: u32, move: Instruction, element: Register, index: F64) {
-    claim if not (old @marks).has(move.left) {
-      identical(@tape, old @tape) and not @marks.has(move.out)
-    }
+    spec is_live = (old @marks).has(move.left)
 
-    claim @tape.size() <= (old @tape).size() + 21
+    claim @marks.only_marks(old @marks, move.out, is_live) and @taped(old self, is_live)
+    claim @noted_tie(old self, at, (old @marks).has(move.right))
+    claim @was_shown(old self, :indexed(at, move))
+
+    @events = proof_only(followed_by(@events, :indexed(at, move)))
 
     // The index is exactly a whole number, and wouldn't be after the smallest change.
     if @marks.is_live[move.right] { @kinks.note(at, :tie, index) }
@@ -98,6 +116,23 @@ pub Recorder is Watcher {
   }
 }
 
-spec fn Recorder.noted_tie(self, before: Recorder, at: u32) -> Bool {
-  @kinks.count(at, :tie) == before.kinks.count(at, :tie) + 1
+// Whether the tape has one more entry, of a few bytes, if the result is live, and otherwise
+// nothing.
+spec fn Recorder.taped(self, before: Recorder, is_live: Bool) -> Bool {
+  if not is_live { return identical(@tape, before.tape) }
+  @tape.operations == before.tape.operations + 1 and @tape.size() <= before.tape.size() + 21
+}
+
+spec fn Recorder.noted_tie(self, before: Recorder, at: u32, is_live_tie: Bool) -> Bool {
+  every place: u32 {
+    @kinks.count(place, :tie) == before.kinks.count(place, :tie) + Int(is_live_tie and place == at)
+  }
+}
+
+spec fn Recorder.was_shown(self, before: Recorder, event: Event) -> Bool {
+  @chosen == before.chosen and identical(@events, followed_by(before.events, event))
+}
+
+spec fn followed_by(events: List<Event>?, event: Event) -> List<Event>? {
+  some((try events) + [event])
 }

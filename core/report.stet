@@ -14,6 +14,7 @@ pub type Report {
   pub readonly tape_bytes: Size,
   pub readonly taped_operations: Int,
 }
+  claim @tape_bytes <= 21 * @taped_operations
 
 internal fn Report.new(
   take values: Map<Text, F64>,

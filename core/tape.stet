@@ -42,6 +42,7 @@ pub type Tape {
   kept_bytes: Size = 0,     // The sum for those loops,
   passing_bytes: Size = 0,  // and the largest for any of them.
 }
+  claim @bytes.size + @kept_bytes + @passing_bytes <= max_entry_size * @operations
 
 pub fn Tape.new() -> Tape { Tape {} }
 pub fn Tape.size(self) -> Int { @bytes.size + @kept_bytes + @passing_bytes }
@@ -51,6 +52,7 @@ pub fn Tape.room_for_loop(self) -> Int { max(0, room_for_loops - @kept_bytes) }
 pub inline fn Tape.push(edit self, at: u32, op: Op, left: F64?, right: F64?) {
   claim if left is none and right is none { identical(self, old self) }
   claim @size() <= (old self).size() + max_entry_size
+  claim @operations == old @operations + Int(left is not none or right is not none)
 
   if left is none and right is none { return }
   var live_bits: u8 = 0
@@ -64,42 +66,44 @@ pub inline fn Tape.push(edit self, at: u32, op: Op, left: F64?, right: F64?) {
     if op.right is :stored { @bytes.put_le64(slope.bits()) }
   }
 
-  @end_entry(at, live_bits)
+  end_entry(edit @bytes, edit @last, at, live_bits)
+  @operations += 1
 }
 
 // Records a `load` or a `store` of a live number.
 pub inline fn Tape.push_element(edit self, at: u32, element: Register) {
   claim @size() <= (old self).size() + max_entry_size
+  claim @operations == old @operations + 1
 
   @bytes.put_le32(element)
-  @end_entry(at, left_is_live)
+  end_entry(edit @bytes, edit @last, at, left_is_live)
+  @operations += 1
 }
 
 // Records a loop that ran in batches.
 pub fn Tape.push_loop(edit self, take added: LoopTape) {
-  if added.is_empty() {
-    @operations += added.operations
-    return
-  }
+  proved require added.is_small()
+  claim @operations == old @operations + added.operations
+  claim if added.is_empty() { @size() == (old self).size() }
 
-  @end_entry(added.start, 0)
-  @operations += added.operations - 1
+  @operations += added.operations
+  if added.is_empty() { return }
+  end_entry(edit @bytes, edit @last, added.start, 0)
   @kept_bytes += added.kept_bytes
   @passing_bytes = max(@passing_bytes, added.passing_bytes)
   @loops.push(added)
 }
 
-inline fn Tape.end_entry(edit self, at: u32, live_bits: u8) {
-  gap = Int(at) - @last
+inline fn end_entry(edit bytes: List<u8>, edit last: u32, at: u32, live_bits: u8) {
+  gap = Int(at) - last
   if 1 <= gap <= max_gap {
-    @bytes.push(live_bits | u8(gap) << gap_shift)
+    bytes.push(live_bits | u8(gap) << gap_shift)
   } else {
-    @bytes.put_le32(@last)
-    @bytes.push(live_bits)
+    bytes.put_le32(last)
+    bytes.push(live_bits)
   }
 
-  @last = at
-  @operations += 1
+  last = at
 }
 
 // Returns a row for each output, which has its slope against each of the sources.
@@ -160,6 +164,12 @@ simd fn Tape.sweep(
 // Zero times anything is zero here, even infinity. Otherwise one vertical slope, in work that an
 // output doesn't use, would turn that output's sensitivities into NaN.
 inline fn accumulate(edit total: Adjoint, adjoint: Adjoint, slope: F64) {
+  claim every lane in 0..lanes {
+    if (adjoint[lane] == 0.0 or slope == 0.0) and identical(old total[lane], 0.0) {
+      identical(total[lane], 0.0)
+    }
+  }
+
   if slope == 0.0 { return }
   for lane in 0..lanes {
     total[lane] += if adjoint[lane] == 0.0 { 0.0 } else { adjoint[lane] * slope }
