@@ -4,7 +4,7 @@ import ./bytecode { Op }
 
 pub inline fn holds(op: Op, x: F64, y: F64) -> Bool {
   match op {
-    :unless_less => x < y
+    :unless_less | :first_pass => x < y
     :unless_at_most => x <= y
     :unless_equal => x == y
     else => panic("only these compare")

@@ -9,6 +9,8 @@ pub spec type Event =
   | compared(u32, Instruction, F64, F64)
   | indexed(u32, Instruction)
 
+pub spec data History { chosen: List<Register>, events: List<Event> = [] }
+
 // Whether `z = x op y` is live, given which of its operands are.
 pub spec fn is_result_live(op: Op, x: F64, z: F64, left: Bool, right: Bool) -> Bool {
   match op {

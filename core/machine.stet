@@ -1,13 +1,15 @@
 // The interpreter. Plain runs and recorded runs are the same loop, with a different Watcher.
 
-import ./arithmetic { compute, holds, value_of }
+import ./arithmetic { compute, holds }
 import ./bytecode { Bytecode, Instruction, Op, Register }
+import ./dependence { Event, History }
 import ./errors { Error }
 import ./kernel
 import ./loop_meaning { totals_of }
 import ./loops
 import ./meaning {
-  State, ends_with, has_halted, loop_at, next, reaches, runs_go_on, runs_start, with_totals,
+  State, ends_with, events_at, events_go_on, is_whole_run, reaches_by, has_halted, loop_at, next,
+  reaches, runs_go_on, runs_start, with_totals,
 }
 
 // Is told what a run does. It's given copies of numbers, so it has no way to change what's
@@ -24,6 +26,26 @@ pub trait Watcher {
 
   // Whether to abandon the run, which is asked wherever it could go back.
   has_had_enough(self) -> Bool { false }
+
+  // What it has been told, if proofs keep track of that.
+  spec history(self) -> History? { none }
+}
+
+// Whether the watcher has been told just what the run did on its way to the state.
+spec fn has_seen_all<W: Watcher>(watcher: W, code: Bytecode, first: [F64], state: State) -> Bool {
+  watcher.history() is some(history) and reaches_by(code, first, state, history.events)
+}
+
+// Whether it has been told just what the whole run did, and has the same measurements chosen.
+pub spec fn has_seen_whole_run(
+  after: History?,
+  before: History?,
+  code: Bytecode,
+  first: [F64],
+) -> Bool {
+  after is some(history)
+    and history.chosen == before?.chosen
+    and is_whole_run(code, first, history.events)
 }
 
 pub data Nobody {}
@@ -44,6 +66,7 @@ pub type Run {
 
 pub fn Run.new(code: Bytecode) -> Run {
   claim result.is_on_course(code) and identical(result.first, code.registers)
+  claim result.got_here_by(code, [])
 
   proof runs_start(code, code.registers)
   Run { registers: code.registers, first: proof_only(code.registers) }
@@ -66,6 +89,10 @@ spec fn Run.state(self) -> State { State { at: @at, registers: @registers, calle
 
 // Whether the run has done just what the code means so far.
 pub spec fn Run.is_on_course(self, code: Bytecode) -> Bool { reaches(code, @first, @state()) }
+
+pub spec fn Run.got_here_by(self, code: Bytecode, events: [Event]) -> Bool {
+  reaches_by(code, @first, @state(), events)
+}
 
 // Whether it has done so up to this loop, and has just passed its first test.
 pub spec fn Run.has_entered(self, code: Bytecode, entered: Loop) -> Bool {
@@ -93,6 +120,14 @@ pub fn Run.advance<W: Watcher>(edit self, code: Bytecode, edit watcher: W) -> Lo
     } else {
       watcher.has_had_enough() or ends_with(code, @first, @registers)
     }
+  }
+
+  claim if code.kernels.is_empty() and succeeds { result is none }
+  claim if has_seen_all(old watcher, code, old @first, (old self).state())
+      and succeeds
+      and result is none {
+    watcher.has_had_enough()
+      or has_seen_whole_run(watcher.history(), (old watcher).history(), code, @first)
   }
 
   found = try execute(code, @at, edit @registers, edit @callers, edit watcher, @first)
@@ -162,6 +197,12 @@ simd fn execute<W: Watcher>(
   spec was_on_course =
     reaches(code, first, State { at: start, registers: old registers, callers: old callers })
 
+  spec had_seen_all = has_seen_all(old watcher, code, first, State {
+    at: start,
+    registers: old registers,
+    callers: old callers,
+  })
+
   claim if was_on_course and fails { reaches(code, first, none) }
   claim if was_on_course and succeeds {
     if result is some(entered) {
@@ -172,12 +213,29 @@ simd fn execute<W: Watcher>(
     }
   }
 
+  claim if had_seen_all and succeeds and result is none {
+    watcher.has_had_enough()
+      or has_seen_whole_run(watcher.history(), (old watcher).history(), code, first)
+  }
+
+  claim if code.kernels.is_empty() and succeeds { result is none }
+
   instructions = code.instructions[..]
   var at = start
   loop {
     invariant if was_on_course { reaches(code, first, State { at, registers, callers }) }
+    invariant if had_seen_all {
+      has_seen_all(watcher, code, first, State { at, registers, callers })
+        and watcher.history()?.chosen == (old watcher).history()?.chosen
+    }
 
     proof runs_go_on(code, first, State { at, registers, callers })
+    proof events_go_on(
+      code,
+      first,
+      State { at, registers, callers },
+      watcher.history()?.events else [],
+    )
     instruction = instructions[at]
 
     // Each arm passes its op as a literal, so that every later test of the op, in the watcher and
@@ -208,7 +266,7 @@ simd fn execute<W: Watcher>(
       :load => access(:load, at, instruction, code, edit registers, edit watcher)
       :store => access(:store, at, instruction, code, edit registers, edit watcher)
       :first_pass => {
-        then = branch(:unless_less, at, instruction, code, registers, edit watcher)
+        then = branch(:first_pass, at, instruction, code, registers, edit watcher)
         count = registers[instruction.right]
         if count >= kernel.min_passes and code.kernels[at].pass_count(count) is some(pass_count) {
           return Loop { start: at, pass_count }
@@ -242,18 +300,6 @@ inline fn calculate<W: Watcher>(
   edit registers: [F64],
   edit watcher: W,
 ) -> u32 {
-  claim result == at + 1
-    and instruction.left < registers.size
-    and instruction.right < registers.size
-    and instruction.out < registers.size
-  claim identical(
-    registers,
-    (old registers).with_item_at(
-      instruction.out,
-      value_of(op, old registers[instruction.left], old registers[instruction.right]),
-    ),
-  )
-
   (x, y) = (registers[instruction.left], registers[instruction.right])
   z = compute(op, x, y)
   registers[instruction.out] = z

@@ -3,6 +3,7 @@
 
 import ./arithmetic { value_of }
 import ./bytecode { Bytecode, Instruction, Op }
+import ./dependence { Event }
 import ./kernel { Kernel, min_passes }
 import ./loop_meaning { totals_of }
 import ./machine { Loop }
@@ -135,8 +136,83 @@ pub spec fn State.with_register(self, register: Int, value: F64) -> State {
   State { ..self, registers: @registers.with_item_at(register, value) }
 }
 
+// Whether a run that starts with these registers gets to the state, by just these events.
+pub spec fn reaches_by(code: Bytecode, first: [F64], state: State, events: [Event]) -> Bool {
+  opaque
+
+  start = State { registers: first }
+  any steps: Steps {
+    steps.count >= 0
+      and identical(after(code, start, steps.count), some(state))
+      and identical(events_until(code, start, steps.count), events)
+  }
+}
+
+// Whether these are all the events of the run, up to where it halts.
+pub spec fn is_whole_run(code: Bytecode, first: [F64], events: [Event]) -> Bool {
+  opaque
+
+  any end: State {
+    has_halted(code, end) and reaches_by(code, first, end, events)
+  }
+}
+
+spec fn events_until(code: Bytecode, start: State, count: Int) -> [Event] {
+  if count <= 0 { return [] }
+  state = after(code, start, count - 1) else return []
+  events_until(code, start, count - 1) + events_at(code, state)
+}
+
+// What the next instruction does that could matter to a slope.
+pub spec fn events_at(code: Bytecode, state: State) -> [Event] {
+  opaque
+
+  at = u32.of(state.at) else return []
+  it = code.instructions.get(at) else return []
+  (x, y) = (state.registers.get(it.left) else 0.0, state.registers.get(it.right) else 0.0)
+  match it.op {
+    :jump | :call | :resume | :halt => []
+    :unless_less | :unless_at_most | :unless_equal | :first_pass => [:compared(at, it, x, y)]
+    :next_pass => [:compared(at, it, x + 1.0, y)]
+    :load | :store => {
+      span = code.arrays.get(if it.op is :load { it.left } else { it.out }) else return []
+      element = u32.of(span.start + (y.to_int() else 0)) else return []
+      [
+        :indexed(
+          at,
+          if it.op is :load {
+            Instruction { ..it, left: element }
+          } else {
+            Instruction { ..it, out: element }
+          },
+        ),
+      ]
+    }
+    else => [:computed(at, it, x, y, value_of(it.op, x, y))]
+  }
+}
+
+pub proof fn events_go_on(code: Bytecode, first: [F64], state: State, events: [Event]) {
+  claim if reaches_by(code, first, state, events) and next(code, state) is some(following) {
+    reaches_by(code, first, following, events + events_at(code, state))
+  }
+
+  start = State { registers: first }
+  prove every steps: Steps {
+    if steps.count >= 0
+        and identical(after(code, start, steps.count), some(state))
+        and identical(events_until(code, start, steps.count), events)
+        and next(code, state) is some(following) {
+      reaches_by(code, first, following, events + events_at(code, state))
+    }
+  } by {
+    witness(code, first, Steps { count: steps.count + 1 })
+  }
+}
+
 pub proof fn runs_start(code: Bytecode, first: [F64]) {
   claim reaches(code, first, State { registers: first })
+  claim reaches_by(code, first, State { registers: first }, [])
 
   witness(code, first, Steps { count: 0 })
 }
@@ -159,7 +235,12 @@ pub proof fn runs_go_on(code: Bytecode, first: [F64], state: State) {
 
 proof fn witness(code: Bytecode, first: [F64], steps: Steps) {
   require steps.count >= 0
-  claim reaches(code, first, after(code, State { registers: first }, steps.count))
+
+  spec start = State { registers: first }
+  claim reaches(code, first, after(code, start, steps.count))
+  claim if after(code, start, steps.count) is some(state) {
+    reaches_by(code, first, state, events_until(code, start, steps.count))
+  }
 }
 
 // A run can't both halt and fail, or halt in two ways.

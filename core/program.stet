@@ -3,9 +3,11 @@
 import ./advice { Goal, Suggestion }
 import ./batch { GaveUp }
 import ./bytecode { Bytecode, Register }
+import ./dependence { History, live_operations, live_ties }
 import ./errors { Error }
+import ./kinks { reports_ties }
 import ./machine { Run }
-import ./meaning { code_registers_are_ignored, ends_with, runs_end_one_way }
+import ./meaning { code_registers_are_ignored, ends_with, is_whole_run, runs_end_one_way }
 import ./measurements { Choice, Measurement, Measurements }
 import ./recorder { Recorder }
 import ./report { Report }
@@ -94,6 +96,13 @@ pub fn Program.differentiate(self, chosen: [Str]) -> Report fails Error {
     every name: Text { result.choice.has(name) == chosen.has(name) }
   }
 
+  claim if @code.kernels.is_empty() and succeeds { @is_told_by(result) }
+
+  // Recording changes no value.
+  claim if @code.kernels.is_empty() and succeeds and @evaluate() returns values {
+    values.keys() == result.values.keys() and identical(values.values(), result.values.values())
+  }
+
   @differentiate_by(Choice.of(@measurements, chosen))
 }
 
@@ -103,11 +112,14 @@ pub fn Program.differentiate_all(self) -> Report fails Error {
     every name: Text { result.choice.has(name) == @measurements.has(name) }
   }
 
+  claim if @code.kernels.is_empty() and succeeds { @is_told_by(result) }
+
   @differentiate_by(Choice.all(@measurements))
 }
 
 fn Program.differentiate_by(self, take choice: Choice) -> Report fails Error {
   claim if succeeds { identical(result.choice, old choice) }
+  claim if @code.kernels.is_empty() and succeeds { @is_told_by(result) }
 
   // Only the sweep of a batch notices a slope that isn't finite, so that needs an output.
   sources = choice.registers()
@@ -123,11 +135,34 @@ fn Program.differentiate_by(self, take choice: Choice) -> Report fails Error {
   Report(values, choice, slopes, recorder.kinks.list(@code), recorder.tape)
 }
 
+// Whether the report has the program's outputs, counts just the operations of its run that depend
+// on a chosen measurement, and flags just the ties that one could tip.
+spec fn Program.is_told_by(self, report: Report) -> Bool {
+  report.values.keys() == @outputs.keys()
+    and @gives(report.values.values())
+    and any history: History {
+      history.chosen == report.choice.registers()
+        and is_whole_run(@code, @code.registers, history.events)
+        and report.taped_operations == live_operations(history.chosen, history.events)
+        and every at: u32 {
+          reports_ties(report.kinks, at, live_ties(history.chosen, history.events, at))
+        }
+    }
+}
+
 fn Program.record_and_sweep(
   self,
   sources: [Register],
   uses_batches: Bool,
 ) -> (Map<Text, F64>, List<List<F64>>, Recorder) fails Error | GaveUp {
+  claim if @code.kernels.is_empty() and succeeds {
+    result.0.keys() == @outputs.keys()
+      and @gives(result.0.values())
+      and result.2.history() is some(history)
+      and history.chosen == sources
+      and is_whole_run(@code, @code.registers, history.events)
+  }
+
   var recorder = Recorder(@code, sources)
   values = @read_outputs(recorder.run(@code, uses_batches))
   slopes = recorder.tape.slopes(@code, @outputs.values(), sources)

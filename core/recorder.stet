@@ -4,11 +4,14 @@
 import ./arithmetic { is_tie, left_slope, right_slope }
 import ./batch { GaveUp }
 import ./bytecode { Bytecode, Instruction, Register }
-import ./dependence { Event, depends, is_on_tie, is_result_live, live_operations, live_ties }
+import ./dependence {
+  Event, History, depends, is_on_tie, is_result_live, live_operations, live_ties,
+}
 import ./errors { Error }
 import ./kinks { KinkLog }
 import ./loop_tape { LoopStart, RecordedLoop }
-import ./machine { Run, Watcher }
+import ./machine { Run, Watcher, has_seen_whole_run }
+import ./meaning { ends_with, reaches }
 import ./marks { Marks }
 import ./tape { Tape }
 
@@ -34,8 +37,28 @@ pub fn Recorder.new(code: Bytecode, chosen: [Register]) -> Recorder {
 
 // Runs the code, and returns the registers as it left them.
 pub fn Recorder.run(edit self, code: Bytecode, uses_batches: Bool) -> List<F64> fails Error {
+  spec is_new = old @events is some(events) and events.size == 0
+
+  claim if code.kernels.is_empty() {
+    if succeeds {
+      ends_with(code, code.registers, result)
+    } else {
+      reaches(code, code.registers, none)
+    }
+  }
+
+  claim if code.kernels.is_empty() and is_new and succeeds {
+    has_seen_whole_run(@history(), (old self).history(), code, code.registers)
+  }
+
   var run = Run(code), passed = 0
-  while run.advance(code, edit self) is some(entered) {
+  spec start_of_run = run
+  loop {
+    invariant if code.kernels.is_empty() {
+      identical(run, start_of_run) and identical(self, old self)
+    }
+
+    entered = run.advance(code, edit self) else break
     if not uses_batches { continue }
     start = LoopStart(code, entered, passed, run.registers, @marks)
     passed += 1
@@ -63,6 +86,8 @@ fn Recorder.run_in_batches(
 }
 
 pub Recorder is Watcher {
+  spec fn history(self) -> History? { History { chosen: @chosen, events: try @events } }
+
   inline fn computed(edit self, at: u32, instruction: Instruction, x: F64, y: F64, z: F64) {
     spec left_was_live = (old @marks).has(instruction.left)
     spec right_was_live = (old @marks).has(instruction.right)
