@@ -266,8 +266,19 @@ pub inline fn Batch.loaded_marks(self, marks: [u32]) -> u32 {
 
 // Returns the lanes in which the latest `load` read an element that's marked.
 pub inline fn Batch.loaded_where(self, marks: [u32]) -> Lanes {
+  claim every k in 0..row_size {
+    marks.get(@indexes[k]) is some(mark) and has_bit(result, k) == (mark != 0)
+  }
+
+  claim if marks.all(mark => mark == 0) { result == 0 }
+
   var found = [u32(0); row_size]
-  for k in 0..row_size { found[k] = marks[@indexes[k]] }
+  for k in 0..row_size {
+    invariant every j in 0..k { marks.get(@indexes[j]) == found[j] }
+
+    found[k] = marks[@indexes[k]]
+  }
+
   lanes_where(k => found[k] != 0)
 }
 

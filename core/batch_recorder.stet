@@ -4,11 +4,13 @@ import cpu/simd
 import cpu/simd512
 import ./arithmetic { is_tie, left_slope, operands_taken, right_slope }
 import ./batch { Batch, GaveUp, Passes, Term }
+import ./batch_meaning { outcome, terms_of }
 import ./batch_tape { BatchTape }
 import ./bytecode { Op }
+import ./dependence { is_on_tie, is_result_live }
 import ./entries { Entry }
 import ./kernel { Kernel, Step }
-import ./rows { Lanes, Row, lanes_where, row_of }
+import ./rows { Lanes, Row, lanes_where, row_of, row_size }
 
 // The sweep needs a deposit for each use of a live number from outside the loop.
 const max_deposits = 1 << 10
@@ -50,6 +52,16 @@ pub simd fn record(
   passes: Passes,
   edit recording: Recording,
 ) fails GaveUp {
+  // Recording changes no value.
+  claim if succeeds {
+    identical(terms_of(kernel, sources, passes), some(recording.terms))
+  }
+
+  claim if succeeds and liveness.all(it => it == 0) {
+    recording.tape.size == old recording.tape.size
+      and recording.operations == old recording.operations
+  }
+
   simd512.enable()
   simd.enable_gathers()
 
@@ -63,6 +75,17 @@ pub simd fn record(
   }
 
   while at < kernel.steps.size {
+    invariant batch.rows.size == kernel.slot_count
+    invariant identical(
+      outcome(kernel, sources, batch.state(kernel, at)),
+      terms_of(kernel, sources, passes),
+    )
+    invariant if liveness.all(it => it == 0) {
+      recorder.has_nothing_live(liveness)
+        and recorder.recording.tape.size == old recording.tape.size
+        and recorder.recording.operations == old recording.operations
+    }
+
     active = batch.active
     next = batch.perform(kernel, sources, at)
     recorder.watch(kernel, liveness, batch, at, active)
@@ -84,33 +107,98 @@ inline fn Recorder.watch(
   at: Int,
   active: Lanes,
 ) {
+  spec it = kernel.steps[at]
+
+  // The marks and the ties are those that the plain recorder would find in each lane. Lanes whose
+  // result isn't live add nothing to the tape, and the others add a few bytes each.
+  claim any live: Lanes {
+    (old self).are_made_live(kernel, liveness, batch, it, active, live)
+      and identical(@live, marked(old @live, it, active, live))
+      and @recording.has_grown(old @recording, 20 * live.count_ones())
+      and @recording.operations
+        == old @recording.operations + if is_marking(it) { live.count_ones() } else { 0 }
+  }
+
+  claim any tied: Lanes {
+    (old self).are_live_ties(batch, it, active, tied)
+      and @recording.counts_ties(old @recording, it.at, tied)
+  }
+
+  claim if (old self).has_nothing_live(liveness) {
+    @has_nothing_live(liveness)
+      and @recording.has_grown(old @recording, 0)
+      and @recording.operations == old @recording.operations
+  }
+
   step = kernel.steps[at]
+  (entry, tied) = @examine(kernel, liveness, batch, step, u16(at), active)
+  if tied != 0 {
+    values = batch.rows[if step.kind is :load { step.right } else { step.left }]
+    @note_ties(step.at, tied, values[tied.trailing_zeros()])
+  }
+
+  live = entry.lanes()
+  if is_marking(step) {
+    @live[step.out] = (@live[step.out] & ~active) | live
+    @recording.operations += live.count_ones()
+  }
+
+  if live != 0 { @push(kernel, step, entry) }
+  prove @recording.has_grown(old @recording, 20 * live.count_ones())
+  prove (old self).are_live_ties(batch, it, active, tied)
+  prove @recording.counts_ties(old @recording, it.at, tied)
+}
+
+// A total's marks are worked out once all the batches before it are done.
+inline fn is_marking(step: Step) -> Bool { step.kind is :compute | :update | :load }
+
+// Stores the numbers that a step needs on the tape. Returns its entry, which has no lanes unless
+// some result is live, and the lanes that are on a tie.
+inline fn Recorder.examine(
+  edit self,
+  kernel: Kernel,
+  liveness: [u32],
+  batch: Batch,
+  step: Step,
+  at: u16,
+  active: Lanes,
+) -> (Entry, Lanes) {
+  claim @are_made_live(kernel, liveness, batch, step, active, result.0.lanes())
+  claim @are_live_ties(batch, step, active, result.1)
+  claim @recording.has_grown(old @recording, 16 * result.0.lanes().count_ones())
+  claim if @has_nothing_live(liveness) { result.0.lanes() == 0 }
+  claim identical(@live, old @live)
+    and identical(@recording.ties, old @recording.ties)
+    and @recording.operations == old @recording.operations
+
   (left, right) = (@live[step.left] & active, @live[step.right] & active)
-  var entry = Entry { step: u16(at), left, right }
+  prove every k in 0..row_size {
+    has_bit(left, k) == (has_bit(active, k) and @has(step.left, k))
+      and has_bit(right, k) == (has_bit(active, k) and @has(step.right, k))
+  }
+
+  var entry = Entry { step: at, left: 0, right: 0 }, tied: Lanes = 0
+  edit tape = @recording.tape
   match step.kind {
-    :compute | :update => if left | right != 0 { @computed(step, batch.rows, edit entry) }
+    :compute | :update => if left | right != 0 {
+      (entry.left, entry.right) = (left, right)
+      tied = computed(edit tape, step, batch.rows, edit entry)
+    }
     :load => {
       // The index is exactly a whole number, and wouldn't be after the smallest change.
-      indexes = batch.rows[step.right]
-      @note_ties(step.at, right, indexes)
-
+      tied = right
       table = kernel.tables[step.target]
       entry.left = active & batch.loaded_where(liveness[table.offset..][..table.span.size])
-      entry.right = 0
-      if @recording.tape.make_room(entry.left) { @recording.tape.store(entry.left, indexes) }
-      @recording.tape.deposits += Int(entry.left != 0)
+      if tape.make_room(entry.left) { tape.store(entry.left, batch.rows[step.right]) }
+      tape.deposits += Int(entry.left != 0)
     }
     :contribute => {
+      entry.right = right
       @recording.live_terms.push(right)
-      if right != 0 { @push(kernel, step, entry) }
-      return
     }
     :narrow | :next_pass => {
       (x, y) = (batch.rows[step.left], batch.rows[step.right])
-      if left | right != 0 {
-        @note_ties(step.at, (left | right) & lanes_where(k => x[k] == y[k]), x)
-      }
-
+      if left | right != 0 { tied = (left | right) & lanes_where(k => x[k] == y[k]) }
       if step.kind is :narrow {
         @regions.push(Region { busy_before: @busy })
       } else {
@@ -118,20 +206,100 @@ inline fn Recorder.watch(
       }
 
       @busy = 0
-      return
     }
-    :otherwise => return
-    :rejoin => {
-      @busy |= (@regions.pop() else panic("it follows a narrow")).busy_before
-      return
-    }
+    :otherwise => {}
+    :rejoin => @busy |= (@regions.pop() else panic("it follows a narrow")).busy_before
   }
 
-  live = entry.left | entry.right
-  @live[step.out] = (@live[step.out] & ~active) | live
-  if live != 0 {
-    @recording.operations += live.count_ones()
-    @push(kernel, step, entry)
+  (entry, tied)
+}
+
+spec fn Recorder.has_nothing_live(self, liveness: [u32]) -> Bool {
+  liveness.all(mark => mark == 0) and @live.all(lanes => lanes == 0)
+}
+
+// The marks after a step that made these of the active lanes live.
+spec fn marked(before: [Lanes], step: Step, active: Lanes, live: Lanes) -> [Lanes] {
+  if not is_marking(step) or step.out >= before.size { return before }
+  before.with_item_at(step.out, (before[step.out] & ~active) | live)
+}
+
+spec fn Recorder.are_live_ties(self, batch: Batch, step: Step, active: Lanes, tied: Lanes) -> Bool {
+  opaque
+
+  every k in 0..row_size {
+    has_bit(tied, k) == (has_bit(active, k) and @is_live_tie(batch, step, k))
+  }
+}
+
+spec fn Recorder.are_made_live(
+  self,
+  kernel: Kernel,
+  liveness: [u32],
+  batch: Batch,
+  step: Step,
+  active: Lanes,
+  live: Lanes,
+) -> Bool {
+  opaque
+
+  every k in 0..row_size {
+    has_bit(live, k) == (has_bit(active, k) and @makes_live(kernel, liveness, batch, step, k))
+  }
+}
+
+// Whether the tape has grown by no more than this many bytes.
+spec fn Recording.has_grown(self, before: Recording, bytes: Int) -> Bool {
+  before.tape.size <= @tape.size <= before.tape.size + bytes
+}
+
+spec fn Recorder.has(self, slot: Int, lane: Int) -> Bool { has_bit(@live.get(slot) else 0, lane) }
+
+spec fn value_in(batch: Batch, slot: Int, lane: Int) -> F64 {
+  row = batch.rows.get(slot) else return 0.0
+  row.get(lane) else 0.0
+}
+
+spec fn Recorder.makes_live(
+  self,
+  kernel: Kernel,
+  liveness: [u32],
+  batch: Batch,
+  step: Step,
+  lane: Int,
+) -> Bool {
+  if step.kind is :contribute { return @has(step.right, lane) }
+  if not is_marking(step) { return false }
+  if step.kind is :load {
+    table = kernel.tables.get(step.target) else return false
+    return (liveness.get(table.offset + (batch.indexes.get(lane) else 0)) else 0) != 0
+  }
+
+  is_result_live(
+    step.op,
+    value_in(batch, step.left, lane),
+    value_in(batch, step.out, lane),
+    @has(step.left, lane),
+    @has(step.right, lane),
+  )
+}
+
+spec fn Recorder.is_live_tie(self, batch: Batch, step: Step, lane: Int) -> Bool {
+  (x, y) = (value_in(batch, step.left, lane), value_in(batch, step.right, lane))
+  reads_live = @has(step.left, lane) or @has(step.right, lane)
+  match step.kind {
+    :compute | :update => reads_live and is_on_tie(step.op, x, y, value_in(batch, step.out, lane))
+    :narrow | :next_pass => reads_live and x == y
+    :load => @has(step.right, lane)
+    :contribute | :otherwise | :rejoin => false
+  }
+}
+
+// Whether it has one more tie than it had, at one instruction, for each of the lanes.
+spec fn Recording.counts_ties(self, before: Recording, at: u32, lanes: Lanes) -> Bool {
+  every place: u32 {
+    (@ties.get(place)?.count else 0)
+      == (before.ties.get(place)?.count else 0) + if place == at { lanes.count_ones() } else { 0 }
   }
 }
 
@@ -143,20 +311,47 @@ inline fn Recorder.end_inner_pass(edit self) {
 }
 
 // Stores a step's slopes, and leaves in its entry only the lanes where the result follows an
-// operand.
-inline fn Recorder.computed(edit self, step: Step, table: [Row], edit entry: Entry) {
+// operand. Returns the lanes that are on a tie, and have a live operand.
+inline fn computed(edit tape: BatchTape, step: Step, table: [Row], edit entry: Entry) -> Lanes {
+  spec xs = table[step.left]
+  spec ys = table[step.right]
+  spec zs = table[step.out]
+
+  claim every k in 0..row_size {
+    has_bit(entry.lanes(), k) == is_result_live(
+      step.op,
+      xs[k],
+      zs[k],
+      has_bit(old entry.left, k),
+      has_bit(old entry.right, k),
+    )
+  } by {
+    cases step.op
+  }
+
+  claim every k in 0..row_size {
+    has_bit(result, k)
+      == (has_bit((old entry).lanes(), k) and is_on_tie(step.op, xs[k], ys[k], zs[k]))
+  }
+
+  claim entry.lanes() & ~(old entry).lanes() == 0
+  claim old tape.size <= tape.size <= old tape.size + 16 * entry.lanes().count_ones() by {
+    prove max(entry.left.count_ones(), entry.right.count_ones())
+      <= entry.lanes().count_ones() by bits
+  }
+
   (op, x, y, z) = (step.op, table[step.left], table[step.right], table[step.out])
-  edit tape = @recording.tape
   match op {
     :add | :subtract => {}
-    :min | :max => @chose(:min, step.at, x, y, z, edit entry)
-    :abs => @chose(:abs, step.at, x, y, z, edit entry)
-    :floor => @chose(:floor, step.at, x, y, z, edit entry)
+    :min | :max => return chose(:min, x, y, z, edit entry)
+    :abs => return chose(:abs, x, y, z, edit entry)
+    :floor => return chose(:floor, x, y, z, edit entry)
     :multiply => {
       entry.is_left_shared = tape.store_or_share(entry.left, y)
       entry.is_right_shared = tape.store_or_share(entry.right, x)
     }
     else => {
+      if op.left is :zero { entry.left = 0 }
       if op.right is :zero { entry.right = 0 }
       if op.left is :stored and tape.make_room(entry.left) {
         tape.store(entry.left, left_slopes(op, x, y, z, entry.left))
@@ -167,11 +362,12 @@ inline fn Recorder.computed(edit self, step: Step, table: [Row], edit entry: Ent
       }
     }
   }
+
+  0
 }
 
-inline fn Recorder.chose(edit self, op: Op, at: u32, x: Row, y: Row, z: Row, edit entry: Entry) {
-  ties = lanes_where(k => is_tie(op, x[k], y[k], z[k]))
-  @note_ties(at, (entry.left | entry.right) & ties, x)
+inline fn chose(op: Op, x: Row, y: Row, z: Row, edit entry: Entry) -> Lanes {
+  tied = entry.lanes() & lanes_where(k => is_tie(op, x[k], y[k], z[k]))
   if op is :floor {
     (entry.left, entry.right) = (0, 0)
   } else {
@@ -179,6 +375,8 @@ inline fn Recorder.chose(edit self, op: Op, at: u32, x: Row, y: Row, z: Row, edi
     entry.left &= takes_left
     entry.right &= ~takes_left
   }
+
+  tied
 }
 
 inline fn Recorder.push(edit self, kernel: Kernel, step: Step, entry: Entry) {
@@ -189,11 +387,9 @@ inline fn Recorder.push(edit self, kernel: Kernel, step: Step, entry: Entry) {
   tape.push(entry)
 }
 
-inline fn Recorder.note_ties(edit self, at: u32, lanes: Lanes, values: Row) {
-  if lanes != 0 { @note_some_ties(at, lanes, values[lanes.trailing_zeros()]) }
-}
+fn Recorder.note_ties(edit self, at: u32, lanes: Lanes, first_value: F64) {
+  claim @recording.counts_ties(old @recording, at, lanes)
 
-fn Recorder.note_some_ties(edit self, at: u32, lanes: Lanes, first_value: F64) {
   found = Tie { value: first_value, count: 0, lane: lanes.trailing_zeros(), turn: @turns }
   edit tie = @recording.ties.get_or_insert(at, found)
   if found.lane < tie.lane { tie = Tie { ..found, count: tie.count } }

@@ -50,6 +50,8 @@ pub fn BatchTape.is_complete(self) -> Bool { @size <= @room }
 
 // Counts some lanes of a row, and returns whether there's room to store them.
 pub inline fn BatchTape.make_room(edit self, lanes: Lanes) -> Bool {
+  claim @size == old @size + number_size * lanes.count_ones()
+
   @size += number_size * lanes.count_ones()
   if lanes == 0 or not @is_complete() { return false }
   if @numbers.size + row_size > @page_room { @add_page(page_size / number_size) }
@@ -70,6 +72,8 @@ pub inline fn BatchTape.store(edit self, lanes: Lanes, row: Row) {
 // Stores those lanes of a row if there's room, or just one number if they're all the same. Returns
 // whether they are.
 pub inline fn BatchTape.store_or_share(edit self, lanes: Lanes, row: Row) -> Bool {
+  claim old @size <= @size <= old @size + number_size * lanes.count_ones()
+
   if lanes == 0 { return false }
   first = row[lanes.trailing_zeros()]
   is_shared = first == row[lanes.bit_width() - 1] and lanes & lanes_where(k => row[k] != first) == 0
@@ -83,6 +87,9 @@ pub inline fn BatchTape.store_or_share(edit self, lanes: Lanes, row: Row) -> Boo
 }
 
 pub inline fn BatchTape.push(edit self, entry: Entry) {
+  require entry.lanes() != 0
+  claim old @size <= @size <= old @size + 4 * entry.lanes().count_ones()
+
   @size += entry.size()
   if @is_complete() { entry.write(edit @entries) }
 }

@@ -28,6 +28,8 @@ const number_bits: u8 = 0x3f
 pub inline fn Entry.lanes(self) -> Lanes { @left | @right }
 
 pub inline fn Entry.size(self) -> Int {
+  claim if @lanes() != 0 { result <= 4 * @lanes().count_ones() }
+
   count = @lanes().count_ones()
   3 + if count <= max_listed { count } else { 16 }
 }
