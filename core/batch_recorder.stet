@@ -131,6 +131,16 @@ inline fn Recorder.watch(
   }
 
   step = kernel.steps[at]
+
+  // This is the commonest step by far, so it gets a shortcut.
+  if step.kind is :compute and (@live[step.left] | @live[step.right]) & active == 0 {
+    prove @are_made_live(kernel, liveness, batch, it, active, 0)
+      and @are_live_ties(batch, it, active, 0)
+    prove @recording.counts_ties(old @recording, it.at, 0)
+    @live[step.out] &= ~active
+    return
+  }
+
   (entry, tied) = @examine(kernel, liveness, batch, step, u16(at), active)
   if tied != 0 {
     values = batch.rows[if step.kind is :load { step.right } else { step.left }]
