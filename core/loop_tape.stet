@@ -11,9 +11,10 @@ import ./batch { GaveUp, Term }
 import ./batch_recorder { Recording }
 import ./batch_tape { Amounts, BatchTape, Deposit, outputs }
 import ./bytecode { Bytecode, Register }
-import ./kernel { Kernel }
+import ./kernel { Kernel, sources_in }
 import ./kinks { KinkLog }
-import ./loops
+import ./loop_meaning { added_up, batch_terms, totals_after, totals_of }
+import ./loops { passes_of, wave_size }
 import ./machine { Loop }
 import ./marks { Marks }
 import ./replay { Replay }
@@ -80,7 +81,15 @@ pub fn record(
   marks: Marks,
   room: Int,
 ) -> RecordedLoop fails GaveUp {
+  require 0 < start.entered.pass_count <= 1 << 52
   claim if succeeds { result.tape.is_small() }
+
+  // Recording changes no total.
+  claim if succeeds
+      and code.kernels.get(start.entered.start) is some(it)
+      and identical(start.sources, sources_in(it, registers)) {
+    identical(totals_of(it, registers, start.entered.pass_count), some(result.totals))
+  }
 
   (kernel, pass_count) = (code.kernels[start.entered.start], start.entered.pass_count)
   var recorded = RecordedLoop {
@@ -92,19 +101,34 @@ pub fn record(
   count = loops.batch_count(pass_count)
   expected_size = min(room / count, guessed_step_size * kernel.cost)
   var keeps = true
-  loops.in_waves(
-    kernel,
-    count,
-    _ => Recording { tape: BatchTape(room / count, expected_size) },
-    (i, edit recording) => {
-      passes = loops.passes_of(i, pass_count)
-      batch_recorder.record(kernel, start.sources, start.liveness, passes, edit recording)
-    },
-    (i, take recording) => {
+  spec first_totals = recorded.totals
+  var first = 0
+  while first < count {
+    invariant 0 <= first <= count
+    invariant identical(
+      totals_after(kernel, start.sources, pass_count, first_totals, first),
+      some(recorded.totals),
+    )
+
+    var wave = List.filled_by(min(wave_size, count - first), _ => some(Recording {
+      tape: BatchTape(room / count, expected_size),
+    }))
+
+    record_wave(kernel, start, first, edit wave)
+    size = wave.size
+    for i, found in take wave {
+      invariant identical(
+        totals_after(kernel, start.sources, pass_count, first_totals, first + i),
+        some(recorded.totals),
+      )
+
+      recording = take found else fail GaveUp {}
       if recording.has_idle_passes or not recording.tape.is_complete() { keeps = false }
-      recorded.add(i, recording, keeps)
-    },
-  )
+      recorded.add(first + i, recording, keeps)
+    }
+
+    first += size
+  }
 
   for i, total in kernel.totals {
     if recorded.is_total_live[i] and not marks.is_live[total] {
@@ -116,7 +140,50 @@ pub fn record(
   recorded
 }
 
+// Fills in the recordings of the batches from `first` on. If a batch gives up on another core, its
+// recording becomes none, since a proof can't follow a parallel loop that fails.
+fn record_wave(kernel: Kernel, start: LoopStart, first: Int, edit wave: [Recording?]) fails GaveUp {
+  claim if succeeds {
+    every i, it in wave { start.is_recorded_by(kernel, first + i, it) }
+  }
+
+  if loops.is_worth_sharing(kernel, wave.size) {
+    wave.parallel_each((i, edit found) => {
+      invariant every j in 0..i { start.is_recorded_by(kernel, first + j, wave[j]) }
+
+      start.record_batch(kernel, first + i, edit found)
+    })
+  } else {
+    for i in 0..wave.size {
+      invariant every j in 0..i { start.is_recorded_by(kernel, first + j, wave[j]) }
+
+      start.record_batch(kernel, first + i, edit wave[i])
+      if wave[i] is none { fail GaveUp {} }
+    }
+  }
+}
+
+fn LoopStart.record_batch(self, kernel: Kernel, number: Int, edit found: Recording?) {
+  claim @is_recorded_by(kernel, number, found)
+
+  edit recording = found else return
+  passes = passes_of(number, @entered.pass_count)
+  batch_recorder.record(kernel, @sources, @liveness, passes, edit recording) catch _ {
+    found = none
+  }
+}
+
+spec fn LoopStart.is_recorded_by(self, kernel: Kernel, number: Int, found: Recording?) -> Bool {
+  if found is some(it) {
+    identical(batch_terms(kernel, @sources, @entered.pass_count, number), some(it.terms))
+  } else {
+    true
+  }
+}
+
 fn RecordedLoop.add(edit self, number: Int, take recording: Recording, keeps: Bool) {
+  claim identical(@totals, added_up(recording.terms, old @totals))
+
   Recording { terms, live_terms, ties, operations, tape, .. } = take recording
   batch.add_up(terms, edit @totals)
   @tape.operations += operations + @count_live_additions(terms, live_terms)
@@ -182,18 +249,20 @@ pub fn LoopTape.sweep(
   count = if replayed is none { @kept.size } else { @end_batch - @first_batch }
   for first in 0..output_count by outputs {
     totals: List<Amounts> = kernel.totals.map(it => [adjoints[it][first], adjoints[it][first + 1]])
-    loops.in_waves(
-      kernel,
-      count,
-      _ => batch_tape.room_for_deposits(@most_deposits),
-      (i, edit deposits) => if replayed is some(start) {
-        again = @record_again(kernel, start, @end_batch - 1 - i)
+    for done in 0..count by wave_size {
+      var wave = List.filled_by(
+        min(wave_size, count - done),
+        _ => batch_tape.room_for_deposits(@most_deposits),
+      )
+      loops.fill_wave(kernel, edit wave, (i, edit deposits) => if replayed is some(start) {
+        again = @record_again(kernel, start, @end_batch - 1 - done - i)
         again.sweep(kernel, code.registers, totals, edit deposits)
       } else {
-        @kept[count - 1 - i].sweep(kernel, code.registers, totals, edit deposits)
-      },
-      (_, take deposits) => add_deposits(deposits, edit adjoints, first),
-    )
+        @kept[count - 1 - done - i].sweep(kernel, code.registers, totals, edit deposits)
+      })
+
+      for deposits in wave { add_deposits(deposits, edit adjoints, first) }
+    }
   }
 
   if kernel.sources(adjoints).any(adjoint => not adjoint.all(it => it.is_finite())) {
@@ -209,7 +278,7 @@ fn LoopTape.record_again(self, kernel: Kernel, start: LoopStart, number: Int) ->
     tape: BatchTape(@passing_bytes, min(@passing_bytes, batch_tape.page_size)),
   }
 
-  passes = loops.passes_of(number, start.entered.pass_count)
+  passes = passes_of(number, start.entered.pass_count)
   batch_recorder.record(kernel, start.sources, start.liveness, passes, edit again)
   if not again.tape.is_complete() { panic("a batch is recorded the same way each time") }
   take again.tape

@@ -13,32 +13,24 @@ pub const wave_size = 16
 // Fewer steps than this are finished sooner on one core.
 const min_shared_steps = 1500
 
-// For each number below `count`, makes a result with `prepare`, and fills it in with `work`. The
-// results are passed to `collect` in order.
+// Fills in the results of one wave, with `work` on each and its position.
 //
-// Only `work` runs on other cores. A large buffer should come from `prepare`, because memory that
-// one core allocates and another frees piles up in the allocator's caches.
-pub inline fn in_waves<R: Owned>(
+// The caller makes the results, with any large buffers, because memory that one core allocates and
+// another frees piles up in the allocator's caches.
+pub inline fn fill_wave<R: Owned>(
   kernel: Kernel,
-  count: Int,
-  prepare: fn(Int) -> R,
+  edit results: [R],
   work: pure fn(Int, edit R) fails GaveUp,
-  collect: fn(Int, take R),
 ) fails GaveUp {
-  for start in 0..count by wave_size {
-    var results = List.filled_by(min(wave_size, count - start), i => prepare(start + i))
-    if is_worth_sharing(kernel, results.size) {
-      results.parallel_each((i, edit result) => work(start + i, edit result))
-    } else {
-      for i, edit result in results { work(start + i, edit result) }
-    }
-
-    for i, result in take results { collect(start + i, result) }
+  if is_worth_sharing(kernel, results.size) {
+    results.parallel_each(work)
+  } else {
+    for i, edit result in results { work(i, edit result) }
   }
 }
 
 // Returns the results of the wave that begins with batch `start`, of `count` in all. This is for
-// results that are small enough to need no `prepare`.
+// results that have no large buffers.
 pub inline fn wave<R: Owned>(
   kernel: Kernel,
   start: Int,
@@ -53,7 +45,7 @@ pub inline fn wave<R: Owned>(
   }
 }
 
-fn is_worth_sharing(kernel: Kernel, batches: Int) -> Bool {
+pub fn is_worth_sharing(kernel: Kernel, batches: Int) -> Bool {
   batches > 1 and batches * kernel.cost >= min_shared_steps
 }
 

@@ -10,7 +10,8 @@ import ./dependence {
 import ./errors { Error }
 import ./kinks { KinkLog }
 import ./loop_tape { LoopStart, RecordedLoop }
-import ./machine { Run, Watcher, has_seen_whole_run }
+import ./loop_meaning { totals_of }
+import ./machine { Loop, Run, Watcher, has_seen_whole_run }
 import ./meaning { ends_with, reaches }
 import ./marks { Marks }
 import ./tape { Tape }
@@ -60,9 +61,8 @@ pub fn Recorder.run(edit self, code: Bytecode, uses_batches: Bool) -> List<F64> 
 
     entered = run.advance(code, edit self) else break
     if not uses_batches { continue }
-    start = LoopStart(code, entered, passed, run.registers, @marks)
     passed += 1
-    totals = @run_in_batches(code, start, run.registers) catch _ { continue }
+    totals = @run_in_batches(code, entered, passed - 1, run.registers) catch _ { continue }
     run.skip(code, entered, totals)
   }
 
@@ -73,15 +73,22 @@ pub fn Recorder.run(edit self, code: Bytecode, uses_batches: Bool) -> List<F64> 
 fn Recorder.run_in_batches(
   edit self,
   code: Bytecode,
-  start: LoopStart,
+  entered: Loop,
+  number: Int,
   registers: [F64],
 ) -> List<F64> fails GaveUp {
+  claim if succeeds {
+    code.kernels.get(entered.start) is some(kernel)
+      and identical(totals_of(kernel, registers, entered.pass_count), some(result))
+  }
+
+  start = LoopStart(code, entered, number, registers, @marks)
   RecordedLoop { tape, totals, is_total_live, kinks } =
     loop_tape.record(code, start, registers, @marks, @tape.room_for_loop())
   @events = proof_only(none)
   @tape.push_loop(tape)
   @kinks.append(kinks)
-  @marks.follow_loop(code.kernels[start.entered.start], is_total_live)
+  @marks.follow_loop(code.kernels[entered.start], is_total_live)
   totals
 }
 
