@@ -2,7 +2,7 @@
 
 import ../demo/board
 import ../tests/long_loops { any_large_loop, any_long_loop, any_selection }
-import ../tests/scripts { any_choice }
+import ../tests/scripts { Formula, Question, Script, Statement, any_choice }
 import ./builder { Builder, Value }
 
 fn Program.without_kernels(self) -> Program {
@@ -245,4 +245,57 @@ test "a loop that's recorded again starts from what it read then, and not from w
 
   for n in 0..5 { b.output("{n}", b.power(b.load(table, 1.0), F64(n))) }
   expect_plain_answers(b.finish(), each(["x"], ["x", "y"]))
+}
+
+type Trouble = bad_index | compared_nan | long_pass | vertical_slope
+
+test "a batch that gives up in a later wave, on another core, changes no answer" {
+  (trouble, at) = (each(Trouble.all), each(1100.0, 2199.0))
+  var b = Builder()
+  (x, total, single) = (b.measurement("x", 3.0), b.variable(0.0), b.array([1.0]))
+  b.repeat(2200.0, (edit pass, i) => {
+    var value = pass.multiply(x, i)
+    for _ in 0..100 { value = pass.negate(value) }  // This makes the batches worth sharing out.
+    pass.increase(total, value)
+
+    distance = pass.abs(pass.subtract(i, at))
+    nearness = pass.max(pass.subtract(1.0, distance), 0.0)
+    match trouble {
+      :bad_index => _ = pass.load(single, nearness)
+      :compared_nan => pass.when(pass.less(pass.divide(0.0, distance), 1.0), (edit _) => {})
+      :long_pass => pass.repeat(pass.multiply(nearness, 5000.0), (edit _, _) => {})
+      :vertical_slope => pass.increase(total, pass.sqrt(pass.multiply(x, distance)))
+    }
+  })
+
+  b.output("total", b.get(total))
+  program = b.finish()
+  expect not program.code.kernels.is_empty()
+  expect_plain_answers(program, ["x"])
+}
+
+// Adds work that depends on no measurement to the start of each independent loop's body.
+fn with_dead_work(block: [Statement], work: Statement) -> List<Statement> {
+  block.map(statement => match statement {
+    :independent(count, starts, body) => Statement.independent(count, starts, [work] + body)
+    :repeat(count, body) => Statement.repeat(count, with_dead_work(body, work))
+    else => statement
+  })
+}
+
+test "work that depends on no measurement adds nothing to a random loop's tape" {
+  seed = each(0..40)
+  script = any_large_loop(200 + seed)
+  wave: Formula = :unary(:sin, :binary(:multiply, :local, :number(0.37)))
+  branch: Statement =
+    :either(Question { comparison: :less, left: wave, right: :number(0.5) }, [], [])
+  work: Statement = :repeat(:binary(:add, wave, :number(2.0)), [branch])
+  padded = Script { ..script, body: with_dead_work(script.body, work) }
+
+  chosen = any_selection(seed, script)
+  (before, after) = (script.build().differentiate(chosen), padded.build().differentiate(chosen))
+  expect after.taped_operations == before.taped_operations
+
+  // An entry that comes long after the last takes four more bytes, as the one after each loop may.
+  expect after.tape_bytes <= before.tape_bytes + 4 * 2
 }
