@@ -46,13 +46,13 @@ pub fn LoopStart.new(
 
 pub type LoopTape {
   pub readonly start: u32,     // The position of the loop's first test.
-  number: Int,                 // As in its LoopStart.
+  pub readonly number: Int,    // As in its LoopStart.
   kept: List<BatchTape> = [],  // All that have anything on them, or else none.
   // The batches outside this range have nothing on their tapes.
   first_batch: Int = 0,
   end_batch: Int = 0,
-  most_deposits: Int = 0,             // In any one batch.
-  fresh_totals: List<Register> = [],  // Those that the loop made live.
+  most_deposits: Int = 0,                          // In any one batch.
+  pub readonly fresh_totals: List<Register> = [],  // Those that the loop made live.
   pub readonly operations: Size = 0,
   pub readonly kept_bytes: Size = 0,
   pub readonly passing_bytes: Size = 0,  // The longest tape that the sweep will make and then drop.

@@ -3,7 +3,6 @@
 import ./arithmetic { operands_taken }
 import ./bytecode { Bytecode, Instruction, Register }
 import ./dependence { is_result_live }
-import ./kernel { Kernel }
 import ./machine { Watcher }
 
 pub type Marks { pub readonly is_live: List<Bool> }  // By register.
@@ -58,9 +57,8 @@ pub inline fn Marks.follow_move(edit self, move: Instruction) -> Bool {
   is_live
 }
 
-// Marks the totals of a loop that ran in batches.
-pub fn Marks.follow_loop(edit self, kernel: Kernel, is_total_live: [Bool]) {
-  for i, total in kernel.totals { @is_live[total] = is_total_live[i] }
+pub fn Marks.make_live(edit self, registers: [Register]) {
+  for register in registers { @is_live[register] = true }
 }
 
 pub Marks is Watcher {

@@ -244,7 +244,7 @@ test "a loop that's recorded again starts from what it read then, and not from w
   })
 
   for n in 0..5 { b.output("{n}", b.power(b.load(table, 1.0), F64(n))) }
-  expect_plain_answers(b.finish(), each(["x"], ["x", "y"]))
+  expect_plain_answers(b.finish(), each(["x"], ["y"], ["x", "y"]))
 }
 
 type Trouble = bad_index | compared_nan | long_pass | vertical_slope

@@ -83,12 +83,12 @@ fn Recorder.run_in_batches(
   }
 
   start = LoopStart(code, entered, number, registers, @marks)
-  RecordedLoop { tape, totals, is_total_live, kinks } =
+  RecordedLoop { tape, totals, kinks, .. } =
     loop_tape.record(code, start, registers, @marks, @tape.room_for_loop())
   @events = proof_only(none)
+  @marks.make_live(tape.fresh_totals)
   @tape.push_loop(tape)
   @kinks.append(kinks)
-  @marks.follow_loop(code.kernels[entered.start], is_total_live)
   totals
 }
 

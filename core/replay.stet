@@ -7,7 +7,8 @@
 // in a fixed room, and pauses a few copies of itself on the way, from which to reach the others.
 
 import ./bytecode { Bytecode, Register }
-import ./loop_tape { LoopStart }
+import ./loop_tape { LoopStart, LoopTape }
+import ./loops
 import ./machine { Run }
 import ./marks { Marks }
 
@@ -27,14 +28,20 @@ data Runner { run: Run, marks: Marks, passed: Int = 0 }
 pub type Replay {
   code: read Bytecode,
   chosen: [Register],
+  taped: [LoopTape],  // The loops that are on the tape, in order.
   room: Int,
   paused: List<Runner> = [],       // The earliest is first.
   gathered: List<LoopStart> = [],  // So it is here, and their numbers have no gaps.
 }
 
-pub fn Replay.new(code: Bytecode, chosen: [Register], room: Int = default_room) -> Replay {
+pub fn Replay.new(
+  code: Bytecode,
+  chosen: [Register],
+  taped: [LoopTape],
+  room: Int = default_room,
+) -> Replay {
   // A pause copies every register, so it mustn't come more often than that many are gathered.
-  Replay { code, chosen, room: max(room, code.registers.size) }
+  Replay { code, chosen, taped, room: max(room, code.registers.size) }
 }
 
 // Returns the start of a loop that a recorded run entered after `number` others.
@@ -47,7 +54,7 @@ pub fn Replay.loop_start(edit self, number: Int) -> LoopStart {
   loop {
     start = runner.enter(@code)
     if start.number == number { return start }
-    runner.pass(@code, start)
+    runner.pass(@code, start, @taped)
     held += start_overhead + start.sources.size
     @gathered.push(start)
     if held <= @room or runner.passed == number { continue }
@@ -71,10 +78,20 @@ fn Runner.enter(edit self, code: Bytecode) -> LoopStart {
   LoopStart(code, entered, @passed, @run.registers, @marks)
 }
 
-// Does with the loop just what the recorder did.
-fn Runner.pass(edit self, code: Bytecode, start: LoopStart) {
+// Runs the loop in batches if the recorder did, so that the same loops are entered after it.
+fn Runner.pass(edit self, code: Bytecode, start: LoopStart, taped: [LoopTape]) {
   @passed += 1
-  recorded = loop_tape.record(code, start, @run.registers, @marks, room: 0) catch _ { return }
-  @marks.follow_loop(code.kernels[start.entered.start], recorded.is_total_live)
-  @run.skip(code, start.entered, recorded.totals)
+  found = taped.get(taped.partition_point(it => it.number < start.number))
+  totals = if found is some(tape) and tape.number == start.number {
+    @marks.make_live(tape.fresh_totals)
+    loops.run(code.kernels[tape.start], @run.registers, start.entered.pass_count) catch _ {
+      panic("the recorder ran these batches")
+    }
+  } else {
+    // Either nothing in it was live, or the recorder gave up.
+    recorded = loop_tape.record(code, start, @run.registers, @marks, room: 0) catch _ { return }
+    take recorded.totals
+  }
+
+  @run.skip(code, start.entered, totals)
 }

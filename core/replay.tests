@@ -1,4 +1,5 @@
 import ./builder { Builder }
+import ./recorder { Recorder }
 
 // A loop runs in each of the steps. What it reads changes every time, and is live in two steps of
 // three. In every fifth, it gives up because a pass is too long, and the inner loop is entered.
@@ -27,17 +28,20 @@ fn stepping_code(steps: Int) -> (Bytecode, Register) {
 
 test "a replay finds the same starts backward as one run does forward, whatever its room" {
   (code, x) = stepping_code(16)
+  var recorder = Recorder(code, [x])
+  _ = recorder.run(code, uses_batches: true)
+  taped = recorder.tape.loops
   var runner = Runner { run: Run(code), marks: Marks(code, [x]) }, starts = List<LoopStart>()
   for _ in 0..16 + 4 * 16 - 1 {
     start = runner.enter(code)
-    runner.pass(code, start)
+    runner.pass(code, start, taped)
     starts.push(start)
   }
 
   expect starts.any(start => start.liveness.has(1))
     and starts.any(start => not start.liveness.has(1))
   (room, stride) = (each(0, 100, 10_000), each(1, 7))
-  var replay = Replay(code, [x], room)
+  var replay = Replay(code, [x], taped, room)
   for start in reverse starts {
     if start.number % stride != 0 { continue }
     expect replay.loop_start(start.number) == start

@@ -38,7 +38,7 @@ pub type Tape {
   bytes: List<u8> = [],
   pub readonly operations: Int = 0,
   last: u32 = 0,  // The position of the last entry's instruction.
-  loops: List<LoopTape> = [],
+  pub readonly loops: List<LoopTape> = [],
   kept_bytes: Size = 0,     // The sum for those loops,
   passing_bytes: Size = 0,  // and the largest for any of them.
 }
@@ -133,7 +133,7 @@ simd fn Tape.sweep(
   output_count: Int = lanes,
 ) fails GaveUp {
   var reader = Reader { bytes: @bytes, end: @bytes.size }, at = Int(@last), loops_left = @loops.size
-  var replay = Replay(code, chosen)
+  var replay = Replay(code, chosen, @loops)
   while reader.end > 0 {
     var instruction = code.instructions[at]
     header = reader.byte()
