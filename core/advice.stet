@@ -50,16 +50,10 @@ internal fn suggest(program: Program, report: Report, goal: Goal) -> List<Sugges
 
   var found = List<Suggestion>(), rest = candidates[..]
   loop {
-    invariant found.size <= goal.count
-    invariant every it in found {
-      it.gain > 0.0 and it.drift.abs() <= goal.tolerance and is_true_of(program, goal, it)
-    }
-
     wanted = goal.count - found.size
     group = rest.first_items(if wanted == 0 { 0 } else { min(wanted + spare_tries, max_variants) })
     (before, afters) = try_together(program, goal, group)
     for i, (measurement, change) in group {
-      invariant found.size <= goal.count
       invariant every it in found {
         it.gain > 0.0 and it.drift.abs() <= goal.tolerance and is_true_of(program, goal, it)
       }

@@ -70,14 +70,7 @@ pub inline fn Batch.new(
   var table = List<Row>()
   table.reserve_exact(kernel.slot_count + spare_rows)
   table.grow_by(kernel.slot_count, [0.0; row_size])
-  for slot, source in sources[..kernel.inputs.size] {
-    invariant table.size == kernel.slot_count
-    invariant every i in 0..table.size {
-      identical(table[i], [if i < slot { sources[i] } else { 0.0 }; row_size])
-    }
-
-    rows.set(edit table, slot, source)
-  }
+  for slot, source in sources[..kernel.inputs.size] { rows.set(edit table, slot, source) }
 
   index = kernel.index_slot()
   rows.fill(edit table, index, index, index, (k, _, _) => F64(passes.first) + F64(k))
@@ -96,7 +89,6 @@ pub simd fn run(kernel: Kernel, sources: [F64], passes: Passes) -> List<Term> fa
 
   var batch = Batch(kernel, sources, passes), at = 0
   while at < kernel.steps.size {
-    invariant batch.rows.size == kernel.slot_count
     invariant identical(
       outcome(kernel, sources, batch.state(kernel, at)),
       terms_of(kernel, sources, passes),
@@ -236,8 +228,6 @@ pub inline fn Batch.load_again(edit self, out: Int, table: Table, sources: [F64]
       identical(row[j], if has_bit(active, j) { elements.get(@indexes[j]) else 0.0 } else { 0.0 })
     }
 
-    invariant every j in 0..k { @indexes[j] < elements.size }
-
     row[k] = rows.pick(active, k, elements[@indexes[k]], 0.0)
   }
 }
@@ -252,12 +242,6 @@ pub inline fn Batch.loaded_marks(self, marks: [u32]) -> u32 {
 
   var found: u32 = 0
   for k in 0..row_size {
-    invariant every j in 0..k {
-      if has_bit(@active, j) {
-        marks.get(@indexes[j]) is some(mark) and mark & found == mark
-      }
-    }
-
     found |= if has_lane(@active, k) { marks[@indexes[k]] } else { 0 }
   }
 
@@ -273,11 +257,7 @@ pub inline fn Batch.loaded_where(self, marks: [u32]) -> Lanes {
   claim if marks.all(mark => mark == 0) { result == 0 }
 
   var found = [u32(0); row_size]
-  for k in 0..row_size {
-    invariant every j in 0..k { marks.get(@indexes[j]) == found[j] }
-
-    found[k] = marks[@indexes[k]]
-  }
+  for k in 0..row_size { found[k] = marks[@indexes[k]] }
 
   lanes_where(k => found[k] != 0)
 }
@@ -288,7 +268,6 @@ pub fn add_up(terms: [Term], edit totals: [F64]) {
 
   if terms.size <= totals.size and has_distinct_totals(terms) {
     for i, term in terms {
-      invariant totals.size == old totals.size
       invariant every total in 0..totals.size {
         identical(
           totals[total],
@@ -314,13 +293,7 @@ pub fn add_up(terms: [Term], edit totals: [F64]) {
   }
 
   for lane in 0..row_size {
-    invariant totals.size == old totals.size
-    invariant every total in 0..totals.size {
-      identical(totals[total], after_lanes(terms, lane, total, old totals[total]))
-    }
-
     for i, term in terms {
-      invariant totals.size == old totals.size
       invariant every total in 0..totals.size {
         identical(
           totals[total],

@@ -75,7 +75,6 @@ pub simd fn record(
   }
 
   while at < kernel.steps.size {
-    invariant batch.rows.size == kernel.slot_count
     invariant identical(
       outcome(kernel, sources, batch.state(kernel, at)),
       terms_of(kernel, sources, passes),
@@ -136,7 +135,6 @@ inline fn Recorder.watch(
   if step.kind is :compute and (@live[step.left] | @live[step.right]) & active == 0 {
     prove @are_made_live(kernel, liveness, batch, it, active, 0)
       and @are_live_ties(batch, it, active, 0)
-    prove @recording.counts_ties(old @recording, it.at, 0)
     @live[step.out] &= ~active
     return
   }
@@ -156,7 +154,6 @@ inline fn Recorder.watch(
   if live != 0 { @push(kernel, step, entry) }
   prove @recording.has_grown(old @recording, 20 * live.count_ones())
   prove (old self).are_live_ties(batch, it, active, tied)
-  prove @recording.counts_ties(old @recording, it.at, tied)
 }
 
 // A total's marks are worked out once all the batches before it are done.
@@ -182,10 +179,6 @@ inline fn Recorder.examine(
     and @recording.operations == old @recording.operations
 
   (left, right) = (@live[step.left] & active, @live[step.right] & active)
-  prove every k in 0..row_size {
-    has_bit(left, k) == (has_bit(active, k) and @has(step.left, k))
-      and has_bit(right, k) == (has_bit(active, k) and @has(step.right, k))
-  }
 
   var entry = Entry { step: at, left: 0, right: 0 }, tied: Lanes = 0
   edit tape = @recording.tape

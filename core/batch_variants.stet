@@ -36,14 +36,7 @@ pub simd fn Sources.new(take base: List<F64>, take by_variant: List<List<F64>>) 
   claim identical(result.base, base) and identical(result.by_variant, by_variant)
 
   var differing = List<Variants>.filled(base.size, 0)
-  for variant, own in by_variant {
-    invariant differing.size == base.size
-    invariant every earlier in 0..variant {
-      is_marked(base, by_variant[earlier], differing, earlier)
-    }
-
-    mark_differences(base, own, variant, edit differing)
-  }
+  for variant, own in by_variant { mark_differences(base, own, variant, edit differing) }
 
   Sources { base, by_variant, differing }
 }
@@ -56,11 +49,6 @@ inline fn mark_differences(xs: [F64], ys: [F64], variant: Int, edit marks: [Vari
   }
 
   for i in 0..marks.size {
-    invariant every j in 0..i { has(marks[j], variant) or identical(xs[j], ys[j]) }
-    invariant every j in 0..marks.size {
-      every other in 0..max_variants { has(marks[j], other) or not has(old marks[j], other) }
-    }
-
     marks[i] |= if xs[i].bits() != ys[i].bits() { only(variant) } else { 0 }
   }
 }
@@ -242,11 +230,7 @@ inline fn Follower.perform(
   following = batch.perform(kernel, sources.base, at)
   spec after = batch.state(kernel, following)
   proof shape_of_step(kernel, sources.base, before, after)
-  prove every i in 0..table.size {
-    identical(batch.rows[i], if i < kernel.slot_count { after.rows[i] } else { table[i] })
-  }
 
-  prove every i in 0..kernel.slot_count { identical(table[i], before.rows[i]) }
   @follow(kernel, sources, edit batch, step, active, proof_only(table), proof_only(before.terms))
 
   prove every variant, own in sources.by_variant {
@@ -321,8 +305,6 @@ inline fn Follower.follow(
         (old @rows).all(table, variant),
         @rows.all(batch.rows, variant),
       )
-  } by {
-    cases step.kind
   }
 
   claim every variant in 0..sources.by_variant.size {
@@ -335,11 +317,8 @@ inline fn Follower.follow(
         (old self).terms_in(terms, variant),
         @terms_in(batch.terms, variant),
       )
-  } by {
-    cases step.kind
   }
 
-  prove @rows.fits(batch.rows)
   prove every slot in 0..kernel.slot_count {
     every variant in 0..max_variants {
       identical(
@@ -405,9 +384,6 @@ inline fn Follower.load(edit self, table: Table, sources: Sources, edit batch: B
     step,
     (_, own) => active & lanes_where(k => own[k] != indexes[k]) == 0,
   )
-  prove every variant in 0..max_variants {
-    has(@lost, variant) or agree_in(active, @rows.value(batch.rows, step.right, variant), wanted)
-  }
 
   readers = batch.loaded_marks(sources.differing[table.offset..][..table.span.size]) & ~@lost
   prove every variant, own in sources.by_variant {

@@ -111,12 +111,6 @@ pub fn Kernel.sources<T: Plain>(self, registers: [T]) -> List<T> {
 pub fn Kernel.starting_totals(self, registers: [F64]) -> List<F64> {
   claim identical(result, picked(registers, @totals))
 
-  prove every n in 0..=@totals.size {
-    if @totals[..n].all(it => it < registers.size) {
-      identical(picked(registers, @totals[..n]), @totals[..n].map(it => registers.get(it) else 0.0))
-    }
-  }
-
   @totals.map(register => registers[register])
 }
 

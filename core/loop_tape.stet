@@ -148,15 +148,9 @@ fn record_wave(kernel: Kernel, start: LoopStart, first: Int, edit wave: [Recordi
   }
 
   if loops.is_worth_sharing(kernel, wave.size) {
-    wave.parallel_each((i, edit found) => {
-      invariant every j in 0..i { start.is_recorded_by(kernel, first + j, wave[j]) }
-
-      start.record_batch(kernel, first + i, edit found)
-    })
+    wave.parallel_each((i, edit found) => { start.record_batch(kernel, first + i, edit found) })
   } else {
     for i in 0..wave.size {
-      invariant every j in 0..i { start.is_recorded_by(kernel, first + j, wave[j]) }
-
       start.record_batch(kernel, first + i, edit wave[i])
       if wave[i] is none { fail GaveUp {} }
     }

@@ -96,7 +96,6 @@ pub fn run(kernel: Kernel, registers: [F64], pass_count: Int) -> List<F64> fails
   proof giving_up_is_final(kernel, sources, pass_count, first, count)
   var start = 0
   while start < count {
-    invariant 0 <= start <= count
     invariant identical(totals_after(kernel, sources, pass_count, first, start), some(totals))
 
     results = wave(kernel, start, count, i => batch.run(kernel, sources, passes_of(i, pass_count)))

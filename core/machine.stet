@@ -68,7 +68,6 @@ pub fn Run.new(code: Bytecode) -> Run {
   claim result.is_on_course(code) and identical(result.first, code.registers)
   claim result.got_here_by(code, [])
 
-  proof runs_start(code, code.registers)
   Run { registers: code.registers, first: proof_only(code.registers) }
 }
 
@@ -79,7 +78,6 @@ pub fn Run.changed(code: Bytecode, register: Register, value: F64) -> Run {
 
   var registers = copy code.registers
   registers[register] = value
-  proof runs_start(code, registers)
   Run { first: proof_only(registers), registers }
 }
 
@@ -173,7 +171,6 @@ pub fn Run.finish(edit self, code: Bytecode) fails Error {
 
   var nobody = Nobody {}
   loop {
-    invariant identical(@first, old @first)
     invariant if (old self).is_on_course(code) { @is_on_course(code) }
 
     entered = @advance(code, edit nobody) else return

@@ -213,8 +213,6 @@ pub proof fn events_go_on(code: Bytecode, first: [F64], state: State, events: [E
 pub proof fn runs_start(code: Bytecode, first: [F64]) {
   claim reaches(code, first, State { registers: first })
   claim reaches_by(code, first, State { registers: first }, [])
-
-  witness(code, first, Steps { count: 0 })
 }
 
 pub proof fn runs_go_on(code: Bytecode, first: [F64], state: State) {
@@ -282,18 +280,4 @@ pub proof fn code_registers_are_ignored(
 ) {
   require identical(changed, Bytecode { ..code, registers: changed.registers })
   claim if ends_with(code, first, last) { ends_with(changed, first, last) }
-
-  start = State { registers: first }
-  prove every steps: Steps {
-    identical(after(code, start, steps.count), after(changed, start, steps.count))
-  } by {
-    same_steps(code, changed, start, steps.count)
-  }
-}
-
-proof fn same_steps(code: Bytecode, changed: Bytecode, start: State, count: Int) {
-  require identical(changed, Bytecode { ..code, registers: changed.registers })
-  claim identical(after(code, start, count), after(changed, start, count))
-
-  if count > 0 { same_steps(code, changed, start, count - 1) }
 }

@@ -46,26 +46,13 @@ pub fn Choice.of(measurements: Measurements, names: [Str]) -> Choice fails Error
   }
 
   var positions = List<u32>(), columns = List<u32?>.filled(measurements.size, none)
-  for at, name in names {
-    invariant columns.size == measurements.size
+  for name in names {
     invariant every column, position in positions {
       position < columns.size and columns[position] is some(found) and found == column
     }
 
     invariant every position, column in columns {
       if column is some(found) { found < positions.size and positions[found] == position }
-    }
-
-    invariant every position, column in columns {
-      (column is not none) == names[..at].has(measurements.key_at(position))
-    }
-
-    invariant names[..at].all(it => measurements.has(it))
-    invariant every i in 0..positions.size {
-      every j in 0..i {
-        (names.find(measurements.key_at(positions[j])) else -1)
-          < (names.find(measurements.key_at(positions[i])) else -1)
-      }
     }
 
     position = measurements.position(name) else fail :unknown_name(name)

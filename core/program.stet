@@ -212,9 +212,6 @@ internal fn Program.evaluate_with(self, changes: [(Str, F64)]) -> (Map<Text, F64
   (registers, finished) = variants.run(@code, valid)
   var results = List<List<F64>?>.filled(changes.size, none)
   for variant in finished {
-    invariant results.size == changes.size
-    invariant every i, found in results { @is_tried(changes[i], found) }
-
     values = @outputs.values().map(register => variant.run.registers[register])
     if values.all(value => value.is_finite()) {
       proof is_a_try(
@@ -262,10 +259,6 @@ proof fn is_a_try(
   )
   require identical(values, program.outputs_in(last)), values.all(value => value.is_finite())
   claim program.is_tried(asked, values)
-
-  if program.with_change(asked.0, asked.1) is some(changed) {
-    code_registers_are_ignored(program.code, changed.code, changed.code.registers, last)
-  }
 }
 
 fn Program.measurement(self, name: Str) -> Measurement fails Error {

@@ -91,18 +91,11 @@ pub fn Report.ranked(self, output: Str) -> List<Sensitivity> fails Error {
     @choice.column(ranked[i].measurement) is some(found) and found == column
   }
 
-  prove every column in 0..@choice.size() { columns.has(column) } by {
-    prove range_list(0, @choice.size())[column] == column
-  }
-
   prove every name: Text {
     if @choice.column(name) is not none { ranked.any(it => it.measurement == name) }
   } by {
     if @choice.column(name) is some(column) {
       prove column < @choice.size() and @choice.name(column) == name
-      prove columns.has(Int(column))
-      spec i = columns.find(Int(column)) else 0
-      prove columns[i] == column and ranked[i].measurement == name
     }
   }
 

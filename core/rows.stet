@@ -164,7 +164,6 @@ inline fn fill_chunk(
   }
 
   for k in 0..chunk_size {
-    invariant only_changes(old rows, rows, out)
     invariant every j in 0..row_size {
       identical(
         rows[out][j],

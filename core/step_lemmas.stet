@@ -80,7 +80,7 @@ pub spec fn changes_data(
 pub proof fn shape_of_step(kernel: Kernel, sources: [F64], before: BatchState, after: BatchState) {
   require before.rows.size == kernel.slot_count,
     identical(next(kernel, sources, before), some(after))
-  claim changes_data(kernel, sources, before, after) by { cases kernel.steps[before.at].kind }
+  claim changes_data(kernel, sources, before, after)
 }
 
 // A batch with other data takes the base's step, if that leaves the same lanes active.
@@ -103,9 +103,7 @@ pub proof fn same_path(
   require identical(own_after, BatchState { ..after, rows: own_after.rows, terms: own_after.terms })
   require own_before.terms.size == before.terms.size
   require changes_data(kernel, own_sources, own_before, own_after)
-  claim identical(next(kernel, own_sources, own_before), some(own_after)) by {
-    cases kernel.steps[before.at].kind
-  }
+  claim identical(next(kernel, own_sources, own_before), some(own_after))
 }
 
 pub spec fn agree_in(lanes: Lanes, x: Row, y: Row) -> Bool {
@@ -118,8 +116,4 @@ pub proof fn same_indexes(sources: [F64], table: Table, active: Lanes, x: Row, y
   require agree_in(active, x, y), are_indexes(y, table, active)
   claim are_indexes(x, table, active)
   claim identical(loaded(sources, table, x, active), loaded(sources, table, y, active))
-
-  prove every k in 0..row_size {
-    if has_bit(active, k) { nearest_index(table, x[k]) == nearest_index(table, y[k]) }
-  }
 }

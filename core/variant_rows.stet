@@ -180,7 +180,6 @@ pub inline fn VariantRows.set(
   }
 
   row = @claim_row(edit table, slot, variant)
-  proof writes_one_value(self, table, slot, variant, [number; row_size])
   rows.set(edit table, row, number)
 }
 
@@ -260,12 +259,8 @@ pub inline fn VariantRows.detach(edit self, edit table: List<Row>, slot: Int, va
 
   var rest = variants & ~@differing[slot]
   while rest != 0 {
-    invariant @only_changes(table, old self, old table, slot)
     invariant @differing[slot] | rest == old @differing[slot] | variants
       and @differing[slot] & rest == 0
-    invariant every variant in 0..max_variants {
-      identical(@value(table, slot, variant), (old self).value(old table, slot, variant))
-    }
 
     variant = take_first(edit rest)
     row = @claim_row(edit table, slot, variant)
@@ -359,8 +354,6 @@ pub inline fn VariantRows.load(
   @differing[out] = 0
   var rest = variants
   while rest != 0 {
-    invariant @only_changes(batch.rows, old self, old batch.rows, out)
-      and batch.only_rows_differ(old batch)
     invariant rest & ~variants == 0
     invariant every variant in 0..min(sources.size, max_variants) {
       identical(

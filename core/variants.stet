@@ -45,13 +45,12 @@ pub fn run(code: Bytecode, changes: [Change]) -> (List<F64>, List<Variant>) fail
   var base = Run(code), nobody = Nobody {}, variants = List<Variant>()
   if not code.kernels.is_empty() and code.registers.size <= max_unshared_work {
     for number, change in changes {
-      invariant every it in variants { it.is_for(code, changes) and it.run.is_on_course(code) }
-
       variants.push(Variant { number, run: Run.changed(code, change.register, change.value) })
     }
   }
 
   while not variants.is_empty() {
+    // Between loops, each run has done just what it would have done alone.
     invariant base.is_on_course(code) and identical(base.first, code.registers)
     invariant every it in variants { it.is_for(code, changes) and it.run.is_on_course(code) }
 
@@ -78,8 +77,6 @@ fn catch_up(
 
   var kept = List<Variant>()
   for taken in take variants {
-    invariant every it in kept { it.is_for(code, changes) and it.is_at(code, stop) }
-
     var variant = taken
     own_stop = variant.run.advance(code, edit variant.meter) catch _ { continue }
     if variant.meter.has_had_enough() { return [] }  // The others would most likely do the same.
@@ -129,8 +126,6 @@ fn run_loop(
 
   var kept = List<Variant>()
   for i, taken in take variants {
-    invariant every it in kept { it.is_for(code, changes) and it.run.is_on_course(code) }
-
     if totals.lost & only(i) != 0 { continue }
     var variant = taken
     variant.run.skip(code, entered, totals.by_variant[i])
@@ -166,10 +161,6 @@ fn Totals.of_loop(kernel: Kernel, pass_count: Int, base: Run, variants: [Variant
   }
 
   spec first = totals
-  prove every i, it in variants {
-    identical(sources.by_variant[i], sources_in(kernel, it.run.registers))
-      and identical(first.by_variant[i], picked(it.run.registers, kernel.totals))
-  }
 
   count = loops.batch_count(pass_count)
   proof giving_up_is_final(kernel, sources.base, pass_count, first.base, count)
@@ -229,17 +220,7 @@ fn Totals.add(edit self, results: Results) {
 
   @lost |= results.lost
   batch.add_up(results.base, edit @base)
-  for i in 0..@by_variant.size {
-    invariant @by_variant.size == old @by_variant.size
-    invariant every j, totals in @by_variant {
-      identical(
-        totals,
-        if j < i { added_up(results.terms(j), old @by_variant[j]) } else { old @by_variant[j] },
-      )
-    }
-
-    batch.add_up(results.terms(i), edit @by_variant[i])
-  }
+  for i in 0..@by_variant.size { batch.add_up(results.terms(i), edit @by_variant[i]) }
 }
 
 // Counts the work that a run does outside the batches.
