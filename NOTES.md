@@ -1,7 +1,8 @@
 # Notes
 
 ## Open questions about the spec
-- **Does the whole tape have to exist at once?** We say no. Every operation is recorded and read backward in one sweep, but a long loop's tape is made again a batch at a time as the sweep reaches it, which is faster and far smaller. For that, the tape keeps a copy of the numbers that the loop reads, even those that depend on no chosen measurement.
+- **May work that depends on no chosen measurement cost other work its discount?** It gets no entry and stores no number, in a batch or outside one. But a batch's tape is short because up to 64 passes share an entry, and in two cases such work breaks up that sharing, so `tape_bytes` still rises. It can keep a loop out of batches, as a `store` or a very long inner loop does, and the loop then has the plain tape. Or it can make neighboring passes do an inner loop's live work at different turns, and an entry in the one batch that's being swept then takes up to 4 bytes for each live operation. If rule 3 forbids even that, it isn't met there. The only full cure that we found is the plain tape, which is 6 GB for the largest board.
+- **Does the whole tape have to exist at once?** We say no. Every operation is recorded and read backward in one sweep, but a long loop's tape is made again a batch at a time as the sweep reaches it, which is faster and far smaller.
 - **Is a tie between two numbers that depend on no chosen measurement a kink?** We say no, and don't flag it. No chosen measurement can tip such a comparison, and every counted loop ends on one, so flagging them would bury the real kinks.
 - **What is "influence", when measurements have different units?** We give each measurement a step, which is the change that the shaper would consider (1 unless it's given). Influence is the size of sensitivity times step.
 - **Does "a program built by calls" mean calls to the package, or calls inside the program?** We offer both. There's no text form of a program.

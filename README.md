@@ -80,31 +80,46 @@ A run fails if an output isn't finite, a branch or a loop compares a NaN, or an 
 
 It may have branches, inner loops, calls and variables of its own. Other code runs one instruction at a time. So does a loop in which a pass fails, and if a batch meets an infinite or NaN slope, the whole of `differentiate` starts again that way.
 
-**The tape** holds only what the bytecode can't tell the sweep. An addition or a multiplication by a constant usually takes a byte or less, and each slope that has to be kept takes eight more. A run keeps up to 512 KB of its batches' tapes. Any other batch is recorded again when the sweep reaches it, and its tape is then dropped. `tape_bytes` counts what's kept, and the longest of those passing tapes, though each core holds one at a time. One sweep serves four outputs, or two in a batch, and more outputs take more sweeps. core/tape.stet and core/batch_tape.stet have the formats.
+**The tape** holds only what the bytecode can't tell the sweep. An addition or a multiplication by a constant usually takes a byte or less, and each slope that has to be kept takes eight more. Work that depends on no chosen measurement gets no entry, and the numbers that it reads aren't stored. One sweep serves four outputs, or two in a batch, and more outputs take more sweeps. core/tape.stet, core/batch_tape.stet and core/entries.stet have the formats.
+
+A run keeps up to 512 KB of its batches' tapes. A loop whose tape doesn't fit, or that has passes which depend on no chosen measurement, leaves only about 100 bytes. The sweep then runs the program again as far as that loop, and records each batch just before it reads it. `tape_bytes` counts what's kept, and the longest of those passing tapes, though each core holds one at a time. It doesn't count the sweep's working memory, which includes a few copies of the registers for that second run.
 
 **Suggestions** are tried together in one run, where each repeats only the work in a batch that its change reaches.
 
 | The surfboard, cut into | Taped operations | Tape | Plain run | Record and sweep | Ten suggestions |
 |-|-:|-:|-:|-:|-:|
-| 200 slices of 24 strips | 72 thousand | 320 KB | 0.03 ms | 0.12 ms | 0.08 ms |
+| 200 slices of 24 strips | 72 thousand | 313 KB | 0.03 ms | 0.12 ms | 0.08 ms |
 | 2,000 slices of 240 strips | 5 million | 1.1 MB | 1.1 ms | 5.7 ms | 2.0 ms |
 | 40,000 slices of 2,400 strips | 971 million | 12 MB | 0.3 s | 1.0 s | |
 
 Those are on four cores with AVX-512, and one core takes two or three times as long. bench/session.stet times a whole design session on your machine, and bench/main.stet times single calls.
 
 ## What's proved, and what's only tested
-Proved, for calls that return:
-- Outside a batch, an operation whose operands are marked as depending on no chosen measurement adds nothing to the tape, and its result is marked the same way. No operation there adds more than 21 bytes.
-- Outside a batch, when the recorder is shown a comparison, a `min`, a `max`, an `abs` or a `floor` that's exactly on a tie, with an operand that's marked as depending on a chosen measurement, it counts a tie there.
-- Sorting for a ranking never puts a smaller effect before a larger one.
-- A suggestion's gain is above zero and its drift is within the tolerance. That holds because it's checked on every call. That any are found, and that the gain and the drift are those of running the program with just that change, is only tested.
+The proofs are about calls that return. None says that a call ends or can't panic. They take the bytecode as given, and what they mean by running it is in core/meaning.stet.
+
+Proved of every program:
+- **Rankings.** A ranking has each chosen measurement once, with its own slope and step. The largest effect is first, a NaN is before them all, and equal ones are in the order of choosing.
+- **Suggestions.** A suggestion's gain and drift are, to the bit, what `evaluate` gives with only that change, less what it gives without, and neither run fails. The gain is above zero and the drift is within the tolerance, which holds because it's checked on every call. That any suggestions are found is only tested.
+- **The tape's size.** It's at most 21 bytes for each taped operation. For a loop in batches, that holds because it's checked on every call.
+
+Proved of `differentiate`, if the program has no loop that could run in batches:
+- Its values are those of `evaluate`, to the bit.
+- `taped_operations` counts just those operations of the run whose result depends on a chosen measurement. With none, the tape is empty.
+- Each tie that such a measurement could tip is in `kinks`, with the right count, and no other tie is counted. core/dependence.stet says what "depends" and "tie" mean.
+
+Proved of the parts of any other program's run:
+- Outside a batch, each operation is marked, taped and flagged by those same rules, given its operands' marks. One whose result isn't live, meaning that it depends on no chosen measurement, leaves the tape as it was.
+- In a batch, so is each step in each of its passes, given the marks before it. A step adds at most 20 bytes for each pass in which its result is live, and so nothing if there's none. If nothing that the loop can read is live, a batch's tape is empty.
+- A loop that's recorded in batches has the totals that it has in batches with no tape.
+- A batch's arithmetic and branch tests are the plain machine's, a loop's batches have each pass once, and totals are added up in the order of the passes. The proofs take it that vectors and cores give the results of a plain loop.
 
 Only tested:
-- Everything that a batch does, which includes the first two rules above. Most of the surfboard runs in batches.
-- Recording never changes a value. Both kinds of run use the same code for each operation, and a recorder can only read the numbers.
-- The slopes are right, and an unused measurement's is exactly zero.
-- The right numbers are marked, the recorder is shown every operation, and what it finds reaches the report.
-- A ranking loses and repeats nothing.
+- A kernel does what its loop's bytecode does. So where a loop runs in batches, it's only tested that the answers are the plain machine's, and that recording changes no value in the whole run.
+- A batch starts from the right marks, and its totals' marks, its count of operations and its ties reach the report.
+- Passes that depend on no chosen measurement don't lengthen a loop's tape, and the sweep's second run finds what the loop started with.
+- The slopes are right, and an unused measurement's is exactly zero. All that's proved there is that one step of the plain sweep keeps a zero as it is, when it has nothing to add, even at an infinite slope.
+- A slope that isn't finite is flagged.
+- No answer depends on the processor or the number of cores.
 - The builder emits the right bytecode, and refuses mistakes.
 
-The tests compare 4,240 random programs with a plain model that has no bytecode or tape, on every bit of their values, and on their slopes, their ties and how much is taped. They compare batches with running one instruction at a time, on every bit of every answer, for random programs and the surfboard, and test/vectors.stet does so for the built vector code. They also compare the surfboard's 400 slopes with what nudging each measurement does. Register numbers and reads of the tape are checked at run time.
+The tests compare 4,240 random programs with a plain model that has no bytecode or tape, on every bit of their values, and on their slopes, their ties and how much is taped. They compare batches with running one instruction at a time, on every bit of every answer, for the surfboard and for random programs with up to 40 measurements and 2,400 passes. They also compare the surfboard's 400 slopes with what nudging each measurement does. test/vectors.stet checks the built vector code, suggestions included, and test/machines.sh compares a design session's answers on 1 to 8 cores, with and without AVX-512. Register numbers, a kernel's slots and jumps, and reads of the tape are checked at run time.

@@ -148,7 +148,7 @@ fn record_wave(kernel: Kernel, start: LoopStart, first: Int, edit wave: [Recordi
   }
 
   if loops.is_worth_sharing(kernel, wave.size) {
-    wave.parallel_each((i, edit found) => { start.record_batch(kernel, first + i, edit found) })
+    wave.parallel_each((i, edit found) => start.record_batch(kernel, first + i, edit found))
   } else {
     for i in 0..wave.size {
       start.record_batch(kernel, first + i, edit wave[i])

@@ -25,6 +25,7 @@ pub type Choice {
 pub fn Choice.all(measurements: Measurements) -> Choice {
   claim every name: Text { result.has(name) == measurements.has(name) }
   claim identical(result.measurements, measurements)
+  claim every column in 0..result.size() { result.name(column) == measurements.key_at(column) }
 
   positions = List.filled_by(measurements.size, i => u32(i))
   Choice { measurements, columns: positions.map(it => some(it)), positions }
@@ -32,6 +33,7 @@ pub fn Choice.all(measurements: Measurements) -> Choice {
 
 pub fn Choice.of(measurements: Measurements, names: [Str]) -> Choice fails Error {
   claim succeeds == names.all(name => measurements.has(name))
+  claim if succeeds { identical(result.measurements, measurements) }
   claim if succeeds {
     every name: Text { result.has(name) == names.has(name) }
   }
@@ -70,9 +72,14 @@ pub fn Choice.column(self, name: Str) -> u32? { @columns[try @measurements.posit
 pub fn Choice.name(self, column: Int) -> Str { @measurements.key_at(@positions[column]) }
 
 pub fn Choice.measurement(self, column: Int) -> Measurement {
+  claim identical(@measurements.get(@name(column)), some(result))
+
   @measurements.value_at(@positions[column])
 }
 
 pub fn Choice.registers(self) -> List<Register> {
+  claim result.size == @size()
+  claim every column, register in result { register == @measurement(column).register }
+
   @positions.map(position => @measurements.value_at(position).register)
 }

@@ -96,6 +96,10 @@ pub fn Program.differentiate(self, chosen: [Str]) -> Report fails Error {
     every name: Text { result.choice.has(name) == chosen.has(name) }
   }
 
+  claim if succeeds and Choice.of(@measurements, chosen) returns choice {
+    identical(result.choice, choice)
+  }
+
   claim if @code.kernels.is_empty() and succeeds { @is_told_by(result) }
 
   // Recording changes no value.
@@ -112,6 +116,7 @@ pub fn Program.differentiate_all(self) -> Report fails Error {
     every name: Text { result.choice.has(name) == @measurements.has(name) }
   }
 
+  claim if succeeds { identical(result.choice, Choice.all(@measurements)) }
   claim if @code.kernels.is_empty() and succeeds { @is_told_by(result) }
 
   @differentiate_by(Choice.all(@measurements))
@@ -259,6 +264,13 @@ proof fn is_a_try(
   )
   require identical(values, program.outputs_in(last)), values.all(value => value.is_finite())
   claim program.is_tried(asked, values)
+
+  // `last` is the list of registers that `gives` asks for.
+  if program.with_change(asked.0, asked.1) is some(changed) {
+    code_registers_are_ignored(program.code, changed.code, changed.code.registers, last)
+    prove ends_with(changed.code, changed.code.registers, last)
+    prove identical(values, changed.outputs_in(last))
+  }
 }
 
 fn Program.measurement(self, name: Str) -> Measurement fails Error {

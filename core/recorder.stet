@@ -9,11 +9,11 @@ import ./dependence {
 }
 import ./errors { Error }
 import ./kinks { KinkLog }
-import ./loop_tape { LoopStart, RecordedLoop }
 import ./loop_meaning { totals_of }
+import ./loop_tape { LoopStart, RecordedLoop }
 import ./machine { Loop, Run, Watcher, has_seen_whole_run }
-import ./meaning { ends_with, reaches }
 import ./marks { Marks }
+import ./meaning { ends_with, reaches }
 import ./tape { Tape }
 
 pub type Recorder {

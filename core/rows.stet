@@ -5,6 +5,7 @@ import cpu/simd
 import cpu/simd512
 import ./arithmetic
 import ./bytecode { Op }
+import ./meaning { is_true }
 
 pub const row_size = 64
 
@@ -304,6 +305,13 @@ pub inline fn pick(lanes: Lanes, lane: Lane, inside: F64, outside: F64) -> F64 {
 
 // Returns those of the lanes in which a comparison holds, or none if one of them has a NaN.
 pub inline fn compare(op: Op, x: Row, y: Row, lanes: Lanes) -> Lanes? {
+  claim if result is some(holding) {
+    every k in 0..row_size {
+      has_bit(holding, k) == (has_bit(lanes, k) and is_true(op, x[k], y[k]))
+        and not (has_bit(lanes, k) and (x[k].is_nan() or y[k].is_nan()))
+    }
+  }
+
   (at_most, at_least) = (lanes_where(k => x[k] <= y[k]), lanes_where(k => x[k] >= y[k]))
   if lanes & ~(at_most | at_least) != 0 { return none }
   lanes & match op {
