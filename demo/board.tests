@@ -47,3 +47,12 @@ test "paint adds no volume, and nothing to the tape" {
   expect build().differentiate_all().slope("volume", "logo position").bits() == 0
   expect build().differentiate(["logo position"]).tape_bytes == 0
 }
+
+test "a notch that's wider than the tail is flagged, and doesn't lengthen the tape" {
+  var board = build(1000, 24)
+  narrow = board.differentiate_all()
+  board.set("notch width", 300.0)
+  wide = board.differentiate_all()
+  expect wide.kinks.any(kink => kink.cause is :no_finite_slope)
+  expect wide.tape_bytes <= narrow.tape_bytes
+}
