@@ -2,7 +2,7 @@
 
 import ../demo/board
 import ../tests/long_loops { any_large_loop, any_long_loop, any_selection }
-import ../tests/scripts { Formula, Question, Script, Statement, any_choice }
+import ../tests/scripts { Formula, Question, Script, Statement, any_choice, name_of }
 import ./builder { Builder, Value }
 
 fn Program.without_kernels(self) -> Program {
@@ -274,11 +274,11 @@ test "a batch that gives up in a later wave, on another core, changes no answer"
   expect_plain_answers(program, ["x"])
 }
 
-// Adds work that depends on no measurement to the start of each independent loop's body.
-fn with_dead_work(block: [Statement], work: Statement) -> List<Statement> {
+// Adds work to the start of each independent loop's body.
+fn with_work_first(block: [Statement], work: Statement) -> List<Statement> {
   block.map(statement => match statement {
     :independent(count, starts, body) => Statement.independent(count, starts, [work] + body)
-    :repeat(count, body) => Statement.repeat(count, with_dead_work(body, work))
+    :repeat(count, body) => Statement.repeat(count, with_work_first(body, work))
     else => statement
   })
 }
@@ -290,7 +290,7 @@ test "work that depends on no measurement adds nothing to a random loop's tape" 
   branch: Statement =
     :either(Question { comparison: :less, left: wave, right: :number(0.5) }, [], [])
   work: Statement = :repeat(:binary(:add, wave, :number(2.0)), [branch])
-  padded = Script { ..script, body: with_dead_work(script.body, work) }
+  padded = Script { ..script, body: with_work_first(script.body, work) }
 
   chosen = any_selection(seed, script)
   (before, after) = (script.build().differentiate(chosen), padded.build().differentiate(chosen))
@@ -298,4 +298,51 @@ test "work that depends on no measurement adds nothing to a random loop's tape" 
 
   // An entry that comes long after the last takes four more bytes, as the one after each loop may.
   expect after.tape_bytes <= before.tape_bytes + 4 * 2
+}
+
+// Work whose slope isn't finite when `x` is 0. At 1e-100 it is, and the value is the same or too
+// small to change a total.
+type Cliff = root | power | power_of_itself | quotient | logarithm | overflow
+
+fn Cliff.at(self, x: Formula) -> Formula {
+  match self {
+    :root => :unary(:sqrt, x)
+    :power => :binary(:power, x, :number(0.5))
+    :power_of_itself => :binary(:power, x, x)
+    :quotient => :unary(:atan, :binary(:divide, :number(1.0), x))
+    :logarithm => :unary(:exp, :unary(:ln, x))
+    :overflow => {
+      exponent: Formula = :binary(:subtract, :number(710.0), :binary(:multiply, x, :number(1e100)))
+      :unary(:atan, :unary(:exp, exponent))
+    }
+  }
+}
+
+type Position = before_loops | in_one_pass | after_loops
+
+test "a slope that isn't finite costs a random program no tape, and changes no other answer" {
+  (cliff, position) = (each(Cliff.all), each(Position.all))
+  seed = 300 + 6 * each(0..3) + 18 * Int(position) + Int(cliff)
+  var script = any_large_loop(seed)
+  edge: Formula = :measurement(script.measurements.size)
+  name = name_of(script.measurements.size)
+  script.measurements.push(1e-100)
+
+  pass: Formula = :number(F64(seed % 16))
+  distance: Formula = :binary(:add, edge, :unary(:abs, :binary(:subtract, :local, pass)))
+  script.body = match position {
+    :before_loops => [Statement.increase(seed % 3, cliff.at(edge))] + script.body
+    :in_one_pass => with_work_first(script.body, :contribute(seed % 3, cliff.at(distance)))
+    :after_loops => script.body + [Statement.increase(seed % 3, cliff.at(edge))]
+  }
+
+  var program = script.build()
+  chosen = any_selection(seed, script) + [name]
+  smooth = program.differentiate(chosen)
+  program.set(name, 0.0)
+  steep = program.differentiate(chosen)
+  expect smooth.kinks.all(kink => kink.cause is :tie)
+  expect steep.kinks.any(kink => kink.cause is :no_finite_slope)
+  expect steep.tape_bytes == smooth.tape_bytes
+  expect_plain_answers(program, chosen)
 }
