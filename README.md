@@ -78,7 +78,7 @@ A run fails if an output isn't finite, a branch or a loop compares a NaN, or an 
 - to change nothing around it except by `increase`, and not to read a variable that it increases
 - no `store`, no `repeat_while` and no `load` from an array of its own, even in the functions that it calls
 
-It may have branches, inner loops, calls and variables of its own. Other code runs one instruction at a time. So does a loop in which a pass fails, and if a batch meets an infinite or NaN slope, the whole of `differentiate` starts again that way.
+It may have branches, inner loops, calls and variables of its own. Other code runs one instruction at a time. So does a loop in which a pass fails.
 
 **The tape** holds only what the bytecode can't tell the sweep. An addition or a multiplication by a constant usually takes a byte or less, and each slope that has to be kept takes eight more. Work that depends on no chosen measurement gets no entry, and the numbers that it reads aren't stored. One sweep serves four outputs, or two in a batch, and more outputs take more sweeps. core/tape.stet, core/batch_tape.stet and core/entries.stet have the formats.
 
@@ -118,7 +118,7 @@ Only tested:
 - A batch starts from the right marks, and its totals' marks, its count of operations and its ties reach the report.
 - Passes that depend on no chosen measurement don't lengthen a loop's tape, and the sweep's second run finds what the loop started with.
 - The slopes are right, and an unused measurement's is exactly zero. All that's proved there is that one step of the plain sweep keeps a zero as it is, when it has nothing to add, even at an infinite slope.
-- A slope that isn't finite is flagged.
+- A slope that isn't finite is flagged, and doesn't lengthen the tape.
 - No answer depends on the processor or the number of cores.
 - The builder emits the right bytecode, and refuses mistakes.
 

@@ -109,6 +109,12 @@ pub inline fn right_slope(op: Op, x: F64, y: F64, z: F64) -> F64 {
   }
 }
 
+// An adjoint times a slope. Zero times anything is zero here, even infinity. Otherwise one vertical
+// slope, in work that an output doesn't use, would turn that output's sensitivities into NaN.
+pub inline fn chained(adjoint: F64, slope: F64) -> F64 {
+  if adjoint == 0.0 or slope == 0.0 { 0.0 } else { adjoint * slope }
+}
+
 fn power_slope(x: F64, y: F64, z: F64) -> F64 {
   if y == 0.0 { return 0.0 }
 

@@ -10,18 +10,20 @@ import ./bytecode { Op }
 import ./dependence { is_on_tie, is_result_live }
 import ./entries { Entry }
 import ./kernel { Kernel, Step }
+import ./kinks { Cause }
 import ./rows { Lanes, Row, lanes_where, row_of, row_size }
 
 // The sweep needs a deposit for each use of a live number from outside the loop.
 const max_deposits = 1 << 10
 
-// The ties at one instruction. The first was in `lane`, after the batch had noted `turn` others.
-pub data Tie { value: F64, count: Int, lane: Int, turn: Int }
+// The kinks of one instruction and cause. The first was in `lane`, after the batch had noted `turn`
+// others.
+pub data Sighting { value: F64, count: Int, lane: Int, turn: Int }
 
 pub data Recording {
   terms: List<Term> = [],
   live_terms: List<Lanes> = [],  // For each term, the lanes in which it's live.
-  ties: Map<u32, Tie> = Map(),
+  kinks: Map<(u32, Cause), Sighting> = Map(),
   operations: Int = 0,  // Those with a live result, apart from additions to totals.
   // Whether some pass does no live work, or a lane's live passes of an inner loop come later than
   // the others' do. Either way, the live work needs more entries than it would by itself.
@@ -139,11 +141,9 @@ inline fn Recorder.watch(
     return
   }
 
-  (entry, tied) = @examine(kernel, liveness, batch, step, u16(at), active)
-  if tied != 0 {
-    values = batch.rows[if step.kind is :load { step.right } else { step.left }]
-    @note_ties(step.at, tied, values[tied.trailing_zeros()])
-  }
+  (entry, tied, steep) = @examine(kernel, liveness, batch, step, u16(at), active)
+  if tied != 0 { @note(batch, step, :tie, tied) }
+  if steep != 0 { @note(batch, step, :no_finite_slope, steep) }
 
   live = entry.lanes()
   if is_marking(step) {
@@ -160,7 +160,7 @@ inline fn Recorder.watch(
 inline fn is_marking(step: Step) -> Bool { step.kind is :compute | :update | :load }
 
 // Stores the numbers that a step needs on the tape. Returns its entry, which has no lanes unless
-// some result is live, and the lanes that are on a tie.
+// some result is live, the lanes that are on a tie, and those that have a slope that isn't finite.
 inline fn Recorder.examine(
   edit self,
   kernel: Kernel,
@@ -169,23 +169,23 @@ inline fn Recorder.examine(
   step: Step,
   at: u16,
   active: Lanes,
-) -> (Entry, Lanes) {
+) -> (Entry, Lanes, Lanes) {
   claim @are_made_live(kernel, liveness, batch, step, active, result.0.lanes())
   claim @are_live_ties(batch, step, active, result.1)
   claim @recording.has_grown(old @recording, 16 * result.0.lanes().count_ones())
   claim if @has_nothing_live(liveness) { result.0.lanes() == 0 }
   claim identical(@live, old @live)
-    and identical(@recording.ties, old @recording.ties)
+    and identical(@recording.kinks, old @recording.kinks)
     and @recording.operations == old @recording.operations
 
   (left, right) = (@live[step.left] & active, @live[step.right] & active)
 
-  var entry = Entry { step: at, left: 0, right: 0 }, tied: Lanes = 0
+  var entry = Entry { step: at, left: 0, right: 0 }, tied: Lanes = 0, steep: Lanes = 0
   edit tape = @recording.tape
   match step.kind {
     :compute | :update => if left | right != 0 {
       (entry.left, entry.right) = (left, right)
-      tied = computed(edit tape, step, batch.rows, edit entry)
+      (tied, steep) = computed(edit tape, step, batch.rows, edit entry)
     }
     :load => {
       // The index is exactly a whole number, and wouldn't be after the smallest change.
@@ -214,7 +214,7 @@ inline fn Recorder.examine(
     :rejoin => @busy |= (@regions.pop() else panic("it follows a narrow")).busy_before
   }
 
-  (entry, tied)
+  (entry, tied, steep)
 }
 
 spec fn Recorder.has_nothing_live(self, liveness: [u32]) -> Bool {
@@ -301,8 +301,9 @@ spec fn Recorder.is_live_tie(self, batch: Batch, step: Step, lane: Int) -> Bool 
 // Whether it has one more tie than it had, at one instruction, for each of the lanes.
 spec fn Recording.counts_ties(self, before: Recording, at: u32, lanes: Lanes) -> Bool {
   every place: u32 {
-    (@ties.get(place)?.count else 0)
-      == (before.ties.get(place)?.count else 0) + if place == at { lanes.count_ones() } else { 0 }
+    (@kinks.get((place, :tie))?.count else 0)
+      == (before.kinks.get((place, :tie))?.count else 0)
+        + if place == at { lanes.count_ones() } else { 0 }
   }
 }
 
@@ -314,8 +315,14 @@ inline fn Recorder.end_inner_pass(edit self) {
 }
 
 // Stores a step's slopes, and leaves in its entry only the lanes where the result follows an
-// operand. Returns the lanes that are on a tie, and have a live operand.
-inline fn computed(edit tape: BatchTape, step: Step, table: [Row], edit entry: Entry) -> Lanes {
+// operand. Returns the lanes that have a live operand and are on a tie, and those where the slope
+// against a live operand isn't finite.
+inline fn computed(
+  edit tape: BatchTape,
+  step: Step,
+  table: [Row],
+  edit entry: Entry,
+) -> (Lanes, Lanes) {
   spec xs = table[step.left]
   spec ys = table[step.right]
   spec zs = table[step.out]
@@ -333,7 +340,7 @@ inline fn computed(edit tape: BatchTape, step: Step, table: [Row], edit entry: E
   }
 
   claim every k in 0..row_size {
-    has_bit(result, k)
+    has_bit(result.0, k)
       == (has_bit((old entry).lanes(), k) and is_on_tie(step.op, xs[k], ys[k], zs[k]))
   }
 
@@ -344,29 +351,47 @@ inline fn computed(edit tape: BatchTape, step: Step, table: [Row], edit entry: E
   }
 
   (op, x, y, z) = (step.op, table[step.left], table[step.right], table[step.out])
+  var steep: Lanes = 0
   match op {
     :add | :subtract => {}
-    :min | :max => return chose(:min, x, y, z, edit entry)
-    :abs => return chose(:abs, x, y, z, edit entry)
-    :floor => return chose(:floor, x, y, z, edit entry)
+    :min | :max => return (chose(:min, x, y, z, edit entry), 0)
+    :abs => return (chose(:abs, x, y, z, edit entry), 0)
+    :floor => return (chose(:floor, x, y, z, edit entry), 0)
     :multiply => {
       entry.is_left_shared = tape.store_or_share(entry.left, y)
       entry.is_right_shared = tape.store_or_share(entry.right, x)
+      steep = not_finite(entry.left, y) | not_finite(entry.right, x)
     }
     else => {
       if op.left is :zero { entry.left = 0 }
       if op.right is :zero { entry.right = 0 }
-      if op.left is :stored and tape.make_room(entry.left) {
-        tape.store(entry.left, left_slopes(op, x, y, z, entry.left))
+
+      // The slope comes from a constant, so one lane tells for all.
+      if op is :scale | :shrink and not left_slope(op, x[0], y[0], z[0]).is_finite() {
+        steep = entry.left
       }
 
-      if op.right is :stored and tape.make_room(entry.right) {
-        tape.store(entry.right, right_slopes(op, x, y, z, entry.right))
+      if op.left is :stored and entry.left != 0 {
+        steep |= store_slopes(edit tape, entry.left, left_slopes(op, x, y, z, entry.left))
+      }
+
+      if op.right is :stored and entry.right != 0 {
+        steep |= store_slopes(edit tape, entry.right, right_slopes(op, x, y, z, entry.right))
       }
     }
   }
 
-  0
+  (0, steep)
+}
+
+// Stores some lanes' slopes if there's room. Either way, returns those whose slope isn't finite.
+inline fn store_slopes(edit tape: BatchTape, lanes: Lanes, slopes: Row) -> Lanes {
+  if tape.make_room(lanes) { tape.store(lanes, slopes) }
+  not_finite(lanes, slopes)
+}
+
+inline fn not_finite(lanes: Lanes, row: Row) -> Lanes {
+  if lanes == 0 { 0 } else { lanes & ~lanes_where(k => row[k].is_finite()) }
 }
 
 inline fn chose(op: Op, x: Row, y: Row, z: Row, edit entry: Entry) -> Lanes {
@@ -390,13 +415,15 @@ inline fn Recorder.push(edit self, kernel: Kernel, step: Step, entry: Entry) {
   tape.push(entry)
 }
 
-fn Recorder.note_ties(edit self, at: u32, lanes: Lanes, first_value: F64) {
-  claim @recording.counts_ties(old @recording, at, lanes)
+fn Recorder.note(edit self, batch: Batch, step: Step, cause: Cause, lanes: Lanes) {
+  claim @recording.counts_ties(old @recording, step.at, if cause is :tie { lanes } else { 0 })
 
-  found = Tie { value: first_value, count: 0, lane: lanes.trailing_zeros(), turn: @turns }
-  edit tie = @recording.ties.get_or_insert(at, found)
-  if found.lane < tie.lane { tie = Tie { ..found, count: tie.count } }
-  tie.count += lanes.count_ones()
+  lane = lanes.trailing_zeros()
+  value = batch.rows[if step.kind is :load { step.right } else { step.left }][lane]
+  found = Sighting { value, count: 0, lane, turn: @turns }
+  edit seen = @recording.kinks.get_or_insert((step.at, cause), found)
+  if lane < seen.lane { seen = Sighting { ..found, count: seen.count } }
+  seen.count += lanes.count_ones()
   @turns += 1
 }
 

@@ -3,11 +3,10 @@
 // An entry is for one step, and says in which lanes each operand was live. The slopes that have to
 // be stored, and the indexes of loads, are kept for just those lanes.
 //
-// The sweep rounds exactly as the plain one does, as long as every number in it is finite. It has
-// no rule for zero times infinity, so any that isn't finite spreads to a deposit, and is seen
-// there.
+// The sweep rounds exactly as the plain one does.
 
 import cpu/simd512
+import ./arithmetic { chained }
 import ./bytecode { Register, SlopeSource, Span }
 import ./entries { Entry }
 import ./kernel { Kernel, Step }
@@ -242,10 +241,12 @@ inline fn Sweep.pass_on(
   fixed: F64?,
 ) {
   filled = @filled[operand]
-  if fixed is some(slope) {
-    accumulate(edit @adjoints, from, operand, lanes, filled, _ => slope)
+  if fixed is some(slope) and slope.is_finite() and slope != 0.0 {
+    // With such a slope, zero needs no rule of its own.
+    accumulate(edit @adjoints, from, operand, lanes, filled, (_, adjoint) => adjoint * slope)
   } else {
-    is_in_place = @step_back(lanes)
+    if fixed is some(slope) { @spread.fill(slope) }
+    is_in_place = fixed is none and @step_back(lanes)
     slopes = if is_in_place { @page[@end..][..row_size] } else { @spread[..] }
     accumulate_by(edit @adjoints, from, operand, lanes, filled, slopes)
   }
@@ -285,7 +286,7 @@ inline fn accumulate_by(
 ) {
   require slopes.size == row_size
 
-  accumulate(edit adjoints, from, to, lanes, filled, k => slopes[k])
+  accumulate(edit adjoints, from, to, lanes, filled, (k, adjoint) => chained(adjoint, slopes[k]))
 }
 
 inline fn accumulate(
@@ -294,10 +295,10 @@ inline fn accumulate(
   to: Int,
   lanes: Lanes,
   filled: Lanes,
-  slope: fn(Lane) -> F64,
+  term: fn(Lane, F64) -> F64,
 ) {
-  accumulate_row(edit adjoints, from * outputs, to * outputs, lanes, filled, slope)
-  accumulate_row(edit adjoints, from * outputs + 1, to * outputs + 1, lanes, filled, slope)
+  accumulate_row(edit adjoints, from * outputs, to * outputs, lanes, filled, term)
+  accumulate_row(edit adjoints, from * outputs + 1, to * outputs + 1, lanes, filled, term)
 }
 
 inline fn accumulate_row(
@@ -306,21 +307,21 @@ inline fn accumulate_row(
   to: Int,
   lanes: Lanes,
   filled: Lanes,
-  slope: fn(Lane) -> F64,
+  term: fn(Lane, F64) -> F64,
 ) {
   require 0 <= from < adjoints.size, 0 <= to < adjoints.size
 
   if filled == 0 {
-    rows.fill(edit adjoints, to, to, from, (k, _, adjoint) => adjoint * slope(k))
+    rows.fill(edit adjoints, to, to, from, (k, _, adjoint) => term(k, adjoint))
   } else if filled == lanes {
-    rows.fill(edit adjoints, to, to, from, (k, sum, adjoint) => sum + adjoint * slope(k))
+    rows.fill(edit adjoints, to, to, from, (k, sum, adjoint) => sum + term(k, adjoint))
   } else {
     rows.fill(
       edit adjoints,
       to,
       to,
       from,
-      (k, sum, adjoint) => pick(filled, k, sum, 0.0) + pick(lanes, k, adjoint * slope(k), 0.0),
+      (k, sum, adjoint) => pick(filled, k, sum, 0.0) + pick(lanes, k, term(k, adjoint), 0.0),
     )
   }
 }

@@ -178,11 +178,11 @@ spec fn LoopStart.is_recorded_by(self, kernel: Kernel, number: Int, found: Recor
 fn RecordedLoop.add(edit self, number: Int, take recording: Recording, keeps: Bool) {
   claim identical(@totals, added_up(recording.terms, old @totals))
 
-  Recording { terms, live_terms, ties, operations, tape, .. } = take recording
+  Recording { terms, live_terms, kinks, operations, tape, .. } = take recording
   batch.add_up(terms, edit @totals)
   @tape.operations += operations + @count_live_additions(terms, live_terms)
-  for (at, tie) in ties.into_list().sorted_by(((_, tie)) => (tie.lane, tie.turn)) {
-    @kinks.note(at, :tie, tie.value, tie.count)
+  for ((at, cause), seen) in kinks.into_list().sorted_by(((_, seen)) => (seen.lane, seen.turn)) {
+    @kinks.note(at, cause, seen.value, seen.count)
   }
 
   if tape.size > 0 { @tape.add(number, tape, keeps) }
@@ -230,14 +230,14 @@ fn RecordedLoop.count_live_additions(edit self, terms: [Term], live_terms: [Lane
 }
 
 // Takes the adjoints of the first `output_count` outputs after the loop, and turns them into those
-// before it. Gives up if it meets a number that isn't finite, which needs the plain sweep's care.
+// before it.
 pub fn LoopTape.sweep(
   self,
   code: Bytecode,
   edit replay: Replay,
   edit adjoints: [Adjoint],
   output_count: Int,
-) fails GaveUp {
+) {
   kernel = code.kernels[@start]
   replayed: LoopStart? = if @kept.is_empty() { replay.loop_start(@number) } else { none }
   count = if replayed is none { @kept.size } else { @end_batch - @first_batch }
@@ -259,21 +259,19 @@ pub fn LoopTape.sweep(
     }
   }
 
-  if kernel.sources(adjoints).any(adjoint => not adjoint.all(it => it.is_finite())) {
-    fail GaveUp {}
-  }
-
   for total in @fresh_totals { adjoints[total].fill(0.0) }
 }
 
-fn LoopTape.record_again(self, kernel: Kernel, start: LoopStart, number: Int) -> BatchTape
-    fails GaveUp {
+fn LoopTape.record_again(self, kernel: Kernel, start: LoopStart, number: Int) -> BatchTape {
   var again = Recording {
     tape: BatchTape(@passing_bytes, min(@passing_bytes, batch_tape.page_size)),
   }
 
   passes = passes_of(number, start.entered.pass_count)
-  batch_recorder.record(kernel, start.sources, start.liveness, passes, edit again)
+  batch_recorder.record(kernel, start.sources, start.liveness, passes, edit again) catch _ {
+    panic("the recorder ran this batch")
+  }
+
   if not again.tape.is_complete() { panic("a batch is recorded the same way each time") }
   take again.tape
 }

@@ -17,11 +17,7 @@ const min_shared_steps = 1500
 //
 // The caller makes the results, with any large buffers, because memory that one core allocates and
 // another frees piles up in the allocator's caches.
-pub inline fn fill_wave<R: Owned>(
-  kernel: Kernel,
-  edit results: [R],
-  work: pure fn(Int, edit R) fails GaveUp,
-) fails GaveUp {
+pub inline fn fill_wave<R: Owned>(kernel: Kernel, edit results: [R], work: pure fn(Int, edit R)) {
   if is_worth_sharing(kernel, results.size) {
     results.parallel_each(work)
   } else {

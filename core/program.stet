@@ -1,7 +1,6 @@
 // A finished program, with the current values of its measurements.
 
 import ./advice { Goal, Suggestion }
-import ./batch { GaveUp }
 import ./bytecode { Bytecode, Register }
 import ./dependence { History, live_operations, live_ties }
 import ./errors { Error }
@@ -126,17 +125,10 @@ fn Program.differentiate_by(self, take choice: Choice) -> Report fails Error {
   claim if succeeds { identical(result.choice, old choice) }
   claim if @code.kernels.is_empty() and succeeds { @is_told_by(result) }
 
-  // Only the sweep of a batch notices a slope that isn't finite, so that needs an output.
   sources = choice.registers()
-  (values, slopes, recorder) = @record_and_sweep(
-    sources,
-    uses_batches: not @outputs.is_empty(),
-  ) catch GaveUp(_) {
-    @record_and_sweep(sources, uses_batches: false) catch GaveUp(_) {
-      panic("only batches give up")
-    }
-  }
-
+  var recorder = Recorder(@code, sources)
+  values = @read_outputs(recorder.run(@code))
+  slopes = recorder.tape.slopes(@code, @outputs.values(), sources)
   Report(values, choice, slopes, recorder.kinks.list(@code), recorder.tape)
 }
 
@@ -153,25 +145,6 @@ spec fn Program.is_told_by(self, report: Report) -> Bool {
           reports_ties(report.kinks, at, live_ties(history.chosen, history.events, at))
         }
     }
-}
-
-fn Program.record_and_sweep(
-  self,
-  sources: [Register],
-  uses_batches: Bool,
-) -> (Map<Text, F64>, List<List<F64>>, Recorder) fails Error | GaveUp {
-  claim if @code.kernels.is_empty() and succeeds {
-    result.0.keys() == @outputs.keys()
-      and @gives(result.0.values())
-      and result.2.history() is some(history)
-      and history.chosen == sources
-      and is_whole_run(@code, @code.registers, history.events)
-  }
-
-  var recorder = Recorder(@code, sources)
-  values = @read_outputs(recorder.run(@code, uses_batches))
-  slopes = recorder.tape.slopes(@code, @outputs.values(), sources)
-  (values, slopes, recorder)
 }
 
 // Returns changes of one step, up or down, that meet the goal, with the largest gain first. It

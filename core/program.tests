@@ -124,6 +124,17 @@ test "a slope that isn't finite is flagged in a batch too, whatever the count of
   expect program.differentiate_all().kinks.size == Int(vertical_at < 200.0)
 }
 
+test "a constant whose slope is zero or isn't finite gives a batch the plain machine's answers" {
+  (constant, divides) = (each(0.0, F64.infinity(), 1e-310), each(false, true))
+  program = sum_of(200.0, 1, (edit b, x, i) => {
+    sum = b.add(x, i)
+    scaled = if divides { b.divide(sum, constant) } else { b.multiply(sum, constant) }
+    b.add(x, b.atan(b.sqrt(scaled)))
+  })
+
+  expect_plain_answers(program, ["x"])
+}
+
 test "passes that depend on no chosen measurement add nothing to a batch's tape" {
   sizes = [128.0, 640.0, 6400.0].map(
     passes => sum_of(
@@ -302,13 +313,13 @@ test "work that depends on no measurement adds nothing to a random loop's tape" 
 
 // Work whose slope isn't finite when `x` is 0. At 1e-100 it is, and the value is the same or too
 // small to change a total.
-type Cliff = root | power | power_of_itself | quotient | logarithm | overflow
+type Cliff = root | power | exponent | quotient | logarithm | overflow
 
 fn Cliff.at(self, x: Formula) -> Formula {
   match self {
     :root => :unary(:sqrt, x)
     :power => :binary(:power, x, :number(0.5))
-    :power_of_itself => :binary(:power, x, x)
+    :exponent => :binary(:power, x, :unary(:atan, x))
     :quotient => :unary(:atan, :binary(:divide, :number(1.0), x))
     :logarithm => :unary(:exp, :unary(:ln, x))
     :overflow => {

@@ -37,7 +37,7 @@ pub fn Recorder.new(code: Bytecode, chosen: [Register]) -> Recorder {
 }
 
 // Runs the code, and returns the registers as it left them.
-pub fn Recorder.run(edit self, code: Bytecode, uses_batches: Bool) -> List<F64> fails Error {
+pub fn Recorder.run(edit self, code: Bytecode) -> List<F64> fails Error {
   spec is_new = old @events is some(events) and events.size == 0
 
   claim if code.kernels.is_empty() {
@@ -60,7 +60,6 @@ pub fn Recorder.run(edit self, code: Bytecode, uses_batches: Bool) -> List<F64> 
     }
 
     entered = run.advance(code, edit self) else break
-    if not uses_batches { continue }
     passed += 1
     totals = @run_in_batches(code, entered, passed - 1, run.registers) catch _ { continue }
     run.skip(code, entered, totals)

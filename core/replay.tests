@@ -29,7 +29,7 @@ fn stepping_code(steps: Int) -> (Bytecode, Register) {
 test "a replay finds the same starts backward as one run does forward, whatever its room" {
   (code, x) = stepping_code(16)
   var recorder = Recorder(code, [x])
-  _ = recorder.run(code, uses_batches: true)
+  _ = recorder.run(code)
   taped = recorder.tape.loops
   var runner = Runner { run: Run(code), marks: Marks(code, [x]) }, starts = List<LoopStart>()
   for _ in 0..16 + 4 * 16 - 1 {

@@ -14,7 +14,7 @@
 //
 // A loop that ran in batches has one entry, with only a header, which stands for a LoopTape.
 
-import ./batch { GaveUp }
+import ./arithmetic { chained }
 import ./bytecode { Bytecode, Op, Register, SlopeSource }
 import ./loop_tape { LoopTape }
 import ./replay { Replay }
@@ -112,7 +112,7 @@ pub fn Tape.slopes(
   code: Bytecode,
   outputs: [Register],
   sources: [Register],
-) -> List<List<F64>> fails GaveUp {
+) -> List<List<F64>> {
   var rows = List<List<F64>>()
   for group in outputs.chunks(lanes) {
     var adjoints = List.filled(code.registers.size, [0.0; lanes])
@@ -131,7 +131,7 @@ simd fn Tape.sweep(
   chosen: [Register],
   edit adjoints: [Adjoint],
   output_count: Int = lanes,
-) fails GaveUp {
+) {
   var reader = Reader { bytes: @bytes, end: @bytes.size }, at = Int(@last), loops_left = @loops.size
   var replay = Replay(code, chosen, @loops)
   while reader.end > 0 {
@@ -161,8 +161,6 @@ simd fn Tape.sweep(
   }
 }
 
-// Zero times anything is zero here, even infinity. Otherwise one vertical slope, in work that an
-// output doesn't use, would turn that output's sensitivities into NaN.
 inline fn accumulate(edit total: Adjoint, adjoint: Adjoint, slope: F64) {
   claim every lane in 0..lanes {
     if (adjoint[lane] == 0.0 or slope == 0.0) and identical(old total[lane], 0.0) {
@@ -170,10 +168,7 @@ inline fn accumulate(edit total: Adjoint, adjoint: Adjoint, slope: F64) {
     }
   }
 
-  if slope == 0.0 { return }
-  for lane in 0..lanes {
-    total[lane] += if adjoint[lane] == 0.0 { 0.0 } else { adjoint[lane] * slope }
-  }
+  for lane in 0..lanes { total[lane] += chained(adjoint[lane], slope) }
 }
 
 // Reads the bytes before `end`, from the back.
