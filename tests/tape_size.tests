@@ -102,3 +102,14 @@ test "staggered inner passes get no entries either, though the live ones can't s
   most_bytes = if spacing < 64.0 { dense.tape_bytes } else { 4 * dense.taped_operations }
   expect found.tape_bytes <= most_bytes
 }
+
+test "a loop of a million short passes keeps no more than 512 KB" {
+  var b = Builder()
+  (x, total) = (b.measurement("x", 1.5), b.variable(0.0))
+  b.repeat(1e6, (edit pass, _) => pass.increase(total, x))
+  b.output("total", b.get(total))
+
+  report = b.finish().differentiate(["x"])
+  expect report.slope("total", "x") == 1e6
+  expect report.tape_bytes <= 512 << 10
+}
