@@ -65,6 +65,12 @@ pub spec fn LoopTape.is_small(self) -> Bool {
   @is_empty() or @kept_bytes + @passing_bytes <= max_entry_size * (@operations - 1)
 }
 
+// What the batches' tapes that it keeps take.
+pub spec fn LoopTape.size_of_kept(self) -> Int { @kept.sum(it => header_size + it.size) }
+
+// Whether those are all counted, and take no more than the room.
+pub spec fn LoopTape.fits_in(self, room: Int) -> Bool { @size_of_kept() <= min(@kept_bytes, room) }
+
 pub data RecordedLoop {
   tape: LoopTape,
   totals: List<F64>,
@@ -72,17 +78,17 @@ pub data RecordedLoop {
   kinks: KinkLog = KinkLog(),
 }
 
-// Runs a loop, and keeps up to about `room` bytes of its tape. Gives up if so little of it is live
-// that plain entries might take less. A Replay relies on that not depending on the room.
+// Runs a loop, and keeps up to `room` bytes of its batches' tapes. Gives up if so little of it is
+// live that plain entries might take less. A Replay relies on that not depending on the room.
 pub fn record(
   code: Bytecode,
   start: LoopStart,
   registers: [F64],
   marks: Marks,
-  room: Int,
+  room: Size,
 ) -> RecordedLoop fails GaveUp {
   require 0 < start.entered.pass_count <= 1 << 52
-  claim if succeeds { result.tape.is_small() }
+  claim if succeeds { result.tape.is_small() and result.tape.fits_in(room) }
 
   // Recording changes no total.
   claim if succeeds
@@ -99,24 +105,26 @@ pub fn record(
   }
 
   count = loops.batch_count(pass_count)
-  expected_size = min(room / count, guessed_step_size * kernel.cost)
+  share = room / count  // Each batch's.
+  expected_size = min(share, guessed_step_size * kernel.cost)
   var keeps = true
   spec first_totals = recorded.totals
   var first = 0
   while first < count {
-    invariant 0 <= first <= count
+    invariant 0 <= first <= count and recorded.tape.fits_in(first * share)
     invariant identical(
       totals_after(kernel, start.sources, pass_count, first_totals, first),
       some(recorded.totals),
     )
 
     var wave = List.filled_by(min(wave_size, count - first), _ => some(Recording {
-      tape: BatchTape(room / count, expected_size),
+      tape: BatchTape(share, expected_size),
     }))
 
     record_wave(kernel, start, first, edit wave)
     size = wave.size
     for i, found in take wave {
+      invariant recorded.tape.fits_in((first + i) * share)
       invariant identical(
         totals_after(kernel, start.sources, pass_count, first_totals, first + i),
         some(recorded.totals),

@@ -43,6 +43,7 @@ pub type Tape {
   passing_bytes: Size = 0,  // and the largest for any of them.
 }
   claim @bytes.size + @kept_bytes + @passing_bytes <= max_entry_size * @operations
+  claim @loops.sum(it => it.size_of_kept()) <= min(@kept_bytes, 512 * 1024)
 
 pub fn Tape.new() -> Tape { Tape {} }
 pub fn Tape.size(self) -> Int { @bytes.size + @kept_bytes + @passing_bytes }
@@ -82,7 +83,7 @@ pub inline fn Tape.push_element(edit self, at: u32, element: Register) {
 
 // Records a loop that ran in batches.
 pub fn Tape.push_loop(edit self, take added: LoopTape) {
-  proved require added.is_small()
+  proved require added.is_small(), added.fits_in(@room_for_loop())
   claim @operations == old @operations + added.operations
   claim if added.is_empty() { @size() == (old self).size() }
 
