@@ -100,7 +100,7 @@ The proofs are about calls that return. None says that a call ends or can't pani
 Proved of every program:
 - **Rankings.** A ranking has each chosen measurement once, with its own slope and step. The largest effect is first, a NaN is before them all, and equal ones are in the order of choosing.
 - **Suggestions.** A suggestion's gain and drift are, to the bit, what `evaluate` gives with only that change, less what it gives without, and neither run fails. The gain is above zero and the drift is within the tolerance, which holds because it's checked on every call. That any suggestions are found is only tested.
-- **The tape's size.** It's at most 21 bytes for each taped operation. For a loop in batches, that holds because it's checked on every call.
+- **The tape's size.** It's at most 21 bytes for each taped operation. For a loop in batches, that holds because it's checked on every call. A run keeps at most 512 KB of its batches' tapes.
 
 Proved of `differentiate`, if the program has no loop that could run in batches:
 - Its values are those of `evaluate`, to the bit.

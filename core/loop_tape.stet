@@ -131,7 +131,7 @@ pub fn record(
       )
 
       recording = take found else fail GaveUp {}
-      if recording.has_idle_passes or not recording.tape.is_complete() { keeps = false }
+      if recording.has_idle_passes or header_size + recording.tape.size > share { keeps = false }
       recorded.add(first + i, recording, keeps)
     }
 
