@@ -103,7 +103,7 @@ Proved of every program:
 - **The tape's size.** It's at most 21 bytes for each taped operation. For a loop in batches, that holds because it's checked on every call. A run keeps at most 512 KB of its batches' tapes.
 
 Proved of `differentiate`, if the program has no loop that could run in batches:
-- Its values are those of `evaluate`, to the bit.
+- It gives a report whenever `evaluate` succeeds and the chosen names exist, and its values are those of `evaluate`, to the bit.
 - `taped_operations` counts just those operations of the run whose result depends on a chosen measurement. With none, the tape is empty.
 - Each tie that such a measurement could tip is in `kinks`, with the right count, and no other tie is counted. core/dependence.stet says what "depends" and "tie" mean.
 

@@ -59,6 +59,11 @@ internal spec fn Program.gives(self, values: [F64]) -> Bool {
   }
 }
 
+// Whether `evaluate` is meant to succeed.
+spec fn Program.can_run(self) -> Bool {
+  any values: List<F64> { @gives(values) }
+}
+
 spec fn Program.outputs_in(self, registers: [F64]) -> [F64] {
   @outputs.values().map(register => registers.get(register) else F64.nan())
 }
@@ -101,7 +106,11 @@ pub fn Program.differentiate(self, chosen: [Str]) -> Report fails Error {
 
   claim if @code.kernels.is_empty() and succeeds { @is_told_by(result) }
 
-  // Recording changes no value.
+  // Recording makes no run fail, and changes no value.
+  claim if @code.kernels.is_empty() and @can_run() {
+    succeeds == chosen.all(name => @measurements.has(name))
+  }
+
   claim if @code.kernels.is_empty() and succeeds and @evaluate() returns values {
     values.keys() == result.values.keys() and identical(values.values(), result.values.values())
   }
@@ -117,6 +126,7 @@ pub fn Program.differentiate_all(self) -> Report fails Error {
 
   claim if succeeds { identical(result.choice, Choice.all(@measurements)) }
   claim if @code.kernels.is_empty() and succeeds { @is_told_by(result) }
+  claim if @code.kernels.is_empty() and @can_run() { succeeds }
 
   @differentiate_by(Choice.all(@measurements))
 }
@@ -124,10 +134,29 @@ pub fn Program.differentiate_all(self) -> Report fails Error {
 fn Program.differentiate_by(self, take choice: Choice) -> Report fails Error {
   claim if succeeds { identical(result.choice, old choice) }
   claim if @code.kernels.is_empty() and succeeds { @is_told_by(result) }
+  claim if @code.kernels.is_empty() and @can_run() { succeeds }
 
   sources = choice.registers()
   var recorder = Recorder(@code, sources)
-  values = @read_outputs(recorder.run(@code))
+  registers = recorder.run(@code) catch e {
+    prove every last: List<F64> {
+      if @code.kernels.is_empty() { not ends_with(@code, @code.registers, last) }
+    } by {
+      runs_end_one_way(@code, @code.registers, last, last)
+    }
+
+    fail e
+  }
+
+  prove every last: List<F64> {
+    if @code.kernels.is_empty() and ends_with(@code, @code.registers, last) {
+      identical(last, registers)
+    }
+  } by {
+    runs_end_one_way(@code, @code.registers, last, registers)
+  }
+
+  values = @read_outputs(registers)
   slopes = recorder.tape.slopes(@code, @outputs.values(), sources)
   Report(values, choice, slopes, recorder.kinks.list(@code), recorder.tape)
 }
