@@ -1,7 +1,11 @@
 # Notes
 
 ## Open questions about the spec
-- **May work that depends on no chosen measurement cost other work its discount?** It gets no entry and stores no number, in a batch or outside one. But a batch's tape is short because up to 64 passes share an entry, and in two cases such work breaks up that sharing, so `tape_bytes` still rises. It can keep a loop out of batches, as a `store` or a very long inner loop does, and the loop then has the plain tape. Or it can make neighboring passes do an inner loop's live work at different turns, and an entry in the one batch that's being swept then takes up to 4 bytes for each live operation. If rule 3 forbids even that, it isn't met there. The only full cure that we found is the plain tape, which is 6 GB for the largest board.
+- **May work that depends on no chosen measurement cost other work its discount?** It gets no entry and stores no number, in a batch or outside one. But a batch's tape is short because up to 64 passes share an entry, and in two cases such work breaks up that sharing, so `tape_bytes` still rises. It can keep a loop out of batches, as a `store` or a very long inner loop does, and the loop then has the plain tape: one such `store` takes a million-term sum from 652 bytes to 14 MB. Or it can make neighboring passes do an inner loop's live work at different turns, and an entry in the one batch that's being swept then takes up to 4 bytes for each live operation. If rule 3 forbids even that, it isn't met there. The only full cure that we found is the plain tape, which is 6 GB for the largest board.
+- **Must a handle from another builder always be refused?** Today it's a caller's mistake that `finish` sees only if this builder has nothing in scope with that number. Otherwise a value silently stands for a different one, a variable can overwrite a measurement, and a function can make the run go on forever. A builder is a plain value with no identity. The alternatives are a random id, for which users would have to grant the package `Random`, or a digest of the builder's calls in each handle.
+- **Must a tie be flagged if only an earlier tie can tip it?** We flag just the earlier one. If `x` is 0, `max(0, x)` is flagged and follows the constant, so a later `less(0, that)` isn't, though any rise in `x` switches its branch. `max(x, 0)` flags both. If rule 5 asks for the later one too, it isn't met there. Flagging them all would mean tracking, apart from the tape, whatever comes from a tie.
+- **Should `suggest` try both ways at a tie?** It goes by the slope of the path that the run took. So if `x` is 60, it suggests raising `x` for `max(x, 60)` but not for `max(60, x)`, though the gain is the same. Trying both ways would cost up to two runs for each chosen measurement whenever there's a kink.
+- **Should a run have a limit?** Nothing limits its time or its tape, so a program that loops forever does so here too. So does `suggest`, if a change that it has to try makes a loop endless, even though the program itself ends. The alternative is a budget that the caller passes.
 - **Does the whole tape have to exist at once?** We say no. Every operation is recorded and read backward in one sweep, but a long loop's tape is made again a batch at a time as the sweep reaches it, which is faster and far smaller.
 - **Is a tie between two numbers that depend on no chosen measurement a kink?** We say no, and don't flag it. No chosen measurement can tip such a comparison, and every counted loop ends on one, so flagging them would bury the real kinks.
 - **What is "influence", when measurements have different units?** We give each measurement a step, which is the change that the shaper would consider (1 unless it's given). Influence is the size of sensitivity times step.
@@ -26,5 +30,3 @@
 - Numbers follow IEEE 754 along the way, so an infinity or a NaN is only a failure where README.md says. A slope may be infinite or NaN, and a NaN is ranked first.
 - Measurements of equal influence are ranked in the order that they were chosen. One that's chosen twice counts once. Asking for the slope of one that wasn't chosen is a failure.
 - A suggestion changes one measurement by one whole step. Gains and drifts are for that change alone, and the default is ten suggestions. A change is passed over if its slopes say that it misses the goal, or if the program fails with it.
-- Nothing limits a run's time or its tape. A program that loops forever does so here too.
-- A value, variable, array or function from another builder is a caller's mistake that `finish` can't always see.

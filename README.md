@@ -48,7 +48,7 @@ More thickness looks good from its slope, but the blank has none to give. So the
 demo/ is a whole surfboard, with 200 measurements. Build it with `stet build demo/main.stet -o tmp/demo`, and run `tmp/demo`.
 
 ## The calls
-An operand is a `Value` or a plain F64. A block is built by a closure, and what it makes can't be used after it, so pass results out through a variable.
+An operand is a `Value` or a plain F64. A block is built by a closure, and what it makes can't be used after it, so pass results out through a variable. Use a value, variable, array or function only with the builder that made it. `finish` often can't see that mistake, and the program may then give wrong answers or never end.
 
 | To build | Call on a `Builder` |
 |-|-|
@@ -60,7 +60,7 @@ An operand is a `Value` or a plain F64. A block is built by a closure, and what 
 | Loops | `repeat(count, body)`, `repeat_while(test, body)` |
 | Functions, which can't recurse | `function(parameter_count, body)`, `call` |
 | Names for kinks and failures | `label(text)` |
-| The `Program` | `finish()`, which fails with the first mistake in any of the calls |
+| The `Program` | `finish()`, which fails with the first mistake that it sees in any of the calls |
 
 | To use it | Call |
 |-|-|
@@ -99,13 +99,13 @@ The proofs are about calls that return. None says that a call ends or can't pani
 
 Proved of every program:
 - **Rankings.** A ranking has each chosen measurement once, with its own slope and step. The largest effect is first, a NaN is before them all, and equal ones are in the order of choosing.
-- **Suggestions.** A suggestion's gain and drift are, to the bit, what `evaluate` gives with only that change, less what it gives without, and neither run fails. The gain is above zero and the drift is within the tolerance, which holds because it's checked on every call. That any suggestions are found is only tested.
+- **Suggestions.** A suggestion's gain and drift are, to the bit, what `evaluate` gives with only that change, less what it gives without, and neither run fails. The gain is above zero and the drift is within the tolerance, which holds because it's checked on every call. That any suggestions are found, that each is one step and that the largest gain is first are only tested.
 - **The tape's size.** It's at most 21 bytes for each taped operation. For a loop in batches, that holds because it's checked on every call. A run keeps at most 512 KB of its batches' tapes.
 
 Proved of `differentiate`, if the program has no loop that could run in batches:
 - It gives a report whenever `evaluate` succeeds and the chosen names exist, and its values are those of `evaluate`, to the bit.
 - `taped_operations` counts just those operations of the run whose result depends on a chosen measurement. With none, the tape is empty.
-- Each tie that such a measurement could tip is in `kinks`, with the right count, and no other tie is counted. core/dependence.stet says what "depends" and "tie" mean.
+- Each tie on a number that depends on such a measurement is in `kinks`, with the right count, and no other tie is counted. Dependence stops at `floor`, at a branch's test, and at the operand that `min` or `max` didn't follow. So if `x` is 0, `max(0, x)` is flagged, but a later tie on its result isn't. core/dependence.stet has the exact rules.
 
 Proved of the parts of any other program's run:
 - Outside a batch, each operation is marked, taped and flagged by those same rules, given its operands' marks. One whose result isn't live, meaning that it depends on no chosen measurement, leaves the tape as it was.
