@@ -2,7 +2,6 @@
 
 ## Open questions about the spec
 - **May work that depends on no chosen measurement cost other work its discount?** It gets no entry and stores no number, in a batch or outside one. But a batch's tape is short because up to 64 passes share an entry, and in two cases such work breaks up that sharing, so `tape_bytes` still rises. It can keep a loop out of batches, as a `store` or a very long inner loop does, and the loop then has the plain tape: one such `store` takes a million-term sum from 652 bytes to 14 MB. Or it can make neighboring passes do an inner loop's live work at different turns, and an entry in the one batch that's being swept then takes up to 4 bytes for each live operation. If rule 3 forbids even that, it isn't met there. The only full cure that we found is the plain tape, which is 6 GB for the largest board.
-- **Must a handle from another builder always be refused?** Today it's a caller's mistake that `finish` sees only if this builder has nothing in scope with that number. Otherwise a value silently stands for a different one, a variable can overwrite a measurement, and a function can make the run go on forever. A builder is a plain value with no identity. The alternatives are a random id, for which users would have to grant the package `Random`, or a digest of the builder's calls in each handle.
 - **Must a tie be flagged if only an earlier tie can tip it?** We flag just the earlier one. If `x` is 0, `max(0, x)` is flagged and follows the constant, so a later `less(0, that)` isn't, though any rise in `x` switches its branch. `max(x, 0)` flags both. If rule 5 asks for the later one too, it isn't met there. Flagging them all would mean tracking, apart from the tape, whatever comes from a tie.
 - **Should `suggest` try both ways at a tie?** It goes by the slope of the path that the run took. So if `x` is 60, it suggests raising `x` for `max(x, 60)` but not for `max(60, x)`, though the gain is the same. Trying both ways would cost up to two runs for each chosen measurement whenever there's a kink.
 - **Should a run have a limit?** Nothing limits its time or its tape, so a program that loops forever does so here too. So does `suggest`, if a change that it has to try makes a loop endless, even though the program itself ends. The alternative is a budget that the caller passes.
@@ -20,6 +19,7 @@
 6. The ranking has every chosen measurement once, with the most influential first.
 7. A change that's suggested to me adds volume, and moves the balance point no more than I allowed.
 8. Apart from the tape's size, no answer depends on whether a loop ran in batches, and none depends on the processor or the number of cores.
+9. A program that finishes uses only handles that belong to its builder. A handle is a value, variable, array, function or condition.
 
 ## Other rules
 - At a tie, the slope is that of the path that the run took. `min` and `max` follow their first operand, `abs` slopes upward, and `floor` is flat.

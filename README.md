@@ -48,7 +48,9 @@ More thickness looks good from its slope, but the blank has none to give. So the
 demo/ is a whole surfboard, with 200 measurements. Build it with `stet build demo/main.stet -o tmp/demo`, and run `tmp/demo`.
 
 ## The calls
-An operand is a `Value` or a plain F64. A block is built by a closure, and what it makes can't be used after it, so pass results out through a variable. Use a value, variable, array or function only with the builder that made it. `finish` often can't see that mistake, and the program may then give wrong answers or never end.
+An operand is a `Value` or a plain F64. A block is built by a closure, and what it makes can't be used after it, so pass results out through a variable.
+
+A value, variable, array, function or condition belongs to the builder that made it, and `finish` fails with `out_of_scope` if its builder was given another's. A copy of a builder accepts those that were made before the copy, and two builders count as one for as long as they've had exactly the same calls. Builders are told apart by a 64-bit digest of their calls, so the mistake can still get through by remote chance, if two digests happen to be equal. The digest is no defense against someone who sets out to fool it.
 
 | To build | Call on a `Builder` |
 |-|-|
@@ -120,6 +122,6 @@ Only tested:
 - The slopes are right, and an unused measurement's is exactly zero. All that's proved there is that one step of the plain sweep keeps a zero as it is, when it has nothing to add, even at an infinite slope.
 - A slope that isn't finite is flagged, and doesn't lengthen the tape.
 - No answer depends on the processor or the number of cores.
-- The builder emits the right bytecode, and refuses mistakes.
+- The builder emits the right bytecode, and refuses mistakes, such as another builder's handle.
 
 The tests compare 4,240 random programs with a plain model that has no bytecode or tape, on every bit of their values, and on their slopes, their ties and how much is taped. They compare batches with running one instruction at a time, on every bit of every answer, for the surfboard and for random programs with up to 40 measurements and 2,400 passes. They also compare the surfboard's 400 slopes with what nudging each measurement does. test/vectors.stet checks the built vector code, suggestions included, and test/machines.sh compares a design session's answers on 1 to 8 cores, with and without AVX-512. Register numbers, a kernel's slots and jumps, and reads of the tape are checked at run time.

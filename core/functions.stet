@@ -6,7 +6,9 @@ part of builder
 //
 // It doesn't exist until its body is built, so it can't call itself. That lets it keep the same
 // registers in every call, which the tape relies on.
-pub type Function { entry: u32, parameters: Span, answer: Register, block: Size }
+pub type Function { handle: Handle<Definition> }
+
+data Definition { entry: u32, parameters: Span, answer: Register, block: Size }
 
 // Defines a function. Its body gets a Value for each parameter, and can also use the values,
 // variables and arrays around it.
@@ -15,36 +17,35 @@ pub fn Builder.function(
   parameter_count: Size,
   body: fn(edit Builder, [Value]) -> Value,
 ) -> Function {
+  @ledger.note_call(:function, parameter_count)
   skip = @jump_ahead()
   entry = @here()
   parameters = Span { start: Register(@program.code.registers.size), size: u32(parameter_count) }
 
   var answer: Register = 0
   @in_block((edit b) => {
-    values = List.filled_by(parameter_count, _ => Value { register: b.new_register() })
+    values = List.filled_by(parameter_count, _ => b.as_value(b.new_register()))
     returned = body(edit b, values)
     answer = b.register_of(returned)
     b.emit(Instruction { op: :resume })
   })
 
   @land(skip)
-  Function { entry, parameters, answer, block: @block }
+  Function { handle: @ledger.issue(Definition { entry, parameters, answer, block: @block }) }
 }
 
 pub fn Builder.call<T: Operand>(edit self, function: Function, arguments: [T]) -> Value {
-  if function.entry >= @here() or @is_open.get(function.block) != true { @refuse(:out_of_scope) }
-  if arguments.size != function.parameters.size {
-    @refuse(:wrong_argument_count(function.parameters.size, arguments.size))
+  @ledger.note_call(:call, arguments.size)
+  Definition { entry, parameters, answer, block } = @ledger.open(function.handle)
+  if @is_open.get(block) != true { @refuse(:out_of_scope) }
+  if arguments.size != parameters.size {
+    @refuse(:wrong_argument_count(parameters.size, arguments.size))
   }
 
-  for i, argument in arguments {
-    @move(function.parameters.start + u32(i), @register_of(argument))
-  }
+  for i, argument in arguments { @move(parameters.start + u32(i), @register_of(argument)) }
 
-  @emit(Instruction { op: :call, out: function.entry })
+  @emit(Instruction { op: :call, out: entry })
 
   // The next call will overwrite the function's own registers.
-  register = @new_register()
-  @move(register, function.answer)
-  Value { register }
+  @as_value(@copy_of(answer))
 }

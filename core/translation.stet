@@ -45,7 +45,9 @@ type Translator {
 fn Builder.add_kernel(edit self, start: u32) {
   test = @program.code.instructions[start]
   count = @constant_in(test.right)
-  if @mistake is not none or (count is some(passes) and passes < kernel.min_passes) { return }
+  if @first_mistake() is not none or (count is some(passes) and passes < kernel.min_passes) {
+    return
+  }
 
   // Inlining could make the kernels far larger than the program, so they share an allowance.
   allowance = min(max_translated, max_translated + 16 * @here() - @translated)

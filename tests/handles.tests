@@ -49,6 +49,16 @@ test "a copy of a builder refuses a value from after the copy" {
   expect b.finish() fails :out_of_scope
 }
 
+test "another builder's handle is reported only if it's the first mistake" {
+  var a = Builder(), early = Builder(), late = Builder()
+  width = a.measurement("width", 500.0)
+  for name in ["x", "x"] { early.output(name, width) }
+  for name in ["x", "x"] { late.output(name, 1.0) }
+  late.output("y", width)
+  expect early.finish() fails :out_of_scope
+  expect late.finish() fails :duplicate_name("x")
+}
+
 // One handle of each kind.
 data Handles {
   value: Value,
