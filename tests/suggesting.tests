@@ -72,3 +72,31 @@ test "a goal has to name real outputs" {
   wanted = each(Goal { ..goal, increase: "weight" }, Goal { ..goal, hold: "weight" })
   expect suggestions(linear([]), wanted) fails :unknown_name("weight")
 }
+
+test "a change that makes a loop endless is passed over" {
+  var b = Builder()
+  (x, y, walked) = (b.measurement("x", 1.0), b.measurement("y", 0.0), b.variable(0.0))
+  if each(true, false) {
+    b.repeat_while(
+      (edit check) => check.less(check.get(walked), 9.5),
+      (edit pass) => pass.increase(walked, x),
+    )
+  } else {
+    b.repeat(b.divide(999.5, x), (edit pass, _) => pass.increase(walked, 1.0))
+  }
+
+  b.output("volume", b.subtract(b.multiply(0.5, y), x))
+  b.output("balance", 0.0)
+  expect suggestions(b.finish())
+    == [Suggestion { measurement: "y", change: 1.0, gain: 0.5, drift: 0.0 }]
+}
+
+test "a change that adds half a million passes to a short loop is still tried" {
+  var b = Builder()
+  (n, total) = (b.measurement("n", 10.5, step: 5e5), b.variable(0.0))
+  b.repeat(n, (edit pass, _) => pass.increase(total, 1.0))
+  b.output("volume", n)
+  b.output("balance", 0.0)
+  expect suggestions(b.finish())
+    == [Suggestion { measurement: "n", change: 5e5, gain: 5e5, drift: 0.0 }]
+}
