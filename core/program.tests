@@ -3,7 +3,7 @@
 import ../demo/board
 import ../tests/long_loops { any_large_loop, any_long_loop, any_selection }
 import ../tests/scripts { Formula, Question, Script, Statement, any_choice, name_of }
-import ./builder { Builder, Value }
+import ./builder { Builder, Operand, Value }
 
 fn Program.without_kernels(self) -> Program {
   var plain = copy self
@@ -356,4 +356,92 @@ test "a slope that isn't finite costs a random program no tape, and changes no o
   expect steep.kinks.any(kink => kink.cause is :no_finite_slope)
   expect steep.tape_bytes == smooth.tape_bytes
   expect_plain_answers(program, chosen)
+}
+
+// Ways for a program to loop.
+type Looping =
+  | batched
+  | one_at_a_time
+  | while_loop
+  | in_function
+  | inner
+  | uneven_inner
+  | long_inner
+  | late_long_inner
+
+// Makes just this many passes in all, which has to be a whole number, and at least 2,200.
+fn Looping.make_passes(self, edit b: Builder, passes: Value) {
+  total = b.variable(0.0)
+  match self {
+    :batched => b.repeat(passes, (edit pass, _) => pass.increase(total, 1.0))
+    :one_at_a_time => b.repeat(passes, (edit pass, i) => pass.set(total, i))
+    :while_loop => b.repeat_while(
+      (edit check) => check.less(check.get(total), passes),
+      (edit pass) => pass.increase(total, 1.0),
+    )
+    :in_function => {
+      function = b.function(1, (edit body, counts) => {
+        idle(edit body, counts[0])
+        counts[0]
+      })
+
+      b.repeat(share_out(edit b, passes, 50.0), (edit pass, _) => {
+        _ = pass.call(function, [49.0])
+      })
+    }
+    :inner => b.repeat(share_out(edit b, passes, 100.0), (edit pass, _) => {
+      pass.repeat(9.0, (edit middle, _) => idle(edit middle, 10.0))
+    })
+    :uneven_inner => b.repeat(b.multiply(share_out(edit b, passes, 40.0), 2.0), (edit pass, i) => {
+      half = pass.divide(i, 2.0)
+      pass.when(pass.equal(half, pass.floor(half)), (edit even) => idle(edit even, 38.0))
+    })
+    :long_inner => {
+      count = b.subtract(share_out(edit b, passes, 16.0), 1.0)
+      b.repeat(16.0, (edit pass, _) => idle(edit pass, count))
+    }
+    :late_long_inner => b.repeat(2200.0, (edit pass, i) => {
+      pass.when(
+        pass.equal(i, 2199.0),
+        (edit last) => idle(edit last, last.subtract(passes, 2200.0)),
+      )
+    })
+  }
+}
+
+fn idle(edit b: Builder, count: any Operand) {
+  b.repeat(count, (edit _, _) => {})
+}
+
+// Returns how many whole shares there are, and makes the passes that are left over.
+fn share_out(edit b: Builder, passes: Value, share: F64) -> Value {
+  count = b.floor(b.divide(passes, share))
+  idle(edit b, b.min(b.subtract(passes, b.multiply(count, share)), share))
+  count
+}
+
+test "a try may make ten times the unchanged run's passes, plus a million, however it loops" {
+  (looping, is_batched) = (each(Looping.all), each(true, false))
+  unchanged = 2203.0
+  limit = 10.0 * unchanged + 1e6
+  passes = each(limit, limit + 1.0, 1e15, 1e300)
+
+  var b = Builder()
+  extra = b.measurement("extra", 0.0, step: passes - unchanged)
+  looping.make_passes(edit b, b.add(extra, unchanged))
+  b.output("volume", extra)
+  b.output("balance", 0.0)
+
+  program = if is_batched { b.finish() } else { b.finish().without_kernels() }
+  goal = Goal { increase: "volume", hold: "balance", tolerance: 0.0 }
+  expect program.suggest(program.differentiate_all(), goal).size == Int(passes <= limit)
+}
+
+test "evaluate and differentiate have no such limit" {
+  var b = Builder()
+  passes = b.measurement("passes", 2e6)
+  each(Looping.batched, :while_loop).make_passes(edit b, passes)
+  b.output("passes", passes)
+  expect b.finish().evaluate()["passes"] == 2e6
+  expect b.finish().differentiate([]).value("passes") == 2e6
 }
