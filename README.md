@@ -74,6 +74,8 @@ A value, variable, array, function or condition belongs to the builder that made
 
 A run fails if an output isn't finite, a branch or a loop compares a NaN, or an index isn't a whole number within its array.
 
+`suggest` tries each change on the program, and passes over one that fails or takes too much work. **A try may make ten times as many loop passes as the unchanged program, plus a million.** Every pass of every `repeat` and `repeat_while` counts, inner ones too, in batches or not. `evaluate` and `differentiate` have no limit, so they never return if the program loops forever.
+
 ## Size and speed
 **Loops whose passes are independent run in batches,** 64 passes at a time, in vectors and on all the cores. The values, slopes and kinks are the same to the last bit as when one instruction runs at a time. To get that speed, a `repeat` needs:
 - at least 16 passes, and a few hundred operations in all
@@ -121,6 +123,7 @@ Only tested:
 - Passes that depend on no chosen measurement don't lengthen a loop's tape, and the sweep's second run finds what the loop started with.
 - The slopes are right, and an unused measurement's is exactly zero. All that's proved there is that one step of the plain sweep keeps a zero as it is, when it has nothing to add, even at an infinite slope.
 - A slope that isn't finite is flagged, and doesn't lengthen the tape.
+- `suggest` ends whenever the unchanged program does, and passes over just the tries that are beyond the limit or fail.
 - No answer depends on the processor or the number of cores.
 - The builder emits the right bytecode, and refuses mistakes, such as another builder's handle.
 

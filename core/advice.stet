@@ -52,14 +52,15 @@ internal fn suggest(program: Program, report: Report, goal: Goal) -> List<Sugges
   loop {
     wanted = goal.count - found.size
     group = rest.first_items(if wanted == 0 { 0 } else { min(wanted + spare_tries, max_variants) })
-    (before, afters) = try_together(program, goal, group)
+    (before, afters, passes) = try_together(program, goal, group)
     for i, (measurement, change) in group {
       invariant every it in found {
         it.gain > 0.0 and it.drift.abs() <= goal.tolerance and is_true_of(program, goal, it)
       }
 
       if found.size == goal.count { break }
-      after = (afters[i] else try_alone(program, goal, measurement, change)) else continue
+      after = (afters[i] else try_alone(program, goal, measurement, change, pass_limit(passes)))
+        else continue
       (gain, drift) = (after.increased - before.increased, after.held - before.held)
       if gain > 0.0 and drift.abs() <= goal.tolerance {
         found.push(Suggestion { measurement, change, gain, drift })
@@ -118,6 +119,10 @@ spec fn has_outcome_with(
   program.with_change(measurement, change) is some(changed) and has_outcome(changed, goal, found)
 }
 
+// How many loop passes a try may make. One that keeps up with the unchanged run is well within
+// this.
+fn pass_limit(unchanged_passes: Int) -> Int { 10 * unchanged_passes + 1_000_000 }
+
 // Some tries miss the goal, and a few more in a group cost less than another group would.
 const spare_tries = 3
 
@@ -141,8 +146,12 @@ fn promising_changes(report: Report, goal: Goal) -> List<(Str, F64)> fails Error
 }
 
 // Returns the outcome with no change, and with each of those that could be tried along with it.
-fn try_together(program: Program, goal: Goal, changes: [(Str, F64)]) -> (Outcome, List<Outcome?>)
-    fails Error {
+// Also returns how many loop passes the unchanged run made.
+fn try_together(
+  program: Program,
+  goal: Goal,
+  changes: [(Str, F64)],
+) -> (Outcome, List<Outcome?>, Int) fails Error {
   claim if succeeds {
     has_outcome(program, goal, result.0) and result.1.size == changes.size
   }
@@ -155,27 +164,31 @@ fn try_together(program: Program, goal: Goal, changes: [(Str, F64)]) -> (Outcome
     }
   }
 
-  (values, results) = program.evaluate_with(changes)
+  (values, results, passes) = program.evaluate_with(changes)
   increased = values.position(goal.increase) else fail :unknown_name(goal.increase)
   held = values.position(goal.hold) else fail :unknown_name(goal.hold)
   before = Outcome { increased: values.value_at(increased), held: values.value_at(held) }
   (
     before,
     results.map(found => found.map(it => Outcome { increased: it[increased], held: it[held] })),
+    passes,
   )
 }
 
-// A change that the program can't even run with is no use, and has no outcome.
-fn try_alone(program: Program, goal: Goal, measurement: Str, change: F64) -> Outcome? fails Error {
+// A change that the program can't even run with, or not within the limit, has no outcome.
+fn try_alone(program: Program, goal: Goal, measurement: Str, change: F64, limit: Int) -> Outcome?
+    fails Error {
   claim if succeeds and result is some(after) {
     has_outcome_with(program, goal, measurement, change, after)
   }
 
-  outcome_of_change(program, goal, measurement, change) catch :not_finite(_)
+  values = changed_copy(program, measurement, change).evaluate_within(limit) catch :not_finite(_)
       | :compared_nan(_)
       | :bad_index(_, _) {
     none
   }
+
+  outcome_in(try values, goal)
 }
 
 // The values of a goal's two outputs.
@@ -187,7 +200,10 @@ fn outcome(program: Program, goal: Goal) -> Outcome fails Error {
     if has_outcome(program, goal, found) { succeeds and identical(result, found) }
   }
 
-  values = program.evaluate()
+  outcome_in(program.evaluate(), goal)
+}
+
+fn outcome_in(values: Map<Text, F64>, goal: Goal) -> Outcome fails Error {
   Outcome {
     increased: values.get(goal.increase) else fail :unknown_name(goal.increase),
     held: values.get(goal.hold) else fail :unknown_name(goal.hold),
@@ -203,7 +219,11 @@ fn outcome_of_change(program: Program, goal: Goal, measurement: Str, change: F64
     }
   }
 
+  outcome(changed_copy(program, measurement, change), goal)
+}
+
+fn changed_copy(program: Program, measurement: Str, change: F64) -> Program fails Error {
   var changed = copy program
   changed.set(measurement, program.get(measurement) + change)
-  outcome(changed, goal)
+  changed
 }

@@ -37,7 +37,8 @@ pub type Batch {
   pub readonly active: Lanes,
   pub readonly terms: List<Term> = [],
   pub readonly indexes: [u32; row_size] = [0; row_size],  // Those of the latest `load`.
-  set_aside: List<Lanes> = [],                            // What each open `narrow` found active.
+  pub readonly inner_passes: Int = 0,  // How many its inner loops have finished, in all its lanes.
+  set_aside: List<Lanes> = [],  // What each open `narrow` found active.
   repeated_steps: Int = 0,
 }
 
@@ -79,10 +80,14 @@ pub inline fn Batch.new(
   Batch { rows: table, lanes, active: lanes }
 }
 
-// Runs the passes, and returns what they add to the totals.
-pub simd fn run(kernel: Kernel, sources: [F64], passes: Passes) -> List<Term> fails GaveUp {
+// What some passes add to the totals, and how many passes their inner loops make.
+pub data Work { terms: List<Term>, inner_passes: Int }
+
+pub simd fn run(kernel: Kernel, sources: [F64], passes: Passes) -> Work fails GaveUp {
   claim succeeds == (terms_of(kernel, sources, passes) is not none)
-  claim if succeeds { identical(terms_of(kernel, sources, passes), some(result)) }
+  claim if succeeds {
+    identical(terms_of(kernel, sources, passes), some(result.terms))
+  }
 
   simd512.enable()
   simd.enable_gathers()
@@ -97,7 +102,8 @@ pub simd fn run(kernel: Kernel, sources: [F64], passes: Passes) -> List<Term> fa
     at = batch.perform(kernel, sources, at)
   }
 
-  batch.into_terms()
+  inner_passes = batch.inner_passes
+  Work { terms: batch.into_terms(), inner_passes }
 }
 
 pub fn Batch.into_terms(take self) -> List<Term> { take @terms }
@@ -141,6 +147,8 @@ pub inline fn Batch.perform(edit self, kernel: Kernel, sources: [F64], at: Int) 
       if @active == 0 { return step.target }
     }
     :next_pass => {
+      @inner_passes += @active.count_ones()
+
       // Every pass is at the same index, since they all entered the inner loop together.
       index = @rows[step.left][0] + 1.0
       @active = still_counting(kernel, step, index, @rows[step.right], @active)

@@ -58,6 +58,7 @@ pub data Results {
   // A variant's are empty if they're all the same as the base's.
   by_variant: List<List<Term>>,
   lost: Variants,  // Those that took another path or index, so that nothing is known of them.
+  inner_passes: Int,
 }
 
 pub inline fn Results.terms(self, variant: Int) -> [Term] {
@@ -132,7 +133,13 @@ pub simd fn run(kernel: Kernel, sources: Sources, passes: Passes) -> Results fai
     at = follower.perform(kernel, sources, edit batch, at)
   }
 
-  Results { base: batch.into_terms(), by_variant: take follower.terms, lost: follower.lost }
+  inner_passes = batch.inner_passes
+  Results {
+    base: batch.into_terms(),
+    by_variant: take follower.terms,
+    lost: follower.lost,
+    inner_passes,
+  }
 }
 
 inline fn Follower.new(

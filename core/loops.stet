@@ -2,8 +2,10 @@
 
 import parallel
 import ./batch { GaveUp, Passes, Term }
+import ./batch_meaning { terms_of }
 import ./kernel { Kernel, picked }
 import ./loop_meaning { batch_terms, giving_up_is_final, totals_after, totals_of }
+import ./pass_counter { PassCounter }
 import ./rows { chunk_size, row_size }
 
 // How many batches are run before their results are collected, which bounds the memory that those
@@ -77,11 +79,21 @@ pub proof fn batches_cover_the_loop(batch: Int, pass_count: Int) {
     }
 }
 
-// Runs a whole loop, and returns its totals.
-pub fn run(kernel: Kernel, registers: [F64], pass_count: Int) -> List<F64> fails GaveUp {
+// Runs a loop, and returns its totals, which mean nothing if the counter has had enough. If it
+// gives up, it counts no passes, since they'll all be run again.
+pub fn run(
+  kernel: Kernel,
+  registers: [F64],
+  pass_count: Int,
+  edit counter: PassCounter,
+) -> List<F64> fails GaveUp {
   require 0 < pass_count <= 1 << 52
-  claim succeeds == (totals_of(kernel, registers, pass_count) is not none)
-  claim if succeeds {
+  claim counter.limit == old counter.limit
+  claim if fails {
+    totals_of(kernel, registers, pass_count) is none and counter == old counter
+  }
+
+  claim if succeeds and not counter.has_had_enough() {
     identical(totals_of(kernel, registers, pass_count), some(result))
   }
 
@@ -90,23 +102,26 @@ pub fn run(kernel: Kernel, registers: [F64], pass_count: Int) -> List<F64> fails
   spec first = totals
   count = batch_count(pass_count)
   proof giving_up_is_final(kernel, sources, pass_count, first, count)
-  var start = 0
-  while start < count {
+  var start = 0, counted = counter
+  counted.add_loop(pass_count)
+  while start < count and not counted.has_had_enough() {
     invariant identical(totals_after(kernel, sources, pass_count, first, start), some(totals))
 
     results = wave(kernel, start, count, i => batch.run(kernel, sources, passes_of(i, pass_count)))
-    prove every i, terms in results {
-      identical(batch_terms(kernel, sources, pass_count, start + i), some(terms))
+    prove every i, work in results {
+      identical(terms_of(kernel, sources, passes_of(start + i, pass_count)), some(work.terms))
     }
 
-    for i, terms in results {
+    for i, work in results {
       invariant identical(totals_after(kernel, sources, pass_count, first, start + i), some(totals))
 
-      batch.add_up(terms, edit totals)
+      batch.add_up(work.terms, edit totals)
+      counted.add_inner_passes(work.inner_passes)
     }
 
     start += results.size
   }
 
+  counter = counted
   totals
 }

@@ -11,6 +11,7 @@ import ./meaning {
   State, ends_with, events_at, events_go_on, is_whole_run, reaches_by, has_halted, loop_at, next,
   reaches, runs_go_on, runs_start, with_totals,
 }
+import ./pass_counter { PassCounter }
 
 // Is told what a run does. It's given copies of numbers, so it has no way to change what's
 // computed.
@@ -23,6 +24,9 @@ pub trait Watcher {
 
   // The `load` or `store` at `at` used the register `element`, which it found at `index`.
   indexed(edit self, at: u32, move: Instruction, element: Register, index: F64)
+
+  // A `repeat` or a `repeat_while` got to the end of its body.
+  finished_pass(edit self) {}
 
   // Whether to abandon the run, which is asked wherever it could go back.
   has_had_enough(self) -> Bool { false }
@@ -46,14 +50,6 @@ pub spec fn has_seen_whole_run(
   after is some(history)
     and history.chosen == before?.chosen
     and is_whole_run(code, first, history.events)
-}
-
-pub data Nobody {}
-
-pub Nobody is Watcher {
-  fn computed(edit self, _at: u32, _instruction: Instruction, _x: F64, _y: F64, _z: F64) {}
-  fn compared(edit self, _at: u32, _instruction: Instruction, _x: F64, _y: F64) {}
-  fn indexed(edit self, _at: u32, _move: Instruction, _element: Register, _index: F64) {}
 }
 
 // A run that's under way.
@@ -163,22 +159,25 @@ pub proof fn carries_on(run: Run, code: Bytecode, entered: Loop) {
   runs_go_on(code, run.first, State { ..run.state(), at: entered.start })
 }
 
-// Finishes the run with no watcher.
-pub fn Run.finish(edit self, code: Bytecode) fails Error {
+// Finishes the run, unless the counter has had enough first.
+pub fn Run.finish(edit self, code: Bytecode, edit counter: PassCounter) fails Error {
+  claim counter.limit == old counter.limit
   claim if (old self).is_on_course(code) {
-    if succeeds { ends_with(code, old @first, @registers) } else { reaches(code, old @first, none) }
+    if succeeds {
+      counter.has_had_enough() or ends_with(code, old @first, @registers)
+    } else {
+      reaches(code, old @first, none)
+    }
   }
 
-  var nobody = Nobody {}
   loop {
     invariant if (old self).is_on_course(code) { @is_on_course(code) }
 
-    entered = @advance(code, edit nobody) else return
+    entered = @advance(code, edit counter) else return
     proof carries_on(self, code, entered)
-    totals = loops.run(code.kernels[entered.start], @registers, entered.pass_count) catch _ {
-      continue
-    }
-
+    batched = code.kernels[entered.start]
+    totals = loops.run(batched, @registers, entered.pass_count, edit counter) catch _ { continue }
+    if counter.has_had_enough() { return }
     @skip(code, entered, totals)
   }
 }
@@ -275,11 +274,15 @@ simd fn execute<W: Watcher>(
         (index, count) = (registers[instruction.left] + 1.0, registers[instruction.right])
         registers[instruction.left] = index
         watcher.compared(at, instruction, index, count)
+        watcher.finished_pass()
         if watcher.has_had_enough() { return none }
         if index < count { instruction.out } else { at + 1 }
       }
       :jump | :call if watcher.has_had_enough() => return none
-      :jump => instruction.out
+      :jump => {
+        if instruction.out <= at { watcher.finished_pass() }  // Only a while loop jumps back.
+        instruction.out
+      }
       :call => {
         callers.push(at + 1)
         instruction.out

@@ -8,6 +8,7 @@ import ./kinks { reports_ties }
 import ./machine { Run }
 import ./meaning { code_registers_are_ignored, ends_with, is_whole_run, runs_end_one_way }
 import ./measurements { Choice, Measurement, Measurements }
+import ./pass_counter { PassCounter }
 import ./recorder { Recorder }
 import ./report { Report }
 import ./variants { Change }
@@ -75,8 +76,8 @@ pub fn Program.evaluate(self) -> Map<Text, F64> fails Error {
     if @gives(values) { succeeds and identical(result.values(), values) }
   }
 
-  var run = Run(@code)
-  run.finish(@code) catch e {
+  var run = Run(@code), counter = PassCounter()
+  run.finish(@code, edit counter) catch e {
     prove every last: List<F64> { not ends_with(@code, @code.registers, last) } by {
       runs_end_one_way(@code, @code.registers, last, last)
     }
@@ -91,6 +92,17 @@ pub fn Program.evaluate(self) -> Map<Text, F64> fails Error {
   }
 
   @read_outputs(run.registers)
+}
+
+// Evaluates the program, but returns none once its loops have made more passes than the limit.
+internal fn Program.evaluate_within(self, limit: Int) -> Map<Text, F64>? fails Error {
+  claim if succeeds and result is some(values) {
+    values.keys() == @outputs.keys() and @gives(values.values())
+  }
+
+  var run = Run(@code), counter = PassCounter(limit)
+  run.finish(@code, edit counter)
+  if counter.has_had_enough() { none } else { @read_outputs(run.registers) }
 }
 
 // Runs the program while recording a tape, and then sweeps it to find how each chosen measurement
@@ -190,9 +202,12 @@ pub fn Program.suggest(self, report: Report, goal: Goal) -> List<Suggestion> fai
 }
 
 // Runs the program once for itself and for each of the changes, and returns the outputs. A change's
-// are none if that couldn't be done, and it has to be tried alone.
-internal fn Program.evaluate_with(self, changes: [(Str, F64)]) -> (Map<Text, F64>, List<List<F64>?>)
-    fails Error {
+// are none if that couldn't be done, and it has to be tried alone. Also returns how many loop
+// passes the program itself made.
+internal fn Program.evaluate_with(
+  self,
+  changes: [(Str, F64)],
+) -> (Map<Text, F64>, List<List<F64>?>, Int) fails Error {
   claim if succeeds {
     result.0.keys() == @outputs.keys() and @gives(result.0.values())
   }
@@ -216,7 +231,7 @@ internal fn Program.evaluate_with(self, changes: [(Str, F64)]) -> (Map<Text, F64
     }
   }
 
-  (registers, finished) = variants.run(@code, valid)
+  (registers, finished, passes) = variants.run(@code, valid)
   var results = List<List<F64>?>.filled(changes.size, none)
   for variant in finished {
     values = @outputs.values().map(register => variant.run.registers[register])
@@ -232,7 +247,7 @@ internal fn Program.evaluate_with(self, changes: [(Str, F64)]) -> (Map<Text, F64
     }
   }
 
-  (@read_outputs(registers), results)
+  (@read_outputs(registers), results, passes)
 }
 
 // Whether the outputs, if there are any, are those of the program with just that change.

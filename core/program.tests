@@ -188,7 +188,7 @@ test "a variant that's run along with a random program has the outputs that it w
   for seed in 2000 + 30 * batch..2000 + 30 * (batch + 1) {
     program = any_long_loop(seed).build()
     changes: List<(Str, F64)> = [("a", 1e-9), ("b", -1e-3), ("d", 1.0), ("c", 0.25), ("a", -1.0)]
-    (values, results) = program.evaluate_with(changes) catch e {
+    (values, results, _) = program.evaluate_with(changes) catch e {
       expect "{e}" == evaluation(program)
       continue
     }
@@ -435,6 +435,22 @@ test "a try may make ten times the unchanged run's passes, plus a million, howev
   program = if is_batched { b.finish() } else { b.finish().without_kernels() }
   goal = Goal { increase: "volume", hold: "balance", tolerance: 0.0 }
   expect program.suggest(program.differentiate_all(), goal).size == Int(passes <= limit)
+}
+
+test "a random program's passes are counted the same in batches, with variants or without" {
+  batch = each(0..4)
+  var counted = 0
+  for seed in 3000 + 30 * batch..3000 + 30 * (batch + 1) {
+    program = any_long_loop(seed).build()
+    (_, _, passes) = program.without_kernels().evaluate_with([]) catch _ { continue }
+    expect program.evaluate_with([]).2 == passes
+    expect program.evaluate_with([("a", 1e-9), ("b", 1.0)]).2 == passes
+    expect program.evaluate_within(passes) == program.evaluate()
+    expect program.evaluate_within(passes - 1) is none
+    counted += 1
+  }
+
+  expect counted >= 20
 }
 
 test "evaluate and differentiate have no such limit" {

@@ -11,6 +11,7 @@ import ./loop_tape { LoopStart, LoopTape }
 import ./loops
 import ./machine { Run }
 import ./marks { Marks }
+import ./pass_counter { PassCounter }
 
 // How many numbers are gathered at a time.
 const default_room = 1 << 16
@@ -84,7 +85,13 @@ fn Runner.pass(edit self, code: Bytecode, start: LoopStart, taped: [LoopTape]) {
   found = taped.get(taped.partition_point(it => it.number < start.number))
   totals = if found is some(tape) and tape.number == start.number {
     @marks.make_live(tape.fresh_totals)
-    loops.run(code.kernels[tape.start], @run.registers, start.entered.pass_count) catch _ {
+    var counter = PassCounter()
+    loops.run(
+      code.kernels[tape.start],
+      @run.registers,
+      start.entered.pass_count,
+      edit counter,
+    ) catch _ {
       panic("the recorder ran these batches")
     }
   } else {

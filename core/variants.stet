@@ -10,8 +10,9 @@ import ./errors { Error }
 import ./kernel { Kernel, picked, sources_in }
 import ./loop_meaning { added_up, batch_terms, giving_up_is_final, totals_after, totals_of }
 import ./loops { passes_of }
-import ./machine { Loop, Nobody, Run, Watcher, carries_on }
+import ./machine { Loop, Run, Watcher, carries_on }
 import ./meaning { ends_with }
+import ./pass_counter { PassCounter }
 import ./variant_rows { Variants, has, max_variants, only }
 
 // Work outside the batches isn't shared, so with more of it than this, little would be saved.
@@ -32,8 +33,9 @@ pub spec fn Variant.is_for(self, code: Bytecode, changes: [Change]) -> Bool {
     and identical(@run.first, code.registers.with_item_at(change.register, change.value))
 }
 
-// Returns the registers that the program ends with, and the variants that reached the end with it.
-pub fn run(code: Bytecode, changes: [Change]) -> (List<F64>, List<Variant>) fails Error {
+// Returns the registers that the program ends with, the variants that reached the end with it, and
+// how many loop passes it made. None of those variants made over `max_unshared_work` more.
+pub fn run(code: Bytecode, changes: [Change]) -> (List<F64>, List<Variant>, Int) fails Error {
   require changes.size <= max_variants
   claim if succeeds { ends_with(code, code.registers, result.0) }
   claim if succeeds {
@@ -42,7 +44,7 @@ pub fn run(code: Bytecode, changes: [Change]) -> (List<F64>, List<Variant>) fail
     }
   }
 
-  var base = Run(code), nobody = Nobody {}, variants = List<Variant>()
+  var base = Run(code), counter = PassCounter(), variants = List<Variant>()
   if not code.kernels.is_empty() and code.registers.size <= max_unshared_work {
     for number, change in changes {
       variants.push(Variant { number, run: Run.changed(code, change.register, change.value) })
@@ -54,15 +56,24 @@ pub fn run(code: Bytecode, changes: [Change]) -> (List<F64>, List<Variant>) fail
     invariant base.is_on_course(code) and identical(base.first, code.registers)
     invariant every it in variants { it.is_for(code, changes) and it.run.is_on_course(code) }
 
-    stop = base.advance(code, edit nobody)
+    stop = base.advance(code, edit counter)
     variants = catch_up(code, variants, stop, proof_only(changes))
-    entered = stop else return (base.into_registers(), variants)
+    entered = stop else return (base.into_registers(), variants, counter.passes)
     proof carries_on(base, code, entered)
-    variants = run_loop(code, entered, edit base, variants, proof_only(changes)) catch _ { [] }
+    variants = run_loop(
+      code,
+      entered,
+      edit base,
+      edit counter,
+      variants,
+      proof_only(changes),
+    ) catch _ {
+      []
+    }
   }
 
-  base.finish(code)
-  (base.into_registers(), [])
+  base.finish(code, edit counter)
+  (base.into_registers(), [], counter.passes)
 }
 
 // Advances each variant, and returns those that stop where the base did.
@@ -99,6 +110,7 @@ fn run_loop(
   code: Bytecode,
   entered: Loop,
   edit base: Run,
+  edit counter: PassCounter,
   take variants: List<Variant>,
   changes: ProofOnly<List<Change>>,
 ) -> List<Variant> fails GaveUp {
@@ -123,6 +135,8 @@ fn run_loop(
   if kernel.slot_count > max_slots { variants.clear() }
   totals = Totals.of_loop(kernel, entered.pass_count, base, variants)
   base.skip(code, entered, totals.base)
+  counter.add_loop(entered.pass_count)
+  counter.add_inner_passes(totals.inner_passes)
 
   var kept = List<Variant>()
   for i, taken in take variants {
@@ -136,7 +150,12 @@ fn run_loop(
 }
 
 // A loop's totals. Those of a variant that's lost mean nothing.
-data Totals { base: List<F64>, by_variant: List<List<F64>>, lost: Variants = 0 }
+data Totals {
+  base: List<F64>,
+  by_variant: List<List<F64>>,
+  lost: Variants = 0,
+  inner_passes: Int = 0,
+}
 
 fn Totals.of_loop(kernel: Kernel, pass_count: Int, base: Run, variants: [Variant]) -> Totals
     fails GaveUp {
@@ -219,6 +238,7 @@ fn Totals.add(edit self, results: Results) {
   }
 
   @lost |= results.lost
+  @inner_passes += results.inner_passes
   batch.add_up(results.base, edit @base)
   for i in 0..@by_variant.size { batch.add_up(results.terms(i), edit @by_variant[i]) }
 }

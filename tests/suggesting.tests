@@ -100,3 +100,10 @@ test "a change that adds half a million passes to a short loop is still tried" {
   expect suggestions(b.finish())
     == [Suggestion { measurement: "n", change: 5e5, gain: 5e5, drift: 0.0 }]
 }
+
+test "a step that takes a measurement past the largest number is passed over" {
+  var b = Builder()
+  b.output("volume", b.measurement("x", 1e308, step: 1e308))
+  b.output("balance", 0.0)
+  expect suggestions(b.finish()).is_empty()
+}
