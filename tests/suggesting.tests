@@ -107,3 +107,34 @@ test "a step that takes a measurement past the largest number is passed over" {
   b.output("balance", 0.0)
   expect suggestions(b.finish()).is_empty()
 }
+
+fn raise(measurement: Str, gain: F64) -> Suggestion {
+  Suggestion { measurement, change: 1.0, gain, drift: 0.0 }
+}
+
+// Declares y as 0 and then x, and makes a volume from them.
+fn with_volume(start: F64, volume: fn(edit Builder, Value, Value) -> Value) -> Program {
+  var b = Builder()
+  (y, x) = (b.measurement("y", 0.0), b.measurement("x", start))
+  b.output("volume", volume(edit b, x, y))
+  b.output("balance", 0.0)
+  b.finish()
+}
+
+test "a gain beyond a tie is found whichever operand comes first, even if the list is full" {
+  is_x_first = each(false, true)
+  program = with_volume(60.0, (edit b, x, y) => {
+    b.add(if is_x_first { b.max(x, 60.0) } else { b.max(60.0, x) }, b.multiply(0.5, y))
+  })
+
+  expect program.differentiate_all().slope("volume", "x") == if is_x_first { 1.0 } else { 0.0 }
+  expect suggestions(program) == [raise("x", 1.0), raise("y", 0.5)]
+  expect suggestions(program, Goal { ..goal, count: 1 }) == [raise("x", 1.0)]
+}
+
+test "at a tie, the direction with more gain is suggested, and upward if they're equal" {
+  sloped = with_volume(60.0, (edit b, x, _) => b.subtract(b.max(60.0, x), b.multiply(0.25, x)))
+  expect suggestions(sloped) == [raise("x", 0.75)]
+  expect suggestions(with_volume(0.0, (edit b, x, _) => b.abs(x))) == [raise("x", 1.0)]
+  expect suggestions(with_volume(0.0, (edit b, x, _) => b.abs(b.negate(x)))) == [raise("x", 1.0)]
+}
