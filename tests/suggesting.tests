@@ -1,4 +1,6 @@
 import adjoint { Builder, Goal, Program, Suggestion, Value }
+import ./long_loops { any_long_loop }
+import ./scripts { any_choice, any_script }
 
 const goal = Goal { increase: "volume", hold: "balance", tolerance: 0.5 }
 
@@ -137,4 +139,51 @@ test "at a tie, the direction with more gain is suggested, and upward if they're
   expect suggestions(sloped) == [raise("x", 0.75)]
   expect suggestions(with_volume(0.0, (edit b, x, _) => b.abs(x))) == [raise("x", 1.0)]
   expect suggestions(with_volume(0.0, (edit b, x, _) => b.abs(b.negate(x)))) == [raise("x", 1.0)]
+}
+
+// Tries a step of 1 each way, and returns the better of those that meet the goal.
+fn best_step(program: Program, measurement: Str, wanted: Goal) -> Suggestion? {
+  before = program.evaluate()
+  var best: Suggestion? = none
+  for change in [1.0, -1.0] {
+    var changed = copy program
+    changed.set(measurement, program.get(measurement) + change)
+    after = changed.evaluate() catch _ { continue }
+    (gain, drift) =
+      (after[wanted.increase] - before[wanted.increase], after[wanted.hold] - before[wanted.hold])
+    if gain > (best?.gain else 0.0) and drift.abs() <= wanted.tolerance {
+      best = Suggestion { measurement, change, gain, drift }
+    }
+  }
+
+  best
+}
+
+test "in a random program, only as large a gain can keep out the best step at a tie" {
+  (batch, is_long) = (each(0..4), each(false, true))
+  var gains = 0
+  size = if is_long { 40 } else { 400 }
+  for seed in size * batch..size * (batch + 1) {
+    program = (if is_long { any_long_loop(seed) } else { any_script(seed) }).build()
+    chosen = any_choice(seed)
+    report = program.differentiate(chosen) catch _ { continue }
+    wanted = Goal { increase: "0", hold: "1", tolerance: 10.0, count: 1 + seed % 3 }
+    found = program.suggest(report, wanted)
+    expect found.size <= wanted.count and found.map(it => -it.gain).is_sorted()
+    expect found.all(it => chosen.has(it.measurement))
+
+    for name in chosen {
+      listed = found.filter(it => it.measurement == name)
+      expect listed.size <= 1
+
+      // It could tip a tie if one is flagged when nothing else is chosen.
+      if not program.differentiate([name]).kinks.any(kink => kink.cause is :tie) { continue }
+      best = best_step(program, name, wanted) else continue
+      expect listed == [best]
+        or (listed.is_empty() and found.count(it => it.gain >= best.gain) == wanted.count)
+      gains += 1
+    }
+  }
+
+  expect gains >= 5
 }
