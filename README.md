@@ -74,6 +74,8 @@ A value, variable, array, function or condition belongs to the builder that made
 
 A run fails if an output isn't finite, a branch or a loop compares a NaN, or an index isn't a whole number within its array.
 
+`suggest` takes the chosen measurements in order of influence, and tries the step whose slopes meet the goal, until it has enough. But a slope at a tie holds on only one side. So every chosen measurement that could tip a flagged tie is tried one step up and one step down, whatever its slopes say, and competes with the others on its real gain. It's listed once at most, in the direction with more gain, and upward if those are equal.
+
 `suggest` tries each change on the program, and passes over one that fails or takes too much work. **A try may make ten times as many loop passes as the unchanged program, plus a million.** Every pass of every `repeat` and `repeat_while` counts, inner ones too, in batches or not. `evaluate` and `differentiate` have no limit, so they never return if the program loops forever.
 
 ## Size and speed
@@ -88,7 +90,7 @@ It may have branches, inner loops, calls and variables of its own. Other code ru
 
 A run keeps up to 512 KB of its batches' tapes. A loop whose tape doesn't fit, or that has passes which depend on no chosen measurement, leaves only about 100 bytes. The sweep then runs the program again as far as that loop, and records each batch just before it reads it. `tape_bytes` counts what's kept, and the longest of those passing tapes, though each core holds one at a time. It doesn't count the sweep's working memory, which includes a few copies of the registers for that second run.
 
-**Suggestions** are tried together in one run, where each repeats only the work in a batch that its change reaches.
+**Suggestions** are tried together in one run, where each repeats only the work in a batch that its change reaches. Each measurement that could tip a tie adds two tries.
 
 | The surfboard, cut into | Taped operations | Tape | Plain run | Record and sweep | Ten suggestions |
 |-|-:|-:|-:|-:|-:|
@@ -103,7 +105,7 @@ The proofs are about calls that return. None says that a call ends or can't pani
 
 Proved of every program:
 - **Rankings.** A ranking has each chosen measurement once, with its own slope and step. The largest effect is first, a NaN is before them all, and equal ones are in the order of choosing.
-- **Suggestions.** A suggestion's gain and drift are, to the bit, what `evaluate` gives with only that change, less what it gives without, and neither run fails. The gain is above zero and the drift is within the tolerance, which holds because it's checked on every call. That any suggestions are found, that each is one step and that the largest gain is first are only tested.
+- **Suggestions.** A suggestion's gain and drift are, to the bit, what `evaluate` gives with only that change, less what it gives without, and neither run fails. The gain is above zero and the drift is within the tolerance, which holds because it's checked on every call. That any suggestions are found, that the best step at a tie isn't missed, that each is one step, that no measurement is listed twice and that the largest gain is first are only tested.
 - **The tape's size.** It's at most 21 bytes for each taped operation. For a loop in batches, that holds because it's checked on every call. A run keeps at most 512 KB of its batches' tapes.
 
 Proved of `differentiate`, if the program has no loop that could run in batches:

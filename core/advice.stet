@@ -1,7 +1,8 @@
 // Finds the changes that raise one output while barely moving another.
 //
 // Slopes only propose a change. They're exact at one point, and a whole step can cross a kink or
-// follow a curve, so each change is tried on the real program before it's suggested.
+// follow a curve, so each change is tried on the real program before it's suggested. At a tie,
+// a slope holds on only one side, so whatever could tip one is tried both ways.
 
 import ./variant_rows { max_variants }
 import ./errors { Error }
@@ -43,36 +44,68 @@ internal fn suggest(program: Program, report: Report, goal: Goal) -> List<Sugges
     }
   }
 
-  candidates = promising_changes(report, goal) catch e {
+  promising = promising_changes(report, goal) catch e {
     _ = outcome(program, goal)  // A failure of the program's own comes first.
     fail e
   }
 
-  var found = List<Suggestion>(), rest = candidates[..]
+  // The changes at ties come first. They're all tried, and leave as many of the others wanted.
+  at_ties = changes_at_ties(report)
+  candidates = at_ties + promising
+  var found = List<Suggestion>(), wanted = goal.count, start = 0
   loop {
-    wanted = goal.count - found.size
-    group = rest.first_items(if wanted == 0 { 0 } else { min(wanted + spare_tries, max_variants) })
+    size = min(max(0, at_ties.size - start) + wanted + spare_tries, max_variants)
+    group = candidates[start..].first_items(if wanted == 0 { 0 } else { size })
     (before, afters, passes) = try_together(program, goal, group)
     for i, (measurement, change) in group {
       invariant every it in found {
         it.gain > 0.0 and it.drift.abs() <= goal.tolerance and is_true_of(program, goal, it)
       }
 
-      if found.size == goal.count { break }
+      if wanted == 0 { break }
       after = (afters[i] else try_alone(program, goal, measurement, change, pass_limit(passes)))
         else continue
       (gain, drift) = (after.increased - before.increased, after.held - before.held)
       if gain > 0.0 and drift.abs() <= goal.tolerance {
-        found.push(Suggestion { measurement, change, gain, drift })
+        add_or_improve(edit found, Suggestion { measurement, change, gain, drift })
+        if start + i >= at_ties.size { wanted -= 1 }
       }
     }
 
-    rest = rest[group.size..]
-    if found.size == goal.count or rest.is_empty() { break }
+    start += group.size
+    if wanted == 0 or start == candidates.size { break }
   }
 
-  found.sort_with((a, b) => a.gain > b.gain)
+  gains = report.slopes_of(goal.increase)
+  found.sort_with((a, b) => {
+    a.gain > b.gain
+      or (a.gain == b.gain and standing(report, gains, a) < standing(report, gains, b))
+  })
+
+  found.truncate(goal.count)
   found
+}
+
+// A measurement's two directions are tried one after the other, and the second has to do better.
+fn add_or_improve(edit found: List<Suggestion>, take added: Suggestion) {
+  if found.last() is some(last) and last.measurement == added.measurement {
+    if added.gain > last.gain { found[found.size - 1] = added }
+  } else {
+    found.push(added)
+  }
+}
+
+// Puts equal gains in order of influence. At a tie the slope depends on the order of the operands,
+// so the gain stands in for it.
+fn standing(report: Report, gains: [F64], suggestion: Suggestion) -> (F64, u32) {
+  column = report.choice.column(suggestion.measurement) else panic("only chosen ones are tried")
+  influence = if report.could_tip[column] {
+    suggestion.gain
+  } else {
+    gains[column] * suggestion.change
+  }
+
+  (-influence, column)
 }
 
 // Whether the program runs with the change, and its outputs then move just as the suggestion says.
@@ -126,7 +159,19 @@ fn pass_limit(unchanged_passes: Int) -> Int { 10 * unchanged_passes + 1_000_000 
 // Some tries miss the goal, and a few more in a group cost less than another group would.
 const spare_tries = 3
 
-// Returns the changes whose slopes meet the goal, in order of influence.
+// Returns a step up, and then a step down, for each measurement that could tip a tie.
+fn changes_at_ties(report: Report) -> List<(Str, F64)> {
+  var changes = List<(Str, F64)>()
+  for column, could_tip in report.could_tip {
+    if not could_tip { continue }
+    (name, step) = (report.choice.name(column), report.choice.measurement(column).step)
+    changes.extend([(name, step), (name, -step)])
+  }
+
+  changes
+}
+
+// Returns the other measurements' changes whose slopes meet the goal, in order of influence.
 fn promising_changes(report: Report, goal: Goal) -> List<(Str, F64)> fails Error {
   from report
 
@@ -136,6 +181,7 @@ fn promising_changes(report: Report, goal: Goal) -> List<(Str, F64)> fails Error
 
   var changes = List<(Str, F64)>()
   for column in report.ranked_columns(gains) {
+    if report.could_tip[column] { continue }
     step = report.choice.measurement(column).step
     if (gains[column] * step).abs() > 0.0 and (drifts[column] * step).abs() <= goal.tolerance {
       changes.push((report.choice.name(column), step.copysign(gains[column])))

@@ -11,6 +11,7 @@ import ./measurements { Choice, Measurement, Measurements }
 import ./pass_counter { PassCounter }
 import ./recorder { Recorder }
 import ./report { Report }
+import ./tipping
 import ./variants { Change }
 
 pub type Program {
@@ -170,7 +171,9 @@ fn Program.differentiate_by(self, take choice: Choice) -> Report fails Error {
 
   values = @read_outputs(registers)
   slopes = recorder.tape.slopes(@code, @outputs.values(), sources)
-  Report(values, choice, slopes, recorder.kinks.list(@code), recorder.tape)
+  kinks = recorder.kinks.list(@code)
+  could_tip = tipping.could_tip(@code, kinks, sources)
+  Report(values, choice, slopes, kinks, could_tip, recorder.tape)
 }
 
 // Whether the report has the program's outputs, counts just the operations of its run that depend
@@ -189,8 +192,9 @@ spec fn Program.is_told_by(self, report: Report) -> Bool {
 }
 
 // Returns changes of one step, up or down, that meet the goal, with the largest gain first. It
-// tries the report's measurements in order of influence, and skips those whose slopes rule them
-// out. The tries share whatever work their changes don't reach.
+// tries both ways each of the report's measurements that could tip a tie. It tries the others in
+// order of influence, and skips those whose slopes rule them out. The tries share whatever work
+// their changes don't reach.
 pub fn Program.suggest(self, report: Report, goal: Goal) -> List<Suggestion> fails Error {
   claim if succeeds {
     every it in result {

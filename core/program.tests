@@ -28,28 +28,40 @@ fn differentiation(program: Program, chosen: [Str]) -> Text {
   text
 }
 
-// The plain way to suggest, which makes a whole run for each try.
-fn plain_suggestions(program: Program, report: Report, goal: Goal) -> List<Suggestion> {
-  before = program.evaluate()
-  var found = List<Suggestion>()
-  for it in report.ranked(goal.increase) {
-    if found.size == goal.count { break }
-    expected_drift = report.slope(goal.hold, it.measurement) * it.step
-    if not (it.effect().abs() > 0.0 and expected_drift.abs() <= goal.tolerance) { continue }
+// Makes a whole run for one try, and returns the change if it meets the goal.
+fn plain_try(program: Program, goal: Goal, measurement: Str, change: F64) -> Suggestion? {
+  (before, _, passes) = program.evaluate_with([])
+  var changed = copy program
+  changed.set(measurement, program.get(measurement) + change)
+  after = try (changed.evaluate_within(10 * passes + 1_000_000) catch _ { none })
+  (gain, drift) =
+    (after[goal.increase] - before[goal.increase], after[goal.hold] - before[goal.hold])
+  if not (gain > 0.0 and drift.abs() <= goal.tolerance) { return none }
+  Suggestion { measurement, change, gain, drift }
+}
 
-    change = it.step.copysign(it.slope)
-    var changed = copy program
-    changed.set(it.measurement, program.get(it.measurement) + change)
-    after = changed.evaluate() catch _ { continue }
-    (gain, drift) =
-      (after[goal.increase] - before[goal.increase], after[goal.hold] - before[goal.hold])
-    if gain > 0.0 and drift.abs() <= goal.tolerance {
-      found.push(Suggestion { measurement: it.measurement, change, gain, drift })
+// The plain way to suggest. Each that's found is kept with what orders it.
+fn plain_suggestions(program: Program, report: Report, goal: Goal) -> List<Suggestion> {
+  var found = List<(Suggestion, F64, u32)>(), by_slopes = 0
+  for it in report.ranked(goal.increase) {
+    column = report.choice.column(it.measurement) else panic("it's ranked")
+    expected_drift = report.slope(goal.hold, it.measurement) * it.step
+    if report.could_tip[column] {
+      tries =
+        [it.step, -it.step].filter_map(change => plain_try(program, goal, it.measurement, change))
+      best = tries.sorted_by(tried => -tried.gain).first() else continue
+      found.push((best, best.gain, column))
+    } else if by_slopes < goal.count
+        and it.effect().abs() > 0.0
+        and expected_drift.abs() <= goal.tolerance {
+      tried = plain_try(program, goal, it.measurement, it.step.copysign(it.slope)) else continue
+      found.push((tried, it.effect().abs(), column))
+      by_slopes += 1
     }
   }
 
-  found.sort_with((a, b) => a.gain > b.gain)
-  found
+  found.sort_by(((it, influence, column)) => (-it.gain, -influence, column))
+  found.first_items(goal.count).map(((it, _, _)) => it)
 }
 
 fn expect_plain_suggestions(program: Program, goal: Goal) {
@@ -216,6 +228,12 @@ test "the surfboard's suggestions are those that trying each change alone gives"
   (count, tolerance) = each((10, 0.5), (0, 0.5), (1, 0.0), (40, 9.0), (500, 0.05))
   goal = Goal { increase: "volume", hold: "balance", tolerance, count }
   expect_plain_suggestions(board.build(70, 3), goal)
+}
+
+test "only the tilt could tip the surfboard's tie, so the other 199 aren't tried both ways" {
+  report = board.build().differentiate_all()
+  expect report.could_tip.count(it => it) == 1
+    and report.could_tip[try report.choice.column("tilt")]
 }
 
 test "a spare try that would never end doesn't hold up the suggestions" {

@@ -9,8 +9,9 @@ import ./tape { Tape }
 pub type Report {
   pub readonly values: Map<Text, F64>,  // Each output, just as `Program.evaluate` gives it.
   internal readonly choice: Choice,
-  slopes: List<List<F64>>,         // For each output, one for each chosen measurement.
-  pub readonly kinks: List<Kink>,  // In the order that the run first met them.
+  slopes: List<List<F64>>,                  // For each output, one for each chosen measurement.
+  pub readonly kinks: List<Kink>,           // In the order that the run first met them.
+  internal readonly could_tip: List<Bool>,  // Whether each chosen measurement could tip a tie.
   pub readonly tape_bytes: Size,
   pub readonly taped_operations: Int,
 }
@@ -21,6 +22,7 @@ internal fn Report.new(
   take choice: Choice,
   take slopes: List<List<F64>>,
   take kinks: List<Kink>,
+  take could_tip: List<Bool>,
   tape: Tape,
 ) -> Report {
   Report {
@@ -28,6 +30,7 @@ internal fn Report.new(
     choice,
     slopes,
     kinks,
+    could_tip,
     tape_bytes: tape.size(),
     taped_operations: tape.operations,
   }

@@ -141,6 +141,53 @@ test "at a tie, the direction with more gain is suggested, and upward if they're
   expect suggestions(with_volume(0.0, (edit b, x, _) => b.abs(b.negate(x)))) == [raise("x", 1.0)]
 }
 
+test "equal gains are in the order of choosing, whichever operand comes first" {
+  (is_x_first, chosen) = (each(false, true), each(["x", "y"], ["y", "x"]))
+  program = with_volume(60.0, (edit b, x, y) => {
+    b.add(if is_x_first { b.max(x, 60.0) } else { b.max(60.0, x) }, y)
+  })
+
+  expect program.suggest(program.differentiate(chosen), goal)
+    == chosen.map(name => raise(name, 1.0))
+}
+
+test "with no tie, or none that it could tip, a change is tried only if its slope is promising" {
+  has_tie = each(false, true)
+  program = with_volume(0.0, (edit b, x, y) => {
+    if has_tie { _ = b.abs(y) }
+    b.multiply(x, x)
+  })
+
+  expect suggestions(program).is_empty()
+}
+
+test "a measurement that moves an index is tried both ways" {
+  is_load = each(true, false)
+  program = with_volume(1.0, (edit b, x, _) => {
+    items = b.array([5.0, 0.0, 3.0])
+    if is_load { return b.load(items, x) }
+    b.store(items, x, 10.0)
+    b.load(items, 0.0)
+  })
+
+  expect suggestions(program)
+    == [Suggestion { measurement: "x", change: -1.0, gain: 5.0, drift: 0.0 }]
+}
+
+test "every measurement at a tie is tried, however many there are" {
+  var b = Builder()
+  total = b.variable(0.0)
+  for i in 1..=50 {
+    x = b.measurement("{i}", 0.0)
+    b.repeat(300.0, (edit pass, _) => pass.increase(total, pass.multiply(pass.max(0.0, x), F64(i))))
+  }
+
+  b.output("volume", b.get(total))
+  b.output("balance", 0.0)
+  expect suggestions(b.finish(), Goal { ..goal, count: 2 })
+    == [raise("50", 15_000.0), raise("49", 14_700.0)]
+}
+
 // Tries a step of 1 each way, and returns the better of those that meet the goal.
 fn best_step(program: Program, measurement: Str, wanted: Goal) -> Suggestion? {
   before = program.evaluate()
