@@ -1,4 +1,4 @@
-import adjoint { Builder, Kink, Place, Program }
+import adjoint { Builder, Kink, Place, Program, Value }
 
 type Corner = less | at_most | equal | min | max | abs | floor | loop_count
 
@@ -89,4 +89,37 @@ test "min and max don't hide a NaN" {
   (x, y) = each((nan, one), (one, nan))
   b.output("y", each(b.min(x, y), b.max(x, y)))
   expect b.finish().evaluate() fails :not_finite("y")
+}
+
+// Any rise in x from 0 makes this jump from 1 to 7.
+fn clamp_and_switch(edit b: Builder, x: Value) -> Value {
+  b.label("clamp")
+  clamped = b.max(0.0, x)
+  b.label("switch")
+  b.choose(b.less(0.0, clamped), (edit yes) => yes.number(7.0), (edit no) => no.number(1.0))
+}
+
+test "a tie on the result of a max that tied is flagged too, in a loop or not" {
+  passes = each(1, 1000)
+  var b = Builder()
+  x = b.measurement("x", 0.0)
+  if passes == 1 {
+    b.output("volume", clamp_and_switch(edit b, x))
+  } else {
+    total = b.variable(0.0)
+    b.repeat(F64(passes), (edit pass, _) => pass.increase(total, clamp_and_switch(edit pass, x)))
+    b.output("volume", b.get(total))
+  }
+
+  var program = b.finish()
+  report = program.differentiate(["x"])
+  expect report.value("volume") == F64(passes) and report.slope("volume", "x") == 0.0
+  expect report.kinks.map(it => it.place.label) == ["clamp", "switch"]
+  expect report.kinks.all(it => it.cause is :tie and it.value == 0.0 and it.count == passes)
+
+  unchosen = program.differentiate([])
+  program.set("x", -1.0)
+  for smooth in [unchosen, program.differentiate(["x"])] {
+    expect smooth.kinks.is_empty() and smooth.tape_bytes == 0
+  }
 }
