@@ -1,4 +1,6 @@
-import adjoint { Builder, Kink, Place, Program, Value }
+import adjoint { Builder, Goal, Kink, Place, Program, Report, Value }
+import ./long_loops { any_long_loop }
+import ./scripts { any_choice, any_script }
 
 type Corner = less | at_most | equal | min | max | abs | floor | loop_count
 
@@ -122,4 +124,26 @@ test "a tie on the result of a max that tied is flagged too, in a loop or not" {
   for smooth in [unchosen, program.differentiate(["x"])] {
     expect smooth.kinks.is_empty() and smooth.tape_bytes == 0
   }
+}
+
+fn ties_of(report: Report) -> List<(Int, Int)> {
+  report.kinks.filter(it => it.cause is :tie).map(it => (it.place.instruction, it.count))
+}
+
+test "swapping the operands of min and max changes no random program's ties or suggestions" {
+  (batch, is_long) = (each(0..4), each(false, true))
+  goal = Goal { increase: "0", hold: "1", tolerance: 10.0, count: 2 }
+  var ties = 0
+  size = if is_long { 40 } else { 500 }
+  for seed in size * batch..size * (batch + 1) {
+    script = if is_long { any_long_loop(seed) } else { any_script(seed) }
+    (program, swapped) = (script.build(), script.build(swaps: true))
+    report = program.differentiate(any_choice(seed)) catch _ { continue }
+    other = swapped.differentiate(any_choice(seed))
+    expect ties_of(report) == ties_of(other)
+    expect program.suggest(report, goal) == swapped.suggest(other, goal)
+    ties += ties_of(report).size
+  }
+
+  expect ties > 40
 }

@@ -114,8 +114,8 @@ fn Model.binary(edit self, op: Binary, left: Dual, right: Dual) -> Dual {
     :subtract => @chain(x - y, [(left, 1.0), (right, -1.0)])
     :multiply => @chain(x * y, [(left, y), (right, x)])
     :divide => @chain(x / y, [(left, 1.0 / y), (right, -x / y / y)])
-    :min => @chain(min(x, y), [(if x <= y { left } else { right }, 1.0)])
-    :max => @chain(max(x, y), [(if x >= y { left } else { right }, 1.0)])
+    :min => @picked(min(x, y), x <= y, left, right)
+    :max => @picked(max(x, y), x >= y, left, right)
     :power => {
       by_base = if y == 0.0 { 0.0 } else { y * x.pow(y - 1.0) }
       is_flat = (x == 0.0 and y > 0.0) or (x == F64.infinity() and y < 0.0)
@@ -123,6 +123,13 @@ fn Model.binary(edit self, op: Binary, left: Dual, right: Dual) -> Dual {
       @chain(x.pow(y), [(left, by_base), (right, by_exponent)])
     }
   }
+}
+
+// At a tie, the result depends on both operands, though its slopes are the first one's.
+fn Model.picked(edit self, value: F64, is_left: Bool, left: Dual, right: Dual) -> Dual {
+  var followed = if is_left { left } else { right }
+  if left.value == right.value { followed.is_live = left.is_live or right.is_live }
+  @chain(value, [(followed, 1.0)])
 }
 
 fn Model.holds(edit self, question: Question, local: Dual) -> Bool fails Stuck {

@@ -125,14 +125,23 @@ data Scope {
   array: Array,
   local: Value,
   function: Function? = none,
+  swaps: Bool,
 }
 
-pub fn Script.build(self) -> Program {
+// If it `swaps`, each `min` and `max` is given its operands the other way around.
+pub fn Script.build(self, swaps: Bool = false) -> Program {
   var b = Builder()
   measurements =
     List.filled_by(@measurements.size, i => b.measurement(name_of(i), @measurements[i]))
   variables = List.filled_by(width, _ => b.variable(2.0))
-  scope = Scope { measurements, variables, array: b.array(measurements), local: b.number(2.0) }
+  scope = Scope {
+    measurements,
+    variables,
+    array: b.array(measurements),
+    local: b.number(2.0),
+    swaps,
+  }
+
   function = b.function(
     1,
     (edit body, args) => emit(edit body, Scope { ..scope, local: args[0] }, @function),
@@ -179,8 +188,8 @@ fn emit(edit b: Builder, scope: Scope, formula: Formula) -> Value {
         :multiply => b.multiply(x, y)
         :divide => b.divide(x, y)
         :power => b.power(x, y)
-        :min => b.min(x, y)
-        :max => b.max(x, y)
+        :min => if scope.swaps { b.min(y, x) } else { b.min(x, y) }
+        :max => if scope.swaps { b.max(y, x) } else { b.max(x, y) }
       }
     }
   }
