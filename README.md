@@ -111,7 +111,7 @@ Proved of every program:
 Proved of `differentiate`, if the program has no loop that could run in batches:
 - It gives a report whenever `evaluate` succeeds and the chosen names exist, and its values are those of `evaluate`, to the bit.
 - `taped_operations` counts just those operations of the run whose result depends on a chosen measurement. With none, the tape is empty.
-- Each tie on a number that depends on such a measurement is in `kinks`, with the right count, and no other tie is counted. Dependence stops at `floor`, at a branch's test, and at the operand that `min` or `max` didn't follow. So if `x` is 0, `max(0, x)` is flagged, but a later tie on its result isn't. core/dependence.stet has the exact rules.
+- Each tie on a number that depends on such a measurement is in `kinks`, with the right count, and no other tie is counted. Dependence stops at `floor` and at a branch's test. The result of `min` or `max` depends on both operands at a tie, and otherwise on the one that it followed. core/dependence.stet has the exact rules.
 
 Proved of the parts of any other program's run:
 - Outside a batch, each operation is marked, taped and flagged by those same rules, given its operands' marks. One whose result isn't live, meaning that it depends on no chosen measurement, leaves the tape as it was.
@@ -124,6 +124,7 @@ Only tested:
 - A batch starts from the right marks, and its totals' marks, its count of operations and its ties reach the report.
 - Passes that depend on no chosen measurement don't lengthen a loop's tape, and the sweep's second run finds what the loop started with.
 - The slopes are right, and an unused measurement's is exactly zero. All that's proved there is that one step of the plain sweep keeps a zero as it is, when it has nothing to add, even at an infinite slope.
+- Swapping the operands of a `min` or `max` that ties hides no later tie, and no suggestion.
 - A slope that isn't finite is flagged, and doesn't lengthen the tape.
 - `suggest` ends whenever the unchanged program does, and passes over just the tries that are beyond the limit or fail.
 - No answer depends on the processor or the number of cores.

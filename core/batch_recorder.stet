@@ -281,6 +281,7 @@ spec fn Recorder.makes_live(
   is_result_live(
     step.op,
     value_in(batch, step.left, lane),
+    value_in(batch, step.right, lane),
     value_in(batch, step.out, lane),
     @has(step.left, lane),
     @has(step.right, lane),
@@ -314,8 +315,8 @@ inline fn Recorder.end_inner_pass(edit self) {
   region.busy_before |= @busy
 }
 
-// Stores a step's slopes, and leaves in its entry only the lanes where the result follows an
-// operand. Returns the lanes that have a live operand and are on a tie, and those where the slope
+// Stores a step's slopes, and leaves in its entry only the lanes where the result is live.
+// Returns the lanes that have a live operand and are on a tie, and those where the slope
 // against a live operand isn't finite.
 inline fn computed(
   edit tape: BatchTape,
@@ -331,6 +332,7 @@ inline fn computed(
     has_bit(entry.lanes(), k) == is_result_live(
       step.op,
       xs[k],
+      ys[k],
       zs[k],
       has_bit(old entry.left, k),
       has_bit(old entry.right, k),
@@ -404,14 +406,20 @@ inline fn chose(op: Op, x: Row, y: Row, z: Row, edit entry: Entry) -> Lanes {
     entry.right &= ~takes_left
   }
 
+  if op is :min | :max {
+    flat = tied & ~entry.lanes()
+    (entry.left, entry.right) = (entry.left | flat, entry.right | flat)
+  }
+
   tied
 }
 
 inline fn Recorder.push(edit self, kernel: Kernel, step: Step, entry: Entry) {
   @busy |= entry.left | entry.right
   edit tape = @recording.tape
-  tape.deposits += Int(entry.left != 0 and step.left < kernel.inputs.size)
-  tape.deposits += Int(entry.right != 0 and step.right < kernel.inputs.size)
+  sloped = entry.without_flat_lanes(step.op)
+  tape.deposits += Int(sloped.left != 0 and step.left < kernel.inputs.size)
+  tape.deposits += Int(sloped.right != 0 and step.right < kernel.inputs.size)
   tape.push(entry)
 }
 

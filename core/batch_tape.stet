@@ -155,9 +155,9 @@ pub simd fn BatchTape.sweep(
 
   var end = @entries.size
   while end > 0 {
-    entry = entries.read_back(@entries, edit end)
-    step = kernel.steps[entry.step]
-    lanes = entry.left | entry.right
+    whole = entries.read_back(@entries, edit end)
+    step = kernel.steps[whole.step]
+    (lanes, entry) = (whole.lanes(), whole.without_flat_lanes(step.op))
     if lanes & ~sweep.filled[step.out] != 0 { sweep.zero_unfilled(step.out) }
     if step.kind is :load {
       sweep.undo_load(step.out, kernel.tables[step.target].span, lanes)

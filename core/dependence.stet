@@ -12,11 +12,12 @@ pub spec type Event =
 pub spec data History { chosen: List<Register>, events: List<Event> = [] }
 
 // Whether `z = x op y` is live, given which of its operands are.
-pub spec fn is_result_live(op: Op, x: F64, z: F64, left: Bool, right: Bool) -> Bool {
+pub spec fn is_result_live(op: Op, x: F64, y: F64, z: F64, left: Bool, right: Bool) -> Bool {
   match op {
     :add | :subtract | :multiply | :divide | :power => left or right
     :move | :scale | :shrink | :negate | :sqrt | :exp | :ln | :sin | :cos | :atan => left
     :load | :store => left
+    :min | :max if x == y => left or right
     :min | :max | :abs => if z == x { left } else { right }
     else => false
   }
@@ -32,9 +33,10 @@ pub spec fn depends(chosen: [Register], events: [Event], register: Register) -> 
   last = events.last() else return chosen.has(register)
   earlier = events[..events.size - 1]
   match last {
-    :computed(_, it, x, _, z) if it.out == register => is_result_live(
+    :computed(_, it, x, y, z) if it.out == register => is_result_live(
       it.op,
       x,
+      y,
       z,
       depends(chosen, earlier, it.left),
       depends(chosen, earlier, it.right),

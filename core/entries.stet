@@ -7,6 +7,7 @@
 //
 // So however a batch's live operations fall among its lanes, none takes more than four bytes.
 
+import ./bytecode { Op }
 import ./rows { Lanes, has_lane }
 
 // Says in which lanes each of a step's operands was live. An operand's slope is shared if it's the
@@ -26,6 +27,14 @@ const right_bit: u8 = 0x80
 const number_bits: u8 = 0x3f
 
 pub inline fn Entry.lanes(self) -> Lanes { @left | @right }
+
+// A `min` or a `max` never follows both operands. So in its entry, a lane that's given for both is
+// flat, which means that the result is live there but follows no live operand. This leaves those
+// out.
+pub inline fn Entry.without_flat_lanes(self, op: Op) -> Entry {
+  flat = if op is :min | :max { @left & @right } else { 0 }
+  Entry { ..self, left: @left & ~flat, right: @right & ~flat }
+}
 
 pub inline fn Entry.size(self) -> Int {
   claim if @lanes() != 0 { result <= 4 * @lanes().count_ones() }

@@ -1,6 +1,6 @@
 // Keeps track of which registers are live, which means that they depend on a chosen measurement.
 
-import ./arithmetic { operands_taken }
+import ./arithmetic { is_tie, operands_taken }
 import ./bytecode { Bytecode, Instruction, Register }
 import ./dependence { is_result_live }
 import ./machine { Watcher }
@@ -28,24 +28,36 @@ pub inline fn Marks.reads_live(self, instruction: Instruction) -> Bool {
   @is_live[instruction.left] or @is_live[instruction.right]
 }
 
-// Marks the result `z` of some arithmetic, whose left operand was `x`. Returns, for each operand,
-// whether it's live and the result follows it.
-pub inline fn Marks.follow(edit self, instruction: Instruction, x: F64, z: F64) -> (Bool, Bool) {
+// Marks the result of `z = x op y`. Returns whether that's live, and then, for each operand,
+// whether it's live and the result follows it. A `min` or `max` that ties can be live and follow
+// neither.
+pub inline fn Marks.follow(
+  edit self,
+  instruction: Instruction,
+  x: F64,
+  y: F64,
+  z: F64,
+) -> (Bool, Bool, Bool) {
   spec is_live = is_result_live(
     instruction.op,
     x,
+    y,
     z,
     (old self).has(instruction.left),
     (old self).has(instruction.right),
   )
 
-  claim (result.0 or result.1) == is_live and @only_marks(old self, instruction.out, is_live)
+  claim result.0 == is_live and @only_marks(old self, instruction.out, is_live)
+  claim if result.1 or result.2 { is_live }
 
-  (takes_left, takes_right) = operands_taken(instruction.op, x, z)
+  op = instruction.op
+  (takes_left, takes_right) = operands_taken(op, x, z)
   uses_left = takes_left and @is_live[instruction.left]
   uses_right = takes_right and @is_live[instruction.right]
-  @is_live[instruction.out] = uses_left or uses_right
-  (uses_left, uses_right)
+  could_switch = op is :min | :max and is_tie(op, x, y, z) and @reads_live(instruction)
+  is_marked = uses_left or uses_right or could_switch
+  @is_live[instruction.out] = is_marked
+  (is_marked, uses_left, uses_right)
 }
 
 // Marks where a `load` or a `store` put its number, and returns whether that's live.
@@ -62,8 +74,8 @@ pub fn Marks.make_live(edit self, registers: [Register]) {
 }
 
 pub Marks is Watcher {
-  inline fn computed(edit self, _at: u32, instruction: Instruction, x: F64, _y: F64, z: F64) {
-    _ = @follow(instruction, x, z)
+  inline fn computed(edit self, _at: u32, instruction: Instruction, x: F64, y: F64, z: F64) {
+    _ = @follow(instruction, x, y, z)
   }
 
   fn compared(edit self, _at: u32, _instruction: Instruction, _x: F64, _y: F64) {}

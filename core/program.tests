@@ -147,6 +147,20 @@ test "a constant whose slope is zero or isn't finite gives a batch the plain mac
   expect_plain_answers(program, ["x"])
 }
 
+test "a pass in which min or max ties gives its slope to no other pass, in a batch or not" {
+  (is_max, tied_passes) = (each(false, true), each(1.0, 3.0, 70.0))
+  program = sum_of(200.0, 1, (edit b, x, i) => {
+    // The result follows x, until it ties in the last few passes and follows the other operand.
+    gap = b.max(b.subtract(200.0 - tied_passes, i), 0.0)
+    picked = if is_max { b.max(b.subtract(3.0, gap), x) } else { b.min(b.add(3.0, gap), x) }
+    b.multiply(picked, 2.0)
+  })
+
+  expected = 2.0 * (200.0 - tied_passes) * 1200.0.cos_full_range()
+  expect (program.differentiate_all().slope("0", "x") - expected).abs() < 1e-9
+  expect_plain_answers(program, ["x"])
+}
+
 test "passes that depend on no chosen measurement add nothing to a batch's tape" {
   sizes = [128.0, 640.0, 6400.0].map(
     passes => sum_of(

@@ -97,7 +97,7 @@ pub Recorder is Watcher {
   inline fn computed(edit self, at: u32, instruction: Instruction, x: F64, y: F64, z: F64) {
     spec left_was_live = (old @marks).has(instruction.left)
     spec right_was_live = (old @marks).has(instruction.right)
-    spec is_live = is_result_live(instruction.op, x, z, left_was_live, right_was_live)
+    spec is_live = is_result_live(instruction.op, x, y, z, left_was_live, right_was_live)
 
     claim @marks.only_marks(old @marks, instruction.out, is_live) and @taped(old self, is_live)
     claim @noted_tie(
@@ -111,8 +111,11 @@ pub Recorder is Watcher {
     op = instruction.op
     if is_tie(op, x, y, z) and @marks.reads_live(instruction) { @kinks.note(at, :tie, x) }
 
-    (uses_left, uses_right) = @marks.follow(instruction, x, z)
-    if not (uses_left or uses_right) { return }
+    (is_marked, uses_left, uses_right) = @marks.follow(instruction, x, y, z)
+    if not (uses_left or uses_right) {
+      if is_marked { @tape.push_flat(at) }
+      return
+    }
 
     left = if uses_left { left_slope(op, x, y, z) } else { 0.0 }
     right = if uses_right { right_slope(op, x, y, z) } else { 0.0 }

@@ -71,6 +71,16 @@ pub inline fn Tape.push(edit self, at: u32, op: Op, left: F64?, right: F64?) {
   @operations += 1
 }
 
+// Records a live result that follows no live operand. It has no slopes, but the sweep has to drop
+// its adjoint here, or that would pass to whatever the register held before.
+pub inline fn Tape.push_flat(edit self, at: u32) {
+  claim @size() <= (old self).size() + max_entry_size
+  claim @operations == old @operations + 1
+
+  end_entry(edit @bytes, edit @last, at, 0)
+  @operations += 1
+}
+
 // Records a `load` or a `store` of a live number.
 pub inline fn Tape.push_element(edit self, at: u32, element: Register) {
   claim @size() <= (old self).size() + max_entry_size
