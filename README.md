@@ -88,6 +88,8 @@ It may have branches, inner loops, calls and variables of its own. Other code ru
 
 **The tape** holds only what the bytecode can't tell the sweep. An addition or a multiplication by a constant usually takes a byte or less, and each slope that has to be kept takes eight more. Work that depends on no chosen measurement gets no entry, and the numbers that it reads aren't stored. One sweep serves four outputs, or two in a batch, and more outputs take more sweeps. core/tape.stet, core/batch_tape.stet and core/entries.stet have the formats.
 
+**Work that depends on no chosen measurement can still make the tape far longer,** by costing other work its sharing. A batch's tape is short because up to 64 passes share an entry. So one `set` or `store` that keeps a loop out of batches can take a million-term sum's tape from 652 bytes to 14 MB. A very long inner loop can do the same, and neighboring passes share less if they do an inner loop's taped work at different turns.
+
 A run keeps up to 512 KB of its batches' tapes. A loop whose tape doesn't fit, or that has passes which depend on no chosen measurement, leaves only about 100 bytes. The sweep then runs the program again as far as that loop, and records each batch just before it reads it. `tape_bytes` counts what's kept, and the longest of those passing tapes, though each core holds one at a time. It doesn't count the sweep's working memory, which includes a few copies of the registers for that second run.
 
 **Suggestions** are tried together in one run, where each repeats only the work in a batch that its change reaches. Each measurement that could tip a tie adds two tries.

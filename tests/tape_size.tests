@@ -1,4 +1,4 @@
-// Work that depends on no chosen measurement adds nothing to the tape, in a batch too.
+// Work that depends on no chosen measurement gets no entry and stores no number, in a batch too.
 
 import adjoint { Builder, Report, Value }
 
@@ -112,4 +112,26 @@ test "a loop of a million short passes keeps no more than 512 KB" {
   report = b.finish().differentiate(["x"])
   expect report.slope("total", "x") == 1e6
   expect report.tape_bytes <= 512 << 10
+}
+
+test "one set or store that depends on no measurement can cost a long sum its batches" {
+  is_store = each(false, true)
+  reports = [false, true].map(has_obstacle => {
+    var b = Builder()
+    (x, total) = (b.measurement("x", 1.5), b.variable(0.0))
+    (other, table) = (b.variable(0.0), b.array([0.0]))
+    b.repeat(1e6, (edit pass, i) => {
+      pass.increase(total, pass.multiply(x, i))
+      if not has_obstacle { return }
+      if is_store { pass.store(table, 0.0, i) } else { pass.set(other, i) }
+    })
+
+    b.output("total", b.get(total))
+    b.finish().differentiate(["x"])
+  })
+
+  expect reports[1].taped_operations == reports[0].taped_operations
+
+  // README.md gives these sizes.
+  expect reports[0].tape_bytes == 652 and reports[1].tape_bytes / 1000 == 13_999
 }
