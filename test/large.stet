@@ -1,6 +1,6 @@
 // Runs far larger programs than the tests do, to catch a cost that grows faster than the work.
 
-import adjoint { Builder, Program }
+import adjoint { Builder, Goal, Program }
 import ../demo/board
 
 data Wrong { what: Text }
@@ -48,7 +48,32 @@ fn check_wide_program() {
   }
 }
 
+// One of many measurements is at a tie, and another makes a long nested loop all but endless.
+fn check_suggestions() {
+  var b = Builder()
+  (tied, spacing) = (b.measurement("tied", 0.0), b.measurement("spacing", 1.0, step: 1.0 - 1e-9))
+  volume = b.variable(b.subtract(b.max(0.0, tied), b.multiply(spacing, 2.0)))
+  for i in 0..200_000 {
+    b.increase(volume, b.multiply(b.measurement("{i}", 0.0), 0.5))
+  }
+
+  walked = b.variable(0.0)
+  b.repeat(b.divide(9999.5, spacing), (edit outer, _) => {
+    sum = outer.variable(0.0)
+    outer.repeat(1000.0, (edit inner, j) => inner.increase(sum, j))
+    outer.increase(walked, outer.get(sum))
+  })
+
+  b.output("volume", b.get(volume))
+  b.output("balance", 0.0)
+  program = b.finish()
+  goal = Goal { increase: "volume", hold: "balance", tolerance: 0.0, count: 2 }
+  found = program.suggest(program.differentiate_all(), goal)
+  check("the tie's gain is first", found.map(it => it.measurement) == ["tied", "0"])
+}
+
 fn main() {
   check_long_run()
   check_wide_program()
+  check_suggestions()
 }
