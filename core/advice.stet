@@ -256,6 +256,7 @@ fn outcome_in(values: Map<Text, F64>, goal: Goal) -> Outcome fails Error {
   }
 }
 
+// What a user would do to check a suggestion, with no limit. Only a claim calls this.
 fn outcome_of_change(program: Program, goal: Goal, measurement: Str, change: F64) -> Outcome
     fails Error {
   claim if succeeds { has_outcome_with(program, goal, measurement, change, result) }
