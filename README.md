@@ -128,7 +128,7 @@ Only tested:
 - The slopes are right, and an unused measurement's is exactly zero. All that's proved there is that one step of the plain sweep keeps a zero as it is, when it has nothing to add, even at an infinite slope.
 - Swapping the operands of a `min` or `max` that ties hides no later tie, and no suggestion.
 - A slope that isn't finite is flagged, and doesn't lengthen the tape.
-- `suggest` ends whenever the unchanged program does, and passes over just the tries that are beyond the limit or fail.
+- `suggest` ends whenever the unchanged program does, and the limit on a try holds to the pass, in batches or not.
 - No answer depends on the processor or the number of cores.
 - The builder emits the right bytecode, and refuses mistakes, such as another builder's handle.
 

@@ -52,8 +52,10 @@ pub fn run(code: Bytecode, changes: [Change]) -> (List<F64>, List<Variant>, Int)
   }
 
   while not variants.is_empty() {
-    // Between loops, each run has done just what it would have done alone.
+    // Between loops, the base has done just what it would have done alone,
     invariant base.is_on_course(code) and identical(base.first, code.registers)
+
+    // and so has each variant.
     invariant every it in variants { it.is_for(code, changes) and it.run.is_on_course(code) }
 
     stop = base.advance(code, edit counter)
