@@ -1,7 +1,7 @@
 # Notes
 
 ## Open questions about the spec
-- **Should a try's calls count against its limit?** Only loop passes do, since any try has to be allowed ten times the unchanged run's passes, plus a million. Functions can't recurse, so a try always ends. But forty functions that each call the one before twice make a trillion calls with no loop, and `suggest` waits for them if a change turns on a branch that leads there.
+None.
 
 ## Rules that must always hold
 1. Recording never changes a computed value, by so much as a bit.
@@ -15,6 +15,9 @@
 9. A program that finishes uses only handles that belong to its builder. A handle is a value, variable, array, function or condition.
 10. `suggest` ends whenever the unchanged program does.
 11. Swapping the operands of a `min` or `max` that lands on a tie never hides a later tie, or the gain from a measurement that tips it.
+12. A plan's outputs are, to the bit, what a plain run gives once I set its new values. It's called met exactly when every requested output is then in range.
+13. A plan moves only the measurements that I listed, and never past their limits.
+14. Planning ends whenever the unchanged program does, and no plan depends on batches, the processor or the cores.
 
 ## Other rules
 - A program is built by calls to the package, and may make calls of its own. It has no text form.
@@ -31,3 +34,6 @@
 - A suggestion changes one measurement by one whole step. Gains and drifts are for that change alone, and the default is ten suggestions.
 - `suggest` takes it that a measurement could tip a tie if any path through the program leads from it to the tie's operands, even one that the run didn't take. An array counts as one number, and a function's calls as one call. So it may try more measurements both ways than it has to.
 - Suggestions of equal gain are in order of influence, and then of choosing. The gain counts as the influence of a measurement that could tip a tie.
+- Only loop passes count against the limit on a try, whether it's a suggestion's or a plan's, and calls don't.
+- When planning, a failure of the unchanged program comes before any mistake in the request. Otherwise the first bad entry is named, with the outputs before the measurements.
+- An open end of a range or a limit is an infinity. An output and a measurement that share a name can both be listed.
