@@ -10,9 +10,11 @@ import ./core/builder
 import ./core/bytecode
 import ./core/errors
 import ./core/kinks
+import ./core/planning
 import ./core/program
 import ./core/ranking
 import ./core/report
+import ./core/request
 
 pub type Builder = builder.Builder
 pub type Value = builder.Value
@@ -25,6 +27,10 @@ pub type Report = report.Report
 pub type Sensitivity = ranking.Sensitivity
 pub type Goal = advice.Goal
 pub type Suggestion = advice.Suggestion
+pub type Request = request.Request
+pub type Range = request.Range
+pub type Plan = planning.Plan
+pub type Move = planning.Move
 pub type Kink = kinks.Kink
 pub type KinkCause = kinks.Cause
 pub type Place = bytecode.Place

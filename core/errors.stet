@@ -30,6 +30,7 @@ pub type Error =
   | not_finite(Text)
   | compared_nan(Place)
   | bad_index(Place, F64)
+  | bad_request(Text)
 
 Error is Shown {
   fn text(self) -> Text {
@@ -39,6 +40,7 @@ Error is Shown {
       :not_finite(name) => "\"{name}\" isn't a finite number"
       :compared_nan(place) => "a comparison at {place} was given a NaN"
       :bad_index(place, index) => "the array at {place} has no element {index}"
+      :bad_request(name) => "\"{name}\" is listed twice, has a NaN or a lowest above its highest, or is outside its limits"
     }
   }
 }

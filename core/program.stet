@@ -9,8 +9,10 @@ import ./machine { Run }
 import ./meaning { code_registers_are_ignored, ends_with, is_whole_run, runs_end_one_way }
 import ./measurements { Choice, Measurement, Measurements }
 import ./pass_counter { PassCounter }
+import ./planning { Plan }
 import ./recorder { Recorder }
 import ./report { Report }
+import ./request { Request }
 import ./tipping
 import ./variants { Change }
 
@@ -204,6 +206,10 @@ pub fn Program.suggest(self, report: Report, goal: Goal) -> List<Suggestion> fai
 
   advice.suggest(self, report, goal)
 }
+
+// Returns the smallest plan that it finds to bring the request's outputs into their ranges, by
+// moving its measurements within their limits. If it finds none that's met, it returns the nearest.
+pub fn Program.plan(self, request: Request) -> Plan fails Error { planning.plan(self, request) }
 
 // Runs the program once for itself and for each of the changes, and returns the outputs. A change's
 // are none if that couldn't be done, and it has to be tried alone. Also returns how many loop

@@ -20,6 +20,10 @@ test "each failure in running says what's wrong, and where" {
     (:not_finite("x"), `"x" isn't a finite number`),
     (:compared_nan(place), "a comparison at rail (instruction 7) was given a NaN"),
     (:bad_index(place, 0.5), "the array at rail (instruction 7) has no element 0.5"),
+    (
+      :bad_request("x"),
+      `"x" is listed twice, has a NaN or a lowest above its highest, or is outside its limits`,
+    ),
   ]
 
   for (failure, message) in cases { expect "{failure}" == message }

@@ -1,0 +1,34 @@
+// What a caller asks of a plan.
+
+import ./errors { Error }
+import ./program { Program }
+
+// The range that an output has to end in, or a measurement's limits. It includes its ends, and one
+// that's left out is open.
+pub data Range { name: Text, lowest: F64 = -F64.infinity(), highest: F64 = F64.infinity() }
+
+pub data Request {
+  outputs: List<Range>,       // Where these have to end,
+  measurements: List<Range>,  // and how far these may move. No others do.
+}
+
+pub fn Range.has(self, value: F64) -> Bool { @lowest <= value <= @highest }
+
+// Fails with the first entry that's wrong.
+internal fn Request.check(self, program: Program) fails Error {
+  var outputs = Set<Text>(), measurements = Set<Text>()
+  for range in @outputs {
+    if not program.outputs.has(range.name) { fail :unknown_name(range.name) }
+    if outputs.has(range.name) or not (range.lowest <= range.highest) {
+      fail :bad_request(range.name)
+    }
+
+    outputs.add(range.name)
+  }
+
+  for limits in @measurements {
+    value = program.get(limits.name)
+    if measurements.has(limits.name) or not limits.has(value) { fail :bad_request(limits.name) }
+    measurements.add(limits.name)
+  }
+}
