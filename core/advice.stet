@@ -6,6 +6,7 @@
 
 import ./variant_rows { max_variants }
 import ./errors { Error }
+import ./pass_counter { pass_limit }
 import ./program { Program }
 import ./report { Report }
 
@@ -151,10 +152,6 @@ spec fn has_outcome_with(
 ) -> Bool {
   program.with_change(measurement, change) is some(changed) and has_outcome(changed, goal, found)
 }
-
-// How many loop passes a try may make. One that keeps up with the unchanged run is well within
-// this.
-fn pass_limit(unchanged_passes: Int) -> Int { 10 * unchanged_passes + 1_000_000 }
 
 // Some tries miss the goal, and a few more in a group cost less than another group would.
 const spare_tries = 3

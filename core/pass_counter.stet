@@ -5,6 +5,10 @@
 import ./bytecode { Instruction, Register }
 import ./machine { Watcher }
 
+// How many loop passes a try may make. One that keeps up with the unchanged run is well within
+// this.
+pub fn pass_limit(unchanged_passes: Int) -> Int { 10 * unchanged_passes + 1_000_000 }
+
 pub type PassCounter { pub readonly limit: Int?, pub readonly passes: Int = 0 }
 
 pub fn PassCounter.new(limit: Int? = none) -> PassCounter { PassCounter { limit } }

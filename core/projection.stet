@@ -56,6 +56,9 @@ fn dot(a: [F64], b: [F64]) -> Sum {
   Sum { value: math.dot(a, b), bulk: math.sum_of_pairs(a, b, (x, y) => (x * y).abs()) }
 }
 
+// Returns `slopes · point`, or zero if the terms cancel to within rounding.
+pub fn effect(slopes: [F64], point: [F64]) -> F64 { dot(slopes, point).cleaned() }
+
 // How far the point falls short of a bound.
 fn shortfall(slopes: [F64], point: [F64], bound: F64) -> Sum {
   var sum = Sum { value: bound, bulk: bound.abs() }

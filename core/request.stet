@@ -14,6 +14,29 @@ pub data Request {
 
 pub fn Range.has(self, value: F64) -> Bool { @lowest <= value <= @highest }
 
+internal fn Range.ends_at(self, value: F64) -> Bool { value == @lowest or value == @highest }
+
+internal fn Range.distance(self, value: F64) -> F64 {
+  (value - value.clamp(@lowest, @highest)).abs()
+}
+
+// How much nearer the second value is than the first. This is exact even if the range is far away.
+internal fn Range.gain(self, from: F64, to: F64) -> F64 {
+  below = if min(from, to) < @lowest { min(to, @lowest) - min(from, @lowest) } else { 0.0 }
+  above = if max(from, to) > @highest { max(from, @highest) - max(to, @highest) } else { 0.0 }
+  below + above
+}
+
+internal fn Range.stretched_to(self, value: F64) -> Range {
+  Range { ..self, lowest: min(@lowest, value), highest: max(@highest, value) }
+}
+
+// Moves each end in, but not past the middle.
+internal fn Range.narrowed_by(self, margin: F64) -> Range {
+  inset = margin.min_ignoring_nan(0.5 * (@highest - @lowest))
+  Range { ..self, lowest: @lowest + inset, highest: max(@highest - inset, @lowest + inset) }
+}
+
 // Fails with the first entry that's wrong.
 internal fn Request.check(self, program: Program) fails Error {
   var outputs = Set<Text>(), measurements = Set<Text>()

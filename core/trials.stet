@@ -1,0 +1,100 @@
+// Tries values for a request's measurements on the program, and keeps the best that it has seen.
+
+import ./program { Program }
+import ./projection { length }
+import ./report { Report }
+import ./request { Range, Request }
+
+// A measurement that may move.
+pub data Knob { limits: Range, start: F64, step: F64 }
+
+// A value for each of the request's measurements, and what that makes of each of its outputs.
+pub data Point { values: List<F64>, outputs: List<F64>, size: F64 }
+
+pub type Trials {
+  program: Program,  // A copy, which has the latest try's values.
+  pass_limit: Int,
+  pub readonly knobs: List<Knob>,
+  pub readonly ranges: List<Range>,
+  pub readonly start: Point,
+  pub readonly best: Point,
+}
+
+// The request has to have been checked. `unchanged` has the program's outputs.
+pub fn Trials.new(
+  program: Program,
+  request: Request,
+  unchanged: Map<Text, F64>,
+  pass_limit: Int,
+) -> Trials {
+  knobs = request.measurements.map(limits => {
+    measurement = program.measurements[limits.name]
+    Knob { limits, start: program.code.registers[measurement.register], step: measurement.step }
+  })
+
+  start = Point {
+    values: knobs.map(it => it.start),
+    outputs: request.outputs.map(it => unchanged[it.name]),
+    size: 0.0,
+  }
+
+  Trials { program, pass_limit, knobs, ranges: request.outputs, start, best: start }
+}
+
+// How many steps it is from one value to another.
+pub fn Knob.steps(self, from: F64, to: F64) -> F64 { (to - from) / @step }
+
+pub fn Trials.size_of(self, values: [F64]) -> F64 {
+  length(List.filled_by(values.size, j => @knobs[j].steps(@knobs[j].start, values[j])))
+}
+
+// Returns none if a value isn't finite, or the run fails or makes too many passes.
+pub fn Trials.attempt(edit self, values: [F64]) -> Point? {
+  if not values.all(value => value.is_finite()) { return none }
+  @set(values)
+  found = try (@program.evaluate_within(@pass_limit) catch _ { none })
+  point = Point { values, outputs: @ranges.map(it => found[it.name]), size: @size_of(values) }
+  if @is_better(point, @best) { @best = point }
+  point
+}
+
+// Differentiates by the request's measurements, in its order. This has no limit on its passes, so
+// the point has to be one that has run.
+pub fn Trials.report_at(edit self, point: Point) -> Report {
+  @set(point.values)
+  @program.differentiate(@knobs.map(it => it.limits.name[..])) catch _ {
+    panic("recording makes no run fail")
+  }
+}
+
+fn Trials.set(edit self, values: [F64]) {
+  for j, knob in @knobs {
+    // A zero that doesn't move keeps its sign, as it does for whoever follows the plan.
+    value = if values[j] == knob.start { knob.start } else { values[j] }
+    @program.set(knob.limits.name, value) catch _ { panic("it's listed, and finite") }
+  }
+}
+
+// Whether no output is further from its range, and one is nearer or else the plan is smaller. The
+// search only goes to better points, so it never gives up one output for another.
+pub fn Trials.is_better(self, point: Point, other: Point) -> Bool {
+  var is_nearer = false
+  for i, range in @ranges {
+    gain = range.gain(other.outputs[i], point.outputs[i])
+    if gain < 0.0 { return false }
+    if gain > 0.0 { is_nearer = true }
+  }
+
+  is_nearer or point.size < other.size
+}
+
+// Whether the output gains enough to be worth a try, against what it has gained or has yet to.
+pub fn Trials.gains_much(self, output: Int, from: Point, to: Point) -> Bool {
+  (range, value) = (@ranges[output], from.outputs[output])
+  so_far = range.gain(@start.outputs[output], value)
+  range.gain(value, to.outputs[output]) > 1e-6 * min(so_far, range.distance(value))
+}
+
+pub fn Trials.is_progress(self, from: Point, to: Point) -> Bool {
+  to.size < (1.0 - 1e-9) * from.size or any i in 0..@ranges.size { @gains_much(i, from, to) }
+}
