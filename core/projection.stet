@@ -21,20 +21,37 @@ pub fn Interval.nearest(self, value: F64) -> F64 { value.clamp(@low, @high) }
 // slope for isn't pulled at all.
 pub fn pull(center: [F64], box: [Interval], demands: [Demand]) -> List<F64> {
   var solver = Solver { box, pulled: center, demands: demands.map(scaled) }
-  for _ in 0..climbs_per_demand * (demands.size + 1) {
-    point = List.filled_by(box.size, j => box[j].nearest(solver.pulled[j]))
-    if solver.direction(point) is some(direction) {
-      solver.climb(direction, point)
-    } else {
-      solver.active.push(Active { demand: solver.most_missed(point) else break })
+  asked = solver.demands.map(it => it.wanted)
+
+  // Finding a conflict may take vast forces, whose rounding would swamp whatever came next. So the
+  // solver starts again after each, and asks for a shade less than it could have.
+  for _ in 0..=effort * demands.size {
+    conflict = solver.solve() else break
+    solver.give_way(conflict, 1.0 - shade)
+    (solver.pulled, solver.active, solver.axes) = (center, [], [])
+  }
+
+  if solver.demands.map(it => it.wanted) == asked { return take solver.pulled }
+
+  // That last shade is what puts coordinates exactly on their edges, if rounding allows.
+  safe = copy solver
+  for i, edit demand in solver.demands {
+    if demand.wanted < asked[i] {
+      demand.wanted += 2.0 * shade * (demand.wanted - demand.needed)
     }
   }
 
-  take solver.pulled
+  for _ in 0..=demands.size { solver.give_way(solver.solve() else break, 1.0) }
+  point = solver.point()
+  is_sound = safe.demands.all(it => shortfall(it.slopes, point, it.wanted).cleaned() <= 0.0)
+  if is_sound { take solver.pulled } else { take safe.pulled }
 }
 
-// A few are usual. This only stops rounding from sending the solver around in circles.
-const climbs_per_demand = 50
+// How many climbs, or conflicts, to allow for each demand. A few are usual, and this only stops
+// rounding from sending the solver around in circles.
+const effort = 50
+
+const shade = 1e-8
 
 // A sum that's this much smaller than its terms is taken for rounding.
 const noise = 1e-13
@@ -100,6 +117,22 @@ data Active { demand: Int, force: F64 = 0.0 }
 data Direction { forces: List<F64>, pulls: List<F64>, is_idle: Bool = false }
 
 fn Solver.demand(self, place: Int) -> read Demand { @demands[@active[place].demand] }
+
+fn Solver.point(self) -> List<F64> { List.filled_by(@box.size, j => @box[j].nearest(@pulled[j])) }
+
+// Climbs to the peak. If there's none, it returns forces that show the demands to conflict.
+fn Solver.solve(edit self) -> List<F64>? {
+  for _ in 0..effort * @demands.size {
+    point = @point()
+    if @direction(point) is some(direction) {
+      if not @climb(direction, point) { return take direction.forces }
+    } else {
+      @active.push(Active { demand: @most_missed(point) else break })
+    }
+  }
+
+  none
+}
 
 fn Solver.most_missed(self, point: [F64]) -> Int? {
   var misses = @demands.map(it => shortfall(it.slopes, point, it.wanted).cleaned())
@@ -184,8 +217,9 @@ fn Solver.blend(self, weights: [F64]) -> Direction {
   Direction { forces: forces.map(it => it.cleaned()), pulls: pulls.map(it => it.cleaned()) }
 }
 
-// Goes in the direction until that stops helping, or a demand lets go.
-fn Solver.climb(edit self, direction: Direction, point: [F64]) {
+// Goes in the direction until that stops helping, or a demand lets go. Returns false if neither
+// ever happens.
+fn Solver.climb(edit self, direction: Direction, point: [F64]) -> Bool {
   var miss = Sum {}, release: (F64, Int)? = none
   for i, change in direction.forces {
     miss.add_times(change, shortfall(@demand(i).slopes, point, @demand(i).wanted))
@@ -199,10 +233,11 @@ fn Solver.climb(edit self, direction: Direction, point: [F64]) {
     @advance(direction, sooner)
     _ = @active.remove(place)
     @axes.truncate(place)
-  } else {
-    @advance(direction, distance)
-    if not is_enough { @give_way(direction.forces) }
+    return true
   }
+
+  @advance(direction, distance)
+  is_enough
 }
 
 fn Solver.advance(edit self, direction: Direction, distance: F64) {
@@ -248,9 +283,9 @@ fn mended(stretches: [(Interval, F64)], distance: F64) -> F64 {
 }
 
 // The demands that have these forces can't all be met, and the point is as good as any for their
-// blend. So they ask for only as much as the blend has got.
-fn Solver.give_way(edit self, forces: [F64]) {
-  point = List.filled_by(@box.size, j => @box[j].nearest(@pulled[j]))
+// blend. So they ask for only a portion of what the blend has got.
+fn Solver.give_way(edit self, forces: [F64], portion: F64) {
+  point = @point()
   var got = 0.0, asked = 0.0
   for i, force in forces {
     got -= force * shortfall(@demand(i).slopes, point, @demand(i).needed).value
@@ -260,11 +295,13 @@ fn Solver.give_way(edit self, forces: [F64]) {
   for i, force in forces {
     if force == 0.0 { continue }
     edit demand = @demands[@active[i].demand]
-    if 0.0 <= got < asked {
-      demand.wanted = demand.needed + got * ((demand.wanted - demand.needed) / asked)
+    if asked > 0.0 {
+      share = (demand.wanted - demand.needed) / asked
+      demand.wanted = demand.needed + portion * max(got, 0.0) * share
     } else {
-      demand.wanted = min(demand.wanted, math.dot(demand.slopes, point))
-      demand.needed = min(demand.needed, demand.wanted)
+      // Even what's needed can't be had.
+      demand.needed = min(demand.needed, math.dot(demand.slopes, point))
+      demand.wanted = demand.needed
     }
   }
 }

@@ -30,11 +30,12 @@ pub fn propose(
   pulled = projection.pull(levers.map(it => center[it.knob]), box, demands)
   moves = List.filled_by(box.size, k => box[k].nearest(pulled[k]))
 
+  size = base.size + projection.length(moves)
   var values = copy base.values, excess = List.filled(values.size, 0.0)
   for k, lever in levers {
     (j, knob) = (lever.knob, trials.knobs[lever.knob])
     values[j] = landing(knob, lever.span, base.values[j], moves[k])
-    if knob.limits.ends_at(values[j]) { excess[j] = pulled[k] - moves[k] }
+    if knob.limits.ends_at(values[j]) { excess[j] = (pulled[k] - moves[k]).clamp(-size, size) }
   }
 
   outputs = List.filled_by(rows.size, i => base.outputs[i] + projection.effect(rows[i], moves))
