@@ -2,6 +2,8 @@
 //
 // Each round takes the outputs to be linear, and proposes the smallest plan for that. The proposal
 // is tried on the real program, and corrected until the outputs are where they were meant to be.
+// If it's far off, or can't run, the measurements that are to blame may move less far in the next
+// round. The others are left free, so a kink or a wall in one measurement doesn't hold them back.
 
 import ./projection { Interval }
 import ./proposals { Lever, Proposal, propose }
@@ -10,20 +12,38 @@ import ./trials { Point, Trials }
 
 const max_rounds = 400
 const max_corrections = 8
+const max_blame_tries = 40
 
-type Search { trials: Trials, base: Point }
+type Search {
+  trials: Trials,
+  base: Point,
+  reach: List<F64>,  // How many steps each measurement may move at once.
+}
 
 // Returns a value for each of the request's measurements.
 pub fn run(take trials: Trials) -> List<F64> {
-  var search = Search { base: trials.start, trials }
+  unbounded = List.filled(trials.knobs.size, F64.infinity())
+  var search = Search { base: trials.start, reach: unbounded, trials }
+  var last_stop = copy search.base
   for _ in 0..max_rounds {
-    if not search.round() { break }
+    if search.round() { continue }
+
+    // What cut a measurement's reach may be far behind by now.
+    search.go_to_best()
+    if not search.trials.is_progress(last_stop, search.base) { break }
+    (last_stop, search.reach) = (search.base, unbounded)
   }
 
+  search.go_to_best()
   search.base.values
 }
 
-// Returns false if the slopes promise nothing more.
+// A try that the slopes didn't foresee may still have been the best.
+fn Search.go_to_best(edit self) {
+  if @trials.is_progress(@base, @trials.best) { @base = @trials.best }
+}
+
+// Returns false if there's nothing more to try from here.
 fn Search.round(edit self) -> Bool {
   home = List.filled_by(@base.values.size, j => {
     @trials.knobs[j].steps(@base.values[j], @trials.knobs[j].start)
@@ -31,10 +51,35 @@ fn Search.round(edit self) -> Bool {
 
   levers = @levers_at(@base)
   proposal = propose(@trials, @base, levers, home, @trials.ranges, @no_worse())
-  if not @trials.is_progress(@base, proposal.point) { return false }
+  expected = proposal.point
+  if not @trials.is_progress(@base, expected) { return false }
 
-  tried = @trials.attempt(proposal.point.values) else return false
-  @base = @correct(tried, proposal) else return false
+  used = levers.filter(it => @move_of(it, expected) != 0.0)
+  tried = @trials.attempt(expected.values)
+  if tried is some(first) and @correct(first, proposal) is some(point) {
+    strain = @strains(first, used, expected).max() else 0.0
+    if strain <= 1.0 and @delivers(point, expected) {
+      growth = (0.8 / strain).clamp(1.0, 2.0)
+      for it in used {
+        @reach[it.knob] = max(@reach[it.knob], growth * @move_of(it, expected).abs())
+      }
+
+      @trials.prefer(point)
+      @base = point
+      return true
+    }
+  }
+
+  // A plan that's as near as it can get has no room for corrections, and needn't be the smallest.
+  if used.is_empty() or not (@trials.is_met(@base) or @trials.gains_any(@base, expected)) {
+    return false
+  }
+
+  // A slope that's nearly flat can overshoot by any number of powers of ten.
+  for it in @blamed(used, expected, @allowed_errors(tried, used, expected)) {
+    @reach[it.knob] = min(@move_of(it, expected).abs() / 4.0, 1e3 * (1.0 + @base.size))
+  }
+
   true
 }
 
@@ -42,10 +87,88 @@ fn Search.levers_at(edit self, point: Point) -> List<Lever> {
   report = @trials.report_at(point)
   slopes = @trials.ranges.map(it => report.slopes_of(it.name) catch _ { panic("it's an output") })
   List.filled_by(point.values.size, j => {
-    knob = @trials.knobs[j]
-    span = Interval { low: knob.limits.lowest, high: knob.limits.highest }
+    (knob, value) = (@trials.knobs[j], point.values[j])
+    span = Interval {
+      low: max(knob.limits.lowest, value - @reach[j] * knob.step),
+      high: min(knob.limits.highest, value + @reach[j] * knob.step),
+    }
+
     Lever { knob: j, span, effects: slopes.map(row => row[j] * knob.step) }
   })
+}
+
+// How many steps the lever moves from the base to the point.
+fn Search.move_of(self, lever: Lever, point: Point) -> F64 {
+  j = lever.knob
+  @trials.knobs[j].steps(@base.values[j], lever.span.nearest(point.values[j]))
+}
+
+// For each output that should gain, how far the try is from what was expected. Above 1, it has left
+// the curve that it was following, even if it has landed in range.
+fn Search.strains(self, tried: Point, used: [Lever], expected: Point) -> List<F64> {
+  List.filled_by(tried.outputs.size, i => {
+    error = (tried.outputs[i] - expected.outputs[i]).abs()
+    if error == 0.0 or not @trials.gains_much(i, @base, expected) { return 0.0 }
+    travel = used.sum(it => (it.effects[i] * @move_of(it, expected)).abs())
+    error / (0.5 * travel + 4.0 * @rounding(i, @base, used))
+  })
+}
+
+// Whether the point has a fair part of the gains that were expected, or else of the saving in size.
+fn Search.delivers(self, point: Point, expected: Point) -> Bool {
+  if not @trials.gains_any(@base, expected) {
+    return @base.size - point.size >= (@base.size - expected.size) / 4.0
+  }
+
+  every i, range in @trials.ranges {
+    not @trials.gains_much(i, @base, expected)
+      or range.gain(@base.outputs[i], point.outputs[i])
+        >= range.gain(@base.outputs[i], expected.outputs[i]) / 4.0
+  }
+}
+
+// An output that spoiled the try may keep a quarter of its error. The others may keep any.
+fn Search.allowed_errors(self, tried: Point?, used: [Lever], expected: Point) -> List<F64> {
+  found = tried else return List.filled(expected.outputs.size, F64.infinity())
+  (strains, aims) = (@strains(found, used, expected), @aims(expected))
+  is_wild = strains.any(strain => strain > 1.0)
+  List.filled_by(aims.size, i => {
+    is_at_fault = if is_wild { strains[i] > 1.0 } else { not aims[i].has(found.outputs[i]) }
+    if is_at_fault { (found.outputs[i] - expected.outputs[i]).abs() / 4.0 } else { F64.infinity() }
+  })
+}
+
+// Finds which moves spoiled a try. It adds them to the base in smaller and smaller groups, and
+// blames those with which the program doesn't run, or an output's error is more than is allowed.
+fn Search.blamed(edit self, used: [Lever], expected: Point, allowed: [F64]) -> List<Lever> {
+  var sound = copy @base, blamed = List<Lever>(), tries = 0
+  var groups = Deque<(Int, Int)>()
+  groups.push_back((0, used.size))
+  while groups.pop_front() is some((start, end)) {
+    if end - start <= 1 or tries == max_blame_tries {
+      blamed.extend(used[start..end])
+      continue
+    }
+
+    middle = (start + end) / 2
+    for (from, to) in [(start, middle), (middle, end)] {
+      var next = copy sound
+      for it in used[from..to] {
+        next.values[it.knob] = expected.values[it.knob]
+        for i, effect in it.effects { next.outputs[i] += effect * @move_of(it, expected) }
+      }
+
+      tries += 1
+      if @trials.attempt(next.values) is some(found)
+          and every i, most in allowed { (found.outputs[i] - next.outputs[i]).abs() <= most } {
+        sound = next
+      } else {
+        groups.push_back((from, to))
+      }
+    }
+  }
+
+  if blamed.is_empty() { copy used } else { blamed }
 }
 
 // The ranges in which each output is no further from the requested one than it is at the base.

@@ -58,6 +58,11 @@ pub fn Trials.attempt(edit self, values: [F64]) -> Point? {
   point
 }
 
+// Makes a point the best, unless the best is better in every way.
+pub fn Trials.prefer(edit self, point: Point) {
+  if not @is_better(@best, point) { @best = point }
+}
+
 // Differentiates by the request's measurements, in its order. This has no limit on its passes, so
 // the point has to be one that has run.
 pub fn Trials.report_at(edit self, point: Point) -> Report {
@@ -95,6 +100,14 @@ pub fn Trials.gains_much(self, output: Int, from: Point, to: Point) -> Bool {
   range.gain(value, to.outputs[output]) > 1e-6 * min(so_far, range.distance(value))
 }
 
+pub fn Trials.gains_any(self, from: Point, to: Point) -> Bool {
+  any i in 0..@ranges.size { @gains_much(i, from, to) }
+}
+
 pub fn Trials.is_progress(self, from: Point, to: Point) -> Bool {
-  to.size < (1.0 - 1e-9) * from.size or any i in 0..@ranges.size { @gains_much(i, from, to) }
+  to.size < (1.0 - 1e-9) * from.size or @gains_any(from, to)
+}
+
+pub fn Trials.is_met(self, point: Point) -> Bool {
+  every i, range in @ranges { range.has(point.outputs[i]) }
 }
