@@ -5,6 +5,8 @@
 // If it's far off, or can't run, the measurements that are to blame may move less far in the next
 // round. The others are left free, so a kink or a wall in one measurement doesn't hold them back.
 
+part probing
+
 import ./projection { Interval }
 import ./proposals { Lever, Proposal, propose }
 import ./request { Range }
@@ -17,21 +19,38 @@ const max_blame_tries = 40
 type Search {
   trials: Trials,
   base: Point,
-  reach: List<F64>,  // How many steps each measurement may move at once.
+  reach: List<Reach>,
+  began_rough: List<Bool> = [],  // By measurement.
+  is_base_rough: Bool = false,   // Whether any measurement is.
+  look: Look = :step,
+}
+
+// How many steps a measurement may move at once.
+data Reach { down: F64 = F64.infinity(), up: F64 = F64.infinity() }
+
+fn Reach.toward(self, move: F64) -> edit F64 {
+  if move < 0.0 { @down } else { @up }
 }
 
 // Returns a value for each of the request's measurements.
 pub fn run(take trials: Trials) -> List<F64> {
-  unbounded = List.filled(trials.knobs.size, F64.infinity())
-  var search = Search { base: trials.start, reach: unbounded, trials }
+  var search = Search { base: trials.start, reach: trials.knobs.map(_ => Reach {}), trials }
   var last_stop = copy search.base
   for _ in 0..max_rounds {
-    if search.round() { continue }
+    if search.round() and search.look is not :path { continue }
+
+    search.go_to_best()
+    if search.trials.is_progress(last_stop, search.base) {
+      search.look = :step
+    } else if search.is_base_rough {
+      search.look = Look.all.get(Int(search.look) + 1) else break
+    } else {
+      break
+    }
 
     // What cut a measurement's reach may be far behind by now.
-    search.go_to_best()
-    if not search.trials.is_progress(last_stop, search.base) { break }
-    (last_stop, search.reach) = (search.base, unbounded)
+    search.reach.fill(Reach {})
+    last_stop = search.base
   }
 
   search.go_to_best()
@@ -49,7 +68,7 @@ fn Search.round(edit self) -> Bool {
     @trials.knobs[j].steps(@base.values[j], @trials.knobs[j].start)
   })
 
-  levers = @levers_at(@base)
+  levers = @levers_at_base()
   proposal = propose(@trials, @base, levers, home, @trials.ranges, @no_worse())
   expected = proposal.point
   if not @trials.is_progress(@base, expected) { return false }
@@ -61,7 +80,9 @@ fn Search.round(edit self) -> Bool {
     if strain <= 1.0 and @delivers(point, expected) {
       growth = (0.8 / strain).clamp(1.0, 2.0)
       for it in used {
-        @reach[it.knob] = max(@reach[it.knob], growth * @move_of(it, expected).abs())
+        move = @move_of(it, expected)
+        edit reach = @reach[it.knob].toward(move)
+        reach = max(reach, growth * move.abs())
       }
 
       @trials.prefer(point)
@@ -77,7 +98,8 @@ fn Search.round(edit self) -> Bool {
 
   // A slope that's nearly flat can overshoot by any number of powers of ten.
   for it in @blamed(used, expected, @allowed_errors(tried, used, expected)) {
-    @reach[it.knob] = min(@move_of(it, expected).abs() / 4.0, 1e3 * (1.0 + @base.size))
+    move = @move_of(it, expected)
+    @reach[it.knob].toward(move) = min(move.abs() / 4.0, 1e3 * (1.0 + @base.size))
   }
 
   true
@@ -88,12 +110,18 @@ fn Search.levers_at(edit self, point: Point) -> List<Lever> {
   slopes = @trials.ranges.map(it => report.slopes_of(it.name) catch _ { panic("it's an output") })
   List.filled_by(point.values.size, j => {
     (knob, value) = (@trials.knobs[j], point.values[j])
-    span = Interval {
-      low: max(knob.limits.lowest, value - @reach[j] * knob.step),
-      high: min(knob.limits.highest, value + @reach[j] * knob.step),
+    var span = Interval {
+      low: max(knob.limits.lowest, value - @reach[j].down * knob.step),
+      high: min(knob.limits.highest, value + @reach[j].up * knob.step),
     }
 
-    Lever { knob: j, span, effects: slopes.map(row => row[j] * knob.step) }
+    // One that comes back to the kink where it began stops there, and is looked at afresh.
+    if value > knob.start and @began_rough[j] { span.low = max(span.low, knob.start) }
+    if value < knob.start and @began_rough[j] { span.high = min(span.high, knob.start) }
+
+    effects = slopes.map(row => row[j] * knob.step)
+    is_rough = report.could_tip[j] or not effects.all(it => it.is_finite())
+    Lever { knob: j, span, effects, is_rough }
   })
 }
 
@@ -199,7 +227,12 @@ fn Search.correct(edit self, tried: Point, proposal: Proposal) -> Point? {
     misses = List.filled_by(aims.size, i => aims[i].distance(point.outputs[i]))
     if count == max_corrections or misses.all(miss => miss == 0.0) { break }
 
-    levers = @levers_at(point)
+    // A correction is no reason to move a measurement off the kink where it began.
+    levers = @levers_at(point).filter(it => {
+      is_unmoved = point.values[it.knob] == @trials.knobs[it.knob].start
+      it.is_usable() and not (it.is_rough and is_unmoved and @look is not :path)
+    })
+
     for i, edit margin in margins {
       if misses[i] > 0.0 { margin = max(8.0 * margin, misses[i] / 16.0) }
       if misses[i] > 0.0 or point.outputs[i] != @trials.start.outputs[i] {

@@ -1,0 +1,63 @@
+// Finds a measurement's effects by trying it both ways, where its slopes can't be trusted.
+
+part of search
+
+// How to find a rough measurement's effects. A whole step sees over a `floor` or an index, and a
+// nudge sees what a step would overshoot. Neither sees a gain that takes two measurements at once,
+// as raising min(x, y) does, but following the path that the run took can stumble on it.
+type Look = step | nudge | path
+
+// A rough measurement whose reach is cut below this, in steps, is at a jump and is left there.
+const least_probe = 1e-6
+
+// Gives a rough measurement a lever for each direction, in place of its slopes.
+fn Search.levers_at_base(edit self) -> List<Lever> {
+  taped = @levers_at(@base)
+  if @began_rough.is_empty() { @began_rough = taped.map(it => it.is_rough) }
+  @is_base_rough = taped.any(it => it.is_rough)
+
+  var levers = List<Lever>()
+  for lever in taped {
+    if lever.is_rough and @look is not :path {
+      for direction in [1.0, -1.0] {
+        if @probe(lever, direction) is some(probed) { levers.push(probed) }
+      }
+    } else {
+      levers.push(lever)
+    }
+  }
+
+  levers.filter(it => it.is_usable())
+}
+
+// Tries a short move in one direction, and returns a lever for just that direction.
+fn Search.probe(edit self, taped: Lever, direction: F64) -> Lever? {
+  (j, knob, from) = (taped.knob, @trials.knobs[taped.knob], @base.values[taped.knob])
+  var end = if direction > 0.0 { taped.span.high } else { taped.span.low }
+  var values = copy @base.values
+  var length = min(@reach[j].toward(direction), if @look is :step { 1.0 } else { 1e-3 })
+  while length >= least_probe and end != from {
+    span = Interval { low: min(from, end), high: max(from, end) }
+    values[j] = span.nearest(from + direction * length * knob.step)
+    move = knob.steps(from, values[j])
+    if @trials.attempt(values) is some(found) {
+      return Lever { ..taped, span, effects: @effects_of(taped, move, found) }
+    }
+
+    length = min(length, move.abs()) / 4.0
+    end = from + direction * length * knob.step
+    @reach[j].toward(direction) = length
+  }
+
+  none
+}
+
+// What each step of the move did. A slope that the try bears out is the more exact.
+fn Search.effects_of(self, taped: Lever, move: F64, found: Point) -> List<F64> {
+  List.filled_by(found.outputs.size, i => {
+    change = found.outputs[i] - @base.outputs[i]
+    error = (change - taped.effects[i] * move).abs()
+    is_borne_out = error.is_finite() and error <= 4.0 * @rounding(i, found, [taped])
+    if is_borne_out { taped.effects[i] } else { change / move }
+  })
+}

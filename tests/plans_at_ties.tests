@@ -1,0 +1,104 @@
+// Plans that start where a slope holds on only one side, or isn't finite.
+
+import adjoint { Builder, Range }
+import ./curved_plans { of_two }
+import ./planning { at_least, at_most, between, expect_moves, plan_for }
+
+test "a gain beyond a tie is found whichever operand comes first, up or down" {
+  (is_x_first, is_up) = (each(false, true), each(false, true))
+  program = of_two(60.0, 0.0, (edit b, x, _) => {
+    (left, right) = if is_x_first { (x, b.number(60.0)) } else { (b.number(60.0), x) }
+    if is_up { b.max(left, right) } else { b.min(left, right) }
+  })
+
+  plan = plan_for(program, [if is_up { at_least("volume", 62.0) } else { at_most("volume", 58.0) }])
+  expect plan.is_met()
+  expect_moves(plan, [("x", if is_up { 62.0 } else { 58.0 })])
+}
+
+type Snag = kink | root | both_roots | jump_up | stair | index
+
+test "a measurement that only looks useful doesn't move, and the other does the job" {
+  snag = each(Snag.all)
+  program = of_two(0.0, 0.0, (edit b, x, y) => b.subtract(y, match snag {
+    :kink => b.multiply(10.0, b.abs(x))
+    :root => b.sqrt(x)
+    :both_roots => b.add(b.sqrt(x), b.sqrt(b.negate(x)))
+    :jump_up =>
+      b.choose(b.less(0.0, x), (edit past) => past.number(-100.0), (edit here) => here.number(0.0))
+    :stair => b.multiply(b.floor(x), 100.0)
+    :index => b.load(b.array([0.0, -100.0]), x)
+  }))
+
+  range = if snag is :kink | :root { at_least("volume", 3.0) } else { between("volume", 3.0, 4.0) }
+  plan = plan_for(program, [range])
+  expect plan.is_met()
+  expect_moves(plan, [("y", 3.0)])
+}
+
+test "a measurement whose slope isn't finite can still help" {
+  plan = plan_for(of_two(0.0, 0.0, (edit b, x, _) => b.sqrt(x)), [between("volume", 3.0, 3.1)])
+  expect plan.is_met()
+  expect_moves(plan, [("x", 9.0)], 1e-6)
+}
+
+test "if both directions gain, the plan takes the one that's smaller, or that the limits allow" {
+  (down_slope, limits, end): (F64, Range, F64) = each(
+    (1.0, Range { name: "x" }, 3.0),
+    (2.0, Range { name: "x" }, -1.5),
+    (1.0, at_most("x", 2.0), -3.0),
+    (2.0, at_least("x", -1.4), 3.0),
+  )
+
+  program = of_two(0.0, 0.0, (edit b, x, _) => b.max(x, b.multiply(x, -down_slope)))
+  plan = plan_for(program, [at_least("volume", 3.0)], [limits])
+  expect plan.is_met()
+  expect_moves(plan, [("x", end)])
+}
+
+test "each of many measurements at a tie goes the way that gains more" {
+  var b = Builder()
+  total = b.variable(0.0)
+  for i in 0..40 {
+    x = b.multiply(b.measurement("{i}", 0.0), if i % 3 == 0 { -1.0 } else { 1.0 })
+    b.increase(total, b.max(b.negate(x), b.multiply(x, 2.0)))
+  }
+
+  b.output("volume", b.get(total))
+  plan = plan_for(b.finish(), [at_least("volume", 80.0)])
+  expect plan.is_met() and plan.size.is_near(40.0.sqrt(), 1e-9)
+}
+
+test "a gain that's too near the tie for a whole step to see is found" {
+  program = of_two(0.0, 0.0, (edit b, x, _) => {
+    b.subtract(b.max(0.0, x), b.multiply(5.0, b.multiply(x, x)))
+  })
+
+  plan = plan_for(program, [at_least("volume", 0.032)])
+  expect plan.is_met()
+  expect_moves(plan, [("x", 0.04)], 1e-6)
+}
+
+test "a gain that comes only in a jump is found" {
+  program = of_two(3.0, 0.0, (edit b, x, _) => b.floor(x))
+  plan = plan_for(program, [at_least("volume", 5.0)])
+  expect plan.is_met()
+  expect_moves(plan, [("x", 5.0)], 1e-6)
+}
+
+test "two measurements that have to move together do" {
+  program = of_two(1.0, each(1.0, 2.0), (edit b, x, y) => b.min(x, y))
+  plan = plan_for(program, [at_least("volume", 5.0)])
+  expect plan.is_met() and plan.moves.size == 2
+  expect plan.moves.all(it => it.new_value.is_near(5.0, 1e-4))
+}
+
+test "a tie that no requested output uses changes no plan" {
+  var b = Builder()
+  (x, y, z) = (b.measurement("x", 0.0), b.measurement("y", 0.0), b.measurement("z", 0.0))
+  b.output("volume", b.add(b.multiply(0.3, x), b.multiply(-0.4, y)))
+  b.output("other", b.add(b.abs(b.add(x, z)), b.abs(b.subtract(y, y))))
+  plan = plan_for(b.finish(), [at_least("volume", 25.0)])
+  expect plan.is_met()
+  expect_moves(plan, [("y", -40.0), ("x", 30.0)])
+}
