@@ -4,7 +4,7 @@
 // Six curves run from the tail to the nose, each through 32 stations. The program cuts the board
 // into slices, and each slice into strips, and adds them up.
 
-import adjoint { Builder, Function, Program, Value }
+import adjoint { Builder, Function, Program, Range, Request, Value }
 import math { pi }
 
 pub const stations = 32
@@ -72,6 +72,23 @@ pub fn build(slices: Int = 200, strips: Int = 24) -> Program {
   b.output("volume", b.divide(b.get(volume), 1e6))
   b.output("balance", b.divide(b.get(moment), b.get(volume)))
   b.finish()
+}
+
+// Asks for a volume with the balance where it is. Each width and thickness may move two steps.
+pub fn request(surfboard: Program, lowest: F64, highest: F64 = F64.infinity()) -> Request {
+  var measurements = List<Range>()
+  for curve in [Curve.width, :thickness] {
+    for station in 0..stations {
+      name = curve.measurement(station)
+      (value, room) = (surfboard.get(name), 2.0 * curve.step)
+      measurements.push(Range { name, lowest: value - room, highest: value + room })
+    }
+  }
+
+  measurements.push(Range { name: "tilt", lowest: -2.0, highest: 2.0 })
+  measurements.push(Range { name: "logo position" })
+  balance = Range { name: "balance", lowest: 826.5, highest: 826.7 }
+  Request { outputs: [Range { name: "volume", lowest, highest }, balance], measurements }
 }
 
 type Shape { curve_at: Function, notch_depth: Value, notch_width: Value, glass: Value, tilt: Value }

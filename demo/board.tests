@@ -1,3 +1,6 @@
+import adjoint { Plan }
+import ../tests/planning { checked_plan }
+
 test "the board has 200 measurements, and a believable volume and balance point" {
   board = build()
   expect board.measurement_names().size == 200
@@ -55,4 +58,30 @@ test "a notch that's wider than the tail is flagged, and doesn't lengthen the ta
   wide = board.differentiate_all()
   expect wide.kinks.any(kink => kink.cause is :no_finite_slope)
   expect wide.tape_bytes <= narrow.tape_bytes
+}
+
+fn plan_for_volume(lowest: F64, highest: F64 = F64.infinity()) -> Plan {
+  board = build()
+  plan = checked_plan(board, request(board, lowest, highest), name => {
+    if name.starts_with("width") { 5.0 } else { 1.0 }
+  })
+
+  expect plan.moves.all(it => it.measurement != "tilt" and it.measurement != "logo position")
+  plan
+}
+
+test "a plan for 37 litres is spread along the widths and thicknesses" {
+  plan = plan_for_volume(37.0, 37.05)
+  expect plan.is_met() and plan.size.is_near(11.7226, 1e-4)
+
+  thickness = try plan.moves.first_where(it => it.measurement == "thickness 13")
+  expect thickness.is_on_limit and thickness.new_value == thickness.old_value + 2.0
+  width = try plan.moves.first_where(it => it.measurement == "width 13")
+  expect (width.new_value - width.old_value).is_near(7.0, 0.5)
+}
+
+test "a plan for 40 litres gets what the limits allow, and keeps the balance" {
+  plan = plan_for_volume(40.0)
+  expect plan.unmet == ["volume"] and 37.38 <= plan.values["volume"] < 37.41
+  expect plan.moves.count(it => it.is_on_limit) >= 63
 }

@@ -1,6 +1,7 @@
-// Tells a shaper which measurements add volume while barely moving the balance point.
+// Tells a shaper which measurements add volume while barely moving the balance point, and
+// then plans how to get to 37 litres.
 
-import adjoint { Goal, Report }
+import adjoint { Goal, Plan }
 import ./board { Curve, stations }
 
 fn main() {
@@ -15,7 +16,8 @@ fn main() {
 
   heading("What one step does to the volume")
   for curve in Curve.all {
-    Console.print("  {curve.name.pad_end(10)} {profile(report, curve)}")
+    slopes = List.filled_by(stations, station => report.slope("volume", curve.measurement(station)))
+    print_curve(curve, slopes.map(slope => 1000.0 * (slope * curve.step)), 1, "ml")
   }
 
   heading("The most influential measurements")
@@ -41,6 +43,9 @@ fn main() {
 
   heading("Possible kinks")
   for kink in report.kinks { Console.print("  {kink}") }
+
+  heading("The smallest plan for 37 litres, with the balance where it is")
+  print_plan(surfboard.plan(board.request(surfboard, 37.0, 37.05)))
 }
 
 fn heading(text: Str) { Console.print("\n{text}") }
@@ -54,19 +59,36 @@ fn signed(number: F64, places: u8) -> Text {
   "{if number < 0.0 { "-" } else { "+" }}{number.abs().to_fixed(places)}".pad_start(8)
 }
 
-// Draws a bar for each station, against the curve's strongest, and says what that one does.
-fn profile(report: Report, curve: Curve) -> Text {
-  bars = "▁▂▃▄▅▆▇█".char_list()
-  effects = List.filled_by(
-    stations,
-    station => report.slope("volume", curve.measurement(station)) * curve.step,
+fn print_plan(plan: Plan) {
+  (volume, balance) = (plan.values["volume"].to_fixed(2), plan.values["balance"].to_fixed(1))
+  verdict = if plan.is_met() { "It's met" } else { "It misses {plan.unmet.join(" and ")}" }
+  Console.print(
+    "  {verdict}, at {volume} litres and {balance} mm, and its size is {plan.size.to_fixed(2)} steps."
   )
-  peak = effects.max_by(effect => effect.abs()) else panic("a curve has stations")
+  Console.print(
+    "  {plan.moves.size} measurements move, and {plan.moves.count(it => it.is_on_limit)} end on a limit."
+  )
+
+  for curve in Curve.all {
+    changes = List.filled_by(stations, station => {
+      move =
+        plan.moves.first_where(it => it.measurement == curve.measurement(station)) else return 0.0
+      move.new_value - move.old_value
+    })
+
+    if changes.any(change => change != 0.0) { print_curve(curve, changes, 2, "mm") }
+  }
+}
+
+// Draws a bar for each station, against the one with the most, and says how much that is.
+fn print_curve(curve: Curve, amounts: [F64], places: u8, unit: Str) {
+  bars = "▁▂▃▄▅▆▇█".char_list()
+  peak = amounts.max_by(amount => amount.abs()) else panic("a curve has stations")
 
   var text = ""
-  for effect in effects {
-    text.push_char(bars[(8.0 * (effect / peak).abs()).to_int_clamped(0, 7)])
+  for amount in amounts {
+    text.push_char(bars[(8.0 * (amount / peak).abs()).to_int_clamped(0, 7)])
   }
 
-  "tail {text} nose, up to {signed(1000.0 * peak, 1)} ml"
+  Console.print("  {curve.name.pad_end(10)} tail {text} nose, up to {signed(peak, places)} {unit}")
 }
