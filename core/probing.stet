@@ -54,10 +54,11 @@ fn Search.probe(edit self, taped: Lever, direction: F64) -> Lever? {
 
 // What each step of the move did. A slope that the try bears out is the more exact.
 fn Search.effects_of(self, taped: Lever, move: F64, found: Point) -> List<F64> {
+  levers = [taped]
   List.filled_by(found.outputs.size, i => {
     change = found.outputs[i] - @base.outputs[i]
     error = (change - taped.effects[i] * move).abs()
-    is_borne_out = error.is_finite() and error <= 4.0 * @rounding(i, found, [taped])
+    is_borne_out = error.is_finite() and error <= 4.0 * @rounding(i, found, levers)
     if is_borne_out { taped.effects[i] } else { change / move }
   })
 }
