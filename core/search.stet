@@ -7,14 +7,17 @@
 
 part probing
 
-import ./projection { Interval }
+import ./projection { Interval, length }
 import ./proposals { Lever, Proposal, propose }
 import ./request { Range }
 import ./trials { Point, Trials }
 
 const max_rounds = 400
 const max_corrections = 8
-const max_blame_tries = 40
+const max_blame_tries = 200
+
+// A move that's this small a part of a try, and still spoils it, is up against a wall.
+const least_share = 1e-6
 
 type Search {
   trials: Trials,
@@ -97,9 +100,11 @@ fn Search.round(edit self) -> Bool {
   }
 
   // A slope that's nearly flat can overshoot by any number of powers of ten.
+  stride = length(used.map(it => @move_of(it, expected)))
   for it in @blamed(used, expected, @allowed_errors(tried, used, expected)) {
     move = @move_of(it, expected)
-    @reach[it.knob].toward(move) = min(move.abs() / 4.0, 1e3 * (1.0 + @base.size))
+    reach = min(move.abs() / 4.0, 1e3 * (1.0 + @base.size))
+    @reach[it.knob].toward(move) = if move.abs() < least_share * stride { 0.0 } else { reach }
   }
 
   true

@@ -1,6 +1,7 @@
 // Plans for outputs that curve, bend or jump, and for programs that can't run everywhere.
 
 import adjoint { Builder, Program, Value }
+import random
 import ./planning { at_least, at_most, between, expect_moves, plan_for }
 
 // Declares x and y, and makes a volume from them.
@@ -105,6 +106,60 @@ test "once a measurement has done all that it can, a weaker one does the rest" {
   plan = plan_for(program, [between("volume", 40.0, 40.01)])
   expect plan.is_met()
   expect_moves(plan, [("y", 30.0), ("x", 1.0)], 1e-4)
+}
+
+test "a measurement that can't move at all without a failure doesn't hold back another" {
+  wall = each(0.0, 1.0)
+  program = of_two(wall, 0.0, (edit b, x, y) => {
+    b.output("root", b.sqrt(b.subtract(wall, x)))
+    b.add(x, y)
+  })
+
+  plan = plan_for(program, [at_least("volume", wall + 0.5)])
+  expect plan.is_met()
+  expect_moves(plan, [("y", 0.5)])
+}
+
+type Term = line | plateau | ridge | wall | logarithm | root | hump
+
+// Returns the term, then the x at which its slope times the force is x, and its value there.
+fn Term.build(self, edit b: Builder, x: Value, corner: F64, force: F64) -> (Value, F64, F64) {
+  stopped = min(force, corner)
+  match self {
+    :line => (x, force, force)
+    :plateau => (b.min(x, corner), stopped, stopped)
+    :ridge => (b.subtract(corner, b.abs(b.subtract(x, corner))), stopped, stopped)
+    :wall => (b.add(x, b.multiply(b.sqrt(b.subtract(corner, x)), 0.0)), stopped, stopped)
+    :logarithm => {
+      best = ((1.0 + 4.0 * force).sqrt() - 1.0) / 2.0
+      (b.ln(b.add(x, 1.0)), best, (1.0 + best).ln())
+    }
+    :root => (b.sqrt(x), (force / 2.0).pow(2.0 / 3.0), (force / 2.0).pow(1.0 / 3.0))
+    :hump => {
+      best = force / (1.0 + force)
+      (b.subtract(x, b.multiply(0.5, b.multiply(x, x))), best, best - 0.5 * best * best)
+    }
+  }
+}
+
+// The terms are concave, so the smallest plan is the one that gives each the same force.
+test "a sum of many curves, kinks and walls gets its smallest plan" {
+  (size, seed) = (each(2, 5, 20), each(0..8))
+  var rng = random.new(u64(seed)), b = Builder(), squares = 0.0, target = 0.0
+  (total, force) = (b.variable(0.0), 0.2 + 5.0 * rng.float())
+  for j in 0..size {
+    term = if j == 0 { Term.line } else { Term.all[rng.below(Term.all.size)] }
+    (weight, corner) = (0.2 + 3.0 * rng.float(), F64(rng.below(3)) * rng.float())
+    x = b.measurement("{j}", 0.0)
+    (value, best, gain) = term.build(edit b, x, corner, weight * force)
+    b.increase(total, b.multiply(value, weight))
+    squares += best * best
+    target += weight * gain
+  }
+
+  b.output("volume", b.get(total))
+  plan = plan_for(b.finish(), [between("volume", target, target + 0.01)])
+  expect plan.is_met() and plan.size.is_near(squares.sqrt(), 1e-3 * plan.size)
 }
 
 // Its volume is -x, and it walks to 9.5 in strides of x.
