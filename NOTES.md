@@ -1,7 +1,7 @@
 # Notes
 
 ## Open questions about the spec
-None.
+- What should a plan do when an output's range is a single number, or narrower than rounding? The ticket asks for 99.9% of what can be gained, but only rounding decides whether a try lands in such a range, and far from the start perhaps none can. For now the hold wins: the search tries for it, and a plan may gain less, or stop a hair short of a limit, to keep it.
 
 ## Rules that must always hold
 1. Recording never changes a computed value, by so much as a bit.

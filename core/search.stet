@@ -19,6 +19,9 @@ const max_blame_tries = 200
 // A move that's this small a part of a try, and still spoils it, is up against a wall.
 const least_share = 1e-6
 
+// A part of a move that's too small to matter, but enough to change how it rounds.
+const jiggle = 1e-8
+
 type Search {
   trials: Trials,
   base: Point,
@@ -67,11 +70,8 @@ fn Search.go_to_best(edit self) {
 
 // Returns false if there's nothing more to try from here.
 fn Search.round(edit self) -> Bool {
-  home = List.filled_by(@base.values.size, j => {
-    @trials.knobs[j].steps(@base.values[j], @trials.knobs[j].start)
-  })
-
   levers = @levers_at_base()
+  home = @steps_to(@base, @trials.start.values)
   proposal = propose(@trials, @base, levers, home, @trials.ranges, @no_worse())
   expected = proposal.point
   if not @trials.is_progress(@base, expected) { return false }
@@ -128,6 +128,10 @@ fn Search.levers_at(edit self, point: Point) -> List<Lever> {
     is_rough = report.could_tip[j] or not effects.all(it => it.is_finite())
     Lever { knob: j, span, effects, is_rough }
   })
+}
+
+fn Search.steps_to(self, from: Point, to: [F64]) -> List<F64> {
+  List.filled_by(to.size, j => @trials.knobs[j].steps(from.values[j], to[j]))
 }
 
 // How many steps the lever moves from the base to the point.
@@ -233,7 +237,7 @@ fn Search.correct(edit self, tried: Point, proposal: Proposal) -> Point? {
     if count == max_corrections or misses.all(miss => miss == 0.0) { break }
 
     // A correction is no reason to move a measurement off the kink where it began.
-    levers = @levers_at(point).filter(it => {
+    var levers = @levers_at(point).filter(it => {
       is_unmoved = point.values[it.knob] == @trials.knobs[it.knob].start
       it.is_usable() and not (it.is_rough and is_unmoved and @look is not :path)
     })
@@ -242,6 +246,23 @@ fn Search.correct(edit self, tried: Point, proposal: Proposal) -> Point? {
       if misses[i] > 0.0 { margin = max(8.0 * margin, misses[i] / 16.0) }
       if misses[i] > 0.0 or point.outputs[i] != @trials.start.outputs[i] {
         margin = max(margin, @rounding(i, point, levers))
+      }
+    }
+
+    // A range with no room for a margin is hit by luck, so each try has to round differently. They
+    // take turns at using only the finest measurements, and at backing off a little.
+    needs_luck = any i, aim in aims {
+      misses[i] > 0.0 and aim.highest - aim.lowest < @rounding(i, point, levers)
+    }
+
+    if needs_luck and count % 2 == 1 {
+      levers = levers.filter(it => {
+        every i, miss in misses { miss == 0.0 or @grain(i, point, it) < 2.0 * miss }
+      })
+    } else if needs_luck and count > 0 {
+      excess = @steps_to(point, @base.values).map(it => jiggle * it)
+      for i, edit margin in margins {
+        margin += jiggle * (point.outputs[i] - @base.outputs[i]).abs()
       }
     }
 
@@ -257,9 +278,11 @@ fn Search.correct(edit self, tried: Point, proposal: Proposal) -> Point? {
 
 // About how far rounding can move an output, in itself or in the measurements.
 fn Search.rounding(self, output: Int, point: Point, levers: [Lever]) -> F64 {
-  terms = levers.sum(it => {
-    (it.effects[output] * point.values[it.knob] / @trials.knobs[it.knob].step).abs()
-  })
+  F64.epsilon() * point.outputs[output].abs() + levers.sum(it => @grain(output, point, it))
+}
 
-  F64.epsilon() * (point.outputs[output].abs() + terms)
+// About what the least possible change to a measurement does to an output.
+fn Search.grain(self, output: Int, point: Point, lever: Lever) -> F64 {
+  steps = point.values[lever.knob] / @trials.knobs[lever.knob].step
+  F64.epsilon() * (lever.effects[output] * steps).abs()
 }

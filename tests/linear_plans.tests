@@ -3,7 +3,7 @@
 
 import adjoint { Builder, Plan, Program, Range, Request }
 import random
-import ./planning { at_least, between, checked_plan }
+import ./planning { at_least, between, checked_plan, plan_for }
 
 // Slopes, limits and moves are all in steps.
 data Linear { starts: List<F64>, steps: List<F64>, limits: List<(F64, F64)>, rows: List<List<F64>> }
@@ -185,6 +185,31 @@ test "so it does where nearly parallel outputs conflict, which takes the solver 
 test "both hold with many outputs and measurements" {
   seed = each(0..6)
   expect finds_smallest(seed, 120, 12) != false and gains_most(seed, 120, 20)
+}
+
+test "holding outputs to the bit costs a plan next to nothing, if they start on whole numbers" {
+  (held, rise) = (each(1, 2), each(0.5, 1e3))
+  for seed in 0..250 {
+    var rng = random.new(u64(seed))
+    size = held + 1 + rng.below(4)
+    starts = List.filled_by(size, _ => F64(rng.below(21)))
+    program = Linear {
+      starts,
+      steps: List.filled(size, 1.0),
+      limits: [],
+      rows: List.filled_by(held + 1, _ => List.filled_by(size, _ => F64(rng.below(7) - 3))),
+    }.build()
+
+    before = program.evaluate().values()
+    limits = List.filled_by(size, j => between("{j}", starts[j] - 5.0, starts[j] + 5.0))
+    gains = [0.0, 1e-9].map(room => {
+      holds = List.filled_by(held, i => between("{i}", before[i] - room, before[i] + room))
+      plan = plan_for(program, holds + [at_least("{held}", before[held] + rise)], limits)
+      plan.values["{held}"] - before[held]
+    })
+
+    expect (seed, gains[0] >= 0.999 * gains[1] - 1e-6) == (seed, true)
+  }
 }
 
 test "an output that can't be met doesn't hold back those that have nothing to do with it" {
