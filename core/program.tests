@@ -2,8 +2,10 @@
 
 import ../demo/board
 import ../tests/long_loops { any_large_loop, any_long_loop, any_selection }
+import ../tests/random_plans { any_request }
 import ../tests/scripts { Formula, Question, Script, Statement, any_choice, name_of }
 import ./builder { Builder, Operand, Value }
+import ./request { Range }
 
 fn Program.without_kernels(self) -> Program {
   var plain = copy self
@@ -467,6 +469,51 @@ test "a try may make ten times the unchanged run's passes, plus a million, howev
   program = if is_batched { b.finish() } else { b.finish().without_kernels() }
   goal = Goal { increase: "volume", hold: "balance", tolerance: 0.0 }
   expect program.suggest(program.differentiate_all(), goal).size == Int(passes <= limit)
+}
+
+test "so may a plan's try, even when the plan so far makes far more passes than that run" {
+  (looping, is_batched) = (each(Looping.batched, :while_loop, :inner), each(true, false))
+  (limit, is_over) = (10.0 * 2203.0 + 1e6, each(false, true))
+
+  // From 1 up, `extra` makes as many passes as are allowed. From 2 up, it may make one more.
+  var b = Builder()
+  extra = b.measurement("extra", 0.0)
+  last = b.choose(b.less(extra, 2.0), (edit no) => no.number(0.0), (edit yes) => yes.number(1.0))
+  most =
+    b.choose(b.less(extra, 1.0), (edit no) => no.number(2203.0), (edit yes) => yes.number(limit))
+
+  looping.make_passes(edit b, if is_over { b.add(most, last) } else { most })
+  b.output("volume", extra)
+
+  program = if is_batched { b.finish() } else { b.finish().without_kernels() }
+  plan = program.plan(Request {
+    outputs: [Range { name: "volume", lowest: 2.0 }],
+    measurements: [Range { name: "extra", highest: 2.0 }],
+  })
+
+  expect plan.is_met() == not is_over and plan.values["volume"] > 1.99
+}
+
+test "a random long loop's plan is the plain machine's" {
+  batch = each(0..8)
+  var moved = 0
+  for seed in 4000 + 8 * batch..4000 + 8 * (batch + 1) {
+    program = any_long_loop(seed).build()
+    _ = program.evaluate() catch _ { continue }
+    request = any_request(seed, program)
+    plan = program.plan(request)
+    expect "{plan}" == "{program.without_kernels().plan(request)}"
+    moved += Int(not plan.moves.is_empty() and not program.code.kernels.is_empty())
+  }
+
+  expect moved >= 1
+}
+
+test "the surfboard's plans are the plain machine's" {
+  surfboard = board.build(70, 3)
+  request = board.request(surfboard, surfboard.evaluate()["volume"] + each(1.0, 9.0))
+  plan = surfboard.plan(request)
+  expect plan.moves.size > 50 and "{plan}" == "{surfboard.without_kernels().plan(request)}"
 }
 
 test "a random program's passes are counted the same in batches, with variants or without" {
