@@ -1,6 +1,6 @@
 // Runs far larger programs than the tests do, to catch a cost that grows faster than the work.
 
-import adjoint { Builder, Goal, Program }
+import adjoint { Builder, Goal, Program, Range, Request }
 import ../demo/board
 
 data Wrong { what: Text }
@@ -72,8 +72,75 @@ fn check_suggestions() {
   check("the tie's gain is first", found.map(it => it.measurement) == ["tied", "0"])
 }
 
+// The measurements' slopes run from 0 to 1, and the stronger half of them end on their limits.
+fn check_wide_plan() {
+  count = 200_000
+  var b = Builder(), gain = 0.0, squares = 0.0
+  volume = b.variable(0.0)
+  for i in 0..count {
+    slope = F64(i + 1) / F64(count)
+    b.increase(volume, b.multiply(b.measurement("{i}", 0.0), slope))
+    gain += slope * min(2.0 * slope, 1.0)
+    squares += min(2.0 * slope, 1.0).powi(2)
+  }
+
+  b.output("volume", b.get(volume))
+  plan = b.finish().plan(Request {
+    outputs: [Range { name: "volume", lowest: gain }],
+    measurements: List.filled_by(count, i => Range { name: "{i}", highest: 1.0 }),
+  })
+
+  check("the wide plan is met", plan.is_met() and plan.size.is_near(squares.sqrt(), 1e-3))
+  check("half are on limits", (plan.moves.count(it => it.is_on_limit) - count / 2).abs() <= 1)
+}
+
+// Each output is the sum of two neighboring measurements, and has to rise by 2.
+fn check_plan_for_many_outputs() {
+  count = 200
+  var b = Builder()
+  values = List.filled_by(count, i => b.measurement("{i}", 0.0))
+  for i in 0..count { b.output("{i}", b.add(values[i], values[(i + 1) % count])) }
+  plan = b.finish().plan(Request {
+    outputs: List.filled_by(count, i => Range { name: "{i}", lowest: 2.0, highest: 3.0 }),
+    measurements: List.filled_by(count, i => Range { name: "{i}" }),
+  })
+
+  check("every output is met", plan.is_met() and plan.size.is_near(F64(count).sqrt(), 1e-6))
+}
+
+// Every measurement is at a tie, and only one in ten can gain, by going down.
+fn check_plan_at_many_ties() {
+  count = 2000
+  var b = Builder()
+  volume = b.variable(0.0)
+  for i in 0..count {
+    x = b.measurement("{i}", 0.0)
+    b.increase(volume, b.negate(if i % 10 == 0 { b.min(0.0, x) } else { b.abs(x) }))
+  }
+
+  b.output("volume", b.get(volume))
+  plan = b.finish().plan(Request {
+    outputs: [Range { name: "volume", lowest: F64(count / 10) }],
+    measurements: List.filled_by(count, i => Range { name: "{i}" }),
+  })
+
+  check("the ties' plan is met", plan.is_met() and plan.moves.size == count / 10)
+  check("each goes down a step", plan.moves.all(it => it.new_value.is_near(-1.0, 1e-6)))
+}
+
+// Cut this finely, the board has a little less volume than the demo's, and so needs a larger plan.
+fn check_long_plan() {
+  fine = board.build(slices: 4000, strips: 240)
+  plan = fine.plan(board.request(fine, 37.0, 37.05))
+  check("the fine board's plan is met", plan.is_met() and plan.size < 12.0)
+}
+
 fn main() {
   check_long_run()
   check_wide_program()
   check_suggestions()
+  check_wide_plan()
+  check_plan_for_many_outputs()
+  check_plan_at_many_ties()
+  check_long_plan()
 }

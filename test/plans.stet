@@ -1,0 +1,16 @@
+// Prints some plans with every digit, for machines.sh to compare.
+
+import ../demo/board
+
+data Unexpected { slices: Int, litres: F64 }
+
+fn main() {
+  for (slices, strips) in [(200, 24), (67, 5), (2100, 30)] {
+    surfboard = board.build(slices, strips)
+    for litres in [1.0, 9.0] {
+      plan = surfboard.plan(board.request(surfboard, surfboard.evaluate()["volume"] + litres))
+      if plan.is_met() != (litres == 1.0) { fail Unexpected { slices, litres } }
+      Console.print("{plan}")
+    }
+  }
+}
