@@ -3,7 +3,7 @@
 import ./errors { Error }
 import ./pass_counter { pass_limit }
 import ./program { Program }
-import ./request { Request }
+import ./request { Range, Request }
 import ./search
 import ./trials { Trials }
 
@@ -19,6 +19,13 @@ pub data Plan {
 pub fn Plan.is_met(self) -> Bool { @unmet.is_empty() }
 
 internal fn plan(program: Program, request: Request) -> Plan fails Error {
+  claim if succeeds { request.is_sound_for(program) }
+  claim if succeeds {
+    result.is_true_of(program, request) and result.keeps_to(request)
+  }
+
+  claim if succeeds and program.evaluate() returns before { result.keeps_in_range(request, before) }
+
   (unchanged, _, passes) = program.evaluate_with([])
   request.check(program)
   trials = Trials(program, request, unchanged, pass_limit(passes))
@@ -27,6 +34,7 @@ internal fn plan(program: Program, request: Request) -> Plan fails Error {
   var moves = List<(Move, F64)>()
   for j, knob in trials.knobs {
     if found[j] == knob.start { continue }
+    if not knob.limits.has(found[j]) { panic("the search keeps within the limits") }
     move = Move {
       measurement: knob.limits.name,
       old_value: knob.start,
@@ -38,15 +46,66 @@ internal fn plan(program: Program, request: Request) -> Plan fails Error {
   }
 
   moves.sort_by(((_, steps)) => -steps)
-  plan_of(program, request, moves.map(((move, _)) => move), trials.size_of(found))
+  made = plan_of(program, request, moves.map(((move, _)) => move), trials.size_of(found))
+  for range in request.outputs {
+    if range.has(unchanged[range.name]) and not range.has(made.values[range.name]) {
+      panic("the search only goes to better points")
+    }
+  }
+
+  made
 }
 
 // Does just what the plan's user will, so that the outputs owe nothing to the search.
 fn plan_of(program: Program, request: Request, take moves: List<Move>, size: F64) -> Plan
     fails Error {
+  claim if succeeds {
+    result.is_true_of(program, request) and identical(result.moves, old moves)
+  }
+
   var changed = copy program
-  for move in moves { changed.set(move.measurement, move.new_value) }
+  for i, move in moves {
+    invariant with_moves(program, moves[..i]) is some(so_far) and identical(so_far, changed)
+
+    changed.set(move.measurement, move.new_value)
+  }
+
   values = changed.evaluate()
   unmet = request.outputs.filter(it => not it.has(values[it.name])).map(it => it.name)
   Plan { moves, values, unmet, size }
+}
+
+// Whether the values are what the program gives with the moves made, and the unmet outputs are just
+// those that are then out of range.
+internal spec fn Plan.is_true_of(self, program: Program, request: Request) -> Bool {
+  with_moves(program, @moves) is some(changed)
+    and @values.keys() == program.outputs.keys()
+    and changed.gives(@values.values())
+    and @unmet == request.outputs.filter(it => not is_within(it, @values)).map(it => it.name)
+    and @is_met() == request.outputs.all(it => is_within(it, @values))
+}
+
+// Whether each move is of a listed measurement, and ends within its limits.
+internal spec fn Plan.keeps_to(self, request: Request) -> Bool {
+  every move in @moves {
+    any limits in request.measurements {
+      limits.name == move.measurement and limits.lowest <= move.new_value <= limits.highest
+    }
+  }
+}
+
+// Whether every output that began in range is still in it.
+internal spec fn Plan.keeps_in_range(self, request: Request, before: Map<Text, F64>) -> Bool {
+  every range in request.outputs {
+    if is_within(range, before) { is_within(range, @values) }
+  }
+}
+
+spec fn with_moves(program: Program, moves: [Move]) -> Program? {
+  last = moves.last() else return program
+  (try with_moves(program, moves[..moves.size - 1])).with_value(last.measurement, last.new_value)
+}
+
+spec fn is_within(range: Range, values: Map<Text, F64>) -> Bool {
+  values.get(range.name) is some(value) and range.lowest <= value <= range.highest
 }

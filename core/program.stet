@@ -209,7 +209,16 @@ pub fn Program.suggest(self, report: Report, goal: Goal) -> List<Suggestion> fai
 
 // Returns the smallest plan that it finds to bring the request's outputs into their ranges, by
 // moving its measurements within their limits. If it finds none that's met, it returns the nearest.
-pub fn Program.plan(self, request: Request) -> Plan fails Error { planning.plan(self, request) }
+pub fn Program.plan(self, request: Request) -> Plan fails Error {
+  claim if succeeds { request.is_sound_for(self) }
+  claim if succeeds {
+    result.is_true_of(self, request) and result.keeps_to(request)
+  }
+
+  claim if succeeds and @evaluate() returns before { result.keeps_in_range(request, before) }
+
+  planning.plan(self, request)
+}
 
 // Runs the program once for itself and for each of the changes, and returns the outputs. A change's
 // are none if that couldn't be done, and it has to be tried alone. Also returns how many loop

@@ -37,10 +37,35 @@ internal fn Range.narrowed_by(self, margin: F64) -> Range {
   Range { ..self, lowest: @lowest + inset, highest: max(@highest - inset, @lowest + inset) }
 }
 
+// Whether each name is known and is listed once, each range has something in it, and each
+// measurement is within its limits.
+internal spec fn Request.is_sound_for(self, program: Program) -> Bool {
+  has_no_repeats(@outputs)
+    and has_no_repeats(@measurements)
+    and @outputs.all(it => program.outputs.has(it.name) and it.lowest <= it.highest)
+    and every it in @measurements {
+      program.measurements.get(it.name) is some(measurement)
+        and program.code.registers.get(measurement.register) is some(value)
+        and it.lowest <= value <= it.highest
+    }
+}
+
+spec fn has_no_repeats(ranges: [Range]) -> Bool {
+  every i in 0..ranges.size {
+    every j in 0..i { ranges[j].name != ranges[i].name }
+  }
+}
+
 // Fails with the first entry that's wrong.
 internal fn Request.check(self, program: Program) fails Error {
+  claim succeeds == @is_sound_for(program)
+
   var outputs = Set<Text>(), measurements = Set<Text>()
-  for range in @outputs {
+  for i, range in @outputs {
+    invariant every name in outputs {
+      any j in 0..i { @outputs[j].name == name }
+    }
+
     if not program.outputs.has(range.name) { fail :unknown_name(range.name) }
     if outputs.has(range.name) or not (range.lowest <= range.highest) {
       fail :bad_request(range.name)
@@ -49,7 +74,11 @@ internal fn Request.check(self, program: Program) fails Error {
     outputs.add(range.name)
   }
 
-  for limits in @measurements {
+  for i, limits in @measurements {
+    invariant every name in measurements {
+      any j in 0..i { @measurements[j].name == name }
+    }
+
     value = program.get(limits.name)
     if measurements.has(limits.name) or not limits.has(value) { fail :bad_request(limits.name) }
     measurements.add(limits.name)

@@ -27,6 +27,8 @@ pub fn Trials.new(
   unchanged: Map<Text, F64>,
   pass_limit: Int,
 ) -> Trials {
+  claim identical(result.knobs.map(it => it.limits), request.measurements)
+
   knobs = request.measurements.map(limits => {
     measurement = program.measurements[limits.name]
     Knob { limits, start: program.code.registers[measurement.register], step: measurement.step }
