@@ -37,3 +37,6 @@
 - Only loop passes count against the limit on a try, whether it's a suggestion's or a plan's, and calls don't.
 - When planning, a failure of the unchanged program comes before any mistake in the request. Otherwise the first bad entry is named, with the outputs before the measurements.
 - An open end of a range or a limit is an infinity. An output and a measurement that share a name can both be listed.
+- A plan's search never lets one output get further from its range to bring another nearer. Outputs that conflict each give up the same share of what they want, as far as their slopes tell.
+- A plan that isn't met is the nearest that was found, and needn't be the smallest that comes as near.
+- If a measurement at a tie does as well in either direction, a plan moves it upward.

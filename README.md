@@ -5,7 +5,7 @@ A numeric bytecode machine that finds how every measurement affects every result
 Add it to your project with `stet add PATH/TO/THIS/FOLDER shapers/adjoint`, and then:
 
 ```stet
-import shapers/adjoint { Builder, Goal }
+import shapers/adjoint { Builder, Goal, Range, Request }
 
 fn main() {
   // A plank in three sections, in mm. A step is a change that you'd consider making.
@@ -32,6 +32,13 @@ fn main() {
 
   goal = Goal { increase: "litres", hold: "balance", tolerance: 0.5 }
   for it in plank.suggest(report, goal) { Console.print("Add {it.change} to {it.measurement}") }
+
+  plan = plank.plan(Request {
+    outputs: [Range { name: "litres", lowest: 55.0 }],
+    measurements: [Range { name: "tail" }, Range { name: "middle", highest: 510.0 }],
+  })
+
+  for it in plan.moves { Console.print("Make {it.measurement} {it.new_value.to_fixed(1)}") }
 }
 ```
 ```text
@@ -42,10 +49,12 @@ middle: 0.18
 nose: 0.18
 Careful: the blank's thickness (instruction 3): a tie at 60, 1 time
 Add 5 to middle
+Make tail 517.8
+Make middle 510.0
 ```
 More thickness looks good from its slope, but the blank has none to give. So the tie is flagged, and that change isn't suggested.
 
-demo/ is a whole surfboard, with 200 measurements. Build it with `stet build demo/main.stet -o tmp/demo`, and run `tmp/demo`.
+demo/ is a whole surfboard, with 200 measurements. It ends with a plan for 37 litres, drawn along the curves that move. Build it with `stet build demo/main.stet -o tmp/demo`, and run `tmp/demo`.
 
 ## The calls
 An operand is a `Value` or a plain F64. A block is built by a closure, and what it makes can't be used after it, so pass results out through a variable.
@@ -71,12 +80,32 @@ A value, variable, array, function or condition belongs to the builder that made
 | Record and sweep | `program.differentiate(names)` or `program.differentiate_all()`, which give a `Report` |
 | Read the report | `value(output)`, `slope(output, measurement)`, `ranked(output)`, `kinks`, `tape_bytes`, `taped_operations` |
 | Raise one output and hold another | `program.suggest(report, goal)` |
+| Bring outputs into ranges, by many changes at once | `program.plan(request)`, which gives a `Plan` |
+| Read the plan | `moves`, `values`, `unmet`, `is_met()`, `size` |
 
 A run fails if an output isn't finite, a branch or a loop compares a NaN, or an index isn't a whole number within its array.
 
 `suggest` takes the chosen measurements in order of influence, and tries the step whose slopes meet the goal, until it has enough. But a slope at a tie holds on only one side. So every chosen measurement that could tip a flagged tie is tried one step up and one step down, whatever its slopes say, and competes with the others on its real gain. It's listed once at most, in the direction with more gain, and upward if those are equal.
 
-`suggest` tries each change on the program, and passes over one that fails or takes too much work. **A try may make ten times as many loop passes as the unchanged program, plus a million.** Every pass of every `repeat` and `repeat_while` counts, inner ones too, in batches or not. `evaluate` and `differentiate` have no limit, so they never return if the program loops forever.
+`suggest` tries each change on the program, and passes over one that fails or takes too much work. **A try may make ten times as many loop passes as the unchanged program, plus a million.** Every pass of every `repeat` and `repeat_while` counts, inner ones too, in batches or not. Only loop passes count, and calls don't. `evaluate` and `differentiate` have no limit, so they never return if the program loops forever.
+
+## Plans
+A `Request` lists `outputs`, each with the `Range` that it must end in, and the `measurements` that may move, each with its limits. A range includes its ends, and an end that's left out is open. To hold an output, give a range around its present value, and leave some room for rounding.
+
+`plan` fails as `evaluate` does if the program can't run, and with `unknown_name` as other calls do. It fails with `bad_request(name)` for a name that's listed twice, a NaN, a lowest above its highest, or a measurement that's already outside its limits. It never changes the program.
+
+| A `Plan` has | |
+|-|-|
+| `moves` | Each `measurement` that moves, with its `old_value`, `new_value` and `is_on_limit`. The largest change in steps is first, and equal ones are in the request's order. |
+| `values` | Every output, with all the changes made. |
+| `unmet` | The requested outputs that are still out of range, in the request's order. With none, `is_met()`. |
+| `size` | The square root of the sum of the squared changes, each counted in steps. |
+
+`plan` looks for the smallest plan that's met. Where the requested outputs are linear in the measurements, it finds one whenever one exists with room to spare for rounding, within 0.1% of the least size. **Elsewhere the search may miss,** and give a plan that isn't met though one could be, or one that's larger than it need be. It follows curves, and works around kinks and places where the program can't run, but it only goes to better and better values from where it starts. A measurement that could tip a tie, or whose slope isn't finite, is tried in both directions.
+
+If it finds no met plan, you get the nearest that it found. Outputs that began in range stay in range, and no other ends further from its range than it began. With linear outputs, of which just one began out of range, that one gains at least 99.9% of what it can, if the others' ranges have room for rounding.
+
+A try that fails is passed over, and so is one that makes more loop passes than a suggestion's may. That limit always comes from the unchanged program. **A plan takes at most 83,600 tries, plus 8,000 for each listed measurement that could tip a tie or has a slope that isn't finite** at some point in the search. That's 400 rounds of 209 tries, and 20 for each such measurement. A round also differentiates up to nine times, at values that have already run within the limit. Most plans take far fewer.
 
 ## Size and speed
 **Loops whose passes are independent run in batches,** 64 passes at a time, in vectors and on all the cores. The values, slopes and kinks are the same to the last bit as when one instruction runs at a time. To get that speed, a `repeat` needs:
@@ -94,11 +123,11 @@ A run keeps up to 512 KB of its batches' tapes. A loop whose tape doesn't fit, o
 
 **Suggestions** are tried together in one run, where each repeats only the work in a batch that its change reaches. Each measurement that could tip a tie adds two tries.
 
-| The surfboard, cut into | Taped operations | Tape | Plain run | Record and sweep | Ten suggestions |
-|-|-:|-:|-:|-:|-:|
-| 200 slices of 24 strips | 72 thousand | 313 KB | 0.03 ms | 0.12 ms | 0.08 ms |
-| 2,000 slices of 240 strips | 5 million | 1.1 MB | 1.1 ms | 5.7 ms | 2.0 ms |
-| 40,000 slices of 2,400 strips | 971 million | 12 MB | 0.3 s | 1.0 s | |
+| The surfboard, cut into | Taped operations | Tape | Plain run | Record and sweep | Ten suggestions | The demo's plan |
+|-|-:|-:|-:|-:|-:|-:|
+| 200 slices of 24 strips | 72 thousand | 313 KB | 0.03 ms | 0.12 ms | 0.08 ms | 2 ms |
+| 2,000 slices of 240 strips | 5 million | 1.1 MB | 1.1 ms | 5.7 ms | 2.0 ms | 50 ms |
+| 40,000 slices of 2,400 strips | 971 million | 12 MB | 0.3 s | 1.0 s | | 8 s |
 
 Those are on four cores with AVX-512, and one core takes two or three times as long. bench/session.stet times a whole design session on your machine, and bench/main.stet times single calls.
 
@@ -108,6 +137,7 @@ The proofs are about calls that return. None says that a call ends or can't pani
 Proved of every program:
 - **Rankings.** A ranking has each chosen measurement once, with its own slope and step. The largest effect is first, a NaN is before them all, and equal ones are in the order of choosing.
 - **Suggestions.** A suggestion's gain and drift are, to the bit, what `evaluate` gives with only that change, less what it gives without, and neither run fails. The gain is above zero and the drift is within the tolerance, which holds because it's checked on every call. That any suggestions are found, that the best step at a tie isn't missed, that each is one step, that no measurement is listed twice and that the largest gain is first are only tested.
+- **Plans.** A plan's values are, to the bit, what `evaluate` gives once its new values are set, and that run doesn't fail. `unmet` has just the requested outputs that are then out of range, in order, so the plan is met exactly when there's none. A request with any of the mistakes above gets no plan. Only listed measurements move. They end within their limits, and outputs that began in range stay in it, both of which hold because they're checked on every call. That a sound request gets a plan, and how good that is, are only tested.
 - **The tape's size.** It's at most 21 bytes for each taped operation. For a loop in batches, that holds because it's checked on every call. A run keeps at most 512 KB of its batches' tapes.
 
 Proved of `differentiate`, if the program has no loop that could run in batches:
@@ -128,8 +158,10 @@ Only tested:
 - The slopes are right, and an unused measurement's is exactly zero. All that's proved there is that one step of the plain sweep keeps a zero as it is, when it has nothing to add, even at an infinite slope.
 - Swapping the operands of a `min` or `max` that ties hides no later tie, and no suggestion.
 - A slope that isn't finite is flagged, and doesn't lengthen the tape.
-- `suggest` ends whenever the unchanged program does, and the limit on a try holds to the pass, in batches or not.
+- `suggest` and `plan` end whenever the unchanged program does, and the limit on a try holds to the pass, in batches or not.
+- A plan is met, and is the smallest or the nearest, where that's promised above. No output ends further from its range than it began, and a measurement that no requested output uses doesn't move. The order of the moves, their old values, `is_on_limit` and the size are right, and a failure names the right entry.
+- No plan depends on batches.
 - No answer depends on the processor or the number of cores.
 - The builder emits the right bytecode, and refuses mistakes, such as another builder's handle.
 
-The tests compare 4,240 random programs with a plain model that has no bytecode or tape, on every bit of their values, and on their slopes, their ties and how much is taped. They compare batches with running one instruction at a time, on every bit of every answer, for the surfboard and for random programs with up to 40 measurements and 2,400 passes. They also compare the surfboard's 400 slopes with what nudging each measurement does. test/vectors.stet checks the built vector code, suggestions included, and test/machines.sh compares a design session's answers on 1 to 8 cores, with and without AVX-512. Register numbers, a kernel's slots and jumps, and reads of the tape are checked at run time.
+The tests compare 4,240 random programs with a plain model that has no bytecode or tape, on every bit of their values, and on their slopes, their ties and how much is taped. They compare batches with running one instruction at a time, on every bit of every answer, for the surfboard and for random programs with up to 40 measurements and 2,400 passes. They also compare the surfboard's 400 slopes with what nudging each measurement does. Plans are checked against thousands of random linear programs whose best answers are known, and against plain runs of 800 random programs. test/vectors.stet checks the built vector code, suggestions included, and test/machines.sh compares a design session's answers, and some plans, on 1 to 8 cores, with and without AVX-512. Register numbers, a kernel's slots and jumps, and reads of the tape are checked at run time.
