@@ -1,7 +1,7 @@
 # Notes
 
 ## Open questions about the spec
-- What should a plan do when an output's range is a single number, or narrower than rounding? The ticket asks for 99.9% of what can be gained, but only rounding decides whether a try lands in such a range, and far from the start perhaps none can. For now the hold wins: the search tries for it, and a plan may gain less, or stop a hair short of a limit, to keep it.
+- What if every rounding that's found takes a held output out of its range, or leaves an output further from its range than it began? The ticket on grains asks for the nearest that was found, and plans already promise to do neither. For now that promise wins: the plan moves nothing, not even the measurements that have no grain.
 
 ## Rules that must always hold
 1. Recording never changes a computed value, by so much as a bit.
@@ -18,6 +18,8 @@
 12. A plan's outputs are, to the bit, what a plain run gives once I set its new values. It's called met exactly when every requested output is then in range.
 13. A plan moves only the measurements that I listed, and never past their limits.
 14. Planning ends whenever the unchanged program does, and no plan depends on batches, the processor or the cores.
+15. A measurement with a grain either doesn't move, or ends on a whole multiple of its grain.
+16. Grains cost a request that has none nothing: it needn't mention them, and gets the unrounded plan, to the bit, just as fast.
 
 ## Other rules
 - A program is built by calls to the package, and may make calls of its own. It has no text form.
@@ -40,3 +42,7 @@
 - A plan's search never lets one output get further from its range to bring another nearer. Outputs that conflict each give up the same share of what they want, as far as their slopes tell.
 - A plan that isn't met is the nearest that was found, and needn't be the smallest that comes as near.
 - If a measurement at a tie does as well in either direction, a plan moves it upward.
+- Where an output's range is a single number, or narrower than rounding, the hold wins: the search tries for it, and a plan may gain less, or stop a hair short of a limit, to keep it.
+- A new value that's already on a multiple of its grain has no other side, and stays on it.
+- Where a limit rules out one of the two multiples around a new value, and the old value lies between them, staying put takes its place as the other side.
+- Of the rounded plans that are tried and met, I get the smallest. One that wasn't tried may be smaller.
