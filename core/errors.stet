@@ -40,7 +40,7 @@ Error is Shown {
       :not_finite(name) => "\"{name}\" isn't a finite number"
       :compared_nan(place) => "a comparison at {place} was given a NaN"
       :bad_index(place, index) => "the array at {place} has no element {index}"
-      :bad_request(name) => "\"{name}\" is listed twice, has a NaN or a lowest above its highest, or is outside its limits"
+      :bad_request(name) => "\"{name}\" is listed twice, has a NaN, a lowest above its highest or a bad grain, or is outside its limits"
     }
   }
 }

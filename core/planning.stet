@@ -4,6 +4,7 @@ import ./errors { Error }
 import ./pass_counter { pass_limit }
 import ./program { Program }
 import ./request { Range, Request }
+import ./rounding
 import ./search
 import ./trials { Trials }
 
@@ -29,7 +30,9 @@ internal fn plan(program: Program, request: Request) -> Plan fails Error {
   (unchanged, _, passes) = program.evaluate_with([])
   request.check(program)
   trials = Trials(program, request, unchanged, pass_limit(passes))
-  found = search.run(trials)
+  ideal = search.run(trials)
+  has_grains = request.measurements.any(it => it.grain is not none)
+  found = if has_grains { rounding.run(trials, ideal).values } else { ideal.values }
 
   var moves = List<(Move, F64)>()
   for j, knob in trials.knobs {

@@ -5,7 +5,12 @@ import ./program { Program }
 
 // The range that an output has to end in, or a measurement's limits. It includes its ends, and one
 // that's left out is open.
-pub data Range { name: Text, lowest: F64 = -F64.infinity(), highest: F64 = F64.infinity() }
+pub data Range {
+  name: Text,
+  lowest: F64 = -F64.infinity(),
+  highest: F64 = F64.infinity(),
+  grain: F64? = none,  // A measurement that moves ends on a multiple of this. An output has none.
+}
 
 pub data Request {
   outputs: List<Range>,       // Where these have to end,
@@ -37,12 +42,16 @@ internal fn Range.narrowed_by(self, margin: F64) -> Range {
   Range { ..self, lowest: @lowest + inset, highest: max(@highest - inset, @lowest + inset) }
 }
 
-// Whether each name is known and is listed once, each range has something in it, and each
-// measurement is within its limits.
+// Whether each name is known and is listed once, each range has something in it, each measurement
+// is within its limits, and each grain is a measurement's, finite and above zero.
 internal spec fn Request.is_sound_for(self, program: Program) -> Bool {
   has_no_repeats(@outputs)
     and has_no_repeats(@measurements)
     and @outputs.all(it => program.outputs.has(it.name) and it.lowest <= it.highest)
+    and @outputs.all(it => it.grain is none)
+    and every it in @measurements {
+      if it.grain is some(grain) { 0.0 < grain < F64.infinity() }
+    }
     and every it in @measurements {
       program.measurements.get(it.name) is some(measurement)
         and program.code.registers.get(measurement.register) is some(value)
@@ -67,7 +76,7 @@ internal fn Request.check(self, program: Program) fails Error {
     }
 
     if not program.outputs.has(range.name) { fail :unknown_name(range.name) }
-    if outputs.has(range.name) or not (range.lowest <= range.highest) {
+    if outputs.has(range.name) or not (range.lowest <= range.highest) or range.grain is not none {
       fail :bad_request(range.name)
     }
 
@@ -81,6 +90,10 @@ internal fn Request.check(self, program: Program) fails Error {
 
     value = program.get(limits.name)
     if measurements.has(limits.name) or not limits.has(value) { fail :bad_request(limits.name) }
+    if limits.grain is some(grain) and not (grain.is_finite() and grain > 0.0) {
+      fail :bad_request(limits.name)
+    }
+
     measurements.add(limits.name)
   }
 }

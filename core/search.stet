@@ -38,8 +38,8 @@ fn Reach.toward(self, move: F64) -> edit F64 {
   if move < 0.0 { @down } else { @up }
 }
 
-// Returns a value for each of the request's measurements.
-pub fn run(take trials: Trials) -> List<F64> {
+// Returns the best point that it finds, without regard to grains.
+pub fn run(take trials: Trials) -> Point {
   var search = Search { base: trials.start, reach: trials.knobs.map(_ => Reach {}), trials }
   var last_stop = copy search.base
   for _ in 0..max_rounds {
@@ -60,7 +60,7 @@ pub fn run(take trials: Trials) -> List<F64> {
   }
 
   search.go_to_best()
-  search.base.values
+  search.base
 }
 
 // A try that the slopes didn't foresee may still have been the best.
@@ -257,7 +257,7 @@ fn Search.correct(edit self, tried: Point, proposal: Proposal) -> Point? {
 
     if needs_luck and count % 2 == 1 {
       levers = levers.filter(it => {
-        every i, miss in misses { miss == 0.0 or @grain(i, point, it) < 2.0 * miss }
+        every i, miss in misses { miss == 0.0 or @least_effect(i, point, it) < 2.0 * miss }
       })
     } else if needs_luck and count > 0 {
       excess = @steps_to(point, @base.values).map(it => jiggle * it)
@@ -278,11 +278,11 @@ fn Search.correct(edit self, tried: Point, proposal: Proposal) -> Point? {
 
 // About how far rounding can move an output, in itself or in the measurements.
 fn Search.rounding(self, output: Int, point: Point, levers: [Lever]) -> F64 {
-  F64.epsilon() * point.outputs[output].abs() + levers.sum(it => @grain(output, point, it))
+  F64.epsilon() * point.outputs[output].abs() + levers.sum(it => @least_effect(output, point, it))
 }
 
 // About what the least possible change to a measurement does to an output.
-fn Search.grain(self, output: Int, point: Point, lever: Lever) -> F64 {
+fn Search.least_effect(self, output: Int, point: Point, lever: Lever) -> F64 {
   steps = point.values[lever.knob] / @trials.knobs[lever.knob].step
   F64.epsilon() * (lever.effects[output] * steps).abs()
 }

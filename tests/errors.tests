@@ -22,7 +22,7 @@ test "each failure in running says what's wrong, and where" {
     (:bad_index(place, 0.5), "the array at rail (instruction 7) has no element 0.5"),
     (
       :bad_request("x"),
-      `"x" is listed twice, has a NaN or a lowest above its highest, or is outside its limits`,
+      `"x" is listed twice, has a NaN, a lowest above its highest or a bad grain, or is outside its limits`,
     ),
   ]
 

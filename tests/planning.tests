@@ -26,6 +26,11 @@ pub fn checked_plan(program: Program, request: Request, step_of: fn(Str) -> F64)
     expect move.old_value == changed.get(move.measurement) and move.new_value != move.old_value
     expect limits.lowest <= move.new_value <= limits.highest
     expect move.is_on_limit == [limits.lowest, limits.highest].has(move.new_value)
+    if limits.grain is some(grain) {
+      count = move.new_value / grain
+      expect count.is_near(count.round(), 2.0 * F64.epsilon() * count.abs())
+    }
+
     changed.set(move.measurement, move.new_value)
 
     steps = (move.new_value - move.old_value) / step_of(move.measurement)
@@ -41,7 +46,7 @@ pub fn checked_plan(program: Program, request: Request, step_of: fn(Str) -> F64)
     == after.map((name, it) => (name, it.bits()))
 
   var unmet = List<Text>()
-  for Range { name, lowest, highest } in request.outputs {
+  for Range { name, lowest, highest, grain: _ } in request.outputs {
     if not (lowest <= after[name] <= highest) { unmet.push(name) }
     (was, now) = (before[name], after[name])
     if lowest <= was <= highest { expect lowest <= now <= highest }
@@ -64,15 +69,15 @@ pub fn expect_moves(plan: Plan, expected: [(Str, F64)], tolerance: F64 = 1e-9) {
 }
 
 // Its volume is 3x + y, which is 50.
-fn block() -> Program {
+pub fn block() -> Program {
   var b = Builder()
   (x, y) = (b.measurement("x", 10.0), b.measurement("y", 20.0, step: 2.0))
-  _ = b.measurement("z", 5.0)
+  _ = b.measurement("z", 5.03)
   b.output("volume", b.add(b.multiply(3.0, x), y))
   b.finish()
 }
 
-fn plan_block(outputs: [Range], limits: [Range] = []) -> Plan {
+pub fn plan_block(outputs: [Range], limits: [Range] = []) -> Plan {
   request = request_for(block(), outputs, limits)
   checked_plan(block(), request, name => if name == "y" { 2.0 } else { 1.0 })
 }

@@ -1,0 +1,81 @@
+// Plans for measurements that have grains.
+
+import adjoint { Plan, Program, Range }
+import ./curved_plans { of_two }
+import ./planning {
+  at_least, at_most, between, block, expect_moves, plan_block, plan_for, request_for,
+}
+
+fn grains(names: [Str], grain: F64) -> List<Range> { names.map(name => Range { name, grain }) }
+
+fn expect_met(plan: Plan, volume: F64, size: F64) {
+  expect plan.is_met() and plan.values["volume"].is_near(volume, 1e-4)
+  expect plan.size.is_near(size, 1e-4)
+}
+
+fn just_x(start: F64) -> Program { of_two(start, 0.0, (edit _, x, _) => x) }
+
+const sixty = between("volume", 60.0, 61.0)
+
+test "new values go to the nearest multiples, and one that didn't move stays between them" {
+  expect_moves(plan_block([sixty]), [("x", 12.3077), ("y", 23.0769)], 1e-4)
+  plan = plan_block([sixty], grains(["x", "y", "z"], 0.5))
+  expect_met(plan, 60.5, 2.9155)
+  expect_moves(plan, [("x", 12.5), ("y", 23.0)], 0.0)
+}
+
+test "a measurement with no grain keeps the unrounded plan's value" {
+  plan = plan_block([sixty], grains(["x"], 0.5))
+  expect_met(plan, 60.5769, 2.9354)
+  expect_moves(plan, [("x", 12.5), ("y", plan_block([sixty]).moves[1].new_value)], 0.0)
+}
+
+test "one that's rounded back to its old value isn't a move" {
+  program = of_two(10.0, 10.0, (edit b, x, y) => b.add(b.multiply(100.0, x), y))
+  more = at_least("volume", 1290.0)
+  expect plan_for(program, [more]).moves[1].new_value.is_near(10.0280, 1e-4)
+  plan = plan_for(program, [more], grains(["x", "y"], 0.5))
+  expect_met(plan, 1310.0, 3.0)
+  expect_moves(plan, [("x", 13.0)], 0.0)
+}
+
+test "a multiple is counted from zero, and is the number that would be typed" {
+  (start, grain, range, end, size) = each(
+    (0.0, 0.1, at_least("volume", 0.28), 0.3, 0.3),
+    (0.0, 0.1, at_most("volume", -0.68), -0.7, 0.7),
+    (1.03, 0.25, at_least("volume", 1.9), 2.0, 0.97),
+  )
+
+  plan = plan_for(just_x(start), [range], grains(["x"], grain))
+  expect_met(plan, end, size)
+  expect_moves(plan, [("x", end)], 0.0)
+}
+
+test "a grain that isn't finite and above zero is refused, even if nothing has to move" {
+  grain = each(0.0, -0.0, -0.5, F64.infinity(), -F64.infinity(), F64.nan())
+  range = each(sixty, between("volume", 50.0, 51.0))
+  expect block().plan(request_for(block(), [range], grains(["x"], grain))) fails :bad_request("x")
+}
+
+test "an output can't have a grain" {
+  request = request_for(block(), [Range { ..sixty, grain: 0.5 }])
+  expect block().plan(request) fails :bad_request("volume")
+}
+
+test "rounding may end on a limit, but not past it" {
+  (highest, x) = each((12.5, 12.5), (12.4, 12.0))
+  plan = plan_block([sixty], [Range { name: "x", highest, grain: 0.5 }])
+  expect plan.moves[0].new_value == x and plan.moves[0].is_on_limit == (x == highest)
+}
+
+test "a measurement with no multiple within its limits doesn't move" {
+  plan = plan_block([sixty], [Range { name: "x", lowest: 9.0, highest: 11.0, grain: 4.0 }])
+  expect plan.unmet == ["volume"]
+  expect_moves(plan, [("y", 27.0)])
+}
+
+test "nothing moves if every multiple is further from the range than the start is" {
+  grain = each(1.0, F64.max_value())
+  plan = plan_for(just_x(0.4), [between("volume", 0.5, 0.6)], grains(["x"], grain))
+  expect plan.unmet == ["volume"] and plan.moves.is_empty()
+}
