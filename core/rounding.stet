@@ -7,7 +7,17 @@ import ./trials { Knob, Point, Trials }
 // is then either rounded or the start, and leaves no output worse off than it began.
 pub fn run(take trials: Trials, ideal: Point) -> Point {
   sides = List.filled_by(ideal.values.size, j => sides_of(trials.knobs[j], ideal.values[j]))
-  _ = trials.attempt(sides.map(it => it.nearest))
+  var values = sides.map(it => it.nearest)
+  _ = trials.attempt(values)
+  if trials.is_met(trials.best) { return trials.best }
+
+  for j, it in sides {
+    if it.other == it.nearest { continue }
+    values[j] = it.other
+    _ = trials.attempt(values)
+    values[j] = it.nearest
+  }
+
   trials.best
 }
 

@@ -24,6 +24,16 @@ pub fn any_request(seed: Int, program: Program) -> Request {
   Request { outputs, measurements }
 }
 
+// Gives most of the measurements a grain, of which a whole number make 1.
+pub fn with_any_grains(seed: Int, take request: Request) -> Request {
+  var rng = random.new(u64(seed))
+  for edit it in request.measurements {
+    if rng.below(5) != 0 { it.grain = [1.0, 0.5, 0.2, 0.1, 0.01, 1e-4][rng.below(6)] }
+  }
+
+  request
+}
+
 fn any_range(edit rng: random.Rng, name: Str, middle: F64) -> Range {
   widths = [0.0, 1e-3, 0.5, 2.0, F64.infinity(), F64.infinity()]
   between(name, middle - widths[rng.below(widths.size)], middle + widths[rng.below(widths.size)])
@@ -47,4 +57,70 @@ test "any plan for a random program is true, within its limits, and no worse tha
   }
 
   expect met >= 3 and nearer >= 3
+}
+
+// A plain model of rounding. Returns the multiples next to the value that are within the limits,
+// with the nearest first.
+fn multiples_near(value: F64, limits: Range) -> List<F64> {
+  per_unit = (1.0 / (limits.grain else return [value])).round()
+  all = List.filled_by(5, k => ((value * per_unit).round() + F64(k - 2)) / per_unit)
+  sides = [
+    all.last_where(it => it <= value) else value,
+    all.first_where(it => it >= value) else value,
+  ]
+  sides.filter(it => limits.lowest <= it <= limits.highest).sorted_by(it => (it - value).abs())
+}
+
+fn meets(program: Program, request: Request) -> Bool {
+  values = program.evaluate() catch _ { return false }
+  request.outputs.all(it => it.lowest <= values[it.name] <= it.highest)
+}
+
+pub type Mending = not_needed | by_one | not_promised
+
+// Checks a plan with grains against the plan without them, and says what the model made of it.
+pub fn check_rounding(program: Program, request: Request) -> Mending {
+  measurements = request.measurements.map(it => Range { ..it, grain: none })
+  var sides = Map<Text, List<F64>>(), nearest = copy program, planned = copy program
+  for move in program.plan(Request { ..request, measurements }).moves {
+    limits =
+      request.measurements.first_where(it => it.name == move.measurement) else panic("listed")
+    sides[move.measurement] = multiples_near(move.new_value, limits)
+    nearest.set(move.measurement, sides[move.measurement].first() else move.old_value)
+  }
+
+  plan = checked_plan(program, request, _ => 1.0)
+  for move in plan.moves {
+    expect sides[move.measurement].has(move.new_value)
+    planned.set(move.measurement, move.new_value)
+  }
+
+  if meets(nearest, request) {
+    for name in program.measurement_names() { expect planned.get(name) == nearest.get(name) }
+    return :not_needed
+  }
+
+  for name, values in sides {
+    var sent = copy nearest
+    sent.set(name, values.last() else continue)
+    if meets(sent, request) {
+      expect plan.is_met()
+      return :by_one
+    }
+  }
+
+  :not_promised
+}
+
+test "a random program's plan has the nearest multiples if they'll do, and is met if one more would" {
+  batch = each(0..4)
+  var mended = 0
+  for seed in 300 * batch..300 * (batch + 1) {
+    program = any_script(seed).build()
+    _ = program.evaluate() catch _ { continue }
+    request = with_any_grains(seed, any_request(seed, program))
+    mended += Int(check_rounding(program, request) is :by_one)
+  }
+
+  expect mended >= 3
 }

@@ -1,6 +1,6 @@
 // Plans for measurements that have grains.
 
-import adjoint { Plan, Program, Range }
+import adjoint { Builder, Plan, Program, Range, Request }
 import ./curved_plans { of_two }
 import ./planning {
   at_least, at_most, between, block, expect_moves, plan_block, plan_for, request_for,
@@ -77,5 +77,51 @@ test "a measurement with no multiple within its limits doesn't move" {
 test "nothing moves if every multiple is further from the range than the start is" {
   grain = each(1.0, F64.max_value())
   plan = plan_for(just_x(0.4), [between("volume", 0.5, 0.6)], grains(["x"], grain))
+  expect plan.unmet == ["volume"] and plan.moves.is_empty()
+}
+
+test "a value goes to its other side if the nearest miss, and the order is the rounded plan's" {
+  plan = plan_block([sixty], grains(["x", "y", "z"], 1.0))
+  expect_met(plan, 60.0, 2.8284)
+  expect_moves(plan, [("x", 12.0), ("y", 24.0)], 0.0)
+
+  request = Request { outputs: [sixty], measurements: grains(["y", "x", "z"], 1.0) }
+  expect_moves(block().plan(request), [("y", 24.0), ("x", 12.0)], 0.0)
+}
+
+test "if no multiples will do, the plan is the nearest" {
+  plan = plan_block([between("volume", 60.2, 60.8)], grains(["x", "y", "z"], 1.0))
+  expect plan.unmet == ["volume"] and plan.values["volume"] == 60.0
+  expect_moves(plan, [("x", 12.0), ("y", 24.0)], 0.0)
+}
+
+test "the other side is found when the nearest multiples can't run" {
+  // This is x, but for a hole at 2.
+  holed = of_two(0.0, 0.0, (edit b, x, _) => b.add(x, b.divide(0.0, b.subtract(x, 2.0))))
+  expect_moves(plan_for(holed, [at_least("volume", 2.1)], grains(["x"], 1.0)), [("x", 3.0)], 0.0)
+}
+
+test "the other side is found when no slope points to it" {
+  program = of_two(0.0, 0.0, (edit b, x, _) => b.floor(x))
+  plan = plan_for(program, [at_least("volume", 1.0)], grains(["x"], 0.3))
+  expect plan.is_met()
+  expect_moves(plan, [("x", 1.2)], 0.0)
+}
+
+test "a measurement stays put, if its only multiple is a step back that spoils the plan" {
+  program = of_two(10.3, 0.0, (edit b, x, y) => b.add(x, y))
+  limits = [Range { name: "x", highest: 10.4, grain: 1.0 }, Range { name: "y", grain: 1.0 }]
+  plan = plan_for(program, [at_least("volume", 15.2)], limits)
+  expect plan.is_met()
+  expect_moves(plan, [("y", 5.0)], 0.0)
+}
+
+test "a held output stays in range, even if only moving nothing will keep it there" {
+  var b = Builder()
+  (x, y) = (b.measurement("x", 0.3), b.measurement("y", 0.0))
+  b.output("volume", b.add(x, y))
+  b.output("balance", b.subtract(x, y))
+  outputs = [at_least("volume", 10.0), between("balance", 0.2, 0.4)]
+  plan = plan_for(b.finish(), outputs, grains(["x", "y"], 1.0))
   expect plan.unmet == ["volume"] and plan.moves.is_empty()
 }
