@@ -1,28 +1,89 @@
 // Rounds a plan's new values to multiples of their grains.
+//
+// If the nearest multiples miss, some values are flipped to the multiple on their other side.
+// Slopes usually show which, in a try or two. But they don't see a jump or a failure coming, so
+// before giving up, this tries every single flip on the real program.
 
+import ./flips { Aim, Flip, Gauge }
 import ./grains { multiples_around }
 import ./trials { Knob, Point, Trials }
+
+const max_rounds = 16
+
+type Rounding { trials: Trials, sides: List<Sides>, aims: List<Aim> }
 
 // `ideal` is the plan with no grains, which the trials mustn't have seen. The best that they do see
 // is then either rounded or the start, and leaves no output worse off than it began.
 pub fn run(take trials: Trials, ideal: Point) -> Point {
   sides = List.filled_by(ideal.values.size, j => sides_of(trials.knobs[j], ideal.values[j]))
-  var values = sides.map(it => it.nearest)
-  _ = trials.attempt(values)
-  if trials.is_met(trials.best) { return trials.best }
+  aims = List.filled_by(ideal.outputs.size, i => Aim {
+    wanted: trials.ranges[i].stretched_to(ideal.outputs[i]),
+    needed: trials.ranges[i].stretched_to(trials.start.outputs[i]),
+  })
 
-  for j, it in sides {
-    if it.other == it.nearest { continue }
-    values[j] = it.other
-    _ = trials.attempt(values)
-    values[j] = it.nearest
+  var rounding = Rounding { trials, sides, aims }
+  if rounding.trials.attempt(sides.map(it => it.nearest)) is some(point) { rounding.steer(point) }
+  if not rounding.is_met() { rounding.try_each_flip() }
+  rounding.trials.best
+}
+
+fn Rounding.is_met(self) -> Bool { @trials.is_met(@trials.best) }
+
+// Follows the slopes for as long as that helps. At first it may borrow from an output that's held,
+// and then it has to pay that back.
+fn Rounding.steer(edit self, from: Point) {
+  var base = copy from
+  for strictness in [0.0, 1e3] {
+    for _ in 0..max_rounds {
+      if @is_met() { return }
+      base = @improve(base, strictness) else break
+    }
+  }
+}
+
+fn Rounding.improve(edit self, base: Point, strictness: F64) -> Point? {
+  choices = @flips_at(base)
+  gauge = Gauge(@aims, base.outputs, choices, strictness)
+  var values = copy base.values
+  for j in gauge.choose(base.outputs, choices) { values[j] = @sides[j].opposite(values[j]) }
+  if values == base.values { return none }
+
+  point = try @trials.attempt(values)
+  if gauge.miss(point.outputs) < gauge.miss(base.outputs) { point } else { none }
+}
+
+fn Rounding.flips_at(edit self, base: Point) -> List<Flip> {
+  report = @trials.report_at(base)
+  slopes = @trials.ranges.map(it => report.slopes_of(it.name) catch _ { panic("it's an output") })
+  var found = List<Flip>()
+  for j, knob in @trials.knobs {
+    (from, to) = (base.values[j], @sides[j].opposite(base.values[j]))
+    changes = slopes.map(row => row[j] * (to - from))
+    if to == from or not changes.all(it => it.is_finite()) { continue }
+    cost = knob.steps(knob.start, to).powi(2) - knob.steps(knob.start, from).powi(2)
+    found.push(Flip { knob: j, changes, cost })
   }
 
-  trials.best
+  found
+}
+
+// Tries the nearest multiples with each value flipped in turn.
+fn Rounding.try_each_flip(edit self) {
+  var values = @sides.map(it => it.nearest)
+  for j, it in @sides {
+    if it.other == it.nearest { continue }
+    values[j] = it.other
+    _ = @trials.attempt(values)
+    values[j] = it.nearest
+  }
 }
 
 // Where a measurement may end. The two are equal if it has no choice.
 data Sides { nearest: F64, other: F64 }
+
+fn Sides.opposite(self, value: F64) -> F64 {
+  if value == @nearest { @other } else { @nearest }
+}
 
 fn sides_of(knob: Knob, ideal: F64) -> Sides {
   fixed = Sides { nearest: ideal, other: ideal }

@@ -91,6 +91,16 @@ pub fn request(surfboard: Program, lowest: F64, highest: F64 = F64.infinity()) -
   Request { outputs: [Range { name: "volume", lowest, highest }, balance], measurements }
 }
 
+// Gives the request's widths and thicknesses their grains.
+pub fn with_grains(take wanted: Request, width: F64, thickness: F64) -> Request {
+  for edit it in wanted.measurements {
+    if it.name.starts_with(Curve.width.name) { it.grain = width }
+    if it.name.starts_with(Curve.thickness.name) { it.grain = thickness }
+  }
+
+  wanted
+}
+
 type Shape { curve_at: Function, notch_depth: Value, notch_width: Value, glass: Value, tilt: Value }
 
 fn Shape.at(self, edit b: Builder, curve: Curve, along: Value) -> Value {

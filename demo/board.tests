@@ -61,11 +61,11 @@ test "a notch that's wider than the tail is flagged, and doesn't lengthen the ta
 }
 
 fn plan_for_volume(lowest: F64, highest: F64 = F64.infinity()) -> Plan {
-  board = build()
-  plan = checked_plan(board, request(board, lowest, highest), name => {
-    if name.starts_with("width") { 5.0 } else { 1.0 }
-  })
+  plan_board(request(build(), lowest, highest))
+}
 
+fn plan_board(wanted: Request) -> Plan {
+  plan = checked_plan(build(), wanted, name => if name.starts_with("width") { 5.0 } else { 1.0 })
   expect plan.moves.all(it => it.measurement != "tilt" and it.measurement != "logo position")
   plan
 }
@@ -84,4 +84,36 @@ test "a plan for 40 litres gets what the limits allow, and keeps the balance" {
   plan = plan_for_volume(40.0)
   expect plan.unmet == ["volume"] and 37.38 <= plan.values["volume"] < 37.41
   expect plan.moves.count(it => it.is_on_limit) >= 63
+}
+
+test "with no grains, the plan for 37 litres is what it was before there were any, to the bit" {
+  nose = try plan_for_volume(37.0, 37.05).moves.first_where(it => it.measurement == "width 31")
+  expect nose.new_value == 67.23541583585724
+}
+
+test "the plan for 37 litres can be cut to a tenth" {
+  plan = plan_board(with_grains(request(build(), 37.0, 37.05), 0.1, 0.1))
+  expect plan.is_met() and plan.size < 11.8
+  expect plan.moves.all(it => it.new_value.to_fixed(1).to_float() == it.new_value)
+}
+
+fn coarse_plan(lowest: F64, highest: F64, width: F64, thickness: F64) -> Plan {
+  wanted = request(build(), lowest, highest)
+  measurements = wanted.measurements[..2 * stations].map(it => Range { name: it.name })
+  plan_board(with_grains(Request { ..wanted, measurements }, width, thickness))
+}
+
+test "with no limits, it can have whole widths and half thicknesses" {
+  plan = coarse_plan(37.0, 37.05, 1.0, 0.5)
+  expect plan.is_met() and plan.size < 11.9
+}
+
+test "so can plans for other volumes, even with grains of a whole step" {
+  (litres, (width, thickness)) = (each(34.0, 35.4, 36.1, 40.0), each((1.0, 0.5), (5.0, 1.0)))
+  expect coarse_plan(litres, litres + 0.05, width, thickness).is_met()
+}
+
+test "a plan that's out of reach loses next to nothing by being cut to a tenth" {
+  plan = plan_board(with_grains(request(build(), each(40.0, F64.infinity())), 0.1, 0.1))
+  expect plan.unmet == ["volume"] and 37.38 <= plan.values["volume"] < 37.41
 }
