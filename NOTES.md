@@ -1,7 +1,7 @@
 # Notes
 
 ## Open questions about the spec
-- What if every rounding that's found takes a held output out of its range, or leaves an output further from its range than it began? The ticket on grains asks for the nearest that was found, and plans already promise to do neither. For now that promise wins: the plan moves nothing, not even the measurements that have no grain.
+- What if every rounding that's found takes a held output out of its range, or leaves an output further from its range than it began? The ticket on grains asks for the nearest that was found, and plans already promise to do neither. For now that promise wins: some measurements with grains are left at their old values. If that doesn't help, nothing moves, not even those with no grain.
 
 ## Rules that must always hold
 1. Recording never changes a computed value, by so much as a bit.

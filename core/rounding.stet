@@ -22,17 +22,18 @@ pub fn run(take trials: Trials, ideal: Point) -> Point {
   })
 
   var rounding = Rounding { trials, sides, aims }
-  if rounding.trials.attempt(sides.map(it => it.nearest)) is some(point) { rounding.steer(point) }
+  rounding.steer()
   if not rounding.is_met() { rounding.try_each_flip() }
+  if rounding.trials.best.values == rounding.trials.start.values { rounding.retreat() }
   rounding.trials.best
 }
 
 fn Rounding.is_met(self) -> Bool { @trials.is_met(@trials.best) }
 
-// Follows the slopes for as long as that helps. At first it may borrow from an output that's held,
-// and then it has to pay that back.
-fn Rounding.steer(edit self, from: Point) {
-  var base = copy from
+// Tries the nearest sides, and follows the slopes from there for as long as that helps. At first it
+// may borrow from an output that's held, and then it has to pay that back.
+fn Rounding.steer(edit self) {
+  var base = @trials.attempt(@sides.map(it => it.nearest)) else return
   for strictness in [0.0, 1e3] {
     for _ in 0..max_rounds {
       if @is_met() { return }
@@ -76,6 +77,19 @@ fn Rounding.try_each_flip(edit self) {
     _ = @trials.attempt(values)
     values[j] = it.nearest
   }
+}
+
+// No rounding so far has both run and been better than moving nothing. So this rounds every value
+// toward its start, and lets each go all the way back, in case the others can still do some good.
+fn Rounding.retreat(edit self) {
+  for j, edit it in @sides {
+    knob = @trials.knobs[j]
+    if knob.limits.grain is none { continue }
+    is_outward = (it.nearest - knob.start).abs() > (it.other - knob.start).abs()
+    it = Sides { nearest: if is_outward { it.other } else { it.nearest }, other: knob.start }
+  }
+
+  @steer()
 }
 
 // Where a measurement may end. The two are equal if it has no choice.

@@ -117,3 +117,8 @@ test "a plan that's out of reach loses next to nothing by being cut to a tenth" 
   plan = plan_board(with_grains(request(build(), each(40.0, F64.infinity())), 0.1, 0.1))
   expect plan.unmet == ["volume"] and 37.38 <= plan.values["volume"] < 37.41
 }
+
+test "where the limits leave no rounding that keeps the balance, a few stations stay as they are" {
+  plan = plan_board(with_grains(request(build(), 40.0), 5.0, 1.0))
+  expect plan.unmet == ["volume"] and plan.values["volume"] > build().evaluate()["volume"] + 1.0
+}

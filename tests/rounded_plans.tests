@@ -116,6 +116,28 @@ test "a measurement stays put, if its only multiple is a step back that spoils t
   expect_moves(plan, [("y", 5.0)], 0.0)
 }
 
+test "a measurement whose multiples both break a hold stays put, and the others still move" {
+  var b = Builder()
+  (x, y) = (b.measurement("x", 0.3), b.measurement("y", 0.0))
+  b.output("volume", b.add(x, y))
+  b.output("balance", x)
+  outputs = [at_least("volume", 10.0), between("balance", 0.2, 0.4)]
+  plan = plan_for(b.finish(), outputs, grains(["x"], 1.0))
+  expect plan.unmet == ["volume"]
+  expect_moves(plan, [("y", 9.6)])
+}
+
+test "values go back from two walls at once, though no single one makes the program run" {
+  program = of_two(5.0, 5.0, (edit b, x, y) => {
+    b.add(b.sqrt(b.subtract(x, 0.2)), b.sqrt(b.subtract(y, 0.2)))
+  })
+
+  limits = ["x", "y"].map(name => Range { name, lowest: 0.0, grain: 1.0 })
+  plan = plan_for(program, [at_most("volume", 0.1)], limits)
+  expect plan.unmet == ["volume"]
+  expect_moves(plan, [("x", 1.0), ("y", 1.0)], 0.0)
+}
+
 test "a held output stays in range, even if only moving nothing will keep it there" {
   var b = Builder()
   (x, y) = (b.measurement("x", 0.3), b.measurement("y", 0.0))
