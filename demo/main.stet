@@ -1,7 +1,7 @@
 // Tells a shaper which measurements add volume while barely moving the balance point, and
 // then plans how to get to 37 litres.
 
-import adjoint { Goal, Plan }
+import adjoint { Goal, Plan, Program }
 import ./board { Curve, stations }
 
 fn main() {
@@ -44,8 +44,12 @@ fn main() {
   heading("Possible kinks")
   for kink in report.kinks { Console.print("  {kink}") }
 
-  heading("The smallest plan for 37 litres, with the balance where it is")
-  print_plan(surfboard.plan(board.request(surfboard, 37.0, 37.05)))
+  heading("A plan for 37 litres, cut to a tenth, with the balance where it is")
+  plan = surfboard.plan(board.with_grains(board.request(surfboard, 37.0, 37.05), 0.1, 0.1))
+  print_plan(plan)
+
+  heading("Its new thicknesses in mm, from tail to nose")
+  print_thicknesses(surfboard, plan)
 }
 
 fn heading(text: Str) { Console.print("\n{text}") }
@@ -78,6 +82,16 @@ fn print_plan(plan: Plan) {
 
     if changes.any(change => change != 0.0) { print_curve(curve, changes, 2, "mm") }
   }
+}
+
+fn print_thicknesses(surfboard: Program, plan: Plan) {
+  cells = List.filled_by(stations, station => {
+    name = Curve.thickness.measurement(station)
+    value = plan.moves.first_where(it => it.measurement == name)?.new_value else surfboard.get(name)
+    value.to_fixed(1).pad_start(6)
+  })
+
+  for row in cells.chunks(8) { Console.print(row.join("")) }
 }
 
 // Draws a bar for each station, against the one with the most, and says how much that is.
