@@ -2,7 +2,7 @@
 
 import ../demo/board
 import ../tests/long_loops { any_large_loop, any_long_loop, any_selection }
-import ../tests/random_plans { any_request }
+import ../tests/random_plans { any_request, with_any_grains }
 import ../tests/scripts { Formula, Question, Script, Statement, any_choice, name_of }
 import ./builder { Builder, Operand, Value }
 import ./request { Range }
@@ -503,6 +503,8 @@ test "a random long loop's plan is the plain machine's" {
     request = any_request(seed, program)
     plan = program.plan(request)
     expect "{plan}" == "{program.without_kernels().plan(request)}"
+    rounded = with_any_grains(seed, request)
+    expect "{program.plan(rounded)}" == "{program.without_kernels().plan(rounded)}"
     moved += Int(not plan.moves.is_empty() and not program.code.kernels.is_empty())
   }
 
@@ -514,6 +516,8 @@ test "the surfboard's plans are the plain machine's" {
   request = board.request(surfboard, surfboard.evaluate()["volume"] + each(1.0, 9.0))
   plan = surfboard.plan(request)
   expect plan.moves.size > 50 and "{plan}" == "{surfboard.without_kernels().plan(request)}"
+  rounded = board.with_grains(request, 1.0, 0.5)
+  expect "{surfboard.plan(rounded)}" == "{surfboard.without_kernels().plan(rounded)}"
 }
 
 test "a random program's passes are counted the same in batches, with variants or without" {

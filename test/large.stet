@@ -1,6 +1,6 @@
 // Runs far larger programs than the tests do, to catch a cost that grows faster than the work.
 
-import adjoint { Builder, Goal, Program, Range, Request }
+import adjoint { Builder, Goal, Plan, Program, Range, Request }
 import ../demo/board
 
 data Wrong { what: Text }
@@ -133,6 +133,29 @@ fn check_long_plan() {
   fine = board.build(slices: 4000, strips: 240)
   plan = fine.plan(board.request(fine, 37.0, 37.05))
   check("the fine board's plan is met", plan.is_met() and plan.size < 12.0)
+  rounded = fine.plan(board.with_grains(board.request(fine, 37.0, 37.05), 0.1, 0.1))
+  check("it can be cut to a tenth", rounded.is_met() and rounded.size < 12.0)
+}
+
+// Asks for a sum of whole numbers, all of which start at zero.
+fn plan_whole_sum(count: Int, lowest: F64, highest: F64) -> Plan {
+  var b = Builder()
+  volume = b.variable(0.0)
+  for i in 0..count { b.increase(volume, b.measurement("{i}", 0.0)) }
+  b.output("volume", b.get(volume))
+  b.finish().plan(Request {
+    outputs: [Range { name: "volume", lowest, highest }],
+    measurements: List.filled_by(count, i => Range { name: "{i}", grain: 1.0 }),
+  })
+}
+
+// Every move rounds away to nothing, so a great many have to go to their other sides. A plan that
+// can't be met takes a try for each measurement, so that one has fewer.
+fn check_wide_rounding() {
+  plan = plan_whole_sum(200_000, 60_000.5, 60_001.5)
+  check("the wide rounding is met", plan.is_met() and plan.moves.size == 60_001)
+  missed = plan_whole_sum(3000, 900.6, 900.9)
+  check("the nearest whole sum is found", missed.values["volume"] == 901.0)
 }
 
 fn main() {
@@ -143,4 +166,5 @@ fn main() {
   check_plan_for_many_outputs()
   check_plan_at_many_ties()
   check_long_plan()
+  check_wide_rounding()
 }

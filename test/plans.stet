@@ -8,9 +8,12 @@ fn main() {
   for (slices, strips) in [(200, 24), (67, 5), (2100, 30)] {
     surfboard = board.build(slices, strips)
     for litres in [1.0, 9.0] {
-      plan = surfboard.plan(board.request(surfboard, surfboard.evaluate()["volume"] + litres))
-      if plan.is_met() != (litres == 1.0) { fail Unexpected { slices, litres } }
-      Console.print("{plan}")
+      request = board.request(surfboard, surfboard.evaluate()["volume"] + litres)
+      for it in [request, board.with_grains(request, 1.0, 0.5)] {
+        plan = surfboard.plan(it)
+        if plan.is_met() != (litres == 1.0) { fail Unexpected { slices, litres } }
+        Console.print("{plan}")
+      }
     }
   }
 }

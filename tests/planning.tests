@@ -27,8 +27,8 @@ pub fn checked_plan(program: Program, request: Request, step_of: fn(Str) -> F64)
     expect limits.lowest <= move.new_value <= limits.highest
     expect move.is_on_limit == [limits.lowest, limits.highest].has(move.new_value)
     if limits.grain is some(grain) {
-      count = move.new_value / grain
-      expect count.is_near(count.round(), 2.0 * F64.epsilon() * count.abs())
+      over = move.new_value.abs().floor_mod(grain)
+      expect min(over, grain - over) <= 2.0 * F64.epsilon() * move.new_value.abs()
     }
 
     changed.set(move.measurement, move.new_value)

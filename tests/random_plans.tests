@@ -1,6 +1,6 @@
 // Plans for random programs, which are full of ties, jumps, failures and slopes that aren't finite.
 
-import adjoint { Program, Range, Request }
+import adjoint { Builder, Program, Range, Request }
 import random
 import ./planning { between, checked_plan }
 import ./scripts { any_script }
@@ -76,10 +76,10 @@ fn meets(program: Program, request: Request) -> Bool {
   request.outputs.all(it => it.lowest <= values[it.name] <= it.highest)
 }
 
-pub type Mending = not_needed | by_one | not_promised
+type Mending = not_needed | by_one | not_promised
 
 // Checks a plan with grains against the plan without them, and says what the model made of it.
-pub fn check_rounding(program: Program, request: Request) -> Mending {
+fn check_rounding(program: Program, request: Request) -> Mending {
   measurements = request.measurements.map(it => Range { ..it, grain: none })
   var sides = Map<Text, List<F64>>(), nearest = copy program, planned = copy program
   for move in program.plan(Request { ..request, measurements }).moves {
@@ -123,4 +123,34 @@ test "a random program's plan has the nearest multiples if they'll do, and is me
   }
 
   expect mended >= 3
+}
+
+// Its ripples are shorter than a coarse grain, so slopes say little about a value's other side.
+fn any_rippled(edit rng: random.Rng) -> Program {
+  var b = Builder()
+  values = List.filled_by(2 + rng.below(9), j => b.measurement("{j}", 10.0 * rng.float() - 5.0))
+  for i in 0..=rng.below(3) {
+    total = b.variable(0.0)
+    for value in values {
+      rippled = b.add(value, b.multiply(b.sin(b.multiply(value, 9.0)), 0.1 * rng.float()))
+      b.increase(total, b.multiply(rippled, 2.0 * rng.float() - 1.0))
+    }
+
+    b.output("{i}", b.get(total))
+  }
+
+  b.finish()
+}
+
+test "so it is with more measurements, whose slopes mislead" {
+  batch = each(0..4)
+  var mended = 0
+  for seed in 400 * batch..400 * (batch + 1) {
+    var rng = random.new(u64(seed))
+    program = any_rippled(edit rng)
+    request = with_any_grains(rng.below(1 << 30), any_request(rng.below(1 << 30), program))
+    mended += Int(check_rounding(program, request) is :by_one)
+  }
+
+  expect mended >= 10
 }

@@ -51,6 +51,10 @@ test "a multiple is counted from zero, and is the number that would be typed" {
   expect_moves(plan, [("x", end)], 0.0)
 }
 
+test "a grain that's too fine to matter changes nothing" {
+  expect plan_block([sixty], grains(["x", "y"], each(1e-17, 5e-324))) == plan_block([sixty])
+}
+
 test "a grain that isn't finite and above zero is refused, even if nothing has to move" {
   grain = each(0.0, -0.0, -0.5, F64.infinity(), -F64.infinity(), F64.nan())
   range = each(sixty, between("volume", 50.0, 51.0))
@@ -99,6 +103,16 @@ test "the other side is found when the nearest multiples can't run" {
   // This is x, but for a hole at 2.
   holed = of_two(0.0, 0.0, (edit b, x, _) => b.add(x, b.divide(0.0, b.subtract(x, 2.0))))
   expect_moves(plan_for(holed, [at_least("volume", 2.1)], grains(["x"], 1.0)), [("x", 3.0)], 0.0)
+}
+
+test "a multiple at which the program never ends is passed over, on either side" {
+  program = of_two(0.0, 0.0, (edit b, x, _) => {
+    b.repeat_while((edit it) => it.equal(x, 2.0), (edit _) => {})
+    x
+  })
+
+  (range, end) = each((at_least("volume", 2.1), 3.0), (at_least("volume", 1.1), 1.0))
+  expect_moves(plan_for(program, [range], grains(["x"], 1.0)), [("x", end)], 0.0)
 }
 
 test "the other side is found when no slope points to it" {
