@@ -20,8 +20,15 @@ fn multiple(count: Int, grain: F64) -> F64 {
   F64(count) * grain
 }
 
+pub spec fn is_multiple(value: F64, grain: F64) -> Bool {
+  not ((value / grain).abs() <= F64(max_count))
+    or any count: Int { value == multiple(count, grain) }
+}
+
 // Returns the multiples just below and above the value. If it's on one, that's both of them.
 pub fn multiples_around(value: F64, grain: F64) -> (F64, F64) {
+  claim if result.0 == value { is_multiple(value, grain) }
+
   var count: Int = (value / grain).floor().to_int(-max_count, max_count) else return (value, value)
 
   // The division may have rounded past a multiple.

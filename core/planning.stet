@@ -1,6 +1,7 @@
 // Plans many changes together, to bring outputs into the ranges that were asked for.
 
 import ./errors { Error }
+import ./grains { is_multiple, multiples_around }
 import ./pass_counter { pass_limit }
 import ./program { Program }
 import ./request { Range, Request }
@@ -38,6 +39,10 @@ internal fn plan(program: Program, request: Request) -> Plan fails Error {
   for j, knob in trials.knobs {
     if found[j] == knob.start { continue }
     if not knob.limits.has(found[j]) { panic("the search keeps within the limits") }
+    if knob.limits.grain is some(grain) and multiples_around(found[j], grain).0 != found[j] {
+      panic("rounding only moves to multiples")
+    }
+
     move = Move {
       measurement: knob.limits.name,
       old_value: knob.start,
@@ -88,11 +93,13 @@ internal spec fn Plan.is_true_of(self, program: Program, request: Request) -> Bo
     and @is_met() == request.outputs.all(it => is_within(it, @values))
 }
 
-// Whether each move is of a listed measurement, and ends within its limits.
+// Whether each move is of a listed measurement, and ends within its limits and on its grain.
 internal spec fn Plan.keeps_to(self, request: Request) -> Bool {
   every move in @moves {
     any limits in request.measurements {
-      limits.name == move.measurement and limits.lowest <= move.new_value <= limits.highest
+      limits.name == move.measurement
+        and limits.lowest <= move.new_value <= limits.highest
+        and if limits.grain is some(grain) { is_multiple(move.new_value, grain) } else { true }
     }
   }
 }
