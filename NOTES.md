@@ -19,7 +19,7 @@
 13. A plan moves only the measurements that I listed, and never past their limits.
 14. Planning ends whenever the unchanged program does, and no plan depends on batches, the processor or the cores.
 15. A measurement with a grain either doesn't move, or ends on a whole multiple of its grain.
-16. Grains cost a request that has none nothing: it needn't mention them, and gets the unrounded plan, to the bit, just as fast.
+16. A request with no grains needn't mention them. It gets the unrounded plan, to the bit, and spends no time on rounding.
 
 ## Other rules
 - A program is built by calls to the package, and may make calls of its own. It has no text form.

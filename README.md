@@ -54,7 +54,7 @@ Make middle 510.0
 ```
 More thickness looks good from its slope, but the blank has none to give. So the tie is flagged, and that change isn't suggested.
 
-demo/ is a whole surfboard, with 200 measurements. It ends with a plan for 37 litres, drawn along the curves that move. Build it with `stet build demo/main.stet -o tmp/demo`, and run `tmp/demo`.
+demo/ is a whole surfboard, with 200 measurements. It ends with a plan for 37 litres, cut to a tenth and drawn along the curves that move, and its 32 new thicknesses. Build it with `stet build demo/main.stet -o tmp/demo`, and run `tmp/demo`.
 
 ## The calls
 An operand is a `Value` or a plain F64. A block is built by a closure, and what it makes can't be used after it, so pass results out through a variable.
@@ -90,9 +90,9 @@ A run fails if an output isn't finite, a branch or a loop compares a NaN, or an 
 `suggest` tries each change on the program, and passes over one that fails or takes too much work. **A try may make ten times as many loop passes as the unchanged program, plus a million.** Every pass of every `repeat` and `repeat_while` counts, inner ones too, in batches or not. Only loop passes count, and calls don't. `evaluate` and `differentiate` have no limit, so they never return if the program loops forever.
 
 ## Plans
-A `Request` lists `outputs`, each with the `Range` that it must end in, and the `measurements` that may move, each with its limits. A range includes its ends, and an end that's left out is open. To hold an output, give a range around its present value, and leave some room for rounding.
+A `Request` lists `outputs`, each with the `Range` that it must end in, and the `measurements` that may move, each with its limits and perhaps a grain. A range includes its ends, and an end that's left out is open. To hold an output, give a range around its present value, and leave some room for rounding.
 
-`plan` fails as `evaluate` does if the program can't run, and with `unknown_name` as other calls do. It fails with `bad_request(name)` for a name that's listed twice, a NaN, a lowest above its highest, or a measurement that's already outside its limits. It never changes the program.
+`plan` fails as `evaluate` does if the program can't run, and with `unknown_name` as other calls do. It fails with `bad_request(name)` for a name that's listed twice, a NaN, a lowest above its highest, a measurement that's already outside its limits, a grain that isn't finite and above zero, or a grain on an output. It never changes the program.
 
 | A `Plan` has | |
 |-|-|
@@ -101,11 +101,20 @@ A `Request` lists `outputs`, each with the `Range` that it must end in, and the 
 | `unmet` | The requested outputs that are still out of range, in the request's order. With none, `is_met()`. |
 | `size` | The square root of the sum of the squared changes, each counted in steps. |
 
-`plan` looks for the smallest plan that's met. Where the requested outputs are linear in the measurements, it finds one whenever one exists with room to spare for rounding, within 0.1% of the least size. **Elsewhere the search may miss,** and give a plan that isn't met though one could be, or one that's larger than it need be. It follows curves, and works around kinks and places where the program can't run, but it only goes to better and better values from where it starts. A measurement that could tip a tie, or whose slope isn't finite, is tried in both directions.
+With no grains, `plan` looks for the smallest plan that's met. Where the requested outputs are linear in the measurements, it finds one whenever one exists with room to spare for rounding, within 0.1% of the least size. **Elsewhere the search may miss,** and give a plan that isn't met though one could be, or one that's larger than it need be. It follows curves, and works around kinks and places where the program can't run, but it only goes to better and better values from where it starts. A measurement that could tip a tie, or whose slope isn't finite, is tried in both directions.
 
-If it finds no met plan, you get the nearest that it found. Outputs that began in range stay in range, and no other ends further from its range than it began. With linear outputs, of which just one began out of range, that one gains at least 99.9% of what it can, if the others' ranges have room for rounding.
+If it finds no met plan, you get the nearest that it found. Outputs that began in range stay in range, and no other ends further from its range than it began. With no grains and linear outputs, of which just one began out of range, that one gains at least 99.9% of what it can, if the others' ranges have room for rounding.
 
-A try that fails is passed over, and so is one that makes more loop passes than a suggestion's may. That limit always comes from the unchanged program. **A plan takes at most 83,600 tries, plus 8,000 for each listed measurement that could tip a tie or has a slope that isn't finite** at some point in the search. That's 400 rounds of 209 tries, and 20 for each such measurement. A round also differentiates up to nine times, at values that have already run within the limit. Most plans take far fewer.
+A try that fails is passed over, and so is one that makes more loop passes than a suggestion's may. That limit always comes from the unchanged program. **Before any grains, a plan takes at most 83,600 tries, plus 8,000 for each listed measurement that could tip a tie or has a slope that isn't finite** at some point in the search. That's 400 rounds of 209 tries, and 20 for each such measurement. A round also differentiates up to nine times, at values that have already run within the limit. Most plans take far fewer.
+
+### Grains
+To get numbers that you can cut, give a measurement a grain, as in `Range { name: "tail", grain: 0.1 }`. It then either doesn't move, or ends on a whole multiple of its grain, counted from zero. For a grain of up to six decimal places, and values under a million in size, that's exactly the number that you'd type.
+
+`plan` starts from the plan that you'd get with no grains, and rounds each new value that has a grain to the nearest multiple within its limits. If there's none, that measurement doesn't move. Limits are exact, so one that's worked out as `0.7 + 0.1` rules out 0.8. A measurement with no grain keeps that plan's value, and one that it didn't move stays as it is. The moves, their order and the size are those of the rounded plan.
+
+If that plan is met, it's the answer. If not, `plan` sends some values to the multiple on their other side. That gives a met plan whenever sending just one would. **Otherwise it may miss,** though other multiples would do, and you get the nearest that it found. Even then, outputs that began in range stay in range, and no other ends further from its range than it began. If no rounding that it finds gains anything on those terms, it leaves some measurements with grains at their old values, or as a last resort moves nothing at all.
+
+**Rounding takes at most 66 more tries, plus one for each new value that has a grain,** and differentiates up to 64 times. It usually takes one or two tries. It only needs one for each value when the slopes lead to no met plan, which takes about 6 s for a sum of 20,000 measurements.
 
 ## Size and speed
 **Loops whose passes are independent run in batches,** 64 passes at a time, in vectors and on all the cores. The values, slopes and kinks are the same to the last bit as when one instruction runs at a time. To get that speed, a `repeat` needs:
@@ -137,7 +146,7 @@ The proofs are about calls that return. None says that a call ends or can't pani
 Proved of every program:
 - **Rankings.** A ranking has each chosen measurement once, with its own slope and step. The largest effect is first, a NaN is before them all, and equal ones are in the order of choosing.
 - **Suggestions.** A suggestion's gain and drift are, to the bit, what `evaluate` gives with only that change, less what it gives without, and neither run fails. The gain is above zero and the drift is within the tolerance, which holds because it's checked on every call. That any suggestions are found, that the best step at a tie isn't missed, that each is one step, that no measurement is listed twice and that the largest gain is first are only tested.
-- **Plans.** A plan's values are, to the bit, what `evaluate` gives once its new values are set, and that run doesn't fail. `unmet` has just the requested outputs that are then out of range, in order, so the plan is met exactly when there's none. A request with any of the mistakes above gets no plan. Only listed measurements move. They end within their limits, and outputs that began in range stay in it, both of which hold because they're checked on every call. That a sound request gets a plan, and how good that is, are only tested.
+- **Plans.** A plan's values are, to the bit, what `evaluate` gives once its new values are set, and that run doesn't fail. `unmet` has just the requested outputs that are then out of range, in order, so the plan is met exactly when there's none. A request with any of the mistakes above gets no plan. Only listed measurements move. They end within their limits and on a multiple of any grain, and outputs that began in range stay in it, all of which hold because they're checked on every call. Working out a grain's multiples is only tested, and any number that's over 2^53 grains from zero counts as one. That a sound request gets a plan, and how good that is, are only tested.
 - **The tape's size.** It's at most 21 bytes for each taped operation. For a loop in batches, that holds because it's checked on every call. A run keeps at most 512 KB of its batches' tapes.
 
 Proved of `differentiate`, if the program has no loop that could run in batches:
@@ -160,8 +169,9 @@ Only tested:
 - A slope that isn't finite is flagged, and doesn't lengthen the tape.
 - `suggest` and `plan` end whenever the unchanged program does, and the limit on a try holds to the pass, in batches or not.
 - A plan is met, and is the smallest or the nearest, where that's promised above. No output ends further from its range than it began, and a measurement that no requested output uses doesn't move. The order of the moves, their old values, `is_on_limit` and the size are right, and a failure names the right entry.
+- A request with no grains isn't rounded. With grains, the nearest multiples are the answer if they're met, a met plan is found if sending one value would do, and a multiple is the number that you'd type.
 - No plan depends on batches.
 - No answer depends on the processor or the number of cores.
 - The builder emits the right bytecode, and refuses mistakes, such as another builder's handle.
 
-The tests compare 4,240 random programs with a plain model that has no bytecode or tape, on every bit of their values, and on their slopes, their ties and how much is taped. They compare batches with running one instruction at a time, on every bit of every answer, for the surfboard and for random programs with up to 40 measurements and 2,400 passes. They also compare the surfboard's 400 slopes with what nudging each measurement does. Plans are checked against thousands of random linear programs whose best answers are known, and against plain runs of 800 random programs. test/vectors.stet checks the built vector code, suggestions included, and test/machines.sh compares a design session's answers, and some plans, on 1 to 8 cores, with and without AVX-512. Register numbers, a kernel's slots and jumps, and reads of the tape are checked at run time.
+The tests compare 4,240 random programs with a plain model that has no bytecode or tape, on every bit of their values, and on their slopes, their ties and how much is taped. They compare batches with running one instruction at a time, on every bit of every answer, for the surfboard and for random programs with up to 40 measurements and 2,400 passes. They also compare the surfboard's 400 slopes with what nudging each measurement does. Plans are checked against thousands of random linear programs whose best answers are known, and against plain runs of 800 random programs. Rounded plans are checked against a plain model of rounding, on over 2,000 random programs. test/vectors.stet checks the built vector code, suggestions included, and test/machines.sh compares a design session's answers, and some plans, on 1 to 8 cores, with and without AVX-512. Register numbers, a kernel's slots and jumps, and reads of the tape are checked at run time.
