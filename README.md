@@ -141,30 +141,33 @@ A run keeps up to 512 KB of its batches' tapes. A loop whose tape doesn't fit, o
 Those are on four cores with AVX-512, and one core takes two or three times as long. bench/session.stet times a whole design session on your machine, and bench/main.stet times single calls.
 
 ## What's proved, and what's only tested
-The proofs are about calls that return. None says that a call ends or can't panic. They take the bytecode as given, and what they mean by running it is in core/meaning.stet.
+The proofs are about calls that return. None says that a call ends or can't panic. They start from the builder's bytecode, and core/meaning.stet says what it means to run that. They assume that vectors and cores give the results of a plain loop.
 
 Proved of every program:
-- **Rankings.** A ranking has each chosen measurement once, with its own slope and step. The largest effect is first, a NaN is before them all, and equal ones are in the order of choosing.
-- **Suggestions.** A suggestion's gain and drift are, to the bit, what `evaluate` gives with only that change, less what it gives without, and neither run fails. The gain is above zero and the drift is within the tolerance, which holds because it's checked on every call. That any suggestions are found, that the best step at a tie isn't missed, that each is one step, that no measurement is listed twice and that the largest gain is first are only tested.
-- **Plans.** A plan's values are, to the bit, what `evaluate` gives once its new values are set, and that run doesn't fail. `unmet` has just the requested outputs that are then out of range, in order, so the plan is met exactly when there's none. A request with any of the mistakes above gets no plan. Only listed measurements move. They end within their limits and on a multiple of any grain, and outputs that began in range stay in it, all of which hold because they're checked on every call. Working out a grain's multiples is only tested, and any number that's over 2^53 grains from zero counts as one. That a sound request gets a plan, and how good that is, are only tested.
-- **The tape's size.** It's at most 21 bytes for each taped operation. For a loop in batches, that holds because it's checked on every call. A run keeps at most 512 KB of its batches' tapes.
+- **Rankings.** A ranking has each chosen measurement once, with its step and the slope that `slope` gives. The largest effect, up or down, is first. A NaN is before them all, and equal ones are in the order of choosing. That the slopes themselves are right is only tested.
+- **Suggestions.** A suggestion's gain and drift are, to the bit, what `evaluate` gives with only that change, less what it gives without, and neither run fails. The gain is above zero and the drift is within the tolerance, which holds because it's checked on every call. Which changes are suggested is only tested.
+- **A plan's results.** Its values are, to the bit, what `evaluate` gives once its new values are set, and that run doesn't fail. `unmet` has just the requested outputs that are then out of range, in order, so the plan is met exactly when there's none.
+- **A plan's moves.** Only listed measurements move. They end within their limits and on a multiple of any grain, and outputs that began in range stay in it. Those three hold because they're checked on every call, and `plan` would panic rather than break one. Working out a grain's multiples is only tested, and any number that's over 2^53 grains from zero counts as one.
+- **Bad requests.** A request with an unknown name, or any of the mistakes under Plans, gets no plan. That a sound request gets one, and how good that is, are only tested.
+- **The tape's size.** `tape_bytes` is at most 21 for each taped operation. For a loop in batches, that holds because it's checked on every call. A run keeps at most 512 KB of its batches' tapes. Here and below, the size of a batch's tape is its own count of its bytes. It isn't proved that this matches what it stores, and nothing is proved of the memory that a call takes.
 
-Proved of `differentiate`, if the program has no loop that could run in batches:
+Proved of `differentiate`, if the program has no loop that could run in batches (the demo's surfboard has one):
 - It gives a report whenever `evaluate` succeeds and the chosen names exist, and its values are those of `evaluate`, to the bit.
 - `taped_operations` counts just those operations of the run whose result depends on a chosen measurement. With none, the tape is empty.
 - Each tie on a number that depends on such a measurement is in `kinks`, with the right count, and no other tie is counted. Dependence stops at `floor` and at a branch's test. The result of `min` or `max` depends on both operands at a tie, and otherwise on the one that it followed. core/dependence.stet has the exact rules.
 
-Proved of the parts of any other program's run:
-- Outside a batch, each operation is marked, taped and flagged by those same rules, given its operands' marks. One whose result isn't live, meaning that it depends on no chosen measurement, leaves the tape as it was.
-- In a batch, so is each step in each of its passes, given the marks before it. A step adds at most 20 bytes for each pass in which its result is live, and so nothing if there's none. If nothing that the loop can read is live, a batch's tape is empty.
+If the program has such a loop, those three are only tested, and just these parts of the run are proved. A number is *live* if it depends on a chosen measurement.
+- Each operation follows those same rules for whether it's live, taped and flagged, provided that the machine has it right which operands are live. That holds in a batch and outside one.
+- An operation whose result isn't live adds nothing to the tape. In a batch, it adds at most 20 bytes for each pass in which it is live. If nothing that the loop can read is live, a batch's tape is empty.
 - A loop that's recorded in batches has the totals that it has in batches with no tape.
-- A batch's arithmetic and branch tests are the plain machine's, a loop's batches have each pass once, and totals are added up in the order of the passes. The proofs take it that vectors and cores give the results of a plain loop.
+- A batch's arithmetic and branch tests give the same results as outside a batch. A loop's batches have each pass once, and totals are added up in the order of the passes.
 
 Only tested:
-- A kernel does what its loop's bytecode does. So where a loop runs in batches, it's only tested that the answers are the plain machine's, and that recording changes no value in the whole run.
-- A batch starts from the right marks, and its totals' marks, its count of operations and its ties reach the report.
+- A loop does the same in batches as it does one instruction at a time.
+- A batch is rightly told which numbers are live as it starts. It passes on which totals are live, its count of operations and its ties.
 - Passes that depend on no chosen measurement don't lengthen a loop's tape, and the sweep's second run finds what the loop started with.
 - The slopes are right, and an unused measurement's is exactly zero. All that's proved there is that one step of the plain sweep keeps a zero as it is, when it has nothing to add, even at an infinite slope.
+- Suggestions are found, and the best step at a tie isn't missed. Each is one step, no measurement is listed twice, and the largest gain is first.
 - Swapping the operands of a `min` or `max` that ties hides no later tie, and no suggestion.
 - A slope that isn't finite is flagged, and doesn't lengthen the tape.
 - `suggest` and `plan` end whenever the unchanged program does, and the limit on a try holds to the pass, in batches or not.
