@@ -1,9 +1,10 @@
 // Plans that list a measurement which cancels out of an output, so that only rounding is left of
 // it.
 
-import adjoint { Builder, Program, Range }
+import adjoint { Builder, Program, Range, Request, Value }
+import random
 import ./curved_plans { of_two }
-import ./planning { at_least, at_most, between, expect_moves, plan_for }
+import ./planning { at_least, at_most, between, checked_plan, expect_moves, plan_for }
 
 // Its rocker is measured from a datum.
 fn rockered(tail_weight: F64, nose_weight: F64) -> Program {
@@ -72,4 +73,87 @@ test "so does one that nearly cancels" {
   plan = plan_for(program, [at_least("volume", 51.00101)], [at_most("y", 51.0)])
   expect plan.is_met()
   expect_moves(plan, [("x", 1010.0), ("y", 51.0)], 1e-3)
+}
+
+// Ways for a measurement to drop out of a weighted mean.
+type Idler = datum | density | angle | exponent
+
+// Returns a part's share of the top and of the bottom of the mean.
+fn Idler.weigh(self, edit b: Builder, idle: Value, part: Value, weight: F64) -> (Value, Value) {
+  (height, mass) = match self {
+    :datum => (b.subtract(part, idle), b.number(weight))
+    :density => (part, b.multiply(idle, weight))
+    :angle => {
+      (x, y) = (b.multiply(part, b.cos(idle)), b.multiply(part, b.sin(idle)))
+      (b.sqrt(b.add(b.multiply(x, x), b.multiply(y, y))), b.number(weight))
+    }
+    :exponent => (b.ln(b.multiply(b.exp(b.divide(part, 64.0)), b.exp(idle))), b.number(weight))
+  }
+
+  (b.multiply(height, mass), mass)
+}
+
+// The volume is a weighted mean of the parts, less one of them, and `idle` cancels out of it. It's
+// given in a unit of its own, and may be used in a long loop, be on a tie, or change the weight.
+fn any_idling(edit rng: random.Rng, idler: Idler, unit: F64, step: F64) -> Program {
+  var b = Builder()
+  parts = List.filled_by(2 + rng.below(4), j => b.measurement("{j}", 20.0 + 100.0 * rng.float()))
+  start = if idler is :density { 0.5 + rng.float() } else { F64(rng.below(2)) * rng.float() }
+  given = b.measurement("idle", start * unit, step)
+  idle = b.divide(if rng.below(2) == 0 { b.max(given, start * unit) } else { given }, unit)
+
+  (top, bottom) = (b.variable(0.0), b.variable(0.0))
+  b.repeat([1.0, 150.0][rng.below(2)], (edit pass, _) => {
+    for part in parts[1..] {
+      (moment, mass) = idler.weigh(edit pass, idle, part, 0.1 + rng.float())
+      pass.increase(top, moment)
+      pass.increase(bottom, mass)
+    }
+  })
+
+  (moment, mass) = idler.weigh(edit b, idle, parts[0], 0.7)
+  mean = b.subtract(b.divide(b.get(top), b.get(bottom)), b.divide(moment, mass))
+  b.output("volume", b.multiply(mean, 10.0.powi(10 * rng.below(5) - 20)))
+  b.output("weight", b.get(bottom))
+  b.finish()
+}
+
+test "a measurement that cancels out does what an unlisted one does, in any units" {
+  (idler, batch) = (each(Idler.all), each(0..4))
+  for seed in 50 * batch..50 * (batch + 1) {
+    var rng = random.new(u64(seed))
+    unit = 10.0.powi(6 * rng.below(5) - 12)
+    step = [0.01, 1.0][rng.below(2)] * unit
+    program = any_idling(edit rng, idler, unit, step)
+    before = program.evaluate()
+    lowest = before["volume"] + [1e-3, 1e3][rng.below(2)] * before["volume"].abs()
+    outputs: List<Range> = [at_least("volume", lowest), at_most("weight", 9.0 * before["weight"])]
+
+    names = program.measurement_names()
+    parts = names[..rng.below(names.size)].map(
+      it => between(it, program.get(it) - 5.0, program.get(it) + 5.0)
+    )
+    room = [0.1 * unit, F64.infinity()][rng.below(2)]
+    idle = between("idle", program.get("idle") - room, program.get("idle") + room)
+
+    without = program.plan(Request { outputs, measurements: parts })
+    plan = program.plan(Request { outputs, measurements: parts + [idle] })
+    has_moved = plan.moves.any(it => it.measurement == "idle")
+    expect (seed, has_moved, plan.unmet) == (seed, false, without.unmet)
+    expect plan.size.is_near(without.size, 1e-6 * without.size)
+  }
+}
+
+test "what's left when all but a billionth cancels is real, in any units, and at a tie too" {
+  (left, unit) = (each(1e-3, 1e-6, 1e-9), each(1e-30, 1.0, 1e30))
+  (scale, is_tied) = (each(1e-30, 1.0, 1e30), each(false, true))
+  var b = Builder()
+  given = b.measurement("x", 10.0 * unit, unit)
+  x = b.divide(if is_tied { b.max(10.0 * unit, given) } else { given }, unit)
+  b.output("volume", b.multiply(b.subtract(x, b.multiply(1.0 - left, x)), scale))
+
+  outputs: List<Range> = [at_least("volume", 20.0 * left * scale)]
+  plan =
+    checked_plan(b.finish(), Request { outputs, measurements: [Range { name: "x" }] }, _ => unit)
+  expect plan.is_met() and plan.size.is_near(10.0, 1e-3)
 }
