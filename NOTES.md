@@ -40,6 +40,7 @@
 - When planning, a failure of the unchanged program comes before any mistake in the request. Otherwise the first bad entry is named, with the outputs before the measurements.
 - An open end of a range or a limit is an infinity. An output and a measurement that share a name can both be listed.
 - A plan's search never lets one output get further from its range to bring another nearer. Outputs that conflict each give up the same share of what they want, as far as their slopes tell.
+- A measurement that cancels out of one requested output may still move for the sake of another.
 - A plan that isn't met is the nearest that was found, and needn't be the smallest that comes as near.
 - If a measurement at a tie does as well in either direction, a plan moves it upward.
 - Where an output's range is a single number, or narrower than rounding, the hold wins: the search tries for it, and a plan may gain less, or stop a hair short of a limit, to keep it.

@@ -54,8 +54,7 @@ fn Rounding.improve(edit self, base: Point, strictness: F64) -> Point? {
 }
 
 fn Rounding.flips_at(edit self, base: Point) -> List<Flip> {
-  report = @trials.report_at(base)
-  slopes = @trials.ranges.map(it => report.slopes_of(it.name) catch _ { panic("it's an output") })
+  slopes = @trials.slopes_at(base).rows
   var found = List<Flip>()
   for j, knob in @trials.knobs {
     (from, to) = (base.values[j], @sides[j].opposite(base.values[j]))

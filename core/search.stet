@@ -111,8 +111,7 @@ fn Search.round(edit self) -> Bool {
 }
 
 fn Search.levers_at(edit self, point: Point) -> List<Lever> {
-  report = @trials.report_at(point)
-  slopes = @trials.ranges.map(it => report.slopes_of(it.name) catch _ { panic("it's an output") })
+  slopes = @trials.slopes_at(point)
   List.filled_by(point.values.size, j => {
     (knob, value) = (@trials.knobs[j], point.values[j])
     var span = Interval {
@@ -124,8 +123,8 @@ fn Search.levers_at(edit self, point: Point) -> List<Lever> {
     if value > knob.start and @began_rough[j] { span.low = max(span.low, knob.start) }
     if value < knob.start and @began_rough[j] { span.high = min(span.high, knob.start) }
 
-    effects = slopes.map(row => row[j] * knob.step)
-    is_rough = report.could_tip[j] or not effects.all(it => it.is_finite())
+    effects = slopes.rows.map(row => row[j] * knob.step)
+    is_rough = slopes.could_tip[j] or not effects.all(it => it.is_finite())
     Lever { knob: j, span, effects, is_rough }
   })
 }

@@ -117,17 +117,18 @@ inline fn end_entry(edit bytes: List<u8>, edit last: u32, at: u32, live_bits: u8
   last = at
 }
 
-// Returns a row for each output, which has its slope against each of the sources.
+// Returns a row for each output, which has its slope against each of the sources, times `seed`.
 pub fn Tape.slopes(
   self,
   code: Bytecode,
   outputs: [Register],
   sources: [Register],
+  seed: F64 = 1.0,
 ) -> List<List<F64>> {
   var rows = List<List<F64>>()
   for group in outputs.chunks(lanes) {
     var adjoints = List.filled(code.registers.size, [0.0; lanes])
-    for lane, output in group { adjoints[output][lane] = 1.0 }
+    for lane, output in group { adjoints[output][lane] = seed }
     @sweep(code, sources, edit adjoints, group.size)
     for lane in 0..group.size { rows.push(sources.map(source => adjoints[source][lane])) }
   }

@@ -1,9 +1,11 @@
 // Tries values for a request's measurements on the program, and keeps the best that it has seen.
 
+import ./cancellation { Sieve }
 import ./program { Program }
 import ./projection { length }
-import ./report { Report }
+import ./recorder { Recorder }
 import ./request { Range, Request }
+import ./tipping
 
 // A measurement that may move.
 pub data Knob { limits: Range, start: F64, step: F64 }
@@ -11,9 +13,13 @@ pub data Knob { limits: Range, start: F64, step: F64 }
 // A value for each of the request's measurements, and what that makes of each of its outputs.
 pub data Point { values: List<F64>, outputs: List<F64>, size: F64 }
 
+// `rows` has each of the request's outputs' slopes against its measurements.
+pub data Slopes { rows: List<List<F64>>, could_tip: List<Bool> }
+
 pub type Trials {
   program: Program,  // A copy, which has the latest try's values.
   pass_limit: Int,
+  sieve: Sieve,
   pub readonly knobs: List<Knob>,
   pub readonly ranges: List<Range>,
   pub readonly start: Point,
@@ -40,7 +46,12 @@ pub fn Trials.new(
     size: 0.0,
   }
 
-  Trials { program, pass_limit, knobs, ranges: request.outputs, start, best: start }
+  sieve = Sieve(
+    request.outputs.map(it => program.outputs[it.name]),
+    request.measurements.map(it => program.measurements[it.name].register),
+  )
+
+  Trials { program, pass_limit, sieve, knobs, ranges: request.outputs, start, best: start }
 }
 
 // How many steps it is from one value to another.
@@ -50,14 +61,23 @@ pub fn Trials.size_of(self, values: [F64]) -> F64 {
   length(List.filled_by(values.size, j => @knobs[j].steps(@knobs[j].start, values[j])))
 }
 
-// Returns none if a value isn't finite, or the run fails or makes too many passes.
+// Tries the values, and keeps the point if it's the best so far.
 pub fn Trials.attempt(edit self, values: [F64]) -> Point? {
+  point = try @point_at(values)
+  @offer(point)
+  point
+}
+
+// Returns none if a value isn't finite, or the run fails or makes too many passes.
+pub fn Trials.point_at(edit self, values: [F64]) -> Point? {
   if not values.all(value => value.is_finite()) { return none }
   @set(values)
   found = try (@program.evaluate_within(@pass_limit) catch _ { none })
-  point = Point { values, outputs: @ranges.map(it => found[it.name]), size: @size_of(values) }
+  Point { values, outputs: @ranges.map(it => found[it.name]), size: @size_of(values) }
+}
+
+pub fn Trials.offer(edit self, point: Point) {
   if @is_better(point, @best) { @best = point }
-  point
 }
 
 // Makes a point the best, unless the best is better in every way.
@@ -65,12 +85,16 @@ pub fn Trials.prefer(edit self, point: Point) {
   if not @is_better(@best, point) { @best = point }
 }
 
-// Differentiates by the request's measurements, in its order. This has no limit on its passes, so
-// the point has to be one that has run.
-pub fn Trials.report_at(edit self, point: Point) -> Report {
+// A slope that's only rounding is given as zero. This has no limit on its passes, so the point has
+// to be one that has run.
+pub fn Trials.slopes_at(edit self, point: Point) -> Slopes {
   @set(point.values)
-  @program.differentiate(@knobs.map(it => it.limits.name[..])) catch _ {
-    panic("recording makes no run fail")
+  code = @program.code
+  var recorder = Recorder(code, @sieve.sources)
+  _ = recorder.run(code) catch _ { panic("recording makes no run fail") }
+  Slopes {
+    rows: @sieve.real_slopes(code, recorder.tape),
+    could_tip: tipping.could_tip(code, recorder.kinks.list(code), @sieve.sources),
   }
 }
 
