@@ -45,8 +45,9 @@ pub fn run(take trials: Trials) -> Point {
   for _ in 0..max_rounds {
     if search.round() and search.look is not :path { continue }
 
+    is_exhausted = search.would_repeat()
     search.go_to_best()
-    if search.trials.is_progress(last_stop, search.base) {
+    if search.trials.is_progress(last_stop, search.base) and not is_exhausted {
       search.look = :step
     } else if search.is_base_rough {
       search.look = Look.all.get(Int(search.look) + 1) else break
@@ -61,6 +62,13 @@ pub fn run(take trials: Trials) -> Point {
 
   search.go_to_best()
   search.base
+}
+
+// Whether starting afresh would only repeat the round that has just come to nothing.
+fn Search.would_repeat(self) -> Bool {
+  @look is :step
+    and @reach.all(it => it == Reach {})
+    and not @trials.is_progress(@base, @trials.best)
 }
 
 // A try that the slopes didn't foresee may still have been the best.
