@@ -37,7 +37,6 @@ pub type Builder {
   is_open: List<Bool> = [true],  // By block.
   block_of: List<Size> = [],     // By register.
   variables: Set<Register> = Set(),
-  translated: Int = 0,  // How many instructions have been looked at to make kernels.
 }
 
 pub fn Builder.new() -> Builder { Builder {} }

@@ -9,8 +9,9 @@ part of builder
 // The loop isn't suitable, and stays as bytecode.
 data Unsuitable {}
 
-// A kernel is made from at most this many instructions, so that a u16 can number its slots.
-const max_translated = 16_000
+// A kernel has about this many steps and numbers at most, so that a u16 can count them. It's made
+// from no more instructions than that, since inlining can make a small program's calls vast.
+const max_size = 60_000
 
 // Translation recurses into calls, branches and loops, and gives up beyond this depth.
 const max_nesting = 100
@@ -26,7 +27,7 @@ data Number {
 
 type Translator {
   builder: read Builder,
-  allowance: Int,  // How many more instructions it may look at.
+  translated: Int = 0,  // How many instructions it has looked at.
   steps: List<Step> = [],
   numbers: List<Number> = [],
   bindings: Map<Register, Slot> = Map(),
@@ -49,14 +50,8 @@ fn Builder.add_kernel(edit self, start: u32) {
     return
   }
 
-  // Inlining could make the kernels far larger than the program, so they share an allowance.
-  allowance = min(max_translated, max_translated + 16 * @here() - @translated)
-  var translator = Translator { builder: self, allowance }
-  found: Kernel? = translator.kernel(start) catch _ { none }
-  spent = allowance - translator.allowance
-  @translated += spent
-
-  made = found else return
+  var translator = Translator { builder: self }
+  made = translator.kernel(start) catch _ { return }
   if count is some(passes) and made.pass_count(passes) is none { return }
   @program.code.kernels[start] = made
   @program.code.instructions[start].op = :first_pass
@@ -98,8 +93,8 @@ fn Translator.translate(edit self, start: u32, end: u32) fails Unsuitable {
 
   var at = start
   while at < end {
-    if @allowance <= 0 { fail Unsuitable {} }
-    @allowance -= 1
+    @translated += 1
+    if max(@translated, max(@steps.size, @numbers.size)) > max_size { fail Unsuitable {} }
 
     instruction = instructions[at]
     var next = at + 1
