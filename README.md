@@ -120,17 +120,20 @@ If that plan is met, it's the answer. If not, `plan` sends some values to the mu
 
 ## Size and speed
 **Loops whose passes are independent run in batches,** 64 passes at a time, in vectors and on all the cores. The values, slopes and kinks are the same to the last bit as when one instruction runs at a time. To get that speed, a `repeat` needs:
-- at least 16 passes, and a few hundred operations in all
+- at least 16 passes, and in all a few hundred more operations than the measurements, constants and array elements that it can read
 - to change nothing around it except by `increase`, and not to read a variable that it increases
 - no `store`, no `repeat_while` and no `load` from an array of its own, even in the functions that it calls
+- at most 60,000 operations in its body, nested under 100 deep. A function's count again for each call, each number from outside the loop counts as one more, and a branch or an inner loop as four
+- inner loops that repeat at most 65,000 operations in one pass. Both sides of a branch may count, and an operation counts 32 times when no more than three of a batch's passes are still repeating it
+- no inner loop of over 1,024 passes that could run in batches by itself. That loop may then get the batches instead
 
-It may have branches, inner loops, calls and variables of its own. Other code runs one instruction at a time. So does a loop in which a pass fails.
+It may have branches, inner loops, calls and variables of its own, and a program may have any number of such loops. Other code runs one instruction at a time. So does a loop in which a pass fails.
 
 **The tape** holds only what the bytecode can't tell the sweep. An addition or a multiplication by a constant usually takes a byte or less, and each slope that has to be kept takes eight more. Work that depends on no chosen measurement gets no entry, and the numbers that it reads aren't stored. One sweep serves four outputs, or two in a batch, and more outputs take more sweeps. core/tape.stet, core/batch_tape.stet and core/entries.stet have the formats.
 
-**Work that depends on no chosen measurement can still make the tape far longer,** by costing other work its sharing. A batch's tape is short because up to 64 passes share an entry. So one `set` or `store` that keeps a loop out of batches can take a million-term sum's tape from 652 bytes to 14 MB. A very long inner loop can do the same, and neighboring passes share less if they do an inner loop's taped work at different turns.
+**Work that depends on no chosen measurement can still make the tape far longer,** by costing other work its sharing. A batch's tape is short because up to 64 passes share an entry. So one `set` or `store` that keeps a loop out of batches can take a million-term sum's tape from 652 bytes to 14 MB. Passing one of the limits above can do the same, and neighboring passes share less if they do an inner loop's taped work at different turns.
 
-A run keeps up to 512 KB of its batches' tapes. A loop whose tape doesn't fit, or that has passes which depend on no chosen measurement, leaves only about 100 bytes. The sweep then runs the program again as far as that loop, and records each batch just before it reads it. `tape_bytes` counts what's kept, and the longest of those passing tapes, though each core holds one at a time. It doesn't count the sweep's working memory, which includes a few copies of the registers for that second run.
+A run keeps up to 512 KB of its batches' tapes. A loop whose tape doesn't fit, or that has passes which depend on no chosen measurement, leaves only about 100 bytes. The sweep then runs the program again as far as that loop, and records each batch just before it reads it. `tape_bytes` counts what's kept, and the longest of those passing tapes, though each core holds one at a time. It doesn't count the sweep's working memory, which includes a few copies of the registers for that second run, and 5 to 20 KB for each time that one pass reads a number which is outside its loop and depends on a chosen measurement.
 
 **Suggestions** are tried together in one run, where each repeats only the work in a batch that its change reaches. Each measurement that could tip a tie adds two tries.
 
@@ -167,6 +170,7 @@ If the program has such a loop, those three are only tested, and just these part
 Only tested:
 - A loop does the same in batches as it does one instruction at a time.
 - A batch is rightly told which numbers are live as it starts. It passes on which totals are live, its count of operations and its ties.
+- A loop that meets the conditions for batches runs in them, and so has a small tape.
 - Passes that depend on no chosen measurement don't lengthen a loop's tape, and the sweep's second run finds what the loop started with.
 - The slopes are right, and an unused measurement's is exactly zero. All that's proved there is that one step of the plain sweep keeps a zero as it is, when it has nothing to add, even at an infinite slope.
 - Suggestions are found, and the best step at a tie isn't missed. Each is one step, no measurement is listed twice, and the largest gain is first.

@@ -16,10 +16,13 @@ import ./rows { Lanes, Row, chunk_size, has_lane, lanes_where, row_size }
 
 pub data GaveUp {}
 
-// These keep a batch's memory small, and keep an endless pass from hiding an earlier one's failure.
-// An inner loop that's long enough to reach one is better run in batches of its own.
+// This bounds a batch's memory, and keeps an endless pass from hiding an earlier one's failure.
 pub const max_repeated_steps = 1 << 16
-pub const max_terms = 1 << 10
+
+// An inner loop that makes this many passes is long. If the batch then holds this many terms, or
+// needs more deposits, that loop is better run in batches of its own. Nothing else is a reason to
+// give up over those, since the plain machine's tape would take far more memory than they do.
+pub const long_loop = 1 << 10
 
 // A step for only a few passes is slower than their instructions would be, so it counts for more.
 const few_passes = 3
@@ -40,6 +43,7 @@ pub type Batch {
   pub readonly inner_passes: Int = 0,  // How many its inner loops have finished, in all its lanes.
   set_aside: List<Lanes> = [],  // What each open `narrow` found active.
   repeated_steps: Int = 0,
+  streak: u16 = 0,  // See `streak_after`.
 }
 
 // `rows` may have more after the kernel's own, which are the variants'.
@@ -52,6 +56,7 @@ pub spec fn Batch.state(self, kernel: Kernel, at: Int) -> BatchState {
     set_aside: @set_aside,
     terms: @terms,
     repeated_steps: @repeated_steps,
+    streak: @streak,
   }
 }
 
@@ -131,7 +136,7 @@ pub inline fn Batch.perform(edit self, kernel: Kernel, sources: [F64], at: Int) 
     :compute => rows.compute(step.op, edit @rows, step.out, step.left, step.right, @active)
     :update => rows.update(step.op, edit @rows, step.out, step.right, @written_lanes())
     :contribute => {
-      if @terms.size == max_terms { fail GaveUp {} }
+      if @terms.size >= long_loop and @has_long_loop() { fail GaveUp {} }
       total = step.out - kernel.inputs.size
       @terms.push(Term { amounts: @rows[step.right], lanes: @active, total })
     }
@@ -152,6 +157,7 @@ pub inline fn Batch.perform(edit self, kernel: Kernel, sources: [F64], at: Int) 
       // Every pass is at the same index, since they all entered the inner loop together.
       index = @rows[step.left][0] + 1.0
       @active = still_counting(kernel, step, index, @rows[step.right], @active)
+      @streak = streak_after(@streak, step, @active)
       rows.set(edit @rows, step.left, index)
       if @active != 0 {
         @repeated_steps += weight_of(@active) * (at + 1 - step.target)
@@ -181,6 +187,15 @@ pub inline fn still_counting(
   if step.right >= kernel.inputs.size { return active & lanes_where(k => index < counts[k]) }
   if index < counts[0] { active } else { 0 }
 }
+
+// Counts the passes of an inner loop that has a kernel of its own. Once one is long, the count
+// stays.
+pub inline fn streak_after(streak: u16, step: Step, staying: Lanes) -> u16 {
+  if streak >= long_loop or step.op is not :first_pass { return streak }
+  if staying == 0 { 0 } else { streak + 1 }
+}
+
+pub inline fn Batch.has_long_loop(self) -> Bool { @streak >= long_loop }
 
 pub inline fn weight_of(active: Lanes) -> Int {
   if active.count_ones() <= few_passes { sparse_step_weight } else { 1 }

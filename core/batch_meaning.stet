@@ -1,7 +1,9 @@
 // What a batch is meant to compute, for proofs. Plain batches, recorded ones and variants are each
 // proved to follow this, and so to agree with one another.
 
-import ./batch { Passes, Term, max_repeated_steps, max_terms, still_counting, weight_of }
+import ./batch {
+  Passes, Term, long_loop, max_repeated_steps, still_counting, streak_after, weight_of,
+}
 import ./kernel { Kernel, Step, Table }
 import ./rows { Lanes, Row, row_by, row_size }
 
@@ -13,6 +15,7 @@ pub spec data BatchState {
   set_aside: List<Lanes> = [],
   terms: List<Term> = [],
   repeated_steps: Int = 0,
+  streak: u16 = 0,
 }
 
 // What the passes add to the totals, or none if the batch gives up.
@@ -67,7 +70,7 @@ pub spec fn next(kernel: Kernel, sources: [F64], state: BatchState) -> BatchStat
     :update =>
       moved.with_row(step.out, rows.updated(step.op, z, y, written_lanes(state.lanes, active)))
     :contribute => {
-      if state.terms.size == max_terms { return none }
+      if state.terms.size >= long_loop and state.streak >= long_loop { return none }
       term = Term { amounts: y, lanes: active, total: step.out - kernel.inputs.size }
       BatchState { ..moved, terms: state.terms + [term] }
     }
@@ -82,8 +85,9 @@ pub spec fn next(kernel: Kernel, sources: [F64], state: BatchState) -> BatchStat
     }
     :otherwise => moved.narrowed((try state.set_aside.last()) & ~active, step)
     :next_pass => {
-      counted = moved.with_row(step.left, [x[0] + 1.0; row_size])
       staying = still_counting(kernel, step, x[0] + 1.0, y, active)
+      streak = streak_after(state.streak, step, staying)
+      counted = BatchState { ..moved, streak }.with_row(step.left, [x[0] + 1.0; row_size])
       if staying == 0 { return BatchState { ..counted, active: 0 } }
       repeated_steps = state.repeated_steps + weight_of(staying) * (state.at + 1 - step.target)
       if repeated_steps > max_repeated_steps { return none }

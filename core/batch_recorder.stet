@@ -3,7 +3,7 @@
 import cpu/simd
 import cpu/simd512
 import ./arithmetic { is_tie, left_slope, operands_taken, right_slope }
-import ./batch { Batch, GaveUp, Passes, Term }
+import ./batch { Batch, GaveUp, Passes, Term, long_loop }
 import ./batch_meaning { outcome, terms_of }
 import ./batch_tape { BatchTape }
 import ./bytecode { Op }
@@ -12,9 +12,6 @@ import ./entries { Entry }
 import ./kernel { Kernel, Step }
 import ./kinks { Cause }
 import ./rows { Lanes, Row, lanes_where, row_of, row_size }
-
-// The sweep needs a deposit for each use of a live number from outside the loop.
-const max_deposits = 1 << 10
 
 // The kinks of one instruction and cause. The first was in `lane`, after the batch had noted `turn`
 // others.
@@ -95,7 +92,7 @@ pub simd fn record(
 
   recording = take recorder.recording
   if recorder.busy != batch.lanes { recording.has_idle_passes = true }
-  if recording.tape.deposits > max_deposits { fail GaveUp {} }
+  if recording.tape.deposits > long_loop and batch.has_long_loop() { fail GaveUp {} }
   recording.terms = batch.into_terms()
 }
 

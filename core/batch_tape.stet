@@ -25,7 +25,7 @@ pub type BatchTape {
   page_room: Int,              // How many numbers that can hold.
   room: Int,                   // Past this size, the tape only counts what it's given.
   pub readonly size: Int = 0,  // In bytes.
-  pub deposits: Int = 0,       // How many the sweep will make.
+  pub deposits: Int = 0,       // The sweep makes one for each use of a live outer number.
 }
 
 // `expected_size` is the size of the first page.

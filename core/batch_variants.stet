@@ -17,6 +17,9 @@ import ./kernel { Kernel, Step, Table }
 import ./rows { Lanes, Row, lanes_where, row_size }
 import ./variant_rows { VariantRows, Variants, has, max_variants, only, take_first }
 
+// Each variant may need its own copy of a batch's terms, so past this many they're tried alone.
+const max_shared_terms = 1 << 10
+
 pub type Sources {
   pub readonly base: List<F64>,
   pub readonly by_variant: List<List<F64>>,
@@ -131,6 +134,7 @@ pub simd fn run(kernel: Kernel, sources: Sources, passes: Passes) -> Results fai
     }
 
     at = follower.perform(kernel, sources, edit batch, at)
+    if batch.terms.size > max_shared_terms and follower.has_own_terms != 0 { follower.lose_all() }
   }
 
   inner_passes = batch.inner_passes
@@ -193,6 +197,17 @@ inline fn Follower.new(
   }
 
   Follower { rows: own_rows, terms: List.filled(sources.by_variant.size, []) }
+}
+
+fn Follower.lose_all(edit self) {
+  claim every variant in 0..max_variants {
+    has(@lost, variant) and not has(@has_own_terms, variant)
+  }
+
+  claim @terms.size == old @terms.size and @terms.all(own => own.size == 0)
+
+  (@lost, @has_own_terms) = (Variants.max_value(), 0)
+  @terms = List.filled(@terms.size, [])
 }
 
 // Performs a step for the base, and repeats it for each variant whose operands differ.

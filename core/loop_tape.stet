@@ -28,6 +28,10 @@ const register_size = 4
 // About how many bytes a step adds to a batch's tape, when every measurement is chosen.
 const guessed_step_size = 192
 
+// Where a batch makes more deposits than this, the sweep's waves are short, to save memory.
+const many_deposits = 1 << 11
+const short_wave_size = 4
+
 // What a run has as it enters a loop, after `number` others that were worth running in batches.
 // `liveness` is 1 for each source that's live.
 pub data LoopStart { entered: Loop, number: Int, sources: List<F64>, liveness: List<u32> }
@@ -249,13 +253,12 @@ pub fn LoopTape.sweep(
   kernel = code.kernels[@start]
   replayed: LoopStart? = if @kept.is_empty() { replay.loop_start(@number) } else { none }
   count = if replayed is none { @kept.size } else { @end_batch - @first_batch }
+  size = if @most_deposits > many_deposits { short_wave_size } else { wave_size }
   for first in 0..output_count by outputs {
     totals: List<Amounts> = kernel.totals.map(it => [adjoints[it][first], adjoints[it][first + 1]])
-    for done in 0..count by wave_size {
-      var wave = List.filled_by(
-        min(wave_size, count - done),
-        _ => batch_tape.room_for_deposits(@most_deposits),
-      )
+    for done in 0..count by size {
+      var wave =
+        List.filled_by(min(size, count - done), _ => batch_tape.room_for_deposits(@most_deposits))
       loops.fill_wave(kernel, edit wave, (i, edit deposits) => if replayed is some(start) {
         again = @record_again(kernel, start, @end_batch - 1 - done - i)
         again.sweep(kernel, code.registers, totals, edit deposits)

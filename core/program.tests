@@ -1,6 +1,7 @@
 // Compares batches with the plain machine, which runs one instruction at a time, on every bit.
 
 import ../demo/board
+import ../tests/large_passes { Style, calling }
 import ../tests/long_loops { any_large_loop, any_long_loop, any_selection }
 import ../tests/random_plans { any_request, with_any_grains }
 import ../tests/scripts { Formula, Question, Script, Statement, any_choice, name_of }
@@ -208,6 +209,17 @@ test "a batch that would hold too many terms or deposits leaves them to the inne
 
   b.output("total", b.get(total))
   expect_plain_answers(b.finish(), ["x"])
+}
+
+test "passes that hold a great many of both stay in batches, with the plain machine's answers" {
+  program = calling(each(Style.all), 2, 330, each(6, 11))
+  expect_plain_answers(program, program.measurement_names()[..each(3, 200)].map(it => it[..]))
+  expect_plain_suggestions(program, Goal {
+    increase: "total",
+    hold: "total",
+    tolerance: 1e9,
+    count: 2,
+  })
 }
 
 test "a variant that's run along with a random program has the outputs that it would have alone" {

@@ -14,14 +14,14 @@ fn define_polynomial(edit b: Builder) -> Function {
   })
 }
 
-// Each of the loops adds up the polynomial at evenly spaced points from 0 to 1.
+// Each pass adds the polynomial at some points, a sixth of a pass apart, to one total.
 fn sum_of_calls(loops: Int, passes: F64, calls: Int) -> Report {
   var b = Builder()
   (polynomial, total) = (define_polynomial(edit b), b.variable(0.0))
   for _ in 0..loops {
     b.repeat(passes, (edit pass, i) => {
       for k in 0..calls {
-        t = pass.divide(pass.add(i, F64(k) / F64(calls)), passes)
+        t = pass.divide(pass.add(i, F64(k) / 6.0), passes)
         pass.increase(total, pass.call(polynomial, [t]))
       }
     })

@@ -54,6 +54,20 @@ test "a tape has 512 KB, one batch and a little for each loop, whatever the pass
   expect report.tape_bytes <= (512 << 10) + one_batch + 200 * loops
 }
 
+test "a long inner loop runs in batches of its own, since an outer batch's tape would be long" {
+  var b = Builder()
+  (x, total) = (b.measurement("x", 3.0), b.variable(0.0))
+  adds_directly = each(true, false)
+  b.repeat(64.0, (edit outer, i) => {
+    sum = if adds_directly { total } else { outer.variable(0.0) }
+    outer.repeat(5000.0, (edit inner, j) => inner.increase(sum, inner.multiply(inner.add(i, j), x)))
+    if not adds_directly { outer.increase(total, outer.get(sum)) }
+  })
+
+  b.output("total", b.get(total))
+  expect b.finish().differentiate_all().tape_bytes < 600_000
+}
+
 // README.md gives this limit.
 test "a pass may have nearly 60,000 operations" {
   report = calling(:one_by_one, 1, 640, 145).differentiate_all()
