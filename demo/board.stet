@@ -34,12 +34,13 @@ fn Curve.draft(self, along: F64) -> F64 {
   }
 }
 
-// More slices and strips give a closer answer, for a longer tape.
-pub fn build(slices: Int = 200, strips: Int = 24) -> Program {
+// More slices and strips give a closer answer, for a longer tape. With `has_bends`, it also outputs
+// how much each curve bends at each inner station, so that a plan can keep the curves fair.
+pub fn build(slices: Int = 200, strips: Int = 24, has_bends: Bool = false) -> Program {
   var b = Builder()
   length = b.measurement("length", 1830.0, step: 10.0)
   shape = Shape {
-    curve_at: define_curves(edit b),
+    curve_at: define_curves(edit b, has_bends),
     notch_depth: b.measurement("notch depth", 60.0, step: 5.0),
     notch_width: b.measurement("notch width", 200.0, step: 5.0),
     glass: b.measurement("glass", 0.8, step: 0.1),
@@ -109,13 +110,17 @@ fn Shape.at(self, edit b: Builder, curve: Curve, along: Value) -> Value {
 
 // Declares the stations, and defines a function that draws a Catmull-Rom spline through them. Its
 // arguments are where a curve starts in the array, and how far along the board to look.
-fn define_curves(edit b: Builder) -> Function {
+fn define_curves(edit b: Builder, has_bends: Bool) -> Function {
   last = F64(stations - 1)
   var points = List<Value>()
   for curve in Curve.all {
     for station in 0..stations {
       draft = curve.draft(F64(station) / last).round_to(1)
       points.push(b.measurement(curve.measurement(station), draft, curve.step))
+    }
+
+    if has_bends {
+      output_bends(edit b, curve.name, points.last_items(stations))
     }
   }
 
@@ -136,6 +141,13 @@ fn define_curves(edit b: Builder) -> Function {
 
     f.get(total)
   })
+}
+
+pub fn output_bends(edit b: Builder, curve: Str, points: [Value]) {
+  for j in 1..points.size - 1 {
+    bend = b.add(b.subtract(points[j - 1], b.multiply(2.0, points[j])), points[j + 1])
+    b.output("{curve} bend {j}", bend)
+  }
 }
 
 // For each of the four nearest stations, its offset, and its weight as a cubic.
