@@ -5,6 +5,8 @@
 // this climbs by Newton's method. One climb can stop any number of coordinates, so many
 // measurements cost little more than sorting them.
 
+part simplex
+
 import math
 
 // Asks for `slopes · point` to be at least `wanted`. If demands conflict, each of those involved
@@ -20,7 +22,7 @@ pub fn Interval.nearest(self, value: F64) -> F64 { value.clamp(@low, @high) }
 // and the excess says how firmly a coordinate is held on an edge. A coordinate that no demand has a
 // slope for isn't pulled at all.
 pub fn pull(center: [F64], box: [Interval], demands: [Demand]) -> List<F64> {
-  var solver = Solver { box, pulled: center, demands: demands.map(scaled) }
+  var solver = Solver { center, box, pulled: center, demands: demands.map(scaled) }
   asked = solver.demands.map(it => it.wanted)
 
   // Finding a conflict may take vast forces, whose rounding would swamp whatever came next. So the
@@ -28,7 +30,7 @@ pub fn pull(center: [F64], box: [Interval], demands: [Demand]) -> List<F64> {
   for _ in 0..=effort * demands.size {
     conflict = solver.solve() else break
     solver.give_way(conflict, 1.0 - shade)
-    (solver.pulled, solver.active, solver.axes) = (center, [], [])
+    solver.restart()
   }
 
   if solver.demands.map(it => it.wanted) == asked { return take solver.pulled }
@@ -42,9 +44,8 @@ pub fn pull(center: [F64], box: [Interval], demands: [Demand]) -> List<F64> {
   }
 
   for _ in 0..=demands.size { solver.give_way(solver.solve() else break, 1.0) }
-  point = solver.point()
-  is_sound = safe.demands.all(it => shortfall(it.slopes, point, it.wanted).cleaned() <= 0.0)
-  if is_sound { take solver.pulled } else { take safe.pulled }
+  if not safe.is_met_by(solver.point()) { solver.refine() }
+  if safe.is_met_by(solver.point()) { take solver.pulled } else { take safe.pulled }
 }
 
 // How many climbs, or conflicts, to allow for each demand. A few are usual, and this only stops
@@ -103,12 +104,15 @@ fn scaled(demand: Demand) -> Demand {
 }
 
 type Solver {
+  center: List<F64>,
   box: List<Interval>,
   demands: List<Demand>,
   pulled: List<F64>,
-  active: List<Active> = [],   // The demands that are pulling.
-  is_free: List<Bool> = [],    // Which coordinates weren't held on an edge when the axes were made.
+  active: List<Active> = [],  // The demands that are pulling.
+  is_free: List<Bool> = [],  // Which coordinates weren't held on an edge when the axes were made.
   axes: List<Direction> = [],  // One for each of the first few active demands.
+  head_start: List<Active> = [],  // The demands that pull from the start.
+  axes_made: Int = 0,  // Since it last looked for a head start.
 }
 
 data Active { demand: Int, force: F64 = 0.0 }
@@ -120,9 +124,38 @@ fn Solver.demand(self, place: Int) -> read Demand { @demands[@active[place].dema
 
 fn Solver.point(self) -> List<F64> { List.filled_by(@box.size, j => @box[j].nearest(@pulled[j])) }
 
+fn Solver.is_met_by(self, point: [F64]) -> Bool {
+  @demands.all(it => shortfall(it.slopes, point, it.wanted).cleaned() <= 0.0)
+}
+
+// Mends misses that `direction` takes for rounding. One long climb from a head start can leave
+// those.
+fn Solver.refine(edit self) {
+  point = @point()
+  misses = List.filled_by(@active.size, i => shortfall(@demand(i).slopes, point, @demand(i).wanted))
+  for axis in @axes {
+    weight =
+      math.sum_of_pairs(axis.forces, misses[..axis.forces.size], (it, miss) => it * miss.value)
+    for j, pull in axis.pulls { @pulled[j] += weight * pull }
+  }
+}
+
+fn Solver.restart(edit self) {
+  (@pulled, @active, @axes) = (@center, @head_start, [])
+  for it in @head_start {
+    for j, slope in @demands[it.demand].slopes { @pulled[j] += it.force * slope }
+  }
+}
+
 // Climbs to the peak. If there's none, it returns forces that show the demands to conflict.
 fn Solver.solve(edit self) -> List<F64>? {
+  var has_looked_ahead = false
   for _ in 0..effort * @demands.size {
+    if not has_looked_ahead and @is_slow() {
+      has_looked_ahead = true
+      @look_ahead()
+    }
+
     point = @point()
     if @direction(point) is some(direction) {
       if not @climb(direction, point) { return take direction.forces }
@@ -149,7 +182,11 @@ fn Solver.direction(edit self, point: [F64]) -> Direction? {
   misses = List.filled_by(@active.size, i => shortfall(@demand(i).slopes, point, @demand(i).wanted))
   var weights = List<F64>()
   for i in 0..@active.size {
-    if i == @axes.size { @axes.push(@next_axis()) }
+    if i == @axes.size {
+      @axes.push(@next_axis())
+      @axes_made += 1
+    }
+
     var weight = Sum {}
     for k, force in @axes[i].forces { weight.add_times(force, misses[k]) }
 

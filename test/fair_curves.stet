@@ -115,7 +115,7 @@ fn check_any_curves(seed: Int) {
 }
 
 fn main() {
-  for seed in 0..8 { check_any_curves(seed) }
+  for seed in 0..16 { check_any_curves(seed) }
   check_row(200, 0.001, 14_000.0, 12_656.04, 12_656.71)
   check_row(400, 0.001, 28_000.0, 25_659.98, 25_661.66)
   check_board()

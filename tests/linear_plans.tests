@@ -187,6 +187,11 @@ test "both hold with many outputs and measurements" {
   expect finds_smallest(seed, 120, 12) != false and gains_most(seed, 120, 20)
 }
 
+test "and with so many held that the solver looks ahead to the worst conflict" {
+  seed = each(0..12)
+  expect gains_most(seed, 60, 40)
+}
+
 test "holding outputs to the bit costs a plan next to nothing, if they start on whole numbers" {
   (held, rise) = (each(1, 2), each(0.5, 1e3))
   for seed in 0..250 {
