@@ -122,3 +122,8 @@ test "where the limits leave no rounding that keeps the balance, a few stations 
   plan = plan_board(with_grains(request(build(), 40.0), 5.0, 1.0))
   expect plan.unmet == ["volume"] and plan.values["volume"] > build().evaluate()["volume"] + 1.0
 }
+
+test "with a grain of 2, asking for 40 litres gets about what asking for 37.4 does" {
+  plan = plan_board(with_grains(request(build(), each(37.4, 40.0)), 2.0, 2.0))
+  expect plan.unmet == ["volume"] and plan.values["volume"] >= 36.6
+}

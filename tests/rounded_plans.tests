@@ -194,3 +194,18 @@ test "one value goes up and another down, though either alone is worse" {
   expect plan.is_met()
   expect_moves(plan, [("0", 2.0), ("1", 1.0)], 0.0)
 }
+
+test "one measurement is left at its old value, if only that keeps the balance" {
+  var b = Builder()
+  parts = ["a", "b", "c"].map(name => b.measurement(name, 0.0))
+  for (name, slopes) in [("volume", [2.0, 1.0, 4.0]), ("balance", [6.0, -6.0, 2.0])] {
+    total = b.variable(0.0)
+    for j, slope in slopes { b.increase(total, b.multiply(parts[j], slope)) }
+    b.output(name, b.get(total))
+  }
+
+  limits = ["a", "b", "c"].map(name => Range { name, lowest: 0.0, highest: 1.0, grain: 1.0 })
+  plan = plan_for(b.finish(), [at_least("volume", 100.0), between("balance", -0.5, 0.5)], limits)
+  expect plan.unmet == ["volume"] and plan.values.values() == [3.0, 0.0]
+  expect_moves(plan, [("a", 1.0), ("b", 1.0)], 0.0)
+}
