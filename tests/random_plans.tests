@@ -76,7 +76,19 @@ fn meets(program: Program, request: Request) -> Bool {
   request.outputs.all(it => it.lowest <= values[it.name] <= it.highest)
 }
 
-type Mending = not_needed | by_one | not_promised
+// Whether the changed program runs, with some output nearer to its range and none further.
+fn gains(program: Program, changed: Program, request: Request) -> Bool {
+  (before, after) = (program.evaluate(), changed.evaluate() catch _ { return false })
+  nearings = request.outputs.map(it => {
+    (was, now) = (before[it.name], after[it.name])
+    max(max(it.lowest - was, was - it.highest), 0.0)
+      - max(max(it.lowest - now, now - it.highest), 0.0)
+  })
+
+  nearings.all(it => it >= 0.0) and nearings.any(it => it > 0.0)
+}
+
+type Mending = not_needed | by_one | by_leaving_one | not_promised
 
 // Checks a plan with grains against the plan without them, and says what the model made of it.
 fn check_rounding(program: Program, request: Request) -> Mending {
@@ -106,6 +118,15 @@ fn check_rounding(program: Program, request: Request) -> Mending {
     if meets(sent, request) {
       expect plan.is_met()
       return :by_one
+    }
+  }
+
+  for name, _ in sides {
+    var left = copy nearest
+    left.set(name, program.get(name))
+    if gains(program, left, request) {
+      expect gains(program, planned, request)
+      return :by_leaving_one
     }
   }
 
@@ -150,6 +171,32 @@ test "so it is with more measurements, whose slopes mislead" {
     program = any_rippled(edit rng)
     request = with_any_grains(rng.below(1 << 30), any_request(rng.below(1 << 30), program))
     mended += Int(check_rounding(program, request) is :by_one)
+  }
+
+  expect mended >= 10
+}
+
+// The volume is out of reach, so the measurements end on their limits, which are whole numbers, or
+// wherever keeps the holds. Those are too narrow for most roundings.
+test "a plan gains something whenever the nearest multiples do, with one left at its old value" {
+  batch = each(0..4)
+  var mended = 0
+  for seed in 300 * batch..300 * (batch + 1) {
+    var rng = random.new(u64(seed)), b = Builder()
+    values = List.filled_by(2 + rng.below(7), j => b.measurement("{j}", 0.0))
+    outputs = List.filled_by(2 + rng.below(2), i => {
+      total = b.variable(0.0)
+      for value in values { b.increase(total, b.multiply(value, F64(rng.below(13) - 6))) }
+      b.output("{i}", b.get(total))
+      if i == 0 { between("0", 1000.0, 1001.0) } else { between("{i}", -0.5, 0.5) }
+    })
+
+    measurements = List.filled_by(values.size, j => Range {
+      ..between("{j}", -F64(rng.below(2)), F64(1 + rng.below(2))),
+      grain: if rng.below(6) == 0 { none } else { 1.0 },
+    })
+
+    mended += Int(check_rounding(b.finish(), Request { outputs, measurements }) is :by_leaving_one)
   }
 
   expect mended >= 10
