@@ -1,7 +1,7 @@
 # Notes
 
 ## Open questions about the spec
-- What if every rounding that's found takes a held output out of its range, or leaves an output further from its range than it began? The ticket on grains asks for the nearest that was found, and plans already promise to do neither. For now that promise wins: some measurements with grains are left at their old values. If that doesn't help, nothing moves, not even those with no grain.
+None.
 
 ## Rules that must always hold
 1. Recording never changes a computed value, by so much as a bit.
@@ -47,3 +47,4 @@
 - A new value that's already on a multiple of its grain has no other side, and stays on it.
 - Where a limit rules out one of the two multiples around a new value, and the old value lies between them, staying put takes its place as the other side.
 - Of the rounded plans that are tried and met, I get the smallest. One that wasn't tried may be smaller.
+- Where every rounding that's found breaks a held output, the hold wins.

@@ -114,9 +114,9 @@ To get numbers that you can cut, give a measurement a grain, as in `Range { name
 
 `plan` starts from the plan that you'd get with no grains, and rounds each new value that has a grain to the nearest multiple within its limits. If there's none, that measurement doesn't move. Limits are exact, so one that's worked out as `0.7 + 0.1` rules out 0.8. A measurement with no grain keeps that plan's value, and one that it didn't move stays as it is. The moves, their order and the size are those of the rounded plan.
 
-If that plan is met, it's the answer. If not, `plan` sends some values to the multiple on their other side. That gives a met plan whenever sending just one would. **Otherwise it may miss,** though other multiples would do, and you get the nearest that it found. Even then, outputs that began in range stay in range, and no other ends further from its range than it began. If no rounding that it finds gains anything on those terms, it leaves some measurements with grains at their old values, or as a last resort moves nothing at all.
+If that plan is met, it's the answer. If not, `plan` sends some values to the multiple on their other side. That gives a met plan whenever sending just one would. **Otherwise it may miss,** though other multiples would do, and you get the nearest that it found. Even then, outputs that began in range stay in range, and no other ends further from its range than it began. If no rounding that it finds gains anything on those terms, it leaves some measurements with grains at their old values, or failing that, one with no grain. **The plan is never empty if the nearest multiples gain something on those terms, with just one measurement left at its old value.** Otherwise it may move nothing at all.
 
-**Rounding takes at most 66 more tries, plus one for each new value that has a grain,** and differentiates up to 64 times. It usually takes one or two tries. It only needs one for each value when the slopes lead to no met plan, which takes about 6 s for a sum of 20,000 measurements.
+**Rounding takes at most 66 more tries, plus two for each new value,** and differentiates up to 64 times. It usually takes one or two tries. It only needs one for each value when the slopes lead to no met plan, which takes about 6 s for a sum of 20,000 measurements, and a second only when the plan would be empty.
 
 ## Size and speed
 **Loops whose passes are independent run in batches,** 64 passes at a time, in vectors and on all the cores. The values, slopes and kinks are the same to the last bit as when one instruction runs at a time. To get that speed, a `repeat` needs:
@@ -178,9 +178,9 @@ Only tested:
 - A slope that isn't finite is flagged, and doesn't lengthen the tape.
 - `suggest` and `plan` end whenever the unchanged program does, and the limit on a try holds to the pass, in batches or not.
 - A plan is met, and is the smallest or the nearest, where that's promised above. No output ends further from its range than it began, and a measurement that no requested output uses, or that cancels out of them, doesn't move. The order of the moves, their old values, `is_on_limit` and the size are right, and a failure names the right entry.
-- A request with no grains isn't rounded. With grains, the nearest multiples are the answer if they're met, a met plan is found if sending one value would do, and a multiple is the number that you'd type.
+- A request with no grains isn't rounded. With grains, the nearest multiples are the answer if they're met, a met plan is found if sending one value would do, the plan isn't empty if leaving one would gain, and a multiple is the number that you'd type.
 - No plan depends on batches.
 - No answer depends on the processor or the number of cores.
 - The builder emits the right bytecode, and refuses mistakes, such as another builder's handle.
 
-The tests compare 4,240 random programs with a plain model that has no bytecode or tape, on every bit of their values, and on their slopes, their ties and how much is taped. They compare batches with running one instruction at a time, on every bit of every answer, for the surfboard and for random programs with up to 40 measurements and 2,400 passes. They also compare the surfboard's 400 slopes with what nudging each measurement does. Plans are checked against thousands of random linear programs whose best answers are known, and against plain runs of 800 random programs. Rounded plans are checked against a plain model of rounding, on over 2,000 random programs. test/vectors.stet checks the built vector code, suggestions included, and test/machines.sh compares a design session's answers, and some plans, on 1 to 8 cores, with and without AVX-512. Register numbers, a kernel's slots and jumps, and reads of the tape are checked at run time.
+The tests compare 4,240 random programs with a plain model that has no bytecode or tape, on every bit of their values, and on their slopes, their ties and how much is taped. They compare batches with running one instruction at a time, on every bit of every answer, for the surfboard and for random programs with up to 40 measurements and 2,400 passes. They also compare the surfboard's 400 slopes with what nudging each measurement does. Plans are checked against thousands of random linear programs whose best answers are known, and against plain runs of 800 random programs. Rounded plans are checked against a plain model of rounding, on over 3,000 random programs. test/vectors.stet checks the built vector code, suggestions included, and test/machines.sh compares a design session's answers, and some plans, on 1 to 8 cores, with and without AVX-512. Register numbers, a kernel's slots and jumps, and reads of the tape are checked at run time.

@@ -24,11 +24,17 @@ pub fn run(take trials: Trials, ideal: Point) -> Point {
   var rounding = Rounding { trials, sides, aims }
   rounding.steer()
   if not rounding.is_met() { rounding.try_each_flip() }
-  if rounding.trials.best.values == rounding.trials.start.values { rounding.retreat() }
+  if rounding.is_empty() { rounding.retreat() }
+
+  // One with no grain is meant to keep the ideal plan's value, so it's the last to be left.
+  nearest = sides.map(it => it.nearest)
+  if rounding.is_empty() { rounding.try_leaving_each(nearest, has_grain: true) }
+  if rounding.is_empty() { rounding.try_leaving_each(nearest, has_grain: false) }
   rounding.trials.best
 }
 
 fn Rounding.is_met(self) -> Bool { @trials.is_met(@trials.best) }
+fn Rounding.is_empty(self) -> Bool { @trials.best.values == @trials.start.values }
 
 // Tries the nearest sides, and follows the slopes from there for as long as that helps. At first it
 // may borrow from an output that's held, and then it has to pay that back.
@@ -89,6 +95,18 @@ fn Rounding.retreat(edit self) {
   }
 
   @steer()
+}
+
+// Tries the values with each measurement that has a grain, or each that has none, left at its
+// start.
+fn Rounding.try_leaving_each(edit self, take values: List<F64>, has_grain: Bool) {
+  for j in 0..values.size {
+    (knob, value) = (@trials.knobs[j], values[j])
+    if value == knob.start or (knob.limits.grain is not none) != has_grain { continue }
+    values[j] = knob.start
+    _ = @trials.attempt(values)
+    values[j] = value
+  }
 }
 
 // Where a measurement may end. The two are equal if it has no choice.
