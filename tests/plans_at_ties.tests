@@ -102,3 +102,21 @@ test "a tie that no requested output uses changes no plan" {
   expect plan.is_met()
   expect_moves(plan, [("y", -40.0), ("x", 30.0)])
 }
+
+test "listing a measurement that's on a stair doesn't keep another from doing the job" {
+  program =
+    of_two(60.0, 3.0, (edit b, x, y) => b.subtract(b.add(x, b.multiply(10.0, b.floor(y))), y))
+  plan = plan_for(program, [between("volume", 79.5, 80.5)], [between("x", 50.0, 61.0)])
+  expect plan.is_met()
+  expect_moves(plan, [("x", 53.5)])
+}
+
+test "nor does listing two whose slopes aren't finite" {
+  var b = Builder()
+  (x, s, t) = (b.measurement("x", 0.0), b.measurement("s", 0.0), b.measurement("t", 0.0))
+  b.output("volume", b.add(b.multiply(2.0, x), b.multiply(10.0, b.sqrt(t))))
+  b.output("balance", b.subtract(b.multiply(0.5, b.sqrt(b.add(s, t))), x))
+  plan = plan_for(b.finish(), [between("volume", 7.75, 8.25), between("balance", -4.25, -3.75)])
+  expect plan.is_met()
+  expect_moves(plan, [("x", 3.875)])
+}
