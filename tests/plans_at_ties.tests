@@ -1,8 +1,9 @@
 // Plans that start where a slope holds on only one side, or isn't finite.
 
-import adjoint { Builder, Range }
+import adjoint { Builder, Range, Request, Value }
+import random
 import ./curved_plans { of_two }
-import ./planning { at_least, at_most, between, expect_moves, plan_for }
+import ./planning { at_least, at_most, between, checked_plan, expect_moves, plan_for }
 
 test "a gain beyond a tie is found whichever operand comes first, up or down" {
   (is_x_first, is_up) = (each(false, true), each(false, true))
@@ -119,4 +120,69 @@ test "nor does listing two whose slopes aren't finite" {
   plan = plan_for(b.finish(), [between("volume", 7.75, 8.25), between("balance", -4.25, -3.75)])
   expect plan.is_met()
   expect_moves(plan, [("x", 3.875)])
+}
+
+// Work that's on a tie when its operand is zero, or has no finite slope there.
+type Roughness = stair | corner | cap | root | root_of_sum | wall
+
+fn Roughness.build(self, edit b: Builder, s: Value, other: Value) -> Value {
+  match self {
+    :stair => b.subtract(b.floor(s), b.multiply(s, 0.1))
+    :corner => b.abs(s)
+    :cap => b.min(s, other)
+    :root => b.sqrt(s)
+    :root_of_sum => b.sqrt(b.add(s, other))
+    :wall => s  // Only an output that isn't requested has its root.
+  }
+}
+
+// The ranges are around what the smooth measurements give at some point within their limits.
+test "a plan is met whenever it would be without listing the rough measurements" {
+  batch = each(0..8)
+  var met = 0
+  for seed in 150 * batch..150 * (batch + 1) {
+    var rng = random.new(u64(seed)), b = Builder()
+    smooth = List.filled_by(1 + rng.below(2), j => b.measurement("x{j}", 0.0))
+    rough = List.filled_by(1 + rng.below(3), j => b.measurement("s{j}", 0.0))
+    kinds = rough.map(_ => Roughness.all[rng.below(Roughness.all.size)])
+    output_count = 1 + rng.below(2)
+    for i in 0..output_count {
+      total = b.variable(0.0)
+      for x in smooth {
+        curved = b.add(x, b.multiply(b.sin(x), rng.float()))
+        b.increase(total, b.multiply(curved, 4.0 * rng.float() - 2.0))
+      }
+
+      for j, s in rough {
+        term = kinds[j].build(edit b, s, rough[(j + 1) % rough.size])
+        b.increase(total, b.multiply(term, [0.5, -1.0, 10.0, -10.0][rng.below(4)]))
+      }
+
+      b.output("{i}", b.get(total))
+    }
+
+    for j, s in rough {
+      if kinds[j] is :wall { b.output("root {j}", b.sqrt(s)) }
+    }
+
+    program = b.finish()
+    var moved = copy program
+    listed = List.filled_by(smooth.size, j => {
+      value = 16.0 * rng.float() - 8.0
+      moved.set("x{j}", value)
+      between("x{j}", min(value, 0.0) - rng.float(), max(value, 0.0) + rng.float())
+    })
+
+    ends = moved.evaluate().values()
+    outputs = List.filled_by(output_count, i => between("{i}", ends[i] - 0.25, ends[i] + 0.25))
+    if not program.plan(Request { outputs, measurements: listed }).is_met() { continue }
+
+    var measurements = listed + List.filled_by(rough.size, j => Range { name: "s{j}" })
+    rng.shuffle(edit measurements)
+    plan = checked_plan(program, Request { outputs, measurements }, _ => 1.0)
+    expect (seed, plan.is_met()) == (seed, true)
+    met += 1
+  }
+
+  expect met >= 100
 }
