@@ -20,6 +20,7 @@ None.
 14. Planning ends whenever the unchanged program does, and no plan depends on batches, the processor or the cores.
 15. A measurement with a grain either doesn't move, or ends on a whole multiple of its grain.
 16. A request with no grains needn't mention them. It gets the unrounded plan, to the bit, and spends no time on rounding.
+17. A request with no grains gets a met plan if it would get one without listing the measurements that, at the start, could tip a flagged tie or have a slope that isn't finite. That holds whether slopes are taken for the requested outputs or for all of them.
 
 ## Other rules
 - A program is built by calls to the package, and may make calls of its own. It has no text form.

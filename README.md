@@ -101,13 +101,13 @@ A `Request` lists `outputs`, each with the `Range` that it must end in, and the 
 | `unmet` | The requested outputs that are still out of range, in the request's order. With none, `is_met()`. |
 | `size` | The square root of the sum of the squared changes, each counted in steps. |
 
-With no grains, `plan` looks for the smallest plan that's met. Where the requested outputs are linear in the measurements, it finds one whenever one exists with room to spare for rounding, within 0.1% of the least size. **Elsewhere the search may miss,** and give a plan that isn't met though one could be, or one that's larger than it need be. It follows curves, and works around kinks and places where the program can't run, but it only goes to better and better values from where it starts. A measurement that could tip a tie, or whose slope isn't finite, is tried in both directions.
+With no grains, `plan` looks for the smallest plan that's met. Where the requested outputs are linear in the measurements, it finds one whenever one exists with room to spare for rounding, within 0.1% of the least size. **Elsewhere the search may miss,** and give a plan that isn't met though one could be, or one that's larger than it need be. It follows curves, and works around kinks and places where the program can't run, but it only goes to better and better values from where it starts. A measurement that could tip a tie, or whose slope isn't finite, is tried in both directions. If the plan then isn't met, the search is made again without the measurements that were like that at the start, so **with no grains, listing them never costs you a met plan.**
 
 A measurement that changes the requested outputs only by rounding, as a datum or a density may, stays put. **An effect is taken for rounding if it's under about one part in 10^10 of the numbers that it's left from,** whatever the units. So 1e-18x counts, and so does x − 0.999999x, but x − 0.999999999999x doesn't. A slope is judged by a second sweep that rounds differently, and is real if the two agree to six digits, which rounding can do by remote chance. A try at a tie is judged against the output's size, plus what each listed measurement puts into it, so rounding can pass for an effect there if the output is left from far larger numbers that aren't listed. Reports and suggestions use the slopes as they are.
 
 If it finds no met plan, you get the nearest that it found. Outputs that began in range stay in range, and no other ends further from its range than it began. With no grains and linear outputs, of which just one began out of range, that one gains at least 99.9% of what it can, if the others' ranges have room for rounding.
 
-A try that fails is passed over, and so is one that makes more loop passes than a suggestion's may. That limit always comes from the unchanged program. **Before any grains, a plan takes at most 83,600 tries, plus 8,000 for each listed measurement that could tip a tie or has a slope that isn't finite** at some point in the search. That's 400 rounds of 209 tries, and 20 for each such measurement. A round also differentiates up to nine times, at values that have already run within the limit. Most plans take far fewer. Working out what to try takes longer with many requested outputs, whether or not they can be met: with each bend of 400 thicknesses held, a plan takes from 0.2 s to a few seconds.
+A try that fails is passed over, and so is one that makes more loop passes than a suggestion's may. That limit always comes from the unchanged program. **Before any grains, a plan takes at most 250,800 tries, plus 24,000 for each listed measurement that could tip a tie or has a slope that isn't finite** at some point in a search. That's three searches of 400 rounds, and a round has 209 tries, and 20 for each such measurement. There's a second search only if the first isn't met and some measurement starts out like that, and a third only if another starts with a slope that isn't finite for an output that you didn't request. A round also differentiates up to nine times, at values that have already run within the limit, and a plan once more if its first search isn't met. Most plans take far fewer. Working out what to try takes longer with many requested outputs, whether or not they can be met: with each bend of 400 thicknesses held, a plan takes from 0.2 s to a few seconds.
 
 ### Grains
 To get numbers that you can cut, give a measurement a grain, as in `Range { name: "tail", grain: 0.1 }`. It then either doesn't move, or ends on a whole multiple of its grain, counted from zero. For a grain of up to six decimal places, and values under a million in size, that's exactly the number that you'd type.
@@ -178,6 +178,7 @@ Only tested:
 - A slope that isn't finite is flagged, and doesn't lengthen the tape.
 - `suggest` and `plan` end whenever the unchanged program does, and the limit on a try holds to the pass, in batches or not.
 - A plan is met, and is the smallest or the nearest, where that's promised above. No output ends further from its range than it began, and a measurement that no requested output uses, or that cancels out of them, doesn't move. The order of the moves, their old values, `is_on_limit` and the size are right, and a failure names the right entry.
+- A plan with no grains is met if it would be without listing the measurements that start on a tie, or with a slope that isn't finite.
 - A request with no grains isn't rounded. With grains, the nearest multiples are the answer if they're met, a met plan is found if sending one value would do, the plan isn't empty if leaving one would gain, and a multiple is the number that you'd type.
 - No plan depends on batches.
 - No answer depends on the processor or the number of cores.

@@ -1,12 +1,12 @@
 // Plans many changes together, to bring outputs into the ranges that were asked for.
 
 import ./errors { Error }
+import ./fallback { search_until_met }
 import ./grains { is_multiple, multiples_around }
 import ./pass_counter { pass_limit }
 import ./program { Program }
 import ./request { Range, Request }
 import ./rounding
-import ./search
 import ./trials { Trials }
 
 pub data Move { measurement: Text, old_value: F64, new_value: F64, is_on_limit: Bool }
@@ -31,7 +31,7 @@ internal fn plan(program: Program, request: Request) -> Plan fails Error {
   (unchanged, _, passes) = program.evaluate_with([])
   request.check(program)
   trials = Trials(program, request, unchanged, pass_limit(passes))
-  ideal = search.run(trials)
+  ideal = search_until_met(program, trials)
   has_grains = request.measurements.any(it => it.grain is not none)
   found = if has_grains { rounding.run(trials, ideal).values } else { ideal.values }
 

@@ -54,6 +54,13 @@ pub fn Trials.new(
   Trials { program, pass_limit, sieve, knobs, ranges: request.outputs, start, best: start }
 }
 
+// New trials of the unchanged program, for a request that lists only these of the measurements.
+pub fn Trials.with_only(self, program: Program, kept: [Int]) -> Trials {
+  request = Request { outputs: @ranges, measurements: kept.map(j => @knobs[j].limits) }
+  unchanged = Map.of_pairs(List.filled_by(@ranges.size, i => (@ranges[i].name, @start.outputs[i])))
+  Trials(program, request, unchanged, @pass_limit)
+}
+
 // How many steps it is from one value to another.
 pub fn Knob.steps(self, from: F64, to: F64) -> F64 { (to - from) / @step }
 

@@ -1,0 +1,47 @@
+// Plans again without the measurements that start out rough, in case they led the search astray.
+//
+// Each of these searches is the very one that a request would get if it didn't list them. So
+// listing them never costs a met plan.
+
+import ./program { Program }
+import ./search
+import ./trials { Point, Trials }
+
+// Returns the best of the searches' points, without regard to grains.
+pub fn search_until_met(program: Program, trials: Trials) -> Point {
+  var best = search.run(trials)
+  if trials.is_met(best) { return best }
+
+  for kept in smooth_choices(program, trials) {
+    found = search.run(trials.with_only(program, kept))
+    var values = copy trials.start.values
+    for k, j in kept { values[j] = found.values[k] }
+
+    point = Point { ..found, values }
+    if trials.is_met(point) { return point }
+    if trials.is_better(point, best) and trials.is_progress(best, point) { best = point }
+  }
+
+  best
+}
+
+// Lists the measurements that could tip no tie and have finite slopes for the requested outputs,
+// and then those that have for every output. It leaves out a list that would be nothing new.
+fn smooth_choices(program: Program, trials: Trials) -> List<List<Int>> {
+  report = program.differentiate(trials.knobs.map(it => it.limits.name[..])) catch _ {
+    panic("recording makes no run fail")
+  }
+
+  var kept = List.filled_by(trials.knobs.size, j => j).filter(j => not report.could_tip[j])
+  var choices = List<List<Int>>()
+  for outputs in [trials.ranges.map(it => it.name), program.outputs.keys()] {
+    for name in outputs {
+      slopes = report.slopes_of(name) catch _ { panic("it's an output") }
+      kept.retain(j => slopes[j].is_finite())
+    }
+
+    if 0 < kept.size < trials.knobs.size { choices.push_unique(kept) }
+  }
+
+  choices
+}
