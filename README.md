@@ -107,7 +107,7 @@ A measurement that changes the requested outputs only by rounding, as a datum or
 
 If it finds no met plan, you get the nearest that it found. Outputs that began in range stay in range, and no other ends further from its range than it began. With no grains and linear outputs, of which just one began out of range, that one gains at least 99.9% of what it can, if the others' ranges have room for rounding.
 
-A try that fails is passed over, and so is one that makes more loop passes than a suggestion's may. That limit always comes from the unchanged program. **Before any grains, a plan takes at most 250,800 tries, plus 24,000 for each listed measurement that could tip a tie or has a slope that isn't finite** at some point in a search. That's three searches of 400 rounds, and a round has 209 tries, and 20 for each such measurement. There's a second search only if the first isn't met and some measurement starts out like that, and a third only if another starts with a slope that isn't finite for an output that you didn't request. A round also differentiates up to nine times, at values that have already run within the limit, and a plan once more if its first search isn't met. Most plans take far fewer. Working out what to try takes longer with many requested outputs, whether or not they can be met: with each bend of 400 thicknesses held, a plan takes from 0.2 s to a few seconds.
+A try that fails is passed over, and so is one that makes more loop passes than a suggestion's may. That limit always comes from the unchanged program. **Before any grains, a plan takes at most 250,800 tries, plus 24,000 for each listed measurement that could tip a tie or has a slope that isn't finite** at some point in a search. That's three searches of 400 rounds, and a round has 209 tries, and 20 for each such measurement. There's a second search only if the first isn't met and some measurement starts out like that, and a third only if another starts with a slope that isn't finite for an output that you didn't request. A round also differentiates up to nine times, at values that have already run within the limit, and a plan may once more if its first search isn't met. Most plans take far fewer. Working out what to try takes longer with many requested outputs, whether or not they can be met: with each bend of 400 thicknesses held, a plan takes from 0.2 s to a few seconds.
 
 ### Grains
 To get numbers that you can cut, give a measurement a grain, as in `Range { name: "tail", grain: 0.1 }`. It then either doesn't move, or ends on a whole multiple of its grain, counted from zero. For a grain of up to six decimal places, and values under a million in size, that's exactly the number that you'd type.

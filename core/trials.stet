@@ -20,6 +20,7 @@ pub type Trials {
   program: Program,  // A copy, which has the latest try's values.
   pass_limit: Int,
   sieve: Sieve,
+  latest_slopes: (List<F64>, Slopes)? = none,  // With the values that they're for.
   pub readonly knobs: List<Knob>,
   pub readonly ranges: List<Range>,
   pub readonly start: Point,
@@ -95,14 +96,19 @@ pub fn Trials.prefer(edit self, point: Point) {
 // A slope that's only rounding is given as zero. This has no limit on its passes, so the point has
 // to be one that has run.
 pub fn Trials.slopes_at(edit self, point: Point) -> Slopes {
+  if @latest_slopes is some((values, slopes)) and values == point.values { return slopes }
+
   @set(point.values)
   code = @program.code
   var recorder = Recorder(code, @sieve.sources)
   _ = recorder.run(code) catch _ { panic("recording makes no run fail") }
-  Slopes {
+  found = Slopes {
     rows: @sieve.real_slopes(code, recorder.tape),
     could_tip: tipping.could_tip(code, recorder.kinks.list(code), @sieve.sources),
   }
+
+  @latest_slopes = (point.values, found)
+  found
 }
 
 fn Trials.set(edit self, values: [F64]) {
