@@ -124,7 +124,7 @@ If that plan is met, it's the answer. If not, `plan` sends some values to the mu
 - to change nothing around it except by `increase`, and not to read a variable that it increases
 - no `store`, no `repeat_while` and no `load` from an array of its own, even in the functions that it calls
 - at most 60,000 operations in its body, nested under 100 deep. A function's count again for each call, each number from outside the loop counts as one more, and a branch or an inner loop as four
-- inner loops that repeat at most 65,000 operations in one pass. Both sides of a branch may count, and an operation counts 32 times when no more than three of a batch's passes are still repeating it
+- inner loops that repeat at most 65,000 operations in one pass, counted the same way. Both sides of a branch may count, and an operation counts 32 times when no more than three of a batch's passes are still repeating it
 - no inner loop of over 1,024 passes that could run in batches by itself. That loop may then get the batches instead
 
 It may have branches, inner loops, calls and variables of its own, and a program may have any number of such loops. Other code runs one instruction at a time. So does a loop in which a pass fails.

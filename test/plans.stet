@@ -1,5 +1,6 @@
 // Prints some plans with every digit, for machines.sh to compare.
 
+import adjoint { Range }
 import ../demo/board
 
 data Unexpected { slices: Int, litres: F64 }
@@ -16,4 +17,15 @@ fn main() {
       }
     }
   }
+
+  // This has so many holds that the solver looks ahead.
+  fair = board.build(67, 5, has_bends: true)
+  var request = board.request(fair, 45.0)
+  for name, value in fair.evaluate() {
+    if name.contains("bend") {
+      request.outputs.push(Range { name, lowest: value - 0.02, highest: value + 0.02 })
+    }
+  }
+
+  Console.print("{fair.plan(request)}")
 }

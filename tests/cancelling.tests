@@ -75,6 +75,12 @@ test "so does one that nearly cancels" {
   expect_moves(plan, [("x", 1010.0), ("y", 51.0)], 1e-3)
 }
 
+// README.md gives this limit.
+test "one that's left when all but a trillionth cancels is taken for rounding" {
+  program = of_two(10.0, 0.0, (edit b, x, _) => b.subtract(x, b.multiply(0.999999999999, x)))
+  expect plan_for(program, [at_least("volume", 1.0)]).moves.is_empty()
+}
+
 // Ways for a measurement to drop out of a weighted mean.
 type Idler = datum | density | angle | exponent
 
