@@ -103,7 +103,9 @@ A `Request` lists `outputs`, each with the `Range` that it must end in, and the 
 
 With no grains, `plan` looks for the smallest plan that's met. Where the requested outputs are linear in the measurements, it finds one whenever one exists with room to spare for rounding, within 0.1% of the least size. **Elsewhere the search may miss,** and give a plan that isn't met though one could be, or one that's larger than it need be. It follows curves, and works around kinks and places where the program can't run, but it only goes to better and better values from where it starts. A measurement that could tip a tie, or whose slope isn't finite, is tried in both directions. If the plan then isn't met, the search is made again without the measurements that were like that at the start, so **with no grains, listing them never costs you a met plan.**
 
-A measurement that changes the requested outputs only by rounding, as a datum or a density may, stays put. **An effect is taken for rounding if it's under about one part in 10^10 of the numbers that it's left from,** whatever the units. So 1e-18x counts, and so does x − 0.999999x, but x − 0.999999999999x doesn't. A slope is judged by a second sweep that rounds differently, and is real if the two agree to six digits, which rounding can do by remote chance. A try at a tie is judged against the output's size, plus what each listed measurement puts into it, so rounding can pass for an effect there if the output is left from far larger numbers that aren't listed. Reports and suggestions use the slopes as they are.
+A measurement that changes the requested outputs only by rounding, as a datum or a density may, stays put. **An effect is taken for rounding if it's under about one part in 10^10 of the terms that cancel to leave it,** whatever the units. So 1e-18x counts, and so does x − 0.999999x, but x − 0.999999999999x doesn't. Only terms that move with the measurement are seen, so in x × (0.1 + 0.2 − 0.3) the factor counts, as any tiny number would.
+
+A slope is judged by a second sweep that rounds differently, and is real if the two agree to six digits, which rounding can do by remote chance. A try at a tie is judged against the output's size, plus what each listed measurement puts into it, so rounding can pass for an effect there if the output is left from far larger numbers that aren't listed. Reports and suggestions use the slopes as they are.
 
 If it finds no met plan, you get the nearest that it found. Outputs that began in range stay in range, and no other ends further from its range than it began. With no grains and linear outputs, of which just one began out of range, that one gains at least 99.9% of what it can, if the others' ranges have room for rounding.
 
@@ -123,7 +125,7 @@ If that plan is met, it's the answer. If not, `plan` sends some values to the mu
 - at least 16 passes, and in all a few hundred more operations than the measurements, constants and array elements that it can read
 - to change nothing around it except by `increase`, and not to read a variable that it increases
 - no `store`, no `repeat_while` and no `load` from an array of its own, even in the functions that it calls
-- at most 60,000 operations in its body, nested under 100 deep. A function's count again for each call, each number from outside the loop counts as one more, and a branch or an inner loop as four
+- at most 60,000 operations in its body, nested under 100 deep. A function's operations count again for each call, each number from outside the loop counts as one more, and a branch or an inner loop as four
 - inner loops that repeat at most 65,000 operations in one pass, counted the same way. Both sides of a branch may count, and an operation counts 32 times when no more than three of a batch's passes are still repeating it
 - no inner loop of over 1,024 passes that could run in batches by itself. That loop may then get the batches instead
 
