@@ -6,7 +6,7 @@ import random
 import ./curved_plans { of_two }
 import ./planning { at_least, at_most, between, checked_plan, expect_moves, plan_for }
 
-// Its rocker is measured from a datum.
+// Its rocker and its height are measured from a datum.
 fn rockered(tail_weight: F64, nose_weight: F64) -> Program {
   var b = Builder()
   (tail, middle) = (b.measurement("tail", 40.0), b.measurement("middle", 10.0))
@@ -17,6 +17,7 @@ fn rockered(tail_weight: F64, nose_weight: F64) -> Program {
   )
 
   b.output("rocker", b.subtract(ends, b.subtract(middle, datum)))
+  b.output("height", b.subtract(tail, datum))
   b.finish()
 }
 
@@ -44,6 +45,15 @@ test "however the weights round, a datum meets no range that's out of reach" {
   program = rockered(hundredths / 100.0, (100.0 - hundredths) / 100.0)
   plan = plan_for(program, [at_least("rocker", 130.0)], heights)
   expect not plan.is_met() and plan.moves.all(it => it.measurement != "datum")
+}
+
+test "a datum that cancels out of one output moves for the sake of another" {
+  outputs = [between("rocker", 85.0, 87.0), at_least("height", 50.0)]
+  request = Request { outputs, measurements: [Range { name: "datum" }] }
+  plan = checked_plan(rockered(0.3, 0.7), request, _ => 1.0)
+  expect plan.is_met() and plan.values["rocker"].is_near(86.0, 1e-9)
+  expect plan.size.is_near(10.0, 1e-9)
+  expect_moves(plan, [("datum", -10.0)])
 }
 
 test "a density that cancels out of the balance doesn't move" {

@@ -120,6 +120,17 @@ test "a measurement that can't move at all without a failure doesn't hold back a
   expect_moves(plan, [("y", 0.5)])
 }
 
+test "requesting an output that can fail steers a plan around it" {
+  program = of_two(10.0, 20.0, (edit b, x, y) => {
+    b.output("gap", b.sqrt(b.subtract(y, x)))
+    b.subtract(b.multiply(3.0, x), y)
+  })
+
+  plan = plan_for(program, [between("volume", 50.0, 51.0), at_least("gap", 0.5)])
+  expect plan.is_met() and plan.size.is_near(16.0517, 1e-4)
+  expect_moves(plan, [("x", 25.125), ("y", 25.375)], 1e-6)
+}
+
 type Term = line | plateau | ridge | wall | logarithm | root | hump
 
 // Returns the term, then the x at which its slope times the force is x, and its value there.

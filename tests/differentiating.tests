@@ -116,3 +116,18 @@ test "a slope that wasn't asked for is a failure, and never a zero" {
   expect report.slope("weight", "length") fails :unknown_name("weight")
   expect report.value("weight") fails :unknown_name("weight")
 }
+
+test "a builder, its programs and their reports don't share later changes" {
+  var b = Builder()
+  x = b.measurement("x", 3.0)
+  b.output("square", b.multiply(x, x))
+  var first = b.finish()
+  b.output("double", b.add(x, x))
+  second = b.finish()
+
+  report = first.differentiate_all()
+  first.set("x", 5.0)
+  expect first.evaluate() == Map.of_pairs([("square", 25.0)])
+  expect second.evaluate() == Map.of_pairs([("square", 9.0), ("double", 6.0)])
+  expect report.value("square") == 9.0 and report.slope("square", "x") == 6.0
+}

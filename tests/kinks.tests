@@ -147,3 +147,34 @@ test "swapping the operands of min and max changes no random program's ties or s
 
   expect ties > 40
 }
+
+test "kinks come in the order that the run met them, each with its first value" {
+  var b = Builder()
+  x = b.measurement("x", 2.0)
+  cap = b.function(1, (edit f, args) => {
+    f.label("cap")
+    f.min(args[0], args[0])
+  })
+
+  b.label("stair")
+  so_far = b.add(b.floor(x), b.call(cap, [b.multiply(3.0, x)]))
+  b.output("y", b.add(so_far, b.call(cap, [x])))
+
+  report = b.finish().differentiate(["x"])
+  expect report.value("y") == 10.0 and report.slope("y", "x") == 4.0
+  expect report.kinks.map(it => (it.place.label[..], it.cause, it.value, it.count))
+    == [("stair", :tie, 2.0, 1), ("cap", :tie, 6.0, 2)]
+}
+
+test "a slope that overflows only in the sweep isn't flagged" {
+  var b = Builder()
+  v = b.variable(b.measurement("x", 0.3))
+  b.repeat(2000.0, (edit pass, _) => {
+    pass.set(v, pass.multiply(pass.multiply(3.9, pass.get(v)), pass.subtract(1.0, pass.get(v))))
+  })
+
+  b.output("v", b.get(v))
+  report = b.finish().differentiate(["x"])
+  expect report.value("v") == 0.8908622832521734
+  expect report.slope("v", "x").is_nan() and report.kinks.is_empty()
+}

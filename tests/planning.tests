@@ -82,6 +82,14 @@ pub fn plan_block(outputs: [Range], limits: [Range] = []) -> Plan {
   checked_plan(block(), request, name => if name == "y" { 2.0 } else { 1.0 })
 }
 
+// Its volume is x + 10 floor(s) - s, which is 87, and s is on a tie.
+pub fn stair() -> Program {
+  var b = Builder()
+  (x, s) = (b.measurement("x", 60.0), b.measurement("s", 3.0))
+  b.output("volume", b.subtract(b.add(x, b.multiply(10.0, b.floor(s))), s))
+  b.finish()
+}
+
 const more = between("volume", 63.0, 64.0)
 
 test "nothing moves if everything is already in range, whose ends count" {
@@ -127,6 +135,19 @@ test "a measurement that's listed twice, or isn't within its limits, is refused"
   // It's refused even if there's nothing to do.
   outputs: List<Range> = each([more], [])
   expect block().plan(Request { outputs, measurements }) fails :bad_request("x")
+}
+
+fn stair_plan(outputs: [Range], measurements: [Range]) -> Plan {
+  stair().plan(Request { outputs, measurements })
+}
+
+test "a request's first bad entry is named, with the outputs before the measurements" {
+  (backward, girth) = (between("volume", 2.0, 1.0), Range { name: "girth" })
+  (low_x, q) = (at_most("x", 50.0), Range { name: "q" })
+  expect stair_plan([backward, girth], [q]) fails :bad_request("volume")
+  expect stair_plan([girth, backward], [q]) fails :unknown_name("girth")
+  expect stair_plan([more], [low_x, q]) fails :bad_request("x")
+  expect stair_plan([more], [q, low_x]) fails :unknown_name("q")
 }
 
 test "an output and a measurement may share a name" {

@@ -3,7 +3,7 @@
 import adjoint { Builder, Range, Request, Value }
 import random
 import ./curved_plans { of_two }
-import ./planning { at_least, at_most, between, checked_plan, expect_moves, plan_for }
+import ./planning { at_least, at_most, between, checked_plan, expect_moves, plan_for, stair }
 
 test "a gain beyond a tie is found whichever operand comes first, up or down" {
   (is_x_first, is_up) = (each(false, true), each(false, true))
@@ -105,11 +105,16 @@ test "a tie that no requested output uses changes no plan" {
 }
 
 test "listing a measurement that's on a stair doesn't keep another from doing the job" {
-  program =
-    of_two(60.0, 3.0, (edit b, x, y) => b.subtract(b.add(x, b.multiply(10.0, b.floor(y))), y))
-  plan = plan_for(program, [between("volume", 79.5, 80.5)], [between("x", 50.0, 61.0)])
+  plan = plan_for(stair(), [between("volume", 79.5, 80.5)], [between("x", 50.0, 61.0)])
   expect plan.is_met()
   expect_moves(plan, [("x", 53.5)])
+}
+
+test "a plan that's found without the rough measurements is rounded like any other" {
+  limits = Range { name: "x", lowest: 50.0, highest: 61.0, grain: 0.2 }
+  plan = plan_for(stair(), [between("volume", 79.5, 80.5)], [limits])
+  expect plan.is_met() and plan.values["volume"].is_near(80.4, 1e-9)
+  expect_moves(plan, [("x", 53.4)], 0.0)
 }
 
 test "nor does listing two whose slopes aren't finite" {

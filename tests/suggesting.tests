@@ -70,6 +70,15 @@ test "suggestions are ordered by their real gain" {
   expect suggestions(b.finish()).map(it => it.measurement) == ["curved", "steep"]
 }
 
+test "suggest stops once it has enough, even if a later change would gain more" {
+  var b = Builder()
+  (a, c) = (b.measurement("a", 0.0), b.measurement("c", 0.0))
+  b.output("volume", b.add(b.min(b.multiply(10.0, a), 0.25), b.multiply(5.0, c)))
+  b.output("balance", 0.0)
+  expect suggestions(b.finish(), Goal { ..goal, count: 1 }) == [raise("a", 0.25)]
+  expect suggestions(b.finish(), Goal { ..goal, count: 2 }) == [raise("c", 5.0), raise("a", 0.25)]
+}
+
 test "a goal has to name real outputs" {
   wanted = each(Goal { ..goal, increase: "weight" }, Goal { ..goal, hold: "weight" })
   expect suggestions(linear([]), wanted) fails :unknown_name("weight")
