@@ -1,5 +1,6 @@
 // Plans many changes together, to bring outputs into the ranges that were asked for.
 
+import ./brief { Brief }
 import ./errors { Error }
 import ./fallback { search_until_met }
 import ./grains { is_multiple, multiples_around }
@@ -7,7 +8,6 @@ import ./pass_counter { pass_limit }
 import ./program { Program }
 import ./request { Range, Request }
 import ./rounding
-import ./trials { Trials }
 
 pub data Move { measurement: Text, old_value: F64, new_value: F64, is_on_limit: Bool }
 
@@ -30,13 +30,13 @@ internal fn plan(program: Program, request: Request) -> Plan fails Error {
 
   (unchanged, _, passes) = program.evaluate_with([])
   request.check(program)
-  trials = Trials(program, request, unchanged, pass_limit(passes))
-  ideal = search_until_met(program, trials)
+  brief = Brief(program, request, unchanged, pass_limit(passes))
+  ideal = search_until_met(brief)
   has_grains = request.measurements.any(it => it.grain is not none)
-  found = if has_grains { rounding.run(trials, ideal).values } else { ideal.values }
+  found = if has_grains { rounding.run(brief, ideal).values } else { ideal.values }
 
   var moves = List<(Move, F64)>()
-  for j, knob in trials.knobs {
+  for j, knob in brief.knobs {
     if found[j] == knob.start { continue }
     if not knob.limits.has(found[j]) { panic("the search keeps within the limits") }
     if knob.limits.grain is some(grain) and multiples_around(found[j], grain).0 != found[j] {
@@ -54,7 +54,7 @@ internal fn plan(program: Program, request: Request) -> Plan fails Error {
   }
 
   moves.sort_by(((_, steps)) => -steps)
-  made = plan_of(program, request, moves.map(((move, _)) => move), trials.size_of(found))
+  made = plan_of(program, request, moves.map(((move, _)) => move), brief.size_of(found))
   for range in request.outputs {
     if range.has(unchanged[range.name]) and not range.has(made.values[range.name]) {
       panic("the search only goes to better points")

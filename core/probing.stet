@@ -39,7 +39,7 @@ fn Search.levers_at_base(edit self) -> List<Lever> {
 fn Search.blurs(self, levers: [Lever]) -> List<F64> {
   List.filled_by(@base.outputs.size, i => {
     parts = levers.sum(it => {
-      steps = @base.values[it.knob].abs() / @trials.knobs[it.knob].step + 1.0
+      steps = @base.values[it.knob].abs() / @brief.knobs[it.knob].step + 1.0
       if it.is_usable() { it.effects[i].abs() * steps } else { 0.0 }
     })
 
@@ -49,7 +49,7 @@ fn Search.blurs(self, levers: [Lever]) -> List<F64> {
 
 // Tries a short move in one direction, and returns a lever for just that direction.
 fn Search.probe(edit self, taped: Lever, direction: F64, blurs: [F64]) -> Lever? {
-  (j, knob, from) = (taped.knob, @trials.knobs[taped.knob], @base.values[taped.knob])
+  (j, knob, from) = (taped.knob, @brief.knobs[taped.knob], @base.values[taped.knob])
   var end = if direction > 0.0 { taped.span.high } else { taped.span.low }
   var values = copy @base.values
   var length = min(@reach[j].toward(direction), if @look is :step { 1.0 } else { 1e-3 })
@@ -64,7 +64,7 @@ fn Search.probe(edit self, taped: Lever, direction: F64, blurs: [F64]) -> Lever?
       })
 
       // A gain that's only rounding mustn't make this the best.
-      if @trials.is_better(Point { ..found, outputs }, @trials.best) { @trials.offer(found) }
+      if @brief.is_better(Point { ..found, outputs }, @trials.best) { @trials.offer(found) }
       return Lever { ..taped, span, effects: @effects_of(taped, move, found, blurs) }
     }
 

@@ -1,8 +1,8 @@
 // Works out from the slopes at one point where to try next.
 
+import ./brief { Brief, Knob, Point }
 import ./projection { Demand, Interval }
 import ./request { Range }
-import ./trials { Knob, Point, Trials }
 
 // How far a measurement may go, and what one step does to each of the requested outputs.
 //
@@ -18,7 +18,7 @@ pub data Proposal { point: Point, excess: List<F64> }
 // Returns the point nearest to the center, which is in steps from the base, at which the outputs
 // are expected to be in the `wanted` ranges. If there's none, they fall back toward the `needed`.
 pub fn propose(
-  trials: Trials,
+  brief: Brief,
   base: Point,
   levers: [Lever],
   center: [F64],
@@ -30,7 +30,7 @@ pub fn propose(
     demands: demands_of(rows, base.outputs, wanted, needed),
     center: levers.map(it => center[it.knob]),
     box: levers.map(it => {
-      (knob, value) = (trials.knobs[it.knob], base.values[it.knob])
+      (knob, value) = (brief.knobs[it.knob], base.values[it.knob])
       Interval { low: knob.steps(value, it.span.low), high: knob.steps(value, it.span.high) }
     }),
   }
@@ -39,7 +39,7 @@ pub fn propose(
   size = base.size + projection.length(moves)
   var values = copy base.values, excess = List.filled(values.size, 0.0)
   for k, lever in levers {
-    (j, knob) = (lever.knob, trials.knobs[lever.knob])
+    (j, knob) = (lever.knob, brief.knobs[lever.knob])
     if moves[k] != 0.0 {
       values[j] = landing(knob, lever.span, base.values[j], moves[k])
     }
@@ -50,7 +50,7 @@ pub fn propose(
   }
 
   outputs = List.filled_by(wanted.size, i => base.outputs[i] + projection.effect(rows[i], moves))
-  Proposal { point: Point { size: trials.size_of(values), values, outputs }, excess }
+  Proposal { point: Point { size: brief.size_of(values), values, outputs }, excess }
 }
 
 data Problem { center: List<F64>, box: List<Interval>, demands: List<Demand> }

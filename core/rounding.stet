@@ -4,24 +4,25 @@
 // Slopes usually show which, in a try or two. But they don't see a jump or a failure coming, so
 // before giving up, this tries every single flip on the real program.
 
+import ./brief { Brief, Knob, Point }
 import ./flips { Aim, Flip, Gauge }
 import ./grains { multiples_around }
-import ./trials { Knob, Point, Trials }
+import ./trials { Trials }
 
 const max_rounds = 16
 
-type Rounding { trials: Trials, sides: List<Sides>, aims: List<Aim> }
+type Rounding { brief: read Brief, trials: Trials, sides: List<Sides>, aims: List<Aim> }
 
-// `ideal` is the plan with no grains, which the trials mustn't have seen. The best that they do see
-// is then either rounded or the start, and leaves no output worse off than it began.
-pub fn run(take trials: Trials, ideal: Point) -> Point {
-  sides = List.filled_by(ideal.values.size, j => sides_of(trials.knobs[j], ideal.values[j]))
+// `ideal` is the plan with no grains, which these trials never see. So their best is either rounded
+// or the start, and leaves no output worse off than it began.
+pub fn run(brief: Brief, ideal: Point) -> Point {
+  sides = List.filled_by(ideal.values.size, j => sides_of(brief.knobs[j], ideal.values[j]))
   aims = List.filled_by(ideal.outputs.size, i => Aim {
-    wanted: trials.ranges[i].stretched_to(ideal.outputs[i]),
-    needed: trials.ranges[i].stretched_to(trials.start.outputs[i]),
+    wanted: brief.ranges[i].stretched_to(ideal.outputs[i]),
+    needed: brief.ranges[i].stretched_to(brief.start.outputs[i]),
   })
 
-  var rounding = Rounding { trials, sides, aims }
+  var rounding = Rounding { brief, trials: Trials(brief), sides, aims }
   rounding.steer()
   if not rounding.is_met() { rounding.try_each_flip() }
   if rounding.is_empty() { rounding.retreat() }
@@ -33,8 +34,8 @@ pub fn run(take trials: Trials, ideal: Point) -> Point {
   rounding.trials.best
 }
 
-fn Rounding.is_met(self) -> Bool { @trials.is_met(@trials.best) }
-fn Rounding.is_empty(self) -> Bool { @trials.best.values == @trials.start.values }
+fn Rounding.is_met(self) -> Bool { @brief.is_met(@trials.best) }
+fn Rounding.is_empty(self) -> Bool { @trials.best.values == @brief.start.values }
 
 // Tries the nearest sides, and follows the slopes from there for as long as that helps. At first it
 // may borrow from an output that's held, and then it has to pay that back.
@@ -62,7 +63,7 @@ fn Rounding.improve(edit self, base: Point, strictness: F64) -> Point? {
 fn Rounding.flips_at(edit self, base: Point) -> List<Flip> {
   slopes = @trials.slopes_at(base).rows
   var found = List<Flip>()
-  for j, knob in @trials.knobs {
+  for j, knob in @brief.knobs {
     (from, to) = (base.values[j], @sides[j].opposite(base.values[j]))
     changes = slopes.map(row => row[j] * (to - from))
     if to == from or not changes.all(it => it.is_finite()) { continue }
@@ -88,7 +89,7 @@ fn Rounding.try_each_flip(edit self) {
 // toward its start, and lets each go all the way back, in case the others can still do some good.
 fn Rounding.retreat(edit self) {
   for j, edit it in @sides {
-    knob = @trials.knobs[j]
+    knob = @brief.knobs[j]
     if knob.limits.grain is none { continue }
     is_outward = (it.nearest - knob.start).abs() > (it.other - knob.start).abs()
     it = Sides { nearest: if is_outward { it.other } else { it.nearest }, other: knob.start }
@@ -101,7 +102,7 @@ fn Rounding.retreat(edit self) {
 // start.
 fn Rounding.try_leaving_each(edit self, take values: List<F64>, has_grain: Bool) {
   for j in 0..values.size {
-    (knob, value) = (@trials.knobs[j], values[j])
+    (knob, value) = (@brief.knobs[j], values[j])
     if value == knob.start or (knob.limits.grain is not none) != has_grain { continue }
     values[j] = knob.start
     _ = @trials.attempt(values)

@@ -10,7 +10,8 @@ part probing
 import ./projection { Interval, length }
 import ./proposals { Lever, Proposal, propose }
 import ./request { Range }
-import ./trials { Point, Trials }
+import ./brief { Brief, Point }
+import ./trials { Trials }
 
 const max_rounds = 400
 const max_corrections = 8
@@ -23,6 +24,7 @@ const least_share = 1e-6
 const jiggle = 1e-8
 
 type Search {
+  brief: read Brief,
   trials: Trials,
   base: Point,
   reach: List<Reach>,
@@ -39,15 +41,15 @@ fn Reach.toward(self, move: F64) -> edit F64 {
 }
 
 // Returns the best point that it finds, without regard to grains.
-pub fn run(take trials: Trials) -> Point {
-  var search = Search { base: trials.start, reach: trials.knobs.map(_ => Reach {}), trials }
+pub fn run(brief: Brief, take trials: Trials) -> Point {
+  var search = Search { brief, base: brief.start, reach: brief.knobs.map(_ => Reach {}), trials }
   var last_stop = copy search.base
   for _ in 0..max_rounds {
     if search.round() and search.look is not :path { continue }
 
     is_exhausted = search.would_repeat()
     search.go_to_best()
-    if search.trials.is_progress(last_stop, search.base) and not is_exhausted {
+    if brief.is_progress(last_stop, search.base) and not is_exhausted {
       search.look = :step
     } else if search.is_base_rough {
       search.look = Look.all.get(Int(search.look) + 1) else break
@@ -68,21 +70,21 @@ pub fn run(take trials: Trials) -> Point {
 fn Search.would_repeat(self) -> Bool {
   @look is :step
     and @reach.all(it => it == Reach {})
-    and not @trials.is_progress(@base, @trials.best)
+    and not @brief.is_progress(@base, @trials.best)
 }
 
 // A try that the slopes didn't foresee may still have been the best.
 fn Search.go_to_best(edit self) {
-  if @trials.is_progress(@base, @trials.best) { @base = @trials.best }
+  if @brief.is_progress(@base, @trials.best) { @base = @trials.best }
 }
 
 // Returns false if there's nothing more to try from here.
 fn Search.round(edit self) -> Bool {
   levers = @levers_at_base()
-  home = @steps_to(@base, @trials.start.values)
-  proposal = propose(@trials, @base, levers, home, @trials.ranges, @no_worse())
+  home = @steps_to(@base, @brief.start.values)
+  proposal = propose(@brief, @base, levers, home, @brief.ranges, @no_worse())
   expected = proposal.point
-  if not @trials.is_progress(@base, expected) { return false }
+  if not @brief.is_progress(@base, expected) { return false }
 
   used = levers.filter(it => @move_of(it, expected) != 0.0)
   tried = @trials.attempt(expected.values)
@@ -103,7 +105,7 @@ fn Search.round(edit self) -> Bool {
   }
 
   // A plan that's as near as it can get has no room for corrections, and needn't be the smallest.
-  if used.is_empty() or not (@trials.is_met(@base) or @trials.gains_any(@base, expected)) {
+  if used.is_empty() or not (@brief.is_met(@base) or @brief.gains_any(@base, expected)) {
     return false
   }
 
@@ -121,7 +123,7 @@ fn Search.round(edit self) -> Bool {
 fn Search.levers_at(edit self, point: Point) -> List<Lever> {
   slopes = @trials.slopes_at(point)
   List.filled_by(point.values.size, j => {
-    (knob, value) = (@trials.knobs[j], point.values[j])
+    (knob, value) = (@brief.knobs[j], point.values[j])
     var span = Interval {
       low: max(knob.limits.lowest, value - @reach[j].down * knob.step),
       high: min(knob.limits.highest, value + @reach[j].up * knob.step),
@@ -138,13 +140,13 @@ fn Search.levers_at(edit self, point: Point) -> List<Lever> {
 }
 
 fn Search.steps_to(self, from: Point, to: [F64]) -> List<F64> {
-  List.filled_by(to.size, j => @trials.knobs[j].steps(from.values[j], to[j]))
+  List.filled_by(to.size, j => @brief.knobs[j].steps(from.values[j], to[j]))
 }
 
 // How many steps the lever moves from the base to the point.
 fn Search.move_of(self, lever: Lever, point: Point) -> F64 {
   j = lever.knob
-  @trials.knobs[j].steps(@base.values[j], lever.span.nearest(point.values[j]))
+  @brief.knobs[j].steps(@base.values[j], lever.span.nearest(point.values[j]))
 }
 
 // For each output that should gain, how far the try is from what was expected. Above 1, it has left
@@ -152,7 +154,7 @@ fn Search.move_of(self, lever: Lever, point: Point) -> F64 {
 fn Search.strains(self, tried: Point, used: [Lever], expected: Point) -> List<F64> {
   List.filled_by(tried.outputs.size, i => {
     error = (tried.outputs[i] - expected.outputs[i]).abs()
-    if error == 0.0 or not @trials.gains_much(i, @base, expected) { return 0.0 }
+    if error == 0.0 or not @brief.gains_much(i, @base, expected) { return 0.0 }
     travel = used.sum(it => (it.effects[i] * @move_of(it, expected)).abs())
     error / (0.5 * travel + 4.0 * @rounding(i, @base, used))
   })
@@ -160,12 +162,12 @@ fn Search.strains(self, tried: Point, used: [Lever], expected: Point) -> List<F6
 
 // Whether the point has a fair part of the gains that were expected, or else of the saving in size.
 fn Search.delivers(self, point: Point, expected: Point) -> Bool {
-  if not @trials.gains_any(@base, expected) {
+  if not @brief.gains_any(@base, expected) {
     return @base.size - point.size >= (@base.size - expected.size) / 4.0
   }
 
-  every i, range in @trials.ranges {
-    not @trials.gains_much(i, @base, expected)
+  every i, range in @brief.ranges {
+    not @brief.gains_much(i, @base, expected)
       or range.gain(@base.outputs[i], point.outputs[i])
         >= range.gain(@base.outputs[i], expected.outputs[i]) / 4.0
   }
@@ -217,14 +219,14 @@ fn Search.blamed(edit self, used: [Lever], expected: Point, allowed: [F64]) -> L
 
 // The ranges in which each output is no further from the requested one than it is at the base.
 fn Search.no_worse(self) -> List<Range> {
-  List.filled_by(@base.outputs.size, i => @trials.ranges[i].stretched_to(@base.outputs[i]))
+  List.filled_by(@base.outputs.size, i => @brief.ranges[i].stretched_to(@base.outputs[i]))
 }
 
 // Where each output should get to. If it wasn't expected to come into range, half of what was
 // expected will do, since the rest may be needed to keep the others in theirs.
 fn Search.aims(self, expected: Point) -> List<Range> {
   List.filled_by(@base.outputs.size, i => {
-    (range, from, to) = (@trials.ranges[i], @base.outputs[i], expected.outputs[i])
+    (range, from, to) = (@brief.ranges[i], @base.outputs[i], expected.outputs[i])
     if range.has(from) or range.distance(to) <= 1e-9 * range.gain(from, to) { return range }
     range.stretched_to(if range.gain(from, to) > 0.0 { 0.5 * from + 0.5 * to } else { from })
   })
@@ -239,19 +241,19 @@ fn Search.correct(edit self, tried: Point, proposal: Proposal) -> Point? {
   var point = copy tried, excess = copy proposal.excess, margins = List.filled(aims.size, 0.0)
   var found: Point? = none
   for count in 0..=max_corrections {
-    if @trials.is_better(point, @base) { found = point }
+    if @brief.is_better(point, @base) { found = point }
     misses = List.filled_by(aims.size, i => aims[i].distance(point.outputs[i]))
     if count == max_corrections or misses.all(miss => miss == 0.0) { break }
 
     // A correction is no reason to move a measurement off the kink where it began.
     var levers = @levers_at(point).filter(it => {
-      is_unmoved = point.values[it.knob] == @trials.knobs[it.knob].start
+      is_unmoved = point.values[it.knob] == @brief.knobs[it.knob].start
       it.is_usable() and not (it.is_rough and is_unmoved and @look is not :path)
     })
 
     for i, edit margin in margins {
       if misses[i] > 0.0 { margin = max(8.0 * margin, misses[i] / 16.0) }
-      if misses[i] > 0.0 or point.outputs[i] != @trials.start.outputs[i] {
+      if misses[i] > 0.0 or point.outputs[i] != @brief.start.outputs[i] {
         margin = max(margin, @rounding(i, point, levers))
       }
     }
@@ -275,7 +277,7 @@ fn Search.correct(edit self, tried: Point, proposal: Proposal) -> Point? {
 
     // Pulling again from where they were pulled to keeps measurements on their limits.
     wanted = List.filled_by(aims.size, i => aims[i].narrowed_by(margins[i]))
-    next = propose(@trials, point, levers, excess, wanted, @no_worse())
+    next = propose(@brief, point, levers, excess, wanted, @no_worse())
     point = @trials.attempt(next.point.values) else break
     excess = next.excess
   }
@@ -290,6 +292,6 @@ fn Search.rounding(self, output: Int, point: Point, levers: [Lever]) -> F64 {
 
 // About what the least possible change to a measurement does to an output.
 fn Search.least_effect(self, output: Int, point: Point, lever: Lever) -> F64 {
-  steps = point.values[lever.knob] / @trials.knobs[lever.knob].step
+  steps = point.values[lever.knob] / @brief.knobs[lever.knob].step
   F64.epsilon() * (lever.effects[output] * steps).abs()
 }
