@@ -5,18 +5,19 @@
 
 import ./brief { Brief, Point }
 import ./search
-import ./trials { Slopes, Trials }
+import ./slopes { SlopeFinder, Slopes }
+import ./trials { Trials }
 
 // Returns the best of the searches' points, without regard to grains.
 pub fn search_until_met(brief: Brief) -> Point {
-  var trials = Trials(brief)
-  at_start = trials.slopes_at(brief.start)
-  var best = search.run(brief, trials)
+  var trials = Trials(brief), slopes = SlopeFinder(brief)
+  at_start = slopes.at(brief.start, edit trials)
+  var best = search.run(brief, trials, slopes)
   if brief.is_met(best) { return best }
 
   for kept in smooth_choices(brief, at_start) {
     smooth = brief.with_only(kept)
-    found = search.run(smooth, Trials(smooth))
+    found = search.run(smooth, Trials(smooth), SlopeFinder(smooth))
     var values = copy brief.start.values
     for k, j in kept { values[j] = found.values[k] }
 

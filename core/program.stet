@@ -4,7 +4,7 @@ import ./advice { Goal, Suggestion }
 import ./bytecode { Bytecode, Register }
 import ./dependence { History, live_operations, live_ties }
 import ./errors { Error }
-import ./kinks { reports_ties }
+import ./kinks { Kink, reports_ties }
 import ./machine { Run }
 import ./meaning { code_registers_are_ignored, ends_with, is_whole_run, runs_end_one_way }
 import ./measurements { Choice, Measurement, Measurements }
@@ -152,6 +152,22 @@ fn Program.differentiate_by(self, take choice: Choice) -> Report fails Error {
   claim if @code.kernels.is_empty() and @can_run() { succeeds }
 
   sources = choice.registers()
+  RecordedRun { registers, recorder, kinks, could_tip } = @record(sources)
+  values = @read_outputs(registers)
+  slopes = recorder.tape.slopes(@code, @outputs.values(), sources)
+  Report(values, choice, slopes, kinks, could_tip, recorder.tape)
+}
+
+// A run whose tape is yet to be swept.
+internal data RecordedRun {
+  registers: List<F64>,  // As the run left them.
+  recorder: Recorder,
+  kinks: List<Kink>,
+  could_tip: List<Bool>,  // Whether each source could tip a tie.
+}
+
+// Runs the program, and tapes the work that depends on the sources.
+internal inline fn Program.record(self, sources: [Register]) -> RecordedRun fails Error {
   var recorder = Recorder(@code, sources)
   registers = recorder.run(@code) catch e {
     prove every last: List<F64> {
@@ -171,11 +187,9 @@ fn Program.differentiate_by(self, take choice: Choice) -> Report fails Error {
     runs_end_one_way(@code, @code.registers, last, registers)
   }
 
-  values = @read_outputs(registers)
-  slopes = recorder.tape.slopes(@code, @outputs.values(), sources)
   kinks = recorder.kinks.list(@code)
   could_tip = tipping.could_tip(@code, kinks, sources)
-  Report(values, choice, slopes, kinks, could_tip, recorder.tape)
+  RecordedRun { registers, recorder, kinks, could_tip }
 }
 
 // Whether the report has the program's outputs, counts just the operations of its run that depend

@@ -7,11 +7,18 @@
 import ./brief { Brief, Knob, Point }
 import ./flips { Aim, Flip, Gauge }
 import ./grains { multiples_around }
+import ./slopes { SlopeFinder }
 import ./trials { Trials }
 
 const max_rounds = 16
 
-type Rounding { brief: read Brief, trials: Trials, sides: List<Sides>, aims: List<Aim> }
+type Rounding {
+  brief: read Brief,
+  trials: Trials,
+  slopes: SlopeFinder,
+  sides: List<Sides>,
+  aims: List<Aim>,
+}
 
 // `ideal` is the plan with no grains, which these trials never see. So their best is either rounded
 // or the start, and leaves no output worse off than it began.
@@ -22,7 +29,7 @@ pub fn run(brief: Brief, ideal: Point) -> Point {
     needed: brief.ranges[i].stretched_to(brief.start.outputs[i]),
   })
 
-  var rounding = Rounding { brief, trials: Trials(brief), sides, aims }
+  var rounding = Rounding { brief, trials: Trials(brief), slopes: SlopeFinder(brief), sides, aims }
   rounding.steer()
   if not rounding.is_met() { rounding.try_each_flip() }
   if rounding.is_empty() { rounding.retreat() }
@@ -61,7 +68,7 @@ fn Rounding.improve(edit self, base: Point, strictness: F64) -> Point? {
 }
 
 fn Rounding.flips_at(edit self, base: Point) -> List<Flip> {
-  slopes = @trials.slopes_at(base).rows
+  slopes = @slopes.at(base, edit @trials).rows
   var found = List<Flip>()
   for j, knob in @brief.knobs {
     (from, to) = (base.values[j], @sides[j].opposite(base.values[j]))

@@ -11,6 +11,7 @@ import ./projection { Interval, length }
 import ./proposals { Lever, Proposal, propose }
 import ./request { Range }
 import ./brief { Brief, Point }
+import ./slopes { SlopeFinder }
 import ./trials { Trials }
 
 const max_rounds = 400
@@ -26,6 +27,7 @@ const jiggle = 1e-8
 type Search {
   brief: read Brief,
   trials: Trials,
+  slopes: SlopeFinder,
   base: Point,
   reach: List<Reach>,
   began_rough: List<Bool> = [],  // By measurement.
@@ -41,8 +43,15 @@ fn Reach.toward(self, move: F64) -> edit F64 {
 }
 
 // Returns the best point that it finds, without regard to grains.
-pub fn run(brief: Brief, take trials: Trials) -> Point {
-  var search = Search { brief, base: brief.start, reach: brief.knobs.map(_ => Reach {}), trials }
+pub fn run(brief: Brief, take trials: Trials, take slopes: SlopeFinder) -> Point {
+  var search = Search {
+    brief,
+    base: brief.start,
+    reach: brief.knobs.map(_ => Reach {}),
+    trials,
+    slopes,
+  }
+
   var last_stop = copy search.base
   for _ in 0..max_rounds {
     if search.round() and search.look is not :path { continue }
@@ -121,7 +130,7 @@ fn Search.round(edit self) -> Bool {
 }
 
 fn Search.levers_at(edit self, point: Point) -> List<Lever> {
-  slopes = @trials.slopes_at(point)
+  slopes = @slopes.at(point, edit @trials)
   List.filled_by(point.values.size, j => {
     (knob, value) = (@brief.knobs[j], point.values[j])
     var span = Interval {
