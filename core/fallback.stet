@@ -4,20 +4,17 @@
 // listing them never costs a met plan.
 
 import ./brief { Brief, Point }
-import ./search
-import ./slopes { SlopeFinder, Slopes }
-import ./trials { Trials }
+import ./search { Outcome }
+import ./slopes { Slopes, slopes_of_every_output }
 
 // Returns the best of the searches' points, without regard to grains.
 pub fn search_until_met(brief: Brief) -> Point {
-  var trials = Trials(brief), slopes = SlopeFinder(brief)
-  at_start = slopes.at(brief.start, edit trials)
-  var best = search.run(brief, trials, slopes)
+  Outcome { best: first, at_start } = search.run(brief)
+  var best = first
   if brief.is_met(best) { return best }
 
   for kept in smooth_choices(brief, at_start) {
-    smooth = brief.with_only(kept)
-    found = search.run(smooth, Trials(smooth), SlopeFinder(smooth))
+    found = search.run(brief.with_only(kept)).best
     var values = copy brief.start.values
     for k, j in kept { values[j] = found.values[k] }
 
@@ -29,22 +26,15 @@ pub fn search_until_met(brief: Brief) -> Point {
   best
 }
 
-// Lists the measurements that could tip no tie and have finite slopes for the requested outputs,
-// and then those that have for every output. It leaves out a list that would be nothing new.
+// Lists the measurements that are smooth for the requested outputs, and then those that are for
+// every output. It leaves out a list that would be nothing new.
 fn smooth_choices(brief: Brief, at_start: Slopes) -> List<List<Int>> {
   all = List.filled_by(brief.knobs.size, j => j)
-  smooth =
-    all.filter(j => not at_start.could_tip[j] and at_start.rows.all(row => row[j].is_finite()))
+  smooth = all.filter(j => not at_start.is_rough(j))
   var smoother = copy smooth
   if brief.ranges.size < brief.program.outputs.size {
-    report = brief.program.differentiate(brief.knobs.map(it => it.limits.name[..])) catch _ {
-      panic("recording makes no run fail")
-    }
-
-    for name, _ in brief.program.outputs {
-      row = report.slopes_of(name) catch _ { panic("it's an output") }
-      smoother.retain(j => row[j].is_finite())
-    }
+    everywhere = slopes_of_every_output(brief)
+    smoother.retain(j => not everywhere.is_rough(j))
   }
 
   var choices = [smooth, smoother].filter(it => 0 < it.size < all.size)

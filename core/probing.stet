@@ -13,13 +13,10 @@ const least_probe = 1e-6
 // A probe's change that's this small a part of an output's size is taken for rounding.
 const least_change = 1e-10
 
-// Gives a rough measurement a lever for each direction, in place of its slopes.
-fn Search.levers_at_base(edit self) -> List<Lever> {
-  taped = @levers_at(@base)
-  if @began_rough.is_empty() { @began_rough = taped.map(it => it.is_rough) }
-  @is_base_rough = taped.any(it => it.is_rough)
-
-  blurs = if @is_base_rough { @blurs(taped) } else { [] }
+// Takes the base's levers as the tape gives them, and gives each rough measurement a lever for each
+// direction in place of its own.
+fn Search.with_probes(edit self, taped: [Lever]) -> List<Lever> {
+  blurs = if taped.any(it => it.is_rough) { @blurs(taped) } else { [] }
   var levers = List<Lever>()
   for lever in taped {
     if lever.is_rough and @look is not :path {

@@ -5,9 +5,7 @@ import ./projection { Demand, Interval }
 import ./request { Range }
 
 // How far a measurement may go, and what one step does to each of the requested outputs.
-//
-// A measurement is rough if it could tip a tie, or has a slope that isn't finite. It may then have
-// two levers in a row, one up and one down.
+// A rough measurement may have two levers in a row, one up and one down.
 pub data Lever { knob: Int, span: Interval, effects: List<F64>, is_rough: Bool }
 
 pub fn Lever.is_usable(self) -> Bool { @effects.all(it => it.is_finite()) }

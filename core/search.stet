@@ -7,11 +7,11 @@
 
 part probing
 
+import ./brief { Brief, Point }
 import ./projection { Interval, length }
 import ./proposals { Lever, Proposal, propose }
 import ./request { Range }
-import ./brief { Brief, Point }
-import ./slopes { SlopeFinder }
+import ./slopes { SlopeFinder, Slopes }
 import ./trials { Trials }
 
 const max_rounds = 400
@@ -30,8 +30,7 @@ type Search {
   slopes: SlopeFinder,
   base: Point,
   reach: List<Reach>,
-  began_rough: List<Bool> = [],  // By measurement.
-  is_base_rough: Bool = false,   // Whether any measurement is.
+  began_rough: List<Bool>,  // By measurement.
   look: Look = :step,
 }
 
@@ -42,37 +41,48 @@ fn Reach.toward(self, move: F64) -> edit F64 {
   if move < 0.0 { @down } else { @up }
 }
 
-// Returns the best point that it finds, without regard to grains.
-pub fn run(brief: Brief, take trials: Trials, take slopes: SlopeFinder) -> Point {
+// The best point that a search found, without regard to grains, and the slopes that it began with.
+pub data Outcome { best: Point, at_start: Slopes }
+
+pub fn run(brief: Brief) -> Outcome {
+  var trials = Trials(brief), slopes = SlopeFinder(brief)
+  at_start = slopes.at(brief.start, edit trials)
   var search = Search {
     brief,
-    base: brief.start,
-    reach: brief.knobs.map(_ => Reach {}),
     trials,
     slopes,
+    base: brief.start,
+    reach: brief.knobs.map(_ => Reach {}),
+    began_rough: List.filled_by(brief.knobs.size, j => at_start.is_rough(j, brief.knobs[j].step)),
   }
 
-  var last_stop = copy search.base
-  for _ in 0..max_rounds {
-    if search.round() and search.look is not :path { continue }
+  Outcome { best: search.finish(), at_start }
+}
 
-    is_exhausted = search.would_repeat()
-    search.go_to_best()
-    if brief.is_progress(last_stop, search.base) and not is_exhausted {
-      search.look = :step
-    } else if search.is_base_rough {
-      search.look = Look.all.get(Int(search.look) + 1) else break
+// Makes rounds until there's nothing more to try, and returns the best point.
+fn Search.finish(edit self) -> Point {
+  var last_stop = copy @base
+  for _ in 0..max_rounds {
+    taped = @levers_at(@base)
+    if @round(taped) and @look is not :path { continue }
+
+    is_exhausted = @would_repeat()
+    @go_to_best()
+    if @brief.is_progress(last_stop, @base) and not is_exhausted {
+      @look = :step
+    } else if taped.any(it => it.is_rough) {
+      @look = Look.all.get(Int(@look) + 1) else break
     } else {
       break
     }
 
     // What cut a measurement's reach may be far behind by now.
-    search.reach.fill(Reach {})
-    last_stop = search.base
+    @reach.fill(Reach {})
+    last_stop = @base
   }
 
-  search.go_to_best()
-  search.base
+  @go_to_best()
+  @base
 }
 
 // Whether starting afresh would only repeat the round that has just come to nothing.
@@ -88,8 +98,8 @@ fn Search.go_to_best(edit self) {
 }
 
 // Returns false if there's nothing more to try from here.
-fn Search.round(edit self) -> Bool {
-  levers = @levers_at_base()
+fn Search.round(edit self, taped: [Lever]) -> Bool {
+  levers = @with_probes(taped)
   home = @steps_to(@base, @brief.start.values)
   proposal = propose(@brief, @base, levers, home, @brief.ranges, @no_worse())
   expected = proposal.point
@@ -143,8 +153,7 @@ fn Search.levers_at(edit self, point: Point) -> List<Lever> {
     if value < knob.start and @began_rough[j] { span.high = min(span.high, knob.start) }
 
     effects = slopes.rows.map(row => row[j] * knob.step)
-    is_rough = slopes.could_tip[j] or not effects.all(it => it.is_finite())
-    Lever { knob: j, span, effects, is_rough }
+    Lever { knob: j, span, effects, is_rough: slopes.is_rough(j, knob.step) }
   })
 }
 

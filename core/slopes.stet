@@ -1,11 +1,29 @@
-// Finds the requested outputs' slopes, at one point of a plan after another.
+// Finds the requested outputs' slopes, at one point of a plan after another, and says which
+// measurements are too rough for their slopes to be trusted.
 
 import ./brief { Brief, Point }
 import ./cancellation { Sieve }
 import ./trials { Trials }
 
-// `rows` has each of the request's outputs' slopes against its measurements.
+// `rows` has some outputs' slopes against each of the request's measurements.
 pub data Slopes { rows: List<List<F64>>, could_tip: List<Bool> }
+
+// A measurement is rough if it could tip a tie, or has a slope that isn't finite. A caller that
+// works in steps gives the step as `unit`, since a finite slope times a step may overflow.
+pub fn Slopes.is_rough(self, knob: Int, unit: F64 = 1.0) -> Bool {
+  @could_tip[knob] or @rows.any(row => not (row[knob] * unit).is_finite())
+}
+
+// Returns the unchanged program's slopes for every output, whether or not it was requested.
+pub fn slopes_of_every_output(brief: Brief) -> Slopes {
+  {
+    report = brief.program.differentiate(brief.knobs.map(it => it.limits.name[..]))
+    rows = report.values.map((name, _) => copy report.slopes_of(name))
+    Slopes { rows, could_tip: report.could_tip }
+  } catch _ {
+    panic("the names are known, and recording makes no run fail")
+  }
+}
 
 pub type SlopeFinder {
   sieve: Sieve,
