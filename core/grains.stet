@@ -31,7 +31,7 @@ pub fn multiples_around(value: F64, grain: F64) -> (F64, F64) {
 
   var count: Int = (value / grain).floor().to_int(-max_count, max_count) else return (value, value)
 
-  // The division may have rounded past a multiple.
+  // The division's noise may have carried it past a multiple.
   while multiple(count, grain) > value { count -= 1 }
   while multiple(count + 1, grain) <= value { count += 1 }
 

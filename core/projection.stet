@@ -25,7 +25,7 @@ pub fn pull(center: [F64], box: [Interval], demands: [Demand]) -> List<F64> {
   var solver = Solver { center, box, pulled: center, demands: demands.map(scaled) }
   asked = solver.demands.map(it => it.wanted)
 
-  // Finding a conflict may take vast forces, whose rounding would swamp whatever came next. So the
+  // Finding a conflict may take vast forces, whose noise would swamp whatever came next. So the
   // solver starts again after each, and asks for a shade less than it could have.
   for _ in 0..=effort * demands.size {
     conflict = solver.solve() else break
@@ -35,7 +35,7 @@ pub fn pull(center: [F64], box: [Interval], demands: [Demand]) -> List<F64> {
 
   if solver.demands.map(it => it.wanted) == asked { return take solver.pulled }
 
-  // That last shade is what puts coordinates exactly on their edges, if rounding allows.
+  // That last shade is what puts coordinates exactly on their edges, if noise allows.
   safe = copy solver
   for i, edit demand in solver.demands {
     if demand.wanted < asked[i] {
@@ -49,13 +49,13 @@ pub fn pull(center: [F64], box: [Interval], demands: [Demand]) -> List<F64> {
 }
 
 // How many climbs, or conflicts, to allow for each demand. A few are usual, and this only stops
-// rounding from sending the solver around in circles.
+// noise from sending the solver around in circles.
 const effort = 50
 
 const shade = 1e-8
 
-// A sum that's this much smaller than its terms is taken for rounding.
-const noise = 1e-13
+// A sum that's this much smaller than its terms is taken for noise.
+const sum_noise = 1e-13
 
 // A sum, and the total size of its terms.
 data Sum { value: F64 = 0.0, bulk: F64 = 0.0 }
@@ -67,14 +67,14 @@ fn Sum.add_times(edit self, factor: F64, other: Sum) {
 }
 
 fn Sum.cleaned(self) -> F64 {
-  if @value.abs() <= noise * @bulk { 0.0 } else { @value }
+  if @value.abs() <= sum_noise * @bulk { 0.0 } else { @value }
 }
 
 fn dot(a: [F64], b: [F64]) -> Sum {
   Sum { value: math.dot(a, b), bulk: math.sum_of_pairs(a, b, (x, y) => (x * y).abs()) }
 }
 
-// Returns `slopes · point`, or zero if the terms cancel to within rounding.
+// Returns `slopes · point`, or zero if the terms cancel to within noise.
 pub fn effect(slopes: [F64], point: [F64]) -> F64 { dot(slopes, point).cleaned() }
 
 // How far the point falls short of a bound.
@@ -128,8 +128,7 @@ fn Solver.is_met_by(self, point: [F64]) -> Bool {
   @demands.all(it => shortfall(it.slopes, point, it.wanted).cleaned() <= 0.0)
 }
 
-// Mends misses that `direction` takes for rounding. One long climb from a head start can leave
-// those.
+// Mends misses that `direction` takes for noise. One long climb from a head start can leave those.
 fn Solver.refine(edit self) {
   point = @point()
   misses = List.filled_by(@active.size, i => shortfall(@demand(i).slopes, point, @demand(i).wanted))
@@ -210,7 +209,7 @@ fn Solver.next_axis(self) -> Direction {
   var forces = List.filled(@axes.size, 0.0) + [1.0]
   var pull_bulks = pulls.map(it => it.abs()), force_bulks = copy forces
 
-  // The second time around takes out what the first left by rounding.
+  // The second time around takes out what the first left as noise.
   for _ in 0..2 {
     for axis in @axes {
       overlap = dot(axis.pulls, pulls)
@@ -311,7 +310,7 @@ fn Solver.distance_to_mend(self, miss: Sum, pulls: [F64], point: [F64]) -> (F64,
   rate = math.sum_of(stretches, ((it, own)) => if it.low <= from < it.high { own } else { 0.0 })
   if rate > 0.0 { return (from + left.value / rate, true) }
 
-  // Going a little further makes sure that rounding leaves none of them short of its edge.
+  // Going a little further makes sure that noise leaves none of them short of its edge.
   (from * (1.0 + 8.0 * F64.epsilon()), left.cleaned() <= 0.0)
 }
 

@@ -136,7 +136,7 @@ fn demands_of(rows: [List<F64>], outputs: [F64], wanted: [Range], needed: [Range
   demands
 }
 
-// Returns where a move ends. One that's within rounding of a limit, or of undoing all the earlier
+// Returns where a move ends. One that's within noise of a limit, or of undoing all the earlier
 // moves, ends exactly there.
 fn landing(knob: Knob, span: Interval, value: F64, move: F64) -> F64 {
   for mark in [span.nearest(knob.start), span.low, span.high] {

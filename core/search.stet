@@ -8,6 +8,7 @@
 part probing
 
 import ./brief { Brief, Point }
+import ./noise { least_effect, likely_noise, noise_ceiling }
 import ./projection { Interval, length }
 import ./proposals { Lever, Proposal, propose }
 import ./request { Range }
@@ -21,7 +22,7 @@ const max_blame_tries = 200
 // A move that's this small a part of a try, and still spoils it, is up against a wall.
 const least_share = 1e-6
 
-// A part of a move that's too small to matter, but enough to change how it rounds.
+// A part of a move that's too small to matter, but enough to change its noise.
 const jiggle = 1e-8
 
 type Search {
@@ -174,7 +175,7 @@ fn Search.strains(self, tried: Point, used: [Lever], expected: Point) -> List<F6
     error = (tried.outputs[i] - expected.outputs[i]).abs()
     if error == 0.0 or not @brief.gains_much(i, @base, expected) { return 0.0 }
     travel = used.sum(it => (it.effects[i] * @move_of(it, expected)).abs())
-    error / (0.5 * travel + 4.0 * @rounding(i, @base, used))
+    error / (0.5 * travel + 4.0 * likely_noise(@brief.knobs, i, @base, used))
   })
 }
 
@@ -252,7 +253,7 @@ fn Search.aims(self, expected: Point) -> List<Range> {
 
 // Mends a try's misses by Newton's method, and returns the last point that's better than the base.
 //
-// Aiming at a range's very end would miss it half the time, by rounding. So this aims inside by a
+// Aiming at a range's very end would miss it half the time, by noise. So this aims inside by a
 // margin, which grows with each miss.
 fn Search.correct(edit self, tried: Point, proposal: Proposal) -> Point? {
   aims = @aims(proposal.point)
@@ -272,19 +273,21 @@ fn Search.correct(edit self, tried: Point, proposal: Proposal) -> Point? {
     for i, edit margin in margins {
       if misses[i] > 0.0 { margin = max(8.0 * margin, misses[i] / 16.0) }
       if misses[i] > 0.0 or point.outputs[i] != @brief.start.outputs[i] {
-        margin = max(margin, @rounding(i, point, levers))
+        margin = max(margin, likely_noise(@brief.knobs, i, point, levers))
       }
     }
 
-    // A range with no room for a margin is hit by luck, so each try has to round differently. They
+    // A range with no room for a margin is hit by luck, so each try needs different noise. They
     // take turns at using only the finest measurements, and at backing off a little.
     needs_luck = any i, aim in aims {
-      misses[i] > 0.0 and aim.highest - aim.lowest < @rounding(i, point, levers)
+      misses[i] > 0.0 and aim.highest - aim.lowest < likely_noise(@brief.knobs, i, point, levers)
     }
 
     if needs_luck and count % 2 == 1 {
       levers = levers.filter(it => {
-        every i, miss in misses { miss == 0.0 or @least_effect(i, point, it) < 2.0 * miss }
+        every i, miss in misses {
+          miss == 0.0 or least_effect(@brief.knobs, i, point, it) < 2.0 * miss
+        }
       })
     } else if needs_luck and count > 0 {
       excess = @steps_to(point, @base.values).map(it => jiggle * it)
@@ -301,15 +304,4 @@ fn Search.correct(edit self, tried: Point, proposal: Proposal) -> Point? {
   }
 
   found
-}
-
-// About how far rounding can move an output, in itself or in the measurements.
-fn Search.rounding(self, output: Int, point: Point, levers: [Lever]) -> F64 {
-  F64.epsilon() * point.outputs[output].abs() + levers.sum(it => @least_effect(output, point, it))
-}
-
-// About what the least possible change to a measurement does to an output.
-fn Search.least_effect(self, output: Int, point: Point, lever: Lever) -> F64 {
-  steps = point.values[lever.knob] / @brief.knobs[lever.knob].step
-  F64.epsilon() * (lever.effects[output] * steps).abs()
 }

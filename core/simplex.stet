@@ -3,16 +3,16 @@
 // each.
 //
 // It looks for the largest share of the way from `needed` to `wanted` that every demand can have at
-// once. Rounding builds up in its table, so it only says where the solver should look. A poor
+// once. Noise builds up in its table, so it only says where the solver should look. A poor
 // answer costs time, but no demand gives way unless the solver finds a conflict there itself.
 
 part of projection
 
-// A number in the table that's this much smaller than its terms is taken for rounding.
+// A number in the table that's this much smaller than its terms is taken for noise.
 const table_noise = 1e-11
 
 // How much greater than the point's size a conflict's forces start. With too little, the solver has
-// to climb the rest of the way, and with too much, their rounding would shift the center.
+// to climb the rest of the way, and with too much, their noise would shift the center.
 const firmness = 1e6
 
 // One or two are usual.

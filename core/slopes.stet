@@ -2,7 +2,7 @@
 // measurements are too rough for their slopes to be trusted.
 
 import ./brief { Brief, Point }
-import ./cancellation { Sieve }
+import ./noise { NoiseFilter }
 import ./trials { Trials }
 
 // `rows` has some outputs' slopes against each of the request's measurements.
@@ -26,7 +26,7 @@ pub fn slopes_of_every_output(brief: Brief) -> Slopes {
 }
 
 pub type SlopeFinder {
-  sieve: Sieve,
+  filter: NoiseFilter,
   // With the values that they're for, since a search often asks about the same point again.
   latest: (List<F64>, Slopes)? = none,
 }
@@ -34,18 +34,18 @@ pub type SlopeFinder {
 pub fn SlopeFinder.new(brief: Brief) -> SlopeFinder {
   outputs = brief.ranges.map(it => brief.program.outputs[it.name])
   sources = brief.knobs.map(it => brief.program.measurements[it.limits.name].register)
-  SlopeFinder { sieve: Sieve(outputs, sources) }
+  SlopeFinder { filter: NoiseFilter(outputs, sources) }
 }
 
-// A slope that's only rounding is given as zero. This has no limit on its passes, so the point has
+// A slope that's only noise is given as zero. This has no limit on its passes, so the point has
 // to be one that has run. It borrows the trials' copy of the program, and isn't a try.
 pub fn SlopeFinder.at(edit self, point: Point, edit trials: Trials) -> Slopes {
   if @latest is some((values, slopes)) and values == point.values { return slopes }
 
   trials.set(point.values)
-  run = trials.program.record(@sieve.sources) catch _ { panic("recording makes no run fail") }
+  run = trials.program.record(@filter.sources) catch _ { panic("recording makes no run fail") }
   found = Slopes {
-    rows: @sieve.real_slopes(trials.program.code, run.recorder.tape),
+    rows: @filter.real_slopes(trials.program.code, run.recorder.tape),
     could_tip: run.could_tip,
   }
 

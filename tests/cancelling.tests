@@ -1,5 +1,4 @@
-// Plans that list a measurement which cancels out of an output, so that only rounding is left of
-// it.
+// Plans that list a measurement which cancels out of an output, so that only noise is left of it.
 
 import adjoint { Builder, Program, Range, Request, Value }
 import random
@@ -40,7 +39,7 @@ test "nor does it move a hair when they can" {
   expect plan.moves.all(it => it.measurement != "datum")
 }
 
-test "however the weights round, a datum meets no range that's out of reach" {
+test "whatever noise the weights leave, a datum meets no range that's out of reach" {
   hundredths = F64(each(1..100))
   program = rockered(hundredths / 100.0, (100.0 - hundredths) / 100.0)
   plan = plan_for(program, [at_least("rocker", 130.0)], heights)
@@ -86,7 +85,7 @@ test "so does one that nearly cancels" {
 }
 
 // README.md gives this limit.
-test "one that's left when all but a trillionth cancels is taken for rounding" {
+test "one that's left when all but a trillionth cancels is taken for noise" {
   program = of_two(10.0, 0.0, (edit b, x, _) => b.subtract(x, b.multiply(0.999999999999, x)))
   expect plan_for(program, [at_least("volume", 1.0)]).moves.is_empty()
 }

@@ -77,7 +77,7 @@ fn Linear.pulled_by(self, forces: [F64], strength: F64) -> List<F64> {
   })
 }
 
-// Far more than rounding can do to the output, anywhere between the start and these moves.
+// Far more than noise can do to the output, anywhere between the start and these moves.
 fn Linear.room(self, row: [F64], moves: [F64]) -> F64 {
   1e-11
     * List
