@@ -22,6 +22,9 @@ pub fn likely_noise(knobs: [Knob], output: Int, point: Point, levers: [Lever]) -
     + levers.sum(it => least_effect(knobs, output, point, it))
 }
 
+// An error of up to this many times the likely noise is no sign that a slope was wrong.
+pub const noise_leeway = 4.0
+
 // About what the least possible change to a measurement does to an output.
 pub fn least_effect(knobs: [Knob], output: Int, point: Point, lever: Lever) -> F64 {
   steps = point.values[lever.knob] / knobs[lever.knob].step

@@ -7,6 +7,9 @@ part of search
 // as raising min(x, y) does, but following the path that the run took can stumble on it.
 type Look = step | nudge | path
 
+// How far a nudge goes, in steps.
+const nudge_length = 1e-3
+
 // A rough measurement whose reach is cut below this, in steps, is at a jump and is left there.
 const least_probe = 1e-6
 
@@ -37,7 +40,7 @@ fn Search.probe(edit self, taped: Lever, direction: F64, ceilings: [F64]) -> Lev
   (j, knob, from) = (taped.knob, @brief.knobs[taped.knob], @base.values[taped.knob])
   var end = if direction > 0.0 { taped.span.high } else { taped.span.low }
   var values = copy @base.values
-  var length = min(@reach[j].toward(direction), if @look is :step { 1.0 } else { 1e-3 })
+  var length = min(@reach[j].toward(direction), if @look is :step { 1.0 } else { nudge_length })
   while length >= least_probe and end != from {
     span = Interval { low: min(from, end), high: max(from, end) }
     values[j] = span.nearest(from + direction * length * knob.step)
@@ -53,7 +56,7 @@ fn Search.probe(edit self, taped: Lever, direction: F64, ceilings: [F64]) -> Lev
       return Lever { ..taped, span, effects: @effects_of(taped, move, found, ceilings) }
     }
 
-    length = min(length, move.abs()) / 4.0
+    length = cutback * min(length, move.abs())
     end = from + direction * length * knob.step
     @reach[j].toward(direction) = length
   }
@@ -68,7 +71,7 @@ fn Search.effects_of(self, taped: Lever, move: F64, found: Point, ceilings: [F64
     change = found.outputs[i] - @base.outputs[i]
     foreseen = taped.effects[i] * move
     error = (change - foreseen).abs()
-    if error.is_finite() and error <= 4.0 * likely_noise(@brief.knobs, i, found, levers) {
+    if error.is_finite() and error <= noise_leeway * likely_noise(@brief.knobs, i, found, levers) {
       return taped.effects[i]
     }
 

@@ -5,10 +5,10 @@
 // If it's far off, or can't run, the measurements that are to blame may move less far in the next
 // round. The others are left free, so a kink or a wall in one measurement doesn't hold them back.
 
-part probing
+part probing, reach
 
 import ./brief { Brief, Point }
-import ./noise { least_effect, likely_noise, noise_ceiling }
+import ./noise { least_effect, likely_noise, noise_ceiling, noise_leeway }
 import ./projection { Interval, length }
 import ./proposals { Lever, Proposal, propose }
 import ./request { Range }
@@ -17,10 +17,9 @@ import ./trials { Trials }
 
 const max_rounds = 400
 const max_corrections = 8
-const max_blame_tries = 200
 
-// A move that's this small a part of a try, and still spoils it, is up against a wall.
-const least_share = 1e-6
+// A try has to get this part of what was expected of it.
+const fair_part = 0.25
 
 // A part of a move that's too small to matter, but enough to change its noise.
 const jiggle = 1e-8
@@ -33,13 +32,6 @@ type Search {
   reach: List<Reach>,
   began_rough: List<Bool>,  // By measurement.
   look: Look = :step,
-}
-
-// How many steps a measurement may move at once.
-data Reach { down: F64 = F64.infinity(), up: F64 = F64.infinity() }
-
-fn Reach.toward(self, move: F64) -> edit F64 {
-  if move < 0.0 { @down } else { @up }
 }
 
 // The best point that a search found, without regard to grains, and the slopes that it began with.
@@ -65,17 +57,12 @@ fn Search.finish(edit self) -> Point {
   var last_stop = copy @base
   for _ in 0..max_rounds {
     taped = @levers_at(@base)
-    if @round(taped) and @look is not :path { continue }
+    if @round(taped) and @look is not :path { continue }  // A path is followed for one round.
 
     is_exhausted = @would_repeat()
     @go_to_best()
-    if @brief.is_progress(last_stop, @base) and not is_exhausted {
-      @look = :step
-    } else if taped.any(it => it.is_rough) {
-      @look = Look.all.get(Int(@look) + 1) else break
-    } else {
-      break
-    }
+    has_progressed = @brief.is_progress(last_stop, @base) and not is_exhausted
+    @look = next_look(@look, has_progressed, taped.any(it => it.is_rough)) else break
 
     // What cut a measurement's reach may be far behind by now.
     @reach.fill(Reach {})
@@ -84,6 +71,16 @@ fn Search.finish(edit self) -> Point {
 
   @go_to_best()
   @base
+}
+
+// How to start afresh once the rounds have come to a stop, or none if the search is over. Another
+// look only helps if some measurement is rough.
+table next_look(look: Look, has_progressed: Bool, is_any_rough: Bool) -> Look? {
+  _      | true  | _     => :step
+  _      | false | false => none
+  :step  | false | true  => :nudge
+  :nudge | false | true  => :path
+  :path  | false | true  => none
 }
 
 // Whether starting afresh would only repeat the round that has just come to nothing.
@@ -98,7 +95,8 @@ fn Search.go_to_best(edit self) {
   if @brief.is_progress(@base, @trials.best) { @base = @trials.best }
 }
 
-// Returns false if there's nothing more to try from here.
+// Proposes a point and tries it, and then either advances or cuts the reach. `taped` has the base's
+// levers. Returns false if there's nothing more to try from here.
 fn Search.round(edit self, taped: [Lever]) -> Bool {
   levers = @with_probes(taped)
   home = @steps_to(@base, @brief.start.values)
@@ -108,35 +106,24 @@ fn Search.round(edit self, taped: [Lever]) -> Bool {
 
   used = levers.filter(it => @move_of(it, expected) != 0.0)
   tried = @trials.attempt(expected.values)
-  if tried is some(first) and @correct(first, proposal) is some(point) {
-    strain = @strains(first, used, expected).max() else 0.0
-    if strain <= 1.0 and @delivers(point, expected) {
-      growth = (0.8 / strain).clamp(1.0, 2.0)
-      for it in used {
-        move = @move_of(it, expected)
-        edit reach = @reach[it.knob].toward(move)
-        reach = max(reach, growth * move.abs())
-      }
-
-      @trials.prefer(point)
-      @base = point
-      return true
-    }
-  }
+  if tried is some(first) and @advance(first, proposal, used) { return true }
 
   // A plan that's as near as it can get has no room for corrections, and needn't be the smallest.
-  if used.is_empty() or not (@brief.is_met(@base) or @brief.gains_any(@base, expected)) {
-    return false
-  }
+  is_worth_another = @brief.is_met(@base) or @brief.gains_any(@base, expected)
+  if used.is_empty() or not is_worth_another { return false }
+  @cut_reach(tried, used, expected)
+  true
+}
 
-  // A slope that's nearly flat can overshoot by any number of powers of ten.
-  stride = length(used.map(it => @move_of(it, expected)))
-  for it in @blamed(used, expected, @allowed_errors(tried, used, expected)) {
-    move = @move_of(it, expected)
-    reach = min(move.abs() / 4.0, 1e3 * (1.0 + @base.size))
-    @reach[it.knob].toward(move) = if move.abs() < least_share * stride { 0.0 } else { reach }
-  }
+// Corrects a try, and makes that the base. Returns false if it strayed or gained too little.
+fn Search.advance(edit self, tried: Point, proposal: Proposal, used: [Lever]) -> Bool {
+  point = @correct(tried, proposal) else return false
+  strain = @strains(tried, used, proposal.point).max() else 0.0
+  if not (strain <= 1.0 and @delivers(point, proposal.point)) { return false }
 
+  @extend_reach(used, proposal.point, strain)
+  @trials.prefer(point)
+  @base = point
   true
 }
 
@@ -168,72 +155,17 @@ fn Search.move_of(self, lever: Lever, point: Point) -> F64 {
   @brief.knobs[j].steps(@base.values[j], lever.span.nearest(point.values[j]))
 }
 
-// For each output that should gain, how far the try is from what was expected. Above 1, it has left
-// the curve that it was following, even if it has landed in range.
-fn Search.strains(self, tried: Point, used: [Lever], expected: Point) -> List<F64> {
-  List.filled_by(tried.outputs.size, i => {
-    error = (tried.outputs[i] - expected.outputs[i]).abs()
-    if error == 0.0 or not @brief.gains_much(i, @base, expected) { return 0.0 }
-    travel = used.sum(it => (it.effects[i] * @move_of(it, expected)).abs())
-    error / (0.5 * travel + 4.0 * likely_noise(@brief.knobs, i, @base, used))
-  })
-}
-
 // Whether the point has a fair part of the gains that were expected, or else of the saving in size.
 fn Search.delivers(self, point: Point, expected: Point) -> Bool {
   if not @brief.gains_any(@base, expected) {
-    return @base.size - point.size >= (@base.size - expected.size) / 4.0
+    return @base.size - point.size >= fair_part * (@base.size - expected.size)
   }
 
   every i, range in @brief.ranges {
     not @brief.gains_much(i, @base, expected)
       or range.gain(@base.outputs[i], point.outputs[i])
-        >= range.gain(@base.outputs[i], expected.outputs[i]) / 4.0
+        >= fair_part * range.gain(@base.outputs[i], expected.outputs[i])
   }
-}
-
-// An output that spoiled the try may keep a quarter of its error. The others may keep any.
-fn Search.allowed_errors(self, tried: Point?, used: [Lever], expected: Point) -> List<F64> {
-  found = tried else return List.filled(expected.outputs.size, F64.infinity())
-  (strains, aims) = (@strains(found, used, expected), @aims(expected))
-  is_wild = strains.any(strain => strain > 1.0)
-  List.filled_by(aims.size, i => {
-    is_at_fault = if is_wild { strains[i] > 1.0 } else { not aims[i].has(found.outputs[i]) }
-    if is_at_fault { (found.outputs[i] - expected.outputs[i]).abs() / 4.0 } else { F64.infinity() }
-  })
-}
-
-// Finds which moves spoiled a try. It adds them to the base in smaller and smaller groups, and
-// blames those with which the program doesn't run, or an output's error is more than is allowed.
-fn Search.blamed(edit self, used: [Lever], expected: Point, allowed: [F64]) -> List<Lever> {
-  var sound = copy @base, blamed = List<Lever>(), tries = 0
-  var groups = Deque<(Int, Int)>()
-  groups.push_back((0, used.size))
-  while groups.pop_front() is some((start, end)) {
-    if end - start <= 1 or tries == max_blame_tries {
-      blamed.extend(used[start..end])
-      continue
-    }
-
-    middle = (start + end) / 2
-    for (from, to) in [(start, middle), (middle, end)] {
-      var next = copy sound
-      for it in used[from..to] {
-        next.values[it.knob] = expected.values[it.knob]
-        for i, effect in it.effects { next.outputs[i] += effect * @move_of(it, expected) }
-      }
-
-      tries += 1
-      if @trials.attempt(next.values) is some(found)
-          and every i, most in allowed { (found.outputs[i] - next.outputs[i]).abs() <= most } {
-        sound = next
-      } else {
-        groups.push_back((from, to))
-      }
-    }
-  }
-
-  if blamed.is_empty() { copy used } else { blamed }
 }
 
 // The ranges in which each output is no further from the requested one than it is at the base.
