@@ -5,7 +5,7 @@
 // If it's far off, or can't run, the measurements that are to blame may move less far in the next
 // round. The others are left free, so a kink or a wall in one measurement doesn't hold them back.
 
-part probing, reach
+part correction, probing, reach
 
 import ./brief { Brief, Point }
 import ./noise { least_effect, likely_noise, noise_ceiling, noise_leeway }
@@ -15,14 +15,11 @@ import ./request { Range }
 import ./slopes { SlopeFinder, Slopes }
 import ./trials { Trials }
 
+// README.md's bound on tries counts these.
 const max_rounds = 400
-const max_corrections = 8
 
 // A try has to get this part of what was expected of it.
 const fair_part = 0.25
-
-// A part of a move that's too small to matter, but enough to change its noise.
-const jiggle = 1e-8
 
 type Search {
   brief: read Brief,
@@ -171,69 +168,4 @@ fn Search.delivers(self, point: Point, expected: Point) -> Bool {
 // The ranges in which each output is no further from the requested one than it is at the base.
 fn Search.no_worse(self) -> List<Range> {
   List.filled_by(@base.outputs.size, i => @brief.ranges[i].stretched_to(@base.outputs[i]))
-}
-
-// Where each output should get to. If it wasn't expected to come into range, half of what was
-// expected will do, since the rest may be needed to keep the others in theirs.
-fn Search.aims(self, expected: Point) -> List<Range> {
-  List.filled_by(@base.outputs.size, i => {
-    (range, from, to) = (@brief.ranges[i], @base.outputs[i], expected.outputs[i])
-    if range.has(from) or range.distance(to) <= 1e-9 * range.gain(from, to) { return range }
-    range.stretched_to(if range.gain(from, to) > 0.0 { 0.5 * from + 0.5 * to } else { from })
-  })
-}
-
-// Mends a try's misses by Newton's method, and returns the last point that's better than the base.
-//
-// Aiming at a range's very end would miss it half the time, by noise. So this aims inside by a
-// margin, which grows with each miss.
-fn Search.correct(edit self, tried: Point, proposal: Proposal) -> Point? {
-  aims = @aims(proposal.point)
-  var point = copy tried, excess = copy proposal.excess, margins = List.filled(aims.size, 0.0)
-  var found: Point? = none
-  for count in 0..=max_corrections {
-    if @brief.is_better(point, @base) { found = point }
-    misses = List.filled_by(aims.size, i => aims[i].distance(point.outputs[i]))
-    if count == max_corrections or misses.all(miss => miss == 0.0) { break }
-
-    // A correction is no reason to move a measurement off the kink where it began.
-    var levers = @levers_at(point).filter(it => {
-      is_unmoved = point.values[it.knob] == @brief.knobs[it.knob].start
-      it.is_usable() and not (it.is_rough and is_unmoved and @look is not :path)
-    })
-
-    for i, edit margin in margins {
-      if misses[i] > 0.0 { margin = max(8.0 * margin, misses[i] / 16.0) }
-      if misses[i] > 0.0 or point.outputs[i] != @brief.start.outputs[i] {
-        margin = max(margin, likely_noise(@brief.knobs, i, point, levers))
-      }
-    }
-
-    // A range with no room for a margin is hit by luck, so each try needs different noise. They
-    // take turns at using only the finest measurements, and at backing off a little.
-    needs_luck = any i, aim in aims {
-      misses[i] > 0.0 and aim.highest - aim.lowest < likely_noise(@brief.knobs, i, point, levers)
-    }
-
-    if needs_luck and count % 2 == 1 {
-      levers = levers.filter(it => {
-        every i, miss in misses {
-          miss == 0.0 or least_effect(@brief.knobs, i, point, it) < 2.0 * miss
-        }
-      })
-    } else if needs_luck and count > 0 {
-      excess = @steps_to(point, @base.values).map(it => jiggle * it)
-      for i, edit margin in margins {
-        margin += jiggle * (point.outputs[i] - @base.outputs[i]).abs()
-      }
-    }
-
-    // Pulling again from where they were pulled to keeps measurements on their limits.
-    wanted = List.filled_by(aims.size, i => aims[i].narrowed_by(margins[i]))
-    next = propose(@brief, point, levers, excess, wanted, @no_worse())
-    point = @trials.attempt(next.point.values) else break
-    excess = next.excess
-  }
-
-  found
 }
