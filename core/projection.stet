@@ -24,34 +24,47 @@ pub fn Interval.nearest(self, value: F64) -> F64 { value.clamp(@low, @high) }
 pub fn pull(center: [F64], box: [Interval], demands: [Demand]) -> List<F64> {
   var solver = Solver { center, box, pulled: center, demands: demands.map(scaled) }
   asked = solver.demands.map(it => it.wanted)
-
-  // Finding a conflict may take vast forces, whose noise would swamp whatever came next. So the
-  // solver starts again after each, and asks for a shade less than it could have.
-  for _ in 0..=effort * demands.size {
-    conflict = solver.solve() else break
-    solver.give_way(conflict, 1.0 - shade)
-    solver.restart()
-  }
-
+  solver.settle_conflicts()
   if solver.demands.map(it => it.wanted) == asked { return take solver.pulled }
+  solver.pull_without_shade(asked) else take solver.pulled
+}
 
-  // That last shade is what puts coordinates exactly on their edges, if noise allows.
-  safe = copy solver
-  for i, edit demand in solver.demands {
+// Has demands give way until they can all be met, and meets them.
+//
+// Finding a conflict may take vast forces, whose noise would swamp whatever came next. So this
+// starts again after each, and asks for a shade less than it could have.
+fn Solver.settle_conflicts(edit self) {
+  for _ in 0..=effort * @demands.size {
+    conflict = @solve() else return
+    @give_way(conflict, 1.0 - shade)
+    @restart()
+  }
+}
+
+// A shade less leaves coordinates just short of their edges. So this goes on from the settled
+// point, and has each demand that gave way ask for a shade too much. It doesn't start again after
+// the conflicts that follow, since they're what presses the coordinates onto their edges.
+//
+// Returns none if their noise has cost any demand what it was settled on.
+fn Solver.pull_without_shade(self, asked: [F64]) -> List<F64>? {
+  var pressing = copy self
+  for i, edit demand in pressing.demands {
     if demand.wanted < asked[i] {
       demand.wanted += 2.0 * shade * (demand.wanted - demand.needed)
     }
   }
 
-  for _ in 0..=demands.size { solver.give_way(solver.solve() else break, 1.0) }
-  if not safe.is_met_by(solver.point()) { solver.refine() }
-  if safe.is_met_by(solver.point()) { take solver.pulled } else { take safe.pulled }
+  for _ in 0..=asked.size { pressing.give_way(pressing.solve() else break, 1.0) }
+  if @is_met_by(pressing.point()) { return take pressing.pulled }
+  pressing.refine()
+  if @is_met_by(pressing.point()) { take pressing.pulled } else { none }
 }
 
 // How many climbs, or conflicts, to allow for each demand. A few are usual, and this only stops
 // noise from sending the solver around in circles.
 const effort = 50
 
+// The part of its share that a demand forgoes in a conflict, which is far more than noise can undo.
 const shade = 1e-8
 
 // A sum that's this much smaller than its terms is taken for noise.

@@ -29,8 +29,18 @@ type Table {
   gains: List<F64>,       // The share's slopes.
 }
 
+// Making an axis costs about as much as an exchange in the table, of which a look ahead usually
+// takes one or two for each demand. By this many for each, a look that finds nothing adds little
+// time.
+const axes_per_demand = 4
+
+// A small problem is over within this many, and is better left to the solver, which has less noise.
+const axes_for_any_problem = 1000
+
 // Whether the solver has done several times the work that it would take to look ahead.
-fn Solver.is_slow(self) -> Bool { @axes_made > 1000 + 4 * @demands.size }
+fn Solver.is_slow(self) -> Bool {
+  @axes_made > axes_for_any_problem + axes_per_demand * @demands.size
+}
 
 // If the demands conflict, starts again with those of the worst conflict pulling already.
 fn Solver.look_ahead(edit self) {
