@@ -1,8 +1,14 @@
 // Rounds a plan's new values to multiples of their grains.
 //
 // If the nearest multiples miss, some values are flipped to the multiple on their other side.
-// Slopes usually show which, in a try or two. But they don't see a jump or a failure coming, so
-// before giving up, this tries every single flip on the real program.
+// Slopes usually show which, in a try or two. But they don't see a jump or a failure coming, so if
+// the plan still isn't met, this tries every single flip on the real program.
+//
+// It may be that none of those both runs and does better than moving nothing. Then there are three
+// last resorts, each of which is only used if the plan is still empty:
+// 1. Round every value toward its start, and steer again with the start as its other side.
+// 2. Take the nearest multiples, and leave each measurement that has a grain at its start in turn.
+// 3. Do the same for those with no grain. They're last, since they're meant to keep their values.
 
 import ./brief { Brief, Knob, Point }
 import ./flips { Aim, Flip, Gauge }
@@ -10,7 +16,11 @@ import ./grains { multiples_around }
 import ./slopes { SlopeFinder }
 import ./trials { Trials }
 
+// README.md's bound on tries counts these.
 const max_rounds = 16
+
+// When what was borrowed from a held output has to be paid back, it counts this many times more.
+const repaying_strictness = 1e3
 
 type Rounding {
   brief: read Brief,
@@ -30,12 +40,11 @@ pub fn run(brief: Brief, ideal: Point) -> Point {
   })
 
   var rounding = Rounding { brief, trials: Trials(brief), slopes: SlopeFinder(brief), sides, aims }
-  rounding.steer()
-  if not rounding.is_met() { rounding.try_each_flip() }
-  if rounding.is_empty() { rounding.retreat() }
-
-  // One with no grain is meant to keep the ideal plan's value, so it's the last to be left.
   nearest = sides.map(it => it.nearest)
+  rounding.steer()
+  if not rounding.is_met() { rounding.try_each_alone(nearest, sides.map(it => it.other)) }
+
+  if rounding.is_empty() { rounding.retreat() }
   if rounding.is_empty() { rounding.try_leaving_each(nearest, has_grain: true) }
   if rounding.is_empty() { rounding.try_leaving_each(nearest, has_grain: false) }
   rounding.trials.best
@@ -48,7 +57,7 @@ fn Rounding.is_empty(self) -> Bool { @trials.best.values == @brief.start.values 
 // may borrow from an output that's held, and then it has to pay that back.
 fn Rounding.steer(edit self) {
   var base = @trials.attempt(@sides.map(it => it.nearest)) else return
-  for strictness in [0.0, 1e3] {
+  for strictness in [0.0, repaying_strictness] {
     for _ in 0..max_rounds {
       if @is_met() { return }
       base = @improve(base, strictness) else break
@@ -81,19 +90,18 @@ fn Rounding.flips_at(edit self, base: Point) -> List<Flip> {
   found
 }
 
-// Tries the nearest multiples with each value flipped in turn.
-fn Rounding.try_each_flip(edit self) {
-  var values = @sides.map(it => it.nearest)
-  for j, it in @sides {
-    if it.other == it.nearest { continue }
-    values[j] = it.other
+// Tries the values with just one of them changed to its substitute, for each that's different.
+fn Rounding.try_each_alone(edit self, take values: List<F64>, substitutes: [F64]) {
+  for j, substitute in substitutes {
+    if substitute == values[j] { continue }
+    value = replace(edit values[j], substitute)
     _ = @trials.attempt(values)
-    values[j] = it.nearest
+    values[j] = value
   }
 }
 
-// No rounding so far has both run and been better than moving nothing. So this rounds every value
-// toward its start, and lets each go all the way back, in case the others can still do some good.
+// Rounds every value toward its start, and lets each go all the way back, in case the others can
+// still do some good.
 fn Rounding.retreat(edit self) {
   for j, edit it in @sides {
     knob = @brief.knobs[j]
@@ -107,14 +115,13 @@ fn Rounding.retreat(edit self) {
 
 // Tries the values with each measurement that has a grain, or each that has none, left at its
 // start.
-fn Rounding.try_leaving_each(edit self, take values: List<F64>, has_grain: Bool) {
-  for j in 0..values.size {
-    (knob, value) = (@brief.knobs[j], values[j])
-    if value == knob.start or (knob.limits.grain is not none) != has_grain { continue }
-    values[j] = knob.start
-    _ = @trials.attempt(values)
-    values[j] = value
-  }
+fn Rounding.try_leaving_each(edit self, values: [F64], has_grain: Bool) {
+  substitutes = List.filled_by(values.size, j => {
+    knob = @brief.knobs[j]
+    if (knob.limits.grain is not none) == has_grain { knob.start } else { values[j] }
+  })
+
+  @try_each_alone(values, substitutes)
 }
 
 // Where a measurement may end. The two are equal if it has no choice.
