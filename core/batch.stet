@@ -191,7 +191,7 @@ pub inline fn still_counting(
 // Counts the passes of an inner loop that has a kernel of its own. Once one is long, the count
 // stays.
 pub inline fn streak_after(streak: u16, step: Step, staying: Lanes) -> u16 {
-  if streak >= long_loop or step.op is not :first_pass { return streak }
+  if streak >= long_loop or not step.has_own_kernel { return streak }
   if staying == 0 { 0 } else { streak + 1 }
 }
 

@@ -15,12 +15,12 @@ import ./rows { Lanes, Row, lanes_where, row_of, row_size }
 
 // The kinks of one instruction and cause. The first was in `lane`, after the batch had noted `turn`
 // others.
-pub data Sighting { value: F64, count: Int, lane: Int, turn: Int }
+pub data BatchKink { value: F64, count: Int, lane: Int, turn: Int }
 
 pub data Recording {
   terms: List<Term> = [],
   live_terms: List<Lanes> = [],  // For each term, the lanes in which it's live.
-  kinks: Map<(u32, Cause), Sighting> = Map(),
+  kinks: Map<(u32, Cause), BatchKink> = Map(),
   operations: Int = 0,  // Those with a live result, apart from additions to totals.
   // Whether some pass does no live work, or a lane's live passes of an inner loop come later than
   // the others' do. Either way, the live work needs more entries than it would by itself.
@@ -35,7 +35,7 @@ data Region {
   behind: Lanes = 0,  // Those that have had none in a pass where others did.
 }
 
-type Recorder {
+type BatchRecorder {
   live: List<Lanes>,  // By slot.
   recording: Recording,
   turns: Int = 0,
@@ -65,7 +65,7 @@ pub simd fn record(
   simd.enable_gathers()
 
   var batch = Batch(kernel, sources, passes), at = 0
-  var recorder = Recorder {
+  var recorder = BatchRecorder {
     live: List.filled_by(
       kernel.slot_count,
       slot => if slot < kernel.inputs.size and liveness[slot] != 0 { batch.lanes } else { 0 },
@@ -97,7 +97,7 @@ pub simd fn record(
 }
 
 // Looks at the step that has just been performed, in the lanes that were active before it.
-inline fn Recorder.watch(
+inline fn BatchRecorder.watch(
   edit self,
   kernel: Kernel,
   liveness: [u32],
@@ -158,7 +158,7 @@ inline fn is_marking(step: Step) -> Bool { step.kind is :compute | :update | :lo
 
 // Stores the numbers that a step needs on the tape. Returns its entry, which has no lanes unless
 // some result is live, the lanes that are on a tie, and those that have a slope that isn't finite.
-inline fn Recorder.examine(
+inline fn BatchRecorder.examine(
   edit self,
   kernel: Kernel,
   liveness: [u32],
@@ -214,7 +214,7 @@ inline fn Recorder.examine(
   (entry, tied, steep)
 }
 
-spec fn Recorder.has_nothing_live(self, liveness: [u32]) -> Bool {
+spec fn BatchRecorder.has_nothing_live(self, liveness: [u32]) -> Bool {
   liveness.all(mark => mark == 0) and @live.all(lanes => lanes == 0)
 }
 
@@ -224,7 +224,13 @@ spec fn marked(before: [Lanes], step: Step, active: Lanes, live: Lanes) -> [Lane
   before.with_item_at(step.out, (before[step.out] & ~active) | live)
 }
 
-spec fn Recorder.are_live_ties(self, batch: Batch, step: Step, active: Lanes, tied: Lanes) -> Bool {
+spec fn BatchRecorder.are_live_ties(
+  self,
+  batch: Batch,
+  step: Step,
+  active: Lanes,
+  tied: Lanes,
+) -> Bool {
   opaque
 
   every k in 0..row_size {
@@ -232,7 +238,7 @@ spec fn Recorder.are_live_ties(self, batch: Batch, step: Step, active: Lanes, ti
   }
 }
 
-spec fn Recorder.are_made_live(
+spec fn BatchRecorder.are_made_live(
   self,
   kernel: Kernel,
   liveness: [u32],
@@ -253,14 +259,16 @@ spec fn Recording.has_grown(self, before: Recording, bytes: Int) -> Bool {
   before.tape.size <= @tape.size <= before.tape.size + bytes
 }
 
-spec fn Recorder.has(self, slot: Int, lane: Int) -> Bool { has_bit(@live.get(slot) else 0, lane) }
+spec fn BatchRecorder.has(self, slot: Int, lane: Int) -> Bool {
+  has_bit(@live.get(slot) else 0, lane)
+}
 
 spec fn value_in(batch: Batch, slot: Int, lane: Int) -> F64 {
   row = batch.rows.get(slot) else return 0.0
   row.get(lane) else 0.0
 }
 
-spec fn Recorder.makes_live(
+spec fn BatchRecorder.makes_live(
   self,
   kernel: Kernel,
   liveness: [u32],
@@ -285,7 +293,7 @@ spec fn Recorder.makes_live(
   )
 }
 
-spec fn Recorder.is_live_tie(self, batch: Batch, step: Step, lane: Int) -> Bool {
+spec fn BatchRecorder.is_live_tie(self, batch: Batch, step: Step, lane: Int) -> Bool {
   (x, y) = (value_in(batch, step.left, lane), value_in(batch, step.right, lane))
   reads_live = @has(step.left, lane) or @has(step.right, lane)
   match step.kind {
@@ -305,7 +313,7 @@ spec fn Recording.counts_ties(self, before: Recording, at: u32, lanes: Lanes) ->
   }
 }
 
-inline fn Recorder.end_inner_pass(edit self) {
+inline fn BatchRecorder.end_inner_pass(edit self) {
   edit region = @regions[@regions.size - 1]
   if @busy & region.behind != 0 { @recording.has_idle_passes = true }
   if @busy != 0 { region.behind |= ~@busy }
@@ -411,7 +419,7 @@ inline fn chose(op: Op, x: Row, y: Row, z: Row, edit entry: Entry) -> Lanes {
   tied
 }
 
-inline fn Recorder.push(edit self, kernel: Kernel, step: Step, entry: Entry) {
+inline fn BatchRecorder.push(edit self, kernel: Kernel, step: Step, entry: Entry) {
   @busy |= entry.left | entry.right
   edit tape = @recording.tape
   sloped = entry.without_flat_lanes(step.op)
@@ -420,14 +428,14 @@ inline fn Recorder.push(edit self, kernel: Kernel, step: Step, entry: Entry) {
   tape.push(entry)
 }
 
-fn Recorder.note(edit self, batch: Batch, step: Step, cause: Cause, lanes: Lanes) {
+fn BatchRecorder.note(edit self, batch: Batch, step: Step, cause: Cause, lanes: Lanes) {
   claim @recording.counts_ties(old @recording, step.at, if cause is :tie { lanes } else { 0 })
 
   lane = lanes.trailing_zeros()
   value = batch.rows[if step.kind is :load { step.right } else { step.left }][lane]
-  found = Sighting { value, count: 0, lane, turn: @turns }
+  found = BatchKink { value, count: 0, lane, turn: @turns }
   edit seen = @recording.kinks.get_or_insert((step.at, cause), found)
-  if lane < seen.lane { seen = Sighting { ..found, count: seen.count } }
+  if lane < seen.lane { seen = BatchKink { ..found, count: seen.count } }
   seen.count += lanes.count_ones()
   @turns += 1
 }

@@ -21,11 +21,11 @@ pub type Kind =
   | rejoin      // Brings back the passes that were active before the latest `narrow`.
 
 // `at` is the position of the instruction that the step stands for. If `narrow` or `otherwise`
-// leaves no pass active, it goes to the step `target`. A `next_pass` has the `op` of its loop's
-// first test, which says whether that loop has a kernel of its own.
+// leaves no pass active, it goes to the step `target`.
 pub data Step {
   kind: Kind,
   op: Op = :jump,
+  has_own_kernel: Bool = false,  // For a `next_pass`, whether its loop could run in batches alone.
   out: Slot = 0,
   left: Slot = 0,
   right: Slot = 0,

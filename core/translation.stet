@@ -136,7 +136,8 @@ fn Translator.branch(edit self, at: u32) -> u32 fails Unsuitable {
     outer_repeats = @repeats
     @repeats *= (@builder.constant_in(test.right) else guessed_passes).max_ignoring_nan(1.0)
     @translate_region(at + 1, end - 1)
-    @add(Step { kind: :next_pass, op: test.op, left, right, target: u16(open + 1), at: end - 1 })
+    has_own_kernel = @builder.program.code.kernels.has(at)
+    @add(Step { kind: :next_pass, has_own_kernel, left, right, target: u16(open + 1), at: end - 1 })
     @repeats = outer_repeats
   } else if last.op is :jump and last.out > end {
     @translate_region(at + 1, end - 1)
