@@ -1,11 +1,12 @@
 // Runs a kernel for up to 64 passes of its loop at once, with a row in place of each register.
 //
-// A batch reports no failures. If a pass would fail, or anything else is unusual, it gives up, and
-// the loop is run as bytecode instead.
+// A batch reports no failures. If a pass would fail, or it's over one of the limits in
+// batch_limits.stet, it gives up, and the loop is run as bytecode instead.
 
 import masks
 import cpu/simd
 import cpu/simd512
+import ./batch_limits { GaveUp, has_too_many_terms, max_repeated_steps, streak_after, weight_of }
 import ./batch_meaning {
   BatchState, are_indexes, first_row, first_state, is_further, loaded, nearest_index, next, outcome,
   terms_of,
@@ -13,20 +14,6 @@ import ./batch_meaning {
 import ./kernel { Kernel, Step, Table }
 import ./loop_meaning { added_up, after_lane, after_lanes, only_own_terms_count }
 import ./rows { Lanes, Row, chunk_size, has_lane, lanes_where, row_size }
-
-pub data GaveUp {}
-
-// This bounds a batch's memory, and keeps an endless pass from hiding an earlier one's failure.
-pub const max_repeated_steps = 1 << 16
-
-// An inner loop that makes this many passes is long. If the batch then holds this many terms, or
-// needs more deposits, that loop is better run in batches of its own. Nothing else is a reason to
-// give up over those, since the plain machine's tape would take far more memory than they do.
-pub const long_loop = 1 << 10
-
-// A step for only a few passes is slower than their instructions would be, so it counts for more.
-const few_passes = 3
-const sparse_step_weight = 32
 
 // Some neighboring passes of a loop.
 pub data Passes { first: Int, count: Int }
@@ -41,9 +28,9 @@ pub type Batch {
   pub readonly terms: List<Term> = [],
   pub readonly indexes: [u32; row_size] = [0; row_size],  // Those of the latest `load`.
   pub readonly inner_passes: Int = 0,  // How many its inner loops have finished, in all its lanes.
+  pub readonly streak: u16 = 0,  // See `streak_after`.
   set_aside: List<Lanes> = [],  // What each open `narrow` found active.
   repeated_steps: Int = 0,
-  streak: u16 = 0,  // See `streak_after`.
 }
 
 // `rows` may have more after the kernel's own, which are the variants'.
@@ -136,7 +123,7 @@ pub inline fn Batch.perform(edit self, kernel: Kernel, sources: [F64], at: Int) 
     :compute => rows.compute(step.op, edit @rows, step.out, step.left, step.right, @active)
     :update => rows.update(step.op, edit @rows, step.out, step.right, @written_lanes())
     :contribute => {
-      if @terms.size >= long_loop and @has_long_loop() { fail GaveUp {} }
+      if has_too_many_terms(@terms.size + 1, @streak) { fail GaveUp {} }
       total = step.out - kernel.inputs.size
       @terms.push(Term { amounts: @rows[step.right], lanes: @active, total })
     }
@@ -186,19 +173,6 @@ pub inline fn still_counting(
 ) -> Lanes {
   if step.right >= kernel.inputs.size { return active & lanes_where(k => index < counts[k]) }
   if index < counts[0] { active } else { 0 }
-}
-
-// Counts the passes of an inner loop that has a kernel of its own. Once one is long, the count
-// stays.
-pub inline fn streak_after(streak: u16, step: Step, staying: Lanes) -> u16 {
-  if streak >= long_loop or not step.has_own_kernel { return streak }
-  if staying == 0 { 0 } else { streak + 1 }
-}
-
-pub inline fn Batch.has_long_loop(self) -> Bool { @streak >= long_loop }
-
-pub inline fn weight_of(active: Lanes) -> Int {
-  if active.count_ones() <= few_passes { sparse_step_weight } else { 1 }
 }
 
 pub spec fn Batch.has_indexes(self, table: Table, wanted: Row) -> Bool {

@@ -1,9 +1,8 @@
 // What a batch is meant to compute, for proofs. Plain batches, recorded ones and variants are each
 // proved to follow this, and so to agree with one another.
 
-import ./batch {
-  Passes, Term, long_loop, max_repeated_steps, still_counting, streak_after, weight_of,
-}
+import ./batch { Passes, Term, still_counting }
+import ./batch_limits { long_streak, max_repeated_steps, max_terms, streak_after, weight_of }
 import ./kernel { Kernel, Step, Table }
 import ./rows { Lanes, Row, row_by, row_size }
 
@@ -70,7 +69,7 @@ pub spec fn next(kernel: Kernel, sources: [F64], state: BatchState) -> BatchStat
     :update =>
       moved.with_row(step.out, rows.updated(step.op, z, y, written_lanes(state.lanes, active)))
     :contribute => {
-      if state.terms.size >= long_loop and state.streak >= long_loop { return none }
+      if state.terms.size >= max_terms and state.streak >= long_streak { return none }
       term = Term { amounts: y, lanes: active, total: step.out - kernel.inputs.size }
       BatchState { ..moved, terms: state.terms + [term] }
     }

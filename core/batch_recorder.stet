@@ -3,7 +3,8 @@
 import cpu/simd
 import cpu/simd512
 import ./arithmetic { is_tie, left_slope, operands_taken, right_slope }
-import ./batch { Batch, GaveUp, Passes, Term, long_loop }
+import ./batch { Batch, Passes, Term }
+import ./batch_limits { GaveUp, has_too_many_deposits }
 import ./batch_meaning { outcome, terms_of }
 import ./batch_tape { BatchTape }
 import ./bytecode { Op }
@@ -92,7 +93,7 @@ pub simd fn record(
 
   recording = take recorder.recording
   if recorder.busy != batch.lanes { recording.has_idle_passes = true }
-  if recording.tape.deposits > long_loop and batch.has_long_loop() { fail GaveUp {} }
+  if has_too_many_deposits(recording.tape.deposits, batch.streak) { fail GaveUp {} }
   recording.terms = batch.into_terms()
 }
 

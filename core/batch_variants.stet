@@ -5,7 +5,8 @@
 
 import cpu/simd
 import cpu/simd512
-import ./batch { Batch, GaveUp, Passes, Term, still_counting }
+import ./batch { Batch, Passes, Term, still_counting }
+import ./batch_limits { GaveUp }
 import ./batch_meaning {
   BatchState, are_indexes, first_row, first_state, is_further, loaded, nearest_index, next, outcome,
   terms_of,

@@ -2,6 +2,7 @@
 
 part arrays, blocks, functions, translation
 
+import ./batch_limits { Unsuitable, max_kernel_size, max_nesting, min_passes }
 import ./bytecode { Instruction, Label, Op, Register, Span }
 import ./errors { BuildError }
 import ./handles { Handle, Ledger }

@@ -2,14 +2,16 @@ import ./kernel { Kernel }
 
 type Scene { x: Value, total: Variable, items: Array }
 
-// Builds a loop, and returns its kernel if it gets one.
-fn kernel_of(body: fn(edit Builder, Scene, Value), count: F64 = 1000.0) -> Kernel? {
+// Builds a loop, and returns its kernel, or else fails with the reason that it got none.
+fn kernel_of(body: fn(edit Builder, Scene, Value), count: F64 = 1000.0) -> Kernel fails Unsuitable {
   var b = Builder()
   x = b.measurement("x", 2.0)
   scene = Scene { x, total: b.variable(0.0), items: b.array([x, x]) }
   start = b.here() + 1
   b.repeat(count, (edit pass, i) => body(edit pass, scene, i))
-  b.program.code.kernels.get(start)
+  if b.program.code.kernels.get(start) is some(kernel) { return kernel }
+  _ = b.kernel_at(start)
+  panic("a suitable loop gets a kernel")
 }
 
 fn add_product(edit b: Builder, scene: Scene, i: Value) {
@@ -17,16 +19,22 @@ fn add_product(edit b: Builder, scene: Scene, i: Value) {
 }
 
 test "a loop that only adds to a total gets a kernel, unless it's too short to gain" {
-  kernel = try kernel_of(add_product)
+  kernel = kernel_of(add_product)
   expect kernel.steps.map(step => step.kind) == [:compute, :contribute]
-  expect kernel_of(add_product, count: each(3.0, 20.0)) is none
+  expect kernel_of(add_product, count: each(3.0, 20.0)) fails :too_short
 }
 
-type Obstacle = reads_total | sets_total | stores | own_array | while_loop
+table Obstacle | reason: Unsuitable {
+  reads_total  | :reads_total
+  sets_total   | :sets_outer
+  stores       | :stores
+  own_array    | :own_or_empty_array
+  while_loop   | :has_while_loop
+}
 
 test "a loop gets no kernel if its passes could depend on each other" {
   obstacle = each(Obstacle.all)
-  found = kernel_of((edit b, scene, i) => {
+  _ = kernel_of((edit b, scene, i) => {
     add_product(edit b, scene, i)
     match obstacle {
       :reads_total => _ = b.get(scene.total)
@@ -35,15 +43,18 @@ test "a loop gets no kernel if its passes could depend on each other" {
       :own_array => _ = b.load(b.array([i]), 0.0)
       :while_loop => b.repeat_while((edit check) => check.less(i, 0.0), (edit _) => {})
     }
-  })
+  }) catch reason {
+    expect reason == obstacle.reason
+    return
+  }
 
-  expect found is none
+  panic("it got a kernel")
 }
 
 fn count_of(op: Op, kernel: Kernel) -> Int { kernel.steps.count(step => step.op == op) }
 
 test "repeated work is shared, unless it may be taped or its first branch may be skipped" {
-  kernel = try kernel_of((edit b, scene, i) => {
+  kernel = kernel_of((edit b, scene, i) => {
     for _ in 0..3 { _ = (b.sin(i), b.cos(scene.x)) }
     b.when(b.less(i, 5.0), (edit low) => { _ = (low.sin(i), low.exp(i)) })
     _ = b.exp(i)
@@ -53,7 +64,7 @@ test "repeated work is shared, unless it may be taped or its first branch may be
 }
 
 test "a long chain of steps takes turns in two slots" {
-  kernel = try kernel_of((edit b, _, i) => {
+  kernel = kernel_of((edit b, _, i) => {
     var value = i
     for _ in 0..100 { value = b.sin(value) }
   })
@@ -62,7 +73,7 @@ test "a long chain of steps takes turns in two slots" {
 }
 
 test "calls that would be vast once they were inlined stay as bytecode" {
-  found = kernel_of((edit b, scene, _) => {
+  expect kernel_of((edit b, scene, _) => {
     var function = b.function(1, (edit f, args) => f.sin(args[0]))
     for _ in 0..40 {
       inner = function
@@ -70,7 +81,5 @@ test "calls that would be vast once they were inlined stay as bytecode" {
     }
 
     _ = b.call(function, [scene.x])
-  })
-
-  expect found is none
+  }) fails :too_large
 }

@@ -3,6 +3,7 @@
 // That's possible when no pass can see what another did. So the body may read whatever is around
 // the loop, but all that it may change there is a total, which it increases and never reads.
 
+import ./batch_limits { min_passes, pays_for_setup }
 import ./bytecode { Op, Register, Span }
 
 // Where a kernel keeps a number for each pass. The inputs come first, then the totals, then the
@@ -75,13 +76,10 @@ pub fn Step.fits(self, at: Int, slot_count: Size, table_count: Size) -> Bool {
 
 pub fn Kernel.index_slot(self) -> Int { @inputs.size + @totals.size }
 
-// With fewer passes than this, most of each vector would be wasted.
-pub const min_passes = 16
-
 // Returns how many passes a loop with this count makes, if running them side by side saves more
 // than it costs to set up.
 pub fn Kernel.pass_count(self, count: F64) -> Int? {
-  if count * F64(@cost) < F64(256 + @source_count) { return none }
+  if not pays_for_setup(count, @cost, @source_count) { return none }
   count.ceil().to_int(min_passes, 1 << 52)
 }
 

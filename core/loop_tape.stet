@@ -7,7 +7,8 @@
 // A tape isn't kept either if some passes are idle, which means that they do no live work. Those
 // spread the live passes over more batches, and each batch's tape has its own entries.
 
-import ./batch { GaveUp, Term }
+import ./batch { Term }
+import ./batch_limits { GaveUp }
 import ./batch_recorder { Recording }
 import ./batch_tape { Amounts, BatchTape, Deposit, outputs }
 import ./bytecode { Bytecode, Register }

@@ -1,7 +1,8 @@
 // Divides a loop's passes into batches, and runs those on all the cores.
 
 import parallel
-import ./batch { GaveUp, Passes, Term }
+import ./batch { Passes, Term }
+import ./batch_limits { GaveUp }
 import ./batch_meaning { terms_of }
 import ./kernel { Kernel, picked }
 import ./loop_meaning { batch_terms, giving_up_is_final, totals_after, totals_of }

@@ -1,6 +1,7 @@
 // The interpreter. Plain runs and recorded runs are the same loop, with a different Watcher.
 
 import ./arithmetic { compute, holds }
+import ./batch_limits { min_passes }
 import ./bytecode { Bytecode, Instruction, Op, Register }
 import ./dependence { Event, History }
 import ./errors { Error }
@@ -264,7 +265,7 @@ simd fn execute<W: Watcher>(
       :first_pass => {
         then = branch(:first_pass, at, instruction, code, registers, edit watcher)
         count = registers[instruction.right]
-        if count >= kernel.min_passes and code.kernels[at].pass_count(count) is some(pass_count) {
+        if count >= min_passes and code.kernels[at].pass_count(count) is some(pass_count) {
           return Loop { start: at, pass_count }
         }
 

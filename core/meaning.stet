@@ -2,9 +2,10 @@
 // follow this has the same values whoever watches it.
 
 import ./arithmetic { value_of }
+import ./batch_limits { min_passes }
 import ./bytecode { Bytecode, Instruction, Op }
 import ./dependence { Event }
-import ./kernel { Kernel, min_passes }
+import ./kernel { Kernel }
 import ./loop_meaning { totals_of }
 import ./machine { Loop }
 

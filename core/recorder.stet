@@ -2,7 +2,7 @@
 // Also notes where the slopes may not be smooth.
 
 import ./arithmetic { is_tie, left_slope, right_slope }
-import ./batch { GaveUp }
+import ./batch_limits { GaveUp }
 import ./bytecode { Bytecode, Instruction, Register }
 import ./dependence {
   Event, History, depends, is_on_tie, is_result_live, live_operations, live_ties,

@@ -6,16 +6,6 @@
 
 part of builder
 
-// The loop isn't suitable, and stays as bytecode.
-data Unsuitable {}
-
-// A kernel has about this many steps and numbers at most, so that a u16 can count them. It's made
-// from no more instructions than that, since inlining can make a small program's calls vast.
-const max_size = 60_000
-
-// Translation recurses into calls, branches and loops, and gives up beyond this depth.
-const max_nesting = 100
-
 // Stands in for the count of an inner loop, when that isn't a constant.
 const guessed_passes = 16.0
 
@@ -44,17 +34,20 @@ type Translator {
 
 // Makes a kernel for the loop that has just been built, whose first test is at `start`.
 fn Builder.add_kernel(edit self, start: u32) {
-  test = @program.code.instructions[start]
-  count = @constant_in(test.right)
-  if @first_mistake() is not none or (count is some(passes) and passes < kernel.min_passes) {
-    return
-  }
-
-  var translator = Translator { builder: self }
-  made = translator.kernel(start) catch _ { return }
-  if count is some(passes) and made.pass_count(passes) is none { return }
+  if @first_mistake() is not none { return }
+  made = @kernel_at(start) catch _ { return }
   @program.code.kernels[start] = made
   @program.code.instructions[start].op = :first_pass
+}
+
+fn Builder.kernel_at(self, start: u32) -> Kernel fails Unsuitable {
+  count = @constant_in(@program.code.instructions[start].right)
+  if count is some(passes) and passes < min_passes { fail :too_short }
+
+  var translator = Translator { builder: self }
+  made = translator.kernel(start)
+  if count is some(passes) and made.pass_count(passes) is none { fail :too_short }
+  made
 }
 
 fn Translator.kernel(edit self, start: u32) -> Kernel fails Unsuitable {
@@ -62,7 +55,7 @@ fn Translator.kernel(edit self, start: u32) -> Kernel fails Unsuitable {
   index = @new_number(is_fixed: true)
   @bindings[test.left] = index
   @translate(start + 1, test.out - 1)
-  if @totals.any((register, _) => @inputs.has(register)) { fail Unsuitable {} }
+  if @totals.any((register, _) => @inputs.has(register)) { fail :reads_total }
 
   var source_count = @inputs.size, tables = @tables.values()
   for edit table in tables {
@@ -88,22 +81,23 @@ fn Translator.kernel(edit self, start: u32) -> Kernel fails Unsuitable {
 // Translates the instructions from `start` up to `end`, or to the end of a function.
 fn Translator.translate(edit self, start: u32, end: u32) fails Unsuitable {
   instructions = @builder.program.code.instructions[..]
-  if @nesting == max_nesting { fail Unsuitable {} }
+  if @nesting == max_nesting { fail :too_deep }
   @nesting += 1
 
   var at = start
   while at < end {
     @translated += 1
-    if max(@translated, max(@steps.size, @numbers.size)) > max_size { fail Unsuitable {} }
+    if max(@translated, max(@steps.size, @numbers.size)) > max_kernel_size { fail :too_large }
 
     instruction = instructions[at]
     var next = at + 1
     match instruction.op {
-      :store | :next_pass | :halt => fail Unsuitable {}
+      :store => fail :stores
+      :next_pass | :halt => fail :unexpected_code
       :resume => break
       // allow(may-not-terminate): each level raises `nesting`, which stops at `max_nesting`.
       :call => @translate(instruction.out, u32(instructions.size))
-      :jump if instruction.out <= at => fail Unsuitable {}  // That's the end of a while loop.
+      :jump if instruction.out <= at => fail :has_while_loop
       :jump => next = instruction.out
       :unless_less | :unless_at_most | :unless_equal | :first_pass => next = @branch(at)
       :load => @load(at, instruction)
@@ -166,7 +160,7 @@ fn Translator.translate_region(edit self, start: u32, end: u32) fails Unsuitable
 
 fn Translator.load(edit self, at: u32, instruction: Instruction) fails Unsuitable {
   span = @builder.program.code.arrays[instruction.left]
-  if span.size == 0 or not @is_outer(span.start) { fail Unsuitable {} }
+  if span.size == 0 or not @is_outer(span.start) { fail :own_or_empty_array }
   table = @tables.position_or_insert(instruction.left, Table { span, offset: 0 })
   index = @read(instruction.right)
   out = @new_number(is_fixed: false)
@@ -178,7 +172,7 @@ fn Translator.arithmetic(edit self, at: u32, instruction: Instruction) fails Uns
   (op, register) = (instruction.op, instruction.out)
   right = @read(instruction.right)
   if @is_outer(register) {
-    if not (op is :add and instruction.left == register) { fail Unsuitable {} }
+    if not (op is :add and instruction.left == register) { fail :sets_outer }
     total = @totals.get(register) else @new_number(is_fixed: false)
     @totals[register] = total
     @add(Step { kind: :contribute, op, out: total, left: total, right, at })
@@ -215,7 +209,7 @@ fn Translator.earlier_result(self, op: Op, left: Slot, right: Slot) -> Slot? {
 // Returns the number that a register holds at this point.
 fn Translator.read(edit self, register: Register) -> Slot fails Unsuitable {
   if (@bindings.get(register) else @inputs.get(register)) is some(number) { return number }
-  if not @is_outer(register) { fail Unsuitable {} }
+  if not @is_outer(register) { fail :unexpected_code }
   input = @new_number(is_fixed: @builder.constant_in(register) is not none)
   @inputs[register] = input
   input

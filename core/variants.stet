@@ -3,7 +3,8 @@
 // They go from one batched loop to the next together, and share the work in those. A variant that
 // can't keep up is dropped, so one that would fail or never end costs little.
 
-import ./batch { GaveUp }
+import ./batch
+import ./batch_limits { GaveUp }
 import ./batch_variants { Results, Sources }
 import ./bytecode { Bytecode, Instruction, Register }
 import ./errors { Error }
