@@ -168,6 +168,12 @@ internal data RecordedRun {
 
 // Runs the program, and tapes the work that depends on the sources.
 internal inline fn Program.record(self, sources: [Register]) -> RecordedRun fails Error {
+  claim every last: List<F64> {
+    if @code.kernels.is_empty() and ends_with(@code, @code.registers, last) {
+      succeeds and identical(result.registers, last)
+    }
+  }
+
   var recorder = Recorder(@code, sources)
   registers = recorder.run(@code) catch e {
     prove every last: List<F64> {

@@ -53,7 +53,7 @@ pub fn run(brief: Brief) -> Outcome {
 fn Search.finish(edit self) -> Point {
   var last_stop = copy @base
   for _ in 0..max_rounds {
-    taped = @levers_at(@base)
+    taped = @levers_at(copy @base)
     if @round(taped) and @look is not :path { continue }  // A path is followed for one round.
 
     is_exhausted = @would_repeat()
