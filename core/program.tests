@@ -1,10 +1,10 @@
 // Compares batches with the plain machine, which runs one instruction at a time, on every bit.
 
 import ../demo/board
-import ../tests/large_passes { Style, calling }
-import ../tests/long_loops { any_large_loop, any_long_loop, any_selection }
-import ../tests/random_plans { any_request, with_any_grains }
-import ../tests/scripts { Formula, Question, Script, Statement, any_choice, name_of }
+import ../tests/helpers/programs { Style, calling }
+import ../tests/helpers/long_loops { any_large_loop, any_long_loop, any_selection }
+import ../tests/helpers/random_requests { any_request, with_any_grains }
+import ../tests/helpers/scripts { Formula, Question, Script, Statement, any_choice, name_of }
 import ./builder { Builder, Operand, Value }
 import ./request { Range }
 

@@ -1,5 +1,5 @@
 import adjoint { Plan }
-import ../tests/planning { checked_plan }
+import ../tests/helpers/plans { checked_plan }
 
 test "the board has 200 measurements, and a believable volume and balance point" {
   board = build()

@@ -2,8 +2,8 @@
 
 import adjoint { Builder, Program, Range, Request, Value }
 import random
-import ./curved_plans { of_two }
-import ./planning { at_least, at_most, between, checked_plan, expect_moves, plan_for }
+import ./helpers/plans { at_least, at_most, between, checked_plan, expect_moves, plan_for }
+import ./helpers/programs { of_two }
 
 // Its rocker and its height are measured from a datum.
 fn rockered(tail_weight: F64, nose_weight: F64) -> Program {

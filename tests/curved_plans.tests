@@ -2,15 +2,8 @@
 
 import adjoint { Builder, Program, Value }
 import random
-import ./planning { at_least, at_most, between, expect_moves, plan_for }
-
-// Declares x and y, and makes a volume from them.
-pub fn of_two(x: F64, y: F64, volume: fn(edit Builder, Value, Value) -> Value) -> Program {
-  var b = Builder()
-  (first, second) = (b.measurement("x", x), b.measurement("y", y))
-  b.output("volume", volume(edit b, first, second))
-  b.finish()
-}
+import ./helpers/plans { at_least, at_most, between, expect_moves, plan_for }
+import ./helpers/programs { of_two }
 
 test "a plan follows a curve to the smallest change" {
   program = of_two(1.0, 8.0, (edit b, w, h) => b.multiply(w, h))

@@ -1,6 +1,6 @@
 import adjoint { Builder, Goal, Kink, Place, Program, Report, Value }
-import ./long_loops { any_long_loop }
-import ./scripts { any_choice, any_script }
+import ./helpers/long_loops { any_long_loop }
+import ./helpers/scripts { any_choice, any_script }
 
 type Corner = less | at_most | equal | min | max | abs | floor | loop_count
 

@@ -1,48 +1,7 @@
 // Loops that meet README.md's conditions for batches, however much work a pass does.
 
-import adjoint { Builder, Program, Value }
-
-// Ways for a function to add up 200 measurements, each times its argument.
-pub type Style =
-  | one_by_one  // It has no loop, and returns the sum.
-  | into_total  // It has no loop, and increases the total by each term.
-  | recurrence  // It has a loop that couldn't run in batches by itself.
-  | looped      // It has a loop that could.
-  | looped_into_total
-
-// Has some loops in a row, whose passes each call such a function. The inner loop's count is an
-// argument, so that only a run can tell how long it is.
-pub fn calling(style: Style, loops: Int, passes: Int, calls: Int) -> Program {
-  var b = Builder()
-  items = List.filled_by(200, j => b.measurement("{j}", 1.0 / F64(j + 1)))
-  (table, total) = (b.array(items), b.variable(0.0))
-  function = b.function(2, (edit f, args) => {
-    own = f.variable(0.0)
-    sum = if style is :into_total | :looped_into_total { total } else { own }
-    if style is :one_by_one | :into_total {
-      for item in items { f.increase(sum, f.multiply(item, args[0])) }
-    } else {
-      f.repeat(args[1], (edit inner, j) => {
-        if style is :recurrence { inner.set(sum, inner.multiply(inner.get(sum), 0.5)) }
-        inner.increase(sum, inner.multiply(inner.load(table, j), args[0]))
-      })
-    }
-
-    f.get(own)
-  })
-
-  for _ in 0..loops {
-    b.repeat(F64(passes), (edit pass, i) => {
-      for k in 0..calls {
-        arguments: List<Value> = [pass.add(i, F64(k) / 7.0), pass.number(200.0)]
-        pass.increase(total, pass.call(function, arguments))
-      }
-    })
-  }
-
-  b.output("total", b.get(total))
-  b.finish()
-}
+import adjoint { Builder }
+import ./helpers/programs { Style, calling }
 
 test "a tape has 512 KB, one batch and a little for each loop, whatever the passes do" {
   style = each(Style.all)

@@ -3,7 +3,7 @@
 
 import adjoint { Builder, Plan, Program, Range, Request }
 import random
-import ./planning { at_least, between, checked_plan, plan_for }
+import ./helpers/plans { at_least, between, checked_plan, plan_for }
 
 // Slopes, limits and moves are all in steps.
 data Linear { starts: List<F64>, steps: List<F64>, limits: List<(F64, F64)>, rows: List<List<F64>> }
@@ -86,7 +86,7 @@ fn Linear.room(self, row: [F64], moves: [F64]) -> F64 {
 }
 
 // Returns none if this seed's ranges leave no room to spare, so that nothing is promised.
-pub fn finds_smallest(seed: Int, size: Int, row_count: Int) -> Bool? {
+fn finds_smallest(seed: Int, size: Int, row_count: Int) -> Bool? {
   var rng = random.new(u64(seed))
   linear = any_linear(edit rng, size, row_count, F64(4 * (seed % 3)))
   forces = linear.rows.map(row => {
@@ -114,7 +114,7 @@ pub fn finds_smallest(seed: Int, size: Int, row_count: Int) -> Bool? {
 }
 
 // The last output is out of reach, and the others are held.
-pub fn gains_most(seed: Int, size: Int, row_count: Int) -> Bool {
+fn gains_most(seed: Int, size: Int, row_count: Int) -> Bool {
   var rng = random.new(u64(seed))
   var linear = any_linear(edit rng, size, row_count, F64(4 * (seed % 3)))
   var best = List<F64>(), target = List<F64>()

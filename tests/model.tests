@@ -1,8 +1,8 @@
 // Compares the package with a plain model, which has no bytecode, no tape and no sweep. The model
 // walks a program's tree, and carries each number's slopes forward with it.
 
-import ./long_loops { any_long_loop }
-import ./scripts {
+import ./helpers/long_loops { any_long_loop }
+import ./helpers/scripts {
   Binary, Formula, Question, Script, Statement, Unary, any_choice, any_script, names, width,
 }
 

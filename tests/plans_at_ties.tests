@@ -2,8 +2,8 @@
 
 import adjoint { Builder, Range, Request, Value }
 import random
-import ./curved_plans { of_two }
-import ./planning { at_least, at_most, between, checked_plan, expect_moves, plan_for, stair }
+import ./helpers/plans { at_least, at_most, between, checked_plan, expect_moves, plan_for }
+import ./helpers/programs { of_two, stair }
 
 test "a gain beyond a tie is found whichever operand comes first, up or down" {
   (is_x_first, is_up) = (each(false, true), each(false, true))

@@ -1,10 +1,10 @@
 // Plans for measurements that have grains.
 
 import adjoint { Builder, Plan, Program, Range, Request }
-import ./curved_plans { of_two }
-import ./planning {
-  at_least, at_most, between, block, expect_moves, plan_block, plan_for, request_for,
+import ./helpers/plans {
+  at_least, at_most, between, expect_moves, plan_block, plan_for, request_for,
 }
+import ./helpers/programs { block, of_two }
 
 fn grains(names: [Str], grain: F64) -> List<Range> { names.map(name => Range { name, grain }) }
 

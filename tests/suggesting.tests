@@ -1,6 +1,7 @@
 import adjoint { Builder, Goal, Program, Suggestion, Value }
-import ./long_loops { any_long_loop }
-import ./scripts { any_choice, any_script }
+import ./helpers/long_loops { any_long_loop }
+import ./helpers/programs { of_two }
+import ./helpers/scripts { any_choice, any_script }
 
 const goal = Goal { increase: "volume", hold: "balance", tolerance: 0.5 }
 
@@ -123,13 +124,12 @@ fn raise(measurement: Str, gain: F64) -> Suggestion {
   Suggestion { measurement, change: 1.0, gain, drift: 0.0 }
 }
 
-// Declares y as 0 and then x, and makes a volume from them.
+// Its balance never moves, and y starts at 0.
 fn with_volume(start: F64, volume: fn(edit Builder, Value, Value) -> Value) -> Program {
-  var b = Builder()
-  (y, x) = (b.measurement("y", 0.0), b.measurement("x", start))
-  b.output("volume", volume(edit b, x, y))
-  b.output("balance", 0.0)
-  b.finish()
+  of_two(start, 0.0, (edit b, x, y) => {
+    b.output("balance", 0.0)
+    volume(edit b, x, y)
+  })
 }
 
 test "a gain beyond a tie is found whichever operand comes first, even if the list is full" {
@@ -138,9 +138,10 @@ test "a gain beyond a tie is found whichever operand comes first, even if the li
     b.add(if is_x_first { b.max(x, 60.0) } else { b.max(60.0, x) }, b.multiply(0.5, y))
   })
 
-  expect program.differentiate_all().slope("volume", "x") == if is_x_first { 1.0 } else { 0.0 }
-  expect suggestions(program) == [raise("x", 1.0), raise("y", 0.5)]
-  expect suggestions(program, Goal { ..goal, count: 1 }) == [raise("x", 1.0)]
+  report = program.differentiate(each(["x", "y"], ["y", "x"]))
+  expect report.slope("volume", "x") == if is_x_first { 1.0 } else { 0.0 }
+  expect program.suggest(report, goal) == [raise("x", 1.0), raise("y", 0.5)]
+  expect program.suggest(report, Goal { ..goal, count: 1 }) == [raise("x", 1.0)]
 }
 
 test "at a tie, the direction with more gain is suggested, and upward if they're equal" {
