@@ -3,6 +3,7 @@
 import adjoint { Builder, Program, Range, Request, Value }
 import random
 import ../demo/board { Curve }
+import ../tests/helpers/sums { weighted_sum }
 
 data Wrong { what: Text, volume: F64, time: Duration }
 
@@ -27,9 +28,8 @@ fn held_bends(program: Program, room: F64) -> List<Range> {
 // A row of thicknesses of 60, whose ends stay put, and whose others may move 5 either way.
 fn check_row(count: Int, bend: F64, wanted: F64, lowest: F64, highest: F64) {
   var b = Builder()
-  (row, volume) = (List.filled_by(count, j => b.measurement("t{j}", 60.0)), b.variable(0.0))
-  for thickness in row { b.increase(volume, thickness) }
-  b.output("volume", b.get(volume))
+  row = List.filled_by(count, j => b.measurement("t{j}", 60.0))
+  b.output("volume", weighted_sum(edit b, row.map(it => (it, 1.0))))
   board.output_bends(edit b, "row", row)
 
   program = b.finish()
@@ -80,8 +80,8 @@ fn highest_curve(bends: [F64], ceiling: F64) -> List<F64> {
 // to go up or down by a little more than it can, or by far more.
 fn check_any_curves(seed: Int) {
   var rng = random.new(u64(seed)), b = Builder(), most = 0.0
-  var outputs = List<Range>(), measurements = List<Range>()
-  (volume, curves, sign) = (b.variable(0.0), 1 + rng.below(3), [1.0, -1.0][rng.below(2)])
+  var outputs = List<Range>(), measurements = List<Range>(), terms = List<(Value, F64)>()
+  (curves, sign) = (1 + rng.below(3), [1.0, -1.0][rng.below(2)])
   for curve in 0..curves {
     count = (150 + rng.below(150)) / curves
     (ceiling, unevenness) = (1.0 + 9.0 * rng.float(), F64(rng.below(2)))
@@ -92,7 +92,7 @@ fn check_any_curves(seed: Int) {
     for j, height in highest_curve(bends, ceiling) {
       (name, weight) = ("{curve} {j}", 1.0 + unevenness * rng.float())
       point = b.measurement(name, 0.0, 1.0 + unevenness * rng.float())
-      b.increase(volume, b.multiply(point, weight))
+      terms.push((point, weight))
       most += weight * height
       points.push(point)
       measurements.push(Range { name, lowest: -ceiling, highest: ceiling })
@@ -102,7 +102,7 @@ fn check_any_curves(seed: Int) {
     board.output_bends(edit b, "{curve}", points + [points[0]])
   }
 
-  b.output("volume", b.get(volume))
+  b.output("volume", weighted_sum(edit b, terms))
   wanted = most * [1.01, 10.0, F64.infinity()][rng.below(3)]
   (range, lowest, highest) = if sign > 0.0 {
     (Range { name: "volume", lowest: wanted }, 0.999 * most, 1.001 * most)

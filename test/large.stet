@@ -2,6 +2,7 @@
 
 import adjoint { Builder, Goal, Plan, Program, Range, Request }
 import ../demo/board
+import ../tests/helpers/sums { linear_program }
 
 data Wrong { what: Text }
 
@@ -75,17 +76,10 @@ fn check_suggestions() {
 // The measurements' slopes run from 0 to 1, and the stronger half of them end on their limits.
 fn check_wide_plan() {
   count = 200_000
-  var b = Builder(), gain = 0.0, squares = 0.0
-  volume = b.variable(0.0)
-  for i in 0..count {
-    slope = F64(i + 1) / F64(count)
-    b.increase(volume, b.multiply(b.measurement("{i}", 0.0), slope))
-    gain += slope * min(2.0 * slope, 1.0)
-    squares += min(2.0 * slope, 1.0).powi(2)
-  }
-
-  b.output("volume", b.get(volume))
-  plan = b.finish().plan(Request {
+  slopes = List.filled_by(count, i => F64(i + 1) / F64(count))
+  gain = slopes.sum(it => it * min(2.0 * it, 1.0))
+  squares = slopes.sum(it => min(2.0 * it, 1.0).powi(2))
+  plan = linear_program([("volume", slopes)]).plan(Request {
     outputs: [Range { name: "volume", lowest: gain }],
     measurements: List.filled_by(count, i => Range { name: "{i}", highest: 1.0 }),
   })
@@ -139,11 +133,7 @@ fn check_long_plan() {
 
 // Asks for a sum of whole numbers, all of which start at zero.
 fn plan_whole_sum(count: Int, lowest: F64, highest: F64) -> Plan {
-  var b = Builder()
-  volume = b.variable(0.0)
-  for i in 0..count { b.increase(volume, b.measurement("{i}", 0.0)) }
-  b.output("volume", b.get(volume))
-  b.finish().plan(Request {
+  linear_program([("volume", List.filled(count, 1.0))]).plan(Request {
     outputs: [Range { name: "volume", lowest, highest }],
     measurements: List.filled_by(count, i => Range { name: "{i}", grain: 1.0 }),
   })

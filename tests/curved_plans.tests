@@ -4,6 +4,7 @@ import adjoint { Builder, Program, Value }
 import random
 import ./helpers/plans { at_least, at_most, between, expect_moves, plan_for }
 import ./helpers/programs { of_two }
+import ./helpers/sums { weighted_sum }
 
 test "a plan follows a curve to the smallest change" {
   program = of_two(1.0, 8.0, (edit b, w, h) => b.multiply(w, h))
@@ -150,18 +151,19 @@ fn Term.build(self, edit b: Builder, x: Value, corner: F64, force: F64) -> (Valu
 test "a sum of many curves, kinks and walls gets its smallest plan" {
   (size, seed) = (each(2, 5, 20), each(0..8))
   var rng = random.new(u64(seed)), b = Builder(), squares = 0.0, target = 0.0
-  (total, force) = (b.variable(0.0), 0.2 + 5.0 * rng.float())
+  var terms = List<(Value, F64)>()
+  force = 0.2 + 5.0 * rng.float()
   for j in 0..size {
     term = if j == 0 { Term.line } else { Term.all[rng.below(Term.all.size)] }
     (weight, corner) = (0.2 + 3.0 * rng.float(), F64(rng.below(3)) * rng.float())
     x = b.measurement("{j}", 0.0)
     (value, best, gain) = term.build(edit b, x, corner, weight * force)
-    b.increase(total, b.multiply(value, weight))
+    terms.push((value, weight))
     squares += best * best
     target += weight * gain
   }
 
-  b.output("volume", b.get(total))
+  b.output("volume", weighted_sum(edit b, terms))
   plan = plan_for(b.finish(), [between("volume", target, target + 0.01)])
   expect plan.is_met() and plan.size.is_near(squares.sqrt(), 1e-3 * plan.size)
 }

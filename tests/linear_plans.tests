@@ -1,9 +1,10 @@
 // Random linear programs. Each is made around an answer that's chosen first, along with the
 // multipliers that prove it the best, so no solver is needed to know what a plan should achieve.
 
-import adjoint { Builder, Plan, Program, Range, Request }
+import adjoint { Plan, Program, Range, Request }
 import random
 import ./helpers/plans { at_least, between, checked_plan, plan_for }
+import ./helpers/sums { linear_program }
 
 // Slopes, limits and moves are all in steps.
 data Linear { starts: List<F64>, steps: List<F64>, limits: List<(F64, F64)>, rows: List<List<F64>> }
@@ -40,18 +41,11 @@ fn any_room(edit rng: random.Rng) -> F64 {
 }
 
 fn Linear.build(self) -> Program {
-  var b = Builder()
-  values = List.filled_by(@steps.size, j => b.measurement("{j}", @starts[j], @steps[j]))
-  for i, row in @rows {
-    total = b.variable(0.0)
-    for j, slope in row {
-      if slope != 0.0 { b.increase(total, b.multiply(values[j], slope / @steps[j])) }
-    }
+  outputs = List.filled_by(@rows.size, i => {
+    ("{i}", List.filled_by(@steps.size, j => @rows[i][j] / @steps[j]))
+  })
 
-    b.output("{i}", b.get(total))
-  }
-
-  b.finish()
+  linear_program(outputs, @starts, @steps, skips_zeros: true)
 }
 
 fn Linear.plan(self, outputs: [Range]) -> Plan {

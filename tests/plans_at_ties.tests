@@ -4,6 +4,7 @@ import adjoint { Builder, Range, Request, Value }
 import random
 import ./helpers/plans { at_least, at_most, between, checked_plan, expect_moves, plan_for }
 import ./helpers/programs { of_two, stair }
+import ./helpers/sums { weighted_sum }
 
 test "a gain beyond a tie is found whichever operand comes first, up or down" {
   (is_x_first, is_up) = (each(false, true), each(false, true))
@@ -152,18 +153,17 @@ test "a plan is met whenever it would be without listing the rough measurements"
     kinds = rough.map(_ => Roughness.all[rng.below(Roughness.all.size)])
     output_count = 1 + rng.below(2)
     for i in 0..output_count {
-      total = b.variable(0.0)
-      for x in smooth {
+      var terms = smooth.map(x => {
         curved = b.add(x, b.multiply(b.sin(x), rng.float()))
-        b.increase(total, b.multiply(curved, 4.0 * rng.float() - 2.0))
-      }
+        (curved, 4.0 * rng.float() - 2.0)
+      })
 
       for j, s in rough {
         term = kinds[j].build(edit b, s, rough[(j + 1) % rough.size])
-        b.increase(total, b.multiply(term, [0.5, -1.0, 10.0, -10.0][rng.below(4)]))
+        terms.push((term, [0.5, -1.0, 10.0, -10.0][rng.below(4)]))
       }
 
-      b.output("{i}", b.get(total))
+      b.output("{i}", weighted_sum(edit b, terms))
     }
 
     for j, s in rough {

@@ -5,6 +5,7 @@ import random
 import ./helpers/plans { between, checked_plan }
 import ./helpers/random_requests { any_request, with_any_grains }
 import ./helpers/scripts { any_script }
+import ./helpers/sums { weighted_sum }
 
 test "any plan for a random program is true, within its limits, and no worse than the start" {
   batch = each(0..8)
@@ -118,13 +119,12 @@ fn any_rippled(edit rng: random.Rng) -> Program {
   var b = Builder()
   values = List.filled_by(2 + rng.below(9), j => b.measurement("{j}", 10.0 * rng.float() - 5.0))
   for i in 0..=rng.below(3) {
-    total = b.variable(0.0)
-    for value in values {
+    terms = values.map(value => {
       rippled = b.add(value, b.multiply(b.sin(b.multiply(value, 9.0)), 0.1 * rng.float()))
-      b.increase(total, b.multiply(rippled, 2.0 * rng.float() - 1.0))
-    }
+      (rippled, 2.0 * rng.float() - 1.0)
+    })
 
-    b.output("{i}", b.get(total))
+    b.output("{i}", weighted_sum(edit b, terms))
   }
 
   b.finish()
@@ -152,9 +152,7 @@ test "a plan gains something whenever the nearest multiples do, with one left at
     var rng = random.new(u64(seed)), b = Builder()
     values = List.filled_by(2 + rng.below(7), j => b.measurement("{j}", 0.0))
     outputs = List.filled_by(2 + rng.below(2), i => {
-      total = b.variable(0.0)
-      for value in values { b.increase(total, b.multiply(value, F64(rng.below(13) - 6))) }
-      b.output("{i}", b.get(total))
+      b.output("{i}", weighted_sum(edit b, values.map(it => (it, F64(rng.below(13) - 6)))))
       if i == 0 { between("0", 1000.0, 1001.0) } else { between("{i}", -0.5, 0.5) }
     })
 

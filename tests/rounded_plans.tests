@@ -5,6 +5,7 @@ import ./helpers/plans {
   at_least, at_most, between, expect_moves, plan_block, plan_for, request_for,
 }
 import ./helpers/programs { block, of_two }
+import ./helpers/sums { linear_program, weighted_sum }
 
 fn grains(names: [Str], grain: F64) -> List<Range> { names.map(name => Range { name, grain }) }
 
@@ -162,35 +163,25 @@ test "a held output stays in range, even if only moving nothing will keep it the
   expect plan.unmet == ["volume"] and plan.moves.is_empty()
 }
 
-// Its volume is the sum of the measurements, which start at zero, each times its slope.
-fn weighted(slopes: [F64]) -> Program {
-  var b = Builder()
-  volume = b.variable(0.0)
-  for j, slope in slopes {
-    b.increase(volume, b.multiply(b.measurement("{j}", 0.0), slope))
-  }
-
-  b.output("volume", b.get(volume))
-  b.finish()
-}
-
-fn whole_plan(program: Program, outputs: [Range]) -> Plan {
-  plan_for(program, outputs, program.measurement_names().map(name => Range { name, grain: 1.0 }))
+// The volume is a weighted sum of measurements that start at zero, and have grains of 1.
+fn whole_plan(weights: [F64], volume: Range) -> Plan {
+  program = linear_program([("volume", weights)])
+  plan_for(program, [volume], program.measurement_names().map(name => Range { name, grain: 1.0 }))
 }
 
 test "when every move rounds away to nothing, just enough of them go up" {
-  plan = whole_plan(weighted(List.filled(100, 1.0)), [at_least("volume", 36.0)])
+  plan = whole_plan(List.filled(100, 1.0), at_least("volume", 36.0))
   expect_met(plan, 36.0, 6.0)
 }
 
 test "of two values that would each do, the one that makes the smaller plan goes" {
-  plan = whole_plan(weighted([3.0, 1.0]), [at_least("volume", 31.0)])
+  plan = whole_plan([3.0, 1.0], at_least("volume", 31.0))
   expect_moves(plan, [("0", 9.0), ("1", 4.0)], 0.0)
 }
 
 test "one value goes up and another down, though either alone is worse" {
   // With no grains they're 1.40 and 1.54, so the nearest multiples give 32.
-  plan = whole_plan(weighted([10.0, 11.0]), [between("volume", 30.9, 31.1)])
+  plan = whole_plan([10.0, 11.0], between("volume", 30.9, 31.1))
   expect plan.is_met()
   expect_moves(plan, [("0", 2.0), ("1", 1.0)], 0.0)
 }
@@ -199,9 +190,7 @@ test "one measurement is left at its old value, if only that keeps the balance" 
   var b = Builder()
   parts = ["a", "b", "c"].map(name => b.measurement(name, 0.0))
   for (name, slopes) in [("volume", [2.0, 1.0, 4.0]), ("balance", [6.0, -6.0, 2.0])] {
-    total = b.variable(0.0)
-    for j, slope in slopes { b.increase(total, b.multiply(parts[j], slope)) }
-    b.output(name, b.get(total))
+    b.output(name, weighted_sum(edit b, List.filled_by(3, j => (parts[j], slopes[j]))))
   }
 
   limits = ["a", "b", "c"].map(name => Range { name, lowest: 0.0, highest: 1.0, grain: 1.0 })

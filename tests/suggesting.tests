@@ -2,22 +2,14 @@ import adjoint { Builder, Goal, Program, Suggestion, Value }
 import ./helpers/long_loops { any_long_loop }
 import ./helpers/programs { of_two }
 import ./helpers/scripts { any_choice, any_script }
+import ./helpers/sums { linear_program }
 
 const goal = Goal { increase: "volume", hold: "balance", tolerance: 0.5 }
 
 // Each measurement starts at 0, and has the slopes that it's given for volume and balance.
-fn linear(terms: [(F64, F64)]) -> Program {
-  var b = Builder()
-  (volume, balance) = (b.variable(0.0), b.variable(0.0))
-  for i, (gain, drift) in terms {
-    x = b.measurement("{i}", 0.0, step: 2.0)
-    b.increase(volume, b.multiply(x, gain))
-    b.increase(balance, b.multiply(x, drift))
-  }
-
-  b.output("volume", b.get(volume))
-  b.output("balance", b.get(balance))
-  b.finish()
+fn with_slopes(terms: [(F64, F64)]) -> Program {
+  (gains, drifts) = (terms.map(it => it.0), terms.map(it => it.1))
+  linear_program([("volume", gains), ("balance", drifts)], steps: terms.map(_ => 2.0))
 }
 
 fn suggestions(program: Program, wanted: Goal = goal) -> List<Suggestion> {
@@ -25,7 +17,7 @@ fn suggestions(program: Program, wanted: Goal = goal) -> List<Suggestion> {
 }
 
 test "a suggestion adds volume, in either direction, and stays within the tolerance" {
-  program = linear([(1.0, 0.25), (9.0, -0.3), (0.0, 0.0), (-3.0, 0.125)])
+  program = with_slopes([(1.0, 0.25), (9.0, -0.3), (0.0, 0.0), (-3.0, 0.125)])
   expected: List<Suggestion> = [
     Suggestion { measurement: "3", change: -2.0, gain: 6.0, drift: -0.25 },
     Suggestion { measurement: "0", change: 2.0, gain: 2.0, drift: 0.5 },
@@ -38,7 +30,7 @@ test "a suggestion adds volume, in either direction, and stays within the tolera
 }
 
 test "where slopes are exact, no change that meets the goal is missed" (terms: List<(i8, i8)>) {
-  program = linear(terms.map(((gain, drift)) => (F64(gain), F64(drift) / 64.0)))
+  program = with_slopes(terms.map(((gain, drift)) => (F64(gain), F64(drift) / 64.0)))
   gains = terms
     .filter(((gain, drift)) => gain != 0 and -16 <= drift <= 16)
     .map(((gain, _)) => 2.0 * F64(gain).abs())
@@ -82,7 +74,7 @@ test "suggest stops once it has enough, even if a later change would gain more" 
 
 test "a goal has to name real outputs" {
   wanted = each(Goal { ..goal, increase: "weight" }, Goal { ..goal, hold: "weight" })
-  expect suggestions(linear([]), wanted) fails :unknown_name("weight")
+  expect suggestions(with_slopes([]), wanted) fails :unknown_name("weight")
 }
 
 test "a change that makes a loop endless is passed over" {
