@@ -34,13 +34,20 @@ fn Curve.draft(self, along: F64) -> F64 {
   }
 }
 
-// More slices and strips give a closer answer, for a longer tape. With `has_bends`, it also outputs
-// how much each curve bends at each inner station, so that a plan can keep the curves fair.
-pub fn build(slices: Int = 200, strips: Int = 24, has_bends: Bool = false) -> Program {
+// More slices and strips give a closer answer, for a longer tape.
+pub fn build(slices: Int = 200, strips: Int = 24) -> Program {
   var b = Builder()
+  _ = add_to(edit b, slices, strips)
+  b.finish()
+}
+
+// Declares the board's measurements and outputs. Returns the stations, curve by curve, from which
+// the caller can make outputs of its own.
+pub fn add_to(edit b: Builder, slices: Int, strips: Int) -> List<Value> {
   length = b.measurement("length", 1830.0, step: 10.0)
+  points = declare_stations(edit b)
   shape = Shape {
-    curve_at: define_curves(edit b, has_bends),
+    curve_at: define_curves(edit b, points),
     notch_depth: b.measurement("notch depth", 60.0, step: 5.0),
     notch_width: b.measurement("notch width", 200.0, step: 5.0),
     glass: b.measurement("glass", 0.8, step: 0.1),
@@ -72,7 +79,7 @@ pub fn build(slices: Int = 200, strips: Int = 24, has_bends: Bool = false) -> Pr
 
   b.output("volume", b.divide(b.get(volume), 1e6))
   b.output("balance", b.divide(b.get(moment), b.get(volume)))
-  b.finish()
+  points
 }
 
 // Asks for a volume with the balance where it is. Each width and thickness may move two steps.
@@ -108,22 +115,22 @@ fn Shape.at(self, edit b: Builder, curve: Curve, along: Value) -> Value {
   b.call(@curve_at, [b.number(F64(Int(curve) * stations)), along])
 }
 
-// Declares the stations, and defines a function that draws a Catmull-Rom spline through them. Its
-// arguments are where a curve starts in the array, and how far along the board to look.
-fn define_curves(edit b: Builder, has_bends: Bool) -> Function {
-  last = F64(stations - 1)
+fn declare_stations(edit b: Builder) -> List<Value> {
   var points = List<Value>()
   for curve in Curve.all {
     for station in 0..stations {
-      draft = curve.draft(F64(station) / last).round_to(1)
+      draft = curve.draft(F64(station) / F64(stations - 1)).round_to(1)
       points.push(b.measurement(curve.measurement(station), draft, curve.step))
-    }
-
-    if has_bends {
-      output_bends(edit b, curve.name, points.last_items(stations))
     }
   }
 
+  points
+}
+
+// Defines a function that draws a Catmull-Rom spline through the stations. Its arguments are where
+// a curve starts among them, and how far along the board to look.
+fn define_curves(edit b: Builder, points: [Value]) -> Function {
+  last = F64(stations - 1)
   heights = b.array(points)
   b.function(2, (edit f, args) => {
     position = f.multiply(args[1], last)
@@ -141,13 +148,6 @@ fn define_curves(edit b: Builder, has_bends: Bool) -> Function {
 
     f.get(total)
   })
-}
-
-pub fn output_bends(edit b: Builder, curve: Str, points: [Value]) {
-  for j in 1..points.size - 1 {
-    bend = b.add(b.subtract(points[j - 1], b.multiply(2.0, points[j])), points[j + 1])
-    b.output("{curve} bend {j}", bend)
-  }
 }
 
 // For each of the four nearest stations, its offset, and its weight as a cubic.

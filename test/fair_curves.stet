@@ -3,6 +3,7 @@
 import adjoint { Builder, Program, Range, Request, Value }
 import random
 import ../demo/board { Curve }
+import ../tests/helpers/bends { board_with_bends, held_bends, output_bends }
 import ../tests/helpers/sums { weighted_sum }
 
 data Wrong { what: Text, volume: F64, time: Duration }
@@ -17,20 +18,12 @@ fn check(what: Str, program: Program, request: Request, lowest: F64, highest: F6
   }
 }
 
-// Holds each output that's a bend near its present value.
-fn held_bends(program: Program, room: F64) -> List<Range> {
-  program.evaluate().filter_map((name, value) => {
-    if not name.contains("bend") { return none }
-    Range { name, lowest: value - room, highest: value + room }
-  })
-}
-
 // A row of thicknesses of 60, whose ends stay put, and whose others may move 5 either way.
 fn check_row(count: Int, bend: F64, wanted: F64, lowest: F64, highest: F64) {
   var b = Builder()
   row = List.filled_by(count, j => b.measurement("t{j}", 60.0))
   b.output("volume", weighted_sum(edit b, row.map(it => (it, 1.0))))
-  board.output_bends(edit b, "row", row)
+  output_bends(edit b, "row", row)
 
   program = b.finish()
   request = Request {
@@ -46,7 +39,7 @@ fn check_row(count: Int, bend: F64, wanted: F64, lowest: F64, highest: F64) {
 }
 
 fn check_board() {
-  surfboard = board.build(has_bends: true)
+  surfboard = board_with_bends(200, 24)
   var request = board.request(surfboard, 40.0)
   request.outputs += held_bends(surfboard, 0.02)
   for curve in [Curve.rocker, :dome, :concave, :rail] {
@@ -99,7 +92,7 @@ fn check_any_curves(seed: Int) {
       outputs.push(Range { name: "{curve} bend {j + 1}", lowest: -bends[j], highest: bends[j] })
     }
 
-    board.output_bends(edit b, "{curve}", points + [points[0]])
+    output_bends(edit b, "{curve}", points + [points[0]])
   }
 
   b.output("volume", weighted_sum(edit b, terms))

@@ -1,7 +1,7 @@
 // Prints some plans with every digit, for machines.sh to compare.
 
-import adjoint { Range }
 import ../demo/board
+import ../tests/helpers/bends { board_with_bends, held_bends }
 
 data Unexpected { slices: Int, litres: F64 }
 
@@ -19,13 +19,8 @@ fn main() {
   }
 
   // This has so many holds that the solver looks ahead.
-  fair = board.build(67, 5, has_bends: true)
+  fair = board_with_bends(67, 5)
   var request = board.request(fair, 45.0)
-  for name, value in fair.evaluate() {
-    if name.contains("bend") {
-      request.outputs.push(Range { name, lowest: value - 0.02, highest: value + 0.02 })
-    }
-  }
-
+  request.outputs += held_bends(fair, 0.02)
   Console.print("{fair.plan(request)}")
 }
