@@ -85,7 +85,7 @@ test "a try may make ten times the unchanged run's passes, plus a million, howev
   expect program.suggest(program.differentiate_all(), goal).size == Int(passes <= limit)
 }
 
-test "so may a plan's try, even when the plan so far makes far more passes than that run" {
+test "a plan's try has the unchanged run's limit, though the plan so far makes far more passes" {
   (looping, is_batched) = (each(Looping.batched, :while_loop, :inner), each(true, false))
   (limit, is_over) = (10.0 * 2203.0 + 1e6, each(false, true))
 
@@ -124,7 +124,7 @@ test "a random program's passes are counted the same in batches, with variants o
   expect counted >= 20
 }
 
-test "evaluate and differentiate have no such limit" {
+test "evaluate and differentiate have no limit on loop passes" {
   var b = Builder()
   passes = b.measurement("passes", 2e6)
   each(Looping.batched, :while_loop).make_passes(edit b, passes)

@@ -61,7 +61,7 @@ test "random long loops give the plain machine's answers" {
   expect with_kernels >= 30
 }
 
-test "so do those with many measurements, and several waves of batches" {
+test "random loops with many measurements and several waves give the plain machine's answers" {
   batch = each(0..8)
   var most_operations = 0
   for seed in 6 * batch..6 * (batch + 1) {
@@ -82,7 +82,7 @@ test "the surfboard gives the plain machine's answers, however it's cut" {
   expect_plain_answers(surfboard, each(names, names.filter(name => name.ends_with("7")), []))
 }
 
-test "a slope that isn't finite is flagged in a batch too, whatever the count of outputs" {
+test "a slope that isn't finite is flagged in a batch, whatever the count of outputs" {
   vertical_at = each(0.0, 150.0, 1000.0)
   program = sum_of(
     200.0,
@@ -144,7 +144,7 @@ test "a batch that would hold too many terms or deposits leaves them to the inne
   expect_plain_answers(b.finish(), ["x"])
 }
 
-test "passes that hold a great many of both stay in batches, with the plain machine's answers" {
+test "passes with a great many terms and deposits give the plain machine's answers" {
   program = calling(each(Style.all), 2, 330, each(6, 11))
   expect_plain_answers(program, program.measurement_names()[..each(3, 200)].map(it => it[..]))
   expect_plain_suggestions(program, Goal {

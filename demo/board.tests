@@ -86,7 +86,7 @@ test "a plan for 40 litres gets what the limits allow, and keeps the balance" {
   expect plan.moves.count(it => it.is_on_limit) >= 63
 }
 
-test "with no grains, the plan for 37 litres is what it was before there were any, to the bit" {
+test "with no grains, the plan for 37 litres isn't rounded, and keeps every bit of a width" {
   nose = try plan_for_volume(37.0, 37.05).moves.first_where(it => it.measurement == "width 31")
   expect nose.new_value == 67.23541583585724
 }
@@ -103,12 +103,12 @@ fn coarse_plan(lowest: F64, highest: F64, width: F64, thickness: F64) -> Plan {
   plan_board(with_grains(Request { ..wanted, measurements }, width, thickness))
 }
 
-test "with no limits, it can have whole widths and half thicknesses" {
+test "with no limits, a plan for 37 litres can have whole widths and half thicknesses" {
   plan = coarse_plan(37.0, 37.05, 1.0, 0.5)
   expect plan.is_met() and plan.size < 11.9
 }
 
-test "so can plans for other volumes, even with grains of a whole step" {
+test "with no limits, plans for 34 to 40 litres are met, even with grains of a whole step" {
   (litres, (width, thickness)) = (each(34.0, 35.4, 36.1, 40.0), each((1.0, 0.5), (5.0, 1.0)))
   expect coarse_plan(litres, litres + 0.05, width, thickness).is_met()
 }

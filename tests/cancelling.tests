@@ -26,14 +26,14 @@ const heights: List<Range> = [
   between("nose", 115.0, 125.0),
 ]
 
-test "a datum doesn't move, though the others can't reach the range" {
+test "a datum doesn't move, though the other measurements can't reach the range" {
   datum = each(Range { name: "datum" }, between("datum", -50.0, 50.0))
   plan = plan_for(rockered(0.3, 0.7), [at_least("rocker", 100.0)], heights + [datum])
   expect plan.unmet == ["rocker"] and plan.values["rocker"].is_near(96.0, 1e-12)
   expect_moves(plan, [("tail", 45.0), ("middle", 5.0), ("nose", 125.0)], 0.0)
 }
 
-test "nor does it move a hair when they can" {
+test "a datum doesn't move a hair when the other measurements can reach the range" {
   plan = plan_for(rockered(0.3, 0.7), [between("rocker", 90.0, 91.0)], heights)
   expect plan.is_met() and plan.size.is_near(3.1822, 1e-4)
   expect plan.moves.all(it => it.measurement != "datum")
@@ -70,14 +70,14 @@ test "a density that cancels out of the balance doesn't move" {
   expect_moves(plan, [("tail", 490.0), ("nose", 410.0)], 0.0)
 }
 
-test "a slope that's only tiny still counts" {
+test "a plan uses a slope that's tiny, if nothing cancels to leave it" {
   program = of_two(1.0, 0.0, (edit b, x, _) => b.multiply(1e-18, x))
   plan = plan_for(program, [at_least("volume", 5e-18)])
   expect plan.is_met()
   expect_moves(plan, [("x", 5.0)])
 }
 
-test "so does one that nearly cancels" {
+test "a plan uses a slope that's left when all but a millionth cancels" {
   program = of_two(10.0, 50.0, (edit b, x, y) => b.add(b.subtract(x, b.multiply(0.999999, x)), y))
   plan = plan_for(program, [at_least("volume", 51.00101)], [at_most("y", 51.0)])
   expect plan.is_met()
@@ -85,7 +85,7 @@ test "so does one that nearly cancels" {
 }
 
 // README.md gives this limit.
-test "one that's left when all but a trillionth cancels is taken for noise" {
+test "a slope that's left when all but a trillionth cancels is taken for noise" {
   program = of_two(10.0, 0.0, (edit b, x, _) => b.subtract(x, b.multiply(0.999999999999, x)))
   expect plan_for(program, [at_least("volume", 1.0)]).moves.is_empty()
 }
@@ -159,7 +159,7 @@ test "a measurement that cancels out does what an unlisted one does, in any unit
   }
 }
 
-test "what's left when all but a billionth cancels is real, in any units, and at a tie too" {
+test "a slope that's left when all but a billionth cancels is real, in any units, or at a tie" {
   (left, unit) = (each(1e-3, 1e-6, 1e-9), each(1e-30, 1.0, 1e30))
   (scale, is_tied) = (each(1e-30, 1.0, 1e30), each(false, true))
   var b = Builder()

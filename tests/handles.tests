@@ -13,7 +13,7 @@ test "another builder's value is refused, even if this one has a value in its pl
 
 type Kind = variable | array | function | condition
 
-test "so is its variable, array, function or condition, though both made one by the same calls" {
+test "another builder's variable, array, function or condition is refused, though made alike" {
   (name, start) = each(("length", 1800.0), ("width", 520.0))
   var a = Builder(), b = Builder()
   _ = (a.measurement("width", 500.0), b.measurement(name, start))
@@ -248,7 +248,7 @@ test "once two builders differ by any call, neither accepts the other's new hand
   }
 }
 
-test "but each accepts the handles from before the copy" {
+test "copies of a builder that have come to differ accept the handles from before the copy" {
   use = each(Use.all)
   for fork in forks() {
     var b = copy fork.builder

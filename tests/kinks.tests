@@ -29,7 +29,7 @@ test "a comparison that lands exactly on a tie is flagged" {
   expect kink.cause == :tie and kink.count == 1 and kink.place.label == "corner"
 }
 
-test "the nearest miss isn't a tie" {
+test "a comparison that misses a tie by one bit isn't flagged" {
   program = program_with(each(Corner.all), 2.0.nextafter(each(0.0, 9.0)))
   expect program.differentiate(["x"]).kinks.is_empty()
 }
@@ -75,7 +75,7 @@ test "a tie in a loop's count has the loop's label, and not one from its body" {
   expect b.finish().differentiate_all().kinks.map(kink => kink.place.label) == ["loop"]
 }
 
-test "a corner that's hidden in a square root is flagged too" {
+test "a corner that's hidden in a square root is flagged" {
   var b = Builder()
   x = b.measurement("x", 0.0)
   b.output("distance", b.sqrt(b.multiply(x, x)))
@@ -101,7 +101,7 @@ fn clamp_and_switch(edit b: Builder, x: Value) -> Value {
   b.choose(b.less(0.0, clamped), (edit yes) => yes.number(7.0), (edit no) => no.number(1.0))
 }
 
-test "a tie on the result of a max that tied is flagged too, in a loop or not" {
+test "a tie on the result of a max that tied is flagged, in a loop or not" {
   passes = each(1, 1000)
   var b = Builder()
   x = b.measurement("x", 0.0)

@@ -28,7 +28,7 @@ test "a long inner loop runs in batches of its own, since an outer batch's tape 
 }
 
 // README.md gives this limit.
-test "a pass may have nearly 60,000 operations" {
+test "a pass of nearly 60,000 operations still gets a batch's small tape" {
   report = calling(:one_by_one, 1, 640, 145).differentiate_all()
   expect report.taped_operations > 640 * 58_000 and report.tape_bytes < report.taped_operations
 }

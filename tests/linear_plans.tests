@@ -171,17 +171,17 @@ test "a linear output that can't be met gains 99.9% of what it can, while the ot
   }
 }
 
-test "so it does where nearly parallel outputs conflict, which takes the solver vast forces" {
+test "a linear plan gains 99.9% where nearly parallel outputs conflict, which takes vast forces" {
   seed = each(1658, 4163, 7271, 7766, 9539, 15314)
   expect gains_most(seed, 1 + seed % 17, seed % 7)
 }
 
-test "both hold with many outputs and measurements" {
+test "a linear plan for 120 measurements is the smallest, or else gains 99.9% of what it can" {
   seed = each(0..6)
   expect finds_smallest(seed, 120, 12) != false and gains_most(seed, 120, 20)
 }
 
-test "and with so many held that the solver looks ahead to the worst conflict" {
+test "a linear plan gains 99.9% with so many holds that the solver looks ahead" {
   seed = each(0..12)
   expect gains_most(seed, 60, 40)
 }
@@ -246,7 +246,7 @@ test "if every measurement is needed, each ends exactly on its limit, however we
   expect plan.moves.size == 1000 and plan.moves.all(it => it.is_on_limit)
 }
 
-test "slopes and changes can be of any size" {
+test "a linear plan is the smallest, however large or small its slopes and changes are" {
   (slope, change) = each((1e-150, 1.0), (1e150, 1.0), (1e200, 1e300), (1.0, 1e-200), (1e-200, 1.0))
   open = (-F64.infinity(), F64.infinity())
   linear = Linear {

@@ -254,7 +254,7 @@ test "random programs agree with the model on values, slopes, ties and what's ta
   expect tally.slopes > 500 and tally.ties > 500 and 0 < tally.failures < 150
 }
 
-test "so do random programs with loops that are long enough to run in batches" {
+test "random programs whose loops are long enough for batches agree with the model" {
   batch = each(0..8)
   var tally = Tally {}
   for seed in 30 * batch..30 * (batch + 1) {

@@ -88,7 +88,7 @@ test "a gain that comes only in a jump is found" {
   expect_moves(plan, [("x", 5.0)], 1e-6)
 }
 
-test "two measurements that have to move together do" {
+test "a plan moves two measurements together, where neither gains alone" {
   program = of_two(1.0, each(1.0, 2.0), (edit b, x, y) => b.min(x, y))
   plan = plan_for(program, [at_least("volume", 5.0)])
   expect plan.is_met() and plan.moves.size == 2
@@ -118,7 +118,7 @@ test "a plan that's found without the rough measurements is rounded like any oth
   expect_moves(plan, [("x", 53.4)], 0.0)
 }
 
-test "nor does listing two whose slopes aren't finite" {
+test "listing measurements whose slopes aren't finite doesn't keep another from doing the job" {
   var b = Builder()
   (x, s, t) = (b.measurement("x", 0.0), b.measurement("s", 0.0), b.measurement("t", 0.0))
   b.output("volume", b.add(b.multiply(2.0, x), b.multiply(10.0, b.sqrt(t))))

@@ -101,7 +101,7 @@ fn check_rounding(program: Program, request: Request) -> Mending {
   :not_promised
 }
 
-test "a random program's plan has the nearest multiples if they'll do, and is met if one more would" {
+test "a random program's plan has the nearest multiples, or is met if flipping one would do" {
   batch = each(0..4)
   var mended = 0
   for seed in 300 * batch..300 * (batch + 1) {
@@ -130,7 +130,7 @@ fn any_rippled(edit rng: random.Rng) -> Program {
   b.finish()
 }
 
-test "so it is with more measurements, whose slopes mislead" {
+test "where slopes mislead, a plan has the nearest multiples, or is met if flipping one would do" {
   batch = each(0..4)
   var mended = 0
   for seed in 400 * batch..400 * (batch + 1) {

@@ -31,7 +31,7 @@ test "a measurement with no grain keeps the unrounded plan's value" {
   expect_moves(plan, [("x", 12.5), ("y", plan_block([sixty]).moves[1].new_value)], 0.0)
 }
 
-test "one that's rounded back to its old value isn't a move" {
+test "a measurement that's rounded back to its old value isn't among the moves" {
   program = of_two(10.0, 10.0, (edit b, x, y) => b.add(b.multiply(100.0, x), y))
   more = at_least("volume", 1290.0)
   expect plan_for(program, [more]).moves[1].new_value.is_near(10.0280, 1e-4)
@@ -100,7 +100,7 @@ test "if no multiples will do, the plan is the nearest" {
   expect_moves(plan, [("x", 12.0), ("y", 24.0)], 0.0)
 }
 
-test "the other side is found when the nearest multiples can't run" {
+test "rounding finds a value's other multiple when the nearest can't run" {
   // This is x, but for a hole at 2.
   holed = of_two(0.0, 0.0, (edit b, x, _) => b.add(x, b.divide(0.0, b.subtract(x, 2.0))))
   expect_moves(plan_for(holed, [at_least("volume", 2.1)], grains(["x"], 1.0)), [("x", 3.0)], 0.0)
@@ -116,7 +116,7 @@ test "a multiple at which the program never ends is passed over, on either side"
   expect_moves(plan_for(program, [range], grains(["x"], 1.0)), [("x", end)], 0.0)
 }
 
-test "the other side is found when no slope points to it" {
+test "rounding finds a value's other multiple when no slope points to it" {
   program = of_two(0.0, 0.0, (edit b, x, _) => b.floor(x))
   plan = plan_for(program, [at_least("volume", 1.0)], grains(["x"], 0.3))
   expect plan.is_met()
@@ -169,17 +169,17 @@ fn whole_plan(weights: [F64], volume: Range) -> Plan {
   plan_for(program, [volume], program.measurement_names().map(name => Range { name, grain: 1.0 }))
 }
 
-test "when every move rounds away to nothing, just enough of them go up" {
+test "when every move rounds away to nothing, just enough are rounded up instead" {
   plan = whole_plan(List.filled(100, 1.0), at_least("volume", 36.0))
   expect_met(plan, 36.0, 6.0)
 }
 
-test "of two values that would each do, the one that makes the smaller plan goes" {
+test "of two flips that would each meet a plan, rounding takes the one that makes it smaller" {
   plan = whole_plan([3.0, 1.0], at_least("volume", 31.0))
   expect_moves(plan, [("0", 9.0), ("1", 4.0)], 0.0)
 }
 
-test "one value goes up and another down, though either alone is worse" {
+test "rounding flips one value up and another down, though either alone is worse" {
   // With no grains they're 1.40 and 1.54, so the nearest multiples give 32.
   plan = whole_plan([10.0, 11.0], between("volume", 30.9, 31.1))
   expect plan.is_met()

@@ -47,7 +47,7 @@ fn spaced_out(spacing: F64, term: fn(edit Builder, Value, Value) -> Value) -> Re
   b.finish().differentiate(["x"])
 }
 
-test "passes that depend on no chosen measurement add nothing, wherever they fall" {
+test "passes that depend on no chosen measurement add no tape, wherever they fall" {
   stores_slopes = each(false, true)
   reports = [1.0, 2.0, 4.0, 16.0, 63.0, 64.0, 200.0].map(
     spacing => spaced_out(spacing, (edit b, x, i) => {
@@ -85,14 +85,14 @@ fn nested(spacing: F64, is_staggered: Bool) -> Report {
   b.finish().differentiate(["x"])
 }
 
-test "nor do those of an inner loop" {
+test "an inner loop's passes that depend on no chosen measurement add nothing to the tape" {
   (dense, found) = (nested(1.0, false), nested(each(2.0, 4.0, 16.0, 64.0), false))
   expect found.slope("total", "x") == dense.slope("total", "x")
   expect found.taped_operations == dense.taped_operations
   expect found.tape_bytes == dense.tape_bytes
 }
 
-test "staggered inner passes get no entries either, though the live ones can't share theirs" {
+test "idle inner passes get no entries when staggered, though live ones can't share theirs" {
   spacing = each(2.0, 4.0, 16.0, 64.0)
   (dense, found) = (nested(1.0, false), nested(spacing, true))
   expect found.slope("total", "x") == dense.slope("total", "x")
